@@ -1,0 +1,33 @@
+# Notes
+
+## Open questions
+- **Should operators see each other's requests?** The brief speaks of "each operator's question", so each sees only their own. A shift that takes over can't read the last shift's results.
+- **Does the kind of bottle matter?** The brief names only freshness and volume, so the app doesn't know about preservatives or sterile bottles. It suggests a bottle, and the chemist may choose another.
+- **Whose are the bench notes?** "Private" is taken to mean private to the laboratory. Every chemist reads them, and no operator does.
+- **May a test be made up from two bottles?** It's taken that it may not.
+
+## Rules that must always hold
+Who may do what:
+- Nobody gets in without an invitation.
+- An **operator** asks for tests, and sees and cancels only their own requests. They can see which tests the kept water could answer, but can't open or change the bottle log.
+- A **chemist** does all that too, sees every request, and keeps the bottles, the tests, the sampling points and the bench notes. Only the laboratory accepts, declines, starts or reports on a request. A chemist can invite and disable operators.
+- The **lab manager** is a chemist who also gives out roles.
+- No operator ever learns anything of a bench note, even that there is one.
+
+Water and time:
+- No more is promised from a bottle than is left in it, even when two chemists accept at once.
+- What a bottle shows as promised and as used is just what its requests add up to.
+- A request is only given water from the sampling point and the day that it asked about, and just as much as its test needs.
+- No test is accepted or started on a sample that's past that test's age limit.
+- Canceling gives the water back only if the test hadn't begun. Water that's been used never comes back.
+- Nobody accepts a request without being shown which other requests that would leave short.
+
+The record:
+- A result is only given for a test that was started.
+- Nobody changes who asked for a test, or what they asked. A declined or canceled request stays so.
+- Once a bottle has been promised or used, nobody changes where or when it was collected.
+- History and bench notes are only ever added to.
+
+## Other rules
+- Every day and time is Singapore's, whatever the device's clock or zone says.
+- A sampling point can be retired. It then takes no new bottles or requests, and those that it has go on.
