@@ -1,0 +1,35 @@
+// Small views that several screens use.
+import icons { Icon }
+import widgets/dialog
+
+// An input and its label. If what's typed is refused, Stet puts the reason after the label, inside
+// the div.
+pub view Field(label: Str, ...input) {<div><label>{label} <input .../></label></div>}
+
+// The top of a screen. Its children are the screen's buttons.
+pub view Heading(title: Str, detail: Str, children: view()) {
+  <title>{title}</title>
+  <header>
+    <hgroup><h1>{title}</h1><p>{detail}</p></hgroup>
+    children()
+  </header>
+}
+
+pub view FormDialog(title: Str, on.close, children: view()) {
+  <dialog.AlertDialog class="form-dialog" aria-label={title} on.close={on.close()}>
+    <h2>{title}</h2>
+    children()
+  </dialog.AlertDialog>
+}
+
+// The end of a form that's in a dialog.
+pub view FormButtons(submit: Str, on.close) {
+  <footer>
+    <button type="button" on.click={on.close()}>"Close"</button>
+    <button class="primary">{submit}</button>
+  </footer>
+}
+
+pub view EditButton(name: Str, ...button) {
+  <button class="ghost icon small" aria-label="Edit {name}" ...><Icon name={icons.pencil}/></button>
+}

@@ -1,0 +1,27 @@
+import test_tabs { css }
+import server/scenarios
+import ./main { play }
+import ./people { invited }
+
+test "a chemist adds sampling points, renames one and retires it" with scenarios, test_tabs {
+  play(() => {
+    tab = invited("mei", :chemist).0.open_tab("/points")
+    expect tab.has_text(css("main"), "Add the places where the plant's water is sampled.")
+    for name in ["UV outlet", "RO permeate"] {
+      tab.click("Add a sampling point")
+      tab.type("Name", name)
+      tab.click("Save")
+    }
+
+    expect tab.texts(css("tbody strong")) == ["RO permeate", "UV outlet"]
+    tab.click("Edit UV outlet")
+    tab.type("Name", "ro  PERMEATE")
+    tab.click("Save")
+    expect tab.is_visible("There's already a sampling point with that name.")
+    tab.type("Name", "Product tank")
+    tab.click("Retired")
+    tab.click("Save")
+    expect tab.texts(css("tbody strong")) == ["Product tank", "RO permeate"]
+    expect tab.texts(css("tbody .badge")) == ["Retired"]
+  })
+}
