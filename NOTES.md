@@ -30,4 +30,5 @@ The record:
 
 ## Other rules
 - Every day and time is Singapore's, whatever the device's clock or zone says.
-- A sampling point can be retired. It then takes no new bottles or requests, and those that it has go on.
+- A sampling point or a test can be retired, but not removed. It then takes no new bottles or requests, and those that it has go on.
+- Volumes are whole milliliters, up to 50 liters. Age limits are whole hours, up to a year.

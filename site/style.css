@@ -34,5 +34,6 @@ fieldset[name=code] { display: contents }
 .short-form { max-width: 26rem }
 .form-dialog { width: 32rem }
 .form-dialog > h2 { margin-block-end: 1rem }
+.field-pair { display: grid; grid-template-columns: repeat(auto-fit, minmax(11rem, 1fr)); gap: 1rem; align-items: start }
 td strong { font-weight: 600 }
 td strong + .badge, td .badge + .badge { margin-inline-start: 0.5rem }

@@ -3,13 +3,14 @@
 import server/members
 import server/saved_state
 import server/store
-import ./records { Point, UserName }
+import ./records { Method, Point, UserName }
 import ./roles { Role }
 
 // Each table is keyed by an id.
 pub type State {
   pub names: store.Table<Text, UserName> = store.Table(),
   pub points: store.Table<Text, Point> = store.Table(),
+  pub methods: store.Table<Text, Method> = store.Table(),
 }
 
 pub State is store.Tables
@@ -33,14 +34,16 @@ pub State is saved_state.Stored {
   // This runs after every change, whichever mutation made it. If a rule is broken, nothing is
   // saved.
   fn rules(before: State, after: State, edit tx: saved_state.Tx) {
-    State { names, points } = after
+    State { names, points, methods } = after
     is_lab = roles.is_in_lab(tx.role)
 
     only_own_name = names.all_changes(before.names, (member_id, _, _) => member_id == tx.user_id)
     tx.guard_rule("only the laboratory can set someone else's name", only_own_name or is_lab)
 
-    lab_keeps_lists =
-      points.all_changes(before.points, (_, _, point) => is_lab and point is not none)
+    lab_keeps_lists = points.all_changes(
+      before.points,
+      (_, _, point) => is_lab and point is not none,
+    ) and methods.all_changes(before.methods, (_, _, method) => is_lab and method is not none)
     tx.guard_rule("only the laboratory changes its lists, and nothing is removed", lab_keeps_lists)
   }
 }

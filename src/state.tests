@@ -10,9 +10,12 @@ fn broken_rule(before: State, user_id: Str, make_edit: fn(edit State)) -> Text? 
   tx.broken_rule.map(error => "{error.text()}")
 }
 
+const toc = Method { name: "TOC", volume: 100, max_age_hours: 48, unit: "mg/L" }
+
 fn sample_state() -> State {
   var sample = State {}
   sample.points.insert("ro", Point { name: "RO permeate", description: "" })
+  sample.methods.insert("toc", toc)
   sample
 }
 
@@ -30,4 +33,7 @@ test "only the laboratory changes its lists, and nothing is removed" {
   expect is_allowed("mei", db => db.points.put(each("ro", "uv"), point))
   expect not is_allowed("raj", db => db.points.put(each("ro", "uv"), point))
   expect not is_allowed("mei", db => db.points.remove("ro"))
+  expect is_allowed("mei", db => db.methods.put("doc", toc))
+  expect not is_allowed("raj", db => db.methods.put("doc", toc))
+  expect not is_allowed("mei", db => db.methods.remove("toc"))
 }

@@ -4,6 +4,7 @@ import site
 import ./layout { Frame, Layout }
 import ./account_screen
 import ./home_screen
+import ./methods_screen
 import ./people_screen
 import ./points_screen
 import ./reset_screens

@@ -1,0 +1,101 @@
+// The tests that the laboratory offers.
+import editing { Draft }
+import icons { Icon }
+import extra/data_table
+import ../../share/wording { age_limit, milliliters }
+import ../../src/methods { ListedMethod, MethodDetails }
+import ./layout { Shell }
+import ./parts { EditButton, Field, FormButtons, FormDialog, Heading }
+
+view MethodsScreen() at "/tests" in Shell {
+  live methods = await Server.methods.list()
+  live columns = [
+    data_table.column("details.name", "Test"),
+    data_table.column("details.volume", "Volume needed"),
+    data_table.column("details.max_age_hours", "Maximum sample age"),
+    data_table.column("details.unit", "Result unit"),
+    data_table.actions_column("Edit"),
+  ]
+  live table = data_table.table(@methods, row => row.id, @columns, default_sort: "details.name")
+  var is_adding = false
+  var edited_id: Text? = none
+
+  <Heading title="Tests" detail="How much water each test takes, and how old that may be.">
+    <button class="primary" on.click={@is_adding = true}>
+      <Icon name={icons.plus}/>"Add a test"
+    </button>
+  </Heading>
+  <data_table.Table table={@table} label="Tests" empty="Add the tests that operators may ask for.">
+    view cell(row, field) {
+      match field {
+        "details.name" => {
+          <strong>{row.details.name}</strong>
+          if row.details.is_retired { <span class="badge">"Retired"</span> }
+        }
+        "details.volume" => "{milliliters(row.details.volume)}"
+        "details.max_age_hours" => "{age_limit(row.details.max_age_hours)}"
+        "actions" => <EditButton name={row.details.name} on.click={@edited_id = copy row.id}/>
+        else => "{row.details.unit}"
+      }
+    }
+  </data_table.Table>
+  <data_table.Footer table={@table}/>
+  if @is_adding { <NewMethod on.close={@is_adding = false}/> }
+  if @methods.first_where(row => row.id == @edited_id) is some(row) {
+    <MethodEditor row={row} on.close={@edited_id = none}/>
+  }
+}
+
+view NewMethod(on.close) {
+  var draft = Draft<MethodDetails>.blank()
+
+  <FormDialog title="Add a test" on.close={on.close()}>
+    <form
+      edits={edit @draft}
+      key={1}
+      on.submit={
+        _ = await Server.methods.add(form)
+        on.close()
+      }
+    >
+      <MethodFields draft={edit @draft}/>
+      <FormButtons submit="Save" on.close={on.close()}/>
+    </form>
+  </FormDialog>
+}
+
+view MethodEditor(row: ListedMethod, on.close) {
+  var draft = Draft.of(row.details)
+
+  <FormDialog title="Edit a test" on.close={on.close()}>
+    <form
+      edits={edit @draft}
+      key={row.id}
+      on.submit={
+        await Server.methods.update(row.id, form)
+        on.close()
+      }
+    >
+      <MethodFields draft={edit @draft}/>
+      <label><input type="checkbox" checked={edit @draft.is_retired}/>"Retired"</label>
+      <small class="muted">
+        "Nobody can ask for a retired test. A new age limit applies at once to every request that hasn't been started."
+      </small>
+      <FormButtons submit="Save" on.close={on.close()}/>
+    </form>
+  </FormDialog>
+}
+
+view MethodFields(edit draft: Draft<MethodDetails>) {
+  <Field label="Name" value={edit @draft.name} placeholder="Total organic carbon" required/>
+  <div class="field-pair">
+    <Field label="Volume needed (mL)" inputmode="numeric" value={edit @draft.volume} required/>
+    <Field
+      label="Maximum sample age (hours)"
+      inputmode="numeric"
+      value={edit @draft.max_age_hours}
+      required
+    />
+  </div>
+  <Field label="Result unit" value={edit @draft.unit} placeholder="mg/L"/>
+}
