@@ -32,3 +32,4 @@ The record:
 - Every day and time is Singapore's, whatever the device's clock or zone says.
 - A sampling point or a test can be retired, but not removed. It then takes no new bottles or requests, and those that it has go on.
 - Volumes are whole milliliters, up to 50 liters. Age limits are whole hours, up to a year.
+- No two bottles have the same label, even once one is discarded. A bottle can't have been collected in the future.

@@ -37,3 +37,15 @@ fieldset[name=code] { display: contents }
 .field-pair { display: grid; grid-template-columns: repeat(auto-fit, minmax(11rem, 1fr)); gap: 1rem; align-items: start }
 td strong { font-weight: 600 }
 td strong + .badge, td .badge + .badge { margin-inline-start: 0.5rem }
+.two-lines { display: inline-grid; line-height: 1.35; vertical-align: middle }
+.two-lines small { color: var(--muted-foreground) }
+
+/* Water */
+:root {
+  --water-free: light-dark(#5cc0ec, #3aa6d8);
+  --water-promised: light-dark(#0b5480, #b5def5);
+}
+.gauge { display: flex; height: 0.6rem; border-radius: 1rem; overflow: hidden; background: var(--border) }
+.gauge .free { background: var(--water-free) }
+.gauge .promised { background: var(--water-promised) }
+.with-gauge { display: inline-grid; grid-template-columns: 7rem 4.5rem; gap: 0.5rem; align-items: center }

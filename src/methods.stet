@@ -4,7 +4,8 @@ import fields
 import server/backend { Staff, Tx }
 import ./access
 import ./names
-import ./records { Hours, Method, Name, Unit, Volume }
+import ./records { Hours, Method, Name, Unit }
+import ./contents { Volume }
 import ./state { State }
 
 pub data MethodDetails {

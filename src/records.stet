@@ -1,4 +1,7 @@
 // The rows that the server saves. A form shows the message that follows each `where`.
+import time
+import ../share/singapore
+import ./contents { Contents, Volume }
 
 pub type UserName = Text
   where not it.is_blank() and it.char_count() <= 100, "Enter a name of up to 100 characters."
@@ -11,8 +14,6 @@ pub type Caption = Text where it.char_count() <= 120, "Keep this to 120 characte
 // A place in the plant where water is sampled.
 pub data Point { name: Name, description: Caption, is_retired: Bool = false }
 
-// Every volume is in whole milliliters.
-pub type Volume = Int where 1 <= it <= 50_000, "Enter a whole number of mL, from 1 to 50,000."
 pub type Hours = Int where 1 <= it <= 8_760, "Enter a whole number of hours, from 1 to 8,760."
 pub type Unit = Text where it.char_count() <= 20, "Keep the unit to 20 characters."
 
@@ -24,3 +25,21 @@ pub data Method {
   unit: Unit,
   is_retired: Bool = false,
 }
+
+pub type Label = Text
+  where not it.is_blank() and it.char_count() <= 24, "Enter a label of up to 24 characters."
+
+// A sample that the laboratory has kept. `label` is what's written on it.
+pub data Bottle {
+  label: Label,
+  point_id: Text,
+  collected_at: Moment,
+  shelf: Caption,
+  contents: Contents,
+  is_discarded: Bool = false,
+}
+
+pub fn Bottle.day(self) -> time.Date { singapore.day_of(@collected_at) }
+
+// A line in a bottle's or a request's history. `text` follows the author's name.
+pub data Entry { author_id: Text, at: Moment, text: Text }

@@ -1,5 +1,6 @@
 // These tests break each rule on purpose. The mutations never do, so nothing else would notice if a
 // rule were weakened or removed.
+import ./contents { Contents }
 
 // Mei is a chemist, and anyone else is an operator.
 fn broken_rule(before: State, user_id: Str, make_edit: fn(edit State)) -> Text? {
@@ -12,10 +13,22 @@ fn broken_rule(before: State, user_id: Str, make_edit: fn(edit State)) -> Text? 
 
 const toc = Method { name: "TOC", volume: 100, max_age_hours: 48, unit: "mg/L" }
 
+const collected_at = Moment.from_seconds(1_800_000_000)
+
+const bottle = Bottle {
+  label: "A",
+  point_id: "ro",
+  collected_at,
+  shelf: "",
+  contents: Contents { kept: 250 },
+}
+
 fn sample_state() -> State {
   var sample = State {}
   sample.points.insert("ro", Point { name: "RO permeate", description: "" })
   sample.methods.insert("toc", toc)
+  sample.bottles.insert("a", bottle)
+  sample.history.insert(("a", "1"), Entry { author_id: "mei", at: collected_at, text: "logged it" })
   sample
 }
 
@@ -36,4 +49,18 @@ test "only the laboratory changes its lists, and nothing is removed" {
   expect is_allowed("mei", db => db.methods.put("doc", toc))
   expect not is_allowed("raj", db => db.methods.put("doc", toc))
   expect not is_allowed("mei", db => db.methods.remove("toc"))
+}
+
+test "only the laboratory changes a bottle, and none is removed" {
+  moved = Bottle { ..bottle, shelf: "Fridge 2" }
+  expect is_allowed("mei", db => db.bottles.put("a", moved))
+  expect not is_allowed("raj", db => db.bottles.put("a", moved))
+  expect not is_allowed("mei", db => db.bottles.remove("a"))
+}
+
+test "history is only added to" {
+  entry = Entry { author_id: "mei", at: collected_at, text: "discarded it" }
+  expect is_allowed("mei", db => db.history.put(("a", "2"), entry))
+  expect not is_allowed("mei", db => db.history.put(("a", "1"), entry))
+  expect not is_allowed("mei", db => db.history.remove(("a", "1")))
 }

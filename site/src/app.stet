@@ -3,6 +3,7 @@ import calls { CallError }
 import site
 import ./layout { Frame, Layout }
 import ./account_screen
+import ./bottles_screen
 import ./home_screen
 import ./methods_screen
 import ./people_screen

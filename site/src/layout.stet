@@ -48,6 +48,7 @@ pub view Shell(children: view()) in Layout {
       <nav>
         <NavLink section=""><Icon name={icons.inbox}/>"Desk"</NavLink>
         if @me.is_in_lab {
+          <NavLink section="bottles"><Icon name={icons.milk}/>"Bottles"</NavLink>
           <NavLink section="tests"><Icon name={icons.test_tubes}/>"Tests"</NavLink>
           <NavLink section="points"><Icon name={icons.map_pin}/>"Points"</NavLink>
           <NavLink section="people"><Icon name={icons.users}/>"People"</NavLink>

@@ -1,0 +1,102 @@
+// The bottles that the laboratory has kept, and those that it has discarded.
+import icons { Icon }
+import extra/data_table { Query }
+import widgets/tabs
+import ../../share/singapore
+import ../../share/wording { milliliters, span }
+import ../../src/bottles { ShownBottle, Whereabouts }
+import ../../src/points
+import ./bottle_forms { NewBottle }
+import ./gauge { Gauge }
+import ./layout { Shell }
+import ./parts { Heading }
+
+view BottlesScreen(
+  edit showing: Whereabouts = :kept,
+  edit search: Text = "",
+  edit sort: Text = "",
+  edit page: Int = 1,
+  edit page_size: Int = 25,
+) at "/bottles" in Shell {
+  live points = await Server.points.list()
+  live found = await Server.bottles.list(@showing, Query {
+    search: @search,
+    sort: @sort,
+    page: @page,
+    page_size: @page_size,
+  })
+
+  live query = Query { search: @search, sort: @sort, page: @page, page_size: @page_size }
+  live columns = [
+    data_table.column("label", "Bottle"),
+    data_table.column("point", "Sampling point"),
+    data_table.column("collected_at", "Collected"),
+    data_table.column("level.free", "Free"),
+    data_table.column("level.promised", "Promised", sortable: false),
+  ]
+  live table = data_table.table(
+    @found.rows,
+    bottle => bottle.id,
+    @columns,
+    @query,
+    default_sort: "-collected_at",
+    server_total: @found.total,
+    is_loading: @found.query != @query,
+    on.query: (@search, _, @sort, @page, @page_size) = value.parts(),
+  )
+  var is_adding = false
+
+  <Heading title="Bottles" detail="The samples that the laboratory has kept.">
+    if @points.any(point => not point.details.is_retired) {
+      <button class="primary" on.click={@is_adding = true}>
+        <Icon name={icons.plus}/>"Log a bottle"
+      </button>
+    } else {
+      <a class="button primary" href="/points">"Add a sampling point first"</a>
+    }
+  </Heading>
+  <tabs.Tabs
+    id="bottles"
+    aria-label="Which bottles"
+    items={Whereabouts.all}
+    selected={@showing}
+    on.select={
+      @showing = value
+      @page = 1
+    }
+  >
+    view label(tab) {
+      if tab is :kept { "In storage" } else { "Discarded" }
+    }
+  </tabs.Tabs>
+  <tabs.Panel id="bottles" class="stack">
+    <div class="row"><data_table.Search table={@table} label="Search bottles"/></div>
+    <data_table.Table
+      table={@table}
+      label="Bottles"
+      empty="There are no bottles here."
+      cell={BottleCell}
+    />
+    <data_table.Footer table={@table}/>
+  </tabs.Panel>
+  if @is_adding {
+    <NewBottle points={@points} on.close={@is_adding = false}/>
+  }
+}
+
+view BottleCell(bottle: ShownBottle, field: Text) {
+  match field {
+    "label" => <span class="two-lines">
+      <strong>{bottle.label}</strong><small>{bottle.shelf}</small>
+    </span>
+    "point" => "{bottle.point}"
+    "collected_at" => <span class="two-lines">
+      <span>{singapore.moment_text(bottle.collected_at)}</span>
+      <small>"{span(bottle.age)} ago"</small>
+    </span>
+    "level.free" => <span class="with-gauge">
+      <Gauge level={bottle.level}/><span>{milliliters(bottle.level.free)}</span>
+    </span>
+    else => "{milliliters(bottle.level.promised)}"
+  }
+}

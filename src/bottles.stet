@@ -1,0 +1,125 @@
+// The laboratory's log of the bottles that it has kept.
+import calls
+import fields
+import text_search
+import time
+import extra/data_table { Query, ServerPage }
+import server/backend { Now, Staff, Tx }
+import ../share/singapore
+import ../share/wording { milliliters }
+import ./access
+import ./contents { Contents, Volume }
+import ./history
+import ./names
+import ./records { Bottle, Caption, Label }
+import ./state { State }
+
+// What a chemist enters. The day and the time are Singapore's.
+pub data BottleDetails {
+  label: Label,
+  point_id: Text,
+  day: time.Date,
+  time_of_day: time.TimeOfDay,
+  volume: Volume,
+  shelf: Caption,
+}
+
+// A bottle's water, in mL. What's `left` is either `promised` or `free`.
+pub data Level { kept: Int, left: Int, promised: Int, free: Int, used: Int, lost: Int }
+
+pub data ShownBottle {
+  key id: Text,
+  label: Text,
+  point: Text,
+  collected_at: Moment,
+  age: time.Seconds,
+  shelf: Text,
+  level: Level,
+  is_discarded: Bool,
+}
+
+pub ShownBottle is fields.Fields
+
+pub fn shown(db: State, id: Str, bottle: Bottle, now: Moment) -> ShownBottle {
+  Contents { kept, promised, used, lost } = bottle.contents
+  (left, free) = (bottle.contents.left(), bottle.contents.free())
+  ShownBottle {
+    id,
+    label: bottle.label,
+    point: db.point(bottle.point_id).name,
+    collected_at: bottle.collected_at,
+    age: now - bottle.collected_at,
+    shelf: bottle.shelf,
+    level: Level { kept, left, promised, free, used, lost },
+    is_discarded: bottle.is_discarded,
+  }
+}
+
+pub type Whereabouts = kept | discarded
+
+export query list(
+  _: Staff,
+  db: State,
+  now: Now,
+  showing: Whereabouts,
+  query: Query,
+) -> ServerPage<ShownBottle> {
+  oldest_first = match showing {
+    :kept => db.bottles.all_by(it => it.kept)
+    :discarded => db.bottles.all_by(it => it.discarded)
+  }
+
+  var found = oldest_first.map(row => shown(db, row.key(), row.value(), now))
+  words = query.search_words()
+  found.retain(
+    bottle => words.all(
+      word => text_search.contains("{bottle.label} {bottle.point} {bottle.shelf}", word)
+    )
+  )
+  order = query.order("-collected_at")
+  match order.field {
+    "label" => found.sort_by(bottle => text_search.fold(bottle.label))
+    "point" => found.sort_by(bottle => text_search.fold(bottle.point))
+    "level.free" => found.sort_by(bottle => bottle.level.free)
+    else => {}
+  }
+
+  if order.is_descending { found.reverse() }
+  query.page_of(found)
+}
+
+export mutation log(_: Staff, edit db: State, edit tx: Tx, details: BottleDetails) -> Text {
+  id = tx.new_id()
+  _ = access.active_point(db, details.point_id)
+  check_label_is_free(db, id, details.label)
+  bottle = Bottle {
+    label: details.label,
+    point_id: details.point_id,
+    collected_at: collection_time(details, tx.now),
+    shelf: details.shelf,
+    contents: Contents { kept: details.volume },
+  }
+
+  db.bottles.insert(id, bottle)
+  history.add(edit db, edit tx, id, "logged it, with {milliliters(details.volume)}")
+  id
+}
+
+// A time in the future would make a sample look fresher than it is.
+fn collection_time(details: BottleDetails, now: Moment) -> Moment {
+  collected_at = singapore.moment_at(details.day, details.time_of_day)
+  if collected_at > now {
+    message = "That's in the future. In Singapore it's now {singapore.moment_text(now)}."
+    fail calls.invalid(message, field: "time_of_day")
+  }
+
+  if details.day.year < 2000 { fail calls.invalid("Check the year.", field: "day") }
+  collected_at
+}
+
+fn check_label_is_free(db: State, id: Str, label: Str) {
+  if db.bottles.find(it => it.label, names.key_of(label)) is some((other_id, _))
+      and other_id != id {
+    fail calls.invalid("Another bottle has that label.", field: "label")
+  }
+}

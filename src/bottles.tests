@@ -1,0 +1,58 @@
+import test_tabs { css, open_blank_tab }
+import server/scenarios
+import ./account { sign_in_by_form }
+import ./lab { bottle_details, monday, open_lab, sunday }
+import ./main { play }
+import ./points { PointDetails }
+
+test "a bottle is logged by Singapore's clock, wherever the device is" with scenarios, test_tabs {
+  play(() => {
+    (_, tab) = (open_lab(), open_blank_tab())
+    tab.set_time_zone("America/Los_Angeles")
+    tab.visit("/bottles")
+    sign_in_by_form(tab, "mei", "a-password")
+    expect tab.is_visible("There are no bottles here.")
+    tab.click("Log a bottle")
+    expect tab.value("Day collected") == monday
+    tab.type("Label", "A1")
+    tab.type("Sampling point", "UV outlet")
+    tab.type("Time collected (Singapore)", "17:30")
+    tab.type("Volume kept (mL)", "1000")
+    tab.click("Save")
+    expect tab.is_visible("That's in the future. In Singapore it's now Mon 1 Mar, 17:00.")
+    tab.type("Time collected (Singapore)", "06:30")
+    tab.click("Save")
+    expect tab.texts(css("tbody .two-lines > *"))
+      == ["A1", "", "Mon 1 Mar, 06:30", "10 h 30 min ago"]
+    expect tab.is_visible("UV outlet") and tab.is_visible("1,000 mL")
+  })
+}
+
+test "bottles are listed newest first, and can be sorted and searched" with scenarios, test_tabs {
+  play(() => {
+    lab = open_lab()
+    _ = (lab.log("B", 900, day: sunday), lab.log("C", 100), lab.log("A", 500, clock: "08:00"))
+    _ = lab.mei.send(Server.bottles.log(bottle_details("D", lab.outlet, sunday, "01:00", 700)))
+    tab = lab.mei.open_tab("/bottles")
+    expect tab.texts(css("tbody strong")) == ["C", "A", "B", "D"]
+    tab.click("Free")
+    expect tab.texts(css("tbody strong")) == ["C", "A", "D", "B"]
+    tab.type("Search bottles", "uv")
+    test_tabs.wait(1s)
+    expect tab.texts(css("tbody strong")) == ["D"]
+  })
+}
+
+test "a bottle needs a label of its own, and a point that's still sampled" with scenarios {
+  play(() => {
+    lab = open_lab()
+    _ = lab.log("A1", 500)
+    expect lab.log(" a1", 500) fails e and e.message == "Another bottle has that label."
+    expect lab.log("A2", 500, day: "0027-03-01") fails e and e.message == "Check the year."
+
+    active = PointDetails { name: "RO permeate", description: "" }
+    retiring = calls.Edit.of(active, PointDetails { ..active, is_retired: true })
+    _ = lab.mei.send(Server.points.update(lab.permeate, retiring))
+    expect lab.log("A2", 500) fails e and e.message == "RO permeate is no longer sampled."
+  })
+}

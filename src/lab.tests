@@ -1,0 +1,54 @@
+// The small laboratory that most scenes start with. A scene begins on Monday 1 March 2027, just
+// after 17:00 in Singapore.
+import time
+import server/scenarios { TestClient }
+import ./bottles { BottleDetails }
+import ./methods { MethodDetails }
+import ./people { invited }
+import ./points { PointDetails }
+
+pub data Lab {
+  mei: TestClient,  // a chemist
+  permeate: Text,
+  outlet: Text,
+  coli: Text,     // 100 mL, within 8 hours
+  nitrate: Text,  // 200 mL, within 48 hours
+  ndma: Text,     // 500 mL, within 7 days
+}
+
+pub fn open_lab() -> Lab {
+  mei = invited("mei", :chemist).0
+  Lab {
+    permeate: mei.send(Server.points.add(PointDetails { name: "RO permeate", description: "" })),
+    outlet: mei.send(Server.points.add(PointDetails { name: "UV outlet", description: "" })),
+    coli: add_method(mei, "E. coli", 100, 8, "CFU/100 mL"),
+    nitrate: add_method(mei, "Nitrate", 200, 48, "mg/L"),
+    ndma: add_method(mei, "NDMA", 500, 168, "ng/L"),
+    mei,
+  }
+}
+
+pub fn add_method(chemist: TestClient, name: Str, volume: Int, hours: Int, unit: Str) -> Text {
+  chemist.send(Server.methods.add(MethodDetails { name, volume, max_age_hours: hours, unit }))
+}
+
+pub const monday = "2027-03-01"
+pub const sunday = "2027-02-28"
+
+pub fn date(text: Str) -> time.Date { time.Date.parse(text) else panic("not a date") }
+
+pub fn bottle_details(
+  label: Str,
+  point_id: Str,
+  day: Str,
+  clock: Str,
+  volume: Int,
+) -> BottleDetails {
+  time_of_day = time.TimeOfDay.parse(clock) else panic("not a time")
+  BottleDetails { label, point_id, day: date(day), time_of_day, volume, shelf: "Fridge 1" }
+}
+
+// Logs a bottle of RO permeate, and returns its id.
+pub fn Lab.log(self, label: Str, volume: Int, day: Str = monday, clock: Str = "12:00") -> Text {
+  @mei.send(Server.bottles.log(bottle_details(label, @permeate, day, clock, volume)))
+}
