@@ -1,0 +1,91 @@
+// Which bottle can answer a request, and what that would leave for the others. Everything here is
+// about the bottles and the waiting requests of one sampling point and day.
+import ./contents { Amount, Volume }
+import ./records { Hours }
+
+// What a waiting request needs, and what a bottle has to offer.
+pub data Need { id: Text, volume: Volume, max_age_hours: Hours }
+pub data Stock { id: Text, collected_at: Moment, free: Amount }
+
+pub type Fit = suitable | too_little | too_old
+
+// The last moment at which a test may start.
+pub fn start_by(collected_at: Moment, max_age_hours: Hours) -> Moment {
+  claim result - collected_at <= 1h * max_age_hours
+
+  collected_at + 1h * max_age_hours
+}
+
+pub fn fit(need: Need, stock: Stock, now: Moment) -> Fit {
+  spec is_fresh = now <= stock.collected_at + 1h * need.max_age_hours
+  claim (result is :suitable) == (is_fresh and need.volume <= stock.free)
+  claim (result is :too_old) == not is_fresh
+
+  if now > start_by(stock.collected_at, need.max_age_hours) { return :too_old }
+  if need.volume > stock.free { :too_little } else { :suitable }
+}
+
+fn can_serve(need: Need, stocks: [Stock], now: Moment) -> Bool {
+  claim result == any stock in stocks { fit(need, stock, now) is :suitable }
+
+  stocks.any(stock => fit(need, stock, now) is :suitable)
+}
+
+// What would happen if a request were given water from one bottle.
+pub data Prospect {
+  stock: Stock,
+  fit: Fit,
+  // These have a bottle now, and would have none.
+  left_short: List<Need> = [],
+  // Each of these would still have a bottle, but no way was found to serve them all.
+  crowded: List<Need> = [],
+}
+
+// Gives a prospect for each bottle, with the best first. That's a suitable one if there is one, and
+// of those it harms the fewest other requests, then leaves the most time, then is the emptiest.
+pub fn prospects(need: Need, stocks: [Stock], others: [Need], now: Moment) -> List<Prospect> {
+  var all = List.filled_by(stocks.size, chosen => prospect(need, stocks, chosen, others, now))
+  all.sort_by(
+    it => (
+      Int(it.fit),
+      it.left_short.size,
+      it.crowded.size,
+      now - it.stock.collected_at,
+      it.stock.free,
+    )
+  )
+  all
+}
+
+fn prospect(need: Need, stocks: [Stock], chosen: Int, others: [Need], now: Moment) -> Prospect {
+  require 0 <= chosen < stocks.size
+
+  stock = stocks[chosen]
+  verdict = fit(need, stock, now)
+  if verdict is not :suitable { return Prospect { stock, fit: verdict } }
+
+  var after = stocks.list()
+  after[chosen].free -= need.volume
+  left_short =
+    others.filter(other => can_serve(other, stocks, now) and not can_serve(other, after, now))
+  rest = others.filter(other => can_serve(other, after, now))
+  has_rival = rest.any(other => fit(other, stock, now) is :suitable)
+  is_crowded = has_rival and not finds_room_for_all(rest, after, now)
+  Prospect { stock, fit: verdict, left_short, crowded: if is_crowded { rest } else { [] } }
+}
+
+// Trying every way to share out the bottles could take hours, so this tries one good way: the
+// requests with the least choice go first, each into the emptiest bottle that will do. It can miss
+// a way that exists, which only causes a needless warning.
+fn finds_room_for_all(needs: [Need], stocks: [Stock], now: Moment) -> Bool {
+  var remaining = stocks.list()
+  choices =
+    needs.sorted_by(need => (stocks.count(it => fit(need, it, now) is :suitable), -need.volume))
+  for need in choices {
+    remaining.sort_by(stock => stock.free)
+    emptiest = remaining.find_where(it => fit(need, it, now) is :suitable) else return false
+    remaining[emptiest].free -= need.volume
+  }
+
+  true
+}

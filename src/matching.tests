@@ -1,0 +1,104 @@
+const noon = Moment.from_seconds(1_800_000_000)
+
+fn need(id: Str, volume: Volume, hours: Hours = 48) -> Need {
+  Need { id, volume, max_age_hours: hours }
+}
+
+fn stock(id: Str, free: Amount, age: Duration = 2h) -> Stock {
+  Stock { id, collected_at: noon - age, free }
+}
+
+fn ids(needs: [Need]) -> List<Text> { needs.map(it => copy it.id) }
+
+fn best(wanted: Need, stocks: [Stock], others: [Need] = []) -> Prospect {
+  copy prospects(wanted, stocks, others, noon)[0]
+}
+
+test "the last drop and the last moment both count" {
+  expect fit(need("x", 100, hours: 8), stock("a", 100, age: 8h), noon) is :suitable
+  expect fit(need("x", 100, hours: 8), stock("a", 99, age: 8h), noon) is :too_little
+  expect fit(need("x", 100, hours: 8), stock("a", 100, age: 8h + 1ms), noon) is :too_old
+  expect prospects(need("x", 100), [], [], noon).is_empty()
+}
+
+test "the freshest suitable bottle is suggested, and of two as fresh, the emptier" {
+  stocks = [
+    stock("old", 900, age: 9h),
+    stock("full", 900),
+    stock("low", 300),
+    stock("dry", 50, age: 1h),
+  ]
+  expect prospects(need("x", 200), stocks, [], noon).map(it => copy it.stock.id)
+    == ["low", "full", "old", "dry"]
+}
+
+test "an older bottle is suggested if another request needs the fresh one" {
+  stocks = [stock("fresh", 250), stock("old", 250, age: 9h)]
+  found = prospects(need("nitrate", 200), stocks, [need("coli", 100, hours: 8)], noon)
+  expect found[0].stock.id == "old" and found[0].left_short.is_empty()
+  expect ids(found[1].left_short) == ["coli"]
+}
+
+test "a request that has no bottle anyway isn't said to be left short" {
+  others = [need("huge", 900), need("late", 100, hours: 1), need("exact", 300), need("over", 301)]
+  expect ids(best(need("x", 200), [stock("a", 500)], others: others).left_short) == ["over"]
+}
+
+test "requests that each fit, but not together, are crowded" {
+  others = [need("y", 200), need("z", 200)]
+  tight = best(need("x", 200), [stock("a", 599)], others: others)
+  expect tight.left_short.is_empty() and ids(tight.crowded) == ["y", "z"]
+  expect best(need("x", 200), [stock("a", 600)], others: others).crowded.is_empty()
+}
+
+test "a bottle that no other request could use crowds nobody" {
+  others = [need("y", 200, hours: 8), need("z", 200, hours: 8)]
+  chosen = best(need("x", 50), [stock("fresh", 300), stock("old", 900, age: 9h)], others: others)
+  expect chosen.stock.id == "old" and chosen.crowded.is_empty()
+}
+
+// A slow model, which tries every way of sharing out the bottles.
+fn most_served(needs: [Need], stocks: [Stock]) -> Int {
+  first = needs.first() else return 0
+  var most = most_served(needs[1..], stocks)
+  for i, bottle in stocks {
+    if bottle.free < first.volume or noon - bottle.collected_at > 1h * first.max_age_hours {
+      continue
+    }
+
+    var after = stocks.list()
+    after[i].free -= first.volume
+    most = max(most, 1 + most_served(needs[1..], after))
+  }
+
+  most
+}
+
+type Small = Int where 1 <= it <= 9
+
+test "there's a warning whenever accepting means that fewer others can be served" (
+  volume: Small,
+  bottles: List<(Small, Small)>,
+  waiting: List<(Small, Small)>,
+) {
+  stocks = List.filled_by(
+    min(3, bottles.size),
+    i => stock("{i}", bottles[i].0 * 2, age: 1h * bottles[i].1),
+  )
+  others = List.filled_by(min(5, waiting.size), i => need("{i}", waiting[i].0, hours: waiting[i].1))
+  for found in prospects(need("x", volume), stocks, others, noon) {
+    if found.fit is not :suitable { continue }
+    after = stocks.map(it => Stock {
+      ..it,
+      free: if it.id == found.stock.id { it.free - volume } else { it.free },
+    })
+
+    is_warned = not found.left_short.is_empty() or not found.crowded.is_empty()
+    if most_served(others, after) < most_served(others, stocks) { expect is_warned }
+
+    // With one bottle there's only one way to share it, so no warning is needless.
+    if stocks.size == 1 and not found.crowded.is_empty() {
+      expect most_served(found.crowded, after) < found.crowded.size
+    }
+  }
+}
