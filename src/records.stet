@@ -43,3 +43,55 @@ pub fn Bottle.day(self) -> time.Date { singapore.day_of(@collected_at) }
 
 // A line in a bottle's or a request's history. `text` follows the author's name.
 pub data Entry { author_id: Text, at: Moment, text: Text }
+
+pub type Remark = Text where it.char_count() <= 2_000, "Keep this to 2,000 characters."
+
+// A result is text, since it may be "< 0.5" or "Not detected".
+pub type Reading = Text
+  where not it.is_blank() and it.char_count() <= 40, "Enter a result of up to 40 characters."
+
+// What was asked for, and by whom. `day` is when the water was sampled, in Singapore.
+pub data Ask {
+  asker_id: Text,
+  at: Moment,
+  method_id: Text,
+  point_id: Text,
+  day: time.Date,
+  question: Remark,
+  is_urgent: Bool,
+}
+
+pub data Portion { bottle_id: Text, volume: Volume }
+
+// A test that has begun. It keeps the deadline that it met, since the test's limit may change.
+pub data Run { portion: Portion, started_at: Moment, start_by: Moment }
+pub data Finding { value: Reading, unit: Unit, comment: Remark }
+
+pub type Stage =
+  | waiting
+  | accepted(portion: Portion)
+  | started(run: Run)
+  | reported(run: Run, finding: Finding)
+  | declined(reason: Remark)
+  | canceled(run: Run?, reason: Remark)
+
+pub data Request { ask: Ask, stage: Stage = :waiting }
+
+// The water that's set aside for a test that hasn't begun.
+pub fn Stage.promise(self) -> Portion? {
+  if self is :accepted(portion) { portion } else { none }
+}
+
+// This is none unless the test has begun.
+pub fn Stage.run(self) -> Run? {
+  match self {
+    :started(run) | :reported(run, _) => run
+    :canceled(run, _) => run
+    :waiting | :accepted(_) | :declined(_) => none
+  }
+}
+
+// The water that's been promised or used.
+pub fn Stage.portion(self) -> Portion? { @promise() else @run()?.portion }
+
+pub fn Stage.is_open(self) -> Bool { self is :waiting | :accepted(_) | :started(_) }

@@ -1,16 +1,19 @@
 // What the server saves. Rows are held in memory, and each change is synced to a log on disk before
 // the reply is sent.
+import time
 import server/members
 import server/saved_state
 import server/store
 import ./names
-import ./records { Bottle, Entry, Method, Point, UserName }
+import ./records { Bottle, Entry, Method, Point, Request, UserName }
 import ./roles { Role }
+import ./rules
 
 pub data BottleIndexes {
   label: store.Index<Text>,
   kept: store.Index<Moment>,
   discarded: store.Index<Moment>,
+  sample: store.Index<(Text, time.Date)>,  // the point and the day, unless it's discarded
 }
 
 pub BottleIndexes is store.Indexes<Text, Bottle> {
@@ -20,7 +23,27 @@ pub BottleIndexes is store.Indexes<Text, Bottle> {
       @discarded.add(bottle.collected_at)
     } else {
       @kept.add(bottle.collected_at)
+      @sample.add((bottle.point_id, bottle.day()))
     }
+  }
+}
+
+pub data RequestIndexes {
+  asker: store.Index<Text>,
+  open: store.Index<Moment>,
+  waiting: store.Index<(Text, time.Date)>,  // the point and the day
+  accepted: store.Index<Text>,              // the method
+  bottle: store.Index<Text>,
+}
+
+pub RequestIndexes is store.Indexes<Text, Request> {
+  fn add_keys(edit self, _id: Text, request: Request) {
+    Request { ask, stage } = request
+    @asker.add(ask.asker_id)
+    if stage.is_open() { @open.add(ask.at) }
+    if stage is :waiting { @waiting.add((ask.point_id, ask.day)) }
+    if stage is :accepted(_) { @accepted.add(ask.method_id) }
+    if stage.portion() is some(portion) { @bottle.add(portion.bottle_id) }
   }
 }
 
@@ -30,6 +53,7 @@ pub type State {
   pub points: store.Table<Text, Point> = store.Table(),
   pub methods: store.Table<Text, Method> = store.Table(),
   pub bottles: store.Table<Text, Bottle, store.InMemory, BottleIndexes> = store.Table(),
+  pub requests: store.Table<Text, Request, store.InMemory, RequestIndexes> = store.Table(),
   pub history: store.Table<(Text, Text), Entry> = store.Table(),
 }
 
@@ -37,6 +61,8 @@ pub State is store.Tables
 
 // These are for an id that's in a saved row. Nothing is ever removed, so its row is there.
 pub fn State.point(self, id: Str) -> Point { @points.get(id) else panic("a point is missing") }
+pub fn State.method(self, id: Str) -> Method { @methods.get(id) else panic("a test is missing") }
+pub fn State.bottle(self, id: Str) -> Bottle { @bottles.get(id) else panic("a bottle is missing") }
 
 pub const database = saved_state.Database<State>.new()
 
@@ -57,11 +83,10 @@ pub State is saved_state.Stored {
   // This runs after every change, whichever mutation made it. If a rule is broken, nothing is
   // saved.
   fn rules(before: State, after: State, edit tx: saved_state.Tx) {
-    State { names: user_names, points, methods, bottles, history } = after
-    is_lab = roles.is_in_lab(tx.role)
+    State { names: user_names, points, methods, bottles, requests, history } = after
+    (user_id, now, is_lab) = (copy tx.user_id, tx.now, roles.is_in_lab(tx.role))
 
-    only_own_name =
-      user_names.all_changes(before.names, (member_id, _, _) => member_id == tx.user_id)
+    only_own_name = user_names.all_changes(before.names, (id, _, _) => id == user_id)
     tx.guard_rule("only the laboratory can set someone else's name", only_own_name or is_lab)
 
     lab_keeps_lists = points.all_changes(
@@ -70,11 +95,64 @@ pub State is saved_state.Stored {
     ) and methods.all_changes(before.methods, (_, _, method) => is_lab and method is not none)
     tx.guard_rule("only the laboratory changes its lists, and nothing is removed", lab_keeps_lists)
 
-    lab_keeps_bottles =
-      bottles.all_changes(before.bottles, (_, _, bottle) => is_lab and bottle is not none)
+    lab_keeps_bottles = bottles.all_changes(
+      before.bottles,
+      (_, was, bottle) => rules.may_change_bottle(was, bottle, is_lab),
+    )
     tx.guard_rule("only the laboratory changes a bottle, and none is removed", lab_keeps_bottles)
+
+    origins_stay =
+      bottles.all_changes(before.bottles, (_, was, bottle) => rules.keeps_origin(was, bottle))
+    tx.guard_rule("a bottle that's promised or used keeps its point and time", origins_stay)
+
+    right_people = requests.all_changes(
+      before.requests,
+      (_, was, request) => rules.may_change_request(was, request, user_id, is_lab),
+    )
+    tx.guard_rule("an operator only asks and cancels, and what was asked stays", right_people)
+
+    in_order =
+      requests.all_changes(before.requests, (_, was, request) => rules.moves_in_order(was, request))
+    tx.guard_rule("a request moves in order, and keeps the water that it has used", in_order)
+
+    right_water = requests.all_changes(
+      before.requests,
+      (_, was, request) => rules.promises_right_water(after, was, request, now),
+    )
+    tx.guard_rule("a request is promised fresh water from its point and day", right_water)
+
+    in_time = requests.all_changes(
+      before.requests,
+      (_, was, request) => rules.starts_in_time(after, was, request, now),
+    )
+    tx.guard_rule("no test is started past its age limit", in_time)
 
     history_grows = history.all_old_rows(before.history, _ => false)
     tx.guard_rule("history is only added to", history_grows)
+  }
+
+  // A bottle's type says that what it has promised fits in what's left. These tie its figures to
+  // the requests.
+  fn invariants(before: State, after: State, edit checks: saved_state.Checks) {
+    State { bottles, requests, .. } = after
+    promises_add_up = requests.totals_match(
+      before.requests,
+      key: request => request.stage.promise()?.bottle_id else "",
+      amount: request => request.stage.promise()?.volume else 0,
+      totals: bottles,
+      totals_before: before.bottles,
+      total: bottle => bottle.contents.promised,
+    )
+    checks.guard_rule("a bottle has promised what its accepted requests need", promises_add_up)
+
+    uses_add_up = requests.totals_match(
+      before.requests,
+      key: request => request.stage.run()?.portion.bottle_id else "",
+      amount: request => request.stage.run()?.portion.volume else 0,
+      totals: bottles,
+      totals_before: before.bottles,
+      total: bottle => bottle.contents.used,
+    )
+    checks.guard_rule("a bottle has used what its started tests took", uses_add_up)
   }
 }
