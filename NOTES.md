@@ -33,3 +33,5 @@ The record:
 - A sampling point or a test can be retired, but not removed. It then takes no new bottles or requests, and those that it has go on.
 - Volumes are whole milliliters, up to 50 liters. Age limits are whole hours, up to a year.
 - No two bottles have the same label, even once one is discarded. A bottle can't have been collected in the future.
+- A request's day can't be in the future, or over a year ago. It's taken even if no bottle would do, since one may yet be logged.
+- Nobody can ask for the same test on the same point and day while their last such request is open.

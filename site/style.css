@@ -49,3 +49,49 @@ td strong + .badge, td .badge + .badge { margin-inline-start: 0.5rem }
 .gauge .free { background: var(--water-free) }
 .gauge .promised { background: var(--water-promised) }
 .with-gauge { display: inline-grid; grid-template-columns: 7rem 4.5rem; gap: 0.5rem; align-items: center }
+
+/* A line with an icon, such as a deadline */
+.fact { display: flex; gap: 0.4rem; align-items: start }
+.fact > svg { flex: none; width: 1em; height: 1lh }
+.time-left { white-space: nowrap; font-weight: 600 }
+
+/* Asking */
+.water-choice { display: grid; grid-template-columns: minmax(0, 22rem) minmax(9.5rem, 12rem); gap: 1rem }
+.days { display: grid; grid-template-columns: repeat(auto-fit, minmax(5.5rem, 1fr)); gap: 0.5rem }
+.days button { display: grid; gap: 0.1rem; padding: 0.6rem; text-align: center; color: var(--muted-foreground) }
+.days button, .choice { border: 1px solid var(--border); border-radius: var(--radius) }
+.days strong { font-weight: 600 }
+.days .has-water { color: var(--foreground); box-shadow: inset 0 -4px var(--water-free) }
+.days [aria-pressed=true], .choice:has(:checked) {
+  border-color: var(--primary);
+  background: color-mix(in srgb, var(--primary) 9%, var(--card));
+}
+.test-choices { display: grid; grid-template-columns: repeat(auto-fill, minmax(min(100%, 19rem), 1fr)); gap: 0.6rem }
+.choice { display: flex; gap: 0.75rem; align-items: start; margin: 0; padding: 0.8rem; cursor: pointer; background: var(--card) }
+.choice.unlikely:not(:has(:checked)) { background: none; border-style: dashed }
+.choice-words { display: grid; gap: 0.15rem; font-weight: 400 }
+.choice-words .fact { margin-block-start: 0.25rem; font-size: 0.875em }
+.ask-ending { max-width: 40rem }
+
+/* One request or bottle */
+.title-row { --gap: 0.6rem }
+.with-aside { display: grid; grid-template-columns: minmax(0, 1fr) 18rem; gap: 2.5rem; align-items: start }
+.with-aside > .stack { --gap: 1.5rem }
+.with-aside section { --gap: 0.75rem }
+.question { margin: 0; padding-inline-start: 1rem; border-inline-start: 3px solid var(--water-free) }
+.question p { color: var(--foreground); font-size: 1.1rem }
+.question p, .remark { white-space: pre-wrap; overflow-wrap: anywhere }
+.question small, .timeline small, .facts dt { color: var(--muted-foreground) }
+.result { color: var(--muted-foreground); font-size: 1.25rem }
+.result strong { color: var(--foreground); font-size: 2.5rem; line-height: 1.1; overflow-wrap: anywhere }
+.facts { display: grid; margin: 0 }
+.facts > div { display: flex; gap: 1rem; justify-content: space-between; padding-block: 0.5rem; border-block-end: 1px solid var(--border) }
+.facts dd { margin: 0; font-weight: 600; text-align: end }
+.timeline { margin: 0; padding: 0; list-style: none }
+.timeline li { position: relative; margin: 0; padding: 0 0 0.9rem 1.25rem; overflow-wrap: anywhere }
+.timeline li::before { content: ""; position: absolute; inset: 0.45em auto auto 0; width: 9px; height: 9px; border-radius: 50%; background: var(--water-free) }
+.timeline li:not(:last-child)::after { content: ""; position: absolute; inset: 1.3em auto -0.2em 4px; width: 1px; background: var(--border) }
+
+@media (width < 62rem) {
+  .with-aside { grid-template-columns: minmax(0, 1fr); gap: 1.5rem }
+}

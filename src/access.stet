@@ -1,6 +1,8 @@
 // Who may do what. An export that takes `Staff` is for the laboratory, which may see every row.
 import calls
-import ./records { Method, Point }
+import server/backend { User }
+import ./records { Method, Point, Request }
+import ./roles
 import ./state { State }
 
 pub fn point(db: State, id: Str) -> Point {
@@ -16,4 +18,28 @@ pub fn active_point(db: State, id: Str) -> Point {
 
 pub fn method(db: State, id: Str) -> Method {
   db.methods.get(id) else fail calls.not_found("There's no such test.")
+}
+
+// Finds a test for a new request.
+pub fn active_method(db: State, id: Str) -> Method {
+  found = method(db, id)
+  if found.is_retired {
+    fail calls.invalid("The laboratory no longer offers {found.name}.")
+  }
+
+  found
+}
+
+// An operator can't tell someone else's request from one that doesn't exist.
+pub fn request(db: State, user: User, id: Str) -> Request {
+  claim succeeds
+    == (db.requests.row(id) is some(saved) and (saved.ask.asker_id == user.id or user.role >= 1))
+  claim if succeeds { db.requests.row(id) == result }
+
+  if db.requests.get(id) is some(found)
+      and (found.ask.asker_id == user.id or roles.is_in_lab(user.role)) {
+    return found
+  }
+
+  fail calls.not_found("There's no such request.")
 }

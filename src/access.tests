@@ -1,9 +1,13 @@
 import server/access_test { Customer }
-import server/scenarios { anonymous }
+import server/scenarios { TestClient, anonymous }
 import server/two_worlds
 import ./account { joined, signed_in }
+import ./lab { add_method, bottle_details, date, monday }
 import ./main { play }
 import ./people { invited }
+import ./points { PointDetails }
+import ./bottles
+import ./asking
 
 // This fails if a user can see or change what's another's, or use what's only for staff. It finds
 // each export by itself.
@@ -12,6 +16,10 @@ test "each route keeps users apart" with scenarios {
   access_test.run(play, set_up_users, [
     :shared("/_calls/account/join"),
     :shared("/_calls/reset/*"),
+    // Every operator chooses from the same sampling points and tests.
+    :shared_reply("/_calls/asking/choices"),
+    :shared_input("/_calls/asking/*", "point_id"),
+    :shared_input("/_calls/asking/*", "method_id"),
   ])
 }
 
@@ -43,6 +51,7 @@ fn set_up_users(name: Str) -> Customer {
   expect signed_out.post("/_calls/sign_out", "").status() == 204
   ((clerk, _), (leaver, leaver_id)) =
     (invited("clerk-{name}", :chemist), invited("left-{name}", :chemist))
+  stock_the_lab(name, admin, user)
   Customer {
     people: [user],
     staff: [copy admin, copy clerk],  // They may see every user's data.
@@ -50,4 +59,14 @@ fn set_up_users(name: Str) -> Customer {
     refused: [(signed_out, "/_calls/account/me"), (clerk, only_for_admins)],
     leavers: [(leaver, admin.new_call(Server.people.set_disabled(leaver_id, true)))],
   }
+}
+
+// The laboratory's lists are the same for every operator, so they don't have the operator's name.
+fn stock_the_lab(name: Str, chemist: TestClient, operator: TestClient) {
+  number = name.size
+  point_id =
+    chemist.send(Server.points.add(PointDetails { name: "Train {number}", description: "" }))
+  method_id = add_method(chemist, "Test {number}", 100, 48, "mg/L")
+  _ = chemist.send(Server.bottles.log(bottle_details("B{number}", point_id, monday, "12:00", 5000)))
+  _ = operator.send(Server.asking.ask(point_id, date(monday), method_id, "{name} wonders", false))
 }

@@ -6,6 +6,7 @@ import ./bottles { BottleDetails }
 import ./methods { MethodDetails }
 import ./people { invited }
 import ./points { PointDetails }
+import ./asking
 
 pub data Lab {
   mei: TestClient,  // a chemist
@@ -51,4 +52,9 @@ pub fn bottle_details(
 // Logs a bottle of RO permeate, and returns its id.
 pub fn Lab.log(self, label: Str, volume: Int, day: Str = monday, clock: Str = "12:00") -> Text {
   @mei.send(Server.bottles.log(bottle_details(label, @permeate, day, clock, volume)))
+}
+
+// Asks for a test on RO permeate, and returns the request's id.
+pub fn Lab.ask(self, asker: TestClient, method_id: Str, day: Str = monday) -> Text {
+  asker.send(Server.asking.ask(@permeate, date(day), method_id, "Did it get through?", false))
 }

@@ -3,10 +3,12 @@ import server/backend
 import server/http
 import ./account
 import ./account_mail
+import ./asking
 import ./bottles
 import ./methods
 import ./people
 import ./points
+import ./requests
 import ./reset
 import ./state { database }
 
@@ -20,10 +22,12 @@ pub fn config() -> http.Config {
 // A file's add_routes serves its queries and mutations.
 pub fn add(edit router: backend.Router) {
   account.add_routes(edit router)
+  asking.add_routes(edit router)
   bottles.add_routes(edit router)
   methods.add_routes(edit router)
   people.add_routes(edit router)
   points.add_routes(edit router)
+  requests.add_routes(edit router)
   reset.add_routes(edit router)
   backend.add_sign_out(edit router, database)
   router.background(() => account_mail.send_codes(database))

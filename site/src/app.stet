@@ -3,11 +3,13 @@ import calls { CallError }
 import site
 import ./layout { Frame, Layout }
 import ./account_screen
+import ./ask_screen
 import ./bottles_screen
 import ./home_screen
 import ./methods_screen
 import ./people_screen
 import ./points_screen
+import ./request_screen
 import ./reset_screens
 import ./sign_in { SignInForm }
 

@@ -42,11 +42,20 @@ pub view Shell(children: view()) in Layout {
 
   task live { await Server.follow_changes() }
 
+  // Samples get older even while nobody changes anything.
+  task keep_up_with_the_clock {
+    loop {
+      await sleep(30s)
+      Server.refresh()
+    }
+  }
+
   <div class="shell side">
     <header>
       <a class="brand" href="/"><Icon name={icons.flask_conical}/>"Enough Left"</a>
       <nav>
         <NavLink section=""><Icon name={icons.inbox}/>"Desk"</NavLink>
+        <NavLink section="ask"><Icon name={icons.message_circle_question_mark}/>"Ask"</NavLink>
         if @me.is_in_lab {
           <NavLink section="bottles"><Icon name={icons.milk}/>"Bottles"</NavLink>
           <NavLink section="tests"><Icon name={icons.test_tubes}/>"Tests"</NavLink>

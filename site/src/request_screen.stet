@@ -1,0 +1,90 @@
+// One request, as the person who asked and the laboratory see it.
+import ../../share/singapore
+import ../../share/wording { age_limit, milliliters }
+import ../../src/requests { ShownRequest }
+import ./layout { Shell }
+import ./progress { DeadlineLine, OutlookLine, StatusBadge }
+import ./timeline { Timeline }
+
+view RequestScreen(id: Text) at "/requests/{id}" in Shell {
+  live page = await Server.requests.one(id)
+  live request = @page.request
+
+  <title>"{@request.method}, {@request.point}"</title>
+  <header>
+    <hgroup>
+      <div class="row title-row">
+        <h1>{@request.method}</h1>
+        <StatusBadge progress={@request.progress}/>
+        if @request.is_urgent { <span class="badge danger">"Urgent"</span> }
+      </div>
+      <p>"{@request.point}, sampled on {singapore.day_text(@request.day)}"</p>
+    </hgroup>
+  </header>
+  <div class="with-aside">
+    <div class="stack">
+      if not @request.question.is_blank() {
+        <blockquote class="question">
+          <p>{@request.question}</p><small>{@request.asker}</small>
+        </blockquote>
+      }
+      <Standing request={@request}/>
+    </div>
+    <aside class="stack">
+      <dl class="facts">
+        <div><dt>"Volume needed"</dt><dd>{milliliters(@request.volume)}</dd></div>
+        <div><dt>"Maximum sample age"</dt><dd>{age_limit(@request.max_age_hours)}</dd></div>
+        if @request.bottle is some(label) { <div><dt>"Bottle"</dt><dd>{label}</dd></div> }
+      </dl>
+      <Timeline entries={@page.history}/>
+    </aside>
+  </div>
+}
+
+// Says where the request stands, in a sentence or two.
+view Standing(request: ShownRequest) {
+  live volume = milliliters(request.volume)
+
+  <section class="card stack standing">
+    match request.progress {
+      :waiting(outlook) => {
+        <h2>"Waiting for a chemist to decide"</h2>
+        <OutlookLine outlook={outlook}/>
+      }
+      :accepted(deadline) => {
+        <h2>
+          if deadline.has_passed {
+            "The sample is now too old for this test"
+          } else {
+            "{@volume} has been set aside"
+          }
+        </h2>
+        <DeadlineLine deadline={deadline}/>
+      }
+      :started(at) => {
+        <h2>"The test is running"</h2>
+        <p>"It was started on {singapore.moment_text(at)}."</p>
+      }
+      :reported(reading, unit, comment) => {
+        <h2>"Result"</h2>
+        <p class="result"><strong>{reading}</strong>" {unit}"</p>
+        if not comment.is_blank() { <p class="remark">{comment}</p> }
+      }
+      :declined(reason) => {
+        <h2>"The laboratory has declined this"</h2>
+        <p class="remark">{reason}</p>
+      }
+      :canceled(had_begun, reason) => {
+        <h2>"Canceled"</h2>
+        <p>
+          if had_begun {
+            "The test had begun, so its {@volume} is gone."
+          } else {
+            "No water was used."
+          }
+        </p>
+        if not reason.is_blank() { <p class="remark">{reason}</p> }
+      }
+    }
+  </section>
+}

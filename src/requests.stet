@@ -1,0 +1,72 @@
+// What the person who asked, and the laboratory, can see of a request.
+import time
+import server/backend { Now, User }
+import ./access
+import ./account
+import ./history { ShownEntry }
+import ./records { Request }
+import ./samples { Deadline, Outlook }
+import ./state { State }
+
+pub type Progress =
+  | waiting(outlook: Outlook)
+  | accepted(deadline: Deadline)
+  | started(at: Moment)
+  | reported(value: Text, unit: Text, comment: Text)
+  | declined(reason: Text)
+  | canceled(had_begun: Bool, reason: Text)
+
+// `bottle` is the label of the one that's been promised or used.
+pub data ShownRequest {
+  key id: Text,
+  method: Text,
+  point: Text,
+  day: time.Date,
+  asker: Text,
+  asked_at: Moment,
+  question: Text,
+  is_urgent: Bool,
+  volume: Int,
+  max_age_hours: Int,
+  bottle: Text?,
+  progress: Progress,
+}
+
+pub fn shown(db: State, id: Str, request: Request, now: Moment) -> ShownRequest {
+  Request { ask, stage } = request
+  method = db.method(ask.method_id)
+  ShownRequest {
+    id,
+    method: method.name,
+    point: db.point(ask.point_id).name,
+    day: ask.day,
+    asker: account.name_of(db, ask.asker_id),
+    asked_at: ask.at,
+    question: ask.question,
+    is_urgent: ask.is_urgent,
+    volume: stage.portion()?.volume else method.volume,
+    max_age_hours: method.max_age_hours,
+    bottle: stage.portion().map(portion => Text(db.bottle(portion.bottle_id).label)),
+    progress: progress_of(db, request, now),
+  }
+}
+
+fn progress_of(db: State, request: Request, now: Moment) -> Progress {
+  method = db.method(request.ask.method_id)
+  match request.stage {
+    :waiting => :waiting(samples.outlook(db, method, request.ask.point_id, request.ask.day, now))
+    :accepted(portion) =>
+      :accepted(samples.deadline(db.bottle(portion.bottle_id).collected_at, method, now))
+    :started(run) => :started(run.started_at)
+    :reported(_, finding) => :reported(finding.value, finding.unit, finding.comment)
+    :declined(reason) => :declined(reason)
+    :canceled(run, reason) => :canceled(run is not none, reason)
+  }
+}
+
+pub data RequestPage { request: ShownRequest, history: List<ShownEntry> }
+
+export query one(user: User, db: State, now: Now, id: Text) -> RequestPage {
+  request = access.request(db, user, id)
+  RequestPage { request: shown(db, id, request, now), history: history.of(db, id) }
+}

@@ -1,0 +1,42 @@
+// Gathers what matching.stet needs to know about the water from one sampling point and day.
+import time
+import ./matching { Need, Stock }
+import ./records { Bottle, Method }
+import ./state { State }
+
+pub fn stock_of(id: Str, bottle: Bottle) -> Stock {
+  Stock { id, collected_at: bottle.collected_at, free: bottle.contents.free() }
+}
+
+pub fn need_of(id: Str, method: Method) -> Need {
+  Need { id, volume: method.volume, max_age_hours: method.max_age_hours }
+}
+
+fn stocks(db: State, point_id: Str, day: time.Date) -> List<Stock> {
+  db.bottles
+    .all_with_key(it => it.sample, (point_id, day))
+    .map(row => stock_of(row.key(), row.value()))
+}
+
+// The server works out what's `left`, since a device's clock may be wrong.
+pub data Deadline { at: Moment, left: time.Seconds, has_passed: Bool }
+
+pub fn deadline(collected_at: Moment, method: Method, now: Moment) -> Deadline {
+  at = matching.start_by(collected_at, method.max_age_hours)
+  Deadline { at, left: (at - now).round_down(1s), has_passed: now > at }
+}
+
+// Whether a test could be run now. The deadline is that of the freshest bottle that would do.
+pub type Outlook = possible(deadline: Deadline) | too_little | too_old | no_bottle
+
+pub fn outlook(db: State, method: Method, point_id: Str, day: time.Date, now: Moment) -> Outlook {
+  need = need_of("", method)
+  kept = stocks(db, point_id, day)
+  best = kept.min_by(it => (Int(matching.fit(need, it, now)), now - it.collected_at))
+    else return :no_bottle
+  match matching.fit(need, best, now) {
+    :suitable => :possible(deadline(best.collected_at, method, now))
+    :too_little => :too_little
+    :too_old => :too_old
+  }
+}
