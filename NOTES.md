@@ -35,3 +35,7 @@ The record:
 - No two bottles have the same label, even once one is discarded. A bottle can't have been collected in the future.
 - A request's day can't be in the future, or over a year ago. It's taken even if no bottle would do, since one may yet be logged.
 - Nobody can ask for the same test on the same point and day while their last such request is open.
+- The suggested bottle is the suitable one that leaves the fewest other requests short, then the freshest, then the emptiest. A warning doesn't stop a chemist, who can accept anyway.
+- A chemist is also warned if the other requests would each fit but may not fit together. With several bottles, that warning can be needless.
+- A chemist can return an accepted request to waiting, or decline it, and its water is then free again. Declining takes a reason, which the operator reads.
+- A test's volume can't be changed while it has accepted requests. A new age limit applies at once to every request that hasn't been started.

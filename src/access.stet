@@ -1,7 +1,7 @@
 // Who may do what. An export that takes `Staff` is for the laboratory, which may see every row.
 import calls
 import server/backend { User }
-import ./records { Method, Point, Request }
+import ./records { Bottle, Method, Point, Request }
 import ./roles
 import ./state { State }
 
@@ -42,4 +42,13 @@ pub fn request(db: State, user: User, id: Str) -> Request {
   }
 
   fail calls.not_found("There's no such request.")
+}
+
+// This is for an export that takes `Staff`.
+pub fn any_request(db: State, id: Str) -> Request {
+  db.requests.get(id) else fail calls.not_found("There's no such request.")
+}
+
+pub fn bottle(db: State, id: Str) -> Bottle {
+  db.bottles.get(id) else fail calls.not_found("There's no such bottle.")
 }

@@ -21,3 +21,17 @@ pub fn Contents.free(self) -> Amount {
 
   @left() - @promised
 }
+
+pub fn Contents.promising(self, volume: Volume) -> Contents {
+  proved require volume <= @free()
+  claim result.free() == @free() - volume and result.left() == @left() and result.used == @used
+
+  Contents { ..self, promised: @promised + volume }
+}
+
+pub fn Contents.releasing(self, volume: Volume) -> Contents {
+  require volume <= @promised
+  claim result.free() == @free() + volume and result.left() == @left() and result.used == @used
+
+  Contents { ..self, promised: @promised - volume }
+}

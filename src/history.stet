@@ -1,7 +1,8 @@
 // Who did what to each bottle and request.
 import server/backend { Tx }
+import ../share/wording { milliliters }
 import ./account
-import ./records { Entry }
+import ./records { Entry, Portion }
 import ./state { State }
 
 pub data ShownEntry { key id: Text, author: Text, at: Moment, text: Text }
@@ -17,4 +18,21 @@ pub fn of(db: State, subject_id: Str) -> List<ShownEntry> {
 
 pub fn shown(db: State, id: Str, entry: Entry) -> ShownEntry {
   ShownEntry { id, author: account.name_of(db, entry.author_id), at: entry.at, text: entry.text }
+}
+
+// What a request's step does to its water.
+pub table Flow | verb: Str   | preposition: Str {
+  promised     | "promising" | "from"
+  returned     | "returning" | "to"
+}
+
+// Adds a line to a request's history, as in "accepted it, promising 100 mL from bottle A1". If
+// water is moved, the bottle gets one too, as in "accepted Nitrate for Raj, promising 100 mL".
+pub fn add_step(edit db: State, edit tx: Tx, id: Str, deed: Str, portion: Portion?, flow: Flow) {
+  water = portion else return add(edit db, edit tx, id, "{deed} it")
+  ask = db.request(id).ask
+  (volume, label) = (milliliters(water.volume), db.bottle(water.bottle_id).label)
+  subject = "{db.method(ask.method_id).name} for {account.name_of(db, ask.asker_id)}"
+  add(edit db, edit tx, id, "{deed} it, {flow.verb} {volume} {flow.preposition} bottle {label}")
+  add(edit db, edit tx, water.bottle_id, "{deed} {subject}, {flow.verb} {volume}")
 }

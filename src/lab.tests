@@ -1,8 +1,12 @@
 // The small laboratory that most scenes start with. A scene begins on Monday 1 March 2027, just
 // after 17:00 in Singapore.
+import calls { Seen }
 import time
+import extra/data_table { Query }
 import server/scenarios { TestClient }
 import ./bottles { BottleDetails }
+import ./deciding { Terms }
+import ./requests { Ticket }
 import ./methods { MethodDetails }
 import ./people { invited }
 import ./points { PointDetails }
@@ -57,4 +61,25 @@ pub fn Lab.log(self, label: Str, volume: Int, day: Str = monday, clock: Str = "1
 // Asks for a test on RO permeate, and returns the request's id.
 pub fn Lab.ask(self, asker: TestClient, method_id: Str, day: Str = monday) -> Text {
   asker.send(Server.asking.ask(@permeate, date(day), method_id, "Did it get through?", false))
+}
+
+// The terms that Mei would be shown now.
+pub fn Lab.terms(self, request_id: Str, bottle_id: Str) -> Seen<Terms> {
+  offers = @mei.send(Server.deciding.offers(request_id))
+  Seen.of((offers.first_where(it => it.bottle.id == bottle_id) else panic("not offered")).terms)
+}
+
+pub fn Lab.accept(self, request_id: Str, bottle_id: Str) {
+  @mei.send(Server.deciding.accept(@terms(request_id, bottle_id)))
+}
+
+pub fn Lab.ticket(self, request_id: Str) -> Seen<Ticket> {
+  Seen.of(@mei.send(Server.requests.one(request_id)).ticket)
+}
+
+// Gives a bottle's free, promised and used milliliters.
+pub fn Lab.level(self, bottle_id: Str) -> (Int, Int, Int) {
+  kept = @mei.send(Server.bottles.list(:kept, Query {})).rows
+  level = (kept.first_where(it => it.id == bottle_id) else panic("not listed")).level
+  (level.free, level.promised, level.used)
 }

@@ -43,8 +43,21 @@ export mutation update(
 ) -> MethodDetails {
   saved = access.method(db, id)
   details = change.over(details_of(saved))
+  if details.volume != saved.volume { check_none_promised(db, id) }
   save(edit db, id, details)
   details
+}
+
+// Otherwise a test could start with less water than it needs.
+fn check_none_promised(db: State, id: Str) {
+  count = db.requests.count_by(it => it.accepted, id)
+  if count > 0 {
+    promised = "This volume is promised to {count.with_noun("request", "requests")}."
+    fail calls.invalid(
+      "{promised} Start each one, or return it to waiting, first.",
+      field: "volume",
+    )
+  }
 }
 
 fn save(edit db: State, id: Str, details: MethodDetails) {

@@ -46,6 +46,9 @@ pub data Entry { author_id: Text, at: Moment, text: Text }
 
 pub type Remark = Text where it.char_count() <= 2_000, "Keep this to 2,000 characters."
 
+pub type Reason = Text
+  where not it.is_blank() and it.char_count() <= 2_000, "Say why, in up to 2,000 characters."
+
 // A result is text, since it may be "< 0.5" or "Not detected".
 pub type Reading = Text
   where not it.is_blank() and it.char_count() <= 40, "Enter a result of up to 40 characters."

@@ -1,10 +1,12 @@
 // What the person who asked, and the laboratory, can see of a request.
+import calls { Seen }
 import time
 import server/backend { Now, User }
 import ./access
 import ./account
 import ./history { ShownEntry }
 import ./records { Request }
+import ./roles
 import ./samples { Deadline, Outlook }
 import ./state { State }
 
@@ -64,9 +66,32 @@ fn progress_of(db: State, request: Request, now: Moment) -> Progress {
   }
 }
 
-pub data RequestPage { request: ShownRequest, history: List<ShownEntry> }
+// What a decision about a request passes back. Each step adds to its history, so `revision` differs
+// even if it has left a stage and come back to it.
+pub data Ticket { id: Text, revision: Int }
+
+fn ticket(db: State, id: Str) -> Ticket { Ticket { id, revision: db.history.count_under(id) } }
+
+pub data RequestPage {
+  request: ShownRequest,
+  ticket: Ticket,
+  history: List<ShownEntry>,
+  is_in_lab: Bool,
+}
 
 export query one(user: User, db: State, now: Now, id: Text) -> RequestPage {
   request = access.request(db, user, id)
-  RequestPage { request: shown(db, id, request, now), history: history.of(db, id) }
+  RequestPage {
+    request: shown(db, id, request, now),
+    ticket: ticket(db, id),
+    history: history.of(db, id),
+    is_in_lab: roles.is_in_lab(user.role),
+  }
+}
+
+// Refuses a decision that was made on a screen that's out of date, and says what was missed.
+pub fn check_seen(db: State, seen: Seen<Ticket>) {
+  latest = history.of(db, seen.value.id).last().map(entry => "{entry.author} {entry.text}") else ""
+  message = "This request has changed since you saw it: {latest}. Nothing was saved."
+  seen.check_unchanged(ticket(db, seen.value.id), message: message)
 }

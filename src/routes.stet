@@ -5,6 +5,7 @@ import ./account
 import ./account_mail
 import ./asking
 import ./bottles
+import ./deciding
 import ./methods
 import ./people
 import ./points
@@ -24,6 +25,7 @@ pub fn add(edit router: backend.Router) {
   account.add_routes(edit router)
   asking.add_routes(edit router)
   bottles.add_routes(edit router)
+  deciding.add_routes(edit router)
   methods.add_routes(edit router)
   people.add_routes(edit router)
   points.add_routes(edit router)

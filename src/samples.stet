@@ -1,7 +1,7 @@
 // Gathers what matching.stet needs to know about the water from one sampling point and day.
 import time
-import ./matching { Need, Stock }
-import ./records { Bottle, Method }
+import ./matching { Need, Prospect, Stock }
+import ./records { Ask, Bottle, Method }
 import ./state { State }
 
 pub fn stock_of(id: Str, bottle: Bottle) -> Stock {
@@ -39,4 +39,17 @@ pub fn outlook(db: State, method: Method, point_id: Str, day: time.Date, now: Mo
     :too_little => :too_little
     :too_old => :too_old
   }
+}
+
+// Gives each bottle's prospect for a waiting request, with the best first.
+pub fn prospects(db: State, id: Str, ask: Ask, now: Moment) -> List<Prospect> {
+  var others = List<Need>()
+  for row in db.requests.all_with_key(it => it.waiting, (ask.point_id, ask.day)) {
+    if row.key() != id {
+      others.push(need_of(row.key(), db.method(row.value().ask.method_id)))
+    }
+  }
+
+  need = need_of(id, db.method(ask.method_id))
+  matching.prospects(need, stocks(db, ask.point_id, ask.day), others, now)
 }

@@ -62,6 +62,11 @@ pub State is store.Tables
 // These are for an id that's in a saved row. Nothing is ever removed, so its row is there.
 pub fn State.point(self, id: Str) -> Point { @points.get(id) else panic("a point is missing") }
 pub fn State.method(self, id: Str) -> Method { @methods.get(id) else panic("a test is missing") }
+
+pub fn State.request(self, id: Str) -> Request {
+  @requests.get(id) else panic("a request is missing")
+}
+
 pub fn State.bottle(self, id: Str) -> Bottle { @bottles.get(id) else panic("a bottle is missing") }
 
 pub const database = saved_state.Database<State>.new()

@@ -6,6 +6,10 @@ import widgets/dialog
 // the div.
 pub view Field(label: Str, ...input) {<div><label>{label} <input .../></label></div>}
 
+pub view TextArea(label: Str, ...textarea) {
+  <div><label>{label} <textarea ...></textarea></label></div>
+}
+
 // The top of a screen. Its children are the screen's buttons.
 pub view Heading(title: Str, detail: Str, children: view()) {
   <title>{title}</title>

@@ -3,6 +3,8 @@ import ../../share/singapore
 import ../../share/wording { age_limit, milliliters }
 import ../../src/requests { ShownRequest }
 import ./layout { Shell }
+import ./offers { Offers }
+import ./request_actions { Actions }
 import ./progress { DeadlineLine, OutlookLine, StatusBadge }
 import ./timeline { Timeline }
 
@@ -28,7 +30,8 @@ view RequestScreen(id: Text) at "/requests/{id}" in Shell {
           <p>{@request.question}</p><small>{@request.asker}</small>
         </blockquote>
       }
-      <Standing request={@request}/>
+      <Standing request={@request}><Actions page={@page}/></Standing>
+      if @page.is_in_lab and @request.progress is :waiting(_) { <Offers request_id={id}/> }
     </div>
     <aside class="stack">
       <dl class="facts">
@@ -41,8 +44,8 @@ view RequestScreen(id: Text) at "/requests/{id}" in Shell {
   </div>
 }
 
-// Says where the request stands, in a sentence or two.
-view Standing(request: ShownRequest) {
+// Says where the request stands, in a sentence or two. Its children are the buttons.
+view Standing(request: ShownRequest, children: view()) {
   live volume = milliliters(request.volume)
 
   <section class="card stack standing">
@@ -86,5 +89,6 @@ view Standing(request: ShownRequest) {
         if not reason.is_blank() { <p class="remark">{reason}</p> }
       }
     }
+    children()
   </section>
 }

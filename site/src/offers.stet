@@ -1,0 +1,112 @@
+// The bottles that a chemist could give to a waiting request.
+import calls
+import icons { Icon }
+import locale
+import widgets/dialog
+import ../../share/singapore
+import ../../share/wording { milliliters }
+import ../../src/deciding { Offer, Rival, Terms }
+import ./gauge { Gauge }
+import ./progress { DeadlineLine }
+
+pub view Offers(request_id: Text) {
+  live offers = Server.deciding.offers(request_id)
+
+  if @offers is some(offers) {
+    <section class="stack">
+      <h2>"Bottles from that point and day"</h2>
+      if offers.is_empty() {
+        <p class="empty">
+          <span>
+            "None is in storage. If there's one in the fridge, " <a href="/bottles">"log it"</a> "."
+          </span>
+        </p>
+      }
+      for i, offer in offers key offer.bottle.id { <OfferCard offer={offer} is_first={i == 0}/> }
+    </section>
+  }
+}
+
+view OfferCard(offer: Offer, is_first: Bool) {
+  live bottle = offer.bottle
+  live is_suitable = offer.fit is :suitable
+  live free = milliliters(@bottle.level.free)
+
+  <article class="card stack offer" class.unsuitable={not @is_suitable}>
+    <div class="row">
+      <h3>{@bottle.label}</h3>
+      match offer.fit {
+        :suitable => if is_first { <span class="badge success">"Suggested"</span> }
+        :too_little => <span class="badge danger">"Not enough"</span>
+        :too_old => <span class="badge danger">"Too old"</span>
+      }
+      <small class="muted end">
+        "Collected {singapore.moment_text(@bottle.collected_at)}"
+        if not @bottle.shelf.is_blank() { " · {@bottle.shelf}" }
+      </small>
+    </div>
+    <Gauge level={@bottle.level} taking={if @is_suitable { offer.terms.volume } else { 0 }}/>
+    <div class="row">
+      <div class="offer-facts">
+        <span class="fact">
+          <Icon name={icons.droplet}/>
+          if @is_suitable {
+            "{@free} free, and {milliliters(@bottle.level.free - offer.terms.volume)} after this"
+          } else {
+            "{@free} free"
+          }
+        </span>
+        <DeadlineLine deadline={offer.deadline}/>
+      </div>
+      if @is_suitable {
+        <AcceptButton offer={offer} class="end" class.primary={is_first}/>
+      }
+    </div>
+    if warning(offer.terms) is some(text) {
+      <p class="alert warning"><Icon name={icons.triangle_alert}/><span>{text}</span></p>
+    }
+  </article>
+}
+
+view AcceptButton(offer: Offer, ...button) {
+  live decision = calls.deciding_on(offer.terms)
+
+  <button
+    on.click={if await is_sure(offer.terms) { await Server.deciding.accept(@decision.seen) }}
+    ...
+  >
+    "Accept with {offer.bottle.label}"
+  </button>
+}
+
+fn is_sure(terms: Terms) -> Bool {
+  detail = warning(terms) else return true
+  await dialog.confirm(
+    "Accept it anyway?",
+    detail: detail,
+    accept: "Accept anyway",
+    decline: "Go back",
+  )
+}
+
+fn warning(terms: Terms) -> Text? {
+  var sentences = List<Text>()
+  if not terms.left_short.is_empty() {
+    sentences.push("This would leave too little for {listed(terms.left_short)}.")
+  }
+
+  if not terms.crowded.is_empty() {
+    sentences.push("There may not be enough left for all of {listed(terms.crowded)}.")
+  }
+
+  if sentences.is_empty() { none } else { sentences.join(" ") }
+}
+
+fn listed(rivals: [Rival]) -> Text {
+  described = rivals.map(rival => {
+    urgency = if rival.is_urgent { "urgent " } else { "" }
+    "{rival.asker}'s {urgency}{rival.method} ({milliliters(rival.volume)})"
+  })
+
+  locale.list(described)
+}

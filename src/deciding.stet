@@ -1,0 +1,106 @@
+// A chemist's decision on a waiting request: which bottle to give it, or whether to decline it.
+import calls { Seen }
+import server/backend { Now, Staff, Tx }
+import ./access
+import ./account
+import ./bottles { ShownBottle }
+import ./history
+import ./matching { Fit, Need, Prospect }
+import ./records { Ask, Reason }
+import ./requests { Ticket }
+import ./samples { Deadline }
+import ./state { State }
+import ./workflow
+
+// Another waiting request, which wants the same water.
+pub data Rival { key id: Text, method: Text, asker: Text, volume: Int, is_urgent: Bool }
+
+// What a chemist agrees to by accepting. If any of it has changed since they saw it, they're asked
+// again. A change in the bottle's level that harms nobody isn't part of it.
+pub data Terms {
+  request_id: Text,
+  bottle_id: Text,
+  volume: Int,
+  start_by: Moment,
+  left_short: List<Rival>,
+  crowded: List<Rival>,
+}
+
+pub data Offer { bottle: ShownBottle, fit: Fit, deadline: Deadline, terms: Terms }
+
+// Gives every bottle from the request's point and day, with the one to suggest first.
+export query offers(_: Staff, db: State, now: Now, id: Text) -> List<Offer> {
+  request = access.any_request(db, id)
+  if request.stage is :waiting { offers_for(db, id, request.ask, now) } else { [] }
+}
+
+pub fn offers_for(db: State, id: Str, ask: Ask, now: Moment) -> List<Offer> {
+  samples.prospects(db, id, ask, now).map(prospect => offer_of(db, id, ask, prospect, now))
+}
+
+fn offer_of(db: State, id: Str, ask: Ask, prospect: Prospect, now: Moment) -> Offer {
+  (bottle_id, method) = (copy prospect.stock.id, db.method(ask.method_id))
+  deadline = samples.deadline(prospect.stock.collected_at, method, now)
+  Offer {
+    bottle: bottles.shown(db, bottle_id, db.bottle(bottle_id), now),
+    fit: prospect.fit,
+    deadline,
+    terms: Terms {
+      request_id: id,
+      bottle_id,
+      volume: method.volume,
+      start_by: deadline.at,
+      left_short: prospect.left_short.map(need => rival_of(db, need)),
+      crowded: prospect.crowded.map(need => rival_of(db, need)),
+    },
+  }
+}
+
+fn rival_of(db: State, need: Need) -> Rival {
+  ask = db.request(need.id).ask
+  Rival {
+    id: need.id,
+    method: db.method(ask.method_id).name,
+    asker: account.name_of(db, ask.asker_id),
+    volume: need.volume,
+    is_urgent: ask.is_urgent,
+  }
+}
+
+export mutation accept(_: Staff, edit db: State, edit tx: Tx, seen: Seen<Terms>) {
+  Terms { request_id: id, bottle_id, .. } = seen.value
+  request = access.any_request(db, id)
+
+  // This comes first since its refusals say more than that something has changed.
+  workflow.check_acceptable(
+    request,
+    db.method(request.ask.method_id),
+    access.bottle(db, bottle_id),
+    tx.now,
+  )
+  current = offers_for(db, id, request.ask, tx.now).first_where(it => it.bottle.id == bottle_id)
+    else panic("an acceptable bottle is always offered")
+  seen.check_unchanged(
+    current.terms,
+    message: "What this would mean has changed since you saw it, so it wasn't accepted. Look again.",
+  )
+
+  workflow.accept(edit db, id, bottle_id, tx.now)
+  history.add_step(edit db, edit tx, id, "accepted", db.request(id).stage.promise(), :promised)
+}
+
+export mutation put_back(_: Staff, edit db: State, edit tx: Tx, seen: Seen<Ticket>) {
+  id = seen.value.id
+  promised = access.any_request(db, id).stage.promise()
+  requests.check_seen(db, seen)
+  workflow.put_back(edit db, id)
+  history.add_step(edit db, edit tx, id, "reopened", promised, :returned)
+}
+
+export mutation decline(_: Staff, edit db: State, edit tx: Tx, seen: Seen<Ticket>, reason: Reason) {
+  id = seen.value.id
+  promised = access.any_request(db, id).stage.promise()
+  requests.check_seen(db, seen)
+  workflow.decline(edit db, id, reason)
+  history.add_step(edit db, edit tx, id, "declined", promised, :returned)
+}

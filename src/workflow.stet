@@ -1,0 +1,94 @@
+// The steps that a request takes, and what each does to the water in its bottle.
+import calls
+import ../share/singapore
+import ../share/wording { milliliters }
+import ./matching
+import ./records { Bottle, Method, Portion, Remark, Request, Stage }
+import ./state { State }
+
+// The rules would all hold if every request were refused, so this claims just when one isn't.
+pub fn check_acceptable(request: Request, method: Method, bottle: Bottle, now: Moment) {
+  claim succeeds
+    == (request.stage is :waiting
+      and bottle.point_id == request.ask.point_id
+      and bottle.day() == request.ask.day
+      and not bottle.is_discarded
+      and now <= bottle.collected_at + 1h * method.max_age_hours
+      and bottle.contents.promised + method.volume <= bottle.contents.left())
+
+  if request.stage is not :waiting { fail wrong_stage(request.stage) }
+  if bottle.point_id != request.ask.point_id or bottle.day() != request.ask.day {
+    fail calls.invalid("Bottle {bottle.label} isn't from that sampling point and day.")
+  }
+
+  if bottle.is_discarded {
+    fail calls.invalid("Bottle {bottle.label} has been discarded.")
+  }
+
+  check_is_fresh(method, bottle, now)
+  if method.volume > bottle.contents.free() {
+    (free, needed) = (milliliters(bottle.contents.free()), milliliters(method.volume))
+    fail calls.invalid(
+      "Bottle {bottle.label} has only {free} free now, and this test needs {needed}."
+    )
+  }
+}
+
+fn check_is_fresh(method: Method, bottle: Bottle, now: Moment) {
+  start_by = matching.start_by(bottle.collected_at, method.max_age_hours)
+  if now > start_by {
+    deadline = singapore.moment_text(start_by)
+    fail calls.invalid(
+      "Bottle {bottle.label} is too old for this test, which had to start by {deadline}."
+    )
+  }
+}
+
+pub fn accept(edit db: State, id: Str, bottle_id: Str, now: Moment) {
+  request = db.request(id)
+  method = db.method(request.ask.method_id)
+  var bottle = db.bottle(bottle_id)
+  check_acceptable(request, method, bottle, now)
+  bottle.contents = bottle.contents.promising(method.volume)
+  db.bottles.put(bottle_id, bottle)
+  db.requests.put(id, Request {
+    ..request,
+    stage: :accepted(Portion { bottle_id, volume: method.volume }),
+  })
+}
+
+// Takes back an acceptance, so that another bottle can be chosen or another request can go first.
+pub fn put_back(edit db: State, id: Str) {
+  request = db.request(id)
+  if request.stage is not :accepted(_) { fail wrong_stage(request.stage) }
+  release_and_move(edit db, id, :waiting)
+}
+
+pub fn decline(edit db: State, id: Str, reason: Remark) {
+  request = db.request(id)
+  if request.stage is not (:waiting | :accepted(_)) { fail wrong_stage(request.stage) }
+  release_and_move(edit db, id, :declined(reason))
+}
+
+// Gives back any water that's promised to the request. A test that has begun has none.
+fn release_and_move(edit db: State, id: Str, take stage: Stage) {
+  request = db.request(id)
+  if request.stage is :accepted(portion) {
+    var bottle = db.bottle(portion.bottle_id)
+    bottle.contents = bottle.contents.releasing(portion.volume)
+    db.bottles.put(portion.bottle_id, bottle)
+  }
+
+  db.requests.put(id, Request { ..request, stage })
+}
+
+fn wrong_stage(stage: Stage) -> calls.CallError {
+  calls.invalid(match stage {
+    :waiting => "This request hasn't been accepted."
+    :accepted(_) => "This request has already been accepted, and its test hasn't been started."
+    :started(_) => "This test has already been started."
+    :reported(_, _) => "This test already has its result."
+    :declined(_) => "This request has been declined."
+    :canceled(_, _) => "This request has been canceled."
+  })
+}
