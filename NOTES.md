@@ -39,3 +39,6 @@ The record:
 - A chemist is also warned if the other requests would each fit but may not fit together. With several bottles, that warning can be needless.
 - A chemist can return an accepted request to waiting, or decline it, and its water is then free again. Declining takes a reason, which the operator reads.
 - A test's volume can't be changed while it has accepted requests. A new age limit applies at once to every request that hasn't been started.
+- A test may start at the very moment of its limit. An accepted request that misses it keeps its water until a chemist reopens or declines it, or it's canceled.
+- A chemist can cancel someone else's request, as when a run fails, but has to say why.
+- A result can be corrected, and the history keeps the earlier value.

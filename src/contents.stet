@@ -35,3 +35,11 @@ pub fn Contents.releasing(self, volume: Volume) -> Contents {
 
   Contents { ..self, promised: @promised - volume }
 }
+
+// Takes out water that was promised, so what's free for others doesn't change.
+pub fn Contents.using(self, volume: Volume) -> Contents {
+  require volume <= @promised
+  claim result.free() == @free() and result.left() == @left() - volume
+
+  Contents { ..self, promised: @promised - volume, used: @used + volume }
+}

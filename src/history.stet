@@ -23,6 +23,7 @@ pub fn shown(db: State, id: Str, entry: Entry) -> ShownEntry {
 // What a request's step does to its water.
 pub table Flow | verb: Str   | preposition: Str {
   promised     | "promising" | "from"
+  used         | "using"     | "from"
   returned     | "returning" | "to"
 }
 

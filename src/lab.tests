@@ -11,6 +11,7 @@ import ./methods { MethodDetails }
 import ./people { invited }
 import ./points { PointDetails }
 import ./asking
+import ./testing
 
 pub data Lab {
   mei: TestClient,  // a chemist
@@ -82,4 +83,10 @@ pub fn Lab.level(self, bottle_id: Str) -> (Int, Int, Int) {
   kept = @mei.send(Server.bottles.list(:kept, Query {})).rows
   level = (kept.first_where(it => it.id == bottle_id) else panic("not listed")).level
   (level.free, level.promised, level.used)
+}
+
+pub fn Lab.start(self, request_id: Str) { @mei.send(Server.testing.start(@ticket(request_id))) }
+
+pub fn Lab.report(self, request_id: Str, reading: Str) {
+  @mei.send(Server.testing.report(@ticket(request_id), reading, ""))
 }

@@ -70,6 +70,8 @@ pub data Portion { bottle_id: Text, volume: Volume }
 pub data Run { portion: Portion, started_at: Moment, start_by: Moment }
 pub data Finding { value: Reading, unit: Unit, comment: Remark }
 
+pub fn Finding.text(self) -> Text { "{@value} {@unit}".trim() }
+
 pub type Stage =
   | waiting
   | accepted(portion: Portion)
@@ -92,6 +94,10 @@ pub fn Stage.run(self) -> Run? {
     :canceled(run, _) => run
     :waiting | :accepted(_) | :declined(_) => none
   }
+}
+
+pub fn Stage.finding(self) -> Finding? {
+  if self is :reported(_, finding) { finding } else { none }
 }
 
 // The water that's been promised or used.

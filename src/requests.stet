@@ -14,7 +14,7 @@ pub type Progress =
   | waiting(outlook: Outlook)
   | accepted(deadline: Deadline)
   | started(at: Moment)
-  | reported(value: Text, unit: Text, comment: Text)
+  | reported(value: Text, comment: Text)
   | declined(reason: Text)
   | canceled(had_begun: Bool, reason: Text)
 
@@ -30,6 +30,7 @@ pub data ShownRequest {
   is_urgent: Bool,
   volume: Int,
   max_age_hours: Int,
+  unit: Text,
   bottle: Text?,
   progress: Progress,
 }
@@ -48,6 +49,7 @@ pub fn shown(db: State, id: Str, request: Request, now: Moment) -> ShownRequest 
     is_urgent: ask.is_urgent,
     volume: stage.portion()?.volume else method.volume,
     max_age_hours: method.max_age_hours,
+    unit: stage.finding()?.unit else method.unit,
     bottle: stage.portion().map(portion => Text(db.bottle(portion.bottle_id).label)),
     progress: progress_of(db, request, now),
   }
@@ -60,7 +62,7 @@ fn progress_of(db: State, request: Request, now: Moment) -> Progress {
     :accepted(portion) =>
       :accepted(samples.deadline(db.bottle(portion.bottle_id).collected_at, method, now))
     :started(run) => :started(run.started_at)
-    :reported(_, finding) => :reported(finding.value, finding.unit, finding.comment)
+    :reported(_, finding) => :reported(finding.value, finding.comment)
     :declined(reason) => :declined(reason)
     :canceled(run, reason) => :canceled(run is not none, reason)
   }
@@ -76,6 +78,7 @@ pub data RequestPage {
   request: ShownRequest,
   ticket: Ticket,
   history: List<ShownEntry>,
+  is_own: Bool,
   is_in_lab: Bool,
 }
 
@@ -85,6 +88,7 @@ export query one(user: User, db: State, now: Now, id: Text) -> RequestPage {
     request: shown(db, id, request, now),
     ticket: ticket(db, id),
     history: history.of(db, id),
+    is_own: request.ask.asker_id == user.id,
     is_in_lab: roles.is_in_lab(user.role),
   }
 }

@@ -3,7 +3,7 @@ import calls
 import ../share/singapore
 import ../share/wording { milliliters }
 import ./matching
-import ./records { Bottle, Method, Portion, Remark, Request, Stage }
+import ./records { Bottle, Finding, Method, Portion, Remark, Request, Run, Stage }
 import ./state { State }
 
 // The rules would all hold if every request were refused, so this claims just when one isn't.
@@ -68,6 +68,37 @@ pub fn decline(edit db: State, id: Str, reason: Remark) {
   request = db.request(id)
   if request.stage is not (:waiting | :accepted(_)) { fail wrong_stage(request.stage) }
   release_and_move(edit db, id, :declined(reason))
+}
+
+pub fn start(edit db: State, id: Str, now: Moment) {
+  request = db.request(id)
+  :accepted(portion) = request.stage else fail wrong_stage(request.stage)
+  method = db.method(request.ask.method_id)
+  var bottle = db.bottle(portion.bottle_id)
+  check_is_fresh(method, bottle, now)
+
+  start_by = matching.start_by(bottle.collected_at, method.max_age_hours)
+  bottle.contents = bottle.contents.using(portion.volume)
+  db.bottles.put(portion.bottle_id, bottle)
+  db.requests.put(id, Request {
+    ..request,
+    stage: :started(Run { portion, started_at: now, start_by }),
+  })
+}
+
+pub fn report(edit db: State, id: Str, finding: Finding) {
+  request = db.request(id)
+  match request.stage {
+    :started(run) | :reported(run, _) =>
+      db.requests.put(id, Request { ..request, stage: :reported(run, finding) })
+    else => fail wrong_stage(request.stage)
+  }
+}
+
+pub fn cancel(edit db: State, id: Str, reason: Remark) {
+  request = db.request(id)
+  if not request.stage.is_open() { fail wrong_stage(request.stage) }
+  release_and_move(edit db, id, :canceled(request.stage.run(), reason))
 }
 
 // Gives back any water that's promised to the request. A test that has begun has none.

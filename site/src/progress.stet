@@ -13,7 +13,7 @@ pub view StatusBadge(progress: Progress) {
     :accepted(deadline) if deadline.has_passed => <span class="badge danger">"Missed"</span>
     :accepted(_) => <span class="badge primary">"Accepted"</span>
     :started(_) => <span class="badge hue-4">"Running"</span>
-    :reported(_, _, _) => <span class="badge success">"Reported"</span>
+    :reported(_, _) => <span class="badge success">"Reported"</span>
     :declined(_) => <span class="badge warning">"Declined"</span>
     :canceled(_, _) => <span class="badge">"Canceled"</span>
   }

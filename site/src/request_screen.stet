@@ -68,9 +68,9 @@ view Standing(request: ShownRequest, children: view()) {
         <h2>"The test is running"</h2>
         <p>"It was started on {singapore.moment_text(at)}."</p>
       }
-      :reported(reading, unit, comment) => {
+      :reported(reading, comment) => {
         <h2>"Result"</h2>
-        <p class="result"><strong>{reading}</strong>" {unit}"</p>
+        <p class="result"><strong>{reading}</strong>" {request.unit}"</p>
         if not comment.is_blank() { <p class="remark">{comment}</p> }
       }
       :declined(reason) => {

@@ -1,0 +1,62 @@
+// Running a test: starting it, giving its result, or canceling it.
+import calls { Seen }
+import server/backend { Staff, Tx, User }
+import ./access
+import ./history
+import ./records { Finding, Reading, Remark }
+import ./requests { Ticket }
+import ./state { State }
+import ./workflow
+
+export mutation start(_: Staff, edit db: State, edit tx: Tx, seen: Seen<Ticket>) {
+  id = seen.value.id
+  promised = access.any_request(db, id).stage.promise()
+  requests.check_seen(db, seen)
+  workflow.start(edit db, id, tx.now)
+  history.add_step(edit db, edit tx, id, "started", promised, :used)
+}
+
+// This also corrects a result. The history then keeps the earlier one.
+export mutation report(
+  _: Staff,
+  edit db: State,
+  edit tx: Tx,
+  seen: Seen<Ticket>,
+  reading: Reading,
+  comment: Remark,
+) {
+  id = seen.value.id
+  request = access.any_request(db, id)
+  requests.check_seen(db, seen)
+  earlier = request.stage.finding()
+  unit = earlier?.unit else db.method(request.ask.method_id).unit
+  finding = Finding { value: reading, unit, comment }
+  if earlier == finding { return }
+  workflow.report(edit db, id, finding)
+  history.add(edit db, edit tx, id, describe_report(earlier, finding))
+}
+
+fn describe_report(earlier: Finding?, finding: Finding) -> Text {
+  was = earlier else return "reported {finding.text()}"
+  if was.value == finding.value { return "changed the comment on the result" }
+  "corrected the result from {was.text()} to {finding.text()}"
+}
+
+// The laboratory can cancel anyone's request, as when a run fails, but has to tell them why.
+export mutation cancel(
+  user: User,
+  edit db: State,
+  edit tx: Tx,
+  seen: Seen<Ticket>,
+  reason: Remark,
+) {
+  id = seen.value.id
+  request = access.request(db, user, id)
+  requests.check_seen(db, seen)
+  if request.ask.asker_id != user.id and reason.is_blank() {
+    fail calls.invalid("Say why, for the person who asked.", field: "reason")
+  }
+
+  workflow.cancel(edit db, id, reason)
+  history.add_step(edit db, edit tx, id, "canceled", request.stage.promise(), :returned)
+}
