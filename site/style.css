@@ -105,3 +105,16 @@ td strong + .badge, td .badge + .badge { margin-inline-start: 0.5rem }
 .offer.unsuitable { background: none; border-style: dashed; box-shadow: none }
 .offer.unsuitable .gauge { filter: grayscale(1); opacity: 0.5 }
 .offer-facts { display: grid; gap: 0.2rem }
+
+/* The desk */
+.board { display: grid; grid-template-columns: repeat(auto-fit, minmax(min(100%, 17rem), 1fr)); gap: 1.25rem; align-items: start }
+.lane, .lane ul { display: grid; grid-template-columns: minmax(0, 1fr); gap: 0.6rem }
+.lane ul, .lane li { margin: 0; padding: 0; list-style: none }
+.request-card { display: grid; gap: 0.1rem; padding: 0.85rem 1rem; color: inherit; text-decoration: none; overflow-wrap: anywhere }
+.request-card:hover { border-color: var(--primary) }
+.card-title { display: flex; gap: 0.35rem; align-items: start }
+.card-title strong { flex: 1; font-weight: 600 }
+.card-facts { display: grid; gap: 0.2rem; margin-block-start: 0.45rem; font-size: 0.9em }
+.request-card .result { font-size: 1em }
+.request-card .result strong { font-size: 1.5rem }
+.excerpt { display: -webkit-box; -webkit-box-orient: vertical; -webkit-line-clamp: 3; overflow: hidden }

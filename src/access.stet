@@ -52,3 +52,18 @@ pub fn any_request(db: State, id: Str) -> Request {
 pub fn bottle(db: State, id: Str) -> Bottle {
   db.bottles.get(id) else fail calls.not_found("There's no such bottle.")
 }
+
+// Gives all the requests that the user may see, oldest first.
+pub fn requests(db: State, user: User) -> List<(Text, Request)> {
+  claim user.role >= 1 or result.all(((_, request)) => request.ask.asker_id == user.id)
+
+  if roles.is_in_lab(user.role) { return db.requests.all().to_list() }
+  db.requests.all_with_key(it => it.asker, user.id).to_list()
+}
+
+pub fn open_requests(db: State, user: User) -> List<(Text, Request)> {
+  claim user.role >= 1 or result.all(((_, request)) => request.ask.asker_id == user.id)
+
+  if roles.is_in_lab(user.role) { return db.requests.all_by(it => it.open).to_list() }
+  requests(db, user).filter(((_, request)) => request.stage.is_open())
+}

@@ -16,6 +16,11 @@ pub fn of(db: State, subject_id: Str) -> List<ShownEntry> {
   db.history.all().under(subject_id).map(row => shown(db, row.key().1, row.value()))
 }
 
+pub fn last_change(db: State, subject_id: Str) -> Moment {
+  newest = db.history.all().under(subject_id).reversed().limit(1).values()
+  newest.first()?.at else panic("a history begins with the row that it's about")
+}
+
 pub fn shown(db: State, id: Str, entry: Entry) -> ShownEntry {
   ShownEntry { id, author: account.name_of(db, entry.author_id), at: entry.at, text: entry.text }
 }

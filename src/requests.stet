@@ -1,6 +1,9 @@
 // What the person who asked, and the laboratory, can see of a request.
 import calls { Seen }
+import fields
+import text_search
 import time
+import extra/data_table { Query, ServerPage }
 import server/backend { Now, User }
 import ./access
 import ./account
@@ -18,6 +21,9 @@ pub type Progress =
   | declined(reason: Text)
   | canceled(had_begun: Bool, reason: Text)
 
+// A request is `missed` if it was accepted, and its sample has since become too old.
+pub type Status = waiting | accepted | missed | running | reported | declined | canceled
+
 // `bottle` is the label of the one that's been promised or used.
 pub data ShownRequest {
   key id: Text,
@@ -32,12 +38,16 @@ pub data ShownRequest {
   max_age_hours: Int,
   unit: Text,
   bottle: Text?,
+  status: Status,
   progress: Progress,
 }
+
+pub ShownRequest is fields.Fields
 
 pub fn shown(db: State, id: Str, request: Request, now: Moment) -> ShownRequest {
   Request { ask, stage } = request
   method = db.method(ask.method_id)
+  progress = progress_of(db, request, now)
   ShownRequest {
     id,
     method: method.name,
@@ -51,7 +61,8 @@ pub fn shown(db: State, id: Str, request: Request, now: Moment) -> ShownRequest 
     max_age_hours: method.max_age_hours,
     unit: stage.finding()?.unit else method.unit,
     bottle: stage.portion().map(portion => Text(db.bottle(portion.bottle_id).label)),
-    progress: progress_of(db, request, now),
+    status: status_of(progress),
+    progress,
   }
 }
 
@@ -66,6 +77,36 @@ fn progress_of(db: State, request: Request, now: Moment) -> Progress {
     :declined(reason) => :declined(reason)
     :canceled(run, reason) => :canceled(run is not none, reason)
   }
+}
+
+fn status_of(progress: Progress) -> Status {
+  match progress {
+    :waiting(_) => :waiting
+    :accepted(deadline) => if deadline.has_passed { :missed } else { :accepted }
+    :started(_) => :running
+    :reported(_, _) => :reported
+    :declined(_) => :declined
+    :canceled(_, _) => :canceled
+  }
+}
+
+export query list(user: User, db: State, now: Now, query: Query) -> ServerPage<ShownRequest> {
+  (words, statuses) = (query.search_words(), query.filter_values("status"))
+  var found = access.requests(db, user).map(((id, request)) => shown(db, id, request, now))
+  found.retain(it => statuses.is_empty() or statuses.has(it.status.name))
+  found.retain(
+    it => words.all(word => text_search.contains("{it.method} {it.point} {it.asker}", word))
+  )
+  order = query.order("-asked_at")
+  match order.field {
+    "method" => found.sort_by(it => text_search.fold(it.method))
+    "day" => found.sort_by(it => it.day)
+    "status" => found.sort_by(it => Int(it.status))
+    else => {}
+  }
+
+  if order.is_descending { found.reverse() }
+  query.page_of(found)
 }
 
 // What a decision about a request passes back. Each step adds to its history, so `revision` differs

@@ -6,6 +6,7 @@ import ./account_mail
 import ./asking
 import ./bottles
 import ./deciding
+import ./desk
 import ./methods
 import ./people
 import ./points
@@ -27,6 +28,7 @@ pub fn add(edit router: backend.Router) {
   asking.add_routes(edit router)
   bottles.add_routes(edit router)
   deciding.add_routes(edit router)
+  desk.add_routes(edit router)
   methods.add_routes(edit router)
   people.add_routes(edit router)
   points.add_routes(edit router)

@@ -9,7 +9,7 @@ import ../../src/points
 import ./bottle_forms { NewBottle }
 import ./gauge { Gauge }
 import ./layout { Shell }
-import ./parts { Heading }
+import ./parts { Heading, TwoLines }
 
 view BottlesScreen(
   edit showing: Whereabouts = :kept,
@@ -90,10 +90,10 @@ view BottleCell(bottle: ShownBottle, field: Text) {
       <strong>{bottle.label}</strong><small>{bottle.shelf}</small>
     </span>
     "point" => "{bottle.point}"
-    "collected_at" => <span class="two-lines">
-      <span>{singapore.moment_text(bottle.collected_at)}</span>
-      <small>"{span(bottle.age)} ago"</small>
-    </span>
+    "collected_at" => <TwoLines
+      first={singapore.moment_text(bottle.collected_at)}
+      second="{span(bottle.age)} ago"
+    />
     "level.free" => <span class="with-gauge">
       <Gauge level={bottle.level}/><span>{milliliters(bottle.level.free)}</span>
     </span>

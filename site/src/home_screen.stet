@@ -1,4 +1,110 @@
-// The first screen.
+// The first screen: the laboratory's work, or an operator's own requests.
+import icons { Icon }
+import ../../share/deadlines { soon_hours }
+import ../../src/desk { LabDesk, PlantDesk, Undecided }
+import ../../src/requests { ShownRequest }
 import ./layout { Shell }
+import ./parts { Heading }
+import ./request_card { RequestCard }
 
-view Home() at "/" in Shell { <h1>"Desk"</h1> }
+view Home() at "/" in Shell {
+  live desk = await Server.desk.mine()
+
+  match @desk {
+    :lab(work) => <LabHome desk={work}/>
+    :plant(own) => <PlantHome desk={own}/>
+  }
+}
+
+view LabHome(desk: LabDesk) {
+  <Heading
+    title="Follow-up desk"
+    detail="What's urgent or nearest its age limit comes first. Times are Singapore's."
+  >
+    <a class="button" href="/bottles"><Icon name={icons.milk}/>"Bottles"</a>
+  </Heading>
+  <dl class="stats">
+    <Figure label="Must start within {soon_hours} hours" count={desk.due_soon} tone="warning"/>
+    <Figure
+      label="Competing for water"
+      count={desk.to_decide.count(it => it.is_contested)}
+      tone="warning"
+    />
+    <Figure
+      label="No suitable bottle"
+      count={desk.to_decide.count(it => it.suggested is none)}
+      tone="danger"
+    />
+    <Figure
+      label="Accepted but missed"
+      count={desk.to_start.count(it => it.status is :missed)}
+      tone="danger"
+    />
+  </dl>
+  <div class="board">
+    <Lane title="To decide" count={desk.to_decide.size} empty="No request is waiting.">
+      for card in desk.to_decide key card.request.id {
+        <RequestCard request={card.request} shows_asker={true}>
+          <Suggestion card={card}/>
+        </RequestCard>
+      }
+    </Lane>
+    <Lane title="To start" count={desk.to_start.size} empty="Accepted requests wait here.">
+      for request in desk.to_start { <RequestCard request={request} shows_asker={true}/> }
+    </Lane>
+    <Lane title="Running" count={desk.running.size} empty="No test is running.">
+      for request in desk.running { <RequestCard request={request} shows_asker={true}/> }
+    </Lane>
+  </div>
+}
+
+view PlantHome(desk: PlantDesk) {
+  <Heading
+    title="Your follow-up tests"
+    detail="This keeps itself up to date. Times are Singapore's."
+  >
+    <a class="button primary" href="/ask"><Icon name={icons.plus}/>"Ask for a test"</a>
+  </Heading>
+  <div class="board">
+    <Lane
+      title="Waiting for a decision"
+      count={desk.waiting.size}
+      empty="You have no request waiting."
+    >
+      for request in desk.waiting { <RequestCard request={request}/> }
+    </Lane>
+    <Lane title="In the laboratory" count={desk.in_lab.size} empty="Accepted requests show here.">
+      for request in desk.in_lab { <RequestCard request={request}/> }
+    </Lane>
+    <Lane title="Latest answers" count={desk.answered.size} empty="Results show here.">
+      for request in desk.answered { <RequestCard request={request}/> }
+    </Lane>
+  </div>
+}
+
+view Figure(label: Str, count: Int, tone: Literal) {
+  <div>
+    <dt>{label}</dt>
+    <dd class={if count > 0 { tone } else { "muted" }}>
+      "{count}"
+    </dd>
+  </div>
+}
+
+view Lane(title: Str, count: Int, empty: Str, children: view()) {
+  <div class="lane">
+    <h2>{title} <span class="muted">" {count}"</span></h2>
+    if count == 0 { <p class="empty">{empty}</p> } else { <ul>children()</ul> }
+  </div>
+}
+
+view Suggestion(card: Undecided) {
+  if card.suggested is some(label) {
+    <span class="fact"><Icon name={icons.milk}/>"Bottle {label} would do"</span>
+  }
+  if card.is_contested {
+    <span class="fact warning">
+      <Icon name={icons.triangle_alert}/>"Others need the same water"
+    </span>
+  }
+}

@@ -56,6 +56,7 @@ pub view Shell(children: view()) in Layout {
       <nav>
         <NavLink section=""><Icon name={icons.inbox}/>"Desk"</NavLink>
         <NavLink section="ask"><Icon name={icons.message_circle_question_mark}/>"Ask"</NavLink>
+        <NavLink section="requests"><Icon name={icons.clipboard_list}/>"Requests"</NavLink>
         if @me.is_in_lab {
           <NavLink section="bottles"><Icon name={icons.milk}/>"Bottles"</NavLink>
           <NavLink section="tests"><Icon name={icons.test_tubes}/>"Tests"</NavLink>

@@ -37,3 +37,8 @@ pub view FormButtons(submit: Str, on.close) {
 pub view EditButton(name: Str, ...button) {
   <button class="ghost icon small" aria-label="Edit {name}" ...><Icon name={icons.pencil}/></button>
 }
+
+// A table's cell, with a smaller line below.
+pub view TwoLines(first: Str, second: Str) {
+  <span class="two-lines"><span>{first}</span><small>{second}</small></span>
+}

@@ -1,22 +1,32 @@
 // How a request's progress and its deadline are shown.
 import icons { Icon }
+import ../../share/deadlines
 import ../../share/singapore
 import ../../share/wording { span }
-import ../../src/requests { Progress }
+import ../../src/requests { Status }
 import ../../src/samples { Deadline, Outlook }
 
-pub const soon = 4h
+pub table status_label(status: Status) -> Str {
+  :waiting  => "Waiting"
+  :accepted => "Accepted"
+  :missed   => "Missed"
+  :running  => "Running"
+  :reported => "Reported"
+  :declined => "Declined"
+  :canceled => "Canceled"
+}
 
-pub view StatusBadge(progress: Progress) {
-  match progress {
-    :waiting(_) => <span class="badge">"Waiting"</span>
-    :accepted(deadline) if deadline.has_passed => <span class="badge danger">"Missed"</span>
-    :accepted(_) => <span class="badge primary">"Accepted"</span>
-    :started(_) => <span class="badge hue-4">"Running"</span>
-    :reported(_, _) => <span class="badge success">"Reported"</span>
-    :declined(_) => <span class="badge warning">"Declined"</span>
-    :canceled(_, _) => <span class="badge">"Canceled"</span>
-  }
+table badge_class(status: Status) -> Literal {
+  :waiting or :canceled => "badge"
+  :accepted             => "badge primary"
+  :missed               => "badge danger"
+  :running              => "badge hue-4"
+  :reported             => "badge success"
+  :declined             => "badge warning"
+}
+
+pub view StatusBadge(status: Status) {
+  <span class={badge_class(status)}>{status_label(status)}</span>
 }
 
 pub view DeadlineLine(deadline: Deadline) {
@@ -25,7 +35,7 @@ pub view DeadlineLine(deadline: Deadline) {
   <span
     class="fact"
     class.danger={deadline.has_passed}
-    class.warning={not deadline.has_passed and deadline.left < soon}
+    class.warning={not deadline.has_passed and deadlines.is_soon(deadline.left)}
   >
     <Icon name={icons.clock}/>
     if deadline.has_passed {

@@ -17,7 +17,7 @@ view RequestScreen(id: Text) at "/requests/{id}" in Shell {
     <hgroup>
       <div class="row title-row">
         <h1>{@request.method}</h1>
-        <StatusBadge progress={@request.progress}/>
+        <StatusBadge status={@request.status}/>
         if @request.is_urgent { <span class="badge danger">"Urgent"</span> }
       </div>
       <p>"{@request.point}, sampled on {singapore.day_text(@request.day)}"</p>

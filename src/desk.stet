@@ -1,0 +1,83 @@
+// The first screen's lists: the laboratory's work, or an operator's own requests.
+import server/backend { Now, User }
+import ../share/deadlines
+import ./access
+import ./deciding
+import ./history
+import ./requests { ShownRequest }
+import ./roles
+import ./samples { Deadline }
+import ./state { State }
+
+// `suggested` is the label of the best bottle, and `is_contested` says that even that one comes
+// with a warning.
+pub data Undecided { request: ShownRequest, suggested: Text?, is_contested: Bool }
+
+pub data LabDesk {
+  to_decide: List<Undecided>,
+  to_start: List<ShownRequest>,
+  running: List<ShownRequest>,
+  due_soon: Int,
+}
+
+pub data PlantDesk {
+  waiting: List<ShownRequest>,
+  in_lab: List<ShownRequest>,
+  answered: List<ShownRequest>,
+}
+
+pub type Desk = lab(desk: LabDesk) | plant(desk: PlantDesk)
+
+const most_answers = 6
+
+export query mine(user: User, db: State, now: Now) -> Desk {
+  open = by_deadline(
+    access.open_requests(db, user).map(((id, request)) => requests.shown(db, id, request, now))
+  )
+  if roles.is_in_lab(user.role) { return :lab(lab_desk(db, open, now)) }
+  :plant(PlantDesk {
+    waiting: open.filter(it => it.status is :waiting),
+    in_lab: open.filter(it => it.status is not :waiting),
+    answered: latest_answers(db, user, now),
+  })
+}
+
+fn lab_desk(db: State, open: [ShownRequest], now: Moment) -> LabDesk {
+  urgent_first = open.filter(it => it.status is :waiting).sorted_by(it => not it.is_urgent)
+  LabDesk {
+    to_decide: urgent_first.map(request => undecided(db, request, now)),
+    to_start: open.filter(it => it.status is :accepted | :missed),
+    running: open.filter(it => it.status is :running),
+    due_soon: open.count(
+      it => deadline_of(it) is some(due) and not due.has_passed and deadlines.is_soon(due.left)
+    ),
+  }
+}
+
+fn undecided(db: State, request: ShownRequest, now: Moment) -> Undecided {
+  offers = deciding.offers_for(db, request.id, db.request(request.id).ask, now)
+  best = offers.first_where(it => it.fit is :suitable)
+    else return Undecided { request, suggested: none, is_contested: false }
+  is_contested = not best.terms.left_short.is_empty() or not best.terms.crowded.is_empty()
+  Undecided { request, suggested: best.bottle.label, is_contested }
+}
+
+fn deadline_of(request: ShownRequest) -> Deadline? {
+  match request.progress {
+    :waiting(:possible(deadline)) | :accepted(deadline) => deadline
+    else => none
+  }
+}
+
+// Those with no deadline go last, in the order that they were asked for.
+fn by_deadline(open: [ShownRequest]) -> List<ShownRequest> {
+  open.sorted_by(it => (deadline_of(it) is none, deadline_of(it)?.at else it.asked_at))
+}
+
+// The newest answer comes first, however long ago it was asked for.
+fn latest_answers(db: State, user: User, now: Moment) -> List<ShownRequest> {
+  var closed = access.requests(db, user).filter(((_, request)) => not request.stage.is_open())
+  closed.sort_by(((id, _)) => now - history.last_change(db, id))
+  closed.truncate(most_answers)
+  closed.map(((id, request)) => requests.shown(db, id, request, now))
+}

@@ -1,0 +1,85 @@
+import test_tabs { css }
+import server/scenarios { TestClient, wait }
+import ./asking
+import ./deciding
+import ./lab { Lab, date, monday, open_lab, sunday }
+import ./main { play }
+import ./people { invited }
+
+fn lane(number: Int, part: Str) -> Text { css(".lane:nth-child({number}) {part}") }
+
+// Monday's bottle has 650 mL free. The time is 17:10, so Raj's E. coli has been missed.
+fn fill_the_desk(lab: Lab, raj: TestClient, siti: TestClient) {
+  (early, big) = (lab.log("Early", 100, clock: "09:05"), lab.log("Big", 850))
+  older = lab.log("Sun", 900, day: sunday, clock: "20:00")
+  lab.accept(lab.ask(raj, lab.ndma, day: sunday), older)
+  lab.accept(lab.ask(raj, lab.coli), early)
+  running = lab.ask(raj, lab.nitrate)
+  lab.accept(running, big)
+  lab.start(running)
+
+  _ = (lab.ask(siti, lab.coli, day: sunday), lab.ask(raj, lab.ndma), lab.ask(siti, lab.coli))
+  _ = siti.send(Server.asking.ask(lab.permeate, date(monday), lab.nitrate, "", true))
+  wait(10m)
+}
+
+test "the laboratory's desk counts and orders its work" with scenarios, test_tabs {
+  play(() => {
+    lab = open_lab()
+    tab = lab.mei.open_tab("/")
+    expect tab.texts(css(".stats dd")) == ["0", "0", "0", "0"] and tab.count(css(".empty")) == 3
+
+    fill_the_desk(lab, invited("raj").0, invited("siti").0)
+    tab.reload()
+    expect tab.texts(css(".lane h2")) == ["To decide 4", "To start 2", "Running 1"]
+    expect tab.texts(css(".stats dd")) == ["1", "3", "1", "1"]
+    expect tab.texts(lane(1, "strong")) == ["Nitrate", "E. coli", "NDMA", "E. coli"]
+    expect tab.texts(lane(1, "li:nth-child(2) .fact")) == [
+      "Start by Mon 1 Mar, 20:00 (2 h 49 min left)",
+      "Bottle Big would do",
+      "Others need the same water",
+    ]
+    expect tab.texts(lane(1, "li:nth-child(4) .fact")) == ["The kept water is too old"]
+    expect tab.texts(lane(2, ".badge")) == ["Missed", "Accepted"]
+    expect tab.texts(lane(2, "small"))
+      == ["RO permeate · Mon 1 Mar · raj", "RO permeate · Sun 28 Feb · raj"]
+    expect tab.texts(lane(3, ".fact")) == ["Started Mon 1 Mar, 17:00", "200 mL from bottle Big"]
+  })
+}
+
+test "an operator's desk has only their own requests, with the newest answer first"
+    with scenarios, test_tabs {
+  play(() => {
+    (lab, raj) = (open_lab(), invited("raj").0)
+    (first, second) = (lab.ask(raj, lab.nitrate), lab.ask(raj, lab.coli))
+    lab.mei.send(Server.deciding.decline(lab.ticket(second), "No media left."))
+    lab.accept(first, lab.log("Spare", 200))
+    lab.start(first)
+    wait(1s)
+    lab.report(first, "2.1")
+    fill_the_desk(lab, raj, invited("siti").0)
+
+    tab = raj.open_tab("/")
+    expect tab.texts(css("nav a")) == ["Desk", "Ask", "Requests"]
+    expect tab.texts(lane(1, "strong")) == ["NDMA"]
+    expect tab.texts(lane(2, ".badge")) == ["Missed", "Accepted", "Running"]
+    expect tab.texts(lane(3, ".card-facts")) == ["2.1 mg/L", "No media left."]
+    tab.click("Requests")
+    expect tab.texts(css("tbody .badge"))
+      == ["Waiting", "Running", "Missed", "Accepted", "Declined", "Reported"]
+    expect tab.is_visible("2.1 mg/L") and not tab.received_text().contains(`"siti"`)
+  })
+}
+
+test "the laboratory can search, filter and sort all the requests" with scenarios, test_tabs {
+  play(() => {
+    lab = open_lab()
+    fill_the_desk(lab, invited("raj").0, invited("siti").0)
+    tab = lab.mei.open_tab("/requests?search=siti")
+    expect tab.texts(css("tbody strong")) == ["Nitrate", "E. coli", "E. coli"]
+    tab.visit("/requests?filter=status:missed,status:running&sort=method")
+    expect tab.texts(css("tbody strong")) == ["E. coli", "Nitrate"]
+    tab.visit("/requests?sort=day")
+    expect tab.texts(css("tbody strong"))[..2] == ["NDMA", "E. coli"]
+  })
+}
