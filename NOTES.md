@@ -12,7 +12,7 @@ Who may do what:
 - An **operator** asks for tests, and sees and cancels only their own requests. They can see which tests the kept water could answer, but can't open or change the bottle log.
 - A **chemist** does all that too, sees every request, and keeps the bottles, the tests, the sampling points and the bench notes. Only the laboratory accepts, declines, starts or reports on a request. A chemist can invite and disable operators.
 - The **lab manager** is a chemist who also gives out roles.
-- No operator ever learns anything of a bench note, even that there is one.
+- No operator is ever shown a bench note, or told that there is one.
 
 Water and time:
 - No more is promised from a bottle than is left in it, even when two chemists accept at once.

@@ -118,3 +118,5 @@ td strong + .badge, td .badge + .badge { margin-inline-start: 0.5rem }
 .request-card .result { font-size: 1em }
 .request-card .result strong { font-size: 1.5rem }
 .excerpt { display: -webkit-box; -webkit-box-orient: vertical; -webkit-line-clamp: 3; overflow: hidden }
+.bench-notes { background: light-dark(#fffbea, #26241c); border-color: light-dark(#eee3b8, #45402c) }
+.bench-notes form { gap: 0.5rem }

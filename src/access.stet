@@ -1,7 +1,8 @@
 // Who may do what. An export that takes `Staff` is for the laboratory, which may see every row.
 import calls
-import server/backend { User }
-import ./records { Bottle, Method, Point, Request }
+import server/backend { Staff, User }
+import server/private_rows
+import ./records { Bottle, Entry, Method, Point, Request }
 import ./roles
 import ./state { State }
 
@@ -66,4 +67,16 @@ pub fn open_requests(db: State, user: User) -> List<(Text, Request)> {
 
   if roles.is_in_lab(user.role) { return db.requests.all_by(it => it.open).to_list() }
   requests(db, user).filter(((_, request)) => request.stage.is_open())
+}
+
+// The owner of every bench note.
+pub const laboratory = "laboratory"
+
+// This is the only way to look inside a note, as a claim in main.stet says. It takes a `Staff`,
+// which only the server's check of the caller's role can make.
+pub fn bench_notes(db: State, _: Staff, subject_id: Str) -> List<(Text, Entry)> {
+  reader = private_rows.read_as(laboratory)
+  db.notes.all().under(subject_id).to_list().map(((key, note)) => {
+    (copy key.1, copy (note.read(reader) else panic("the laboratory owns every note")))
+  })
 }

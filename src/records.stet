@@ -41,7 +41,7 @@ pub data Bottle {
 
 pub fn Bottle.day(self) -> time.Date { singapore.day_of(@collected_at) }
 
-// A line in a bottle's or a request's history. `text` follows the author's name.
+// A bench note, or a line of history, whose `text` follows the author's name.
 pub data Entry { author_id: Text, at: Moment, text: Text }
 
 pub type Remark = Text where it.char_count() <= 2_000, "Keep this to 2,000 characters."

@@ -8,6 +8,7 @@ import ./bottles
 import ./deciding
 import ./desk
 import ./methods
+import ./notes
 import ./people
 import ./points
 import ./requests
@@ -30,6 +31,7 @@ pub fn add(edit router: backend.Router) {
   deciding.add_routes(edit router)
   desk.add_routes(edit router)
   methods.add_routes(edit router)
+  notes.add_routes(edit router)
   people.add_routes(edit router)
   points.add_routes(edit router)
   requests.add_routes(edit router)

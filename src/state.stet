@@ -2,6 +2,7 @@
 // the reply is sent.
 import time
 import server/members
+import server/private_rows { Private }
 import server/saved_state
 import server/store
 import ./names
@@ -47,7 +48,7 @@ pub RequestIndexes is store.Indexes<Text, Request> {
   }
 }
 
-// Each table is keyed by an id. The history's key begins with that of its bottle or request.
+// Each table is keyed by an id. In the last two, the id of the bottle or the request comes first.
 pub type State {
   pub names: store.Table<Text, UserName> = store.Table(),
   pub points: store.Table<Text, Point> = store.Table(),
@@ -55,6 +56,7 @@ pub type State {
   pub bottles: store.Table<Text, Bottle, store.InMemory, BottleIndexes> = store.Table(),
   pub requests: store.Table<Text, Request, store.InMemory, RequestIndexes> = store.Table(),
   pub history: store.Table<(Text, Text), Entry> = store.Table(),
+  pub notes: store.Table<(Text, Text), Private<Entry>> = store.Table(),
 }
 
 pub State is store.Tables
@@ -88,7 +90,7 @@ pub State is saved_state.Stored {
   // This runs after every change, whichever mutation made it. If a rule is broken, nothing is
   // saved.
   fn rules(before: State, after: State, edit tx: saved_state.Tx) {
-    State { names: user_names, points, methods, bottles, requests, history } = after
+    State { names: user_names, points, methods, bottles, requests, history, notes } = after
     (user_id, now, is_lab) = (copy tx.user_id, tx.now, roles.is_in_lab(tx.role))
 
     only_own_name = user_names.all_changes(before.names, (id, _, _) => id == user_id)
@@ -134,6 +136,9 @@ pub State is saved_state.Stored {
 
     history_grows = history.all_old_rows(before.history, _ => false)
     tx.guard_rule("history is only added to", history_grows)
+
+    notes_grow = notes.all_changes(before.notes, (_, was, _) => is_lab and was is none)
+    tx.guard_rule("only the laboratory writes bench notes, and only adds to them", notes_grow)
   }
 
   // A bottle's type says that what it has promised fits in what's left. These tie its figures to

@@ -35,6 +35,7 @@ fn lab_with(stage: Stage) -> State {
   db.points.insert("ro", Point { name: "RO permeate", description: "" })
   db.methods.insert("toc", toc)
   db.history.insert(("a", "1"), entry)
+  db.notes.insert(("a", "1"), Private("laboratory", entry))
   force(edit db, stage)
   db
 }
@@ -168,4 +169,12 @@ test "history is only added to" {
   expect is_allowed("mei", db => db.history.put(("a", "2"), changed))
   expect not is_allowed("mei", db => db.history.put(("a", "1"), changed))
   expect not is_allowed("mei", db => db.history.remove(("a", "1")))
+}
+
+test "only the laboratory writes bench notes, and only adds to them" {
+  note = Private("laboratory", Entry { ..entry, text: "The cap was loose." })
+  expect is_allowed("mei", db => db.notes.put(("a", "2"), note))
+  expect not is_allowed("raj", db => db.notes.put(("a", "2"), note))
+  expect not is_allowed("mei", db => db.notes.put(("a", "1"), note))
+  expect not is_allowed("mei", db => db.notes.remove(("a", "1")))
 }

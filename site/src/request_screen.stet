@@ -2,6 +2,7 @@
 import ../../share/singapore
 import ../../share/wording { age_limit, milliliters }
 import ../../src/requests { ShownRequest }
+import ./bench_notes { BenchNotes }
 import ./layout { Shell }
 import ./offers { Offers }
 import ./request_actions { Actions }
@@ -32,6 +33,7 @@ view RequestScreen(id: Text) at "/requests/{id}" in Shell {
       }
       <Standing request={@request}><Actions page={@page}/></Standing>
       if @page.is_in_lab and @request.progress is :waiting(_) { <Offers request_id={id}/> }
+      if @page.is_in_lab { <BenchNotes subject_id={id}/> }
     </div>
     <aside class="stack">
       <dl class="facts">

@@ -1,0 +1,46 @@
+import test_tabs { css }
+import server/scenarios { anonymous }
+import server/two_worlds
+import ./lab { open_lab }
+import ./main { play }
+import ./people { invited }
+import ./testing
+
+test "chemists share their bench notes, and the operator is never sent them"
+    with scenarios, test_tabs {
+  play(() => {
+    (lab, raj, arun) = (open_lab(), invited("raj").0, invited("arun", :chemist).0)
+    (id, other_id) = (lab.ask(raj, lab.nitrate), lab.ask(raj, lab.coli))
+    (bench, plant) = (lab.mei.open_tab("/requests/{id}"), raj.open_tab("/requests/{id}"))
+    bench.type("New bench note", "The blank read high.")
+    bench.click("Add the note")
+    arun.send(Server.notes.add(other_id, "Another request's."))
+    arun.send(Server.notes.add(id, "Recalibrated."))
+    bench.reload()
+    expect bench.texts(css(".bench-notes .remark")) == ["The blank read high.", "Recalibrated."]
+    expect bench.is_visible("arun, Mon 1 Mar, 17:00")
+
+    plant.reload()
+    expect not plant.is_visible("Bench notes") and not plant.received_text().contains("read high")
+    expect raj.send(Server.notes.list(id)) fails e and e.kind is :forbidden
+    expect raj.send(Server.notes.add(id, "Hello")) fails e and e.kind is :forbidden
+    expect arun.send(Server.notes.add("nothing", "Hello")) fails e and e.kind is :not_found
+  })
+}
+
+// This runs once with the notes and once without, and fails if Raj is sent anything different by
+// any export, including one that's added later.
+test "an operator can't tell that their request has a bench note" with scenarios {
+  set_time_limit(5m)
+  two_worlds.run(play, worlds => {
+    (lab, raj) = (open_lab(), invited("raj").0)
+    (bottle, id) = (lab.log("A", 600), lab.ask(raj, lab.nitrate))
+    lab.accept(id, bottle)
+    _ = worlds.secretly(owner: lab.mei, outsiders: [raj, anonymous()], () => {
+      lab.mei.send(Server.notes.add(bottle, "The cap was loose."))
+      lab.mei.post_call(Server.notes.add(id, "The blank read high."))
+    })
+
+    raj.send(Server.testing.cancel(lab.ticket(id), ""))
+  })
+}
