@@ -42,3 +42,5 @@ The record:
 - A test may start at the very moment of its limit. An accepted request that misses it keeps its water until a chemist reopens or declines it, or it's canceled.
 - A chemist can cancel someone else's request, as when a run fails, but has to say why.
 - A result can be corrected, and the history keeps the earlier value.
+- A chemist records a spill, or water taken for routine work, by measuring what's left. That's refused if it's less than is promised, until enough requests are returned to waiting or declined. A promised bottle can't be discarded either.
+- A bottle's logged volume can be corrected until a loss has been measured. Measuring a discarded bottle brings it back.

@@ -120,3 +120,18 @@ td strong + .badge, td .badge + .badge { margin-inline-start: 0.5rem }
 .excerpt { display: -webkit-box; -webkit-box-orient: vertical; -webkit-line-clamp: 3; overflow: hidden }
 .bench-notes { background: light-dark(#fffbea, #26241c); border-color: light-dark(#eee3b8, #45402c) }
 .bench-notes form { gap: 0.5rem }
+
+/* One bottle */
+.water { display: grid; grid-template-columns: minmax(5rem, 8.5rem) 1fr; gap: 2rem; align-items: center }
+.water .facts > div:last-child { border: 0 }
+.bottle-drawing { width: 100%; height: auto }
+.bottle-drawing .cap { fill: var(--muted-foreground) }
+.bottle-drawing .glass { fill: var(--muted); stroke: var(--muted-foreground); stroke-width: 1.5 }
+.bottle-drawing .free { fill: var(--water-free) }
+.bottle-drawing .promised { fill: var(--water-promised) }
+.bottle-drawing .marks { stroke: var(--muted-foreground) }
+.key::before { content: ""; display: inline-block; width: 0.7em; height: 0.7em; margin-inline-end: 0.5em; border-radius: 2px; background: var(--border) }
+.key.free::before { background: var(--water-free) }
+.key.promised::before { background: var(--water-promised) }
+.good-for { --gap: 0.4rem }
+.lane .tiles { grid-template-columns: repeat(auto-fill, minmax(min(100%, 17rem), 1fr)) }

@@ -57,7 +57,8 @@ fn set_up_users(name: Str) -> Customer {
     staff: [copy admin, copy clerk],  // They may see every user's data.
     staff_only: [
       "/_calls/people/*", "/_calls/points/*", "/_calls/methods/*", "/_calls/bottles/*",
-      "/_calls/deciding/*", "/_calls/notes/*", "/_calls/testing/start", "/_calls/testing/report",
+      "/_calls/bottle_care/*", "/_calls/deciding/*", "/_calls/notes/*", "/_calls/testing/start",
+      "/_calls/testing/report",
     ],
     refused: [(signed_out, "/_calls/account/me"), (clerk, only_for_admins)],
     leavers: [(leaver, admin.new_call(Server.people.set_disabled(leaver_id, true)))],

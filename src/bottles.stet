@@ -12,6 +12,7 @@ import ./contents { Contents, Volume }
 import ./history
 import ./names
 import ./records { Bottle, Caption, Label }
+import ./samples
 import ./state { State }
 
 // What a chemist enters. The day and the time are Singapore's.
@@ -38,8 +39,6 @@ pub data ShownBottle {
   is_discarded: Bool,
 }
 
-pub ShownBottle is fields.Fields
-
 pub fn shown(db: State, id: Str, bottle: Bottle, now: Moment) -> ShownBottle {
   Contents { kept, promised, used, lost } = bottle.contents
   (left, free) = (bottle.contents.left(), bottle.contents.free())
@@ -55,6 +54,28 @@ pub fn shown(db: State, id: Str, bottle: Bottle, now: Moment) -> ShownBottle {
   }
 }
 
+// What a decision to measure or discard a bottle rests on. `wanted_by` counts the waiting requests
+// that it would suit.
+pub data Mark { id: Text, left: Int, wanted_by: Int }
+
+pub fn mark_of(db: State, id: Str, bottle: Bottle, now: Moment) -> Mark {
+  Mark { id, left: bottle.contents.left(), wanted_by: samples.wanted_by(db, bottle, now) }
+}
+
+// `good_for` names the tests that it's still fresh and full enough for.
+pub data ListedBottle { bottle: ShownBottle, mark: Mark, good_for: List<Text> }
+
+pub ListedBottle is fields.Fields
+
+pub fn listed(db: State, id: Str, now: Moment) -> ListedBottle {
+  bottle = db.bottle(id)
+  ListedBottle {
+    bottle: shown(db, id, bottle, now),
+    mark: mark_of(db, id, bottle, now),
+    good_for: samples.good_for(db, bottle, now),
+  }
+}
+
 pub type Whereabouts = kept | discarded
 
 export query list(
@@ -63,7 +84,7 @@ export query list(
   now: Now,
   showing: Whereabouts,
   query: Query,
-) -> ServerPage<ShownBottle> {
+) -> ServerPage<ListedBottle> {
   oldest_first = match showing {
     :kept => db.bottles.all_by(it => it.kept)
     :discarded => db.bottles.all_by(it => it.discarded)
@@ -80,12 +101,17 @@ export query list(
   match order.field {
     "label" => found.sort_by(bottle => text_search.fold(bottle.label))
     "point" => found.sort_by(bottle => text_search.fold(bottle.point))
-    "level.free" => found.sort_by(bottle => bottle.level.free)
+    "free" => found.sort_by(bottle => bottle.level.free)
     else => {}
   }
 
   if order.is_descending { found.reverse() }
-  query.page_of(found)
+  page = query.page_of(found)
+  ServerPage {
+    rows: page.rows.map(it => listed(db, it.id, now)),
+    total: page.total,
+    query: page.query,
+  }
 }
 
 export mutation log(_: Staff, edit db: State, edit tx: Tx, details: BottleDetails) -> Text {
@@ -106,7 +132,7 @@ export mutation log(_: Staff, edit db: State, edit tx: Tx, details: BottleDetail
 }
 
 // A time in the future would make a sample look fresher than it is.
-fn collection_time(details: BottleDetails, now: Moment) -> Moment {
+pub fn collection_time(details: BottleDetails, now: Moment) -> Moment {
   collected_at = singapore.moment_at(details.day, details.time_of_day)
   if collected_at > now {
     message = "That's in the future. In Singapore it's now {singapore.moment_text(now)}."
@@ -117,7 +143,7 @@ fn collection_time(details: BottleDetails, now: Moment) -> Moment {
   collected_at
 }
 
-fn check_label_is_free(db: State, id: Str, label: Str) {
+pub fn check_label_is_free(db: State, id: Str, label: Str) {
   if db.bottles.find(it => it.label, names.key_of(label)) is some((other_id, _))
       and other_id != id {
     fail calls.invalid("Another bottle has that label.", field: "label")

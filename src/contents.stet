@@ -43,3 +43,18 @@ pub fn Contents.using(self, volume: Volume) -> Contents {
 
   Contents { ..self, promised: @promised - volume, used: @used + volume }
 }
+
+// Records what's really in the bottle, as after a spill. The difference counts as lost.
+pub fn Contents.measured(self, left: Amount) -> Contents {
+  proved require @promised <= left <= @kept - @used
+  claim result.left() == left and result.promised == @promised and result.used == @used
+
+  Contents { ..self, lost: @kept - @used - left }
+}
+
+// Mends a mistake in the volume that was logged.
+pub fn Contents.relogged(self, kept: Volume) -> Contents {
+  proved require @promised + @used + @lost <= kept
+
+  Contents { ..self, kept }
+}

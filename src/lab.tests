@@ -2,7 +2,6 @@
 // after 17:00 in Singapore.
 import calls { Seen }
 import time
-import extra/data_table { Query }
 import server/scenarios { TestClient }
 import ./bottles { BottleDetails }
 import ./deciding { Terms }
@@ -12,6 +11,7 @@ import ./people { invited }
 import ./points { PointDetails }
 import ./asking
 import ./testing
+import ./bottle_care
 
 pub data Lab {
   mei: TestClient,  // a chemist
@@ -80,8 +80,7 @@ pub fn Lab.ticket(self, request_id: Str) -> Seen<Ticket> {
 
 // Gives a bottle's free, promised and used milliliters.
 pub fn Lab.level(self, bottle_id: Str) -> (Int, Int, Int) {
-  kept = @mei.send(Server.bottles.list(:kept, Query {})).rows
-  level = (kept.first_where(it => it.id == bottle_id) else panic("not listed")).level
+  level = @mei.send(Server.bottle_care.one(bottle_id)).listed.bottle.level
   (level.free, level.promised, level.used)
 }
 

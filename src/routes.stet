@@ -4,6 +4,7 @@ import server/http
 import ./account
 import ./account_mail
 import ./asking
+import ./bottle_care
 import ./bottles
 import ./deciding
 import ./desk
@@ -27,6 +28,7 @@ pub fn config() -> http.Config {
 pub fn add(edit router: backend.Router) {
   account.add_routes(edit router)
   asking.add_routes(edit router)
+  bottle_care.add_routes(edit router)
   bottles.add_routes(edit router)
   deciding.add_routes(edit router)
   desk.add_routes(edit router)

@@ -53,3 +53,20 @@ pub fn prospects(db: State, id: Str, ask: Ask, now: Moment) -> List<Prospect> {
   need = need_of(id, db.method(ask.method_id))
   matching.prospects(need, stocks(db, ask.point_id, ask.day), others, now)
 }
+
+// The names of the tests that could still be accepted with this bottle.
+pub fn good_for(db: State, bottle: Bottle, now: Moment) -> List<Text> {
+  suited =
+    db.methods.all().values().filter(method => not method.is_retired and suits(bottle, method, now))
+  suited.map(method => Text(method.name)).sorted()
+}
+
+// Counts the waiting requests that could be accepted with this bottle.
+pub fn wanted_by(db: State, bottle: Bottle, now: Moment) -> Int {
+  waiting = db.requests.all_with_key(it => it.waiting, (bottle.point_id, bottle.day())).values()
+  waiting.count(request => suits(bottle, db.method(request.ask.method_id), now))
+}
+
+fn suits(bottle: Bottle, method: Method, now: Moment) -> Bool {
+  matching.fit(need_of("", method), stock_of("", bottle), now) is :suitable
+}

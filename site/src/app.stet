@@ -4,6 +4,7 @@ import site
 import ./layout { Frame, Layout }
 import ./account_screen
 import ./ask_screen
+import ./bottle_screen
 import ./bottles_screen
 import ./home_screen
 import ./methods_screen

@@ -1,8 +1,12 @@
 // The forms that log and change a bottle.
+import calls { Seen }
 import editing { Draft }
+import widgets/dialog
 import widgets/toasts
 import ../../share/singapore
-import ../../src/bottles { BottleDetails }
+import ../../share/wording { milliliters }
+import ../../src/bottle_care
+import ../../src/bottles { BottleDetails, Mark }
 import ../../src/points { ListedPoint }
 import ./parts { Field, FormButtons, FormDialog }
 
@@ -44,4 +48,60 @@ view BottleFields(edit draft: Draft<BottleDetails>, points: List<ListedPoint>) {
     <Field label="Volume kept (mL)" inputmode="numeric" value={edit @draft.volume} required/>
     <Field label="Where it's stored" value={edit @draft.shelf} placeholder="Fridge 2, top shelf"/>
   </div>
+}
+
+pub view BottleEditor(id: Text, details: BottleDetails, points: List<ListedPoint>, on.close) {
+  var draft = Draft.of(details)
+
+  <FormDialog title="Correct the details" on.close={on.close()}>
+    <form
+      edits={edit @draft}
+      key={id}
+      on.submit={
+        await Server.bottle_care.correct(id, form)
+        on.close()
+      }
+    >
+      <BottleFields
+        draft={edit @draft}
+        points={points.filter(it => not it.details.is_retired or it.id == details.point_id)}
+      />
+      <FormButtons submit="Save" on.close={on.close()}/>
+    </form>
+  </FormDialog>
+}
+
+pub view MeasureForm(seen: Seen<Mark>, on.close) {
+  <FormDialog title="Measure what's left" on.close={on.close()}>
+    <form
+      on.submit={
+        await Server.bottle_care.measure(seen, form)
+        on.close()
+      }
+    >
+      <p class="muted">"The log says {milliliters(seen.value.left)}, counting what's promised."</p>
+      <Field label="In the bottle now (mL)" name="left" inputmode="numeric" required/>
+      <Field
+        label="What happened?"
+        name="reason"
+        placeholder="Spilled, or used for a routine test"
+      />
+      <FormButtons submit="Save" on.close={on.close()}/>
+    </form>
+  </FormDialog>
+}
+
+pub fn confirm_discard(what: Str, marks: [Mark]) -> Bool {
+  detail = if marks.any(mark => mark.wanted_by > 0) {
+    "A request that's waiting could still use this water."
+  } else {
+    "No request that's waiting could use this water."
+  }
+
+  await dialog.confirm(
+    "Discard {what}?",
+    detail: detail,
+    accept: "Yes, discard",
+    is_destructive: true,
+  )
 }

@@ -1,12 +1,14 @@
 // The bottles that the laboratory has kept, and those that it has discarded.
+import calls { Seen }
 import icons { Icon }
 import extra/data_table { Query }
 import widgets/tabs
 import ../../share/singapore
 import ../../share/wording { milliliters, span }
-import ../../src/bottles { ShownBottle, Whereabouts }
+import ../../src/bottles { ListedBottle, Mark, Whereabouts }
+import ../../src/bottle_care
 import ../../src/points
-import ./bottle_forms { NewBottle }
+import ./bottle_forms { NewBottle, confirm_discard }
 import ./gauge { Gauge }
 import ./layout { Shell }
 import ./parts { Heading, TwoLines }
@@ -31,20 +33,31 @@ view BottlesScreen(
     data_table.column("label", "Bottle"),
     data_table.column("point", "Sampling point"),
     data_table.column("collected_at", "Collected"),
-    data_table.column("level.free", "Free"),
-    data_table.column("level.promised", "Promised", sortable: false),
+    data_table.column("free", "Free", numeric: true),
+    data_table.column("promised", "Promised", sortable: false, numeric: true),
+    data_table.column("good_for", "Good for", sortable: false),
   ]
   live table = data_table.table(
     @found.rows,
-    bottle => bottle.id,
+    row => row.bottle.id,
     @columns,
     @query,
     default_sort: "-collected_at",
+    selectable: @showing is :kept,
     server_total: @found.total,
     is_loading: @found.query != @query,
     on.query: (@search, _, @sort, @page, @page_size) = value.parts(),
   )
+  live selected = @table.selected_rows().map(row => row.mark)
   var is_adding = false
+
+  action discard(marks: List<Mark>) {
+    skip if running
+
+    if not await confirm_discard(marks.size.with_noun("bottle", "bottles"), marks) { return }
+    await Server.bottle_care.discard(Seen.of(marks))
+    @table.clear_selection()
+  }
 
   <Heading title="Bottles" detail="The samples that the laboratory has kept.">
     if @points.any(point => not point.details.is_retired) {
@@ -70,7 +83,14 @@ view BottlesScreen(
     }
   </tabs.Tabs>
   <tabs.Panel id="bottles" class="stack">
-    <div class="row"><data_table.Search table={@table} label="Search bottles"/></div>
+    <div class="row">
+      <data_table.Search table={@table} label="Search bottles"/> if @showing is :kept
+          and not @selected.is_empty() {
+        <button class="end" on.click={discard(@selected)}>
+          "Discard {@selected.size.with_noun("bottle", "bottles")}"
+        </button>
+      }
+    </div>
     <data_table.Table
       table={@table}
       label="Bottles"
@@ -84,19 +104,28 @@ view BottlesScreen(
   }
 }
 
-view BottleCell(bottle: ShownBottle, field: Text) {
+view BottleCell(row: ListedBottle, field: Text) {
+  live bottle = row.bottle
+
   match field {
-    "label" => <span class="two-lines">
-      <strong>{bottle.label}</strong><small>{bottle.shelf}</small>
-    </span>
-    "point" => "{bottle.point}"
+    "label" => <a class="row-link two-lines" href="/bottles/{@bottle.id}">
+      <strong>{@bottle.label}</strong><small>{@bottle.shelf}</small>
+    </a>
+    "point" => "{@bottle.point}"
     "collected_at" => <TwoLines
-      first={singapore.moment_text(bottle.collected_at)}
-      second="{span(bottle.age)} ago"
+      first={singapore.moment_text(@bottle.collected_at)}
+      second="{span(@bottle.age)} ago"
     />
-    "level.free" => <span class="with-gauge">
-      <Gauge level={bottle.level}/><span>{milliliters(bottle.level.free)}</span>
+    "free" => <span class="with-gauge">
+      <Gauge level={@bottle.level}/><span>{milliliters(@bottle.level.free)}</span>
     </span>
-    else => "{milliliters(bottle.level.promised)}"
+    "promised" => <span class.muted={@bottle.level.promised == 0}>
+      {milliliters(@bottle.level.promised)}
+    </span>
+    else => if row.good_for.is_empty() {
+      <span class="muted">"No test"</span>
+    } else {
+      "{row.good_for.size.with_noun("test", "tests")}"
+    }
   }
 }

@@ -34,7 +34,7 @@ view OfferCard(offer: Offer, is_first: Bool) {
 
   <article class="card stack offer" class.unsuitable={not @is_suitable}>
     <div class="row">
-      <h3>{@bottle.label}</h3>
+      <h3><a href="/bottles/{@bottle.id}">{@bottle.label}</a></h3>
       match offer.fit {
         :suitable => if is_first { <span class="badge success">"Suggested"</span> }
         :too_little => <span class="badge danger">"Not enough"</span>

@@ -1,0 +1,176 @@
+// Looking after a bottle once it's logged: correcting it, measuring it and discarding it.
+import calls { Edit, Seen }
+import server/backend { Now, Staff, Tx }
+import ../share/singapore
+import ../share/wording { milliliters }
+import ./access
+import ./bottles { BottleDetails, ListedBottle, Mark }
+import ./contents { Amount, Contents, Volume }
+import ./history { ShownEntry }
+import ./records { Bottle, Caption }
+import ./requests { ShownRequest }
+import ./state { State }
+
+// `requests` are those that it's promised to or was used for.
+pub data BottlePage {
+  listed: ListedBottle,
+  details: BottleDetails,
+  requests: List<ShownRequest>,
+  history: List<ShownEntry>,
+}
+
+export query one(_: Staff, db: State, now: Now, id: Text) -> BottlePage {
+  bottle = access.bottle(db, id)
+  served = db.requests.all_with_key(it => it.bottle, id)
+  BottlePage {
+    listed: bottles.listed(db, id, now),
+    details: details_of(bottle),
+    requests: served.map(row => requests.shown(db, row.key(), row.value(), now)),
+    history: history.of(db, id),
+  }
+}
+
+fn details_of(bottle: Bottle) -> BottleDetails {
+  BottleDetails {
+    label: bottle.label,
+    point_id: bottle.point_id,
+    day: bottle.day(),
+    time_of_day: singapore.time_of(bottle.collected_at),
+    volume: bottle.contents.kept,
+    shelf: bottle.shelf,
+  }
+}
+
+export mutation correct(
+  _: Staff,
+  edit db: State,
+  edit tx: Tx,
+  id: Text,
+  change: Edit<BottleDetails>,
+) -> BottleDetails {
+  was = access.bottle(db, id)
+  details = change.over(details_of(was))
+  if details == details_of(was) { return details }
+  if was.is_discarded { fail calls.invalid("Bottle {was.label} has been discarded.") }
+  bottles.check_label_is_free(db, id, details.label)
+  if details.point_id != was.point_id { _ = access.active_point(db, details.point_id) }
+
+  collected_at = bottles.collection_time(details, tx.now)
+  is_moved = details.point_id != was.point_id or collected_at != was.collected_at
+  if is_moved and (was.contents.promised > 0 or was.contents.used > 0) {
+    fail calls.invalid(
+      "Water from this bottle has been promised or used, so where and when it was collected can't be changed."
+    )
+  }
+
+  contents = with_kept(was.contents, details.volume)
+  bottle = Bottle {
+    label: details.label,
+    point_id: details.point_id,
+    collected_at,
+    shelf: details.shelf,
+    contents,
+  }
+
+  db.bottles.put(id, bottle)
+  history.add(edit db, edit tx, id, "changed {describe_changes(db, was, bottle)}")
+  details
+}
+
+fn with_kept(contents: Contents, kept: Volume) -> Contents {
+  if kept == contents.kept { return contents }
+
+  // Otherwise the bottle could be given more than it was last seen to hold.
+  if contents.lost > 0 {
+    fail calls.invalid(
+      "This bottle has been measured since, so measure it again instead.",
+      field: "volume",
+    )
+  }
+
+  committed = contents.promised + contents.used
+  if kept < committed {
+    fail calls.invalid(
+      "{milliliters(committed)} has already been promised or used.",
+      field: "volume",
+    )
+  }
+
+  contents.relogged(kept)
+}
+
+fn describe_changes(db: State, was: Bottle, bottle: Bottle) -> Text {
+  parts: List<(Text, Text, Text)> = [
+    ("label", was.label, bottle.label),
+    ("sampling point", db.point(was.point_id).name, db.point(bottle.point_id).name),
+    (
+      "collection time",
+      singapore.moment_text(was.collected_at),
+      singapore.moment_text(bottle.collected_at),
+    ),
+    ("volume", milliliters(was.contents.kept), milliliters(bottle.contents.kept)),
+    ("place", "“{was.shelf}”", "“{bottle.shelf}”"),
+  ]
+
+  changed = parts.filter(((_, from, to)) => from != to)
+  if changed.is_empty() { return "its details" }
+  changed.map(((part, from, to)) => "its {part} from {from} to {to}").join(", and ")
+}
+
+// This also brings back a bottle that was marked as discarded by mistake.
+export mutation measure(
+  _: Staff,
+  edit db: State,
+  edit tx: Tx,
+  seen: Seen<Mark>,
+  left: Amount,
+  reason: Caption,
+) {
+  id = seen.value.id
+  var bottle = access.bottle(db, id)
+  seen.check_unchanged(bottles.mark_of(db, id, bottle, tx.now))
+  (was_left, most) = (bottle.contents.left(), bottle.contents.kept - bottle.contents.used)
+  if left < bottle.contents.promised { fail still_promised(bottle) }
+  if left > most {
+    message =
+      "It can't hold more than {milliliters(most)}. If the volume was logged wrongly, correct that."
+    fail calls.invalid(message, field: "left")
+  }
+
+  bottle.contents = bottle.contents.measured(left)
+  bottle.is_discarded = false
+  db.bottles.put(id, bottle)
+  why = if reason.is_blank() { "" } else { ": {reason}" }
+  history.add(
+    edit db,
+    edit tx,
+    id,
+    "measured {milliliters(left)}, where the log had {milliliters(was_left)}{why}",
+  )
+}
+
+// Either all of these bottles are discarded, or none is.
+export mutation discard(_: Staff, edit db: State, edit tx: Tx, seen: Seen<List<Mark>>) {
+  seen.check_unchanged(
+    seen.value.map(mark => bottles.mark_of(db, mark.id, access.bottle(db, mark.id), tx.now))
+  )
+  for mark in seen.value { pour_away(edit db, edit tx, mark.id) }
+}
+
+fn pour_away(edit db: State, edit tx: Tx, id: Str) {
+  var bottle = db.bottle(id)
+  if bottle.is_discarded { return }
+  if bottle.contents.promised > 0 { fail still_promised(bottle) }
+  left = bottle.contents.left()
+  bottle.contents = bottle.contents.measured(0)
+  bottle.is_discarded = true
+  db.bottles.put(id, bottle)
+  history.add(edit db, edit tx, id, "discarded it, with {milliliters(left)} left")
+}
+
+fn still_promised(bottle: Bottle) -> calls.CallError {
+  promised = milliliters(bottle.contents.promised)
+  calls.invalid(
+    "{promised} of bottle {bottle.label} is promised. First return its accepted requests to waiting, or decline them."
+  )
+}

@@ -1,0 +1,124 @@
+import test_tabs { css }
+import server/scenarios
+import ./deciding
+import ./lab { open_lab, sunday }
+import ./main { play }
+
+test "a bottle's screen accounts for all of its water, after a spill too"
+    with scenarios, test_tabs {
+  play(() => {
+    lab = open_lab()
+    (bottle, coli) = (lab.log("A", 1000), lab.ask(lab.mei, lab.coli))
+    lab.accept(coli, bottle)
+    lab.start(coli)
+    lab.accept(lab.ask(lab.mei, lab.nitrate), bottle)
+    tab = lab.mei.open_tab("/bottles")
+    expect tab.is_visible("700 mL") and tab.is_visible("200 mL") and tab.is_visible("3 tests")
+    expect tab.count(css(".gauge .promised[style*='20%'] + .free[style*='70%']")) == 1
+    tab.click(css("a.row-link"))
+    expect tab.texts(css(".good-for .badge")) == ["E. coli", "NDMA", "Nitrate"]
+
+    tab.click("Measure")
+    tab.type("In the bottle now (mL)", "199")
+    tab.click("Save")
+    expect tab.has_text(css("dialog"), "200 mL of bottle A is promised.")
+    tab.type("In the bottle now (mL)", "901")
+    tab.click("Save")
+    expect tab.has_text(css("dialog"), "It can't hold more than 900 mL.")
+    tab.type("In the bottle now (mL)", "350")
+    tab.type("What happened?", "Spilled")
+    tab.click("Save")
+    expect tab.texts(css(".water .result")) == ["350 mL left of 1,000 mL"]
+    expect tab.texts(css(".water dd")) == ["150 mL", "200 mL", "100 mL", "550 mL"]
+    expect tab.count(css("rect.free[y='109'][height='15'] + rect.promised[y='124'][height='20']"))
+      == 1
+    expect tab.texts(css(".good-for .badge")) == ["E. coli"]
+    expect tab.texts(css(".request-card .badge")) == ["Running", "Accepted"]
+    expect tab.texts(css(".timeline p"))[2..] == [
+      "mei started E. coli for mei, using 100 mL",
+      "mei accepted Nitrate for mei, promising 200 mL",
+      "mei measured 350 mL, where the log had 900 mL: Spilled",
+    ]
+  })
+}
+
+test "a measurement is refused if a test has taken water since it was begun" with scenarios {
+  play(() => {
+    lab = open_lab()
+    (bottle, id) = (lab.log("A", 1000), lab.ask(lab.mei, lab.nitrate))
+    lab.accept(id, bottle)
+    seen = Seen.of(lab.mei.send(Server.bottle_care.one(bottle)).listed.mark)
+    lab.start(id)
+    expect lab.mei.send(Server.bottle_care.measure(seen, 700, "")) fails e
+      and e.code == "changed_elsewhere"
+  })
+}
+
+test "a bottle can be corrected, but not made fresher or smaller than its promises"
+    with scenarios, test_tabs {
+  play(() => {
+    lab = open_lab()
+    bottle = lab.log("A", 100)
+    tab = lab.mei.open_tab("/bottles/{bottle}")
+    tab.click("Correct")
+    tab.type("Volume kept (mL)", "1000")
+    tab.type("Time collected (Singapore)", "11:00")
+    tab.click("Save")
+    expect tab.texts(css(".timeline p"))[1]
+      == "mei changed its collection time from Mon 1 Mar, 12:00 to Mon 1 Mar, 11:00, and its volume from 100 mL to 1,000 mL"
+
+    lab.accept(lab.ask(lab.mei, lab.nitrate), bottle)
+    was = lab.mei.send(Server.bottle_care.one(bottle)).details
+    fresher = BottleDetails { ..was, time_of_day: was.time_of_day.plus(1h) }
+    for moved in [fresher, BottleDetails { ..was, point_id: lab.outlet }] {
+      expect lab.mei.send(Server.bottle_care.correct(bottle, Edit.of(was, moved))) fails e
+        and e.message.contains("where and when it was collected can't be changed")
+    }
+
+    smaller = Edit.of(was, BottleDetails { ..was, volume: 199 })
+    expect lab.mei.send(Server.bottle_care.correct(bottle, smaller)) fails e
+      and e.message == "200 mL has already been promised or used."
+
+    mark = lab.mei.send(Server.bottle_care.one(bottle)).listed.mark
+    lab.mei.send(Server.bottle_care.measure(Seen.of(mark), 300, ""))
+    larger = Edit.of(was, BottleDetails { ..was, volume: 2000 })
+    expect lab.mei.send(Server.bottle_care.correct(bottle, larger)) fails e
+      and e.message.contains("measure it again")
+  })
+}
+
+test "bottles are discarded together, unless one is promised, and can be brought back"
+    with scenarios, test_tabs {
+  play(() => {
+    lab = open_lab()
+    (bottle, _) = (lab.log("A", 600), lab.log("B", 300, day: sunday))
+    id = lab.ask(lab.mei, lab.nitrate)
+    terms = lab.terms(id, bottle)
+    lab.accept(id, bottle)
+    tab = lab.mei.open_tab("/bottles")
+    tab.click(css("thead input"))
+    tab.click("Discard 2 bottles")
+    tab.click("Yes, discard")
+    expect tab.has_text(css("body"), "200 mL of bottle A is promised.")
+    expect tab.texts(css("tbody strong")) == ["A", "B"]
+
+    lab.mei.send(Server.deciding.put_back(lab.ticket(id)))
+    tab.reload()
+    tab.click(css("thead input"))
+    tab.click("Discard 2 bottles")
+    expect tab.is_visible("A request that's waiting could still use this water.")
+    tab.click("Yes, discard")
+    expect tab.is_visible("There are no bottles here.")
+    expect lab.mei.send(Server.deciding.accept(terms)) fails e
+      and e.message == "Bottle A has been discarded."
+    tab.click("Discarded")
+    expect tab.texts(css("tbody strong")) == ["A", "B"]
+
+    tab.visit("/bottles/{bottle}")
+    expect tab.texts(css(".water dd")) == ["0 mL", "0 mL", "0 mL", "600 mL"]
+    tab.click("It's still here")
+    tab.type("In the bottle now (mL)", "600")
+    tab.click("Save")
+    expect lab.level(bottle) == (600, 0, 0)
+  })
+}
