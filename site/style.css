@@ -57,13 +57,19 @@ td strong + .badge, td .badge + .badge { margin-inline-start: 0.5rem }
 .time-left { white-space: nowrap; font-weight: 600 }
 
 /* Asking */
-.water-choice { display: grid; grid-template-columns: minmax(0, 22rem) minmax(9.5rem, 12rem); gap: 1rem }
-.days { display: grid; grid-template-columns: repeat(auto-fit, minmax(5.5rem, 1fr)); gap: 0.5rem }
-.days button { display: grid; gap: 0.1rem; padding: 0.6rem; text-align: center; color: var(--muted-foreground) }
-.days button, .choice { border: 1px solid var(--border); border-radius: var(--radius) }
-.days strong { font-weight: 600 }
+.step { --gap: 0.75rem; gap: 0.75rem; max-width: none; margin-block-start: 1.75rem }
+.step > * { max-width: none; margin: 0 }
+.point-choices { display: grid; grid-template-columns: repeat(auto-fill, minmax(min(100%, 15rem), 1fr)); gap: 0.6rem }
+.point-choices button { display: grid; gap: 0.1rem; align-content: start; padding: 0.8rem; text-align: start; background: var(--card) }
+.point-choices small, .choice small { color: var(--muted-foreground) }
+.days { display: grid; grid-template-columns: repeat(auto-fit, minmax(5.25rem, 1fr)); gap: 0.5rem }
+.days button { display: grid; gap: 0.1rem; padding: 0.6rem 0.2rem; text-align: center; color: var(--muted-foreground) }
+.point-choices button, .days button, .choice { border: 1px solid var(--border); border-radius: var(--radius) }
+.other-day { display: flex; gap: 0.75rem; align-items: center; color: var(--muted-foreground) }
+.other-day input { width: auto }
+.step strong { font-weight: 600 }
 .days .has-water { color: var(--foreground); box-shadow: inset 0 -4px var(--water-free) }
-.days [aria-pressed=true], .choice:has(:checked) {
+.step button[aria-pressed=true], .choice:has(:checked) {
   border-color: var(--primary);
   background: color-mix(in srgb, var(--primary) 9%, var(--card));
 }
@@ -72,7 +78,7 @@ td strong + .badge, td .badge + .badge { margin-inline-start: 0.5rem }
 .choice.unlikely:not(:has(:checked)) { background: none; border-style: dashed }
 .choice-words { display: grid; gap: 0.15rem; font-weight: 400 }
 .choice-words .fact { margin-block-start: 0.25rem; font-size: 0.875em }
-.ask-ending { max-width: 40rem }
+.step > .ask-ending { max-width: 40rem; margin-block-start: 1rem }
 
 /* One request or bottle */
 .title-row { --gap: 0.6rem }

@@ -21,29 +21,21 @@ pub data MethodChoice {
   outlook: Outlook,
 }
 
-// The days and the tests are for the chosen `point_id` and `day`.
 pub data Choices {
-  point_id: Text,
-  day: time.Date,
   today: time.Date,
   points: List<PointChoice>,
   days: List<DayChoice>,
   methods: List<MethodChoice>,
 }
 
-// Until the person chooses, this is for the first point and for today.
+// The days and the tests are for the given point, and for today until a day is chosen.
 export query choices(_: User, db: State, now: Now, point_id: Text, day: time.Date?) -> Choices {
   today = singapore.day_of(now)
-  points = active_points(db)
-  chosen_id = (points.first_where(it => it.id == point_id) else points.first())?.id else ""
-  chosen_day = day else today
   Choices {
-    point_id: chosen_id,
-    day: chosen_day,
     today,
-    days: past_week(db, chosen_id, today),
-    methods: active_methods(db, chosen_id, chosen_day, now),
-    points,
+    points: active_points(db),
+    days: past_week(db, point_id, today),
+    methods: active_methods(db, point_id, day else today, now),
   }
 }
 

@@ -13,6 +13,7 @@ test "an operator sees what each day's water can answer, and asks" with scenario
     _ = lab.log("S", 900, day: sunday, clock: "23:59")
     _ = lab.mei.send(Server.bottles.log(bottle_details("U", lab.outlet, monday, "16:00", 900)))
     tab = invited("raj").0.open_tab("/ask")
+    tab.click("RO permeate")
     expect tab.texts(css(".days small"))[4..] == ["No bottles", "1 bottle", "2 bottles"]
     expect tab.texts(css(".choice strong")) == ["E. coli", "NDMA", "Nitrate"]
     expect tab.texts(css(".choice .fact")) == [
@@ -21,7 +22,7 @@ test "an operator sees what each day's water can answer, and asks" with scenario
       "Start by Wed 3 Mar, 07:00 (1 d 13 h left)",
     ]
 
-    tab.type("Day sampled", "2027-02-20")
+    tab.type("Or another day", "2027-02-20")
     expect tab.texts(css(".choice .fact")).all(text => text == "No bottle from that day")
     tab.click(css(".days button", showing: "Sun 28 Feb"))
     expect tab.texts(css(".choice .fact"))[0] == "The kept water is too old"
@@ -42,6 +43,7 @@ test "an open screen shows that the water has become too old" with scenarios, te
     lab = open_lab()
     _ = lab.log("A", 300, clock: "09:10")
     tab = invited("raj").0.open_tab("/ask")
+    tab.click("RO permeate")
     expect tab.texts(css(".choice .warning")) == ["Start by Mon 1 Mar, 17:10 (9 min left)"]
     wait(11m)
     expect tab.texts(css(".choice .fact"))[0] == "The kept water is too old"
@@ -75,11 +77,26 @@ test "a request needs a day that has come, and a test that's offered and not alr
 test "a request is made once, whatever the network does" with scenarios, test_tabs {
   play(() => {
     (_, tab) = (open_lab(), invited("raj").0.open_tab("/ask"))
+    tab.click("RO permeate")
     tab.click("Nitrate")
     tab.set_network(each(:lost_request(1), :lost_reply(1), :repeat(5s)), only: "/_calls/asking/ask")
     tab.click("Send to the laboratory")
     wait(45s)
     expect tab.is_visible("Waiting for a chemist to decide")
     expect scenarios.stored_rows("requests").size == 1
+  })
+}
+
+test "a form that's open at midnight still asks about the day that it showed"
+    with scenarios, test_tabs {
+  play(() => {
+    (_, raj) = (open_lab(), invited("raj").0)
+    wait(6h + 58m)
+    tab = raj.open_tab("/ask")
+    tab.click("UV outlet")
+    tab.click("Nitrate")
+    wait(3m)
+    tab.click("Send to the laboratory")
+    expect tab.is_visible("UV outlet, sampled on Mon 1 Mar 2027")
   })
 }

@@ -3,43 +3,57 @@ import router
 import time
 import ../../share/singapore
 import ../../share/wording { age_limit, milliliters }
-import ../../src/asking { Choices, DayChoice, MethodChoice }
+import ../../src/asking { DayChoice, MethodChoice, PointChoice }
 import ./layout { Shell }
 import ./parts { Heading }
 import ./progress { OutlookLine }
 
 view AskScreen(edit point: Text = "", edit day: time.Date? = none) at "/ask" in Shell {
   live choices = await Server.asking.choices(@point, @day)
+  live chosen_day = @day else @choices.today
+  live chosen = @choices.points.first_where(it => it.id == @point)
+
+  // This fixes the day too, so that it doesn't move on if midnight passes while they type.
+  fn choose(point_id: Text) { (@point, @day) = (point_id, some(@chosen_day)) }
 
   <Heading title="Ask for a test" detail="Choose the water, and see what it can still tell you."/>
   if @choices.points.is_empty() or @choices.methods.is_empty() {
     <p class="empty">"The laboratory hasn't listed its sampling points and tests yet."</p>
   } else {
-    <section class="stack">
-      <h2>"Which water?"</h2>
-      <div class="water-choice">
-        <label>
-          "Sampling point"
-          <select value={@choices.point_id} on.change={@point = value}>
-            for choice in @choices.points { <option value={choice.id}>{choice.name}</option> }
-          </select>
-        </label>
-        <label>
-          "Day sampled"
-          <input type="date" max={@choices.today} value={@choices.day} on.change={@day = value}/>
-        </label>
-      </div>
-      <div class="days" role="group" aria-label="The past week">
-        for choice in @choices.days {
-          <DayButton
-            choice={choice}
-            aria-pressed={choice.day == @choices.day}
-            on.click={@day = choice.day}
-          />
+    <div class="stack step">
+      <h2>"Which sampling point?"</h2>
+      <div class="point-choices" role="group" aria-label="Sampling point">
+        for choice in @choices.points {
+          <button
+            class="plain"
+            aria-label={choice.name}
+            aria-pressed={choice.id == @point}
+            on.click={choose(choice.id)}
+          >
+            <strong>{choice.name}</strong><small>{choice.description}</small>
+          </button>
         }
       </div>
-    </section>
-    <AskForm choices={@choices}/>
+    </div>
+    if @chosen is some(chosen) {
+      <div class="stack step">
+        <h2>"Which day?"</h2>
+        <div class="days" role="group" aria-label="The past week">
+          for choice in @choices.days {
+            <DayButton
+              choice={choice}
+              aria-pressed={choice.day == @chosen_day}
+              on.click={@day = choice.day}
+            />
+          }
+        </div>
+        <label class="other-day">
+          "Or another day"
+          <input type="date" max={@choices.today} value={@chosen_day} on.change={@day = value}/>
+        </label>
+      </div>
+      <AskForm point={chosen} day={@chosen_day} methods={@choices.methods}/>
+    }
   }
 }
 
@@ -56,19 +70,20 @@ view DayButton(choice: DayChoice, ...button) {
   </button>
 }
 
-view AskForm(choices: Choices) {
+view AskForm(point: PointChoice, day: time.Date, methods: List<MethodChoice>) {
   <form
+    class="step"
     on.submit={
-      id = await Server.asking.ask(choices.point_id, choices.day, form)
+      id = await Server.asking.ask(point.id, day, form)
       form.reset()
       router.push("/requests/{id}")
     }
   >
     <h2>"Which test?"</h2>
     <fieldset name="method_id" class="test-choices" aria-label="Test">
-      for method in choices.methods { <MethodCard method={method}/> }
+      for method in methods { <MethodCard method={method}/> }
     </fieldset>
-    if choices.methods.any(method => method.outlook is not :possible(_)) {
+    if methods.any(method => method.outlook is not :possible(_)) {
       <small class="muted">
         "You can ask for any of these. The laboratory may have a bottle that it hasn't logged yet."
       </small>
@@ -84,7 +99,10 @@ view AskForm(choices: Choices) {
         </label>
       </div>
       <label><input type="checkbox" name="is_urgent"/>"It's urgent"</label>
-      <div><button class="primary">"Send to the laboratory"</button></div>
+      <div class="row">
+        <button class="primary">"Send to the laboratory"</button>
+        <span class="muted">"{point.name}, {singapore.day_text(day)}"</span>
+      </div>
     </div>
   </form>
 }
