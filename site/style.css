@@ -48,7 +48,7 @@ td strong + .badge, td .badge + .badge { margin-inline-start: 0.5rem }
 .gauge { display: flex; height: 0.6rem; border-radius: 1rem; overflow: hidden; background: var(--border) }
 .gauge .free { background: var(--water-free) }
 .gauge .promised { background: var(--water-promised) }
-.gauge .taking { background: repeating-linear-gradient(-45deg, var(--water-promised) 0 3px, var(--water-free) 3px 7px) }
+.gauge .taking, .key.taking::before { background: repeating-linear-gradient(-45deg, var(--water-promised) 0 3px, var(--water-free) 3px 7px) }
 .with-gauge { display: inline-grid; grid-template-columns: 7rem 4.5rem; gap: 0.5rem; align-items: center }
 
 /* A line with an icon, such as a deadline */
@@ -110,6 +110,10 @@ td strong + .badge, td .badge + .badge { margin-inline-start: 0.5rem }
 .offer .gauge { height: 1rem }
 .offer.unsuitable { background: none; border-style: dashed; box-shadow: none }
 .offer.unsuitable .gauge { filter: grayscale(1); opacity: 0.5 }
+.offer .alert { max-width: none; margin: 0 }
+.offer .alert :is(p, ul, li) { margin: 0 }
+.offer .alert a { color: inherit }
+.legend { --gap: 1rem }
 .offer-facts { display: grid; gap: 0.2rem }
 
 /* The desk */

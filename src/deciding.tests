@@ -51,13 +51,18 @@ test "a chemist is warned of whom accepting would leave short" with scenarios, t
     (ndma, coli) = (lab.ask(raj, lab.ndma), lab.ask(raj, lab.coli))
     nitrate = lab.ask(siti, lab.nitrate)
     tab = lab.mei.open_tab("/requests/{nitrate}")
-    expect tab.texts(css(".alert"))
-      == ["There may not be enough left for all of raj's NDMA (500 mL) and raj's E. coli (100 mL)."]
+    expect tab.texts(css(".alert p, .alert a")) == [
+      "There may not be enough left for all of these:",
+      "raj's NDMA (500 mL)",
+      "raj's E. coli (100 mL)",
+    ]
 
     lab.accept(coli, bottle)
     tab.reload()
-    expect tab.texts(css(".alert")) == ["This would leave too little for raj's NDMA (500 mL)."]
+    expect tab.texts(css(".alert p, .alert a"))
+      == ["This would leave too little for:", "raj's NDMA (500 mL)"]
     tab.click("Accept with A")
+    expect tab.is_visible("This would leave too little for raj's NDMA (500 mL).")
     tab.click("Go back")
     expect lab.level(bottle) == (650, 100, 0)
     tab.click("Accept with A")

@@ -8,7 +8,7 @@ import server/backend { Now, User }
 import ./access
 import ./account
 import ./history { ShownEntry }
-import ./records { Request }
+import ./records { Request, Run }
 import ./roles
 import ./samples { Deadline, Outlook }
 import ./state { State }
@@ -24,7 +24,8 @@ pub type Progress =
 // A request is `missed` if it was accepted, and its sample has since become too old.
 pub type Status = waiting | accepted | missed | running | reported | declined | canceled
 
-// `bottle` is the label of the one that's been promised or used.
+// `bottle` is the label of the one that's been promised or used. Once the test has begun, the
+// volume and the limit are those that it began with.
 pub data ShownRequest {
   key id: Text,
   method: Text,
@@ -38,6 +39,7 @@ pub data ShownRequest {
   max_age_hours: Int,
   unit: Text,
   bottle: Text?,
+  age_at_start: time.Seconds?,
   status: Status,
   progress: Progress,
 }
@@ -58,12 +60,18 @@ pub fn shown(db: State, id: Str, request: Request, now: Moment) -> ShownRequest 
     question: ask.question,
     is_urgent: ask.is_urgent,
     volume: stage.portion()?.volume else method.volume,
-    max_age_hours: method.max_age_hours,
+    max_age_hours: stage.run().map(run => age_at(db, run, run.start_by) / 1h)
+      else method.max_age_hours,
     unit: stage.finding()?.unit else method.unit,
     bottle: stage.portion().map(portion => Text(db.bottle(portion.bottle_id).label)),
+    age_at_start: stage.run().map(run => age_at(db, run, run.started_at)),
     status: status_of(progress),
     progress,
   }
+}
+
+fn age_at(db: State, run: Run, moment: Moment) -> Duration {
+  moment - db.bottle(run.portion.bottle_id).collected_at
 }
 
 fn progress_of(db: State, request: Request, now: Moment) -> Progress {
@@ -115,22 +123,26 @@ pub data Ticket { id: Text, revision: Int }
 
 fn ticket(db: State, id: Str) -> Ticket { Ticket { id, revision: db.history.count_under(id) } }
 
+// Only the laboratory is given `bottle_id`.
 pub data RequestPage {
   request: ShownRequest,
   ticket: Ticket,
   history: List<ShownEntry>,
+  bottle_id: Text?,
   is_own: Bool,
   is_in_lab: Bool,
 }
 
 export query one(user: User, db: State, now: Now, id: Text) -> RequestPage {
   request = access.request(db, user, id)
+  is_in_lab = roles.is_in_lab(user.role)
   RequestPage {
     request: shown(db, id, request, now),
     ticket: ticket(db, id),
     history: history.of(db, id),
+    bottle_id: if is_in_lab { request.stage.portion()?.bottle_id } else { none },
     is_own: request.ask.asker_id == user.id,
-    is_in_lab: roles.is_in_lab(user.role),
+    is_in_lab,
   }
 }
 

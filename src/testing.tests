@@ -152,3 +152,26 @@ test "each step is refused out of its turn, and to the wrong person" with scenar
       and e.message == "This test already has its result."
   })
 }
+
+test "a test that has begun keeps the volume and the limit that it began with"
+    with scenarios, test_tabs {
+  play(() => {
+    (lab, raj) = (open_lab(), invited("raj").0)
+    (bottle, id) = (lab.log("A", 600, clock: "11:15"), lab.ask(raj, lab.nitrate))
+    lab.accept(id, bottle)
+    lab.start(id)
+    was = MethodDetails { name: "Nitrate", volume: 200, max_age_hours: 48, unit: "mg/L" }
+    _ = lab.mei.send(Server.methods.update(lab.nitrate, Edit.of(was, MethodDetails {
+      ..was,
+      volume: 50,
+      max_age_hours: 4,
+    })))
+
+    wait(1h)
+    (plant, bench) = (raj.open_tab("/requests/{id}"), lab.mei.open_tab("/requests/{id}"))
+    expect plant.texts(css(".facts dd")) == ["200 mL", "48 hours", "5 h 45 min", "A"]
+    expect plant.count(css(".facts a")) == 0
+    bench.click(css(".facts a"))
+    expect bench.address() == "/bottles/{bottle}"
+  })
+}

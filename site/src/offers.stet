@@ -14,7 +14,16 @@ pub view Offers(request_id: Text) {
 
   if @offers is some(offers) {
     <section class="stack">
-      <h2>"Bottles from that point and day"</h2>
+      <div class="row">
+        <h2>"Bottles from that point and day"</h2>
+        if not offers.is_empty() {
+          <small class="row end muted legend">
+            <span class="key promised">"Promised"</span>
+            <span class="key taking">"This test"</span>
+            <span class="key free">"Free"</span>
+          </small>
+        }
+      </div>
       if offers.is_empty() {
         <p class="empty">
           <span>
@@ -62,10 +71,25 @@ view OfferCard(offer: Offer, is_first: Bool) {
         <AcceptButton offer={offer} class="end" class.primary={is_first}/>
       }
     </div>
-    if warning(offer.terms) is some(text) {
-      <p class="alert warning"><Icon name={icons.triangle_alert}/><span>{text}</span></p>
-    }
+    <Warning words="This would leave too little for:" rivals={offer.terms.left_short}/>
+    <Warning words="There may not be enough left for all of these:" rivals={offer.terms.crowded}/>
   </article>
+}
+
+view Warning(words: Str, rivals: List<Rival>) {
+  if not rivals.is_empty() {
+    <div class="alert warning">
+      <Icon name={icons.triangle_alert}/>
+      <div>
+        <p>{words}</p>
+        <ul>
+          for rival in rivals {
+            <li><a href="/requests/{rival.id}">{described(rival)}</a></li>
+          }
+        </ul>
+      </div>
+    </div>
+  }
 }
 
 view AcceptButton(offer: Offer, ...button) {
@@ -79,34 +103,31 @@ view AcceptButton(offer: Offer, ...button) {
   </button>
 }
 
+// Asks first if there's a warning.
 fn is_sure(terms: Terms) -> Bool {
-  detail = warning(terms) else return true
+  var sentences = List<Text>()
+  if not terms.left_short.is_empty() {
+    sentences.push(
+      "This would leave too little for {locale.list(terms.left_short.map(described))}."
+    )
+  }
+
+  if not terms.crowded.is_empty() {
+    sentences.push(
+      "There may not be enough left for all of {locale.list(terms.crowded.map(described))}."
+    )
+  }
+
+  if sentences.is_empty() { return true }
   await dialog.confirm(
     "Accept it anyway?",
-    detail: detail,
+    detail: sentences.join(" "),
     accept: "Accept anyway",
     decline: "Go back",
   )
 }
 
-fn warning(terms: Terms) -> Text? {
-  var sentences = List<Text>()
-  if not terms.left_short.is_empty() {
-    sentences.push("This would leave too little for {listed(terms.left_short)}.")
-  }
-
-  if not terms.crowded.is_empty() {
-    sentences.push("There may not be enough left for all of {listed(terms.crowded)}.")
-  }
-
-  if sentences.is_empty() { none } else { sentences.join(" ") }
-}
-
-fn listed(rivals: [Rival]) -> Text {
-  described = rivals.map(rival => {
-    urgency = if rival.is_urgent { "urgent " } else { "" }
-    "{rival.asker}'s {urgency}{rival.method} ({milliliters(rival.volume)})"
-  })
-
-  locale.list(described)
+fn described(rival: Rival) -> Text {
+  urgency = if rival.is_urgent { "urgent " } else { "" }
+  "{rival.asker}'s {urgency}{rival.method} ({milliliters(rival.volume)})"
 }

@@ -1,6 +1,6 @@
 // One request, as the person who asked and the laboratory see it.
 import ../../share/singapore
-import ../../share/wording { age_limit, milliliters }
+import ../../share/wording { age_limit, milliliters, span }
 import ../../src/requests { ShownRequest }
 import ./bench_notes { BenchNotes }
 import ./layout { Shell }
@@ -36,14 +36,28 @@ view RequestScreen(id: Text) at "/requests/{id}" in Shell {
       if @page.is_in_lab { <BenchNotes subject_id={id}/> }
     </div>
     <aside class="stack">
-      <dl class="facts">
-        <div><dt>"Volume needed"</dt><dd>{milliliters(@request.volume)}</dd></div>
-        <div><dt>"Maximum sample age"</dt><dd>{age_limit(@request.max_age_hours)}</dd></div>
-        if @request.bottle is some(label) { <div><dt>"Bottle"</dt><dd>{label}</dd></div> }
-      </dl>
+      <Facts request={@request} bottle_id={@page.bottle_id}/>
       <Timeline entries={@page.history}/>
     </aside>
   </div>
+}
+
+view Facts(request: ShownRequest, bottle_id: Text?) {
+  <dl class="facts">
+    <div><dt>"Volume needed"</dt><dd>{milliliters(request.volume)}</dd></div>
+    <div><dt>"Maximum sample age"</dt><dd>{age_limit(request.max_age_hours)}</dd></div>
+    if request.age_at_start is some(age) {
+      <div><dt>"Age when started"</dt><dd>{span(age)}</dd></div>
+    }
+    if request.bottle is some(label) {
+      <div>
+        <dt>"Bottle"</dt>
+        <dd>
+          if bottle_id is some(id) { <a href="/bottles/{id}">{label}</a> } else { "{label}" }
+        </dd>
+      </div>
+    }
+  </dl>
 }
 
 // Says where the request stands, in a sentence or two. Its children are the buttons.
