@@ -14,6 +14,7 @@
   background: linear-gradient(transparent 55%, color-mix(in srgb, var(--primary) 16%, transparent));
 }
 .doorway-words { display: grid; gap: 1rem }
+.doorway-words > * { margin: 0 }
 .doorway-words svg { width: 3rem; height: 3rem; color: var(--primary-text) }
 .doorway-words h1 { font-size: 2.5rem; line-height: 1.1 }
 .doorway-words p { color: var(--muted-foreground); font-size: 1.1rem }
@@ -92,9 +93,10 @@ td strong + .badge, td .badge + .badge { margin-inline-start: 0.5rem }
 .result { color: var(--muted-foreground); font-size: 1.25rem }
 .result strong { color: var(--foreground); font-size: 2.5rem; line-height: 1.1; overflow-wrap: anywhere }
 .facts { display: grid; margin: 0 }
-.facts > div { display: flex; gap: 1rem; justify-content: space-between; padding-block: 0.5rem; border-block-end: 1px solid var(--border) }
+.facts > div { display: flex; align-items: baseline; gap: 1rem; justify-content: space-between; padding-block: 0.5rem; border-block-end: 1px solid var(--border) }
 .facts dd { margin: 0; font-weight: 600; text-align: end }
 .timeline { margin: 0; padding: 0; list-style: none }
+.timeline p, .question p, .bench-notes p { margin: 0 }
 .timeline li { position: relative; margin: 0; padding: 0 0 0.9rem 1.25rem; overflow-wrap: anywhere }
 .timeline li::before { content: ""; position: absolute; inset: 0.45em auto auto 0; width: 9px; height: 9px; border-radius: 50%; background: var(--water-free) }
 .timeline li:not(:last-child)::after { content: ""; position: absolute; inset: 1.3em auto -0.2em 4px; width: 1px; background: var(--border) }
@@ -117,10 +119,14 @@ td strong + .badge, td .badge + .badge { margin-inline-start: 0.5rem }
 .offer-facts { display: grid; gap: 0.2rem }
 
 /* The desk */
+.setup ol { display: flex; flex-wrap: wrap; gap: 0.5rem 2rem; margin: 0; padding: 0 }
+.setup li { margin: 0 }
+.stats + .board { margin-block-start: 2rem }
+.lane > h2 { margin: 0 }
 .board { display: grid; grid-template-columns: repeat(auto-fit, minmax(min(100%, 17rem), 1fr)); gap: 1.25rem; align-items: start }
 .lane, .lane ul { display: grid; grid-template-columns: minmax(0, 1fr); gap: 0.6rem }
 .lane ul, .lane li { margin: 0; padding: 0; list-style: none }
-.request-card { display: grid; gap: 0.1rem; padding: 0.85rem 1rem; color: inherit; text-decoration: none; overflow-wrap: anywhere }
+.request-card { display: grid; align-content: start; height: 100%; gap: 0.1rem; padding: 0.85rem 1rem; color: inherit; text-decoration: none; overflow-wrap: anywhere }
 .request-card:hover { border-color: var(--primary) }
 .card-title { display: flex; gap: 0.35rem; align-items: start }
 .card-title strong { flex: 1; font-weight: 600 }
@@ -129,10 +135,12 @@ td strong + .badge, td .badge + .badge { margin-inline-start: 0.5rem }
 .request-card .result strong { font-size: 1.5rem }
 .excerpt { display: -webkit-box; -webkit-box-orient: vertical; -webkit-line-clamp: 3; overflow: hidden }
 .bench-notes { background: light-dark(#fffbea, #26241c); border-color: light-dark(#eee3b8, #45402c) }
-.bench-notes form { gap: 0.5rem }
+.bench-notes form { gap: 0.5rem; margin: 0 }
+.bench-notes :is(form, form > div, textarea) { max-width: none }
 
 /* One bottle */
 .water { display: grid; grid-template-columns: minmax(5rem, 8.5rem) 1fr; gap: 2rem; align-items: center }
+.water > * { margin: 0 }
 .water .facts > div:last-child { border: 0 }
 .bottle-drawing { width: 100%; height: auto }
 .bottle-drawing .cap { fill: var(--muted-foreground) }

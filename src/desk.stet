@@ -13,11 +13,15 @@ import ./state { State }
 // with a warning.
 pub data Undecided { request: ShownRequest, suggested: Text?, is_contested: Bool }
 
+// How far a new laboratory has got.
+pub data Setup { has_points: Bool, has_tests: Bool, has_bottles: Bool, has_colleagues: Bool }
+
 pub data LabDesk {
   to_decide: List<Undecided>,
   to_start: List<ShownRequest>,
   running: List<ShownRequest>,
   due_soon: Int,
+  setup: Setup,
 }
 
 pub data PlantDesk {
@@ -46,6 +50,12 @@ fn lab_desk(db: State, open: [ShownRequest], now: Moment) -> LabDesk {
   urgent_first = open.filter(it => it.status is :waiting).sorted_by(it => not it.is_urgent)
   LabDesk {
     to_decide: urgent_first.map(request => undecided(db, request, now)),
+    setup: Setup {
+      has_points: db.points.size() > 0,
+      has_tests: db.methods.size() > 0,
+      has_bottles: db.bottles.size() > 0,
+      has_colleagues: db.names.size() > 1,
+    },
     to_start: open.filter(it => it.status is :accepted | :missed),
     running: open.filter(it => it.status is :running),
     due_soon: open.count(

@@ -1,5 +1,6 @@
 import test_tabs { css }
 import server/scenarios { TestClient, wait }
+import ./account { signed_in }
 import ./asking
 import ./deciding
 import ./lab { Lab, date, monday, open_lab, sunday }
@@ -81,5 +82,20 @@ test "the laboratory can search, filter and sort all the requests" with scenario
     expect tab.texts(css("tbody strong")) == ["E. coli", "Nitrate"]
     tab.visit("/requests?sort=day")
     expect tab.texts(css("tbody strong"))[..2] == ["NDMA", "E. coli"]
+  })
+}
+
+test "a new laboratory is shown what's left to set up" with scenarios, test_tabs {
+  play(() => {
+    tab = signed_in("admin").open_tab("/")
+    expect tab.count(css(".setup a")) == 4
+    lab = open_lab()
+    tab.reload()
+    expect tab.texts(css(".setup a")) == ["Log the kept bottles"]
+    _ = lab.log("A", 100)
+    tab.reload()
+    expect tab.count(css(".setup")) == 0
+    tab.click("Log a bottle")
+    expect tab.is_visible("Volume kept (mL)")
   })
 }

@@ -15,6 +15,7 @@ import ./parts { Heading, TwoLines }
 
 view BottlesScreen(
   edit showing: Whereabouts = :kept,
+  edit logging: Bool = false,
   edit search: Text = "",
   edit sort: Text = "",
   edit page: Int = 1,
@@ -49,7 +50,6 @@ view BottlesScreen(
     on.query: (@search, _, @sort, @page, @page_size) = value.parts(),
   )
   live selected = @table.selected_rows().map(row => row.mark)
-  var is_adding = false
 
   action discard(marks: List<Mark>) {
     skip if running
@@ -61,7 +61,7 @@ view BottlesScreen(
 
   <Heading title="Bottles" detail="The samples that the laboratory has kept.">
     if @points.any(point => not point.details.is_retired) {
-      <button class="primary" on.click={@is_adding = true}>
+      <button class="primary" on.click={@logging = true}>
         <Icon name={icons.plus}/>"Log a bottle"
       </button>
     } else {
@@ -99,8 +99,8 @@ view BottlesScreen(
     />
     <data_table.Footer table={@table}/>
   </tabs.Panel>
-  if @is_adding {
-    <NewBottle points={@points} on.close={@is_adding = false}/>
+  if @logging {
+    <NewBottle points={@points} on.close={@logging = false}/>
   }
 }
 

@@ -1,7 +1,7 @@
 // The first screen: the laboratory's work, or an operator's own requests.
 import icons { Icon }
 import ../../share/deadlines { soon_hours }
-import ../../src/desk { LabDesk, PlantDesk, Undecided }
+import ../../src/desk { LabDesk, PlantDesk, Setup, Undecided }
 import ../../src/requests { ShownRequest }
 import ./layout { Shell }
 import ./parts { Heading }
@@ -21,8 +21,13 @@ view LabHome(desk: LabDesk) {
     title="Follow-up desk"
     detail="What's urgent or nearest its age limit comes first. Times are Singapore's."
   >
-    <a class="button" href="/bottles"><Icon name={icons.milk}/>"Bottles"</a>
+    if desk.setup.has_points {
+      <a class="button primary" href="/bottles?logging=true">
+        <Icon name={icons.plus}/>"Log a bottle"
+      </a>
+    }
   </Heading>
+  <SetupGuide setup={desk.setup}/>
   <dl class="stats">
     <Figure label="Must start within {soon_hours} hours" count={desk.due_soon} tone="warning"/>
     <Figure
@@ -80,6 +85,32 @@ view PlantHome(desk: PlantDesk) {
       for request in desk.answered { <RequestCard request={request}/> }
     </Lane>
   </div>
+}
+
+view SetupGuide(setup: Setup) {
+  if not (setup.has_points and setup.has_tests and setup.has_bottles and setup.has_colleagues) {
+    <div class="card stack setup">
+      <h2>"Get the desk ready"</h2>
+      <ol>
+        <SetupStep is_done={setup.has_points} href="/points">"List the sampling points"</SetupStep>
+        <SetupStep is_done={setup.has_tests} href="/tests">"List the tests"</SetupStep>
+        <SetupStep is_done={setup.has_bottles} href="/bottles">"Log the kept bottles"</SetupStep>
+        <SetupStep is_done={setup.has_colleagues} href="/people">
+          "Invite operators and chemists"
+        </SetupStep>
+      </ol>
+    </div>
+  }
+}
+
+view SetupStep(is_done: Bool, href: Href, children: view()) {
+  <li class="fact" class.success={is_done}>
+    if is_done {
+      <Icon name={icons.circle_check}/><span>children()<span class="sr-only">" (done)"</span></span>
+    } else {
+      <Icon name={icons.circle}/><a href={href}>children()</a>
+    }
+  </li>
 }
 
 view Figure(label: Str, count: Int, tone: Literal) {

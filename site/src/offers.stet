@@ -27,7 +27,8 @@ pub view Offers(request_id: Text) {
       if offers.is_empty() {
         <p class="empty">
           <span>
-            "None is in storage. If there's one in the fridge, " <a href="/bottles">"log it"</a> "."
+            "None is in storage. If there's one in the fridge, "
+            <a href="/bottles?logging=true">"log it"</a> "."
           </span>
         </p>
       }
