@@ -11,13 +11,13 @@ pub data Contents { kept: Volume, promised: Amount = 0, used: Amount = 0, lost: 
   where promised <= kept - used - lost
 
 pub fn Contents.left(self) -> Amount {
-  claim result == @kept - @used - @lost
+  claim @promised <= result <= @kept
 
   @kept - @used - @lost
 }
 
 pub fn Contents.free(self) -> Amount {
-  claim result == @kept - @used - @lost - @promised
+  claim result + @promised + @used + @lost == @kept
 
   @left() - @promised
 }

@@ -44,6 +44,14 @@ pub data Prospect {
 // Gives a prospect for each bottle, with the best first. That's a suitable one if there is one, and
 // of those it harms the fewest other requests, then leaves the most time, then is the emptiest.
 pub fn prospects(need: Need, stocks: [Stock], others: [Need], now: Moment) -> List<Prospect> {
+  claim result.size == stocks.size
+  claim if can_serve(need, stocks, now) { result[0].fit is :suitable }
+
+  // The suggested bottle never leaves more requests short than another would.
+  claim every other in result {
+    if other.fit is :suitable { result[0].left_short.size <= other.left_short.size }
+  }
+
   var all = List.filled_by(stocks.size, chosen => prospect(need, stocks, chosen, others, now))
   all.sort_by(
     it => (
@@ -59,6 +67,12 @@ pub fn prospects(need: Need, stocks: [Stock], others: [Need], now: Moment) -> Li
 
 fn prospect(need: Need, stocks: [Stock], chosen: Int, others: [Need], now: Moment) -> Prospect {
   require 0 <= chosen < stocks.size
+  claim result.stock == stocks[chosen] and result.fit == fit(need, stocks[chosen], now)
+  claim if result.fit is :suitable {
+    every other in others {
+      result.left_short.has(other) == is_left_short(other, stocks, chosen, need.volume, now)
+    }
+  }
 
   stock = stocks[chosen]
   verdict = fit(need, stock, now)
@@ -72,6 +86,14 @@ fn prospect(need: Need, stocks: [Stock], chosen: Int, others: [Need], now: Momen
   has_rival = rest.any(other => fit(other, stock, now) is :suitable)
   is_crowded = has_rival and not finds_room_for_all(rest, after, now)
   Prospect { stock, fit: verdict, left_short, crowded: if is_crowded { rest } else { [] } }
+}
+
+// The chosen bottle is the only one that suits `other`, and wouldn't once `taken` had gone from it.
+spec fn is_left_short(other: Need, stocks: [Stock], chosen: Int, taken: Int, now: Moment) -> Bool {
+  require 0 <= chosen < stocks.size
+
+  stocks[chosen].free - taken < other.volume
+    and every i in 0..stocks.size { (fit(other, stocks[i], now) is :suitable) == (i == chosen) }
 }
 
 // Trying every way to share out the bottles could take hours, so this tries one good way: the

@@ -94,51 +94,71 @@ pub State is saved_state.Stored {
     (user_id, now, is_lab) = (copy tx.user_id, tx.now, roles.is_in_lab(tx.role))
 
     only_own_name = user_names.all_changes(before.names, (id, _, _) => id == user_id)
-    tx.guard_rule("only the laboratory can set someone else's name", only_own_name or is_lab)
+    kept_names =
+      tx.keeps_rule("only the laboratory can set someone else's name", only_own_name or is_lab)
+    proved require kept_names
 
     lab_keeps_lists = points.all_changes(
       before.points,
       (_, _, point) => is_lab and point is not none,
     ) and methods.all_changes(before.methods, (_, _, method) => is_lab and method is not none)
-    tx.guard_rule("only the laboratory changes its lists, and nothing is removed", lab_keeps_lists)
+    kept_lab_keeps_lists = tx.keeps_rule(
+      "only the laboratory changes its lists, and nothing is removed",
+      lab_keeps_lists,
+    )
+    proved require kept_lab_keeps_lists
 
     lab_keeps_bottles = bottles.all_changes(
       before.bottles,
       (_, was, bottle) => rules.may_change_bottle(was, bottle, is_lab),
     )
-    tx.guard_rule("only the laboratory changes a bottle, and none is removed", lab_keeps_bottles)
+    kept_lab_keeps_bottles =
+      tx.keeps_rule("only the laboratory changes a bottle, and none is removed", lab_keeps_bottles)
+    proved require kept_lab_keeps_bottles
 
     origins_stay =
       bottles.all_changes(before.bottles, (_, was, bottle) => rules.keeps_origin(was, bottle))
-    tx.guard_rule("a bottle that's promised or used keeps its point and time", origins_stay)
+    kept_origins_stay =
+      tx.keeps_rule("a bottle that's promised or used keeps its point and time", origins_stay)
+    proved require kept_origins_stay
 
     right_people = requests.all_changes(
       before.requests,
       (_, was, request) => rules.may_change_request(was, request, user_id, is_lab),
     )
-    tx.guard_rule("an operator only asks and cancels, and what was asked stays", right_people)
+    kept_right_people =
+      tx.keeps_rule("an operator only asks and cancels, and what was asked stays", right_people)
+    proved require kept_right_people
 
     in_order =
       requests.all_changes(before.requests, (_, was, request) => rules.moves_in_order(was, request))
-    tx.guard_rule("a request moves in order, and keeps the water that it has used", in_order)
+    kept_in_order =
+      tx.keeps_rule("a request moves in order, and keeps the water that it has used", in_order)
+    proved require kept_in_order
 
     right_water = requests.all_changes(
       before.requests,
       (_, was, request) => rules.promises_right_water(after, was, request, now),
     )
-    tx.guard_rule("a request is promised fresh water from its point and day", right_water)
+    kept_right_water =
+      tx.keeps_rule("a request is promised fresh water from its point and day", right_water)
+    proved require kept_right_water
 
     in_time = requests.all_changes(
       before.requests,
       (_, was, request) => rules.starts_in_time(after, was, request, now),
     )
-    tx.guard_rule("no test is started past its age limit", in_time)
+    kept_in_time = tx.keeps_rule("no test is started past its age limit", in_time)
+    proved require kept_in_time
 
     history_grows = history.all_old_rows(before.history, _ => false)
-    tx.guard_rule("history is only added to", history_grows)
+    kept_history_grows = tx.keeps_rule("history is only added to", history_grows)
+    proved require kept_history_grows
 
     notes_grow = notes.all_changes(before.notes, (_, was, _) => is_lab and was is none)
-    tx.guard_rule("only the laboratory writes bench notes, and only adds to them", notes_grow)
+    kept_notes_grow =
+      tx.keeps_rule("only the laboratory writes bench notes, and only adds to them", notes_grow)
+    proved require kept_notes_grow
   }
 
   // A bottle's type says that what it has promised fits in what's left. These tie its figures to
@@ -153,7 +173,9 @@ pub State is saved_state.Stored {
       totals_before: before.bottles,
       total: bottle => bottle.contents.promised,
     )
-    checks.guard_rule("a bottle has promised what its accepted requests need", promises_add_up)
+    kept_promises_add_up =
+      checks.keeps_rule("a bottle has promised what its accepted requests need", promises_add_up)
+    proved require kept_promises_add_up
 
     uses_add_up = requests.totals_match(
       before.requests,
@@ -163,6 +185,8 @@ pub State is saved_state.Stored {
       totals_before: before.bottles,
       total: bottle => bottle.contents.used,
     )
-    checks.guard_rule("a bottle has used what its started tests took", uses_add_up)
+    kept_uses_add_up =
+      checks.keeps_rule("a bottle has used what its started tests took", uses_add_up)
+    proved require kept_uses_add_up
   }
 }

@@ -71,6 +71,14 @@ pub fn decline(edit db: State, id: Str, reason: Remark) {
 }
 
 pub fn start(edit db: State, id: Str, now: Moment) {
+  claim succeeds
+    == ((old db).requests.row(id) is some(was)
+      and was.stage is :accepted(promised)
+      and (old db).bottles.row(promised.bottle_id) is some(sample)
+      and (old db).methods.row(was.ask.method_id) is some(test_method)
+      and now <= sample.collected_at + 1h * test_method.max_age_hours)
+  claim if succeeds { db.requests.row(id)?.stage is some(:started(_)) }
+
   request = db.request(id)
   :accepted(portion) = request.stage else fail wrong_stage(request.stage)
   method = db.method(request.ask.method_id)
@@ -96,9 +104,25 @@ pub fn report(edit db: State, id: Str, finding: Finding) {
 }
 
 pub fn cancel(edit db: State, id: Str, reason: Remark) {
+  spec was = (old db).requests.row(id)?.stage
+  claim succeeds == (was is some(:waiting | :accepted(_) | :started(_)))
+  claim if succeeds { db.requests.row(id)?.stage is some(:canceled(_, _)) }
+
+  // A test that hadn't begun gives back just what it was promised. Otherwise no bottle changes.
+  claim if was is some(:accepted(portion)) {
+    free_in(db, portion.bottle_id) == free_in(old db, portion.bottle_id) + portion.volume
+      and db.bottles.differs_only_at((old db).bottles, portion.bottle_id)
+  } else {
+    identical(db.bottles, (old db).bottles)
+  }
+
   request = db.request(id)
   if not request.stage.is_open() { fail wrong_stage(request.stage) }
   release_and_move(edit db, id, :canceled(request.stage.run(), reason))
+}
+
+spec fn free_in(db: State, bottle_id: Str) -> Int {
+  db.bottles.row(bottle_id)?.contents.free() else 0
 }
 
 // Gives back any water that's promised to the request. A test that has begun has none.
