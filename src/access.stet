@@ -45,8 +45,7 @@ pub fn request(db: State, user: User, id: Str) -> Request {
   fail calls.not_found("There's no such request.")
 }
 
-// This is for an export that takes `Staff`.
-pub fn any_request(db: State, id: Str) -> Request {
+pub fn any_request(db: State, _: Staff, id: Str) -> Request {
   db.requests.get(id) else fail calls.not_found("There's no such request.")
 }
 

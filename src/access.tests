@@ -8,6 +8,7 @@ import ./people { invited }
 import ./points { PointDetails }
 import ./bottles
 import ./asking
+import ./bottle_care
 
 // This fails if a user can see or change what's another's, or use what's only for staff. It finds
 // each export by itself.
@@ -25,7 +26,7 @@ test "each route keeps users apart" with scenarios {
 
 // The test above lets a `:shared` route send anything. This one plays a scene twice, changing only
 // a secret, and fails if any route then sends an outsider something different.
-test "only staff can tell what a member's email address is" with scenarios {
+test "only the laboratory can tell what someone's email address is" with scenarios {
   set_time_limit(5m)
   two_worlds.run(play, worlds => {
     (admin, (bo, _)) = (signed_in("admin"), invited("bo"))
@@ -35,11 +36,18 @@ test "only staff can tell what a member's email address is" with scenarios {
       () => admin.post_call(Server.people.invite("Ann", "ann@example.com", :operator)),
       () => admin.post_call(Server.people.invite("Ann", "amy@example.com", :operator)),
     )
+
+    // The test can't make up a bottle's details by itself.
+    details = bottle_details("A", "ro", monday, "12:00", 500)
+    for outsider in [bo, anonymous()] {
+      expect outsider.send(Server.bottles.log(details)) fails _
+      expect outsider.send(Server.bottle_care.correct("a", calls.Edit.of(details, details))) fails _
+    }
   })
 }
 
 // List what a lower role may use after `except`, so that a route that's added later is refused too.
-const only_for_admins = """
+const only_for_managers = """
   /_calls/people/* except /_calls/people/list /_calls/people/invite /_calls/people/withdraw
   /_calls/people/set_disabled
   """
@@ -49,18 +57,18 @@ const only_for_admins = """
 fn set_up_users(name: Str) -> Customer {
   (user, signed_out, admin) = (joined(name), joined("old-{name}"), signed_in("admin"))
   expect signed_out.post("/_calls/sign_out", "").status() == 204
-  ((clerk, _), (leaver, leaver_id)) =
-    (invited("clerk-{name}", :chemist), invited("left-{name}", :chemist))
+  ((chemist, _), (leaver, leaver_id)) =
+    (invited("chemist-{name}", :chemist), invited("left-{name}", :chemist))
   stock_the_lab(name, admin, user)
   Customer {
     people: [user],
-    staff: [copy admin, copy clerk],  // They may see every user's data.
+    staff: [copy admin, copy chemist],  // They may see every user's data.
     staff_only: [
       "/_calls/people/*", "/_calls/points/*", "/_calls/methods/*", "/_calls/bottles/*",
       "/_calls/bottle_care/*", "/_calls/deciding/*", "/_calls/notes/*", "/_calls/testing/start",
       "/_calls/testing/report",
     ],
-    refused: [(signed_out, "/_calls/account/me"), (clerk, only_for_admins)],
+    refused: [(signed_out, "/_calls/account/me"), (chemist, only_for_managers)],
     leavers: [(leaver, admin.new_call(Server.people.set_disabled(leaver_id, true)))],
   }
 }

@@ -29,8 +29,8 @@ pub data Terms {
 pub data Offer { bottle: ShownBottle, fit: Fit, deadline: Deadline, terms: Terms }
 
 // Gives every bottle from the request's point and day, with the one to suggest first.
-export query offers(_: Staff, db: State, now: Now, id: Text) -> List<Offer> {
-  request = access.any_request(db, id)
+export query offers(staff: Staff, db: State, now: Now, id: Text) -> List<Offer> {
+  request = access.any_request(db, staff, id)
   if request.stage is :waiting { offers_for(db, id, request.ask, now) } else { [] }
 }
 
@@ -67,9 +67,9 @@ fn rival_of(db: State, need: Need) -> Rival {
   }
 }
 
-export mutation accept(_: Staff, edit db: State, edit tx: Tx, seen: Seen<Terms>) {
+export mutation accept(staff: Staff, edit db: State, edit tx: Tx, seen: Seen<Terms>) {
   Terms { request_id: id, bottle_id, .. } = seen.value
-  request = access.any_request(db, id)
+  request = access.any_request(db, staff, id)
 
   // This comes first since its refusals say more than that something has changed.
   workflow.check_acceptable(
@@ -89,17 +89,23 @@ export mutation accept(_: Staff, edit db: State, edit tx: Tx, seen: Seen<Terms>)
   history.add_step(edit db, edit tx, id, "accepted", db.request(id).stage.promise(), :promised)
 }
 
-export mutation put_back(_: Staff, edit db: State, edit tx: Tx, seen: Seen<Ticket>) {
+export mutation put_back(staff: Staff, edit db: State, edit tx: Tx, seen: Seen<Ticket>) {
   id = seen.value.id
-  promised = access.any_request(db, id).stage.promise()
+  promised = access.any_request(db, staff, id).stage.promise()
   requests.check_seen(db, seen)
   workflow.put_back(edit db, id)
   history.add_step(edit db, edit tx, id, "reopened", promised, :returned)
 }
 
-export mutation decline(_: Staff, edit db: State, edit tx: Tx, seen: Seen<Ticket>, reason: Reason) {
+export mutation decline(
+  staff: Staff,
+  edit db: State,
+  edit tx: Tx,
+  seen: Seen<Ticket>,
+  reason: Reason,
+) {
   id = seen.value.id
-  promised = access.any_request(db, id).stage.promise()
+  promised = access.any_request(db, staff, id).stage.promise()
   requests.check_seen(db, seen)
   workflow.decline(edit db, id, reason)
   history.add_step(edit db, edit tx, id, "declined", promised, :returned)

@@ -8,9 +8,9 @@ import ./requests { Ticket }
 import ./state { State }
 import ./workflow
 
-export mutation start(_: Staff, edit db: State, edit tx: Tx, seen: Seen<Ticket>) {
+export mutation start(staff: Staff, edit db: State, edit tx: Tx, seen: Seen<Ticket>) {
   id = seen.value.id
-  promised = access.any_request(db, id).stage.promise()
+  promised = access.any_request(db, staff, id).stage.promise()
   requests.check_seen(db, seen)
   workflow.start(edit db, id, tx.now)
   history.add_step(edit db, edit tx, id, "started", promised, :used)
@@ -18,7 +18,7 @@ export mutation start(_: Staff, edit db: State, edit tx: Tx, seen: Seen<Ticket>)
 
 // This also corrects a result. The history then keeps the earlier one.
 export mutation report(
-  _: Staff,
+  staff: Staff,
   edit db: State,
   edit tx: Tx,
   seen: Seen<Ticket>,
@@ -26,7 +26,7 @@ export mutation report(
   comment: Remark,
 ) {
   id = seen.value.id
-  request = access.any_request(db, id)
+  request = access.any_request(db, staff, id)
   requests.check_seen(db, seen)
   earlier = request.stage.finding()
   unit = earlier?.unit else db.method(request.ask.method_id).unit

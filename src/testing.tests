@@ -38,7 +38,7 @@ test "a chemist starts a test, reports it and corrects the result" with scenario
   })
 }
 
-test "a test can't be started once its limit has passed, even from an open dialog"
+test "a test can't be started once its limit has passed, and the page stops offering it"
     with scenarios, test_tabs {
   play(() => {
     lab = open_lab()
@@ -46,11 +46,12 @@ test "a test can't be started once its limit has passed, even from an open dialo
     lab.accept(id, bottle)
     tab = lab.mei.open_tab("/requests/{id}")
     tab.click("Start the test")
+    expect tab.is_visible("Start it")
     wait(5m)
     refusal = "Bottle A is too old for this test, which had to start by Mon 1 Mar, 17:05."
     expect lab.start(id) fails e and e.message == refusal
     wait(1m)
-    if tab.is_visible("Start it") { tab.click("Start it") }
+    expect not tab.is_visible("Start it")
     expect tab.is_visible("Missed") and not tab.is_visible("Start the test")
     expect lab.level(bottle) == (500, 100, 0)
   })

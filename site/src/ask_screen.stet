@@ -74,6 +74,7 @@ view AskForm(point: PointChoice, day: time.Date, methods: List<MethodChoice>) {
   <form
     class="step"
     on.submit={
+      // allow(unchecked-edit): This adds a request, and replaces nothing.
       id = await Server.asking.ask(point.id, day, form)
       form.reset()
       router.push("/requests/{id}")

@@ -55,6 +55,8 @@ view BottlesScreen(
     skip if running
 
     if not await confirm_discard(marks.size.with_noun("bottle", "bottles"), marks) { return }
+
+    // allow(unchecked-edit): These are the very marks that the question was worded from.
     await Server.bottle_care.discard(Seen.of(marks))
     @table.clear_selection()
   }
