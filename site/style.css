@@ -61,9 +61,9 @@ td strong + .badge, td .badge + .badge { margin-inline-start: 0.5rem }
 .step { --gap: 0.75rem; gap: 0.75rem; max-width: none; margin-block-start: 1.75rem }
 .step > * { max-width: none; margin: 0 }
 .point-choices { display: grid; grid-template-columns: repeat(auto-fill, minmax(min(100%, 15rem), 1fr)); gap: 0.6rem }
-.point-choices button { display: grid; gap: 0.1rem; align-content: start; padding: 0.8rem; text-align: start; background: var(--card) }
+.point-choices button { display: grid; justify-content: start; gap: 0.1rem; align-content: start; padding: 0.8rem; text-align: start; background: var(--card) }
 .point-choices small, .choice small { color: var(--muted-foreground) }
-.days { display: grid; grid-template-columns: repeat(auto-fit, minmax(5.25rem, 1fr)); gap: 0.5rem }
+.days { display: grid; grid-template-columns: repeat(auto-fit, minmax(5rem, 1fr)); gap: 0.5rem }
 .days button { display: grid; gap: 0.1rem; padding: 0.6rem 0.2rem; text-align: center; color: var(--muted-foreground) }
 .point-choices button, .days button, .choice { border: 1px solid var(--border); border-radius: var(--radius) }
 .other-day { display: flex; gap: 0.75rem; align-items: center; color: var(--muted-foreground) }
@@ -94,7 +94,7 @@ td strong + .badge, td .badge + .badge { margin-inline-start: 0.5rem }
 .result strong { color: var(--foreground); font-size: 2.5rem; line-height: 1.1; overflow-wrap: anywhere }
 .facts { display: grid; margin: 0 }
 .facts > div { display: flex; align-items: baseline; gap: 1rem; justify-content: space-between; padding-block: 0.5rem; border-block-end: 1px solid var(--border) }
-.facts dd { margin: 0; font-weight: 600; text-align: end }
+.facts dd { flex: none; max-width: 65%; margin: 0; font-weight: 600; text-align: end }
 .timeline { margin: 0; padding: 0; list-style: none }
 .timeline p, .question p, .bench-notes p { margin: 0 }
 .timeline li { position: relative; margin: 0; padding: 0 0 0.9rem 1.25rem; overflow-wrap: anywhere }
@@ -115,14 +115,15 @@ td strong + .badge, td .badge + .badge { margin-inline-start: 0.5rem }
 .offer .alert { max-width: none; margin: 0 }
 .offer .alert :is(p, ul, li) { margin: 0 }
 .offer .alert a { color: inherit }
-.legend { --gap: 1rem }
+.legend { display: flex; gap: 1rem }
 .offer-facts { display: grid; gap: 0.2rem }
 
 /* The desk */
 .setup ol { display: flex; flex-wrap: wrap; gap: 0.5rem 2rem; margin: 0; padding: 0 }
 .setup li { margin: 0 }
-.stats + .board { margin-block-start: 2rem }
+.stats + .board, .setup + .stats { margin-block-start: 2rem }
 .lane > h2 { margin: 0 }
+.lane > .empty { margin: 0; border: 1px dashed var(--border); border-radius: var(--radius) }
 .board { display: grid; grid-template-columns: repeat(auto-fit, minmax(min(100%, 17rem), 1fr)); gap: 1.25rem; align-items: start }
 .lane, .lane ul { display: grid; grid-template-columns: minmax(0, 1fr); gap: 0.6rem }
 .lane ul, .lane li { margin: 0; padding: 0; list-style: none }
@@ -139,7 +140,7 @@ td strong + .badge, td .badge + .badge { margin-inline-start: 0.5rem }
 .bench-notes :is(form, form > div, textarea) { max-width: none }
 
 /* One bottle */
-.water { display: grid; grid-template-columns: minmax(5rem, 8.5rem) 1fr; gap: 2rem; align-items: center }
+.water { display: grid; grid-template-columns: clamp(4.5rem, 18vw, 8.5rem) 1fr; gap: clamp(1rem, 4vw, 2rem); align-items: center }
 .water > * { margin: 0 }
 .water .facts > div:last-child { border: 0 }
 .bottle-drawing { width: 100%; height: auto }

@@ -17,7 +17,7 @@ pub view Offers(request_id: Text) {
       <div class="row">
         <h2>"Bottles from that point and day"</h2>
         if not offers.is_empty() {
-          <small class="row end muted legend">
+          <small class="end muted legend">
             <span class="key promised">"Promised"</span>
             <span class="key taking">"This test"</span>
             <span class="key free">"Free"</span>
