@@ -9,9 +9,10 @@ import ./roles
 import ./samples { Deadline }
 import ./state { State }
 
-// `suggested` is the label of the best bottle, and `is_contested` says that even that one comes
-// with a warning.
-pub data Undecided { request: ShownRequest, suggested: Text?, is_contested: Bool }
+// The best bottle for a request. It may be an older one, whose `start_by` is earlier than the
+// request's own. `is_contested` says that it comes with a warning.
+pub data Suggestion { label: Text, start_by: Moment, is_contested: Bool }
+pub data Undecided { request: ShownRequest, suggestion: Suggestion? }
 
 // How far a new laboratory has got.
 pub data Setup { has_points: Bool, has_tests: Bool, has_bottles: Bool, has_colleagues: Bool }
@@ -49,7 +50,10 @@ export query mine(user: User, db: State, now: Now) -> Desk {
 fn lab_desk(db: State, open: [ShownRequest], now: Moment) -> LabDesk {
   urgent_first = open.filter(it => it.status is :waiting).sorted_by(it => not it.is_urgent)
   LabDesk {
-    to_decide: urgent_first.map(request => undecided(db, request, now)),
+    to_decide: urgent_first.map(request => Undecided {
+      request,
+      suggestion: suggestion_for(db, request.id, now),
+    }),
     setup: Setup {
       has_points: db.points.size() > 0,
       has_tests: db.methods.size() > 0,
@@ -64,12 +68,11 @@ fn lab_desk(db: State, open: [ShownRequest], now: Moment) -> LabDesk {
   }
 }
 
-fn undecided(db: State, request: ShownRequest, now: Moment) -> Undecided {
-  offers = deciding.offers_for(db, request.id, db.request(request.id).ask, now)
-  best = offers.first_where(it => it.fit is :suitable)
-    else return Undecided { request, suggested: none, is_contested: false }
+fn suggestion_for(db: State, id: Str, now: Moment) -> Suggestion? {
+  offers = deciding.offers_for(db, id, db.request(id).ask, now)
+  best = try offers.first_where(it => it.fit is :suitable)
   is_contested = not best.terms.left_short.is_empty() or not best.terms.crowded.is_empty()
-  Undecided { request, suggested: best.bottle.label, is_contested }
+  Suggestion { label: best.bottle.label, start_by: best.deadline.at, is_contested }
 }
 
 fn deadline_of(request: ShownRequest) -> Deadline? {

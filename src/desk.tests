@@ -99,3 +99,16 @@ test "a new laboratory is shown what's left to set up" with scenarios, test_tabs
     expect tab.is_visible("Volume kept (mL)")
   })
 }
+
+test "the desk gives an older bottle's own deadline when it suggests that one"
+    with scenarios, test_tabs {
+  play(() => {
+    lab = open_lab()
+    _ = (lab.log("Fresh", 250), lab.log("Old", 250, clock: "06:00"))
+    _ = (lab.ask(lab.mei, lab.coli), lab.ask(lab.mei, lab.nitrate))
+    expect lab.mei.open_tab("/").texts(lane(1, "li:nth-child(2) .fact")) == [
+      "Start by Wed 3 Mar, 12:00 (1 d 18 h left)",
+      "Bottle Old would do, until Wed 3 Mar, 06:00",
+    ]
+  })
+}

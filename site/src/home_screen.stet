@@ -1,6 +1,7 @@
 // The first screen: the laboratory's work, or an operator's own requests.
 import icons { Icon }
 import ../../share/deadlines { soon_hours }
+import ../../share/singapore
 import ../../src/desk { LabDesk, PlantDesk, Setup, Undecided }
 import ../../src/requests { ShownRequest }
 import ./layout { Shell }
@@ -32,12 +33,12 @@ view LabHome(desk: LabDesk) {
     <Figure label="Must start within {soon_hours} hours" count={desk.due_soon} tone="warning"/>
     <Figure
       label="Competing for water"
-      count={desk.to_decide.count(it => it.is_contested)}
+      count={desk.to_decide.count(it => it.suggestion?.is_contested == true)}
       tone="warning"
     />
     <Figure
       label="No suitable bottle"
-      count={desk.to_decide.count(it => it.suggested is none)}
+      count={desk.to_decide.count(it => it.suggestion is none)}
       tone="danger"
     />
     <Figure
@@ -130,12 +131,16 @@ view Lane(title: Str, count: Int, empty: Str, children: view()) {
 }
 
 view Suggestion(card: Undecided) {
-  if card.suggested is some(label) {
-    <span class="fact"><Icon name={icons.milk}/>"Bottle {label} would do"</span>
-  }
-  if card.is_contested {
-    <span class="fact warning">
-      <Icon name={icons.triangle_alert}/>"Others need the same water"
+  if card.suggestion is some(best) and card.request.progress is :waiting(:possible(latest)) {
+    <span class="fact">
+      <Icon name={icons.milk}/>
+      "Bottle {best.label} would do"
+      if best.start_by < latest.at { ", until {singapore.moment_text(best.start_by)}" }
     </span>
+    if best.is_contested {
+      <span class="fact warning">
+        <Icon name={icons.triangle_alert}/>"Others need the same water"
+      </span>
+    }
   }
 }
