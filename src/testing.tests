@@ -176,3 +176,22 @@ test "a test that has begun keeps the volume and the limit that it began with"
     expect bench.address() == "/bottles/{bottle}"
   })
 }
+
+test "a chemist cancels a run that has failed, and the operator can ask again"
+    with scenarios, test_tabs {
+  play(() => {
+    (lab, raj) = (open_lab(), invited("raj").0)
+    (bottle, id) = (lab.log("A", 600), lab.ask(raj, lab.nitrate))
+    lab.accept(id, bottle)
+    lab.start(id)
+    tab = lab.mei.open_tab("/requests/{id}")
+    tab.click("Cancel the request")
+    tab.click("Cancel it")
+    expect tab.is_visible("Say why, for the person who asked.")
+    tab.type("Why? raj will read this.", "The column blocked.")
+    tab.click("Cancel it")
+    expect raj.open_tab("/").is_visible("The column blocked.")
+    lab.accept(lab.ask(raj, lab.nitrate), bottle)
+    expect lab.level(bottle) == (200, 200, 200)
+  })
+}

@@ -53,7 +53,12 @@ pub view Actions(page: RequestPage) {
       on.close={@open = none}
     />
     some(:report) => <ReportForm request={@request} seen={@decision.seen} on.close={@open = none}/>
-    some(:cancel) => <CancelForm request={@request} seen={@decision.seen} on.close={@open = none}/>
+    some(:cancel) => <CancelForm
+      is_own={page.is_own}
+      request={@request}
+      seen={@decision.seen}
+      on.close={@open = none}
+    />
     none => {}
   }
 }
@@ -105,7 +110,7 @@ view ReportForm(request: ShownRequest, seen: Seen<Ticket>, on.close) {
   </FormDialog>
 }
 
-view CancelForm(request: ShownRequest, seen: Seen<Ticket>, on.close) {
+view CancelForm(request: ShownRequest, is_own: Bool, seen: Seen<Ticket>, on.close) {
   live volume = milliliters(request.volume)
 
   <FormDialog title="Cancel this request" on.close={on.close()}>
@@ -124,7 +129,10 @@ view CancelForm(request: ShownRequest, seen: Seen<Ticket>, on.close) {
         </p>
         else => {}
       }
-      <TextArea label="Why?" name="reason"/>
+      <TextArea
+        label={if is_own { "Why? (optional)" } else { "Why? {request.asker} will read this." }}
+        name="reason"
+      />
       <FormButtons submit="Cancel it" on.close={on.close()}/>
     </form>
   </FormDialog>
