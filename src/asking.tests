@@ -5,6 +5,7 @@ import ./main { play }
 import ./methods { MethodDetails }
 import ./people { invited }
 import ./bottles
+import ./bottle_care
 
 test "an operator sees what each day's water can answer, and asks" with scenarios, test_tabs {
   play(() => {
@@ -65,6 +66,8 @@ test "a request needs a day that has come, and a test that's offered and not alr
     offered = MethodDetails { name: "NDMA", volume: 500, max_age_hours: 168, unit: "ng/L" }
     retiring = calls.Edit.of(offered, MethodDetails { ..offered, is_retired: true })
     _ = lab.mei.send(Server.methods.update(lab.ndma, retiring))
+    page = lab.mei.send(Server.bottle_care.one(lab.log("A", 900)))
+    expect page.listed.good_for == ["E. coli", "Nitrate"]
     expect lab.ask(raj, lab.ndma) fails e and e.message == "The laboratory no longer offers NDMA."
     expect raj.send(Server.asking.choices("", none)).methods.size == 2
 

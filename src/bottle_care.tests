@@ -75,6 +75,11 @@ test "a bottle can be corrected, but not made fresher or smaller than its promis
         and e.message.contains("where and when it was collected can't be changed")
     }
 
+    _ = lab.log("B", 100)
+    relabeled = Edit.of(was, BottleDetails { ..was, label: "b" })
+    expect lab.mei.send(Server.bottle_care.correct(bottle, relabeled)) fails e
+      and e.message == "Another bottle has that label."
+
     smaller = Edit.of(was, BottleDetails { ..was, volume: 199 })
     expect lab.mei.send(Server.bottle_care.correct(bottle, smaller)) fails e
       and e.message == "200 mL has already been promised or used."
@@ -98,6 +103,7 @@ test "bottles are discarded together, unless one is promised, and can be brought
     tab = lab.mei.open_tab("/bottles")
     tab.click(css("thead input"))
     tab.click("Discard 2 bottles")
+    expect tab.is_visible("No request that's waiting could use this water.")
     tab.click("Yes, discard")
     expect tab.has_text(css("body"), "200 mL of bottle A is promised.")
     expect tab.texts(css("tbody strong")) == ["A", "B"]

@@ -4,6 +4,7 @@ import ./account { sign_in_by_form }
 import ./lab { bottle_details, monday, open_lab, sunday }
 import ./main { play }
 import ./points { PointDetails }
+import ./asking
 
 test "a bottle is logged by Singapore's clock, wherever the device is" with scenarios, test_tabs {
   play(() => {
@@ -54,5 +55,8 @@ test "a bottle needs a label of its own, and a point that's still sampled" with 
     retiring = calls.Edit.of(active, PointDetails { ..active, is_retired: true })
     _ = lab.mei.send(Server.points.update(lab.permeate, retiring))
     expect lab.log("A2", 500) fails e and e.message == "RO permeate is no longer sampled."
+    expect lab.ask(lab.mei, lab.coli) fails e and e.message == "RO permeate is no longer sampled."
+    expect lab.mei.send(Server.asking.choices("", none)).points.map(it => copy it.name)
+      == ["UV outlet"]
   })
 }

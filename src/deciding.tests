@@ -2,7 +2,8 @@ import calls { Edit }
 import tasks
 import test_tabs { css }
 import server/scenarios { becomes_true, kill, start, wait }
-import ./lab { bottle_details, monday, open_lab, sunday }
+import ./asking
+import ./lab { bottle_details, date, monday, open_lab, sunday }
 import ./main { play }
 import ./methods { MethodDetails }
 import ./people { invited }
@@ -33,7 +34,7 @@ test "a chemist sees each bottle's prospects, and the operator sees the decision
       "Had to start by Mon 1 Mar, 16:00",
     ]
     expect bench.count(css(".offer button")) == 1 and bench.count(css(".alert")) == 0
-    expect bench.count(css(".offer .taking[style*='25%']")) == 1
+    expect bench.count(css(".offer .taking[style*='25%'] + .free[style*='75%']")) == 1
     expect plant.count(css(".offer")) == 0 and not plant.is_visible("Decline")
 
     bench.click("Accept with Good")
@@ -185,5 +186,16 @@ test "a test's volume can't change while water is promised for it" with scenario
     lab.mei.send(Server.deciding.put_back(lab.ticket(id)))
     _ = lab.mei.send(changing)
     expect lab.mei.send(Server.deciding.offers(id))[0].terms.volume == 250
+  })
+}
+
+test "a warning says that a request is urgent, and links to it" with scenarios, test_tabs {
+  play(() => {
+    (lab, raj) = (open_lab(), invited("raj").0)
+    _ = lab.log("A", 600)
+    urgent = raj.send(Server.asking.ask(lab.permeate, date(monday), lab.ndma, "", true))
+    tab = lab.mei.open_tab("/requests/{lab.ask(raj, lab.nitrate)}")
+    tab.click("raj's urgent NDMA (500 mL)")
+    expect tab.address() == "/requests/{urgent}"
   })
 }

@@ -112,3 +112,15 @@ test "the desk gives an older bottle's own deadline when it suggests that one"
     ]
   })
 }
+
+test "an operator's desk keeps the six latest answers" with scenarios, test_tabs {
+  play(() => {
+    (lab, raj) = (open_lab(), invited("raj").0)
+    for number in 1..=7 {
+      lab.mei.send(Server.deciding.decline(lab.ticket(lab.ask(raj, lab.coli)), "{number}"))
+      wait(1s)
+    }
+
+    expect raj.open_tab("/").texts(lane(3, ".excerpt")) == ["7", "6", "5", "4", "3", "2"]
+  })
+}

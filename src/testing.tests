@@ -195,3 +195,22 @@ test "a chemist cancels a run that has failed, and the operator can ask again"
     expect lab.level(bottle) == (200, 200, 200)
   })
 }
+
+test "a result keeps its unit if the test's unit is changed, even when it's corrected"
+    with scenarios {
+  play(() => {
+    lab = open_lab()
+    id = lab.ask(lab.mei, lab.nitrate)
+    lab.accept(id, lab.log("A", 600))
+    lab.start(id)
+    lab.report(id, "21")
+    was = MethodDetails { name: "Nitrate", volume: 200, max_age_hours: 48, unit: "mg/L" }
+    _ = lab.mei.send(Server.methods.update(lab.nitrate, Edit.of(was, MethodDetails {
+      ..was,
+      unit: "µg/L",
+    })))
+
+    lab.report(id, "2.1")
+    expect lab.mei.send(Server.requests.one(id)).request.unit == "mg/L"
+  })
+}
