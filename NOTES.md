@@ -4,6 +4,7 @@
 - **Should operators see each other's requests?** The brief speaks of "each operator's question", so each sees only their own. A shift that takes over can't read the last shift's results.
 - **Does the kind of bottle matter?** The brief names only freshness and volume, so the app doesn't know about preservatives or sterile bottles. It suggests a bottle, and the chemist may choose another.
 - **Whose are the bench notes?** "Private" is taken to mean private to the laboratory. Every chemist reads them, and no operator does.
+- **If two operators ask for the same test on the same water, should one run answer both?** Each request takes its own water for now. A chemist can decline one, and give the other's result as the reason.
 - **May a test be made up from two bottles?** It's taken that it may not.
 
 ## Rules that must always hold
@@ -44,3 +45,6 @@ The record:
 - A result can be corrected, and the history keeps the earlier value.
 - A chemist records a spill, or water taken for routine work, by measuring what's left. That's refused if it's less than is promised, until enough requests are returned to waiting or declined. A promised bottle can't be discarded either.
 - A bottle's logged volume can be corrected until a loss has been measured. Measuring a discarded bottle brings it back.
+- A result keeps the unit that it was reported in, and a started test keeps the volume and the limit that it began with.
+- On the laboratory's desk, urgent requests are decided first, and otherwise the nearest deadline comes first. An operator's desk has their six latest answers. Nobody is mailed about a request.
+- A decision made on a screen that's out of date is refused, and can be made again.
