@@ -106,13 +106,13 @@ test "of two chemists who both see enough, the second is told what's left"
 
 test "chemists who accept at once never promise more than the bottle has" with scenarios {
   play(() => {
-    simulate(only: [], () => {
-      lab = open_lab()
-      chemists = [copy lab.mei, invited("arun", :chemist).0, invited("wen", :chemist).0]
-      bottle = lab.log("A", 399)
-      ids = chemists.map(asker => lab.ask(asker, lab.nitrate))
-      seen = ids.map(id => lab.terms(id, bottle))
+    lab = open_lab()
+    chemists = [copy lab.mei, invited("arun", :chemist).0, invited("wen", :chemist).0]
+    bottle = lab.log("A", 399)
+    ids = chemists.map(asker => lab.ask(asker, lab.nitrate))
+    seen = ids.map(id => lab.terms(id, bottle))
 
+    simulate(only: [], () => {
       // Each request is accepted by two chemists.
       replies =
         tasks.map_index(6, i => chemists[i / 2].post_call(Server.deciding.accept(seen[i % 3])))

@@ -113,15 +113,15 @@ test "a cancellation isn't made if the test has begun since the dialog opened"
 
 test "if one person starts a test as another cancels it, just one of them does" with scenarios {
   play(() => {
+    (lab, raj) = (open_lab(), invited("raj").0)
+    (bottle, id) = (lab.log("A", 600), lab.ask(raj, lab.nitrate))
+    lab.accept(id, bottle)
+    seen = lab.ticket(id)
+    steps = [
+      lab.mei.new_call(Server.testing.start(seen)),
+      raj.new_call(Server.testing.cancel(seen, "")),
+    ]
     simulate(only: [], () => {
-      (lab, raj) = (open_lab(), invited("raj").0)
-      (bottle, id) = (lab.log("A", 600), lab.ask(raj, lab.nitrate))
-      lab.accept(id, bottle)
-      seen = lab.ticket(id)
-      steps = [
-        lab.mei.new_call(Server.testing.start(seen)),
-        raj.new_call(Server.testing.cancel(seen, "")),
-      ]
       are_done = tasks.map_index(2, i => steps[i].send().status() == 200)
       expect are_done[0] != are_done[1]
       expect lab.level(bottle) == if are_done[0] { (400, 0, 200) } else { (600, 0, 0) }
