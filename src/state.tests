@@ -1,5 +1,5 @@
 // These tests break each rule on purpose. The mutations never do, so nothing else would notice if a
-// rule were weakened or removed.
+// rule were weakened or removed. Each names its rule, so that another can't refuse in its place.
 import ./contents { Contents }
 import ./records { Ask, Finding, Portion, Run, Stage }
 
@@ -47,94 +47,104 @@ fn force(edit db: State, stage: Stage) {
   db.requests.put("1", Request { ask, stage })
 }
 
-// Mei is a chemist, and anyone else is an operator.
-fn is_allowed(
+// Gives the name of the first rule that a change breaks. Mei is a chemist, and anyone else is an
+// operator.
+fn broken_by(
   user_id: Str,
   stage: Stage = :waiting,
   age: Duration = 0s,
   make_edit: fn(edit State),
-) -> Bool {
+) -> Text? {
   role: Role = if user_id == "mei" { :chemist } else { :operator }
   before = lab_with(stage)
   var after = copy before, tx = saved_state.fake_tx(user_id, collected_at + age, role.rank())
   make_edit(edit after)
   saved_state.run_rules(before, after, edit tx)
-  tx.broken_rule is none
+  tx.broken_rule.map(error => Text(error.text()))
 }
 
-fn may_move(user_id: Str, from: Stage, to: Stage, age: Duration = 0s) -> Bool {
-  is_allowed(user_id, stage: from, age: age, db => force(edit db, to))
+fn broken_by_move(user_id: Str, from: Stage, to: Stage, age: Duration = 0s) -> Text? {
+  broken_by(user_id, stage: from, age: age, db => force(edit db, to))
 }
 
-test "only the laboratory can set someone else's name" {
-  expect is_allowed(each("raj", "mei"), db => db.names.put("raj", "Raj"))
-  expect not is_allowed("siti", db => db.names.put("raj", "Raj"))
+test "who may set a name" {
+  rule = "only the laboratory can set someone else's name"
+  expect broken_by(each("raj", "mei"), db => db.names.put("raj", "Raj")) is none
+  expect broken_by("siti", db => db.names.put("raj", "Raj")) == rule
 }
 
-test "only the laboratory changes its lists, and nothing is removed" {
+test "who may change the points and the tests" {
+  rule = "only the laboratory changes its lists, and nothing is removed"
   point = Point { name: "UV outlet", description: "" }
-  expect is_allowed("mei", db => db.points.put(each("ro", "uv"), point))
-  expect not is_allowed("raj", db => db.points.put(each("ro", "uv"), point))
-  expect not is_allowed("mei", db => db.points.remove("ro"))
-  expect is_allowed("mei", db => db.methods.put("doc", toc))
-  expect not is_allowed("raj", db => db.methods.put("doc", toc))
-  expect not is_allowed("mei", db => db.methods.remove("toc"))
+  expect broken_by("mei", db => db.points.put(each("ro", "uv"), point)) is none
+  expect broken_by("raj", db => db.points.put(each("ro", "uv"), point)) == rule
+  expect broken_by("mei", db => db.points.remove("ro")) == rule
+  expect broken_by("mei", db => db.methods.put("doc", toc)) is none
+  expect broken_by("raj", db => db.methods.put("doc", toc)) == rule
+  expect broken_by("mei", db => db.methods.remove("toc")) == rule
 }
 
-test "only the laboratory changes a bottle, and none is removed" {
+test "who may change a bottle" {
+  rule = "only the laboratory changes a bottle, and none is removed"
   moved = Bottle { ..bottle, shelf: "Fridge 2" }
-  expect is_allowed("mei", db => db.bottles.put("a", moved))
-  expect not is_allowed("raj", db => db.bottles.put("a", moved))
-  expect not is_allowed("mei", db => db.bottles.remove("a"))
+  expect broken_by("mei", db => db.bottles.put("a", moved)) is none
+  expect broken_by("raj", db => db.bottles.put("a", moved)) == rule
+  expect broken_by("raj", db => db.bottles.put("b", Bottle { ..bottle, label: "B" })) == rule
+  expect broken_by("mei", db => db.bottles.remove("a")) == rule
 }
 
-test "a bottle that's promised or used keeps its point and time" {
+test "when a bottle's point and time may change" {
+  rule = "a bottle that's promised or used keeps its point and time"
   is_moved = each(true, false)
   for stage in [Stage.waiting, :accepted(portion), :started(run)] {
-    is_changed = is_allowed("mei", stage: stage, db => {
+    broken = broken_by("mei", stage: stage, age: 1h, db => {
       _ = db.bottles.update("a", it => {
         if is_moved { it.point_id = "uv" } else { it.collected_at += 1m }
       })
     })
 
-    expect is_changed == (stage is :waiting)
+    if stage is :waiting { expect broken is none } else { expect broken == rule }
   }
 }
 
-test "an operator only asks and cancels, and what was asked stays" {
-  expect is_allowed("raj", db => db.requests.put("2", Request { ask }))
-  expect not is_allowed(each("siti", "mei"), db => db.requests.put("2", Request { ask }))
-  expect not is_allowed("raj", db => db.requests.put("2", Request { ask, stage: :declined("") }))
-  expect not is_allowed("mei", db => db.requests.put("1", Request {
-    ask: Ask { ..ask, point_id: "uv" },
-  }))
-
-  expect not is_allowed("mei", db => db.requests.remove("1"))
-  expect may_move("raj", :accepted(portion), :canceled(none, ""))
-  expect not may_move("siti", :accepted(portion), :canceled(none, ""))
-  expect not may_move("raj", :waiting, :declined(""))
+test "who may add or change a request" {
+  rule = "an operator only asks and cancels, and what was asked stays"
+  (asked, declined) = (Request { ask }, Request { ask, stage: :declined("") })
+  reworded = Request { ask: Ask { ..ask, point_id: "uv" } }
+  expect broken_by("raj", db => db.requests.put("2", asked)) is none
+  expect broken_by(each("siti", "mei"), db => db.requests.put("2", asked)) == rule
+  expect broken_by("raj", db => db.requests.put("2", declined)) == rule
+  expect broken_by("mei", db => db.requests.put("1", reworded)) == rule
+  expect broken_by("mei", db => db.requests.remove("1")) == rule
+  expect broken_by_move("raj", :accepted(portion), :canceled(none, "")) is none
+  expect broken_by_move("siti", :accepted(portion), :canceled(none, "")) == rule
+  expect broken_by_move("raj", :waiting, :declined("")) == rule
 }
 
-test "a request moves in order, and keeps the water that it has used" {
-  expect may_move("mei", :started(run), each(Stage.canceled(run, ""), :reported(run, finding)))
-  expect not may_move("mei", :started(run), each(Stage.canceled(none, ""), :waiting, :declined("")))
-  expect not may_move(
-    "mei",
-    :accepted(portion),
-    each(Stage.canceled(run, ""), :reported(run, finding)),
-  )
-  expect not may_move("mei", :waiting, :started(run))
-  expect not may_move("mei", each(Stage.declined(""), :canceled(none, "")), :waiting)
+test "which stage may follow which" {
+  rule = "a request moves in order, and keeps the water that it has used"
+  for after_run in [Stage.canceled(run, ""), :reported(run, finding)] {
+    expect broken_by_move("mei", :started(run), after_run) is none
+    expect broken_by_move("mei", :accepted(portion), after_run) == rule
+  }
+
+  for unused in [Stage.canceled(none, ""), :waiting, :declined("")] {
+    expect broken_by_move("mei", :started(run), unused) == rule
+  }
+
+  expect broken_by_move("mei", :waiting, :started(run)) == rule
+  expect broken_by_move("mei", each(Stage.declined(""), :canceled(none, "")), :waiting) == rule
 }
 
-test "a request is promised fresh water from its point and day" {
-  expect may_move("mei", :waiting, :accepted(portion), age: 48h)
-  expect not may_move("mei", :waiting, :accepted(portion), age: 48h + 1ms)
-  expect not may_move("mei", :waiting, :accepted(Portion { ..portion, volume: 99 }))
+test "which water may be promised" {
+  rule = "a request is promised fresh water from its point and day"
+  expect broken_by_move("mei", :waiting, :accepted(portion), age: 48h) is none
+  expect broken_by_move("mei", :waiting, :accepted(portion), age: 48h + 1ms) == rule
+  expect broken_by_move("mei", :waiting, :accepted(Portion { ..portion, volume: 99 })) == rule
 
   wrong =
     each(Bottle { ..bottle, point_id: "uv" }, Bottle { ..bottle, collected_at: collected_at - 24h })
-  expect not is_allowed("mei", db => {
+  broken = broken_by("mei", db => {
     db.bottles.put("b", Bottle {
       ..wrong,
       label: "B",
@@ -143,38 +153,41 @@ test "a request is promised fresh water from its point and day" {
 
     db.requests.put("1", Request { ask, stage: :accepted(Portion { ..portion, bottle_id: "b" }) })
   })
+
+  expect broken == rule
 }
 
-test "no test is started past its age limit, or said to have started earlier" {
-  for age in [48h, 48h + 1ms] {
-    started = Stage.started(Run { ..run, started_at: collected_at + age })
-    expect may_move("mei", :accepted(portion), started, age: age) == (age == 48h)
-  }
+fn started_at(age: Duration) -> Stage { :started(Run { ..run, started_at: collected_at + age }) }
 
-  expect not may_move("mei", :accepted(portion), :started(run), age: 1h)
+test "when a test may start, and be said to have started" {
+  rule = "no test is started past its age limit"
+  expect broken_by_move("mei", :accepted(portion), started_at(48h), age: 48h) is none
+  expect broken_by_move("mei", :accepted(portion), started_at(48h + 1ms), age: 48h + 1ms) == rule
+  expect broken_by_move("mei", :accepted(portion), started_at(0s), age: 1h) == rule
 }
 
 test "a bottle's figures are what its requests add up to" {
-  expect not is_allowed("mei", db => db.requests.put("1", Request {
-    ask,
-    stage: :accepted(portion),
-  }))
-
-  stage = each(Stage.accepted(portion), :started(run))
-  expect not is_allowed("mei", stage: stage, db => db.bottles.put("a", bottle))
+  promises = "a bottle has promised what its accepted requests need"
+  accepted = Request { ask, stage: :accepted(portion) }
+  expect broken_by("mei", db => db.requests.put("1", accepted)) == promises
+  expect broken_by("mei", stage: :accepted(portion), db => db.bottles.put("a", bottle)) == promises
+  expect broken_by("mei", stage: :started(run), db => db.bottles.put("a", bottle))
+    == "a bottle has used what its started tests took"
 }
 
-test "history is only added to" {
+test "how history may change" {
+  rule = "history is only added to"
   changed = Entry { ..entry, text: "discarded it" }
-  expect is_allowed("mei", db => db.history.put(("a", "2"), changed))
-  expect not is_allowed("mei", db => db.history.put(("a", "1"), changed))
-  expect not is_allowed("mei", db => db.history.remove(("a", "1")))
+  expect broken_by("mei", db => db.history.put(("a", "2"), changed)) is none
+  expect broken_by("mei", db => db.history.put(("a", "1"), changed)) == rule
+  expect broken_by("mei", db => db.history.remove(("a", "1"))) == rule
 }
 
-test "only the laboratory writes bench notes, and only adds to them" {
+test "how bench notes may change" {
+  rule = "only the laboratory writes bench notes, and only adds to them"
   note = Private("laboratory", Entry { ..entry, text: "The cap was loose." })
-  expect is_allowed("mei", db => db.notes.put(("a", "2"), note))
-  expect not is_allowed("raj", db => db.notes.put(("a", "2"), note))
-  expect not is_allowed("mei", db => db.notes.put(("a", "1"), note))
-  expect not is_allowed("mei", db => db.notes.remove(("a", "1")))
+  expect broken_by("mei", db => db.notes.put(("a", "2"), note)) is none
+  expect broken_by("raj", db => db.notes.put(("a", "2"), note)) == rule
+  expect broken_by("mei", db => db.notes.put(("a", "1"), note)) == rule
+  expect broken_by("mei", db => db.notes.remove(("a", "1"))) == rule
 }
