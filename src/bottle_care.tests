@@ -1,7 +1,7 @@
 import test_tabs { css }
 import server/scenarios
 import ./deciding
-import ./lab { open_lab, sunday }
+import ./lab { bottle_details, monday, open_lab, sunday }
 import ./main { play }
 
 test "a bottle's screen accounts for all of its water, after a spill too"
@@ -126,5 +126,22 @@ test "bottles are discarded together, unless one is promised, and can be brought
     tab.type("In the bottle now (mL)", "600")
     tab.click("Save")
     expect lab.level(bottle) == (600, 0, 0)
+  })
+}
+
+test "a correction can't put a bottle's collection in the future" with scenarios {
+  play(() => {
+    lab = open_lab()
+    bottle = lab.log("A", 600)
+    was = lab.mei.send(Server.bottle_care.one(bottle)).details
+    for (day, clock) in [(monday, "17:01"), ("2027-03-02", "12:00"), ("9999-12-31", "23:59")] {
+      future = Edit.of(was, bottle_details("A", lab.permeate, day, clock, 600))
+      expect lab.mei.send(Server.bottle_care.correct(bottle, future)) fails e
+        and e.message == "That's in the future. In Singapore it's now Mon 1 Mar, 17:00."
+    }
+
+    just_now = bottle_details("A", lab.permeate, monday, "17:00", 600)
+    _ = lab.mei.send(Server.bottle_care.correct(bottle, Edit.of(was, just_now)))
+    expect lab.mei.send(Server.bottle_care.one(bottle)).details == just_now
   })
 }

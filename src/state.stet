@@ -122,6 +122,12 @@ pub State is saved_state.Stored {
       tx.keeps_rule("a bottle that's promised or used keeps its point and time", origins_stay)
     proved require kept_origins_stay
 
+    // The age limits rest on this, since a later time makes a sample look fresher than it is.
+    none_from_future =
+      bottles.all_new_values(before.bottles, bottle => bottle.collected_at, at => at <= now)
+    kept_none_from_future = tx.keeps_rule("no bottle is collected in the future", none_from_future)
+    proved require kept_none_from_future
+
     right_people = requests.all_changes(
       before.requests,
       (_, was, request) => rules.may_change_request(was, request, user_id, is_lab),

@@ -107,6 +107,18 @@ test "when a bottle's point and time may change" {
   }
 }
 
+test "how late a bottle may be said to have been collected" {
+  (id, is_early) = (each("a", "b"), each(true, false))
+  later = Bottle { ..bottle, label: id, collected_at: collected_at + 1h }
+  broken =
+    broken_by("mei", age: if is_early { 1h - 1ms } else { 1h }, db => db.bottles.put(id, later))
+  if is_early {
+    expect broken == "no bottle is collected in the future"
+  } else {
+    expect broken is none
+  }
+}
+
 test "who may add or change a request" {
   rule = "an operator only asks and cancels, and what was asked stays"
   (asked, declined) = (Request { ask }, Request { ask, stage: :declined("") })
