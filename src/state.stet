@@ -167,10 +167,12 @@ pub State is saved_state.Stored {
     proved require kept_notes_grow
   }
 
-  // A bottle's type says that what it has promised fits in what's left. These tie its figures to
-  // the requests.
+  // These are true of all the rows, so a new release also tests them on what's already saved.
   fn invariants(before: State, after: State, edit checks: saved_state.Checks) {
     State { bottles, requests, .. } = after
+
+    // A bottle's type says that what it has promised fits in what's left. The next two tie its
+    // figures to the requests.
     promises_add_up = requests.totals_match(
       before.requests,
       key: request => request.stage.promise()?.bottle_id else "",
@@ -194,5 +196,14 @@ pub State is saved_state.Stored {
     kept_uses_add_up =
       checks.keeps_rule("a bottle has used what its started tests took", uses_add_up)
     proved require kept_uses_add_up
+
+    // So nothing is promised from one either.
+    discarded_are_empty = bottles.all_new_values(
+      before.bottles,
+      bottle => not bottle.is_discarded or bottle.contents.left() == 0,
+      holds => holds,
+    )
+    kept_discarded_are_empty = checks.keeps_rule("a discarded bottle is empty", discarded_are_empty)
+    proved require kept_discarded_are_empty
   }
 }

@@ -187,6 +187,18 @@ test "a bottle's figures are what its requests add up to" {
     == "a bottle has used what its started tests took"
 }
 
+test "what a discarded bottle may hold" {
+  rule = "a discarded bottle is empty"
+  emptied = Bottle { ..bottle, contents: Contents { kept: 250, lost: 250 }, is_discarded: true }
+  with_a_drop = Bottle { ..emptied, contents: Contents { kept: 250, lost: 249 } }
+  all_promised = Bottle { ..emptied, contents: Contents { kept: 250, promised: 100, lost: 150 } }
+  expect broken_by("mei", db => db.bottles.put("a", emptied)) is none
+  expect broken_by("mei", db => db.bottles.put("a", with_a_drop)) == rule
+  expect broken_by("mei", db => db.bottles.put("b", Bottle { ..with_a_drop, label: "B" })) == rule
+  expect broken_by("mei", stage: :accepted(portion), db => db.bottles.put("a", all_promised))
+    == rule
+}
+
 test "how history may change" {
   rule = "history is only added to"
   changed = Entry { ..entry, text: "discarded it" }
