@@ -31,6 +31,7 @@ export query list(_: Staff, db: State) -> List<ListedMethod> {
 
 export mutation add(_: Staff, edit db: State, edit tx: Tx, details: MethodDetails) -> Text {
   id = tx.new_id()
+  if db.methods.has(id) { panic("a new id is in use") }  // `save` would replace that test.
   save(edit db, id, details)
   id
 }

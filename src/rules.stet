@@ -62,5 +62,13 @@ pub fn starts_in_time(db: State, before: Request?, after: Request?, now: Moment)
   if before?.stage == request.stage { return true }
   bottle = db.bottles.get(run.portion.bottle_id) else return false
   method = db.methods.get(request.ask.method_id) else return false
-  run.started_at == now and now <= bottle.collected_at + 1h * method.max_age_hours
+  start_by = bottle.collected_at + 1h * method.max_age_hours
+  run.started_at == now and run.start_by == start_by and now <= start_by
+}
+
+pub fn starts_with_right_volume(db: State, before: Request?, after: Request?) -> Bool {
+  request = after else return true
+  :started(run) = request.stage else return true
+  before?.stage == request.stage
+    or db.methods.get(request.ask.method_id)?.volume == run.portion.volume
 }

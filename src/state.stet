@@ -71,6 +71,17 @@ pub fn State.request(self, id: Str) -> Request {
 
 pub fn State.bottle(self, id: Str) -> Bottle { @bottles.get(id) else panic("a bottle is missing") }
 
+// What the invariants show of every row, for the proofs that rest on it.
+pub spec fn State.is_valid(self) -> Bool {
+  every id: Text {
+    if @requests.row(id) is some(request) and request.stage is :accepted(portion) {
+      @methods.row(request.ask.method_id)?.volume == portion.volume
+    }
+  }
+}
+
+pub proof fn new_state_is_valid() { claim State {}.is_valid() }
+
 pub const database = saved_state.Database<State>.new()
 
 // Users sign in with an email address that they've shown is theirs. Their session is in a cookie.
@@ -157,6 +168,16 @@ pub State is saved_state.Stored {
     kept_in_time = tx.keeps_rule("no test is started past its age limit", in_time)
     proved require kept_in_time
 
+    // Starting doesn't look at the volume again, so this rests on the invariants.
+    right_volume = requests.all_changes(
+      before.requests,
+      (_, was, request) => rules.starts_with_right_volume(after, was, request),
+    )
+    tx.guard_rule("a test starts with the volume that it needs", right_volume)
+    if not tx.skips_proof {
+      proved require if before.is_valid() { right_volume }
+    }
+
     history_grows = history.all_old_rows(before.history, _ => false)
     kept_history_grows = tx.keeps_rule("history is only added to", history_grows)
     proved require kept_history_grows
@@ -169,7 +190,7 @@ pub State is saved_state.Stored {
 
   // These are true of all the rows, so a new release also tests them on what's already saved.
   fn invariants(before: State, after: State, edit checks: saved_state.Checks) {
-    State { bottles, requests, .. } = after
+    State { methods, bottles, requests, .. } = after
 
     // A bottle's type says that what it has promised fits in what's left. The next two tie its
     // figures to the requests.
@@ -205,5 +226,23 @@ pub State is saved_state.Stored {
     )
     kept_discarded_are_empty = checks.keeps_rule("a discarded bottle is empty", discarded_are_empty)
     proved require kept_discarded_are_empty
+
+    // An accepted request has just its test's volume. That could be broken from either side.
+    promises_fit = requests.all_new_values(
+      before.requests,
+      request => (copy request.ask.method_id, request.stage.promise()?.volume),
+      ((method_id, volume)) => volume is none or methods.get(method_id)?.volume == volume,
+    )
+    kept_promises_fit = checks.keeps_rule("an accepted request has its test's volume", promises_fit)
+    proved require kept_promises_fit
+
+    volumes_stay = methods.all_changes(before.methods, (id, was, method) => {
+      was is none or was?.volume == method?.volume or requests.count_by(it => it.accepted, id) == 0
+    })
+
+    kept_volumes_stay =
+      checks.keeps_rule("a test's volume stays while water is promised for it", volumes_stay)
+    proved require kept_volumes_stay
+    proved require if before.is_valid() and checks.have_passed() { after.is_valid() }
   }
 }

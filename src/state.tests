@@ -176,6 +176,30 @@ test "when a test may start, and be said to have started" {
   expect broken_by_move("mei", :accepted(portion), started_at(48h), age: 48h) is none
   expect broken_by_move("mei", :accepted(portion), started_at(48h + 1ms), age: 48h + 1ms) == rule
   expect broken_by_move("mei", :accepted(portion), started_at(0s), age: 1h) == rule
+  for start_by in [run.start_by - 1ms, run.start_by + 1ms] {
+    expect broken_by_move("mei", :accepted(portion), :started(Run { ..run, start_by })) == rule
+  }
+}
+
+test "how much water a test may start with" {
+  volume = each(99, 101)
+  broken = broken_by("mei", stage: :accepted(portion), db => {
+    db.methods.put("toc", Method { ..toc, volume })
+    force(edit db, :started(run))
+  })
+
+  expect broken == "a test starts with the volume that it needs"
+}
+
+test "when a test's volume may change" {
+  rule = "a test's volume stays while water is promised for it"
+  (resized, stricter) =
+    (Method { ..toc, volume: each(99, 101) }, Method { ..toc, max_age_hours: 1 })
+  expect broken_by("mei", stage: :accepted(portion), db => db.methods.put("toc", resized)) == rule
+  expect broken_by("mei", stage: :accepted(portion), db => db.methods.put("toc", stricter)) is none
+  for stage in [Stage.waiting, :started(run)] {
+    expect broken_by("mei", stage: stage, db => db.methods.put("toc", resized)) is none
+  }
 }
 
 test "a bottle's figures are what its requests add up to" {
