@@ -154,7 +154,16 @@ export mutation discard(_: Staff, edit db: State, edit tx: Tx, seen: Seen<List<M
   seen.check_unchanged(
     seen.value.map(mark => bottles.mark_of(db, mark.id, access.bottle(db, mark.id), tx.now))
   )
-  for mark in seen.value { pour_away(edit db, edit tx, mark.id) }
+  for mark in seen.value {
+    invariant every id: Text { history.size(db, id) >= history.size(old db, id) }
+
+    invariant every id: Text {
+      db.bottles.row(id) == (old db).bottles.row(id)
+        or history.size(db, id) > history.size(old db, id)
+    }
+
+    pour_away(edit db, edit tx, mark.id)
+  }
 }
 
 fn pour_away(edit db: State, edit tx: Tx, id: Str) {

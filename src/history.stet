@@ -8,8 +8,14 @@ import ./state { State }
 pub data ShownEntry { key id: Text, author: Text, at: Moment, text: Text }
 
 pub fn add(edit db: State, edit tx: Tx, subject_id: Str, text: Str) {
+  claim every id: Text {
+    size(db, id) == size(old db, id) + if id == subject_id { 1 } else { 0 }
+  }
+
   db.history.insert((subject_id, tx.new_id()), Entry { author_id: tx.user_id, at: tx.now, text })
 }
+
+pub spec fn size(db: State, subject_id: Str) -> Int { db.history.count_in(:under(subject_id)) }
 
 // Gives the oldest first.
 pub fn of(db: State, subject_id: Str) -> List<ShownEntry> {

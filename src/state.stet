@@ -182,6 +182,27 @@ pub State is saved_state.Stored {
     kept_history_grows = tx.keeps_rule("history is only added to", history_grows)
     proved require kept_history_grows
 
+    // The check for a screen that's out of date counts a request's lines, so it rests on this.
+    all_recorded = requests.all_changes(
+      before.requests,
+      (id, _, _) => history.count_under(id) > before.history.count_under(id),
+    )
+      and bottles.all_changes(
+        before.bottles,
+        (id, _, _) => history.count_under(id) > before.history.count_under(id),
+      )
+    kept_all_recorded =
+      tx.keeps_rule("each change to a request or a bottle adds to its history", all_recorded)
+    proved require kept_all_recorded
+
+    truly_signed = history.all_changes(
+      before.history,
+      (_, _, entry) => entry?.author_id == user_id and entry?.at == now,
+    )
+    kept_truly_signed =
+      tx.keeps_rule("a line of history says who made the change, and when", truly_signed)
+    proved require kept_truly_signed
+
     notes_grow = notes.all_changes(before.notes, (_, was, _) => is_lab and was is none)
     kept_notes_grow =
       tx.keeps_rule("only the laboratory writes bench notes, and only adds to them", notes_grow)

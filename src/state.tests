@@ -48,17 +48,22 @@ fn force(edit db: State, stage: Stage) {
 }
 
 // Gives the name of the first rule that a change breaks. Mei is a chemist, and anyone else is an
-// operator.
+// operator. The change also adds a line of history for each id in `recorded`.
 fn broken_by(
   user_id: Str,
   stage: Stage = :waiting,
   age: Duration = 0s,
+  recorded: [Str] = ["a", "b", "1", "2"],
   make_edit: fn(edit State),
 ) -> Text? {
   role: Role = if user_id == "mei" { :chemist } else { :operator }
   before = lab_with(stage)
   var after = copy before, tx = saved_state.fake_tx(user_id, collected_at + age, role.rank())
   make_edit(edit after)
+  for id in recorded {
+    after.history.insert((id, "new"), Entry { author_id: user_id, at: tx.now, text: "changed it" })
+  }
+
   saved_state.run_rules(before, after, edit tx)
   tx.broken_rule.map(error => Text(error.text()))
 }
@@ -229,6 +234,24 @@ test "how history may change" {
   expect broken_by("mei", db => db.history.put(("a", "2"), changed)) is none
   expect broken_by("mei", db => db.history.put(("a", "1"), changed)) == rule
   expect broken_by("mei", db => db.history.remove(("a", "1"))) == rule
+}
+
+test "which changes need a line of history" {
+  rule = "each change to a request or a bottle adds to its history"
+  reported = Stage.reported(run, finding)
+  commented = Stage.reported(run, Finding { ..finding, comment: "Run twice." })
+  expect broken_by("mei", stage: reported, recorded: ["1"], db => force(edit db, commented)) is none
+  expect broken_by("mei", stage: reported, recorded: ["a"], db => force(edit db, commented)) == rule
+  expect broken_by("raj", recorded: ["1"], db => db.requests.put("2", Request { ask })) == rule
+
+  expect broken_by("mei", recorded: ["1", "a"], db => force(edit db, :accepted(portion))) is none
+  expect broken_by("mei", recorded: ["1"], db => force(edit db, :accepted(portion))) == rule
+}
+
+test "whose name and what time a line of history may have" {
+  forged = each(Entry { ..entry, author_id: "arun" }, Entry { ..entry, at: entry.at - 1ms })
+  expect broken_by("mei", db => db.history.put(("a", "2"), forged))
+    == "a line of history says who made the change, and when"
 }
 
 test "how bench notes may change" {

@@ -214,3 +214,20 @@ test "a result keeps its unit if the test's unit is changed, even when it's corr
     expect lab.mei.send(Server.requests.one(id)).request.unit == "mg/L"
   })
 }
+
+test "a changed comment goes in the history, and a result that's sent again doesn't"
+    with scenarios {
+  play(() => {
+    lab = open_lab()
+    id = lab.ask(lab.mei, lab.nitrate)
+    lab.accept(id, lab.log("A", 600))
+    lab.start(id)
+    lab.report(id, "21")
+    for _ in 0..2 {
+      lab.mei.send(Server.testing.report(lab.ticket(id), "21", "Run twice."))
+    }
+
+    expect lab.mei.send(Server.requests.one(id)).history[3..].map(line => copy line.text)
+      == ["reported 21 mg/L", "changed the comment on the result"]
+  })
+}
