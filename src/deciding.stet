@@ -90,6 +90,12 @@ export mutation accept(staff: Staff, edit db: State, edit tx: Tx, seen: Seen<Ter
 }
 
 export mutation put_back(staff: Staff, edit db: State, edit tx: Tx, seen: Seen<Ticket>) {
+  claim succeeds
+    == (requests.is_current(old db, seen.value) and (old db).stage_of(seen.value.id) is some(:accepted(_)))
+  claim if succeeds {
+    db.stage_of(seen.value.id) is some(:waiting) and workflow.frees_only_its_promise(old db, db, seen.value.id)
+  }
+
   id = seen.value.id
   promised = access.any_request(db, staff, id).stage.promise()
   requests.check_seen(db, seen)
@@ -104,6 +110,14 @@ export mutation decline(
   seen: Seen<Ticket>,
   reason: Reason,
 ) {
+  claim succeeds
+    == (requests.is_current(old db, seen.value)
+      and (old db).stage_of(seen.value.id) is some(:waiting | :accepted(_)))
+  claim if succeeds {
+    db.stage_of(seen.value.id) is some(:declined(given)) and given == reason
+      and workflow.frees_only_its_promise(old db, db, seen.value.id)
+  }
+
   id = seen.value.id
   promised = access.any_request(db, staff, id).stage.promise()
   requests.check_seen(db, seen)

@@ -13,12 +13,23 @@ import server/http
 import server/private_rows
 import server/saved_state
 import ./access
+import ./deciding
 import ./people
 import ./routes
 import ./state { database }
+import ./testing
+import ./workflow
 
 // Only one function can look inside a saved bench note.
 claim never uses private_rows.read_as except [access.bench_notes]
+
+// Each step of a request is only taken by the mutation whose claims say when it may be.
+claim never uses workflow.accept except [deciding.accept]
+claim never uses workflow.put_back except [deciding.put_back]
+claim never uses workflow.decline except [deciding.decline]
+claim never uses workflow.start except [testing.start]
+claim never uses workflow.report except [testing.report]
+claim never uses workflow.cancel except [testing.cancel]
 
 fn main() {
   system.private_file_modes()  // so that this machine's other users can't read what it saves

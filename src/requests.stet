@@ -123,6 +123,11 @@ pub data Ticket { id: Text, revision: Int }
 
 fn ticket(db: State, id: Str) -> Ticket { Ticket { id, revision: db.history.count_under(id) } }
 
+// Nothing has happened to the request since the ticket was given out.
+pub spec fn is_current(db: State, shown_ticket: Ticket) -> Bool {
+  shown_ticket.revision == history.size(db, shown_ticket.id)
+}
+
 // Only the laboratory is given `bottle_id`.
 pub data RequestPage {
   request: ShownRequest,
@@ -134,6 +139,8 @@ pub data RequestPage {
 }
 
 export query one(user: User, db: State, now: Now, id: Text) -> RequestPage {
+  claim if succeeds { result.ticket.id == id and is_current(db, result.ticket) }
+
   request = access.request(db, user, id)
   is_in_lab = roles.is_in_lab(user.role)
   RequestPage {
@@ -148,6 +155,8 @@ export query one(user: User, db: State, now: Now, id: Text) -> RequestPage {
 
 // Refuses a decision that was made on a screen that's out of date, and says what was missed.
 pub fn check_seen(db: State, seen: Seen<Ticket>) {
+  claim succeeds == is_current(db, seen.value)
+
   latest = history.of(db, seen.value.id).last().map(entry => "{entry.author} {entry.text}") else ""
   message = "This request has changed since you saw it: {latest}. Nothing was saved."
   seen.check_unchanged(ticket(db, seen.value.id), message: message)

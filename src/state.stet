@@ -6,7 +6,7 @@ import server/private_rows { Private }
 import server/saved_state
 import server/store
 import ./names
-import ./records { Bottle, Entry, Method, Point, Request, UserName }
+import ./records { Bottle, Entry, Method, Point, Request, Stage, UserName }
 import ./roles { Role }
 import ./rules
 
@@ -81,6 +81,8 @@ pub spec fn State.is_valid(self) -> Bool {
 }
 
 pub proof fn new_state_is_valid() { claim State {}.is_valid() }
+
+pub spec fn State.stage_of(self, id: Str) -> Stage? { @requests.row(id)?.stage }
 
 pub const database = saved_state.Database<State>.new()
 

@@ -9,6 +9,11 @@ import ./state { State }
 import ./workflow
 
 export mutation start(staff: Staff, edit db: State, edit tx: Tx, seen: Seen<Ticket>) {
+  claim succeeds
+    == (requests.is_current(old db, seen.value)
+      and workflow.is_ready_to_start(old db, seen.value.id, (old tx).now))
+  claim if succeeds { db.stage_of(seen.value.id) is some(:started(_)) }
+
   id = seen.value.id
   promised = access.any_request(db, staff, id).stage.promise()
   requests.check_seen(db, seen)
@@ -25,6 +30,15 @@ export mutation report(
   reading: Reading,
   comment: Remark,
 ) {
+  claim succeeds
+    == (requests.is_current(old db, seen.value)
+      and (old db).stage_of(seen.value.id) is some(:started(_) | :reported(_, _)))
+  claim if succeeds {
+    db.stage_of(seen.value.id) is some(:reported(_, saved))
+      and saved.value == reading
+      and saved.comment == comment
+  }
+
   id = seen.value.id
   request = access.any_request(db, staff, id)
   requests.check_seen(db, seen)
@@ -50,6 +64,17 @@ export mutation cancel(
   seen: Seen<Ticket>,
   reason: Remark,
 ) {
+  claim succeeds
+    == (requests.is_current(old db, seen.value)
+      and (old db).requests.row(seen.value.id) is some(was)
+      and was.stage is :waiting | :accepted(_) | :started(_)
+      and (was.ask.asker_id == user.id or (user.role >= 1 and not reason.is_blank())))
+  claim if succeeds {
+    db.stage_of(seen.value.id) is some(:canceled(_, given))
+      and given == reason
+      and workflow.frees_only_its_promise(old db, db, seen.value.id)
+  }
+
   id = seen.value.id
   request = access.request(db, user, id)
   requests.check_seen(db, seen)

@@ -231,3 +231,36 @@ test "a changed comment goes in the history, and a result that's sent again does
       == ["reported 21 mg/L", "changed the comment on the result"]
   })
 }
+
+test "no decision is made on a request that has moved to another bottle since it was seen"
+    with scenarios {
+  play(() => {
+    (lab, raj) = (open_lab(), invited("raj").0)
+    (first, second, id) = (lab.log("A", 600), lab.log("B", 600), lab.ask(raj, lab.nitrate))
+    lab.accept(id, first)
+    stale = lab.ticket(id)
+    lab.mei.send(Server.deciding.put_back(stale))
+    lab.accept(id, second)
+
+    refusal = "This request has changed since you saw it: mei accepted it, promising 200 mL from bottle B. Nothing was saved."
+    expect lab.mei.send(Server.testing.start(stale)) fails e and e.message == refusal
+    expect lab.mei.send(Server.deciding.decline(stale, "No")) fails e and e.message == refusal
+    expect lab.mei.send(Server.deciding.put_back(stale)) fails e and e.message == refusal
+    expect raj.send(Server.testing.cancel(stale, "")) fails e and e.message == refusal
+    expect lab.level(first) == (600, 0, 0) and lab.level(second) == (400, 200, 0)
+  })
+}
+
+test "a result isn't replaced by a chemist who hasn't seen its latest comment" with scenarios {
+  play(() => {
+    (lab, arun) = (open_lab(), invited("arun", :chemist).0)
+    id = lab.ask(lab.mei, lab.nitrate)
+    lab.accept(id, lab.log("A", 600))
+    lab.start(id)
+    lab.report(id, "21")
+    seen = lab.ticket(id)
+    arun.send(Server.testing.report(seen, "21", "Run twice."))
+    expect lab.mei.send(Server.testing.report(seen, "2.1", "")) fails e
+      and e.message.contains("since you saw it: arun changed the comment on the result.")
+  })
+}

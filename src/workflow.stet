@@ -70,13 +70,16 @@ pub fn decline(edit db: State, id: Str, reason: Remark) {
   release_and_move(edit db, id, :declined(reason))
 }
 
+pub spec fn is_ready_to_start(db: State, id: Str, now: Moment) -> Bool {
+  db.requests.row(id) is some(request)
+    and request.stage is :accepted(promised)
+    and db.bottles.row(promised.bottle_id) is some(sample)
+    and db.methods.row(request.ask.method_id) is some(method)
+    and now <= sample.collected_at + 1h * method.max_age_hours
+}
+
 pub fn start(edit db: State, id: Str, now: Moment) {
-  claim succeeds
-    == ((old db).requests.row(id) is some(was)
-      and was.stage is :accepted(promised)
-      and (old db).bottles.row(promised.bottle_id) is some(sample)
-      and (old db).methods.row(was.ask.method_id) is some(test_method)
-      and now <= sample.collected_at + 1h * test_method.max_age_hours)
+  claim succeeds == is_ready_to_start(old db, id, now)
   claim if succeeds { db.requests.row(id)?.stage is some(:started(_)) }
 
   request = db.request(id)
@@ -107,18 +110,21 @@ pub fn cancel(edit db: State, id: Str, reason: Remark) {
   spec was = (old db).requests.row(id)?.stage
   claim succeeds == (was is some(:waiting | :accepted(_) | :started(_)))
   claim if succeeds { db.requests.row(id)?.stage is some(:canceled(_, _)) }
-
-  // A test that hadn't begun gives back just what it was promised. Otherwise no bottle changes.
-  claim if was is some(:accepted(portion)) {
-    free_in(db, portion.bottle_id) == free_in(old db, portion.bottle_id) + portion.volume
-      and db.bottles.differs_only_at((old db).bottles, portion.bottle_id)
-  } else {
-    identical(db.bottles, (old db).bottles)
-  }
+  claim frees_only_its_promise(old db, db, id)
 
   request = db.request(id)
   if not request.stage.is_open() { fail wrong_stage(request.stage) }
   release_and_move(edit db, id, :canceled(request.stage.run(), reason))
+}
+
+// A test that hadn't begun gives back just what it was promised. Otherwise no bottle changes.
+pub spec fn frees_only_its_promise(before: State, after: State, id: Str) -> Bool {
+  if before.stage_of(id) is some(:accepted(portion)) {
+    free_in(after, portion.bottle_id) == free_in(before, portion.bottle_id) + portion.volume
+      and after.bottles.differs_only_at(before.bottles, portion.bottle_id)
+  } else {
+    identical(after.bottles, before.bottles)
+  }
 }
 
 spec fn free_in(db: State, bottle_id: Str) -> Int {
