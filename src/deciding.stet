@@ -30,11 +30,46 @@ pub data Offer { bottle: ShownBottle, fit: Fit, deadline: Deadline, terms: Terms
 
 // Gives every bottle from the request's point and day, with the one to suggest first.
 export query offers(staff: Staff, db: State, now: Now, id: Text) -> List<Offer> {
+  claim if db.requests.row(id) is some(saved) and saved.stage is :waiting {
+    succeeds
+      and (every bottle_id: Text {
+        samples.is_kept(db, bottle_id, saved.ask.point_id, saved.ask.day)
+          == result.any(offer => offer.terms.bottle_id == bottle_id)
+      })
+      and (every offer in result {
+        (offer.fit is :suitable) == samples.can_answer(db, offer.terms.bottle_id, saved.ask, now)
+      })
+      and if samples.has_bottle(db, saved.ask, now) { result[0].fit is :suitable }
+  }
+
+  claim if succeeds {
+    every offer in result {
+      db.requests.row(id) is some(saved)
+        and db.methods.row(saved.ask.method_id) is some(method)
+        and db.bottles.row(offer.terms.bottle_id) is some(bottle)
+        and offer.deadline.at == bottle.collected_at + 1h * method.max_age_hours
+    }
+  }
+
   request = access.any_request(db, staff, id)
   if request.stage is :waiting { offers_for(db, id, request.ask, now) } else { [] }
 }
 
 pub fn offers_for(db: State, id: Str, ask: Ask, now: Moment) -> List<Offer> {
+  claim every offer in result {
+    offer.terms.bottle_id == offer.bottle.id
+      and offer.terms.volume == db.methods.row(ask.method_id)?.volume
+  }
+
+  claim every offer in result {
+    if samples.can_answer(db, offer.bottle.id, ask, now) {
+      every other_id: Text {
+        offer.terms.left_short.any(rival => rival.id == other_id)
+          == samples.would_leave_short(db, id, ask, offer.bottle.id, other_id, now)
+      }
+    }
+  }
+
   samples.prospects(db, id, ask, now).map(prospect => offer_of(db, id, ask, prospect, now))
 }
 
@@ -68,6 +103,21 @@ fn rival_of(db: State, need: Need) -> Rival {
 }
 
 export mutation accept(staff: Staff, edit db: State, edit tx: Tx, seen: Seen<Terms>) {
+  spec agreed = seen.value
+  claim if succeeds {
+    db.stage_of(agreed.request_id) is some(:accepted(portion))
+      and portion.bottle_id == agreed.bottle_id
+      and portion.volume == agreed.volume
+  }
+
+  // The chemist was warned of just those requests that had a bottle, and now have none.
+  claim if succeeds {
+    every other_id: Text {
+      agreed.left_short.any(rival => rival.id == other_id)
+        == has_lost_out(old db, db, other_id, (old tx).now)
+    }
+  }
+
   Terms { request_id: id, bottle_id, .. } = seen.value
   request = access.any_request(db, staff, id)
 
@@ -85,15 +135,54 @@ export mutation accept(staff: Staff, edit db: State, edit tx: Tx, seen: Seen<Ter
     message: "What this would mean has changed since you saw it, so it wasn't accepted. Look again.",
   )
 
+  prove samples.can_answer(db, bottle_id, request.ask, tx.now)
   workflow.accept(edit db, id, bottle_id, tx.now)
+  prove every other_id: Text {
+    samples.would_leave_short(old db, id, request.ask, bottle_id, other_id, tx.now)
+      == has_lost_out(old db, db, other_id, tx.now)
+  } by {
+    warning_comes_true(old db, db, id, request.ask, bottle_id, other_id, tx.now)
+  }
+
   history.add_step(edit db, edit tx, id, "accepted", db.request(id).stage.promise(), :promised)
+}
+
+spec fn has_lost_out(before: State, after: State, id: Str, now: Moment) -> Bool {
+  after.requests.row(id) is some(request)
+    and request.stage is :waiting
+    and samples.has_bottle(before, request.ask, now)
+    and not samples.has_bottle(after, request.ask, now)
+}
+
+proof fn warning_comes_true(
+  before: State,
+  after: State,
+  id: Str,
+  ask: Ask,
+  bottle_id: Str,
+  other_id: Str,
+  now: Moment,
+) {
+  require samples.can_answer(before, bottle_id, ask, now)
+  require workflow.has_accepted(before, after, id, ask, bottle_id)
+  claim samples.would_leave_short(before, id, ask, bottle_id, other_id, now)
+    == has_lost_out(before, after, other_id, now)
+
+  other = after.requests.row(other_id) else return
+  prove every any_id: Text {
+    any_id == bottle_id
+      or samples.can_answer(after, any_id, other.ask, now)
+        == samples.can_answer(before, any_id, other.ask, now)
+  }
 }
 
 export mutation put_back(staff: Staff, edit db: State, edit tx: Tx, seen: Seen<Ticket>) {
   claim succeeds
-    == (requests.is_current(old db, seen.value) and (old db).stage_of(seen.value.id) is some(:accepted(_)))
+    == (requests.is_current(old db, seen.value)
+      and (old db).stage_of(seen.value.id) is some(:accepted(_)))
   claim if succeeds {
-    db.stage_of(seen.value.id) is some(:waiting) and workflow.frees_only_its_promise(old db, db, seen.value.id)
+    db.stage_of(seen.value.id) is some(:waiting)
+      and workflow.frees_only_its_promise(old db, db, seen.value.id)
   }
 
   id = seen.value.id
@@ -114,7 +203,8 @@ export mutation decline(
     == (requests.is_current(old db, seen.value)
       and (old db).stage_of(seen.value.id) is some(:waiting | :accepted(_)))
   claim if succeeds {
-    db.stage_of(seen.value.id) is some(:declined(given)) and given == reason
+    db.stage_of(seen.value.id) is some(:declined(given))
+      and given == reason
       and workflow.frees_only_its_promise(old db, db, seen.value.id)
   }
 

@@ -3,10 +3,11 @@ import tasks
 import test_tabs { css }
 import server/scenarios { becomes_true, kill, start, wait }
 import ./asking
-import ./lab { bottle_details, date, monday, open_lab, sunday }
+import ./lab { Lab, add_method, bottle_details, date, monday, open_lab, sunday }
 import ./main { play }
 import ./methods { MethodDetails }
 import ./people { invited }
+import ./points { PointDetails }
 
 test "a chemist sees each bottle's prospects, and the operator sees the decision"
     with scenarios, test_tabs {
@@ -197,5 +198,48 @@ test "a warning says that a request is urgent, and links to it" with scenarios, 
     tab = lab.mei.open_tab("/requests/{lab.ask(raj, lab.nitrate)}")
     tab.click("raj's urgent NDMA (500 mL)")
     expect tab.address() == "/requests/{urgent}"
+  })
+}
+
+fn retire_ndma_and_its_point(lab: Lab) {
+  ndma = MethodDetails { name: "NDMA", volume: 500, max_age_hours: 168, unit: "ng/L" }
+  _ = lab.mei.send(Server.methods.update(lab.ndma, Edit.of(ndma, MethodDetails {
+    ..ndma,
+    is_retired: true,
+  })))
+
+  point = PointDetails { name: "RO permeate", description: "" }
+  _ = lab.mei.send(Server.points.update(lab.permeate, Edit.of(point, PointDetails {
+    ..point,
+    is_retired: true,
+  })))
+}
+
+test "a request whose test and point have been retired is still warned of, and goes on"
+    with scenarios {
+  play(() => {
+    (lab, raj) = (open_lab(), invited("raj").0)
+    (bottle, ndma, nitrate) = (lab.log("A", 600), lab.ask(raj, lab.ndma), lab.ask(raj, lab.nitrate))
+    retire_ndma_and_its_point(lab)
+    expect lab.terms(nitrate, bottle).value.left_short.map(rival => copy rival.id) == [ndma]
+    lab.accept(ndma, bottle)
+    lab.start(ndma)
+    lab.report(ndma, "3")
+    expect lab.level(bottle) == (100, 0, 500)
+  })
+}
+
+test "the one suitable bottle is found among many, and every rival is named" with scenarios {
+  play(() => {
+    lab = open_lab()
+    for number in 1..=60 { _ = lab.log("Low {number}", 99) }
+    (bottle, id) = (lab.log("Last", 250), lab.ask(lab.mei, lab.nitrate))
+    rivals =
+      List.filled_by(25, i => lab.ask(lab.mei, add_method(lab.mei, "Metal {i}", 100, 48, "")))
+    offers = lab.mei.send(Server.deciding.offers(id))
+    expect offers.size == 61 and offers[0].bottle.id == bottle and offers[0].fit is :suitable
+    expect offers[0].terms.left_short.map(rival => copy rival.id) == rivals
+    expect lab.mei.send(Server.requests.one(id)).request.progress is :waiting(:possible(_))
+    lab.accept(id, bottle)
   })
 }

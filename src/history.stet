@@ -41,6 +41,9 @@ pub table Flow | verb: Str   | preposition: Str {
 // Adds a line to a request's history, as in "accepted it, promising 100 mL from bottle A1". If
 // water is moved, the bottle gets one too, as in "accepted Nitrate for Raj, promising 100 mL".
 pub fn add_step(edit db: State, edit tx: Tx, id: Str, deed: Str, portion: Portion?, flow: Flow) {
+  claim size(db, id) > size(old db, id)
+  claim if portion is some(moved) { size(db, moved.bottle_id) > size(old db, moved.bottle_id) }
+
   water = portion else return add(edit db, edit tx, id, "{deed} it")
   ask = db.request(id).ask
   (volume, label) = (milliliters(water.volume), db.bottle(water.bottle_id).label)

@@ -47,6 +47,12 @@ pub fn prospects(need: Need, stocks: [Stock], others: [Need], now: Moment) -> Li
   claim result.size == stocks.size
   claim if can_serve(need, stocks, now) { result[0].fit is :suitable }
 
+  // Each bottle has a prospect, and each prospect is that of a bottle.
+  claim every stock in stocks { result.any(found => found.stock == stock) }
+  claim every found in result {
+    any chosen in 0..stocks.size { is_prospect(found, need, stocks, chosen, others, now) }
+  }
+
   // The suggested bottle never leaves more requests short than another would.
   claim every other in result {
     if other.fit is :suitable { result[0].left_short.size <= other.left_short.size }
@@ -67,12 +73,7 @@ pub fn prospects(need: Need, stocks: [Stock], others: [Need], now: Moment) -> Li
 
 fn prospect(need: Need, stocks: [Stock], chosen: Int, others: [Need], now: Moment) -> Prospect {
   require 0 <= chosen < stocks.size
-  claim result.stock == stocks[chosen] and result.fit == fit(need, stocks[chosen], now)
-  claim if result.fit is :suitable {
-    every other in others {
-      result.left_short.has(other) == is_left_short(other, stocks, chosen, need.volume, now)
-    }
-  }
+  claim is_prospect(result, need, stocks, chosen, others, now)
 
   stock = stocks[chosen]
   verdict = fit(need, stock, now)
@@ -86,6 +87,26 @@ fn prospect(need: Need, stocks: [Stock], chosen: Int, others: [Need], now: Momen
   has_rival = rest.any(other => fit(other, stock, now) is :suitable)
   is_crowded = has_rival and not finds_room_for_all(rest, after, now)
   Prospect { stock, fit: verdict, left_short, crowded: if is_crowded { rest } else { [] } }
+}
+
+pub spec fn is_prospect(
+  found: Prospect,
+  need: Need,
+  stocks: [Stock],
+  chosen: Int,
+  others: [Need],
+  now: Moment,
+) -> Bool {
+  require 0 <= chosen < stocks.size
+
+  found.stock == stocks[chosen]
+    and found.fit == fit(need, stocks[chosen], now)
+    and (every short in found.left_short { others.has(short) })
+    and if found.fit is :suitable {
+      every other in others {
+        found.left_short.has(other) == is_left_short(other, stocks, chosen, need.volume, now)
+      }
+    }
 }
 
 // The chosen bottle is the only one that suits `other`, and wouldn't once `taken` had gone from it.

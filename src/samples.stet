@@ -12,7 +12,29 @@ pub fn need_of(id: Str, method: Method) -> Need {
   Need { id, volume: method.volume, max_age_hours: method.max_age_hours }
 }
 
+// The bottle is in storage, and has water from that point and day.
+pub spec fn is_kept(db: State, bottle_id: Str, point_id: Str, day: time.Date) -> Bool {
+  db.bottles.row(bottle_id) is some(bottle)
+    and bottle.point_id == point_id
+    and bottle.day() == day
+    and not bottle.is_discarded
+}
+
 fn stocks(db: State, point_id: Str, day: time.Date) -> List<Stock> {
+  claim every id: Text {
+    is_kept(db, id, point_id, day) == result.any(stock => stock.id == id)
+  }
+
+  claim every stock in result {
+    db.bottles.row(stock.id) is some(bottle)
+      and stock.collected_at == bottle.collected_at
+      and stock.free == bottle.contents.free()
+  }
+
+  claim every i, a in result {
+    every j, b in result { i == j or a.id != b.id }
+  }
+
   db.bottles
     .all_with_key(it => it.sample, (point_id, day))
     .map(row => stock_of(row.key(), row.value()))
@@ -30,6 +52,11 @@ pub fn deadline(collected_at: Moment, method: Method, now: Moment) -> Deadline {
 pub type Outlook = possible(deadline: Deadline) | too_little | too_old | no_bottle
 
 pub fn outlook(db: State, method: Method, point_id: Str, day: time.Date, now: Moment) -> Outlook {
+  claim (result is :no_bottle) == every id: Text { not is_kept(db, id, point_id, day) }
+  claim (result is :possible(_)) == any id: Text {
+    is_kept(db, id, point_id, day) and would_do(db, id, method, now)
+  }
+
   need = need_of("", method)
   kept = stocks(db, point_id, day)
   best = kept.min_by(it => (Int(matching.fit(need, it, now)), now - it.collected_at))
@@ -43,15 +70,90 @@ pub fn outlook(db: State, method: Method, point_id: Str, day: time.Date, now: Mo
 
 // Gives each bottle's prospect for a waiting request, with the best first.
 pub fn prospects(db: State, id: Str, ask: Ask, now: Moment) -> List<Prospect> {
-  var others = List<Need>()
-  for row in db.requests.all_with_key(it => it.waiting, (ask.point_id, ask.day)) {
-    if row.key() != id {
-      others.push(need_of(row.key(), db.method(row.value().ask.method_id)))
+  claim every bottle_id: Text {
+    is_kept(db, bottle_id, ask.point_id, ask.day)
+      == result.any(found => found.stock.id == bottle_id)
+  }
+
+  claim every found in result {
+    (found.fit is :suitable) == can_answer(db, found.stock.id, ask, now)
+  }
+
+  claim if has_bottle(db, ask, now) { result[0].fit is :suitable }
+  claim every found in result {
+    if found.fit is :suitable {
+      every other_id: Text {
+        found.left_short.any(need => need.id == other_id)
+          == would_leave_short(db, id, ask, found.stock.id, other_id, now)
+      }
     }
   }
 
   need = need_of(id, db.method(ask.method_id))
-  matching.prospects(need, stocks(db, ask.point_id, ask.day), others, now)
+  matching.prospects(need, stocks(db, ask.point_id, ask.day), rivals(db, id, ask), now)
+}
+
+pub spec fn can_answer(db: State, bottle_id: Str, ask: Ask, now: Moment) -> Bool {
+  is_kept(db, bottle_id, ask.point_id, ask.day)
+    and db.methods.row(ask.method_id) is some(method)
+    and would_do(db, bottle_id, method, now)
+}
+
+// The bottle is fresh enough and full enough for the test.
+spec fn would_do(db: State, bottle_id: Str, method: Method, now: Moment) -> Bool {
+  db.bottles.row(bottle_id) is some(bottle)
+    and now <= bottle.collected_at + 1h * method.max_age_hours
+    and method.volume <= bottle.contents.free()
+}
+
+pub spec fn has_bottle(db: State, ask: Ask, now: Moment) -> Bool {
+  any bottle_id: Text { can_answer(db, bottle_id, ask, now) }
+}
+
+// Only this bottle can answer the other request, and it couldn't once it had answered `ask`.
+pub spec fn would_leave_short(
+  db: State,
+  id: Str,
+  ask: Ask,
+  bottle_id: Str,
+  other_id: Str,
+  now: Moment,
+) -> Bool {
+  is_rival(db, other_id, id, ask)
+    and db.requests.row(other_id) is some(other)
+    and db.methods.row(ask.method_id) is some(method)
+    and db.methods.row(other.ask.method_id) is some(other_method)
+    and db.bottles.row(bottle_id) is some(bottle)
+    and method.volume + other_method.volume > bottle.contents.free()
+    and every any_id: Text {
+      can_answer(db, any_id, other.ask, now) == (any_id == bottle_id)
+    }
+}
+
+// Another request that's waiting for water from the same point and day.
+spec fn is_rival(db: State, other_id: Str, id: Str, ask: Ask) -> Bool {
+  other_id != id
+    and db.requests.row(other_id) is some(other)
+    and other.stage is :waiting
+    and other.ask.point_id == ask.point_id
+    and other.ask.day == ask.day
+}
+
+fn rivals(db: State, id: Str, ask: Ask) -> List<Need> {
+  claim every other_id: Text {
+    is_rival(db, other_id, id, ask) == result.any(need => need.id == other_id)
+  }
+
+  claim every need in result {
+    db.requests.row(need.id) is some(other)
+      and db.methods.row(other.ask.method_id) is some(method)
+      and need.volume == method.volume
+      and need.max_age_hours == method.max_age_hours
+  }
+
+  var waiting = db.requests.all_with_key(it => it.waiting, (ask.point_id, ask.day)).keys()
+  waiting.retain(other_id => other_id != id)
+  waiting.map(other_id => need_of(other_id, db.method(db.request(other_id).ask.method_id)))
 }
 
 // The names of the tests that could still be accepted with this bottle.

@@ -3,7 +3,7 @@ import calls
 import ../share/singapore
 import ../share/wording { milliliters }
 import ./matching
-import ./records { Bottle, Finding, Method, Portion, Remark, Request, Run, Stage }
+import ./records { Ask, Bottle, Finding, Method, Portion, Remark, Request, Run, Stage }
 import ./state { State }
 
 // The rules would all hold if every request were refused, so this claims just when one isn't.
@@ -44,7 +44,25 @@ fn check_is_fresh(method: Method, bottle: Bottle, now: Moment) {
   }
 }
 
+// The request has been promised its test's volume from the bottle, and nothing else has moved.
+pub spec fn has_accepted(before: State, after: State, id: Str, ask: Ask, bottle_id: Str) -> Bool {
+  after.stage_of(id) is some(:accepted(portion))
+    and portion.bottle_id == bottle_id
+    and before.methods.row(ask.method_id)?.volume == portion.volume
+    and before.bottles.row(bottle_id) is some(was)
+    and after.bottles.row(bottle_id) is some(bottle)
+    and bottle == Bottle { ..was, contents: bottle.contents }
+    and bottle.contents.free() == was.contents.free() - portion.volume
+    and after.bottles.differs_only_at(before.bottles, bottle_id)
+    and after.requests.differs_only_at(before.requests, id)
+    and identical(after.methods, before.methods)
+}
+
 pub fn accept(edit db: State, id: Str, bottle_id: Str, now: Moment) {
+  claim if succeeds {
+    (old db).requests.row(id) is some(was) and has_accepted(old db, db, id, was.ask, bottle_id)
+  }
+
   request = db.request(id)
   method = db.method(request.ask.method_id)
   var bottle = db.bottle(bottle_id)
