@@ -73,9 +73,9 @@ pub const laboratory = "laboratory"
 
 // This is the only way to look inside a note, as a claim in main.stet says. It takes a `Staff`,
 // which only the server's check of the caller's role can make.
-pub fn bench_notes(db: State, _: Staff, subject_id: Str) -> List<(Text, Entry)> {
+pub fn bench_notes(db: State, staff: Staff, subject_id: Str) -> List<(Text, Entry)> {
   reader = private_rows.read_as(laboratory)
-  db.notes.all().under(subject_id).to_list().map(((key, note)) => {
+  db.notes_on(staff, subject_id).map(((key, note)) => {
     (copy key.1, copy (note.read(reader) else panic("the laboratory owns every note")))
   })
 }

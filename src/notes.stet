@@ -15,11 +15,13 @@ export query list(staff: Staff, db: State, subject_id: Text) -> List<ShownEntry>
   access.bench_notes(db, staff, subject_id).map(((id, note)) => history.shown(db, id, note))
 }
 
-export mutation add(_: Staff, edit db: State, edit tx: Tx, subject_id: Text, text: NoteText) {
+export mutation add(staff: Staff, edit db: State, edit tx: Tx, subject_id: Text, text: NoteText) {
+  claim db.differs_only_in_notes(old db)
+
   if not db.requests.has(subject_id) and not db.bottles.has(subject_id) {
     fail calls.not_found("There's no such request or bottle.")
   }
 
   note = Entry { author_id: tx.user_id, at: tx.now, text }
-  db.notes.insert((subject_id, tx.new_id()), Private(access.laboratory, note))
+  db.add_note(staff, (subject_id, tx.new_id()), Private(access.laboratory, note))
 }

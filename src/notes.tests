@@ -1,9 +1,12 @@
+import calls { Seen }
 import test_tabs { css }
-import server/scenarios { anonymous }
+import server/scenarios { TestClient, anonymous }
 import server/two_worlds
-import ./lab { open_lab }
+import ./lab { Lab, open_lab }
 import ./main { play }
 import ./people { invited }
+import ./deciding
+import ./requests { Ticket }
 import ./testing
 
 test "chemists share their bench notes, and the operator is never sent them"
@@ -28,19 +31,82 @@ test "chemists share their bench notes, and the operator is never sent them"
   })
 }
 
+type Step = accept | start | report | decline | cancel
+
+fn take_step(lab: Lab, raj: TestClient, id: Str, bottle: Str, step: Step) {
+  // Raj's ticket is used, since it would give a note away if that counted as a change.
+  seen = Seen.of(raj.send(Server.requests.one(id)).ticket)
+  match step {
+    :accept => lab.accept(id, bottle)
+    :start => lab.mei.send(Server.testing.start(seen))
+    :report => lab.mei.send(Server.testing.report(seen, "21", ""))
+    :decline => lab.mei.send(Server.deciding.decline(seen, "No media left."))
+    :cancel => raj.send(Server.testing.cancel(seen, ""))
+  }
+}
+
+// `two_worlds` can't make up a ticket by itself.
+fn try_stale_decisions(operator: TestClient, id: Str) {
+  stale = Seen.of(Ticket { id, revision: 0 })
+  for outsider in [copy operator, anonymous()] {
+    expect outsider.send(Server.deciding.put_back(stale)) fails _
+    expect outsider.send(Server.deciding.decline(stale, "No")) fails _
+    expect outsider.send(Server.testing.start(stale)) fails _
+    expect outsider.send(Server.testing.report(stale, "0", "")) fails _
+    expect outsider.send(Server.testing.cancel(stale, "")) fails _
+  }
+}
+
 // This runs once with the notes and once without, and fails if Raj is sent anything different by
-// any export, including one that's added later.
-test "an operator can't tell that their request has a bench note" with scenarios {
-  set_time_limit(5m)
+// any export, including one that's added later. There's a new note at each stage on the way.
+fn check_notes_are_hidden(steps: [Step]) {
   two_worlds.run(play, worlds => {
     (lab, raj) = (open_lab(), invited("raj").0)
     (bottle, id) = (lab.log("A", 600), lab.ask(raj, lab.nitrate))
-    lab.accept(id, bottle)
-    _ = worlds.secretly(owner: lab.mei, outsiders: [raj, anonymous()], () => {
-      lab.mei.send(Server.notes.add(bottle, "The cap was loose."))
-      lab.mei.post_call(Server.notes.add(id, "The blank read high."))
-    })
+    for done in 0..=steps.size {
+      _ = worlds.secretly(owner: lab.mei, outsiders: [raj, anonymous()], () => {
+        lab.mei.send(Server.notes.add(bottle, "The cap was loose."))
+        lab.mei.post_call(Server.notes.add(id, "The blank read high."))
+      })
 
-    raj.send(Server.testing.cancel(lab.ticket(id), ""))
+      try_stale_decisions(raj, id)
+      if steps.get(done) is some(step) { take_step(lab, raj, id, bottle, step) }
+    }
+
+    if steps.last() is some(:report | :decline | :cancel) {
+      expect take_step(lab, raj, id, bottle, :cancel) fails _
+    } else {
+      expect lab.ask(raj, lab.nitrate) fails _
+    }
   })
+}
+
+test "an operator can't tell that their waiting request has a bench note" with scenarios {
+  set_time_limit(5m)
+  check_notes_are_hidden([])
+}
+
+test "an operator can't tell that their accepted request has a bench note" with scenarios {
+  set_time_limit(5m)
+  check_notes_are_hidden([:accept])
+}
+
+test "an operator can't tell that their running request has a bench note" with scenarios {
+  set_time_limit(5m)
+  check_notes_are_hidden([:accept, :start])
+}
+
+test "an operator can't tell that their reported request has a bench note" with scenarios {
+  set_time_limit(5m)
+  check_notes_are_hidden([:accept, :start, :report])
+}
+
+test "an operator can't tell that their declined request has a bench note" with scenarios {
+  set_time_limit(5m)
+  check_notes_are_hidden([:decline])
+}
+
+test "an operator can't tell that their canceled request has a bench note" with scenarios {
+  set_time_limit(5m)
+  check_notes_are_hidden([:accept, :cancel])
 }

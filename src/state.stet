@@ -1,6 +1,7 @@
 // What the server saves. Rows are held in memory, and each change is synced to a log on disk before
 // the reply is sent.
 import time
+import server/backend { Staff }
 import server/members
 import server/private_rows { Private }
 import server/saved_state
@@ -56,7 +57,7 @@ pub type State {
   pub bottles: store.Table<Text, Bottle, store.InMemory, BottleIndexes> = store.Table(),
   pub requests: store.Table<Text, Request, store.InMemory, RequestIndexes> = store.Table(),
   pub history: store.Table<(Text, Text), Entry> = store.Table(),
-  pub notes: store.Table<(Text, Text), Private<Entry>> = store.Table(),
+  notes: store.Table<(Text, Text), Private<Entry>> = store.Table(),
 }
 
 pub State is store.Tables
@@ -70,6 +71,20 @@ pub fn State.request(self, id: Str) -> Request {
 }
 
 pub fn State.bottle(self, id: Str) -> Bottle { @bottles.get(id) else panic("a bottle is missing") }
+
+// Other modules only reach the bench notes by these, so without a `Staff` they can't even count
+// them.
+pub fn State.notes_on(self, _: Staff, subject_id: Str) -> List<((Text, Text), Private<Entry>)> {
+  @notes.all().under(subject_id).to_list()
+}
+
+pub fn State.add_note(edit self, _: Staff, key: (Text, Text), take note: Private<Entry>) {
+  @notes.insert(key, note)
+}
+
+pub spec fn State.differs_only_in_notes(self, other: State) -> Bool {
+  identical(self, State { ..other, notes: @notes })
+}
 
 // What the invariants show of every row, for the proofs that rest on it.
 pub spec fn State.is_valid(self) -> Bool {
