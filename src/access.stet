@@ -31,10 +31,13 @@ pub fn active_method(db: State, id: Str) -> Method {
   found
 }
 
+pub spec fn may_see(db: State, user: User, id: Str) -> Bool {
+  db.requests.row(id) is some(saved) and (saved.ask.asker_id == user.id or user.role >= 1)
+}
+
 // An operator can't tell someone else's request from one that doesn't exist.
 pub fn request(db: State, user: User, id: Str) -> Request {
-  claim succeeds
-    == (db.requests.row(id) is some(saved) and (saved.ask.asker_id == user.id or user.role >= 1))
+  claim succeeds == may_see(db, user, id)
   claim if succeeds { db.requests.row(id) == result }
 
   if db.requests.get(id) is some(found)
@@ -56,6 +59,7 @@ pub fn bottle(db: State, id: Str) -> Bottle {
 // Gives all the requests that the user may see, oldest first.
 pub fn requests(db: State, user: User) -> List<(Text, Request)> {
   claim user.role >= 1 or result.all(((_, request)) => request.ask.asker_id == user.id)
+  claim every (id, _) in result { may_see(db, user, id) }
 
   if roles.is_in_lab(user.role) { return db.requests.all().to_list() }
   db.requests.all_with_key(it => it.asker, user.id).to_list()
@@ -63,6 +67,7 @@ pub fn requests(db: State, user: User) -> List<(Text, Request)> {
 
 pub fn open_requests(db: State, user: User) -> List<(Text, Request)> {
   claim user.role >= 1 or result.all(((_, request)) => request.ask.asker_id == user.id)
+  claim every (id, _) in result { may_see(db, user, id) }
 
   if roles.is_in_lab(user.role) { return db.requests.all_by(it => it.open).to_list() }
   requests(db, user).filter(((_, request)) => request.stage.is_open())

@@ -2,13 +2,14 @@ import server/access_test { Customer }
 import server/scenarios { TestClient, anonymous }
 import server/two_worlds
 import ./account { joined, signed_in }
-import ./lab { add_method, bottle_details, date, monday }
+import ./lab { add_method, bottle_details, date, monday, open_lab, try_stale_decisions }
 import ./main { play }
 import ./people { invited }
 import ./points { PointDetails }
 import ./bottles
 import ./asking
 import ./bottle_care
+import ./testing
 
 // This fails if a user can see or change what's another's, or use what's only for staff. It finds
 // each export by itself.
@@ -43,6 +44,44 @@ test "only the laboratory can tell what someone's email address is" with scenari
       expect outsider.send(Server.bottles.log(details)) fails _
       expect outsider.send(Server.bottle_care.correct("a", calls.Edit.of(details, details))) fails _
     }
+  })
+}
+
+// Once it's accepted, it may change which tests the water can answer. Every operator may see that.
+test "an operator can't tell that another has asked for the same water" with scenarios {
+  set_time_limit(5m)
+  two_worlds.run(play, worlds => {
+    (lab, raj, siti) = (open_lab(), invited("raj").0, invited("siti").0)
+    (_, own) = (lab.log("A", 600), lab.ask(raj, lab.nitrate))
+    asking_too = Server.asking.ask(lab.permeate, date(monday), lab.ndma, "Was it my shift?", true)
+    _ = worlds.secretly(
+      owner: siti,
+      outsiders: [raj, anonymous()],
+      () => siti.post_call(asking_too),
+    )
+    _ = lab.ask(raj, lab.ndma)
+    try_stale_decisions(raj, own)
+  })
+}
+
+test "an operator can't tell what another's result is" with scenarios {
+  set_time_limit(5m)
+  two_worlds.run(play, worlds => {
+    (lab, raj, siti) = (open_lab(), invited("raj").0, invited("siti").0)
+    (bottle, id) = (lab.log("A", 600), lab.ask(siti, lab.nitrate))
+    lab.accept(id, bottle)
+    lab.accept(lab.ask(raj, lab.nitrate), bottle)
+    lab.start(id)
+    seen = lab.ticket(id)
+    _ = worlds.secretly_either(
+      owner: lab.mei,
+      outsiders: [raj, anonymous()],
+      () => lab.mei.post_call(Server.testing.report(seen, "2.1", "")),
+      () => lab.mei.post_call(Server.testing.report(seen, "21", "Over the limit.")),
+    )
+
+    // The refusal of a stale ticket quotes the latest line of history, which has the result.
+    try_stale_decisions(raj, id)
   })
 }
 

@@ -36,6 +36,11 @@ pub type Desk = lab(desk: LabDesk) | plant(desk: PlantDesk)
 const most_answers = 6
 
 export query mine(user: User, db: State, now: Now) -> Desk {
+  claim if succeeds and result is :lab(_) { user.role >= 1 }
+  claim if succeeds and result is :plant(desk) {
+    every shown in desk.waiting + desk.in_lab + desk.answered { access.may_see(db, user, shown.id) }
+  }
+
   open = by_deadline(
     access.open_requests(db, user).map(((id, request)) => requests.shown(db, id, request, now))
   )
@@ -89,6 +94,8 @@ fn by_deadline(open: [ShownRequest]) -> List<ShownRequest> {
 
 // The newest answer comes first, however long ago it was asked for.
 fn latest_answers(db: State, user: User, now: Moment) -> List<ShownRequest> {
+  claim every shown in result { access.may_see(db, user, shown.id) }
+
   var closed = access.requests(db, user).filter(((_, request)) => not request.stage.is_open())
   closed.sort_by(((id, _)) => now - history.last_change(db, id))
   closed.truncate(most_answers)

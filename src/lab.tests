@@ -2,7 +2,7 @@
 // after 17:00 in Singapore.
 import calls { Seen }
 import time
-import server/scenarios { TestClient }
+import server/scenarios { TestClient, anonymous }
 import ./bottles { BottleDetails }
 import ./deciding { Terms }
 import ./requests { Ticket }
@@ -88,4 +88,16 @@ pub fn Lab.start(self, request_id: Str) { @mei.send(Server.testing.start(@ticket
 
 pub fn Lab.report(self, request_id: Str, reading: Str) {
   @mei.send(Server.testing.report(@ticket(request_id), reading, ""))
+}
+
+// `two_worlds` can't make up a ticket by itself.
+pub fn try_stale_decisions(operator: TestClient, id: Str) {
+  stale = Seen.of(Ticket { id, revision: 0 })
+  for outsider in [copy operator, anonymous()] {
+    expect outsider.send(Server.deciding.put_back(stale)) fails _
+    expect outsider.send(Server.deciding.decline(stale, "No")) fails _
+    expect outsider.send(Server.testing.start(stale)) fails _
+    expect outsider.send(Server.testing.report(stale, "0", "")) fails _
+    expect outsider.send(Server.testing.cancel(stale, "")) fails _
+  }
 }

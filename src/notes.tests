@@ -2,11 +2,11 @@ import calls { Seen }
 import test_tabs { css }
 import server/scenarios { TestClient, anonymous }
 import server/two_worlds
-import ./lab { Lab, open_lab }
+import ./lab { Lab, open_lab, try_stale_decisions }
 import ./main { play }
 import ./people { invited }
 import ./deciding
-import ./requests { Ticket }
+import ./requests
 import ./testing
 
 test "chemists share their bench notes, and the operator is never sent them"
@@ -42,18 +42,6 @@ fn take_step(lab: Lab, raj: TestClient, id: Str, bottle: Str, step: Step) {
     :report => lab.mei.send(Server.testing.report(seen, "21", ""))
     :decline => lab.mei.send(Server.deciding.decline(seen, "No media left."))
     :cancel => raj.send(Server.testing.cancel(seen, ""))
-  }
-}
-
-// `two_worlds` can't make up a ticket by itself.
-fn try_stale_decisions(operator: TestClient, id: Str) {
-  stale = Seen.of(Ticket { id, revision: 0 })
-  for outsider in [copy operator, anonymous()] {
-    expect outsider.send(Server.deciding.put_back(stale)) fails _
-    expect outsider.send(Server.deciding.decline(stale, "No")) fails _
-    expect outsider.send(Server.testing.start(stale)) fails _
-    expect outsider.send(Server.testing.report(stale, "0", "")) fails _
-    expect outsider.send(Server.testing.cancel(stale, "")) fails _
   }
 }
 

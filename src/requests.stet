@@ -47,6 +47,8 @@ pub data ShownRequest {
 pub ShownRequest is fields.Fields
 
 pub fn shown(db: State, id: Str, request: Request, now: Moment) -> ShownRequest {
+  claim result.id == id
+
   Request { ask, stage } = request
   method = db.method(ask.method_id)
   progress = progress_of(db, request, now)
@@ -99,6 +101,10 @@ fn status_of(progress: Progress) -> Status {
 }
 
 export query list(user: User, db: State, now: Now, query: Query) -> ServerPage<ShownRequest> {
+  claim if succeeds {
+    every row in result.rows { access.may_see(db, user, row.id) }
+  }
+
   (words, statuses) = (query.search_words(), query.filter_values("status"))
   var found = access.requests(db, user).map(((id, request)) => shown(db, id, request, now))
   found.retain(it => statuses.is_empty() or statuses.has(it.status.name))
@@ -113,6 +119,7 @@ export query list(user: User, db: State, now: Now, query: Query) -> ServerPage<S
     else => {}
   }
 
+  prove every row in found { access.may_see(db, user, row.id) }
   if order.is_descending { found.reverse() }
   query.page_of(found)
 }
@@ -139,6 +146,7 @@ pub data RequestPage {
 }
 
 export query one(user: User, db: State, now: Now, id: Text) -> RequestPage {
+  claim succeeds == access.may_see(db, user, id)
   claim if succeeds { result.ticket.id == id and is_current(db, result.ticket) }
 
   request = access.request(db, user, id)
