@@ -8,6 +8,12 @@ pub fn day_of(moment: Moment) -> time.Date { time.date(moment + offset) }
 pub fn time_of(moment: Moment) -> time.TimeOfDay { time.time_of_day(moment + offset) }
 pub fn moment_at(day: time.Date, of_day: time.TimeOfDay) -> Moment { day.at(of_day) - offset }
 
+// A day and a time that were entered are eight hours ahead of UTC, and read back as that day.
+pub proof fn keeps_the_day(day: time.Date, of_day: time.TimeOfDay) {
+  claim moment_at(day, of_day).micros() == day.at(of_day).micros() - 8 * 3_600_000_000
+  claim day_of(moment_at(day, of_day)) == day
+}
+
 // For example, "Mon 1 Mar".
 pub fn short_day(day: time.Date) -> Text {
   "{weekday_names[day.weekday() - 1]} {day.day} {time.month_names[day.month - 1].first_bytes(3)}"

@@ -83,6 +83,11 @@ export mutation ask(
   question: Remark,
   is_urgent: Bool,
 ) -> Text {
+  claim if succeeds {
+    db.requests.row(result)?.ask
+      == Ask { asker_id: tx.user_id, at: tx.now, method_id, point_id, day, question, is_urgent }
+  }
+
   _ = access.active_point(db, point_id)
   _ = access.active_method(db, method_id)
   check_day(day, singapore.day_of(tx.now))

@@ -48,6 +48,8 @@ export mutation correct(
   id: Text,
   change: Edit<BottleDetails>,
 ) -> BottleDetails {
+  claim if succeeds { identical(db, old db) or bottles.is_saved_as(db, id, result) }
+
   was = access.bottle(db, id)
   details = change.over(details_of(was))
   if details == details_of(was) { return details }
@@ -126,6 +128,10 @@ export mutation measure(
   left: Amount,
   reason: Caption,
 ) {
+  claim if succeeds {
+    left_in(old db, seen.value.id) == seen.value.left and left_in(db, seen.value.id) == left
+  }
+
   id = seen.value.id
   var bottle = access.bottle(db, id)
   seen.check_unchanged(bottles.mark_of(db, id, bottle, tx.now))
@@ -149,8 +155,14 @@ export mutation measure(
   )
 }
 
+spec fn left_in(db: State, id: Str) -> Int? { db.bottles.row(id)?.contents.left() }
+
 // Either all of these bottles are discarded, or none is.
 export mutation discard(_: Staff, edit db: State, edit tx: Tx, seen: Seen<List<Mark>>) {
+  claim if succeeds {
+    every mark in seen.value { left_in(old db, mark.id) == mark.left }
+  }
+
   seen.check_unchanged(
     seen.value.map(mark => bottles.mark_of(db, mark.id, access.bottle(db, mark.id), tx.now))
   )

@@ -145,3 +145,37 @@ test "a correction can't put a bottle's collection in the future" with scenarios
     expect lab.mei.send(Server.bottle_care.one(bottle)).details == just_now
   })
 }
+
+test "a bottle isn't discarded if it has been measured or asked for since it was seen"
+    with scenarios {
+  play(() => {
+    lab = open_lab()
+    (bottle, is_asked_for) = (lab.log("A", 600), each(true, false))
+    mark = lab.mei.send(Server.bottle_care.one(bottle)).listed.mark
+    if is_asked_for {
+      _ = lab.ask(lab.mei, lab.nitrate)
+    } else {
+      lab.mei.send(Server.bottle_care.measure(Seen.of(mark), 550, ""))
+    }
+
+    expect lab.mei.send(Server.bottle_care.discard(Seen.of([mark]))) fails e
+      and e.code == "changed_elsewhere"
+    expect lab.level(bottle) == (if is_asked_for { 600 } else { 550 }, 0, 0)
+  })
+}
+
+test "a correction from a form that's out of date doesn't undo another" with scenarios {
+  play(() => {
+    lab = open_lab()
+    bottle = lab.log("A", 600)
+    was = lab.mei.send(Server.bottle_care.one(bottle)).details
+    (older, larger) = (
+      bottle_details("A", lab.permeate, monday, "06:00", 600),
+      BottleDetails { ..was, volume: 700 },
+    )
+    _ = lab.mei.send(Server.bottle_care.correct(bottle, Edit.of(was, older)))
+    expect lab.mei.send(Server.bottle_care.correct(bottle, Edit.of(was, larger))) fails e
+      and e.code == "changed_elsewhere"
+    expect lab.mei.send(Server.bottle_care.one(bottle)).details == older
+  })
+}

@@ -115,6 +115,8 @@ export query list(
 }
 
 export mutation log(_: Staff, edit db: State, edit tx: Tx, details: BottleDetails) -> Text {
+  claim if succeeds { is_saved_as(db, result, details) }
+
   id = tx.new_id()
   _ = access.active_point(db, details.point_id)
   check_label_is_free(db, id, details.label)
@@ -129,6 +131,14 @@ export mutation log(_: Staff, edit db: State, edit tx: Tx, details: BottleDetail
   db.bottles.insert(id, bottle)
   history.add(edit db, edit tx, id, "logged it, with {milliliters(details.volume)}")
   id
+}
+
+// The rules go by a bottle's saved point, time and volume, so those have to be what was entered.
+pub spec fn is_saved_as(db: State, id: Str, details: BottleDetails) -> Bool {
+  db.bottles.row(id) is some(bottle)
+    and bottle.point_id == details.point_id
+    and bottle.collected_at == singapore.moment_at(details.day, details.time_of_day)
+    and bottle.contents.kept == details.volume
 }
 
 // A time in the future would make a sample look fresher than it is.
