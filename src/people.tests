@@ -60,3 +60,36 @@ test "a manager can disable another, even the first, but not themselves" with sc
     expect ann.send(Server.people.set_disabled(ann_id, true)) fails e and e.kind is :forbidden
   })
 }
+
+test "a chemist invites an operator, disables them and lets them back in" with scenarios {
+  play(() => {
+    (mei, since) = (invited("mei", :chemist).0, checkpoint())
+    mei.send(Server.people.invite("raj", "raj@example.com", :operator))
+    anonymous().send(Server.reset.set_password(mailed_code("raj", since), "a-password"))
+    (raj, id) = (signed_in("raj"), id_of(mei, "raj"))
+    expect raj.send(Server.account.me()).role is :operator
+    expect mei.send(Server.people.set_role(id, :chemist)) fails e and e.kind is :forbidden
+
+    mei.send(Server.people.set_disabled(id, true))
+    expect raj.send(Server.account.me()) fails e and e.kind is :signed_out
+    expect anonymous().send(Server.account.sign_in("raj@example.com", "a-password")) fails _
+    mei.send(Server.people.set_disabled(id, false))
+    expect signed_in("raj").send(Server.account.me()).name == "raj"
+  })
+}
+
+test "an invitation can be withdrawn, but a chemist can't take over or withdraw a manager's"
+    with scenarios {
+  play(() => {
+    (mei, admin, since) = (invited("mei", :chemist).0, signed_in("admin"), checkpoint())
+    admin.send(Server.people.invite("ann", "ann@example.com", :manager))
+    (code, id) = (mailed_code("ann", since), id_of(admin, "ann"))
+    expect mei.send(Server.people.invite("ann", "ann@example.com", :operator)) fails e
+      and e.kind is :forbidden
+    expect mei.send(Server.people.withdraw(id)) fails e and e.kind is :forbidden
+
+    admin.send(Server.people.withdraw(id))
+    expect anonymous().send(Server.reset.set_password(code, "a-password")) fails e
+      and e.code == "bad-link"
+  })
+}
