@@ -59,6 +59,7 @@ test "a request needs a day that has come, and a test that's offered and not alr
       and e.message.contains("hasn't come yet")
     expect lab.ask(raj, lab.coli, day: "2026-02-28") fails e
       and e.message.contains("over a year old")
+    _ = lab.ask(raj, lab.coli, day: "2026-03-01")
     expect lab.ask(raj, "nothing") fails e and e.message == "There's no such test."
     _ = (lab.ask(raj, lab.coli), lab.ask(raj, lab.coli, day: sunday), lab.ask(lab.mei, lab.coli))
     expect lab.ask(raj, lab.coli) fails e and e.message.contains("You've already asked")

@@ -151,7 +151,7 @@ test "a bottle isn't discarded if it has been measured or asked for since it was
   play(() => {
     lab = open_lab()
     (bottle, is_asked_for) = (lab.log("A", 600), each(true, false))
-    mark = lab.mei.send(Server.bottle_care.one(bottle)).listed.mark
+    mark = lab.mark(bottle)
     if is_asked_for {
       _ = lab.ask(lab.mei, lab.nitrate)
     } else {
@@ -177,5 +177,51 @@ test "a correction from a form that's out of date doesn't undo another" with sce
     expect lab.mei.send(Server.bottle_care.correct(bottle, Edit.of(was, larger))) fails e
       and e.code == "changed_elsewhere"
     expect lab.mei.send(Server.bottle_care.one(bottle)).details == older
+  })
+}
+
+test "a bottle can be measured down to just what it has promised" with scenarios {
+  play(() => {
+    lab = open_lab()
+    (bottle, id) = (lab.log("A", 600), lab.ask(lab.mei, lab.nitrate))
+    lab.accept(id, bottle)
+    lab.mei.send(Server.bottle_care.measure(Seen.of(lab.mark(bottle)), 200, "Spilled"))
+    lab.start(id)
+    expect lab.level(bottle) == (0, 0, 200)
+  })
+}
+
+test "a discarded bottle keeps its label, and isn't brought back by a correction" with scenarios {
+  play(() => {
+    lab = open_lab()
+    bottle = lab.log("A", 600)
+    was = lab.mei.send(Server.bottle_care.one(bottle)).details
+    lab.mei.send(Server.bottle_care.discard(Seen.of([lab.mark(bottle)])))
+    expect lab.log("a", 600) fails e and e.message == "Another bottle has that label."
+    reshelved = Edit.of(was, BottleDetails { ..was, shelf: "Fridge 2" })
+    expect lab.mei.send(Server.bottle_care.correct(bottle, reshelved)) fails e
+      and e.message == "Bottle A has been discarded."
+  })
+}
+
+test "a bottle may stay at a retired point, but not move to one, or to none" with scenarios {
+  play(() => {
+    lab = open_lab()
+    bottle = lab.log("A", 600)
+    was = lab.mei.send(Server.bottle_care.one(bottle)).details
+    lab.retire_point(lab.permeate)
+    lab.retire_point(lab.outlet)
+    refusals: [(Str, Str)] = [
+      (lab.outlet, "UV outlet is no longer sampled."),
+      ("nothing", "There's no such sampling point."),
+    ]
+    for (point_id, refusal) in refusals {
+      moved = Edit.of(was, BottleDetails { ..was, point_id })
+      expect lab.mei.send(Server.bottle_care.correct(bottle, moved)) fails e
+        and e.message == refusal
+    }
+
+    reshelved = Edit.of(was, BottleDetails { ..was, shelf: "Fridge 2" })
+    expect lab.mei.send(Server.bottle_care.correct(bottle, reshelved)).shelf == "Fridge 2"
   })
 }

@@ -3,11 +3,10 @@ import tasks
 import test_tabs { css }
 import server/scenarios { becomes_true, kill, start, wait }
 import ./asking
-import ./lab { Lab, add_method, bottle_details, date, monday, open_lab, sunday }
+import ./lab { add_method, bottle_details, date, monday, open_lab, sunday }
 import ./main { play }
 import ./methods { MethodDetails }
 import ./people { invited }
-import ./points { PointDetails }
 
 test "a chemist sees each bottle's prospects, and the operator sees the decision"
     with scenarios, test_tabs {
@@ -201,26 +200,14 @@ test "a warning says that a request is urgent, and links to it" with scenarios, 
   })
 }
 
-fn retire_ndma_and_its_point(lab: Lab) {
-  ndma = MethodDetails { name: "NDMA", volume: 500, max_age_hours: 168, unit: "ng/L" }
-  _ = lab.mei.send(Server.methods.update(lab.ndma, Edit.of(ndma, MethodDetails {
-    ..ndma,
-    is_retired: true,
-  })))
-
-  point = PointDetails { name: "RO permeate", description: "" }
-  _ = lab.mei.send(Server.points.update(lab.permeate, Edit.of(point, PointDetails {
-    ..point,
-    is_retired: true,
-  })))
-}
-
 test "a request whose test and point have been retired is still warned of, and goes on"
     with scenarios {
   play(() => {
     (lab, raj) = (open_lab(), invited("raj").0)
     (bottle, ndma, nitrate) = (lab.log("A", 600), lab.ask(raj, lab.ndma), lab.ask(raj, lab.nitrate))
-    retire_ndma_and_its_point(lab)
+    lab.retire_method(lab.ndma)
+    lab.retire_point(lab.permeate)
+    expect lab.mark(bottle).wanted_by == 2
     expect lab.terms(nitrate, bottle).value.left_short.map(rival => copy rival.id) == [ndma]
     lab.accept(ndma, bottle)
     lab.start(ndma)

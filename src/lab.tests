@@ -1,9 +1,9 @@
 // The small laboratory that most scenes start with. A scene begins on Monday 1 March 2027, just
 // after 17:00 in Singapore.
-import calls { Seen }
+import calls { Edit, Seen }
 import time
 import server/scenarios { TestClient, anonymous }
-import ./bottles { BottleDetails }
+import ./bottles { BottleDetails, Mark }
 import ./deciding { Terms }
 import ./requests { Ticket }
 import ./methods { MethodDetails }
@@ -76,6 +76,20 @@ pub fn Lab.accept(self, request_id: Str, bottle_id: Str) {
 
 pub fn Lab.ticket(self, request_id: Str) -> Seen<Ticket> {
   Seen.of(@mei.send(Server.requests.one(request_id)).ticket)
+}
+
+pub fn Lab.mark(self, bottle_id: Str) -> Mark {
+  @mei.send(Server.bottle_care.one(bottle_id)).listed.mark
+}
+
+pub fn Lab.retire_method(self, id: Str) {
+  was = (@mei.send(Server.methods.list()).first_where(it => it.id == id) else never).details
+  _ = @mei.send(Server.methods.update(id, Edit.of(was, MethodDetails { ..was, is_retired: true })))
+}
+
+pub fn Lab.retire_point(self, id: Str) {
+  was = (@mei.send(Server.points.list()).first_where(it => it.id == id) else never).details
+  _ = @mei.send(Server.points.update(id, Edit.of(was, PointDetails { ..was, is_retired: true })))
 }
 
 // Gives a bottle's free, promised and used milliliters.

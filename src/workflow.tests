@@ -115,7 +115,7 @@ fn Model.move(edit self, lab: Lab, request: Int, from: [Status], to: Status) {
 }
 
 fn Model.set_left(edit self, lab: Lab, jar: Int, left: Int, is_discarded: Bool) {
-  mark = lab.mei.send(Server.bottle_care.one(@jars[jar].id)).listed.mark
+  mark = lab.mark(@jars[jar].id)
   is_allowed = @promised(jar) <= left <= @jars[jar].kept - @jars[jar].used
   expect_verdict(is_allowed, () => if is_discarded {
     lab.mei.send(Server.bottle_care.discard(Seen.of([mark])))
