@@ -6,6 +6,7 @@
 - **Whose are the bench notes?** "Private" is taken to mean private to the laboratory. Every chemist reads them, and no operator does.
 - **If two operators ask for the same test on the same water, should one run answer both?** Each request takes its own water for now. A chemist can decline one, and give the other's result as the reason.
 - **May a test be made up from two bottles?** It's taken that it may not.
+- **May a bottle's point and time be corrected once all its promises have been taken back?** It's taken that they may, if none of it was used, since that's the only way to mend a wrong time. So a chemist could reopen a missed request and make its sample look fresher. The bottle's history would show it.
 
 ## Rules that must always hold
 Who may do what:
@@ -19,7 +20,9 @@ Water and time:
 - No more is promised from a bottle than is left in it, even when two chemists accept at once.
 - What a bottle shows as promised and as used is just what its requests add up to.
 - A request is only given water from the sampling point and the day that it asked about, and just as much as its test needs.
-- No test is accepted or started on a sample that's past that test's age limit.
+- A test starts with the volume that it needs at that moment, so its volume can't be changed while it has accepted requests.
+- No test is accepted or started on a sample that's past that test's age limit. A bottle can't have been collected in the future.
+- A discarded bottle is empty.
 - Canceling gives the water back only if the test hadn't begun. Water that's been used never comes back.
 - Nobody accepts a request without being shown which other requests that would leave short.
 
@@ -27,19 +30,20 @@ The record:
 - A result is only given for a test that was started.
 - Nobody changes who asked for a test, or what they asked. A declined or canceled request stays so.
 - Once a bottle has been promised or used, nobody changes where or when it was collected.
+- Each change to a request or a bottle adds a line to its history, which says who made it and when.
 - History and bench notes are only ever added to.
 
 ## Other rules
 - Every day and time is Singapore's, whatever the device's clock or zone says.
 - A sampling point or a test can be retired, but not removed. It then takes no new bottles or requests, and those that it has go on.
 - Volumes are whole milliliters, up to 50 liters. Age limits are whole hours, up to a year.
-- No two bottles have the same label, even once one is discarded. A bottle can't have been collected in the future.
+- No two bottles have the same label, even once one is discarded.
 - A request's day can't be in the future, or over a year ago. It's taken even if no bottle would do, since one may yet be logged.
 - Nobody can ask for the same test on the same point and day while their last such request is open.
 - The suggested bottle is the suitable one that leaves the fewest other requests short, then the freshest, then the emptiest. A warning doesn't stop a chemist, who can accept anyway.
 - A chemist is also warned if the other requests would each fit but may not fit together. With several bottles, that warning can be needless.
 - A chemist can return an accepted request to waiting, or decline it, and its water is then free again. Declining takes a reason, which the operator reads.
-- A test's volume can't be changed while it has accepted requests. A new age limit applies at once to every request that hasn't been started.
+- A new age limit applies at once to every request that hasn't been started.
 - A test may start at the very moment of its limit. An accepted request that misses it keeps its water until a chemist reopens or declines it, or it's canceled.
 - A chemist can cancel someone else's request, as when a run fails, but has to say why.
 - A result can be corrected, and the history keeps the earlier value.
@@ -47,4 +51,4 @@ The record:
 - A bottle's logged volume can be corrected until a loss has been measured. Measuring a discarded bottle brings it back.
 - A result keeps the unit that it was reported in, and a started test keeps the volume and the limit that it began with.
 - On the laboratory's desk, urgent requests are decided first, and otherwise the nearest deadline comes first. An operator's desk has their six latest answers. Nobody is mailed about a request.
-- A decision made on a screen that's out of date is refused, and can be made again.
+- A decision made on a screen that's out of date is refused, and can be made again. For accepting, that's when the volume, the deadline or the warning has changed. For measuring or discarding, it's when what's left has changed, or how many waiting requests it would suit. For any other decision, it's any change to the request.

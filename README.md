@@ -9,28 +9,41 @@ Open http://127.0.0.1:8080 and sign in with those as the lab manager. The desk l
 NOTES.md has the rules and the open questions. In the code, start with src/records.stet, src/rules.stet and src/workflow.stet. src/matching.stet chooses bottles, and the page is in site/src/.
 
 ## What's proved
-`stet prove` shows these for every mutation, including any that's added later. It takes Stet's store on trust, which makes one change at a time.
-- What a bottle has promised and used is just what its requests add up to. No more is promised than is left, which is part of a bottle's type, so it's also checked whenever one is built or read.
-- No test is accepted or started past its age limit, going by the collection time and the limit that the chemists have entered.
-- A request is only promised its test's volume, from a bottle of its point and day. Working out a bottle's day in Singapore is only tested.
-- A request moves in order, so a result needs a started test, and used water stays used. A bottle that's promised or used keeps its point and time.
-- An operator can only add and cancel their own requests, and changes nothing in a bottle but by freeing what was promised. What was asked never changes, and history and bench notes are only added to.
+`stet prove` takes Stet's libraries on trust, including the store, which makes one change at a time, and the sign-in, which says who is calling. A proof says nothing of a call that panics, which saves nothing.
 
-It shows these for the one function that does each. That the exports call it with the right values is only tested.
-- Canceling an accepted request frees just what it was promised. Canceling at any other stage changes no bottle.
-- An open request can always be canceled, and an accepted one started while its sample is fresh. The check before accepting passes whenever the request is waiting and the bottle suits it.
-- Among the bottles and requests that it's given, the matcher puts a suitable bottle first if there is one. It says that a request would be left short exactly when that has a bottle now and would have none. Gathering those bottles and requests is only tested.
-- The functions in src/access.stet give an operator only their own requests.
+**For every mutation,** including any that's added later (src/state.stet):
+- What a bottle has promised and used is just what its requests add up to, and a discarded bottle is empty.
+- No test is accepted or started past its age limit, going by the collection time and the limit that are saved. No bottle is given a collection time that's later than the server's clock.
+- A request is only promised water from a bottle of its point and day. It's promised just its test's volume, that volume stays while it's promised, and the test starts with it.
+- A request moves in order, so a result needs a started test, and used water stays used. A bottle keeps its point and time while any of it is promised, and for good once any is used.
+- An operator can only add and cancel their own requests, and changes nothing in a bottle but by freeing what was promised. What was asked never changes.
+- Each change to a request or a bottle adds a line to its history, with the right author and time. History and bench notes are only added to. What a line says is only tested.
 
-The compiler also checks that only one function can look inside a saved bench note, and that one needs a chemist or a manager.
+**For today's queries and mutations:**
+- A waiting request is offered every kept bottle of its point and day, each with its latest start time. A bottle is called suitable just when it's fresh enough and full enough, and if there is one, the first is.
+- When a request is accepted, it gets the bottle and the volume that the chemist agreed to. The warning that they agreed to names just those waiting requests that had a bottle and now have none. That the page draws the warning is only tested, and so is that a fair acceptance goes through.
+- Starting, reporting, reopening, declining and canceling each go through just when they should, and never if the request's history has grown since the screen was drawn. Measuring and discarding are refused if what's left in the bottle has changed.
+- Canceling, declining or reopening an accepted request frees just what it was promised. At any other stage they change no bottle.
+- A bottle's point, time and volume, a measurement, a request and a result are saved as they were entered. A bottle that's entered under a day in Singapore counts as that day's.
+- An operator's desk, list and request screen have only their own requests.
+- Adding a bench note changes nothing else that's in the app's tables, and no reply or refusal from the five queries that are open to operators (src/privacy.stet). That leaves out how long a reply takes, and when a live screen is refreshed.
+
+The compiler also checks that only the laboratory's query for bench notes can fetch one or look inside it, and that each step of a request in src/workflow.stet is only called by the mutation above.
+
+## What's checked as it runs
+- No more is promised from a bottle than is left. That's part of a bottle's type, so it's checked whenever one is built or read. It's also proved of the arithmetic in src/contents.stet.
+- No two bottles have the same label, which the store checks at each change.
+- The rules for every mutation are checked at each change too. The proofs don't cover rows that another release saved, so a new release won't start on rows that break the rules for a bottle's figures, discarded bottles or an accepted request's volume. It doesn't test old rows against the others.
 
 ## What's only tested
 `stet test` runs the real page and server together, on a simulated browser, network, disk and clock.
 - Everything that the page shows and does, and the wording of refusals.
-- That an operator is sent nothing of another's requests, and the same replies with a bench note as without one.
-- Chemists who accept at once, a start that races a cancellation, screens that are out of date, lost replies and crashes.
+- That a fair acceptance, measurement or discard isn't refused. The server is compared with a plain model on generated steps (src/workflow.tests).
+- That an operator learns nothing of a bench note from any export, including one that's added later, at each stage of a request. Nor do they learn of another's waiting request or result. They can see that there's less water free.
+- Chemists who accept at once, a start that races a cancellation, forms that are out of date, lost replies and crashes.
+- The order of the bottles after the first, and which of the suitable ones is suggested.
 - The warning that the other requests may not fit together. It's compared with a search of every way to share a few bottles.
-- That a test's volume can't change while it's promised, and all that's to do with accounts.
+- What may be asked for, logged or corrected, such as a retired test or a repeated request, and all that's to do with accounts.
 
 ## Stet's parts
 The page uses the look, data_table, dialog, tabs, toasts, avatar and icons. It leaves out combobox, since a plant's few points and tests are better seen all at once, and relative_time, since the time left has to come from the server's clock and not the device's.
