@@ -22,10 +22,11 @@ NOTES.md has the rules and the open questions. In the code, start with src/recor
 **For today's queries and mutations:**
 - A waiting request is offered every kept bottle of its point and day, each with its latest start time. A bottle is called suitable just when it's fresh enough and full enough, and if there is one, the first is.
 - When a request is accepted, it gets the bottle and the volume that the chemist agreed to. The warning that they agreed to names just those waiting requests that had a bottle and now have none. That the page draws the warning is only tested, and so is that a fair acceptance goes through.
-- Starting, reporting, reopening, declining and canceling each go through just when they should, and never if the request's history has grown since the screen was drawn. Measuring and discarding are refused if what's left in the bottle has changed.
+- Starting, reporting, reopening, declining and canceling are refused if the request has changed since the screen was drawn. Otherwise each goes through just when the request is at a stage that allows it. Starting also takes a fresh sample, and canceling takes the person who asked, or a chemist with a reason.
+- Measuring and discarding are refused if what's left in the bottle has changed.
 - Canceling, declining or reopening an accepted request frees just what it was promised. At any other stage they change no bottle.
-- A bottle's point, time and volume, a measurement, a request and a result are saved as they were entered. A bottle that's entered under a day in Singapore counts as that day's.
-- An operator's desk, list and request screen have only their own requests.
+- A new bottle's point, time and volume, a measurement, a request and a result are saved as they were entered. A bottle that's entered under a day in Singapore counts as that day's. That a bottle's correction is saved is only tested.
+- An operator can open only their own requests, and their desk and their list have no others. That nothing of another's gets into those replies in some other way is only tested.
 - Adding a bench note changes nothing else that's in the app's tables, and no reply or refusal from the five queries that are open to operators (src/privacy.stet). That leaves out how long a reply takes, and when a live screen is refreshed.
 
 The compiler also checks that only the laboratory's query for bench notes can fetch one or look inside it, and that each step of a request in src/workflow.stet is only called by the mutation above.
@@ -41,7 +42,7 @@ The compiler also checks that only the laboratory's query for bench notes can fe
 - That a fair acceptance, measurement or discard isn't refused. The server is compared with a plain model on generated steps (src/workflow.tests).
 - That an operator learns nothing of a bench note from any export, including one that's added later, at each stage of a request. Nor do they learn of another's waiting request or result. They can see that there's less water free.
 - Chemists who accept at once, a start that races a cancellation, forms that are out of date, lost replies and crashes.
-- The order of the bottles after the first, and which of the suitable ones is suggested.
+- Which of the suitable bottles is suggested. It's only proved of the matcher by itself that no other would leave fewer requests short.
 - The warning that the other requests may not fit together. It's compared with a search of every way to share a few bottles.
 - What may be asked for, logged or corrected, such as a retired test or a repeated request, and all that's to do with accounts.
 
