@@ -8,9 +8,8 @@ import ./state { State }
 pub data ShownEntry { key id: Text, author: Text, at: Moment, text: Text }
 
 pub fn add(edit db: State, edit tx: Tx, subject_id: Str, text: Str) {
-  claim every id: Text {
-    size(db, id) == size(old db, id) + if id == subject_id { 1 } else { 0 }
-  }
+  claim size(db, subject_id) == size(old db, subject_id) + 1
+  claim every id: Text { id == subject_id or size(db, id) == size(old db, id) }
 
   db.history.insert((subject_id, tx.new_id()), Entry { author_id: tx.user_id, at: tx.now, text })
 }

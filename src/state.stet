@@ -200,17 +200,21 @@ pub State is saved_state.Stored {
     proved require kept_history_grows
 
     // The check for a screen that's out of date counts a request's lines, so it rests on this.
-    all_recorded = requests.all_changes(
+    requests_recorded = requests.all_changes(
       before.requests,
       (id, _, _) => history.count_under(id) > before.history.count_under(id),
     )
-      and bottles.all_changes(
-        before.bottles,
-        (id, _, _) => history.count_under(id) > before.history.count_under(id),
-      )
-    kept_all_recorded =
-      tx.keeps_rule("each change to a request or a bottle adds to its history", all_recorded)
-    proved require kept_all_recorded
+    kept_requests_recorded =
+      tx.keeps_rule("each change to a request adds to its history", requests_recorded)
+    proved require kept_requests_recorded
+
+    bottles_recorded = bottles.all_changes(
+      before.bottles,
+      (id, _, _) => history.count_under(id) > before.history.count_under(id),
+    )
+    kept_bottles_recorded =
+      tx.keeps_rule("each change to a bottle adds to its history", bottles_recorded)
+    proved require kept_bottles_recorded
 
     truly_signed = history.all_changes(
       before.history,

@@ -237,7 +237,7 @@ test "how history may change" {
 }
 
 test "which changes need a line of history" {
-  rule = "each change to a request or a bottle adds to its history"
+  rule = "each change to a request adds to its history"
   reported = Stage.reported(run, finding)
   commented = Stage.reported(run, Finding { ..finding, comment: "Run twice." })
   expect broken_by("mei", stage: reported, recorded: ["1"], db => force(edit db, commented)) is none
@@ -245,7 +245,8 @@ test "which changes need a line of history" {
   expect broken_by("raj", recorded: ["1"], db => db.requests.put("2", Request { ask })) == rule
 
   expect broken_by("mei", recorded: ["1", "a"], db => force(edit db, :accepted(portion))) is none
-  expect broken_by("mei", recorded: ["1"], db => force(edit db, :accepted(portion))) == rule
+  expect broken_by("mei", recorded: ["1"], db => force(edit db, :accepted(portion)))
+    == "each change to a bottle adds to its history"
 }
 
 test "whose name and what time a line of history may have" {
