@@ -264,3 +264,38 @@ test "a result isn't replaced by a chemist who hasn't seen its latest comment" w
       and e.message.contains("since you saw it: arun changed the comment on the result.")
   })
 }
+
+test "a result isn't saved in a unit that came after it was typed" with scenarios, test_tabs {
+  play(() => {
+    (lab, arun) = (open_lab(), invited("arun", :chemist).0)
+    id = lab.ask(lab.mei, lab.nitrate)
+    lab.accept(id, lab.log("A", 600))
+    lab.start(id)
+    tab = lab.mei.open_tab("/requests/{id}")
+    tab.click("Enter the result")
+    tab.type("Result (mg/L)", "21")
+
+    // The page may or may not hear of the new unit before the result is sent.
+    has_heard = each(true, false)
+    if not has_heard {
+      tab.set_network(:late_request(2s))
+      tab.click("Send the result")
+    }
+
+    was = MethodDetails { name: "Nitrate", volume: 200, max_age_hours: 48, unit: "mg/L" }
+    _ = arun.send(Server.methods.update(lab.nitrate, Edit.of(was, MethodDetails {
+      ..was,
+      unit: "µg/L",
+    })))
+
+    wait(10s)
+    tab.set_network(:ok)
+    if has_heard { tab.click("Send the result") }
+    expect lab.mei.send(Server.requests.one(id)).request.status is :running
+    expect tab.has_text(css("dialog"), "has changed since")
+
+    tab.type("Result (µg/L)", "21000")
+    tab.click("Send the result")
+    expect tab.texts(css(".result")) == ["21000 µg/L"]
+  })
+}
