@@ -51,4 +51,4 @@ The record:
 - A bottle's logged volume can be corrected until a loss has been measured. Measuring a discarded bottle brings it back.
 - A result keeps the unit that it was reported in, and a started test keeps the volume and the limit that it began with.
 - On the laboratory's desk, urgent requests are decided first, and otherwise the nearest deadline comes first. An operator's desk has their six latest answers. Nobody is mailed about a request.
-- A decision made on a screen that's out of date is refused, and can be made again. For accepting, that's when the volume, the deadline or the warning has changed. For measuring or discarding, it's when what's left has changed, or how many waiting requests it would suit. For any other decision, it's any change to the request.
+- A decision made on a screen that's out of date is refused, and can be made again. For accepting, that's when the volume, the deadline or the warning has changed. For measuring or discarding, it's when what's left has changed, or how many waiting requests it would suit. For any other decision, it's any change to the request, or to the unit that its result would be in.

@@ -25,7 +25,7 @@ NOTES.md has the rules and the open questions. In the code, start with src/recor
 - Starting, reporting, reopening, declining and canceling are refused if the request has changed since the screen was drawn. Otherwise each goes through just when the request is at a stage that allows it. Starting also takes a fresh sample, and canceling takes the person who asked, or a chemist with a reason.
 - Measuring and discarding are refused if what's left in the bottle has changed.
 - Canceling, declining or reopening an accepted request frees just what it was promised. At any other stage they change no bottle.
-- A new bottle's point, time and volume, a measurement, a request and a result are saved as they were entered. A bottle that's entered under a day in Singapore counts as that day's. That a bottle's correction is saved is only tested.
+- A new bottle's point, time and volume, a measurement, a request and a result are saved as they were entered, the result in the unit that its screen was sent. A bottle that's entered under a day in Singapore counts as that day's. That a bottle's correction is saved is only tested.
 - An operator can open only their own requests, and their desk and their list have no others. That nothing of another's gets into those replies in some other way is only tested.
 - Adding a bench note changes nothing else that's in the app's tables, and no reply or refusal from the five queries that are open to operators (src/privacy.stet). That leaves out how long a reply takes, and when a live screen is refreshed.
 

@@ -106,7 +106,7 @@ pub fn Lab.report(self, request_id: Str, reading: Str) {
 
 // `two_worlds` can't make up a ticket by itself.
 pub fn try_stale_decisions(operator: TestClient, id: Str) {
-  stale = Seen.of(Ticket { id, revision: 0 })
+  stale = Seen.of(Ticket { id, revision: 0, unit: "" })
   for outsider in [copy operator, anonymous()] {
     expect outsider.send(Server.deciding.put_back(stale)) fails _
     expect outsider.send(Server.deciding.decline(stale, "No")) fails _

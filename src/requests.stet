@@ -8,7 +8,7 @@ import server/backend { Now, User }
 import ./access
 import ./account
 import ./history { ShownEntry }
-import ./records { Request, Run }
+import ./records { Request, Run, Unit }
 import ./roles
 import ./samples { Deadline, Outlook }
 import ./state { State }
@@ -64,7 +64,7 @@ pub fn shown(db: State, id: Str, request: Request, now: Moment) -> ShownRequest 
     volume: stage.portion()?.volume else method.volume,
     max_age_hours: stage.run().map(run => age_at(db, run, run.start_by) / 1h)
       else method.max_age_hours,
-    unit: stage.finding()?.unit else method.unit,
+    unit: result_unit(db, request),
     bottle: stage.portion().map(portion => Text(db.bottle(portion.bottle_id).label)),
     age_at_start: stage.run().map(run => age_at(db, run, run.started_at)),
     status: status_of(progress),
@@ -125,14 +125,23 @@ export query list(user: User, db: State, now: Now, query: Query) -> ServerPage<S
 }
 
 // What a decision about a request passes back. Each step adds to its history, so `revision` differs
-// even if it has left a stage and come back to it.
-pub data Ticket { id: Text, revision: Int }
+// even if it has left a stage and come back to it. Editing a test adds no history, and would change
+// what a typed result means, so `unit` is here too.
+pub data Ticket { id: Text, revision: Int, unit: Text }
 
-fn ticket(db: State, id: Str) -> Ticket { Ticket { id, revision: db.history.count_under(id) } }
+fn ticket(db: State, id: Str) -> Ticket {
+  Ticket { id, revision: db.history.count_under(id), unit: result_unit(db, db.request(id)) }
+}
+
+// A result keeps the unit that it was first reported in.
+pub fn result_unit(db: State, request: Request) -> Unit {
+  request.stage.finding()?.unit else db.method(request.ask.method_id).unit
+}
 
 // Nothing has happened to the request since the ticket was given out.
 pub spec fn is_current(db: State, shown_ticket: Ticket) -> Bool {
   shown_ticket.revision == history.size(db, shown_ticket.id)
+    and unit_of(db, shown_ticket.id) == shown_ticket.unit
 }
 
 // The unit that a request's result is in, or would be if it were reported now.
@@ -179,7 +188,13 @@ export query one(user: User, db: State, now: Now, id: Text) -> RequestPage {
 pub fn check_seen(db: State, seen: Seen<Ticket>) {
   claim succeeds == is_current(db, seen.value)
 
-  latest = history.of(db, seen.value.id).last().map(entry => "{entry.author} {entry.text}") else ""
-  message = "This request has changed since you saw it: {latest}. Nothing was saved."
-  seen.check_unchanged(ticket(db, seen.value.id), message: message)
+  current = ticket(db, seen.value.id)
+  news: Text = if current.revision == seen.value.revision {
+    "its unit is now “{current.unit}”"
+  } else {
+    history.of(db, current.id).last().map(entry => "{entry.author} {entry.text}") else ""
+  }
+
+  message = "This request has changed since you saw it: {news}. Nothing was saved."
+  seen.check_unchanged(current, message: message)
 }

@@ -44,8 +44,7 @@ export mutation report(
   request = access.any_request(db, staff, id)
   requests.check_seen(db, seen)
   earlier = request.stage.finding()
-  unit = earlier?.unit else db.method(request.ask.method_id).unit
-  finding = Finding { value: reading, unit, comment }
+  finding = Finding { value: reading, unit: requests.result_unit(db, request), comment }
   if earlier == finding { return }
   workflow.report(edit db, id, finding)
   history.add(edit db, edit tx, id, describe_report(earlier, finding))
