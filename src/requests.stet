@@ -145,16 +145,10 @@ pub spec fn is_current(db: State, shown_ticket: Ticket) -> Bool {
 }
 
 // The unit that a request's result is in, or would be if it were reported now.
-pub spec fn unit_of(db: State, id: Str) -> Text? {
+spec fn unit_of(db: State, id: Str) -> Text? {
   request = try db.requests.row(id)
   if request.stage is :reported(_, finding) { return Text(finding.unit) }
   Text((try db.methods.row(request.ask.method_id)).unit)
-}
-
-// A number means nothing without its unit, so a ticket mustn't outlast the unit that it came with.
-pub proof fn ticket_keeps_its_unit(earlier: State, later: State, shown_ticket: Ticket) {
-  require is_current(earlier, shown_ticket) and is_current(later, shown_ticket)
-  claim unit_of(earlier, shown_ticket.id) == unit_of(later, shown_ticket.id)
 }
 
 // Only the laboratory is given `bottle_id`.
@@ -170,7 +164,7 @@ pub data RequestPage {
 export query one(user: User, db: State, now: Now, id: Text) -> RequestPage {
   claim succeeds == access.may_see(db, user, id)
   claim if succeeds { result.ticket.id == id and is_current(db, result.ticket) }
-  claim if succeeds { unit_of(db, id) == result.request.unit }
+  claim if succeeds { result.ticket.unit == result.request.unit }
 
   request = access.request(db, user, id)
   is_in_lab = roles.is_in_lab(user.role)

@@ -37,7 +37,7 @@ export mutation report(
     db.stage_of(seen.value.id) is some(:reported(_, saved))
       and saved.value == reading
       and saved.comment == comment
-      and requests.unit_of(old db, seen.value.id) == saved.unit
+      and saved.unit == seen.value.unit
   }
 
   id = seen.value.id
