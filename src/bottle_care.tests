@@ -225,3 +225,18 @@ test "a bottle may stay at a retired point, but not move to one, or to none" wit
     expect lab.mei.send(Server.bottle_care.correct(bottle, reshelved)).shelf == "Fridge 2"
   })
 }
+
+test "a chemist who finds more than was logged, after a loss, isn't sent round in a circle"
+    with scenarios {
+  play(() => {
+    lab = open_lab()
+    bottle = lab.log("A", 500)
+    lab.mei.send(Server.bottle_care.measure(Seen.of(lab.mark(bottle)), 400, "Routine work"))
+    was = lab.mei.send(Server.bottle_care.one(bottle)).details
+    larger = Edit.of(was, BottleDetails { ..was, volume: 1000 })
+    expect lab.mei.send(Server.bottle_care.measure(Seen.of(lab.mark(bottle)), 900, "")) fails e
+      and e.message.contains("first measure it as 500 mL")
+    expect lab.mei.send(Server.bottle_care.correct(bottle, larger)) fails e
+      and e.message.contains("first measure it as 500 mL")
+  })
+}
