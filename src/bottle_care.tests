@@ -240,3 +240,48 @@ test "a chemist who finds more than was logged, after a loss, isn't sent round i
       and e.message.contains("first measure it as 500 mL")
   })
 }
+
+type Mishap = nothing | spilled | discarded
+
+// Gives the 1,200 of "first measure it as 1,200 mL".
+fn advised_measurement(refusal: Str) -> Int? {
+  advice = try refusal.cut_text("first measure it as ").1
+  advice.cut(' ').0.replace(",", "").to_int()
+}
+
+test "doing what the refusal says mends a volume that was logged too low, whatever came before"
+    with scenarios {
+  play(() => {
+    lab = open_lab()
+    (bottle, used, mishap) =
+      (lab.log("A", each(200, 1500)), each(0, 200), each(Mishap.nothing, :spilled, :discarded))
+    if used > 0 {
+      id = lab.ask(lab.mei, lab.nitrate)
+      lab.accept(id, bottle)
+      lab.start(id)
+    }
+
+    mark = lab.mark(bottle)
+    match mishap {
+      :nothing => {}
+      :spilled => lab.mei.send(Server.bottle_care.measure(Seen.of(mark), mark.left / 2, ""))
+      :discarded => lab.mei.send(Server.bottle_care.discard(Seen.of([mark])))
+    }
+
+    var refusal = ""
+    lab.mei.send(Server.bottle_care.measure(Seen.of(lab.mark(bottle)), 1700, "")) catch e {
+      refusal = copy e.message
+    }
+
+    expect refusal.contains("correct that")
+    if advised_measurement(refusal) is some(left) {
+      lab.mei.send(Server.bottle_care.measure(Seen.of(lab.mark(bottle)), left, ""))
+    }
+
+    was = lab.mei.send(Server.bottle_care.one(bottle)).details
+    larger = Edit.of(was, BottleDetails { ..was, volume: 2000 })
+    expect lab.mei.send(Server.bottle_care.correct(bottle, larger)) succeeds
+    lab.mei.send(Server.bottle_care.measure(Seen.of(lab.mark(bottle)), 1700, ""))
+    expect lab.level(bottle) == (1700, 0, used)
+  })
+}
