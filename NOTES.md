@@ -48,7 +48,7 @@ The record:
 - A chemist can cancel someone else's request, as when a run fails, but has to say why.
 - A result can be corrected, and the history keeps the earlier value.
 - A chemist records a spill, or water taken for routine work, by measuring what's left. That's refused if it's less than is promised, until enough requests are returned to waiting or declined. A promised bottle can't be discarded either.
-- A bottle's logged volume can be corrected until a loss has been measured. Measuring a discarded bottle brings it back.
+- A bottle's logged volume can't be corrected while it has a measured loss, which has to be taken back by measuring it again. Measuring a discarded bottle brings it back.
 - A result keeps the unit that it was reported in, and a started test keeps the volume and the limit that it began with.
 - On the laboratory's desk, urgent requests are decided first, and otherwise the nearest deadline comes first. An operator's desk has their six latest answers. Nobody is mailed about a request.
 - A decision made on a screen that's out of date is refused, and can be made again. For accepting, that's when the volume, the deadline or the warning has changed. For measuring or discarding, it's when what's left has changed, or how many waiting requests it would suit. For any other decision, it's any change to the request, or to the unit that its result would be in.

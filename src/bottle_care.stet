@@ -65,7 +65,7 @@ export mutation correct(
     )
   }
 
-  contents = with_kept(was.contents, details.volume)
+  contents = with_kept(was, details.volume)
   bottle = Bottle {
     label: details.label,
     point_id: details.point_id,
@@ -79,13 +79,14 @@ export mutation correct(
   details
 }
 
-fn with_kept(contents: Contents, kept: Volume) -> Contents {
+fn with_kept(bottle: Bottle, kept: Volume) -> Contents {
+  contents = bottle.contents
   if kept == contents.kept { return contents }
 
   // Otherwise the bottle could be given more than it was last seen to hold.
   if contents.lost > 0 {
     fail calls.invalid(
-      "This bottle has been measured since, so measure it again instead.",
+      "This bottle has been measured since, so measure it again instead. {how_to_relog(bottle)}",
       field: "volume",
     )
   }
@@ -99,6 +100,16 @@ fn with_kept(contents: Contents, kept: Volume) -> Contents {
   }
 
   contents.relogged(kept)
+}
+
+// The logged volume can't be corrected until any loss or discard has been taken back.
+fn how_to_relog(bottle: Bottle) -> Text {
+  if bottle.contents.lost == 0 and not bottle.is_discarded {
+    return "If the volume was logged wrongly, correct that."
+  }
+
+  with_no_loss = milliliters(bottle.contents.kept - bottle.contents.used)
+  "If the volume was logged wrongly, first measure it as {with_no_loss}, and then correct that."
 }
 
 fn describe_changes(db: State, was: Bottle, bottle: Bottle) -> Text {
@@ -138,8 +149,7 @@ export mutation measure(
   (was_left, most) = (bottle.contents.left(), bottle.contents.kept - bottle.contents.used)
   if left < bottle.contents.promised { fail still_promised(bottle) }
   if left > most {
-    message =
-      "It can't hold more than {milliliters(most)}. If the volume was logged wrongly, correct that."
+    message = "It can't hold more than {milliliters(most)}. {how_to_relog(bottle)}"
     fail calls.invalid(message, field: "left")
   }
 
