@@ -285,3 +285,19 @@ test "doing what the refusal says mends a volume that was logged too low, whatev
     expect lab.level(bottle) == (1700, 0, used)
   })
 }
+
+test "a bottle's screen shows a wrong year, and its history shows that being corrected"
+    with scenarios, test_tabs {
+  play(() => {
+    lab = open_lab()
+    bottle = lab.log("A", 600, day: "2021-03-01")  // That was a Monday too.
+    tab = lab.mei.open_tab("/bottles/{bottle}")
+    heading = tab.texts(css("hgroup p"))
+    tab.click("Correct")
+    tab.type("Day collected", monday)
+    tab.click("Save")
+    expect tab.texts(css(".timeline p"))[1]
+      == "mei changed its collection time from Mon 1 Mar 2021, 12:00 to Mon 1 Mar 2027, 12:00"
+    expect heading == ["RO permeate, collected on Mon 1 Mar 2021, 12:00"]
+  })
+}
