@@ -1,7 +1,7 @@
 import test_tabs { css }
 import server/scenarios
 import ./deciding
-import ./lab { bottle_details, monday, open_lab, sunday }
+import ./lab { Lab, bottle_details, date, monday, open_lab, sunday }
 import ./main { play }
 
 test "a bottle's screen accounts for all of its water, after a spill too"
@@ -299,5 +299,42 @@ test "a bottle's screen shows a wrong year, and its history shows that being cor
     expect tab.texts(css(".timeline p"))[1]
       == "mei changed its collection time from Mon 1 Mar 2021, 12:00 to Mon 1 Mar 2027, 12:00"
     expect heading == ["RO permeate, collected on Mon 1 Mar 2021, 12:00"]
+  })
+}
+
+// Each differs from `was` in one part. 1 March was a Monday in 2021 and 2010, as it is in 2027.
+fn variations(lab: Lab, was: BottleDetails) -> List<BottleDetails> {
+  var all: List<BottleDetails> = [BottleDetails { ..was, point_id: lab.outlet }]
+  for by in [1, 6, 17] {
+    all.extend([
+      BottleDetails { ..was, label: "A{by}" },
+      BottleDetails { ..was, volume: was.volume + by },
+      BottleDetails { ..was, shelf: "Shelf {by}" },
+      BottleDetails { ..was, day: date("{2027 - by}-03-01") },
+      BottleDetails { ..was, day: was.day.plus_days(-by) else never },
+    ])
+
+    for step in [1m, 1s, 1ms] {
+      all.push(BottleDetails { ..was, time_of_day: was.time_of_day.plus(step * by) })
+    }
+  }
+
+  all
+}
+
+// If two corrections read the same, the history can't say which was made.
+test "no two corrections of a bottle are given the same line of history" with scenarios {
+  play(() => {
+    lab = open_lab()
+    bottle = lab.log("A", 600)
+    was = lab.mei.send(Server.bottle_care.one(bottle)).details
+    for varied in variations(lab, was) {
+      _ = lab.mei.send(Server.bottle_care.correct(bottle, Edit.of(was, varied)))
+      _ = lab.mei.send(Server.bottle_care.correct(bottle, Edit.of(varied, was)))
+    }
+
+    lines = lab.mei.send(Server.bottle_care.one(bottle)).history.map(line => copy line.text)
+    expect lines.size == 51
+    for line in lines { expect lines.filter(other => other == line) == [line] }
   })
 }
