@@ -24,14 +24,26 @@ pub fn day_text(day: time.Date) -> Text { "{short_day(day)} {day.year}" }
 
 // For example, "Mon 1 Mar, 17:05". Seconds are dropped, so a deadline never reads later than it is.
 pub fn moment_text(moment: Moment) -> Text {
+  "{short_day(day_of(moment))}, {minute_text(time_of(moment))}"
+}
+
+// For example, "Mon 1 Mar 2027, 17:05", with the seconds if there are any. No two times that can be
+// entered read the same.
+pub fn exact_text(moment: Moment) -> Text {
   clock = time_of(moment)
-  "{short_day(day_of(moment))}, {clock.hour.zero_pad(2)}:{clock.minute.zero_pad(2)}"
+  is_whole_minute = clock.second == 0 and clock.ms == 0
+  "{day_text(day_of(moment))}, {if is_whole_minute { minute_text(clock) } else { "{clock}" }}"
+}
+
+fn minute_text(clock: time.TimeOfDay) -> Text {
+  "{clock.hour.zero_pad(2)}:{clock.minute.zero_pad(2)}"
 }
 
 test "Singapore's day turns at 16:00 UTC" {
   midnight = time.parse("2027-02-28T16:00:00Z") else never
   expect moment_text(midnight - 1ms) == "Sun 28 Feb, 23:59"
   expect moment_text(midnight) == "Mon 1 Mar, 00:00"
+  expect exact_text(midnight - 1ms) == "Sun 28 Feb 2027, 23:59:59.999"
   expect day_text(day_of(midnight)) == "Mon 1 Mar 2027"
   expect moment_at(day_of(midnight), time_of(midnight)) == midnight
 }

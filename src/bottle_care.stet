@@ -118,15 +118,15 @@ fn describe_changes(db: State, was: Bottle, bottle: Bottle) -> Text {
     ("sampling point", db.point(was.point_id).name, db.point(bottle.point_id).name),
     (
       "collection time",
-      singapore.moment_text(was.collected_at),
-      singapore.moment_text(bottle.collected_at),
+      singapore.exact_text(was.collected_at),
+      singapore.exact_text(bottle.collected_at),
     ),
     ("volume", milliliters(was.contents.kept), milliliters(bottle.contents.kept)),
     ("place", "“{was.shelf}”", "“{bottle.shelf}”"),
   ]
 
   changed = parts.filter(((_, from, to)) => from != to)
-  if changed.is_empty() { return "its details" }
+  if changed.is_empty() { panic("details that differ read differently") }
   changed.map(((part, from, to)) => "its {part} from {from} to {to}").join(", and ")
 }
 

@@ -65,7 +65,7 @@ test "a bottle can be corrected, but not made fresher or smaller than its promis
     tab.type("Time collected (Singapore)", "11:00")
     tab.click("Save")
     expect tab.texts(css(".timeline p"))[1]
-      == "mei changed its collection time from Mon 1 Mar, 12:00 to Mon 1 Mar, 11:00, and its volume from 100 mL to 1,000 mL"
+      == "mei changed its collection time from Mon 1 Mar 2027, 12:00 to Mon 1 Mar 2027, 11:00, and its volume from 100 mL to 1,000 mL"
 
     lab.accept(lab.ask(lab.mei, lab.nitrate), bottle)
     was = lab.mei.send(Server.bottle_care.one(bottle)).details

@@ -30,7 +30,7 @@ view BottleScreen(id: Text) at "/bottles/{id}" in Shell {
         <h1>"Bottle {@bottle.label}"</h1>
         if @bottle.is_discarded { <span class="badge">"Discarded"</span> }
       </div>
-      <p>"{@bottle.point}, collected on {singapore.moment_text(@bottle.collected_at)}"</p>
+      <p>"{@bottle.point}, collected on {singapore.exact_text(@bottle.collected_at)}"</p>
     </hgroup>
     <div class="row">
       if @bottle.is_discarded {
