@@ -1,11 +1,14 @@
 import test_tabs { css }
+import extra/data_table { Query }
 import server/scenarios { TestClient, wait }
 import ./account { signed_in }
 import ./asking
+import ./bottles
 import ./deciding
 import ./lab { Lab, date, monday, open_lab, sunday }
 import ./main { play }
 import ./people { invited }
+import ./requests { Status }
 
 fn lane(number: Int, part: Str) -> Text { css(".lane:nth-child({number}) {part}") }
 
@@ -122,5 +125,26 @@ test "an operator's desk keeps the six latest answers" with scenarios, test_tabs
     }
 
     expect raj.open_tab("/").texts(lane(3, ".excerpt")) == ["7", "6", "5", "4", "3", "2"]
+  })
+}
+
+test "a list refuses a search, a filter or an order that no table would send" with scenarios {
+  play(() => {
+    (lab, raj) = (open_lab(), invited("raj").0)
+    _ = lab.ask(raj, lab.nitrate)
+    many = List.filled_by(5_000, i => "status:{i}")
+    for query in [
+      Query { search: many.join(" ") },
+      Query { filter: many.join(",") },
+      Query { sort: many.join(",") },
+    ] {
+      expect raj.send(Server.requests.list(query)) fails e and e.kind is :invalid
+      expect lab.mei.send(Server.bottles.list(:kept, query)) fails e and e.kind is :invalid
+    }
+
+    // This has more than a request can show, and every status.
+    filter = Status.all.map(status => "status:{status.name}").join(",")
+    longest = Query { search: "nitrate ".repeat(250), filter, sort: "-asked_at" }
+    expect raj.send(Server.requests.list(longest)).total == 1
   })
 }
