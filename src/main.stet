@@ -4,6 +4,7 @@
 import cores
 import settings
 import system
+import extra/data_table { Query }
 import server/backend
 import server/built_page
 import server/compression
@@ -14,6 +15,7 @@ import server/private_rows
 import server/saved_state
 import ./access
 import ./deciding
+import ./lists
 import ./notes
 import ./people
 import ./privacy
@@ -35,6 +37,11 @@ claim never uses workflow.decline except [deciding.decline]
 claim never uses workflow.start except [testing.start]
 claim never uses workflow.report except [testing.report]
 claim never uses workflow.cancel except [testing.cancel]
+
+// No list reads a search, a filter or an order that's long enough to tie up the server.
+claim never uses Query.search_words except [lists.search_words]
+claim never uses Query.filter_values except [lists.filter_values]
+claim never uses Query.order except [lists.order]
 
 fn main() {
   system.private_file_modes()  // so that this machine's other users can't read what it saves
