@@ -37,6 +37,7 @@ The record:
 - Every day and time is Singapore's, whatever the device's clock or zone says.
 - A sampling point or a test can be retired, but not removed. It then takes no new bottles or requests, and those that it has go on.
 - Volumes are whole milliliters, up to 50 liters. Age limits are whole hours, up to a year.
+- A search of over 2,000 bytes is refused.
 - No two bottles have the same label, even once one is discarded.
 - A request's day can't be in the future, or over a year ago. It's taken even if no bottle would do, since one may yet be logged.
 - Nobody can ask for the same test on the same point and day while their last such request is open.

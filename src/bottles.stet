@@ -10,6 +10,7 @@ import ../share/wording { milliliters }
 import ./access
 import ./contents { Contents, Volume }
 import ./history
+import ./lists
 import ./names
 import ./records { Bottle, Caption, Label }
 import ./samples
@@ -91,13 +92,13 @@ export query list(
   }
 
   var found = oldest_first.map(row => shown(db, row.key(), row.value(), now))
-  words = query.search_words()
+  words = lists.search_words(query)
   found.retain(
     bottle => words.all(
       word => text_search.contains("{bottle.label} {bottle.point} {bottle.shelf}", word)
     )
   )
-  order = query.order("-collected_at")
+  order = lists.order(query, "-collected_at")
   match order.field {
     "label" => found.sort_by(bottle => text_search.fold(bottle.label))
     "point" => found.sort_by(bottle => text_search.fold(bottle.point))

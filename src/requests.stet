@@ -8,6 +8,7 @@ import server/backend { Now, User }
 import ./access
 import ./account
 import ./history { ShownEntry }
+import ./lists
 import ./records { Request, Run, Unit }
 import ./roles
 import ./samples { Deadline, Outlook }
@@ -105,13 +106,13 @@ export query list(user: User, db: State, now: Now, query: Query) -> ServerPage<S
     every row in result.rows { access.may_see(db, user, row.id) }
   }
 
-  (words, statuses) = (query.search_words(), query.filter_values("status"))
+  (words, statuses) = (lists.search_words(query), lists.filter_values(query, "status"))
   var found = access.requests(db, user).map(((id, request)) => shown(db, id, request, now))
   found.retain(it => statuses.is_empty() or statuses.has(it.status.name))
   found.retain(
     it => words.all(word => text_search.contains("{it.method} {it.point} {it.asker}", word))
   )
-  order = query.order("-asked_at")
+  order = lists.order(query, "-asked_at")
   match order.field {
     "method" => found.sort_by(it => text_search.fold(it.method))
     "day" => found.sort_by(it => it.day)
