@@ -115,6 +115,9 @@ export query list(
   }
 }
 
+// The day that a new bottle's form begins with.
+export query today(_: Staff, now: Now) -> time.Date { singapore.day_of(now) }
+
 export mutation log(_: Staff, edit db: State, edit tx: Tx, details: BottleDetails) -> Text {
   claim if succeeds { is_saved_as(db, result, details) }
 

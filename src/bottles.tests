@@ -29,6 +29,21 @@ test "a bottle is logged by Singapore's clock, wherever the device is" with scen
   })
 }
 
+test "a new bottle's day follows Singapore's midnight, but not while its form is open"
+    with scenarios, test_tabs {
+  play(() => {
+    lab = open_lab()
+    scenarios.wait(6h + 59m)
+    tab = lab.mei.open_tab("/bottles")
+    tab.click("Log a bottle")
+    scenarios.wait(2m)
+    expect tab.value("Day collected") == monday
+    tab.click("Close")
+    tab.click("Log a bottle")
+    expect tab.value("Day collected") == "2027-03-02"
+  })
+}
+
 test "bottles are listed newest first, and can be sorted and searched" with scenarios, test_tabs {
   play(() => {
     lab = open_lab()

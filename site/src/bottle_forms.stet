@@ -1,9 +1,9 @@
 // The forms that log and change a bottle.
 import calls { Seen }
 import editing { Draft }
+import time
 import widgets/dialog
 import widgets/toasts
-import ../../share/singapore
 import ../../share/wording { milliliters }
 import ../../src/bottle_care
 import ../../src/bottles { BottleDetails, Mark }
@@ -11,9 +11,9 @@ import ../../src/points { ListedPoint }
 import ./parts { Field, FormButtons, FormDialog }
 
 // The time is left blank on purpose. If it began as now, a slip would make the sample look fresh.
-pub view NewBottle(points: List<ListedPoint>, on.close) {
-  var today = singapore.day_of(Clock.now())
-  var draft = Draft<BottleDetails>.blank().preset((edit new) => new.day.set(@today))
+pub view NewBottle(points: List<ListedPoint>, today: time.Date, on.close) {
+  var opened_on = today  // so that the day doesn't move on if midnight passes
+  var draft = Draft<BottleDetails>.blank().preset((edit new) => new.day.set(@opened_on))
 
   <FormDialog title="Log a bottle" on.close={on.close()}>
     <form

@@ -22,6 +22,7 @@ view BottlesScreen(
   edit page_size: Int = 25,
 ) at "/bottles" in Shell {
   live points = await Server.points.list()
+  live today = await Server.bottles.today()
   live found = await Server.bottles.list(@showing, Query {
     search: @search,
     sort: @sort,
@@ -102,7 +103,7 @@ view BottlesScreen(
     <data_table.Footer table={@table}/>
   </tabs.Panel>
   if @logging {
-    <NewBottle points={@points} on.close={@logging = false}/>
+    <NewBottle points={@points} today={@today} on.close={@logging = false}/>
   }
 }
 
