@@ -24,10 +24,12 @@ import ./state { database }
 import ./testing
 import ./workflow
 
-// Only one function can look inside a saved bench note. Only one query calls it, so no mutation can
-// copy a note, or the fact that there is one, to where an operator would see it.
+// Only one function can look inside a saved bench note. Only one query calls it, and only its route
+// calls that query. So no mutation can copy a note, or the fact that there is one, to where an
+// operator would see it.
 claim never uses private_rows.read_as except [access.bench_notes]
 claim never uses state.State.notes_on except [notes.list]
+claim never uses notes.list except [notes.add_routes]
 claim never uses state.State.add_note except [notes.add]
 
 // Each step of a request is only taken by the mutation whose claims say when it may be.
