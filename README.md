@@ -24,6 +24,7 @@ NOTES.md has the rules and the open questions. In the code, start with src/recor
 - When a request is accepted, it gets the bottle and the volume that the chemist agreed to. The warning that they agreed to names just those waiting requests that had a bottle and now have none. That the page draws the warning is only tested, and so is that a fair acceptance goes through.
 - Starting, reporting, reopening, declining and canceling are refused if the request has changed since the screen was drawn. Otherwise each goes through just when the request is at a stage that allows it. Starting also takes a fresh sample, and canceling takes the person who asked, or a chemist with a reason.
 - Measuring and discarding are refused if what's left in the bottle has changed.
+- Starting takes just the test's volume from its bottle, and reporting changes no bottle. Correcting a bottle leaves what's been lost as it was, and if any has been, what's left too.
 - Canceling, declining or reopening an accepted request frees just what it was promised. At any other stage they change no bottle.
 - A new bottle's point, time and volume, a measurement, a request and a result are saved as they were entered, the result in the unit that its screen was sent. A bottle that's entered under a day in Singapore counts as that day's. That a bottle's correction is saved is only tested.
 - An operator can open only their own requests, and their desk and their list have no others. That nothing of another's gets into those replies in some other way is only tested.

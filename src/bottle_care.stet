@@ -50,6 +50,12 @@ export mutation correct(
 ) -> BottleDetails {
   claim if succeeds { identical(db, old db) or bottles.is_saved_as(db, id, result) }
 
+  // Water that's gone doesn't come back by a correction.
+  claim if succeeds {
+    lost_from(db, id) == lost_from(old db, id)
+      and (lost_from(db, id) == 0 or left_in(db, id) == left_in(old db, id))
+  }
+
   was = access.bottle(db, id)
   details = change.over(details_of(was))
   if details == details_of(was) { return details }
@@ -165,6 +171,7 @@ export mutation measure(
   )
 }
 
+spec fn lost_from(db: State, id: Str) -> Int? { db.bottles.row(id)?.contents.lost }
 spec fn left_in(db: State, id: Str) -> Int? { db.bottles.row(id)?.contents.left() }
 
 // Either all of these bottles are discarded, or none is.

@@ -3,7 +3,7 @@ import calls { Seen }
 import server/backend { Staff, Tx, User }
 import ./access
 import ./history
-import ./records { Finding, Reading, Remark }
+import ./records { Finding, Portion, Reading, Remark }
 import ./requests { Ticket }
 import ./state { State }
 import ./workflow
@@ -12,13 +12,23 @@ export mutation start(staff: Staff, edit db: State, edit tx: Tx, seen: Seen<Tick
   claim succeeds
     == (requests.is_current(old db, seen.value)
       and workflow.is_ready_to_start(old db, seen.value.id, (old tx).now))
-  claim if succeeds { db.stage_of(seen.value.id) is some(:started(_)) }
+  claim if succeeds {
+    db.stage_of(seen.value.id) is some(:started(run)) and takes_only(old db, db, run.portion)
+  }
 
   id = seen.value.id
   promised = access.any_request(db, staff, id).stage.promise()
   requests.check_seen(db, seen)
   workflow.start(edit db, id, tx.now)
   history.add_step(edit db, edit tx, id, "started", promised, :used)
+}
+
+// The bottle has just that much less left, and no other bottle changes.
+spec fn takes_only(before: State, after: State, portion: Portion) -> Bool {
+  before.bottles.row(portion.bottle_id) is some(was)
+    and after.bottles.row(portion.bottle_id) is some(bottle)
+    and bottle.contents.left() == was.contents.left() - portion.volume
+    and after.bottles.differs_only_at(before.bottles, portion.bottle_id)
 }
 
 // This also corrects a result. The history then keeps the earlier one.
@@ -38,6 +48,7 @@ export mutation report(
       and saved.value == reading
       and saved.comment == comment
       and saved.unit == seen.value.unit
+      and identical(db.bottles, (old db).bottles)
   }
 
   id = seen.value.id
