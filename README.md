@@ -21,6 +21,7 @@ NOTES.md has the rules and the open questions. In the code, start with src/recor
 
 **For today's queries and mutations:**
 - A waiting request is offered every kept bottle of its point and day, each with its latest start time. A bottle is called suitable just when it's fresh enough and full enough, and if there is one, the first is.
+- An accepted request's screen is sent its latest start time, and is told that it has passed just when the test is too late to start. The times in the lists are only tested.
 - When a request is accepted, it gets the bottle and the volume that the chemist agreed to. The warning that they agreed to names just those waiting requests that had a bottle and now have none. That the page draws the warning is only tested, and so is that a fair acceptance goes through.
 - Starting, reporting, reopening, declining and canceling are refused if the request has changed since the screen was drawn. Otherwise each goes through just when the request is at a stage that allows it. Starting also takes a fresh sample, and canceling takes the person who asked, or a chemist with a reason.
 - Measuring and discarding are refused if what's left in the bottle has changed.

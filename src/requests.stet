@@ -13,6 +13,7 @@ import ./records { Request, Run, Unit }
 import ./roles
 import ./samples { Deadline, Outlook }
 import ./state { State }
+import ./workflow
 
 pub type Progress =
   | waiting(outlook: Outlook)
@@ -166,6 +167,16 @@ export query one(user: User, db: State, now: Now, id: Text) -> RequestPage {
   claim succeeds == access.may_see(db, user, id)
   claim if succeeds { result.ticket.id == id and is_current(db, result.ticket) }
   claim if succeeds { result.ticket.unit == result.request.unit }
+
+  // The latest start that's shown is the one that starting goes by.
+  claim if succeeds and db.stage_of(id) is some(:accepted(portion)) {
+    result.request.progress is :accepted(deadline)
+      and db.requests.row(id) is some(saved)
+      and db.methods.row(saved.ask.method_id) is some(method)
+      and db.bottles.row(portion.bottle_id) is some(bottle)
+      and deadline.at == bottle.collected_at + 1h * method.max_age_hours
+      and deadline.has_passed == not workflow.is_ready_to_start(db, id, now)
+  }
 
   request = access.request(db, user, id)
   is_in_lab = roles.is_in_lab(user.role)
