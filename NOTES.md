@@ -1,12 +1,17 @@
 # Notes
 
 ## Open questions
+The first four each allow a harm that the proofs don't rule out, so settle them before a release.
+- **May a bottle be made fresher once all its promises have been taken back?** It may for now, if none of it was used, since that's the only way to mend a wrong time. So a chemist can reopen a missed request, move the bottle's time later, and start the test. The bottle's history shows it, but the operator's screen doesn't. The alternative is to refuse a later time for a bottle that has ever been promised, so that a real mistake means logging it again under a new label.
+- **May a longer age limit revive a missed request?** It does for now. So a chemist can raise the limit, start the test and lower it again. The request shows the limit that it began with, but nothing in the app says who changed it. The alternatives are that an accepted request keeps the shorter limit, or that tests have a history and only the manager edits them.
+- **May a test or a sampling point be renamed once it has requests?** It may for now, to mend a spelling, and every old request takes the new name. So renaming Nitrate to Lead turns each nitrate result into one for lead, with no history. The alternative is that a request keeps the names that it was asked under.
+- **What if a bottle that's been used turns out to be older than was logged?** Its time can't be corrected for now, so it's offered as too fresh until it's discarded and logged again. The alternative is to allow an earlier time on the same day, and flag the tests that then began too late.
+- **Should there be a limit on how many requests one person has open?** There's none. The laboratory's desk lists them all, and each has to be declined by itself, even if the person has been disabled.
 - **Should operators see each other's requests?** The brief speaks of "each operator's question", so each sees only their own. A shift that takes over can't read the last shift's results.
 - **Does the kind of bottle matter?** The brief names only freshness and volume, so the app doesn't know about preservatives or sterile bottles. It suggests a bottle, and the chemist may choose another.
 - **Whose are the bench notes?** "Private" is taken to mean private to the laboratory. Every chemist reads them, and no operator does.
 - **If two operators ask for the same test on the same water, should one run answer both?** Each request takes its own water for now. A chemist can decline one, and give the other's result as the reason.
 - **May a test be made up from two bottles?** It's taken that it may not.
-- **May a bottle's point and time be corrected once all its promises have been taken back?** It's taken that they may, if none of it was used, since that's the only way to mend a wrong time. So a chemist could reopen a missed request and make its sample look fresher. The bottle's history would show it.
 
 ## Rules that must always hold
 Who may do what:
@@ -28,8 +33,8 @@ Water and time:
 
 The record:
 - A result is only given for a test that was started.
-- Nobody changes who asked for a test, or what they asked. A declined or canceled request stays so.
-- Once a bottle has been promised or used, nobody changes where or when it was collected.
+- Nobody changes who asked for a test, or their question, or which test, point and day it's for. A declined or canceled request stays so.
+- While any of a bottle is promised, and once any has been used, nobody changes where or when it was collected.
 - Each change to a request or a bottle adds a line to its history, which says who made it and when.
 - History and bench notes are only ever added to.
 
@@ -41,7 +46,7 @@ The record:
 - No two bottles have the same label, even once one is discarded.
 - A request's day can't be in the future, or over a year ago. It's taken even if no bottle would do, since one may yet be logged.
 - Nobody can ask for the same test on the same point and day while their last such request is open.
-- The suggested bottle is the suitable one that leaves the fewest other requests short, then the freshest, then the emptiest. A warning doesn't stop a chemist, who can accept anyway.
+- The suggested bottle is the suitable one that leaves the fewest other requests short, then the fewest that may not fit together, then the freshest, then the emptiest. A warning doesn't stop a chemist, who can accept anyway.
 - A chemist is also warned if the other requests would each fit but may not fit together. With several bottles, that warning can be needless.
 - A chemist can return an accepted request to waiting, or decline it, and its water is then free again. Declining takes a reason, which the operator reads.
 - A new age limit applies at once to every request that hasn't been started.

@@ -13,10 +13,10 @@ NOTES.md has the rules and the open questions. In the code, start with src/recor
 
 **For every mutation,** including any that's added later (src/state.stet):
 - What a bottle has promised and used is just what its requests add up to, and a discarded bottle is empty.
-- No test is accepted or started past its age limit, going by the collection time and the limit that are saved. No bottle is given a collection time that's later than the server's clock.
+- No test is accepted or started past its age limit, going by the collection time and the limit that are saved. A chemist can change either of those first (see NOTES.md). No bottle is given a collection time that's later than the server's clock.
 - A request is only promised water from a bottle of its point and day. It's promised just its test's volume, that volume stays while it's promised, and the test starts with it.
 - A request moves in order, so a result needs a started test, and used water stays used. A bottle keeps its point and time while any of it is promised, and for good once any is used.
-- An operator can only add and cancel their own requests, and changes nothing in a bottle but by freeing what was promised. What was asked never changes.
+- An operator can only add and cancel their own requests, and changes nothing in a bottle but by freeing what was promised. A request's question, test, point and day never change, but the test or the point can be renamed.
 - Each change to a request or a bottle adds a line to its history, with the right author and time. History and bench notes are only added to. What a line says is only tested.
 
 **For today's queries and mutations:**
@@ -31,7 +31,7 @@ NOTES.md has the rules and the open questions. In the code, start with src/recor
 - An operator can open only their own requests, and their desk and their list have no others. That nothing of another's gets into those replies in some other way is only tested.
 - Adding a bench note changes nothing else that's in the app's tables, and no reply or refusal from the five queries that are open to operators (src/privacy.stet). That leaves out how long a reply takes, and when a live screen is refreshed.
 
-The compiler also checks that only the laboratory's query for bench notes can fetch one or look inside it, and that each step of a request in src/workflow.stet is only called by the mutation above.
+The compiler also checks that only the laboratory's query for bench notes can fetch one or look inside it, and that each step of a request in src/workflow.stet is only called by the mutation above. It checks that the page never reads the device's clock.
 
 ## What's checked as it runs
 - No more is promised from a bottle than is left. That's part of a bottle's type, so it's checked whenever one is built or read. It's also proved of the arithmetic in src/contents.stet.
@@ -44,6 +44,7 @@ The compiler also checks that only the laboratory's query for bench notes can fe
 - That a fair acceptance, measurement or discard isn't refused. The server is compared with a plain model on generated steps (src/workflow.tests).
 - That an operator learns nothing of a bench note from any export, including one that's added later, at each stage of a request. Nor do they learn of another's waiting request or result. They can see that there's less water free.
 - Chemists who accept at once, a start that races a cancellation, forms that are out of date, lost replies and crashes.
+- That a list refuses a huge search, filter or order.
 - Which of the suitable bottles is suggested. It's only proved of the matcher by itself that no other would leave fewer requests short.
 - The warning that the other requests may not fit together. It's compared with a search of every way to share a few bottles.
 - What may be asked for, logged or corrected, such as a retired test or a repeated request, and all that's to do with accounts.
