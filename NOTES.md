@@ -6,12 +6,7 @@ The first four each allow a harm that the proofs don't rule out, so settle them 
 - **May a longer age limit revive a missed request?** It does for now. So a chemist can raise the limit, start the test and lower it again. The request shows the limit that it began with, but nothing in the app says who changed it. The alternatives are that an accepted request keeps the shorter limit, or that tests have a history and only the manager edits them.
 - **May a test or a sampling point be renamed once it has requests?** It may for now, to mend a spelling, and every old request takes the new name. So renaming Nitrate to Lead turns each nitrate result into one for lead, with no history. The alternative is that a request keeps the names that it was asked under.
 - **What if a bottle that's been used turns out to be older than was logged?** Its time can't be corrected for now, so it's offered as too fresh until it's discarded and logged again. The alternative is to allow an earlier time on the same day, and flag the tests that then began too late.
-- **Should there be a limit on how many requests one person has open?** There's none. The laboratory's desk lists them all, and each has to be declined by itself, even if the person has been disabled.
-- **Should operators see each other's requests?** The brief speaks of "each operator's question", so each sees only their own. A shift that takes over can't read the last shift's results.
 - **Does the kind of bottle matter?** The brief names only freshness and volume, so the app doesn't know about preservatives or sterile bottles. It suggests a bottle, and the chemist may choose another.
-- **Whose are the bench notes?** "Private" is taken to mean private to the laboratory. Every chemist reads them, and no operator does.
-- **If two operators ask for the same test on the same water, should one run answer both?** Each request takes its own water for now. A chemist can decline one, and give the other's result as the reason.
-- **May a test be made up from two bottles?** It's taken that it may not.
 
 ## Rules that must always hold
 Who may do what:
@@ -19,12 +14,13 @@ Who may do what:
 - An **operator** asks for tests, and sees and cancels only their own requests. They can see which tests the kept water could answer, but can't open or change the bottle log.
 - A **chemist** does all that too, sees every request, and keeps the bottles, the tests, the sampling points and the bench notes. Only the laboratory accepts, declines, starts or reports on a request. A chemist can invite and disable operators.
 - The **lab manager** is a chemist who also gives out roles.
-- No operator is ever shown a bench note, or told that there is one.
+- Bench notes are the whole laboratory's. No operator is ever shown one, or told that there is one.
 
 Water and time:
 - No more is promised from a bottle than is left in it, even when two chemists accept at once.
 - What a bottle shows as promised and as used is just what its requests add up to.
 - A request is only given water from the sampling point and the day that it asked about, and just as much as its test needs.
+- A test takes all its water from one bottle. Each request takes its own, even if another asks for the same test on the same water.
 - A test starts with the volume that it needs at that moment, so its volume can't be changed while it has accepted requests.
 - No test is accepted or started on a sample that's past that test's age limit. A bottle can't have been collected in the future.
 - A discarded bottle is empty.
@@ -45,7 +41,7 @@ The record:
 - A search of over 2,000 bytes is refused.
 - No two bottles have the same label, even once one is discarded.
 - A request's day can't be in the future, or over a year ago. It's taken even if no bottle would do, since one may yet be logged.
-- Nobody can ask for the same test on the same point and day while their last such request is open.
+- Nobody can ask for the same test on the same point and day while their last such request is open. Otherwise a person may have any number open.
 - The suggested bottle is the suitable one that leaves the fewest other requests short, then the fewest that may not fit together, then the freshest, then the emptiest. A warning doesn't stop a chemist, who can accept anyway.
 - A chemist is also warned if the other requests would each fit but may not fit together. With several bottles, that warning can be needless.
 - A chemist can return an accepted request to waiting, or decline it, and its water is then free again. Declining takes a reason, which the operator reads.
