@@ -2,7 +2,8 @@
 // after 17:00 in Singapore.
 import calls { Edit, Seen }
 import time
-import server/scenarios { TestClient, anonymous }
+import server/scenarios { TestClient, anonymous, wait }
+import ../share/singapore
 import ./bottles { BottleDetails, Mark }
 import ./deciding { Terms }
 import ./requests { Ticket }
@@ -40,8 +41,15 @@ pub fn add_method(chemist: TestClient, name: Str, volume: Int, hours: Int, unit:
 
 pub const monday = "2027-03-01"
 pub const sunday = "2027-02-28"
+pub const tuesday = "2027-03-02"
 
 pub fn date(text: Str) -> time.Date { time.Date.parse(text) else panic("not a date") }
+
+fn time_of_day(clock: Str) -> time.TimeOfDay { time.TimeOfDay.parse(clock) else panic("not a time") }
+
+pub fn wait_until(day: Str, clock: Str) {
+  wait(singapore.moment_at(date(day), time_of_day(clock)) - Clock.now())
+}
 
 pub fn bottle_details(
   label: Str,
@@ -50,13 +58,19 @@ pub fn bottle_details(
   clock: Str,
   volume: Int,
 ) -> BottleDetails {
-  time_of_day = time.TimeOfDay.parse(clock) else panic("not a time")
-  BottleDetails { label, point_id, day: date(day), time_of_day, volume, shelf: "Fridge 1" }
+  BottleDetails { label, point_id, day: date(day), time_of_day: time_of_day(clock), volume, shelf: "Fridge 1" }
 }
 
 // Logs a bottle of RO permeate, and returns its id.
 pub fn Lab.log(self, label: Str, volume: Int, day: Str = monday, clock: Str = "12:00") -> Text {
   @mei.send(Server.bottles.log(bottle_details(label, @permeate, day, clock, volume)))
+}
+
+// Corrects when a bottle was collected.
+pub fn retime(chemist: TestClient, bottle_id: Str, day: Str, clock: Str) {
+  was = chemist.send(Server.bottle_care.one(bottle_id)).details
+  retimed = BottleDetails { ..was, day: date(day), time_of_day: time_of_day(clock) }
+  _ = chemist.send(Server.bottle_care.correct(bottle_id, Edit.of(was, retimed)))
 }
 
 // Asks for a test on RO permeate, and returns the request's id.
