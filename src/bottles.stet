@@ -41,7 +41,7 @@ pub data ShownBottle {
 }
 
 pub fn shown(db: State, id: Str, bottle: Bottle, now: Moment) -> ShownBottle {
-  Contents { kept, promised, used, lost } = bottle.contents
+  Contents { kept, promised, used, lost, .. } = bottle.contents
   (left, free) = (bottle.contents.left(), bottle.contents.free())
   ShownBottle {
     id,

@@ -6,9 +6,12 @@ pub type Volume = Int where 1 <= it <= 50_000, "Enter a whole number of mL, from
 pub type Amount = Int where 0 <= it <= 50_000, "Enter a whole number of mL, from 0 to 50,000."
 
 // Of what was `kept`, some has been `used` by tests, and some `lost` by spilling or discarding it.
-// What's `promised` is still in the bottle.
-pub data Contents { kept: Volume, promised: Amount = 0, used: Amount = 0, lost: Amount = 0 }
+// What's `promised` is still in the bottle. `was_released` says that a promise has been taken back,
+// which leaves no other trace here.
+pub data Contents { kept: Volume, promised: Amount = 0, used: Amount = 0, lost: Amount = 0, was_released: Bool = false }
   where promised <= kept - used - lost
+
+pub fn Contents.was_ever_promised(self) -> Bool { @promised > 0 or @used > 0 or @was_released }
 
 pub fn Contents.left(self) -> Amount {
   claim @promised <= result <= @kept
@@ -33,7 +36,7 @@ pub fn Contents.releasing(self, volume: Volume) -> Contents {
   require volume <= @promised
   claim result.free() == @free() + volume and result.left() == @left() and result.used == @used
 
-  Contents { ..self, promised: @promised - volume }
+  Contents { ..self, promised: @promised - volume, was_released: true }
 }
 
 // Takes out water that was promised, so what's free for others doesn't change.

@@ -11,8 +11,20 @@ pub fn may_change_bottle(before: Bottle?, after: Bottle?, is_lab: Bool) -> Bool 
   if is_lab { return true }
   was = before else return false
   promised = changed.contents.promised
+  was_released = was.contents.was_released or promised < was.contents.promised
   promised <= was.contents.promised
-    and changed == Bottle { ..was, contents: Contents { ..was.contents, promised } }
+    and changed == Bottle { ..was, contents: Contents { ..was.contents, promised, was_released } }
+}
+
+// It also has to go on counting as promised, or the next change could make it fresher.
+pub fn gets_no_fresher(before: Bottle?, after: Bottle?) -> Bool {
+  (some(was), some(changed)) = (before, after) else return true
+  not counts_as_promised(was.contents)
+    or (counts_as_promised(changed.contents) and changed.collected_at <= was.collected_at)
+}
+
+fn counts_as_promised(contents: Contents) -> Bool {
+  contents.was_released or contents.promised + contents.used > 0
 }
 
 pub fn keeps_origin(before: Bottle?, after: Bottle?) -> Bool {

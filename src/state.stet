@@ -150,6 +150,12 @@ pub State is saved_state.Stored {
       tx.keeps_rule("a bottle that's promised or used keeps its point and time", origins_stay)
     proved require kept_origins_stay
 
+    none_fresher =
+      bottles.all_changes(before.bottles, (_, was, bottle) => rules.gets_no_fresher(was, bottle))
+    kept_none_fresher =
+      tx.keeps_rule("a bottle that has ever been promised is never made fresher", none_fresher)
+    proved require kept_none_fresher
+
     // The age limits rest on this, since a later time makes a sample look fresher than it is.
     none_from_future =
       bottles.all_new_values(before.bottles, bottle => bottle.collected_at, at => at <= now)

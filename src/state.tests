@@ -14,6 +14,7 @@ const bottle = Bottle {
   contents: Contents { kept: 250 },
 }
 
+const released = Bottle { ..bottle, contents: Contents { kept: 250, was_released: true } }
 const portion = Portion { bottle_id: "a", volume: 100 }
 const run = Run { portion, started_at: collected_at, start_by: collected_at + 48h }
 const finding = Finding { value: "0.04", unit: "mg/L", comment: "" }
@@ -43,7 +44,12 @@ fn lab_with(stage: Stage) -> State {
 // Sets the request's stage with no checks, and makes the bottle's figures agree.
 fn force(edit db: State, stage: Stage) {
   (promised, used) = (stage.promise()?.volume else 0, stage.run()?.portion.volume else 0)
-  db.bottles.put("a", Bottle { ..bottle, contents: Contents { kept: 250, promised, used } })
+  was_released = promised + used == 0 and db.requests.get("1")?.stage.portion() is not none
+  db.bottles.put("a", Bottle {
+    ..bottle,
+    contents: Contents { kept: 250, promised, used, was_released },
+  })
+
   db.requests.put("1", Request { ask, stage })
 }
 
@@ -52,12 +58,14 @@ fn force(edit db: State, stage: Stage) {
 fn broken_by(
   user_id: Str,
   stage: Stage = :waiting,
+  sample: Bottle? = none,
   age: Duration = 0s,
   recorded: [Str] = ["a", "b", "1", "2"],
   make_edit: fn(edit State),
 ) -> Text? {
   role: Role = if user_id == "mei" { :chemist } else { :operator }
-  before = lab_with(stage)
+  var before = lab_with(stage)
+  if sample is some(it) { before.bottles.put("a", it) }
   var after = copy before, tx = saved_state.fake_tx(user_id, collected_at + age, role.rank())
   make_edit(edit after)
   for id in recorded {
@@ -110,6 +118,21 @@ test "when a bottle's point and time may change" {
 
     if stage is :waiting { expect broken is none } else { expect broken == rule }
   }
+}
+
+test "a bottle gets no fresher once a promise has been taken back, and doesn't forget that" {
+  rule = "a bottle that has ever been promised is never made fresher"
+  for (later_by, is_allowed) in [(-24h, true), (-1ms, true), (1ms, false), (24h, false)] {
+    retimed = Bottle { ..released, collected_at: collected_at + later_by }
+    broken = broken_by("mei", sample: released, age: 24h, db => db.bottles.put("a", retimed))
+    if is_allowed { expect broken is none } else { expect broken == rule }
+  }
+
+  expect broken_by("mei", sample: released, db => db.bottles.put("a", bottle)) == rule
+  expect broken_by("mei", stage: :accepted(portion), db => {
+    db.requests.put("1", Request { ask })
+    db.bottles.put("a", bottle)
+  }) == rule
 }
 
 test "how late a bottle may be said to have been collected" {
@@ -211,8 +234,9 @@ test "a bottle's figures are what its requests add up to" {
   promises = "a bottle has promised what its accepted requests need"
   accepted = Request { ask, stage: :accepted(portion) }
   expect broken_by("mei", db => db.requests.put("1", accepted)) == promises
-  expect broken_by("mei", stage: :accepted(portion), db => db.bottles.put("a", bottle)) == promises
-  expect broken_by("mei", stage: :started(run), db => db.bottles.put("a", bottle))
+  expect broken_by("mei", stage: :accepted(portion), db => db.bottles.put("a", released))
+    == promises
+  expect broken_by("mei", stage: :started(run), db => db.bottles.put("a", released))
     == "a bottle has used what its started tests took"
 }
 
