@@ -1,8 +1,7 @@
 # Notes
 
 ## Open questions
-The first four each allow a harm that the proofs don't rule out, so settle them before a release.
-- **May a bottle be made fresher once all its promises have been taken back?** It may for now, if none of it was used, since that's the only way to mend a wrong time. So a chemist can reopen a missed request, move the bottle's time later, and start the test. The bottle's history shows it, but the operator's screen doesn't. The alternative is to refuse a later time for a bottle that has ever been promised, so that a real mistake means logging it again under a new label.
+The first three each allow a harm that the proofs don't rule out, so settle them before a release.
 - **May a longer age limit revive a missed request?** It does for now. So a chemist can raise the limit, start the test and lower it again. The request shows the limit that it began with, but nothing in the app says who changed it. The alternatives are that an accepted request keeps the shorter limit, or that tests have a history and only the manager edits them.
 - **May a test or a sampling point be renamed once it has requests?** It may for now, to mend a spelling, and every old request takes the new name. So renaming Nitrate to Lead turns each nitrate result into one for lead, with no history. The alternative is that a request keeps the names that it was asked under.
 - **What if a bottle that's been used turns out to be older than was logged?** Its time can't be corrected for now, so it's offered as too fresh until it's discarded and logged again. The alternative is to allow an earlier time on the same day, and flag the tests that then began too late.
@@ -23,6 +22,7 @@ Water and time:
 - A test takes all its water from one bottle. Each request takes its own, even if another asks for the same test on the same water.
 - A test starts with the volume that it needs at that moment, so its volume can't be changed while it has accepted requests.
 - No test is accepted or started on a sample that's past that test's age limit. A bottle can't have been collected in the future.
+- A bottle that has ever been promised is never made to look fresher, whoever asks. If it was logged as too old, it's discarded and logged again under a new label.
 - A discarded bottle is empty.
 - Canceling gives the water back only if the test hadn't begun. Water that's been used never comes back.
 - Nobody accepts a request without being shown which other requests that would leave short.

@@ -64,6 +64,12 @@ export mutation correct(
   if details.point_id != was.point_id { _ = access.active_point(db, details.point_id) }
 
   collected_at = bottles.collection_time(details, tx.now)
+  if collected_at > was.collected_at and was.contents.was_ever_promised() {
+    fail calls.invalid(
+      "Water from this bottle has been promised, so its collection time can't be made later. If the time is wrong, discard it and log it again under a new label."
+    )
+  }
+
   is_moved = details.point_id != was.point_id or collected_at != was.collected_at
   if is_moved and (was.contents.promised > 0 or was.contents.used > 0) {
     fail calls.invalid(

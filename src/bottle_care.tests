@@ -70,10 +70,11 @@ test "a bottle can be corrected, but not made fresher or smaller than its promis
     lab.accept(lab.ask(lab.mei, lab.nitrate), bottle)
     was = lab.mei.send(Server.bottle_care.one(bottle)).details
     fresher = BottleDetails { ..was, time_of_day: was.time_of_day.plus(1h) }
-    for moved in [fresher, BottleDetails { ..was, point_id: lab.outlet }] {
-      expect lab.mei.send(Server.bottle_care.correct(bottle, Edit.of(was, moved))) fails e
-        and e.message.contains("where and when it was collected can't be changed")
-    }
+    expect lab.mei.send(Server.bottle_care.correct(bottle, Edit.of(was, fresher))) fails e
+      and e.message.contains("its collection time can't be made later")
+    moved = BottleDetails { ..was, point_id: lab.outlet }
+    expect lab.mei.send(Server.bottle_care.correct(bottle, Edit.of(was, moved))) fails e
+      and e.message.contains("where and when it was collected can't be changed")
 
     _ = lab.log("B", 100)
     relabeled = Edit.of(was, BottleDetails { ..was, label: "b" })

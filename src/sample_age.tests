@@ -1,11 +1,13 @@
 // Correcting when a bottle was collected, once its water has been promised or used.
+import calls { Seen }
 import server/scenarios { kill, start }
 import ./account { signed_in }
 import ./bottle_care
 import ./deciding
-import ./lab { open_lab, retime, tuesday, wait_until }
+import ./lab { monday, open_lab, retime, sunday, tuesday, wait_until }
 import ./main { play }
 import ./people { invited }
+import ./testing
 
 test "a missed test can't be started by making its bottle younger" with scenarios {
   play(() => {
@@ -31,5 +33,30 @@ test "a missed test can't be started by making its bottle younger" with scenario
     expect lab.accept(id, first) fails e and e.message.contains("had to start by Tue 2 Mar, 12:30")
     retime(lab.mei, second, tuesday, "07:30")
     expect "{lab.mei.send(Server.bottle_care.one(second)).details.time_of_day}" == "07:30:00"
+  })
+}
+
+type Ending = reopened | declined | canceled
+
+test "a bottle can't be made younger however its promise ended, or by discarding it for a while"
+    with scenarios {
+  play(() => {
+    (lab, raj) = (open_lab(), invited("raj").0)
+    (bottle, id) = (lab.log("A", 500), lab.ask(raj, lab.coli))
+    lab.accept(id, bottle)
+    match each(Ending.reopened, :declined, :canceled) {
+      :reopened => lab.mei.send(Server.deciding.put_back(lab.ticket(id)))
+      :declined => lab.mei.send(Server.deciding.decline(lab.ticket(id), "No"))
+      :canceled => raj.send(Server.testing.cancel(lab.ticket(id), ""))
+    }
+
+    lab.mei.send(Server.bottle_care.discard(Seen.of([lab.mark(bottle)])))
+    lab.mei.send(Server.bottle_care.measure(Seen.of(lab.mark(bottle)), 500, ""))
+    expect retime(lab.mei, bottle, monday, "12:00:00.001") fails e
+      and e.message.contains("new label")
+
+    // With none of its water promised or used, it may still go to an earlier day, but not back.
+    retime(lab.mei, bottle, sunday, "13:00")
+    expect retime(lab.mei, bottle, monday, "12:00") fails e and e.message.contains("new label")
   })
 }
