@@ -23,13 +23,13 @@ pub data Lab {
   ndma: Text,     // 500 mL, within 7 days
 }
 
-pub fn open_lab() -> Lab {
+pub fn open_lab(nitrate_volume: Int = 200) -> Lab {
   mei = invited("mei", :chemist).0
   Lab {
     permeate: mei.send(Server.points.add(PointDetails { name: "RO permeate", description: "" })),
     outlet: mei.send(Server.points.add(PointDetails { name: "UV outlet", description: "" })),
     coli: add_method(mei, "E. coli", 100, 8, "CFU/100 mL"),
-    nitrate: add_method(mei, "Nitrate", 200, 48, "mg/L"),
+    nitrate: add_method(mei, "Nitrate", nitrate_volume, 48, "mg/L"),
     ndma: add_method(mei, "NDMA", 500, 168, "ng/L"),
     mei,
   }
@@ -96,15 +96,22 @@ pub fn Lab.mark(self, bottle_id: Str) -> Mark {
   @mei.send(Server.bottle_care.one(bottle_id)).listed.mark
 }
 
-pub fn Lab.retire_method(self, id: Str) {
-  was = (@mei.send(Server.methods.list()).first_where(it => it.id == id) else never).details
-  _ = @mei.send(Server.methods.update(id, Edit.of(was, MethodDetails { ..was, is_retired: true })))
+pub fn edit_method(chemist: TestClient, id: Str, change: fn(edit MethodDetails)) {
+  was = (chemist.send(Server.methods.list()).first_where(it => it.id == id) else never).details
+  var edited = copy was
+  change(edit edited)
+  _ = chemist.send(Server.methods.update(id, Edit.of(was, edited)))
 }
 
-pub fn Lab.retire_point(self, id: Str) {
-  was = (@mei.send(Server.points.list()).first_where(it => it.id == id) else never).details
-  _ = @mei.send(Server.points.update(id, Edit.of(was, PointDetails { ..was, is_retired: true })))
+pub fn edit_point(chemist: TestClient, id: Str, change: fn(edit PointDetails)) {
+  was = (chemist.send(Server.points.list()).first_where(it => it.id == id) else never).details
+  var edited = copy was
+  change(edit edited)
+  _ = chemist.send(Server.points.update(id, Edit.of(was, edited)))
 }
+
+pub fn Lab.retire_method(self, id: Str) { edit_method(@mei, id, it => it.is_retired = true) }
+pub fn Lab.retire_point(self, id: Str) { edit_point(@mei, id, it => it.is_retired = true) }
 
 // Gives a bottle's free, promised and used milliliters.
 pub fn Lab.level(self, bottle_id: Str) -> (Int, Int, Int) {

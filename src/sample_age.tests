@@ -1,12 +1,19 @@
 // Correcting when a bottle was collected, once its water has been promised or used.
-import calls { Seen }
-import server/scenarios { kill, start }
+import calls { Edit, Seen }
+import tasks
+import test_tabs { BrowserTab, css }
+import server/scenarios { TestClient, kill, start }
 import ./account { signed_in }
 import ./bottle_care
+import ./bottles { BottleDetails }
 import ./deciding
-import ./lab { monday, open_lab, retime, sunday, tuesday, wait_until }
+import ./lab {
+  Lab, add_method, bottle_details, edit_method, monday, open_lab, retime, sunday, tuesday,
+  wait_until,
+}
 import ./main { play }
 import ./people { invited }
+import ./requests
 import ./testing
 
 test "a missed test can't be started by making its bottle younger" with scenarios {
@@ -58,5 +65,127 @@ test "a bottle can't be made younger however its promise ended, or by discarding
     // With none of its water promised or used, it may still go to an earlier day, but not back.
     retime(lab.mei, bottle, sunday, "13:00")
     expect retime(lab.mei, bottle, monday, "12:00") fails e and e.message.contains("new label")
+  })
+}
+
+const warning = "Started past the sample's age limit"
+
+// A bottle, and Raj's three requests.
+data Bench { lab: Lab, raj: TestClient, bottle: Text, coli: Text, nitrate: Text, chlorine: Text }
+
+// B3 is logged as collected at 09:00 on Tuesday. E. coli (8 hours) and Nitrate (48) were started at
+// 13:00 and reported, and Chlorine (6) is accepted. It's now 13:30.
+fn set_the_bench() -> Bench {
+  (lab, raj) = (open_lab(nitrate_volume: 100), invited("raj").0)
+  chlorine_method = add_method(lab.mei, "Chlorine", 100, 6, "mg/L")
+  wait_until(tuesday, "12:00")
+  bottle = lab.log("B3", 500, day: tuesday, clock: "09:00")
+  coli = lab.ask(raj, lab.coli, day: tuesday)
+  nitrate = lab.ask(raj, lab.nitrate, day: tuesday)
+  chlorine = lab.ask(raj, chlorine_method, day: tuesday)
+  for id in [copy coli, copy nitrate, copy chlorine] { lab.accept(id, bottle) }
+
+  seen = lab.ticket(coli)
+  wait_until(tuesday, "12:59:59.999")  // The call takes a millisecond to arrive.
+  lab.mei.send(Server.testing.start(seen))
+  expect raj.send(Server.requests.one(coli)).request.age_at_start == 4h
+  lab.start(nitrate)
+  lab.report(coli, "12")
+  lab.report(nitrate, "2.1")
+  wait_until(tuesday, "13:30")
+  Bench { lab, raj, bottle, coli, nitrate, chlorine }
+}
+
+fn facts(tab: BrowserTab, request_id: Str) -> List<Text> {
+  tab.visit("/requests/{request_id}")
+  tab.texts(css(".facts dd"))
+}
+
+test "a used bottle is corrected to an earlier time, and each of its requests goes by that"
+    with scenarios, test_tabs {
+  play(() => {
+    Bench { lab, raj, bottle, coli, nitrate, chlorine } = set_the_bench()
+    form = lab.mei.open_tab("/bottles/{bottle}")
+    form.click("Correct")
+    form.type("Time collected (Singapore)", "04:00")
+    says_it_is_final = form.has_text(css("dialog"), "can't be undone")
+    form.click("Save")
+    expect form.texts(css("hgroup p")) == ["RO permeate, collected on Tue 2 Mar 2027, 04:00"]
+    expect says_it_is_final and lab.level(bottle) == (200, 100, 200)
+
+    line = "mei corrected bottle B3's collection time from Tue 2 Mar 2027, 09:00 to Tue 2 Mar 2027, 04:00"
+    for tab in [raj.open_tab("/"), lab.mei.open_tab("/")] {
+      expect facts(tab, coli) == ["100 mL", "8 hours", "9 h 0 min", "B3"]
+      expect tab.texts(css(".result")) == ["12 CFU/100 mL"] and tab.is_visible(warning)
+      expect tab.texts(css(".timeline p"))[4..] == [line]
+
+      expect facts(tab, nitrate) == ["100 mL", "48 hours", "9 h 0 min", "B3"]
+      expect tab.texts(css(".result")) == ["2.1 mg/L"] and not tab.is_visible(warning)
+      expect tab.texts(css(".timeline p"))[4..] == [line]
+
+      expect facts(tab, chlorine) == ["100 mL", "6 hours", "B3"]
+      expect tab.is_visible("Missed") and tab.is_visible("Had to start by Tue 2 Mar, 10:00")
+      expect tab.texts(css(".timeline p"))[2..] == [line] and not tab.is_visible(warning)
+    }
+
+    expect raj.open_tab("/").has_text(css(".request-card[href$='{coli}']"), warning)
+    expect lab.start(chlorine) fails e and e.message.contains("had to start by Tue 2 Mar, 10:00")
+  })
+}
+
+test "a test that began just at its limit is in time, and a longer limit doesn't clear a warning"
+    with scenarios, test_tabs {
+  play(() => {
+    Bench { lab, raj, bottle, coli, .. } = set_the_bench()
+    tab = raj.open_tab("/")
+    retime(lab.mei, bottle, tuesday, "05:00")
+    expect facts(tab, coli) == ["100 mL", "8 hours", "8 h 0 min", "B3"]
+      and not tab.is_visible(warning)
+    retime(lab.mei, bottle, tuesday, "04:59")
+    tab.reload()
+    expect facts(tab, coli) == ["100 mL", "8 hours", "8 h 1 min", "B3"] and tab.is_visible(warning)
+
+    edit_method(signed_in("admin"), lab.coli, it => it.max_age_hours = 24)
+    lab.report(coli, "120")
+    tab.reload()
+    expect facts(tab, coli) == ["100 mL", "8 hours", "8 h 1 min", "B3"] and tab.is_visible(warning)
+  })
+}
+
+test "a used bottle that's been made older keeps that time, its day and its point" with scenarios {
+  play(() => {
+    Bench { lab, bottle, .. } = set_the_bench()
+    retime(lab.mei, bottle, tuesday, "04:00")
+    before = lab.mei.send(Server.bottle_care.one(bottle))
+    expect retime(lab.mei, bottle, tuesday, "09:00") fails e and e.message.contains("new label")
+
+    refusal = "Water from this bottle has been promised or used, so its sampling point and its day can't be changed."
+    expect retime(lab.mei, bottle, monday, "23:00") fails e and e.message == refusal
+    moved = Edit.of(before.details, BottleDetails { ..before.details, point_id: lab.outlet })
+    expect lab.mei.send(Server.bottle_care.correct(bottle, moved)) fails e and e.message == refusal
+    after = lab.mei.send(Server.bottle_care.one(bottle))
+    expect (after.details, after.history, after.requests)
+      == (before.details, before.history, before.requests)
+  })
+}
+
+test "a start that races a correction is refused, or else has the warning"
+    with scenarios, test_tabs {
+  play(() => {
+    Bench { lab, raj, bottle, chlorine, .. } = set_the_bench()
+    was = lab.mei.send(Server.bottle_care.one(bottle)).details
+    older = Edit.of(was, bottle_details("B3", lab.permeate, tuesday, "04:00", 500))
+    steps = [
+      invited("arun", :chemist).0.new_call(Server.testing.start(lab.ticket(chlorine))),
+      lab.mei.new_call(Server.bottle_care.correct(bottle, older)),
+    ]
+    simulate(only: [], () => {
+      [starting, correcting] = tasks.map_index(2, i => steps[i].send().status()) else never
+      expect correcting == 200 and starting < 500
+      tab = raj.open_tab("/requests/{chlorine}")
+      expect tab.texts(css(".title-row .badge"))
+        == [if starting == 200 { "Running" } else { "Missed" }]
+      expect tab.is_visible(warning) == (starting == 200)
+    })
   })
 }
