@@ -1,5 +1,6 @@
 // Looking after a bottle once it's logged: correcting it, measuring it and discarding it.
 import calls { Edit, Seen }
+import time
 import server/backend { Now, Staff, Tx }
 import ../share/singapore
 import ../share/wording { milliliters }
@@ -56,6 +57,9 @@ export mutation correct(
       and (lost_from(db, id) == 0 or left_in(db, id) == left_in(old db, id))
   }
 
+  // However much of a kept bottle is promised or used, it can be found to be older.
+  claim if is_only_older(old db, id, change, (old tx).now) { succeeds }
+
   was = access.bottle(db, id)
   details = change.over(details_of(was))
   if details == details_of(was) { return details }
@@ -89,6 +93,17 @@ export mutation correct(
   db.bottles.put(id, bottle)
   history.add(edit db, edit tx, id, "changed {describe_changes(db, was, bottle)}")
   details
+}
+
+// The form is up to date, and all that it changes is the time of day, to an earlier one.
+spec fn is_only_older(db: State, id: Str, change: Edit<BottleDetails>, now: Moment) -> Bool {
+  db.bottles.row(id) is some(bottle)
+    and not bottle.is_discarded
+    and bottle.day().year >= 2000
+    and any time_of_day: time.TimeOfDay {
+      singapore.moment_at(bottle.day(), time_of_day) < bottle.collected_at <= now
+        and identical(change, Edit.of(details_of(bottle), BottleDetails { ..details_of(bottle), time_of_day }))
+    }
 }
 
 fn with_kept(bottle: Bottle, kept: Volume) -> Contents {

@@ -2,7 +2,7 @@
 // where none means that it didn't or doesn't exist. They're written apart from the mutations, so
 // that one slip can't change both.
 import ./contents { Contents }
-import ./records { Bottle, Request, Stage }
+import ./records { Bottle, Request, Run, Stage }
 import ./state { State }
 
 // An operator who cancels gives back what was promised, and changes nothing else in a bottle.
@@ -30,7 +30,7 @@ fn counts_as_promised(contents: Contents) -> Bool {
 pub fn keeps_origin(before: Bottle?, after: Bottle?) -> Bool {
   was = before else return true
   is_untouched = was.contents.promised == 0 and was.contents.used == 0
-  is_untouched or (after?.point_id == was.point_id and after?.collected_at == was.collected_at)
+  is_untouched or (after?.point_id == was.point_id and after?.day() == was.day())
 }
 
 pub fn may_change_request(before: Request?, after: Request?, user_id: Str, is_lab: Bool) -> Bool {
@@ -50,10 +50,31 @@ fn may_follow(before: Stage, after: Stage) -> Bool {
     (:waiting, :accepted(_)) | (:accepted(_), :waiting) => true
     (:waiting | :accepted(_), :declined(_) | :canceled(none, _)) => true
     (:accepted(portion), :started(run)) => run.portion == portion
-    (:started(run) | :reported(run, _), :reported(same, _)) => same == run
-    (:started(run), :canceled(some(same), _)) => same == run
+    (:started(run) | :reported(run, _), :reported(same, _)) => is_same_run(run, same)
+    (:started(run), :started(same) | :canceled(some(same), _)) => is_same_run(run, same)
+    (:canceled(some(run), reason), :canceled(some(same), same_reason)) =>
+      is_same_run(run, same) and same_reason == reason
     else => before == after
   }
+}
+
+// Its deadline is left to `keeps_its_limit`.
+fn is_same_run(before: Run, after: Run) -> Bool { after == Run { ..before, start_by: after.start_by } }
+
+pub fn keeps_its_limit(before: State, after: State, id: Str) -> Bool {
+  was = before.requests.get(id)?.stage.run() else return true
+  run = after.requests.get(id)?.stage.run() else return false
+  limit_in_micros(after, run) == limit_in_micros(before, was)
+}
+
+fn limit_in_micros(db: State, run: Run) -> Int? {
+  run.start_by.micros() - (try db.bottles.get(run.portion.bottle_id)).collected_at.micros()
+}
+
+// If the bottle's time has changed, gives the requests that hold or have used its water.
+pub fn retimed_requests(db: State, id: Str, before: Bottle?, after: Bottle?) -> List<Text> {
+  if before is none or before?.collected_at == after?.collected_at { return [] }
+  db.requests.all_with_key(it => it.bottle, id).keys()
 }
 
 pub fn promises_right_water(db: State, before: Request?, after: Request?, now: Moment) -> Bool {
@@ -71,7 +92,7 @@ pub fn promises_right_water(db: State, before: Request?, after: Request?, now: M
 pub fn starts_in_time(db: State, before: Request?, after: Request?, now: Moment) -> Bool {
   request = after else return true
   :started(run) = request.stage else return true
-  if before?.stage == request.stage { return true }
+  if before?.stage is some(:started(_)) { return true }
   bottle = db.bottles.get(run.portion.bottle_id) else return false
   method = db.methods.get(request.ask.method_id) else return false
   start_by = bottle.collected_at + 1h * method.max_age_hours
@@ -81,6 +102,6 @@ pub fn starts_in_time(db: State, before: Request?, after: Request?, now: Moment)
 pub fn starts_with_right_volume(db: State, before: Request?, after: Request?) -> Bool {
   request = after else return true
   :started(run) = request.stage else return true
-  before?.stage == request.stage
+  before?.stage is some(:started(_))
     or db.methods.get(request.ask.method_id)?.volume == run.portion.volume
 }

@@ -147,7 +147,7 @@ pub State is saved_state.Stored {
     origins_stay =
       bottles.all_changes(before.bottles, (_, was, bottle) => rules.keeps_origin(was, bottle))
     kept_origins_stay =
-      tx.keeps_rule("a bottle that's promised or used keeps its point and time", origins_stay)
+      tx.keeps_rule("a bottle that's promised or used keeps its point and day", origins_stay)
     proved require kept_origins_stay
 
     none_fresher =
@@ -191,6 +191,20 @@ pub State is saved_state.Stored {
     kept_in_time = tx.keeps_rule("no test is started past its age limit", in_time)
     proved require kept_in_time
 
+    // A run's limit is its deadline less its bottle's time, so this could be broken from either
+    // side.
+    limits_stay = requests.all_changes(
+      before.requests,
+      (id, _, _) => rules.keeps_its_limit(before, after, id),
+    )
+      and bottles.all_changes(before.bottles, (bottle_id, was, bottle) => {
+        rules.retimed_requests(after, bottle_id, was, bottle)
+          .all(id => rules.keeps_its_limit(before, after, id))
+      })
+
+    kept_limits_stay = tx.keeps_rule("a test keeps the limit that it began with", limits_stay)
+    proved require kept_limits_stay
+
     // Starting doesn't look at the volume again, so this rests on the invariants.
     right_volume = requests.all_changes(
       before.requests,
@@ -221,6 +235,17 @@ pub State is saved_state.Stored {
     kept_bottles_recorded =
       tx.keeps_rule("each change to a bottle adds to its history", bottles_recorded)
     proved require kept_bottles_recorded
+
+    retimings_recorded = bottles.all_changes(before.bottles, (bottle_id, was, bottle) => {
+      rules.retimed_requests(after, bottle_id, was, bottle)
+        .all(id => history.count_under(id) > before.history.count_under(id))
+    })
+
+    kept_retimings_recorded = tx.keeps_rule(
+      "a bottle's new time adds to the history of each of its requests",
+      retimings_recorded,
+    )
+    proved require kept_retimings_recorded
 
     truly_signed = history.all_changes(
       before.history,

@@ -106,18 +106,64 @@ test "who may change a bottle" {
   expect broken_by("mei", db => db.bottles.remove("a")) == rule
 }
 
-test "when a bottle's point and time may change" {
-  rule = "a bottle that's promised or used keeps its point and time"
+test "when a bottle's point and day may change" {
+  rule = "a bottle that's promised or used keeps its point and day"
   is_moved = each(true, false)
   for stage in [Stage.waiting, :accepted(portion), :started(run)] {
     broken = broken_by("mei", stage: stage, age: 1h, db => {
       _ = db.bottles.update("a", it => {
-        if is_moved { it.point_id = "uv" } else { it.collected_at += 1m }
+        if is_moved { it.point_id = "uv" } else { it.collected_at -= 24h }
       })
     })
 
     if stage is :waiting { expect broken is none } else { expect broken == rule }
   }
+}
+
+test "a bottle that's promised or used gets no fresher on its own day" {
+  broken = broken_by("mei", stage: each(Stage.accepted(portion), :started(run)), age: 1h, db => {
+    _ = db.bottles.update("a", it => it.collected_at += 1m)
+  })
+
+  expect broken == "a bottle that has ever been promised is never made fresher"
+}
+
+fn make_older(edit db: State, by: Duration) {
+  _ = db.bottles.update("a", it => it.collected_at -= by)
+}
+
+// The stages of a test that has begun.
+fn stages_with(begun: Run) -> List<Stage> {
+  [:started(begun), :reported(begun, finding), :canceled(begun, "")]
+}
+
+test "a run's deadline moves with its bottle's time, and only with that" {
+  (which, older_by, sooner_by) = (each(0..3), each(0s, 1h), each(0s, 1h, -1h))
+  moved = Run { ..run, start_by: run.start_by - sooner_by }
+  broken = broken_by("mei", stage: stages_with(run)[which], db => {
+    make_older(edit db, older_by)
+    if moved != run {
+      db.requests.put("1", Request { ask, stage: stages_with(moved)[which] })
+    }
+  })
+
+  if older_by == sooner_by {
+    expect broken is none
+  } else {
+    expect broken == "a test keeps the limit that it began with"
+  }
+}
+
+test "a run keeps its start time" {
+  (which, sooner) = (each(0..3), Run { ..run, started_at: run.started_at - 1ms })
+  expect broken_by_move("mei", stages_with(run)[which], stages_with(sooner)[which])
+    == "a request moves in order, and keeps the water that it has used"
+}
+
+test "a request is told when its bottle's time changes" {
+  expect broken_by("mei", stage: :accepted(portion), db => make_older(edit db, 1h)) is none
+  expect broken_by("mei", stage: :accepted(portion), recorded: ["a"], db => make_older(edit db, 1h))
+    == "a bottle's new time adds to the history of each of its requests"
 }
 
 test "a bottle gets no fresher once a promise has been taken back, and doesn't forget that" {
