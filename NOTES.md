@@ -1,11 +1,11 @@
 # Notes
 
 ## Open questions
-The first three each allow a harm that the proofs don't rule out, so settle them before a release.
+The first two each allow a harm that the proofs don't rule out, so settle them before a release.
 - **May a longer age limit revive a missed request?** It does for now. So a chemist can raise the limit, start the test and lower it again. The request shows the limit that it began with, but nothing in the app says who changed it. The alternatives are that an accepted request keeps the shorter limit, or that tests have a history and only the manager edits them.
 - **May a test or a sampling point be renamed once it has requests?** It may for now, to mend a spelling, and every old request takes the new name. So renaming Nitrate to Lead turns each nitrate result into one for lead, with no history. The alternative is that a request keeps the names that it was asked under.
-- **What if a bottle that's been used turns out to be older than was logged?** Its time can't be corrected for now, so it's offered as too fresh until it's discarded and logged again. The alternative is to allow an earlier time on the same day, and flag the tests that then began too late.
 - **Does the kind of bottle matter?** The brief names only freshness and volume, so the app doesn't know about preservatives or sterile bottles. It suggests a bottle, and the chemist may choose another.
+- **Should a discarded bottle's time be open to correction?** No detail of one is. So to flag its results, a chemist brings it back by measuring it as 0 mL, corrects it and discards it again.
 
 ## Rules that must always hold
 Who may do what:
@@ -21,7 +21,7 @@ Water and time:
 - A request is only given water from the sampling point and the day that it asked about, and just as much as its test needs.
 - A test takes all its water from one bottle. Each request takes its own, even if another asks for the same test on the same water.
 - A test starts with the volume that it needs at that moment, so its volume can't be changed while it has accepted requests.
-- No test is accepted or started on a sample that's past that test's age limit. A bottle can't have been collected in the future.
+- No test is accepted or started on a sample that's past that test's age limit, by the time that's logged then. A bottle can't have been collected in the future.
 - A bottle that has ever been promised is never made to look fresher, whoever asks. If it was logged as too old, it's discarded and logged again under a new label.
 - A discarded bottle is empty.
 - Canceling gives the water back only if the test hadn't begun. Water that's been used never comes back.
@@ -30,8 +30,10 @@ Water and time:
 The record:
 - A result is only given for a test that was started.
 - Nobody changes who asked for a test, or their question, or which test, point and day it's for. A declined or canceled request stays so.
-- While any of a bottle is promised, and once any has been used, nobody changes where or when it was collected.
-- Each change to a request or a bottle adds a line to its history, which says who made it and when.
+- While any of a bottle is promised, and once any has been used, nobody changes its point or its day. Its time can be corrected to an earlier one on that day.
+- A test that has begun keeps its start time, its volume and the limit that it began with. Its sample's age goes by the corrected time.
+- A result from a sample that was past its limit, by the corrected time, is never shown without "Started past the sample's age limit". Exactly at the limit is in time.
+- Each change to a request or a bottle adds a line to its history, which says who made it and when. A bottle's new time also adds one, with both times, to each request that holds or has used its water.
 - History and bench notes are only ever added to.
 
 ## Other rules
@@ -51,6 +53,8 @@ The record:
 - A result can be corrected, and the history keeps the earlier value.
 - A chemist records a spill, or water taken for routine work, by measuring what's left. That's refused if it's less than is promised, until enough requests are returned to waiting or declined. A promised bottle can't be discarded either.
 - A bottle's logged volume can't be corrected while it has a measured loss, which has to be taken back by measuring it again. Measuring a discarded bottle brings it back.
-- A result keeps the unit that it was reported in, and a started test keeps the volume and the limit that it began with.
-- On the laboratory's desk, urgent requests are decided first, and otherwise the nearest deadline comes first. An operator's desk has their six latest answers. Nobody is mailed about a request.
+- A result keeps the unit that it was reported in.
+- An earlier collection time gives an accepted request an earlier deadline, which it may have missed. The form says that it can't be undone.
+- A test that began late has its warning while it's running, and if it's canceled too. Ages are shown in whole minutes, rounded down, so one that reads just as its limit may be seconds over and have the warning.
+- On the laboratory's desk, urgent requests are decided first, and otherwise the nearest deadline comes first. An operator's desk has their six latest answers, and one counts as new when its result or its sample's time is corrected. Nobody is mailed about a request.
 - A decision made on a screen that's out of date is refused, and can be made again. For accepting, that's when the volume, the deadline or the warning has changed. For measuring or discarding, it's when what's left has changed, or how many waiting requests it would suit. For any other decision, it's any change to the request, or to the unit that its result would be in.

@@ -55,6 +55,7 @@ td strong + .badge, td .badge + .badge { margin-inline-start: 0.5rem }
 /* A line with an icon, such as a deadline */
 .fact { display: flex; gap: 0.4rem; align-items: start }
 .fact > svg { flex: none; width: 1em; height: 1lh }
+.late { font-weight: 600 }
 .time-left { white-space: nowrap; font-weight: 600 }
 
 /* Asking */

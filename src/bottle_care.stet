@@ -8,14 +8,17 @@ import ./access
 import ./bottles { BottleDetails, ListedBottle, Mark }
 import ./contents { Amount, Contents, Volume }
 import ./history { ShownEntry }
-import ./records { Bottle, Caption }
+import ./records { Bottle, Caption, Portion }
 import ./requests { ShownRequest }
+import ./rules
 import ./state { State }
+import ./workflow
 
 // `requests` are those that it's promised to or was used for.
 pub data BottlePage {
   listed: ListedBottle,
   details: BottleDetails,
+  was_ever_promised: Bool,
   requests: List<ShownRequest>,
   history: List<ShownEntry>,
 }
@@ -26,6 +29,7 @@ export query one(_: Staff, db: State, now: Now, id: Text) -> BottlePage {
   BottlePage {
     listed: bottles.listed(db, id, now),
     details: details_of(bottle),
+    was_ever_promised: bottle.contents.was_ever_promised(),
     requests: served.map(row => requests.shown(db, row.key(), row.value(), now)),
     history: history.of(db, id),
   }
@@ -68,19 +72,7 @@ export mutation correct(
   if details.point_id != was.point_id { _ = access.active_point(db, details.point_id) }
 
   collected_at = bottles.collection_time(details, tx.now)
-  if collected_at > was.collected_at and was.contents.was_ever_promised() {
-    fail calls.invalid(
-      "Water from this bottle has been promised, so its collection time can't be made later. If the time is wrong, discard it and log it again under a new label."
-    )
-  }
-
-  is_moved = details.point_id != was.point_id or collected_at != was.collected_at
-  if is_moved and (was.contents.promised > 0 or was.contents.used > 0) {
-    fail calls.invalid(
-      "Water from this bottle has been promised or used, so where and when it was collected can't be changed."
-    )
-  }
-
+  check_origin(was, details.point_id, collected_at)
   contents = with_kept(was, details.volume)
   bottle = Bottle {
     label: details.label,
@@ -92,7 +84,76 @@ export mutation correct(
 
   db.bottles.put(id, bottle)
   history.add(edit db, edit tx, id, "changed {describe_changes(db, was, bottle)}")
+  if collected_at != was.collected_at {
+    age_its_requests(edit db, edit tx, id, was, bottle)
+    prove history.size(db, id) > history.size(old db, id)
+    prove every any_id: Text {
+      identical(db.requests.row(any_id), (old db).requests.row(any_id))
+        or history.size(db, any_id) > history.size(old db, any_id)
+    }
+
+    prove every any_id: Text {
+      db.requests.row(any_id)?.stage.portion()?.bottle_id != id
+        or history.size(db, any_id) > history.size(old db, any_id)
+    }
+
+    prove every any_id: Text { rules.keeps_its_limit(old db, db, any_id) }
+  }
+
   details
+}
+
+fn check_origin(was: Bottle, point_id: Str, collected_at: Moment) {
+  if collected_at > was.collected_at and was.contents.was_ever_promised() {
+    fail calls.invalid(
+      "Water from this bottle has been promised, so its collection time can't be made later. If the time is wrong, discard it and log it again under a new label."
+    )
+  }
+
+  is_moved = point_id != was.point_id or singapore.day_of(collected_at) != was.day()
+  if is_moved and (was.contents.promised > 0 or was.contents.used > 0) {
+    fail calls.invalid(
+      "Water from this bottle has been promised or used, so its sampling point and its day can't be changed."
+    )
+  }
+}
+
+// Passes a bottle's new time on to each request that holds or has used its water.
+fn age_its_requests(edit db: State, edit tx: Tx, bottle_id: Str, was: Bottle, bottle: Bottle) {
+  claim every id: Text {
+    if (old db).stage_of(id)?.portion()?.bottle_id == bottle_id {
+      is_aged(old db, db, id, was.collected_at - bottle.collected_at)
+    } else {
+      is_left_alone(old db, db, id)
+    }
+  }
+
+  older_by = was.collected_at - bottle.collected_at
+  (from, to) = (singapore.exact_text(was.collected_at), singapore.exact_text(bottle.collected_at))
+  line = "corrected bottle {bottle.label}'s collection time from {from} to {to}"
+  served = db.requests.all_with_key(it => it.bottle, bottle_id).keys()
+  for done, request_id in served {
+    invariant every id: Text {
+      if served[..done].has(id) {
+        is_aged(old db, db, id, older_by)
+      } else {
+        is_left_alone(old db, db, id)
+      }
+    }
+
+    workflow.bring_deadline_forward(edit db, request_id, older_by)
+    history.add(edit db, edit tx, request_id, line)
+  }
+}
+
+spec fn is_aged(before: State, after: State, id: Str, by: Duration) -> Bool {
+  workflow.is_brought_forward(before, after, id, by)
+    and history.size(after, id) > history.size(before, id)
+}
+
+spec fn is_left_alone(before: State, after: State, id: Str) -> Bool {
+  identical(after.requests.row(id), before.requests.row(id))
+    and history.size(after, id) == history.size(before, id)
 }
 
 // The form is up to date, and all that it changes is the time of day, to an earlier one.
@@ -102,7 +163,10 @@ spec fn is_only_older(db: State, id: Str, change: Edit<BottleDetails>, now: Mome
     and bottle.day().year >= 2000
     and any time_of_day: time.TimeOfDay {
       singapore.moment_at(bottle.day(), time_of_day) < bottle.collected_at <= now
-        and identical(change, Edit.of(details_of(bottle), BottleDetails { ..details_of(bottle), time_of_day }))
+        and identical(change, Edit.of(details_of(bottle), BottleDetails {
+          ..details_of(bottle),
+          time_of_day,
+        }))
     }
 }
 
@@ -210,6 +274,10 @@ export mutation discard(_: Staff, edit db: State, edit tx: Tx, seen: Seen<List<M
     invariant every id: Text {
       db.bottles.row(id) == (old db).bottles.row(id)
         or history.size(db, id) > history.size(old db, id)
+    }
+
+    invariant every id: Text {
+      db.bottles.row(id)?.collected_at == (old db).bottles.row(id)?.collected_at
     }
 
     pour_away(edit db, edit tx, mark.id)

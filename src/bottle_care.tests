@@ -74,7 +74,7 @@ test "a bottle can be corrected, but not made fresher or smaller than its promis
       and e.message.contains("its collection time can't be made later")
     moved = BottleDetails { ..was, point_id: lab.outlet }
     expect lab.mei.send(Server.bottle_care.correct(bottle, Edit.of(was, moved))) fails e
-      and e.message.contains("where and when it was collected can't be changed")
+      and e.message.contains("its sampling point and its day can't be changed")
 
     _ = lab.log("B", 100)
     relabeled = Edit.of(was, BottleDetails { ..was, label: "b" })

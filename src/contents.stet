@@ -8,8 +8,13 @@ pub type Amount = Int where 0 <= it <= 50_000, "Enter a whole number of mL, from
 // Of what was `kept`, some has been `used` by tests, and some `lost` by spilling or discarding it.
 // What's `promised` is still in the bottle. `was_released` says that a promise has been taken back,
 // which leaves no other trace here.
-pub data Contents { kept: Volume, promised: Amount = 0, used: Amount = 0, lost: Amount = 0, was_released: Bool = false }
-  where promised <= kept - used - lost
+pub data Contents {
+  kept: Volume,
+  promised: Amount = 0,
+  used: Amount = 0,
+  lost: Amount = 0,
+  was_released: Bool = false,
+} where promised <= kept - used - lost
 
 pub fn Contents.was_ever_promised(self) -> Bool { @promised > 0 or @used > 0 or @was_released }
 

@@ -45,7 +45,9 @@ pub const tuesday = "2027-03-02"
 
 pub fn date(text: Str) -> time.Date { time.Date.parse(text) else panic("not a date") }
 
-fn time_of_day(clock: Str) -> time.TimeOfDay { time.TimeOfDay.parse(clock) else panic("not a time") }
+fn time_of_day(clock: Str) -> time.TimeOfDay {
+  time.TimeOfDay.parse(clock) else panic("not a time")
+}
 
 pub fn wait_until(day: Str, clock: Str) {
   wait(singapore.moment_at(date(day), time_of_day(clock)) - Clock.now())
@@ -58,7 +60,14 @@ pub fn bottle_details(
   clock: Str,
   volume: Int,
 ) -> BottleDetails {
-  BottleDetails { label, point_id, day: date(day), time_of_day: time_of_day(clock), volume, shelf: "Fridge 1" }
+  BottleDetails {
+    label,
+    point_id,
+    day: date(day),
+    time_of_day: time_of_day(clock),
+    volume,
+    shelf: "Fridge 1",
+  }
 }
 
 // Logs a bottle of RO permeate, and returns its id.

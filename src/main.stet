@@ -14,6 +14,7 @@ import server/http
 import server/private_rows
 import server/saved_state
 import ./access
+import ./bottle_care
 import ./deciding
 import ./lists
 import ./notes
@@ -39,6 +40,7 @@ claim never uses workflow.decline except [deciding.decline]
 claim never uses workflow.start except [testing.start]
 claim never uses workflow.report except [testing.report]
 claim never uses workflow.cancel except [testing.cancel]
+claim never uses workflow.bring_deadline_forward except [bottle_care.correct]
 
 // No list reads a search, a filter or an order that's long enough to tie up the server.
 claim never uses Query.search_words except [lists.search_words]

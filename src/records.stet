@@ -66,7 +66,8 @@ pub data Ask {
 
 pub data Portion { bottle_id: Text, volume: Volume }
 
-// A test that has begun. It keeps the deadline that it met, since the test's limit may change.
+// A test that has begun. `start_by` is its bottle's time plus the limit that it began with, so it
+// moves if that time is corrected, and stays if the test's limit is changed.
 pub data Run { portion: Portion, started_at: Moment, start_by: Moment }
 pub data Finding { value: Reading, unit: Unit, comment: Remark }
 

@@ -11,6 +11,7 @@ import ./history { ShownEntry }
 import ./lists
 import ./records { Request, Run, Unit }
 import ./roles
+import ./rules
 import ./samples { Deadline, Outlook }
 import ./state { State }
 import ./workflow
@@ -27,7 +28,8 @@ pub type Progress =
 pub type Status = waiting | accepted | missed | running | reported | declined | canceled
 
 // `bottle` is the label of the one that's been promised or used. Once the test has begun, the
-// volume and the limit are those that it began with.
+// volume and the limit are those that it began with, and its age goes by the bottle's time as that
+// is now. `was_started_late` says that this age is over that limit.
 pub data ShownRequest {
   key id: Text,
   method: Text,
@@ -42,6 +44,7 @@ pub data ShownRequest {
   unit: Text,
   bottle: Text?,
   age_at_start: time.Seconds?,
+  was_started_late: Bool,
   status: Status,
   progress: Progress,
 }
@@ -50,6 +53,7 @@ pub ShownRequest is fields.Fields
 
 pub fn shown(db: State, id: Str, request: Request, now: Moment) -> ShownRequest {
   claim result.id == id
+  claim result.was_started_late == was_too_old(db, request)
 
   Request { ask, stage } = request
   method = db.method(ask.method_id)
@@ -69,9 +73,18 @@ pub fn shown(db: State, id: Str, request: Request, now: Moment) -> ShownRequest 
     unit: result_unit(db, request),
     bottle: stage.portion().map(portion => Text(db.bottle(portion.bottle_id).label)),
     age_at_start: stage.run().map(run => age_at(db, run, run.started_at)),
+    was_started_late: stage.run() is some(run) and run.started_at > run.start_by,
     status: status_of(progress),
     progress,
   }
+}
+
+// Its test began on a sample that was older than the limit, by the bottle's time as that is now.
+spec fn was_too_old(db: State, request: Request) -> Bool {
+  request.stage.run() is some(run)
+    and db.bottles.row(run.portion.bottle_id) is some(bottle)
+    and rules.limit_in_micros(db, run) is some(limit)
+    and run.started_at.micros() - bottle.collected_at.micros() > limit
 }
 
 fn age_at(db: State, run: Run, moment: Moment) -> Duration {

@@ -59,7 +59,9 @@ fn may_follow(before: Stage, after: Stage) -> Bool {
 }
 
 // Its deadline is left to `keeps_its_limit`.
-fn is_same_run(before: Run, after: Run) -> Bool { after == Run { ..before, start_by: after.start_by } }
+fn is_same_run(before: Run, after: Run) -> Bool {
+  after == Run { ..before, start_by: after.start_by }
+}
 
 pub fn keeps_its_limit(before: State, after: State, id: Str) -> Bool {
   was = before.requests.get(id)?.stage.run() else return true
@@ -67,12 +69,14 @@ pub fn keeps_its_limit(before: State, after: State, id: Str) -> Bool {
   limit_in_micros(after, run) == limit_in_micros(before, was)
 }
 
-fn limit_in_micros(db: State, run: Run) -> Int? {
+pub fn limit_in_micros(db: State, run: Run) -> Int? {
   run.start_by.micros() - (try db.bottles.get(run.portion.bottle_id)).collected_at.micros()
 }
 
 // If the bottle's time has changed, gives the requests that hold or have used its water.
 pub fn retimed_requests(db: State, id: Str, before: Bottle?, after: Bottle?) -> List<Text> {
+  claim every request_id in result { db.stage_of(request_id)?.portion()?.bottle_id == id }
+
   if before is none or before?.collected_at == after?.collected_at { return [] }
   db.requests.all_with_key(it => it.bottle, id).keys()
 }

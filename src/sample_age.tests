@@ -88,7 +88,6 @@ fn set_the_bench() -> Bench {
   seen = lab.ticket(coli)
   wait_until(tuesday, "12:59:59.999")  // The call takes a millisecond to arrive.
   lab.mei.send(Server.testing.start(seen))
-  expect raj.send(Server.requests.one(coli)).request.age_at_start == 4h
   lab.start(nitrate)
   lab.report(coli, "12")
   lab.report(nitrate, "2.1")
@@ -139,6 +138,7 @@ test "a test that began just at its limit is in time, and a longer limit doesn't
     Bench { lab, raj, bottle, coli, .. } = set_the_bench()
     tab = raj.open_tab("/")
     retime(lab.mei, bottle, tuesday, "05:00")
+    expect raj.send(Server.requests.one(coli)).request.age_at_start == 8h
     expect facts(tab, coli) == ["100 mL", "8 hours", "8 h 0 min", "B3"]
       and not tab.is_visible(warning)
     retime(lab.mei, bottle, tuesday, "04:59")
@@ -187,5 +187,84 @@ test "a start that races a correction is refused, or else has the warning"
         == [if starting == 200 { "Running" } else { "Missed" }]
       expect tab.is_visible(warning) == (starting == 200)
     })
+  })
+}
+
+type Outcome = running | reported | canceled
+
+test "each screen that shows a test that began late has its warning, and no other test has one"
+    with scenarios, test_tabs {
+  play(() => {
+    Bench { lab, raj, bottle, coli, chlorine, .. } = set_the_bench()
+    outcome = each(Outcome.running, :reported, :canceled)
+    lab.start(chlorine)
+    match outcome {
+      :running => {}
+      :reported => lab.report(chlorine, "0.3")
+      :canceled => raj.send(Server.testing.cancel(lab.ticket(chlorine), ""))
+    }
+
+    retime(lab.mei, bottle, tuesday, "06:00")  // That's too old for Chlorine alone.
+    (plant, bench) = (raj.open_tab("/"), lab.mei.open_tab("/"))
+    card = css(".request-card[href$='{chlorine}'] .late")
+    expect plant.texts(card) == [warning] and plant.count(css(".late")) == 1
+    expect bench.count(card) == if outcome is :running { 1 } else { 0 }  // It lists what's open.
+    bench.visit("/bottles/{bottle}")
+    expect bench.texts(card) == [warning] and bench.count(css(".late")) == 1
+    for tab in [plant, bench] {
+      tab.visit("/requests")
+      expect tab.texts(css("tbody tr:first-child :is(strong, .late)")) == ["Chlorine", warning]
+      expect tab.count(css(".late")) == 1
+      expect facts(tab, chlorine)[1..3] == ["6 hours", "7 h 30 min"] and tab.is_visible(warning)
+      expect facts(tab, coli)[1..3] == ["8 hours", "7 h 0 min"] and not tab.is_visible(warning)
+    }
+  })
+}
+
+test "only a new time, and only for a request that has the bottle's water, adds to its history"
+    with scenarios, test_tabs {
+  play(() => {
+    lab = open_lab()
+    (bottle, other) = (lab.log("A", 900), lab.log("B", 900))
+    tab = lab.mei.open_tab("/bottles/{bottle}")
+    tab.click("Correct")
+    expect not tab.has_text(css("dialog"), "can't be undone")
+
+    ids = [copy lab.coli, copy lab.nitrate, copy lab.ndma].map(it => lab.ask(lab.mei, it))
+    lab.accept(ids[0], bottle)
+    lab.accept(ids[1], other)
+    lab.accept(ids[2], bottle)
+    lab.mei.send(Server.deciding.put_back(lab.ticket(ids[2])))
+    was = lab.mei.send(Server.bottle_care.one(bottle)).details
+    _ = lab.mei.send(Server.bottle_care.correct(bottle, Edit.of(was, BottleDetails {
+      ..was,
+      shelf: "",
+    })))
+
+    expect ids.map(id => lab.ticket(id).value.revision) == [2, 2, 3]
+    retime(lab.mei, bottle, monday, "00:00")
+    expect ids.map(id => lab.ticket(id).value.revision) == [3, 2, 3]
+  })
+}
+
+test "a bottle that's been discarded is brought back empty to be corrected, and its old result resurfaces"
+    with scenarios, test_tabs {
+  play(() => {
+    Bench { lab, raj, bottle, chlorine, .. } = set_the_bench()
+    lab.mei.send(Server.deciding.decline(lab.ticket(chlorine), "No"))
+    lab.mei.send(Server.bottle_care.discard(Seen.of([lab.mark(bottle)])))
+    for _ in 0..6 {
+      lab.mei.send(Server.deciding.decline(lab.ticket(lab.ask(raj, lab.ndma)), "No"))
+    }
+
+    tab = raj.open_tab("/")
+    expect not tab.is_visible("E. coli")
+
+    expect retime(lab.mei, bottle, tuesday, "04:00") fails e
+      and e.message == "Bottle B3 has been discarded."
+    lab.mei.send(Server.bottle_care.measure(Seen.of(lab.mark(bottle)), 0, ""))
+    retime(lab.mei, bottle, tuesday, "04:00")
+    tab.reload()
+    expect tab.texts(css(".request-card strong"))[0] == "E. coli" and tab.is_visible(warning)
   })
 }

@@ -135,6 +135,38 @@ pub fn cancel(edit db: State, id: Str, reason: Remark) {
   release_and_move(edit db, id, :canceled(request.stage.run(), reason))
 }
 
+// For when the request's bottle turns out to be older. A test that has begun keeps its limit, so
+// its deadline comes that much sooner. Any other request's deadline is worked out from the bottle.
+pub fn bring_deadline_forward(edit db: State, id: Str, by: Duration) {
+  request = db.request(id)
+  run = request.stage.run() else return
+  start_by = Moment.checked_from_micros(run.start_by.micros() - by.micros())
+    else panic("a deadline comes after its bottle's time")
+  db.requests.put(id, with_deadline(request, start_by))
+}
+
+pub spec fn is_brought_forward(before: State, after: State, id: Str, by: Duration) -> Bool {
+  (some(was), some(request)) = (before.requests.row(id), after.requests.row(id)) else return false
+  run = was.stage.run() else return request == was
+  request.stage.run() is some(moved)
+    and moved.start_by.micros() == run.start_by.micros() - by.micros()
+    and request == with_deadline(was, moved.start_by)
+}
+
+fn with_deadline(request: Request, start_by: Moment) -> Request {
+  claim result.stage.promise() == request.stage.promise()
+  claim result.stage.run()?.portion == request.stage.run()?.portion
+
+  stage: Stage = match request.stage {
+    :started(run) => :started(Run { ..run, start_by })
+    :reported(run, finding) => :reported(Run { ..run, start_by }, finding)
+    :canceled(some(run), reason) => :canceled(Run { ..run, start_by }, reason)
+    else => request.stage
+  }
+
+  Request { ..request, stage }
+}
+
 // A test that hadn't begun gives back just what it was promised. Otherwise no bottle changes.
 pub spec fn frees_only_its_promise(before: State, after: State, id: Str) -> Bool {
   if before.stage_of(id) is some(:accepted(portion)) {

@@ -50,7 +50,13 @@ view BottleFields(edit draft: Draft<BottleDetails>, points: List<ListedPoint>) {
   </div>
 }
 
-pub view BottleEditor(id: Text, details: BottleDetails, points: List<ListedPoint>, on.close) {
+pub view BottleEditor(
+  id: Text,
+  details: BottleDetails,
+  was_ever_promised: Bool,
+  points: List<ListedPoint>,
+  on.close,
+) {
   var draft = Draft.of(details)
 
   <FormDialog title="Correct the details" on.close={on.close()}>
@@ -66,6 +72,11 @@ pub view BottleEditor(id: Text, details: BottleDetails, points: List<ListedPoint
         draft={edit @draft}
         points={points.filter(it => not it.details.is_retired or it.id == details.point_id)}
       />
+      if was_ever_promised {
+        <p class="alert warning">
+          "Water from this bottle has been promised, so its time can only be made earlier. That can't be undone."
+        </p>
+      }
       <FormButtons submit="Save" on.close={on.close()}/>
     </form>
   </FormDialog>

@@ -75,6 +75,7 @@ view BottleScreen(id: Text) at "/bottles/{id}" in Shell {
     some(:correct) => <BottleEditor
       id={id}
       details={@page.details}
+      was_ever_promised={@page.was_ever_promised}
       points={@points}
       on.close={@open = none}
     />

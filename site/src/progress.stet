@@ -3,7 +3,7 @@ import icons { Icon }
 import ../../share/deadlines
 import ../../share/singapore
 import ../../share/wording { span }
-import ../../src/requests { Status }
+import ../../src/requests { ShownRequest, Status }
 import ../../src/samples { Deadline, Outlook }
 
 pub table status_label(status: Status) -> Str {
@@ -27,6 +27,15 @@ table badge_class(status: Status) -> Literal {
 
 pub view StatusBadge(status: Status) {
   <span class={badge_class(status)}>{status_label(status)}</span>
+}
+
+// Draw this wherever a request's result is shown.
+pub view LateWarning(request: ShownRequest) {
+  if request.was_started_late {
+    <span class="fact danger late">
+      <Icon name={icons.triangle_alert}/>"Started past the sample's age limit"
+    </span>
+  }
 }
 
 pub view DeadlineLine(deadline: Deadline) {

@@ -2,7 +2,7 @@ import icons { Icon }
 import ../../share/singapore
 import ../../share/wording { milliliters }
 import ../../src/requests { ShownRequest }
-import ./progress { DeadlineLine, OutlookLine, StatusBadge }
+import ./progress { DeadlineLine, LateWarning, OutlookLine, StatusBadge }
 
 // A request in a list, which links to its screen. Its children are further lines.
 pub view RequestCard(request: ShownRequest, shows_asker: Bool = false, children: view()) {
@@ -19,7 +19,9 @@ pub view RequestCard(request: ShownRequest, shows_asker: Bool = false, children:
         "{request.point} · {singapore.short_day(request.day)}"
         if shows_asker { " · {request.asker}" }
       </small>
-      <span class="card-facts"><CardFacts request={request}/> children()</span>
+      <span class="card-facts">
+        <CardFacts request={request}/><LateWarning request={request}/> children()
+      </span>
     </a>
   </li>
 }

@@ -6,7 +6,7 @@ import ./bench_notes { BenchNotes }
 import ./layout { Shell }
 import ./offers { Offers }
 import ./request_actions { Actions }
-import ./progress { DeadlineLine, OutlookLine, StatusBadge }
+import ./progress { DeadlineLine, LateWarning, OutlookLine, StatusBadge }
 import ./timeline { Timeline }
 
 view RequestScreen(id: Text) at "/requests/{id}" in Shell {
@@ -105,6 +105,7 @@ view Standing(request: ShownRequest, children: view()) {
         if not reason.is_blank() { <p class="remark">{reason}</p> }
       }
     }
+    <LateWarning request={request}/>
     children()
   </section>
 }

@@ -5,7 +5,7 @@ import ../../src/account
 import ../../src/requests { ShownRequest, Status }
 import ./layout { Shell }
 import ./parts { Heading, TwoLines }
-import ./progress { StatusBadge, status_label }
+import ./progress { LateWarning, StatusBadge, status_label }
 
 view RequestsScreen(
   edit search: Text = "",
@@ -71,6 +71,9 @@ view RequestCell(request: ShownRequest, field: Text) {
     "day" => <TwoLines first={request.point} second={singapore.day_text(request.day)}/>
     "asked_at" => <TwoLines first={request.asker} second={singapore.moment_text(request.asked_at)}/>
     "status" => <StatusBadge status={request.status}/>
-    else => if request.progress is :reported(reading, _) { "{reading} {request.unit}" }
+    else => {
+      if request.progress is :reported(reading, _) { <span>"{reading} {request.unit}"</span> }
+      <LateWarning request={request}/>
+    }
   }
 }
