@@ -23,5 +23,10 @@ test "a chemist adds sampling points, renames one and retires it" with scenarios
     tab.click("Save")
     expect tab.texts(css("tbody strong")) == ["Product tank", "RO permeate"]
     expect tab.texts(css("tbody .badge")) == ["Retired"]
+    tab.click("History of Product tank")
+    expect tab.texts(css(".timeline p")) == [
+      "mei added it, with its name “UV outlet”, its description “” and its status sampled",
+      "mei changed its name from “UV outlet” to “Product tank”, and its status from sampled to retired",
+    ]
   })
 }
