@@ -2,8 +2,16 @@
 // where none means that it didn't or doesn't exist. They're written apart from the mutations, so
 // that one slip can't change both.
 import ./contents { Contents }
-import ./records { Bottle, Request, Run, Stage }
+import ./records { Bottle, Method, Request, Run, Stage }
+import ./roles { Role }
 import ./state { State }
+
+pub fn may_set_limit(db: State, id: Str, before: Method?, after: Method?, rank: Int) -> Bool {
+  (some(was), some(changed)) = (before, after) else return true
+  changed.max_age_hours <= was.max_age_hours
+    or rank >= Role.manager.rank()
+    or db.requests.count_by(it => it.method, id) == 0
+}
 
 // An operator who cancels gives back what was promised, and changes nothing else in a bottle.
 pub fn may_change_bottle(before: Bottle?, after: Bottle?, is_lab: Bool) -> Bool {

@@ -32,6 +32,7 @@ pub BottleIndexes is store.Indexes<Text, Bottle> {
 
 pub data RequestIndexes {
   asker: store.Index<Text>,
+  method: store.Index<Text>,
   open: store.Index<Moment>,
   waiting: store.Index<(Text, time.Date)>,  // the point and the day
   accepted: store.Index<Text>,              // the method
@@ -42,6 +43,7 @@ pub RequestIndexes is store.Indexes<Text, Request> {
   fn add_keys(edit self, _id: Text, request: Request) {
     Request { ask, stage } = request
     @asker.add(ask.asker_id)
+    @method.add(ask.method_id)
     if stage.is_open() { @open.add(ask.at) }
     if stage is :waiting { @waiting.add((ask.point_id, ask.day)) }
     if stage is :accepted(_) { @accepted.add(ask.method_id) }
@@ -49,7 +51,7 @@ pub RequestIndexes is store.Indexes<Text, Request> {
   }
 }
 
-// Each table is keyed by an id. In the last two, the id of the bottle or the request comes first.
+// Each table is keyed by an id. In the last two, the id of the row that it's about comes first.
 pub type State {
   pub names: store.Table<Text, UserName> = store.Table(),
   pub points: store.Table<Text, Point> = store.Table(),
@@ -119,7 +121,8 @@ pub State is saved_state.Stored {
   // saved.
   fn rules(before: State, after: State, edit tx: saved_state.Tx) {
     State { names: user_names, points, methods, bottles, requests, history, notes } = after
-    (user_id, now, is_lab) = (copy tx.user_id, tx.now, roles.is_in_lab(tx.role))
+    (user_id, now, role) = (copy tx.user_id, tx.now, tx.role)
+    is_lab = roles.is_in_lab(role)
 
     only_own_name = user_names.all_changes(before.names, (id, _, _) => id == user_id)
     kept_names =
@@ -135,6 +138,16 @@ pub State is saved_state.Stored {
       lab_keeps_lists,
     )
     proved require kept_lab_keeps_lists
+
+    manager_lifts_limits = methods.all_changes(
+      before.methods,
+      (id, was, method) => rules.may_set_limit(after, id, was, method, role),
+    )
+    kept_manager_lifts_limits = tx.keeps_rule(
+      "only the manager lengthens the limit of a test that's been asked for",
+      manager_lifts_limits,
+    )
+    proved require kept_manager_lifts_limits
 
     lab_keeps_bottles = bottles.all_changes(
       before.bottles,
@@ -235,6 +248,18 @@ pub State is saved_state.Stored {
     kept_bottles_recorded =
       tx.keeps_rule("each change to a bottle adds to its history", bottles_recorded)
     proved require kept_bottles_recorded
+
+    lists_recorded = points.all_changes(
+      before.points,
+      (id, _, _) => history.count_under(id) > before.history.count_under(id),
+    )
+      and methods.all_changes(
+        before.methods,
+        (id, _, _) => history.count_under(id) > before.history.count_under(id),
+      )
+    kept_lists_recorded =
+      tx.keeps_rule("each change to a test or a point adds to its history", lists_recorded)
+    proved require kept_lists_recorded
 
     retimings_recorded = bottles.all_changes(before.bottles, (bottle_id, was, bottle) => {
       rules.retimed_requests(after, bottle_id, was, bottle)

@@ -53,17 +53,22 @@ fn force(edit db: State, stage: Stage) {
   db.requests.put("1", Request { ask, stage })
 }
 
-// Gives the name of the first rule that a change breaks. Mei is a chemist, and anyone else is an
-// operator. The change also adds a line of history for each id in `recorded`.
+// Gives the name of the first rule that a change breaks. Mei is a chemist, Lim is the manager, and
+// anyone else is an operator. The change also adds a line of history for each id in `recorded`.
 fn broken_by(
   user_id: Str,
   stage: Stage = :waiting,
   sample: Bottle? = none,
   age: Duration = 0s,
-  recorded: [Str] = ["a", "b", "1", "2"],
+  recorded: [Str] = ["a", "b", "1", "2", "ro", "uv", "toc", "doc"],
   make_edit: fn(edit State),
 ) -> Text? {
-  role: Role = if user_id == "mei" { :chemist } else { :operator }
+  role: Role = match user_id {
+    "mei" => :chemist
+    "lim" => :manager
+    else => :operator
+  }
+
   var before = lab_with(stage)
   if sample is some(it) { before.bottles.put("a", it) }
   var after = copy before, tx = saved_state.fake_tx(user_id, collected_at + age, role.rank())
@@ -95,6 +100,24 @@ test "who may change the points and the tests" {
   expect broken_by("mei", db => db.methods.put("doc", toc)) is none
   expect broken_by("raj", db => db.methods.put("doc", toc)) == rule
   expect broken_by("mei", db => db.methods.remove("toc")) == rule
+}
+
+test "who may lengthen a test's limit" {
+  (longer, shorter) = (Method { ..toc, max_age_hours: 49 }, Method { ..toc, max_age_hours: 47 })
+  stage = each(Stage.waiting, :accepted(portion), :reported(run, finding), :declined(""))
+  expect broken_by("mei", stage: stage, db => db.methods.put("toc", longer))
+    == "only the manager lengthens the limit of a test that's been asked for"
+  expect broken_by("lim", stage: stage, db => db.methods.put("toc", longer)) is none
+  expect broken_by("mei", stage: stage, db => db.methods.put("toc", shorter)) is none
+}
+
+test "a change to a test or a point needs a line of history" {
+  rule = "each change to a test or a point adds to its history"
+  (point, method) =
+    (Point { name: "RO permeate", description: "Train 2" }, Method { ..toc, unit: "" })
+  expect broken_by("mei", recorded: ["toc"], db => db.points.put(each("ro", "uv"), point)) == rule
+  expect broken_by("mei", recorded: ["ro"], db => db.methods.put(each("toc", "doc"), method))
+    == rule
 }
 
 test "who may change a bottle" {
