@@ -1,8 +1,7 @@
 # Notes
 
 ## Open questions
-The first two each allow a harm that the proofs don't rule out, so settle them before a release.
-- **May a longer age limit revive a missed request?** It does for now. So a chemist can raise the limit, start the test and lower it again. The request shows the limit that it began with, but nothing in the app says who changed it. The alternatives are that an accepted request keeps the shorter limit, or that tests have a history and only the manager edits them.
+The first allows a harm that the proofs don't rule out, so settle it before a release.
 - **May a test or a sampling point be renamed once it has requests?** It may for now, to mend a spelling, and every old request takes the new name. So renaming Nitrate to Lead turns each nitrate result into one for lead, with no history. The alternative is that a request keeps the names that it was asked under.
 - **Does the kind of bottle matter?** The brief names only freshness and volume, so the app doesn't know about preservatives or sterile bottles. It suggests a bottle, and the chemist may choose another.
 - **Should a discarded bottle's time be open to correction?** No detail of one is. So to flag its results, a chemist brings it back by measuring it as 0 mL, corrects it and discards it again.
@@ -12,7 +11,7 @@ Who may do what:
 - Nobody gets in without an invitation.
 - An **operator** asks for tests, and sees and cancels only their own requests. They can see which tests the kept water could answer, but can't open or change the bottle log.
 - A **chemist** does all that too, sees every request, and keeps the bottles, the tests, the sampling points and the bench notes. Only the laboratory accepts, declines, starts or reports on a request. A chemist can invite and disable operators.
-- The **lab manager** is a chemist who also gives out roles.
+- The **lab manager** is a chemist who also gives out roles. Once a test has had any request, only the manager may lengthen its age limit. Any chemist may shorten it.
 - Bench notes are the whole laboratory's. No operator is ever shown one, or told that there is one.
 
 Water and time:
@@ -34,6 +33,7 @@ The record:
 - A test that has begun keeps its start time, its volume and the limit that it began with. Its sample's age goes by the corrected time.
 - A result from a sample that was past its limit, by the corrected time, is never shown without "Started past the sample's age limit". Exactly at the limit is in time.
 - Each change to a request or a bottle adds a line to its history, which says who made it and when. A bottle's new time also adds one, with both times, to each request that holds or has used its water.
+- Adding a test or a sampling point, or changing anything about one, adds a line to its history, which says who, when, and from what to what. The laboratory can read that, and operators can't.
 - History and bench notes are only ever added to.
 
 ## Other rules
@@ -47,7 +47,7 @@ The record:
 - The suggested bottle is the suitable one that leaves the fewest other requests short, then the fewest that may not fit together, then the freshest, then the emptiest. A warning doesn't stop a chemist, who can accept anyway.
 - A chemist is also warned if the other requests would each fit but may not fit together. With several bottles, that warning can be needless.
 - A chemist can return an accepted request to waiting, or decline it, and its water is then free again. Declining takes a reason, which the operator reads.
-- A new age limit applies at once to every request that hasn't been started.
+- A new age limit applies at once to every request that hasn't been started, so a longer one can revive a missed request.
 - A test may start at the very moment of its limit. An accepted request that misses it keeps its water until a chemist reopens or declines it, or it's canceled.
 - A chemist can cancel someone else's request, as when a run fails, but has to say why.
 - A result can be corrected, and the history keeps the earlier value.

@@ -27,6 +27,11 @@ pub fn moment_text(moment: Moment) -> Text {
   "{short_day(day_of(moment))}, {minute_text(time_of(moment))}"
 }
 
+// For example, "Mon 1 Mar 2027, 17:05".
+pub fn dated_text(moment: Moment) -> Text {
+  "{day_text(day_of(moment))}, {minute_text(time_of(moment))}"
+}
+
 // For example, "Mon 1 Mar 2027, 17:05", with the seconds if there are any. No two times that can be
 // entered read the same.
 pub fn exact_text(moment: Moment) -> Text {

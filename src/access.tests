@@ -2,7 +2,9 @@ import server/access_test { Customer }
 import server/scenarios { TestClient, anonymous }
 import server/two_worlds
 import ./account { joined, signed_in }
-import ./lab { add_method, bottle_details, date, monday, open_lab, try_stale_decisions }
+import ./lab {
+  add_method, bottle_details, date, edit_method, edit_point, monday, open_lab, try_stale_decisions,
+}
 import ./main { play }
 import ./people { invited }
 import ./points { PointDetails }
@@ -10,6 +12,7 @@ import ./bottles
 import ./asking
 import ./bottle_care
 import ./testing
+import ./methods
 
 // This fails if a user can see or change what's another's, or use what's only for staff. It finds
 // each export by itself.
@@ -81,6 +84,27 @@ test "an operator can't tell what another's result is" with scenarios {
     )
 
     // The refusal of a stale ticket quotes the latest line of history, which has the result.
+    try_stale_decisions(raj, id)
+  })
+}
+
+test "an operator can't tell that a test or a point was changed and put back" with scenarios {
+  set_time_limit(5m)
+  two_worlds.run(play, worlds => {
+    (lab, raj, admin) = (open_lab(), invited("raj").0, signed_in("admin"))
+    (_, id) = (lab.log("A", 600), lab.ask(raj, lab.nitrate))
+    _ = worlds.secretly(owner: admin, outsiders: [raj, anonymous()], () => {
+      for hours in [72, 48] {
+        edit_method(admin, lab.nitrate, it => it.max_age_hours = hours)
+      }
+
+      for words in ["Train 2", ""] {
+        edit_point(admin, lab.permeate, it => it.description = words)
+      }
+
+      admin.post_call(Server.methods.changes(lab.nitrate))
+    })
+
     try_stale_decisions(raj, id)
   })
 }

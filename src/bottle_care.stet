@@ -7,7 +7,7 @@ import ../share/wording { milliliters }
 import ./access
 import ./bottles { BottleDetails, ListedBottle, Mark }
 import ./contents { Amount, Contents, Volume }
-import ./history { ShownEntry }
+import ./history { Parts, ShownEntry }
 import ./records { Bottle, Caption, Portion }
 import ./requests { ShownRequest }
 import ./rules
@@ -83,7 +83,12 @@ export mutation correct(
   }
 
   db.bottles.put(id, bottle)
-  history.add(edit db, edit tx, id, "changed {describe_changes(db, was, bottle)}")
+  history.add(
+    edit db,
+    edit tx,
+    id,
+    history.describe_changes(parts_of(db, was), parts_of(db, bottle)),
+  )
   if collected_at != was.collected_at {
     age_its_requests(edit db, edit tx, id, was, bottle)
     prove history.size(db, id) > history.size(old db, id)
@@ -203,22 +208,14 @@ fn how_to_relog(bottle: Bottle) -> Text {
   "If the volume was logged wrongly, first measure it as {with_no_loss}, and then correct that."
 }
 
-fn describe_changes(db: State, was: Bottle, bottle: Bottle) -> Text {
-  parts: List<(Text, Text, Text)> = [
-    ("label", was.label, bottle.label),
-    ("sampling point", db.point(was.point_id).name, db.point(bottle.point_id).name),
-    (
-      "collection time",
-      singapore.exact_text(was.collected_at),
-      singapore.exact_text(bottle.collected_at),
-    ),
-    ("volume", milliliters(was.contents.kept), milliliters(bottle.contents.kept)),
-    ("place", "“{was.shelf}”", "“{bottle.shelf}”"),
+fn parts_of(db: State, bottle: Bottle) -> Parts {
+  [
+    ("label", bottle.label),
+    ("sampling point", db.point(bottle.point_id).name),
+    ("collection time", singapore.exact_text(bottle.collected_at)),
+    ("volume", milliliters(bottle.contents.kept)),
+    ("place", "“{bottle.shelf}”"),
   ]
-
-  changed = parts.filter(((_, from, to)) => from != to)
-  if changed.is_empty() { panic("details that differ read differently") }
-  changed.map(((part, from, to)) => "its {part} from {from} to {to}").join(", and ")
 }
 
 // This also brings back a bottle that was marked as discarded by mistake.

@@ -1,4 +1,4 @@
-// Who did what to each bottle and request.
+// Who did what to each bottle, request, test and sampling point.
 import server/backend { Tx }
 import ../share/wording { milliliters }
 import ./account
@@ -28,6 +28,25 @@ pub fn last_change(db: State, subject_id: Str) -> Moment {
 
 pub fn shown(db: State, id: Str, entry: Entry) -> ShownEntry {
   ShownEntry { id, author: account.name_of(db, entry.author_id), at: entry.at, text: entry.text }
+}
+
+// Each part of a row that a person can set, and how its value reads, as in ("volume", "100 mL").
+pub type Parts = List<(Text, Text)>
+
+pub fn describe_new(parts: Parts) -> Text {
+  each_part = parts.map(((part, value)) => "its {part} {value}")
+  "added it, with {each_part[..parts.size - 1].join(", ")} and {each_part[parts.size - 1]}"
+}
+
+pub fn describe_changes(before: Parts, after: Parts) -> Text {
+  var changes = List<Text>()
+  for i, (part, from) in before {
+    to = after[i].1
+    if from != to { changes.push("its {part} from {from} to {to}") }
+  }
+
+  if changes.is_empty() { panic("details that differ read differently") }
+  "changed {changes.join(", and ")}"
 }
 
 // What a request's step does to its water.

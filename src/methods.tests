@@ -5,6 +5,7 @@ import ./deciding
 import ./lab { add_method, edit_method, open_lab }
 import ./main { play }
 import ./people { invited }
+import ./requests
 
 test "a chemist adds a test, is told of mistakes, and changes its limit" with scenarios, test_tabs {
   play(() => {
@@ -65,6 +66,9 @@ test "only the manager lengthens a limit once it's been asked for, and the labor
     ]
     expect tab.texts(css(".timeline small"))[2] == "Mon 1 Mar 2027, 17:00"
 
+    expect raj.send(Server.methods.changes(lab.nitrate)) fails e and e.kind is :forbidden
+    expect raj.send(Server.requests.one(lab.nitrate)) fails e and e.kind is :not_found
+
     lead = add_method(lab.mei, "Lead", 100, 4, "µg/L")
     expect edit_method(lab.mei, lead, it => it.max_age_hours = 48) succeeds
   })
@@ -77,5 +81,26 @@ test "a chemist can't lengthen a limit even once the test's only request is clos
     expect edit_method(lab.mei, lab.nitrate, it => it.max_age_hours = 49) fails e
       and e.kind is :forbidden
     expect edit_method(lab.mei, lab.nitrate, it => it.volume = 300) succeeds
+  })
+}
+
+test "a test's history has each part that was changed, and no line for a save that changed none"
+    with scenarios {
+  play(() => {
+    lab = open_lab()
+    edit_method(lab.mei, lab.coli, _ => {})
+    edit_method(lab.mei, lab.coli, it => {
+      it = MethodDetails {
+        name: "Coliforms",
+        volume: 1000,
+        max_age_hours: 96,
+        unit: "",
+        is_retired: true,
+      }
+    })
+
+    expect lab.mei.send(Server.methods.changes(lab.coli))[1..].map(line => copy line.text) == [
+      "changed its name from “E. coli” to “Coliforms”, and its volume from 100 mL to 1,000 mL, and its age limit from 8 hours to 4 days, and its unit from “CFU/100 mL” to “”, and its status from offered to retired",
+    ]
   })
 }

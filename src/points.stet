@@ -3,6 +3,7 @@ import calls { Edit }
 import fields
 import server/backend { Staff, Tx }
 import ./access
+import ./history { Parts, ShownEntry }
 import ./names
 import ./records { Caption, Name, Point }
 import ./state { State }
@@ -16,24 +17,43 @@ fn details_of(point: Point) -> PointDetails {
   PointDetails { name: point.name, description: point.description, is_retired: point.is_retired }
 }
 
+fn parts_of(details: PointDetails) -> Parts {
+  PointDetails { name, description, is_retired } = details
+  [
+    ("name", "“{name}”"),
+    ("description", "“{description}”"),
+    ("status", if is_retired { "retired" } else { "sampled" }),
+  ]
+}
+
 export query list(_: Staff, db: State) -> List<ListedPoint> {
   db.points.all().map(row => ListedPoint { id: row.key(), details: details_of(row.value()) })
+}
+
+export query changes(_: Staff, db: State, id: Text) -> List<ShownEntry> {
+  _ = access.point(db, id)
+  history.of(db, id)
 }
 
 export mutation add(_: Staff, edit db: State, edit tx: Tx, details: PointDetails) -> Text {
   id = tx.new_id()
   save(edit db, id, details)
+  history.add(edit db, edit tx, id, history.describe_new(parts_of(details)))
   id
 }
 
 export mutation update(
   _: Staff,
   edit db: State,
+  edit tx: Tx,
   id: Text,
   change: Edit<PointDetails>,
 ) -> PointDetails {
-  details = change.over(details_of(access.point(db, id)))
+  was = details_of(access.point(db, id))
+  details = change.over(was)
+  if details == was { return details }
   save(edit db, id, details)
+  history.add(edit db, edit tx, id, history.describe_changes(parts_of(was), parts_of(details)))
   details
 }
 

@@ -1,5 +1,6 @@
 import test_tabs { css }
 import server/scenarios
+import ./lab { edit_point, open_lab }
 import ./main { play }
 import ./people { invited }
 
@@ -28,5 +29,19 @@ test "a chemist adds sampling points, renames one and retires it" with scenarios
       "mei added it, with its name “UV outlet”, its description “” and its status sampled",
       "mei changed its name from “UV outlet” to “Product tank”, and its status from sampled to retired",
     ]
+  })
+}
+
+test "a point's history has a new description, and no line for a save that changed nothing"
+    with scenarios {
+  play(() => {
+    lab = open_lab()
+    for _ in 0..2 {
+      edit_point(lab.mei, lab.outlet, it => it.description = "Train 2")
+    }
+
+    expect lab.mei.send(Server.points.changes(lab.outlet))[1..].map(line => copy line.text)
+      == ["changed its description from “” to “Train 2”"]
+    expect invited("raj").0.send(Server.points.changes(lab.outlet)) fails e and e.kind is :forbidden
   })
 }

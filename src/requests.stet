@@ -140,8 +140,8 @@ export query list(user: User, db: State, now: Now, query: Query) -> ServerPage<S
 }
 
 // What a decision about a request passes back. Each step adds to its history, so `revision` differs
-// even if it has left a stage and come back to it. Editing a test adds no history, and would change
-// what a typed result means, so `unit` is here too.
+// even if it has left a stage and come back to it. Editing its test adds nothing there, and could
+// change what a typed result means, so `unit` is here too.
 pub data Ticket { id: Text, revision: Int, unit: Text }
 
 fn ticket(db: State, id: Str) -> Ticket {

@@ -21,6 +21,8 @@ pub fn is_in_lab(rank: Int) -> Bool {
   rank >= Role.chemist.rank()
 }
 
+pub fn is_manager(rank: Int) -> Bool { rank >= Role.manager.rank() }
+
 pub fn check_is_manager(rank: Int) {
-  if rank < Role.manager.rank() { fail calls.forbidden("Only the lab manager can do that.") }
+  if not is_manager(rank) { fail calls.forbidden("Only the lab manager can do that.") }
 }

@@ -5,7 +5,8 @@ import extra/data_table
 import ../../share/wording { age_limit, milliliters }
 import ../../src/methods { ListedMethod, MethodDetails }
 import ./layout { Shell }
-import ./parts { EditButton, Field, FormButtons, FormDialog, Heading }
+import ./parts { EditButton, Field, FormButtons, FormDialog, Heading, HistoryButton }
+import ./timeline { HistoryDialog }
 
 view MethodsScreen() at "/tests" in Shell {
   live methods = await Server.methods.list()
@@ -14,11 +15,12 @@ view MethodsScreen() at "/tests" in Shell {
     data_table.column("details.volume", "Volume needed"),
     data_table.column("details.max_age_hours", "Maximum sample age"),
     data_table.column("details.unit", "Result unit"),
-    data_table.actions_column("Edit"),
+    data_table.actions_column("History and editing"),
   ]
   live table = data_table.table(@methods, row => row.id, @columns, default_sort: "details.name")
   var is_adding = false
   var edited_id: Text? = none
+  var history_id: Text? = none
 
   <Heading title="Tests" detail="How much water each test takes, and how old that may be.">
     <button class="primary" on.click={@is_adding = true}>
@@ -34,7 +36,10 @@ view MethodsScreen() at "/tests" in Shell {
         }
         "details.volume" => "{milliliters(row.details.volume)}"
         "details.max_age_hours" => "{age_limit(row.details.max_age_hours)}"
-        "actions" => <EditButton name={row.details.name} on.click={@edited_id = copy row.id}/>
+        "actions" => {
+          <HistoryButton name={row.details.name} on.click={@history_id = copy row.id}/>
+          <EditButton name={row.details.name} on.click={@edited_id = copy row.id}/>
+        }
         else => "{row.details.unit}"
       }
     }
@@ -44,6 +49,15 @@ view MethodsScreen() at "/tests" in Shell {
   if @methods.first_where(row => row.id == @edited_id) is some(row) {
     <MethodEditor row={row} on.close={@edited_id = none}/>
   }
+  if @methods.first_where(row => row.id == @history_id) is some(row) {
+    <MethodHistory row={row} on.close={@history_id = none}/>
+  }
+}
+
+view MethodHistory(row: ListedMethod, on.close) {
+  live entries = Server.methods.changes(row.id)
+
+  <HistoryDialog name={row.details.name} entries={@entries} on.close={on.close()}/>
 }
 
 view NewMethod(on.close) {
@@ -79,7 +93,7 @@ view MethodEditor(row: ListedMethod, on.close) {
       <MethodFields draft={edit @draft}/>
       <label><input type="checkbox" checked={edit @draft.is_retired}/>"Retired"</label>
       <small class="muted">
-        "Nobody can ask for a retired test. A new age limit applies at once to every request that hasn't been started."
+        "Nobody can ask for a retired test. A new age limit applies at once to every request that hasn't been started. Once a test has been asked for, only the lab manager can lengthen its limit."
       </small>
       <FormButtons submit="Save" on.close={on.close()}/>
     </form>

@@ -38,6 +38,12 @@ pub view EditButton(name: Str, ...button) {
   <button class="ghost icon small" aria-label="Edit {name}" ...><Icon name={icons.pencil}/></button>
 }
 
+pub view HistoryButton(name: Str, ...button) {
+  <button class="ghost icon small" aria-label="History of {name}" ...>
+    <Icon name={icons.history}/>
+  </button>
+}
+
 // A table's cell, with a smaller line below.
 pub view TwoLines(first: Str, second: Str) {
   <span class="two-lines"><span>{first}</span><small>{second}</small></span>

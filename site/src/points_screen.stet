@@ -4,18 +4,20 @@ import icons { Icon }
 import extra/data_table
 import ../../src/points { ListedPoint, PointDetails }
 import ./layout { Shell }
-import ./parts { EditButton, Field, FormButtons, FormDialog, Heading }
+import ./parts { EditButton, Field, FormButtons, FormDialog, Heading, HistoryButton }
+import ./timeline { HistoryDialog }
 
 view PointsScreen() at "/points" in Shell {
   live points = await Server.points.list()
   live columns = [
     data_table.column("details.name", "Sampling point"),
     data_table.column("details.description", "Where it is", cell_class: "wrap"),
-    data_table.actions_column("Edit"),
+    data_table.actions_column("History and editing"),
   ]
   live table = data_table.table(@points, row => row.id, @columns, default_sort: "details.name")
   var is_adding = false
   var edited_id: Text? = none
+  var history_id: Text? = none
 
   <Heading title="Sampling points" detail="Where the plant's water is drawn for the laboratory.">
     <button class="primary" on.click={@is_adding = true}>
@@ -33,7 +35,10 @@ view PointsScreen() at "/points" in Shell {
           <strong>{row.details.name}</strong>
           if row.details.is_retired { <span class="badge">"Retired"</span> }
         }
-        "actions" => <EditButton name={row.details.name} on.click={@edited_id = copy row.id}/>
+        "actions" => {
+          <HistoryButton name={row.details.name} on.click={@history_id = copy row.id}/>
+          <EditButton name={row.details.name} on.click={@edited_id = copy row.id}/>
+        }
         else => "{row.details.description}"
       }
     }
@@ -43,6 +48,15 @@ view PointsScreen() at "/points" in Shell {
   if @points.first_where(row => row.id == @edited_id) is some(row) {
     <PointEditor row={row} on.close={@edited_id = none}/>
   }
+  if @points.first_where(row => row.id == @history_id) is some(row) {
+    <PointHistory row={row} on.close={@history_id = none}/>
+  }
+}
+
+view PointHistory(row: ListedPoint, on.close) {
+  live entries = Server.points.changes(row.id)
+
+  <HistoryDialog name={row.details.name} entries={@entries} on.close={on.close()}/>
 }
 
 view NewPoint(on.close) {

@@ -1,15 +1,34 @@
 import ../../share/singapore
 import ../../src/history { ShownEntry }
+import ./parts { FormDialog }
 
 pub view Timeline(entries: List<ShownEntry>) {
   <section class="stack">
     <h2>"History"</h2>
-    <ol class="timeline">
-      for entry in entries {
-        <li>
-          <p>"{entry.author} {entry.text}"</p><small>{singapore.moment_text(entry.at)}</small>
-        </li>
-      }
-    </ol>
+    <Lines entries={entries} shows_year={false}/>
   </section>
+}
+
+// The history of a test or a sampling point, which may go back years. It's none until it has come.
+pub view HistoryDialog(name: Str, entries: List<ShownEntry>?, on.close) {
+  <FormDialog title="History of {name}" on.close={on.close()}>
+    if entries is some(lines) {
+      if lines.is_empty() { <p class="muted">"No change to it has been recorded."</p> }
+      <Lines entries={lines} shows_year={true}/>
+    }
+    <footer><button type="button" on.click={on.close()}>"Close"</button></footer>
+  </FormDialog>
+}
+
+view Lines(entries: List<ShownEntry>, shows_year: Bool) {
+  <ol class="timeline">
+    for entry in entries {
+      when = if shows_year {
+        singapore.dated_text(entry.at)
+      } else {
+        singapore.moment_text(entry.at)
+      }
+      <li><p>"{entry.author} {entry.text}"</p><small>{when}</small></li>
+    }
+  </ol>
 }
