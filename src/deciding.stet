@@ -95,7 +95,7 @@ fn rival_of(db: State, need: Need) -> Rival {
   ask = db.request(need.id).ask
   Rival {
     id: need.id,
-    method: db.method(ask.method_id).name,
+    method: db.names_on(ask).method,
     asker: account.name_of(db, ask.asker_id),
     volume: need.volume,
     is_urgent: ask.is_urgent,

@@ -65,7 +65,7 @@ pub fn add_step(edit db: State, edit tx: Tx, id: Str, deed: Str, portion: Portio
   water = portion else return add(edit db, edit tx, id, "{deed} it")
   ask = db.request(id).ask
   (volume, label) = (milliliters(water.volume), db.bottle(water.bottle_id).label)
-  subject = "{db.method(ask.method_id).name} for {account.name_of(db, ask.asker_id)}"
+  subject = "{db.names_on(ask).method} for {account.name_of(db, ask.asker_id)}"
   add(edit db, edit tx, id, "{deed} it, {flow.verb} {volume} {flow.preposition} bottle {label}")
   add(edit db, edit tx, water.bottle_id, "{deed} {subject}, {flow.verb} {volume}")
 }

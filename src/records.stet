@@ -53,6 +53,9 @@ pub type Reason = Text
 pub type Reading = Text
   where not it.is_blank() and it.char_count() <= 40, "Enter a result of up to 40 characters."
 
+// What a request's test and sampling point are called.
+pub data Names { method: Name, point: Name }
+
 // What was asked for, and by whom. `day` is when the water was sampled, in Singapore.
 pub data Ask {
   asker_id: Text,

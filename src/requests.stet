@@ -53,15 +53,15 @@ pub ShownRequest is fields.Fields
 
 pub fn shown(db: State, id: Str, request: Request, now: Moment) -> ShownRequest {
   claim result.id == id
-  claim result.was_started_late == was_too_old(db, request)
+  claim is_true_to(db, result, request)
 
   Request { ask, stage } = request
-  method = db.method(ask.method_id)
+  (method, names) = (db.method(ask.method_id), db.names_on(ask))
   progress = progress_of(db, request, now)
   ShownRequest {
     id,
-    method: method.name,
-    point: db.point(ask.point_id).name,
+    method: names.method,
+    point: names.point,
     day: ask.day,
     asker: account.name_of(db, ask.asker_id),
     asked_at: ask.at,
@@ -77,6 +77,13 @@ pub fn shown(db: State, id: Str, request: Request, now: Moment) -> ShownRequest 
     status: status_of(progress),
     progress,
   }
+}
+
+// It has the names that it was asked under, and the warning just if it should.
+pub spec fn is_true_to(db: State, row: ShownRequest, request: Request) -> Bool {
+  db.names_of(request.ask) is some(names)
+    and (row.method, row.point) == (names.method, names.point)
+    and row.was_started_late == was_too_old(db, request)
 }
 
 // Its test began on a sample that was older than the limit, by the bottle's time as that is now.

@@ -7,7 +7,7 @@ import server/private_rows { Private }
 import server/saved_state
 import server/store
 import ./names
-import ./records { Bottle, Entry, Method, Point, Request, Stage, UserName }
+import ./records { Ask, Bottle, Entry, Method, Names, Point, Request, Stage, UserName }
 import ./roles { Role }
 import ./rules
 
@@ -73,6 +73,20 @@ pub fn State.request(self, id: Str) -> Request {
 }
 
 pub fn State.bottle(self, id: Str) -> Bottle { @bottles.get(id) else panic("a bottle is missing") }
+
+// Whatever shows a request gets its names here.
+pub fn State.names_on(self, ask: Ask) -> Names {
+  claim @names_of(ask) == result
+
+  Names { method: @method(ask.method_id).name, point: @point(ask.point_id).name }
+}
+
+pub spec fn State.names_of(self, ask: Ask) -> Names? {
+  Names {
+    method: (try @methods.row(ask.method_id)).name,
+    point: (try @points.row(ask.point_id)).name,
+  }
+}
 
 // Other modules only reach the bench notes by these, so without a `Staff` they can't even count
 // them.
@@ -182,6 +196,15 @@ pub State is saved_state.Stored {
     kept_right_people =
       tx.keeps_rule("an operator only asks and cancels, and what was asked stays", right_people)
     proved require kept_right_people
+
+    // This is proved and never run, since it's about the requests that a change leaves alone too.
+    if not tx.skips_proof {
+      proved require every id: Text {
+        if before.requests.row(id) is some(was) and before.names_of(was.ask) is some(asked_under) {
+          requests.row(id) is some(request) and after.names_of(request.ask) == asked_under
+        }
+      }
+    }
 
     in_order =
       requests.all_changes(before.requests, (_, was, request) => rules.moves_in_order(was, request))
