@@ -1,8 +1,6 @@
 # Notes
 
 ## Open questions
-The first allows a harm that the proofs don't rule out, so settle it before a release.
-- **May a test or a sampling point be renamed once it has requests?** It may for now, to mend a spelling, and every old request takes the new name. So renaming Nitrate to Lead turns each nitrate result into one for lead, with no history. The alternative is that a request keeps the names that it was asked under.
 - **Does the kind of bottle matter?** The brief names only freshness and volume, so the app doesn't know about preservatives or sterile bottles. It suggests a bottle, and the chemist may choose another.
 - **Should a discarded bottle's time be open to correction?** No detail of one is. So to flag its results, a chemist brings it back by measuring it as 0 mL, corrects it and discards it again.
 
@@ -29,6 +27,7 @@ Water and time:
 The record:
 - A result is only given for a test that was started.
 - Nobody changes who asked for a test, or their question, or which test, point and day it's for. A declined or canceled request stays so.
+- A request keeps the names of the test and the point that it was asked under, wherever it's shown, searched or sorted. A renamed test or point is still the same one for every other rule.
 - While any of a bottle is promised, and once any has been used, nobody changes its point or its day. Its time can be corrected to an earlier one on that day.
 - A test that has begun keeps its start time, its volume and the limit that it began with. Its sample's age goes by the corrected time.
 - A result from a sample that was past its limit, by the corrected time, is never shown without "Started past the sample's age limit". Exactly at the limit is in time.
@@ -39,6 +38,7 @@ The record:
 ## Other rules
 - Every day and time is Singapore's, whatever the device's clock or zone says.
 - A sampling point or a test can be retired, but not removed. It then takes no new bottles or requests, and those that it has go on.
+- A bottle is shown under its point's present name.
 - Volumes are whole milliliters, up to 50 liters. Age limits are whole hours, up to a year.
 - A search of over 2,000 bytes is refused.
 - No two bottles have the same label, even once one is discarded.

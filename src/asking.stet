@@ -6,7 +6,7 @@ import server/backend { Now, Tx, User }
 import ../share/singapore
 import ./access
 import ./history
-import ./records { Ask, Remark, Request }
+import ./records { Ask, Names, Remark, Request }
 import ./samples { Outlook }
 import ./state { State }
 
@@ -84,14 +84,37 @@ export mutation ask(
   is_urgent: Bool,
 ) -> Text {
   claim if succeeds {
-    db.requests.row(result)?.ask
-      == Ask { asker_id: tx.user_id, at: tx.now, method_id, point_id, day, question, is_urgent }
+    db.methods.row(method_id) is some(method)
+      and db.points.row(point_id) is some(point)
+      and db.requests.row(result)?.ask == Ask {
+        asker_id: tx.user_id,
+        at: tx.now,
+        method_id,
+        point_id,
+        day,
+        question,
+        is_urgent,
+        names: Names { method: method.name, point: point.name },
+      }
   }
 
-  _ = access.active_point(db, point_id)
-  _ = access.active_method(db, method_id)
+  names = Names {
+    point: access.active_point(db, point_id).name,
+    method: access.active_method(db, method_id).name,
+  }
+
   check_day(day, singapore.day_of(tx.now))
-  asked = Ask { asker_id: tx.user_id, at: tx.now, method_id, point_id, day, question, is_urgent }
+  asked = Ask {
+    asker_id: tx.user_id,
+    at: tx.now,
+    method_id,
+    point_id,
+    day,
+    question,
+    is_urgent,
+    names,
+  }
+
   check_is_new(db, asked)
 
   id = tx.new_id()

@@ -24,7 +24,7 @@ pub data ListedMethod { key id: Text, details: MethodDetails }
 pub ListedMethod is fields.Fields
 
 fn details_of(method: Method) -> MethodDetails {
-  Method { name, volume, max_age_hours, unit, is_retired } = method
+  Method { name, volume, max_age_hours, unit, is_retired, .. } = method
   MethodDetails { name, volume, max_age_hours, unit, is_retired }
 }
 
@@ -105,5 +105,6 @@ fn save(edit db: State, id: Str, details: MethodDetails) {
     }
   }
 
-  db.methods.put(id, Method { name, volume, max_age_hours, unit, is_retired })
+  original_name = db.methods.get(id).map(was => was.original_name else was.name)
+  db.methods.put(id, Method { name, volume, max_age_hours, unit, is_retired, original_name })
 }

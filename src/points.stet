@@ -65,5 +65,6 @@ fn save(edit db: State, id: Str, details: PointDetails) {
     }
   }
 
-  db.points.put(id, Point { name, description, is_retired })
+  original_name = db.points.get(id).map(was => was.original_name else was.name)
+  db.points.put(id, Point { name, description, is_retired, original_name })
 }

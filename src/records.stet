@@ -11,19 +11,21 @@ pub type Name = Text
 
 pub type Caption = Text where it.char_count() <= 120, "Keep this to 120 characters."
 
-// A place in the plant where water is sampled.
-pub data Point { name: Name, description: Caption, is_retired: Bool = false }
+// A place in the plant where water is sampled. Its first edit sets `original_name` (see Ask).
+pub data Point { name: Name, description: Caption, is_retired: Bool = false, original_name: Name? = none }
 
 pub type Hours = Int where 1 <= it <= 8_760, "Enter a whole number of hours, from 1 to 8,760."
 pub type Unit = Text where it.char_count() <= 20, "Keep the unit to 20 characters."
 
-// A test that the laboratory offers. `unit` is that of its results.
+// A test that the laboratory offers. `unit` is that of its results. Its first edit sets
+// `original_name` (see Ask).
 pub data Method {
   name: Name,
   volume: Volume,
   max_age_hours: Hours,
   unit: Unit,
   is_retired: Bool = false,
+  original_name: Name? = none,
 }
 
 pub type Label = Text
@@ -56,7 +58,9 @@ pub type Reading = Text
 // What a request's test and sampling point are called.
 pub data Names { method: Name, point: Name }
 
-// What was asked for, and by whom. `day` is when the water was sampled, in Singapore.
+// What was asked for, and by whom. `day` is when the water was sampled, in Singapore. `names` are
+// those that it was asked under. A request that was saved before they were kept has none, and goes
+// by the original names of its test and point.
 pub data Ask {
   asker_id: Text,
   at: Moment,
@@ -65,6 +69,7 @@ pub data Ask {
   day: time.Date,
   question: Remark,
   is_urgent: Bool,
+  names: Names? = none,
 }
 
 pub data Portion { bottle_id: Text, volume: Volume }

@@ -78,13 +78,20 @@ pub fn State.bottle(self, id: Str) -> Bottle { @bottles.get(id) else panic("a bo
 pub fn State.names_on(self, ask: Ask) -> Names {
   claim @names_of(ask) == result
 
-  Names { method: @method(ask.method_id).name, point: @point(ask.point_id).name }
+  if ask.names is some(asked_under) { return asked_under }
+  (method, point) = (@method(ask.method_id), @point(ask.point_id))
+  Names {
+    method: method.original_name else method.name,
+    point: point.original_name else point.name,
+  }
 }
 
 pub spec fn State.names_of(self, ask: Ask) -> Names? {
+  if ask.names is not none { return ask.names }
+  (method, point) = (try @methods.row(ask.method_id), try @points.row(ask.point_id))
   Names {
-    method: (try @methods.row(ask.method_id)).name,
-    point: (try @points.row(ask.point_id)).name,
+    method: method.original_name else method.name,
+    point: point.original_name else point.name,
   }
 }
 
