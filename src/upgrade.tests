@@ -1,0 +1,78 @@
+// Starts on a data folder that the first release wrote, on 9 January 2027. It has two requests for
+// Nitrate (48 hours) at RO permeate. One was reported from B3, which was logged at 20:00 on the 7th
+// and was 41 h 55 min old. The other was accepted from B4, which was logged at 09:00 on the 9th.
+import calls { Seen }
+import extra/data_table { Query }
+import server/scenarios { TestClient, anonymous, checkpoint, kill, start }
+import ./account { mailed_code, signed_in }
+import ./bottles
+import ./deciding
+import ./lab { edit_method, edit_point, retime }
+import ./main { play_on }
+import ./methods
+import ./points
+import ./requests { ShownRequest }
+import ./reset
+
+const first_file: [u8] = embed "../test/first-release/state.0"
+const second_file: [u8] = embed "../test/first-release/state.1"
+
+fn play_upgraded(scene: fn(TestClient)) {
+  play_on([("data/state.0", first_file), ("data/state.1", second_file)], () => {
+    // A scene can't check a password that was hashed outside it.
+    since = checkpoint()
+    anonymous().send(Server.reset.send_link("admin@example.com"))
+    anonymous().send(Server.reset.set_password(mailed_code("admin", since), "a-password"))
+    scene(signed_in("admin"))
+  })
+}
+
+fn request_from(manager: TestClient, label: Str) -> ShownRequest {
+  copy (manager.send(Server.requests.list(Query {})).rows.first_where(it => it.bottle == label)
+    else never)
+}
+
+fn bottle_id(manager: TestClient, label: Str) -> Text {
+  copy manager.send(Server.bottles.list(:kept, Query { search: label })).rows[0].bottle.id
+}
+
+test "the first release's requests keep their names through any number of renamings"
+    with scenarios {
+  play_upgraded(manager => {
+    (nitrate, permeate) = (
+      copy manager.send(Server.methods.list())[0].id,
+      copy manager.send(Server.points.list())[0].id,
+    )
+    for name in ["Lead", "Zinc"] {
+      edit_method(manager, nitrate, it => it.name = name)
+      edit_point(manager, permeate, it => it.name = "{name} outlet")
+      kill()
+      start([])
+      rows = manager.send(Server.requests.list(Query {})).rows
+      expect rows.map(it => "{it.method} at {it.point}")
+        == ["Nitrate at RO permeate", "Nitrate at RO permeate"]
+    }
+  })
+}
+
+test "a bottle that the first release promised can't be made fresher once it's reopened"
+    with scenarios {
+  play_upgraded(manager => {
+    ticket = manager.send(Server.requests.one(request_from(manager, "B4").id)).ticket
+    manager.send(Server.deciding.put_back(Seen.of(ticket)))
+    expect retime(manager, bottle_id(manager, "B4"), "2027-01-09", "09:01") fails e
+      and e.message.contains("new label")
+  })
+}
+
+test "a test that the first release started keeps its limit when its bottle is found older"
+    with scenarios {
+  play_upgraded(manager => {
+    edit_method(manager, manager.send(Server.methods.list())[0].id, it => it.max_age_hours = 72)
+    expect not request_from(manager, "B3").was_started_late
+    retime(manager, bottle_id(manager, "B3"), "2027-01-07", "13:00")
+    shown = request_from(manager, "B3")
+    expect shown.was_started_late and shown.max_age_hours == 48
+    expect shown.age_at_start.map(age => age.round_down(1m)) == 48h + 55m
+  })
+}
