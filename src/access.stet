@@ -60,6 +60,7 @@ pub fn bottle(db: State, id: Str) -> Bottle {
 pub fn requests(db: State, user: User) -> List<(Text, Request)> {
   claim user.role >= 1 or result.all(((_, request)) => request.ask.asker_id == user.id)
   claim every (id, _) in result { may_see(db, user, id) }
+  claim every (id, request) in result { db.requests.row(id) == request }
 
   if roles.is_in_lab(user.role) { return db.requests.all().to_list() }
   db.requests.all_with_key(it => it.asker, user.id).to_list()
@@ -68,6 +69,7 @@ pub fn requests(db: State, user: User) -> List<(Text, Request)> {
 pub fn open_requests(db: State, user: User) -> List<(Text, Request)> {
   claim user.role >= 1 or result.all(((_, request)) => request.ask.asker_id == user.id)
   claim every (id, _) in result { may_see(db, user, id) }
+  claim every (id, request) in result { db.requests.row(id) == request }
 
   if roles.is_in_lab(user.role) { return db.requests.all_by(it => it.open).to_list() }
   requests(db, user).filter(((_, request)) => request.stage.is_open())

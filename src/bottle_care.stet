@@ -24,6 +24,10 @@ pub data BottlePage {
 }
 
 export query one(_: Staff, db: State, now: Now, id: Text) -> BottlePage {
+  claim if succeeds {
+    every row in result.requests { requests.is_true(db, row) }
+  }
+
   bottle = access.bottle(db, id)
   served = db.requests.all_with_key(it => it.bottle, id)
   BottlePage {

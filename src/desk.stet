@@ -41,9 +41,18 @@ export query mine(user: User, db: State, now: Now) -> Desk {
     every shown in desk.waiting + desk.in_lab + desk.answered { access.may_see(db, user, shown.id) }
   }
 
+  claim if succeeds {
+    match result {
+      :plant(desk) => are_true(db, desk.waiting + desk.in_lab + desk.answered)
+      :lab(desk) => are_true(db, desk.to_start + desk.running)
+        and every card in desk.to_decide { requests.is_true(db, card.request) }
+    }
+  }
+
   open = by_deadline(
     access.open_requests(db, user).map(((id, request)) => requests.shown(db, id, request, now))
   )
+  prove are_true(db, open)
   if roles.is_in_lab(user.role) { return :lab(lab_desk(db, open, now)) }
   :plant(PlantDesk {
     waiting: open.filter(it => it.status is :waiting),
@@ -52,7 +61,14 @@ export query mine(user: User, db: State, now: Now) -> Desk {
   })
 }
 
+spec fn are_true(db: State, rows: [ShownRequest]) -> Bool {
+  every row in rows { requests.is_true(db, row) }
+}
+
 fn lab_desk(db: State, open: [ShownRequest], now: Moment) -> LabDesk {
+  claim every row in result.to_start + result.running { open.has(row) }
+  claim every card in result.to_decide { open.has(card.request) }
+
   urgent_first = open.filter(it => it.status is :waiting).sorted_by(it => not it.is_urgent)
   LabDesk {
     to_decide: urgent_first.map(request => Undecided {
@@ -94,7 +110,9 @@ fn by_deadline(open: [ShownRequest]) -> List<ShownRequest> {
 
 // The newest answer comes first, however long ago it was asked for.
 fn latest_answers(db: State, user: User, now: Moment) -> List<ShownRequest> {
-  claim every shown in result { access.may_see(db, user, shown.id) }
+  claim every shown in result {
+    access.may_see(db, user, shown.id) and requests.is_true(db, shown)
+  }
 
   var closed = access.requests(db, user).filter(((_, request)) => not request.stage.is_open())
   closed.sort_by(((id, _)) => now - history.last_change(db, id))

@@ -12,7 +12,12 @@ pub type Name = Text
 pub type Caption = Text where it.char_count() <= 120, "Keep this to 120 characters."
 
 // A place in the plant where water is sampled. Its first edit sets `original_name` (see Ask).
-pub data Point { name: Name, description: Caption, is_retired: Bool = false, original_name: Name? = none }
+pub data Point {
+  name: Name,
+  description: Caption,
+  is_retired: Bool = false,
+  original_name: Name? = none,
+}
 
 pub type Hours = Int where 1 <= it <= 8_760, "Enter a whole number of hours, from 1 to 8,760."
 pub type Unit = Text where it.char_count() <= 20, "Keep the unit to 20 characters."

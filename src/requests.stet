@@ -53,7 +53,7 @@ pub ShownRequest is fields.Fields
 
 pub fn shown(db: State, id: Str, request: Request, now: Moment) -> ShownRequest {
   claim result.id == id
-  claim is_true_to(db, result, request)
+  claim if db.requests.row(id) == request { is_true(db, result) }
 
   Request { ask, stage } = request
   (method, names) = (db.method(ask.method_id), db.names_on(ask))
@@ -80,8 +80,9 @@ pub fn shown(db: State, id: Str, request: Request, now: Moment) -> ShownRequest 
 }
 
 // It has the names that it was asked under, and the warning just if it should.
-pub spec fn is_true_to(db: State, row: ShownRequest, request: Request) -> Bool {
-  db.names_of(request.ask) is some(names)
+pub spec fn is_true(db: State, row: ShownRequest) -> Bool {
+  db.requests.row(row.id) is some(request)
+    and db.names_of(request.ask) is some(names)
     and (row.method, row.point) == (names.method, names.point)
     and row.was_started_late == was_too_old(db, request)
 }
@@ -124,7 +125,7 @@ fn status_of(progress: Progress) -> Status {
 
 export query list(user: User, db: State, now: Now, query: Query) -> ServerPage<ShownRequest> {
   claim if succeeds {
-    every row in result.rows { access.may_see(db, user, row.id) }
+    every row in result.rows { access.may_see(db, user, row.id) and is_true(db, row) }
   }
 
   (words, statuses) = (lists.search_words(query), lists.filter_values(query, "status"))
@@ -142,6 +143,7 @@ export query list(user: User, db: State, now: Now, query: Query) -> ServerPage<S
   }
 
   prove every row in found { access.may_see(db, user, row.id) }
+  prove every row in found { is_true(db, row) }
   if order.is_descending { found.reverse() }
   query.page_of(found)
 }
@@ -187,6 +189,7 @@ export query one(user: User, db: State, now: Now, id: Text) -> RequestPage {
   claim succeeds == access.may_see(db, user, id)
   claim if succeeds { result.ticket.id == id and is_current(db, result.ticket) }
   claim if succeeds { result.ticket.unit == result.request.unit }
+  claim if succeeds { result.request.id == id and is_true(db, result.request) }
 
   // The latest start that's shown is the one that starting goes by.
   claim if succeeds and db.stage_of(id) is some(:accepted(portion)) {
