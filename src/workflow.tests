@@ -2,9 +2,10 @@
 // calls none of the server's code. So a step that's wrongly refused is found too.
 import calls { Edit, Seen }
 import server/scenarios { kill, wait }
+import ./account { signed_in }
 import ./bottle_care
 import ./deciding
-import ./lab { Lab, open_lab }
+import ./lab { Lab, edit_method, monday, open_lab, retime }
 import ./main { play }
 import ./methods
 import ./requests { Status }
@@ -13,6 +14,7 @@ import ./testing
 // With so few of each, the steps often meet.
 type Pick = Int where 0 <= it <= 2
 type Hundreds = Int where 0 <= it <= 8
+type Hour = Int where 0 <= it <= 16
 
 type Step =
   | advance(request: Pick, bottle: Pick)  // accepts, starts, reports or asks again, as is due
@@ -22,6 +24,9 @@ type Step =
   | measure(bottle: Pick, left: Hundreds)
   | discard(bottle: Pick)
   | resize(request: Pick, volume: Hundreds)
+  | retime(bottle: Pick, hour: Hour)  // to half past that hour
+  | set_limit(request: Pick, hours: Hour, is_manager: Bool)
+  | rename(request: Pick)
   | pass_three_hours
   | crash
 
@@ -30,21 +35,29 @@ type Steps = List<(Step, Pick, Pick)> where it.size <= 12
 
 data Jar {
   id: Text,
+  hour: Int,
   age: Duration,
   kept: Int,
   left: Int,
   used: Int = 0,
   is_discarded: Bool = false,
+  was_promised: Bool = false,
 }
 
-// Each is for a different test. `jar` only counts once it's accepted.
+data Start { sample_age: Duration, limit: Duration }
+
+// Each is for a different test. `jar` only counts once it's accepted. `name` and `limit` are the
+// test's, as they are now.
 data Job {
   id: Text,
   method_id: Text,
+  name: Text,
+  asked_as: Text,
   volume: Int,
   limit: Duration,
   status: Status = :waiting,
   jar: Int = 0,
+  began: Start? = none,
 }
 
 data Model { jars: List<Jar>, jobs: List<Job> }
@@ -82,13 +95,17 @@ fn Model.advance(edit self, lab: Lab, request: Int, jar: Int) {
       (bottle_id, is_allowed) = (copy @jars[jar].id, @suits(job, jar))
       if @jars[jar].is_discarded { return }  // It isn't offered, as `compare` has seen.
       expect_verdict(is_allowed, () => lab.accept(job.id, bottle_id))
-      if is_allowed { job = Job { ..job, status: :accepted, jar } }
+      if is_allowed {
+        job = Job { ..job, status: :accepted, jar }
+        @jars[jar].was_promised = true
+      }
     }
     :accepted => {
       is_allowed = @is_fresh(job, job.jar)
       expect_verdict(is_allowed, () => lab.start(job.id))
       if is_allowed {
         job.status = :running
+        job.began = Start { sample_age: @jars[job.jar].age, limit: job.limit }
         @jars[job.jar].left -= job.volume
         @jars[job.jar].used += job.volume
       }
@@ -97,7 +114,13 @@ fn Model.advance(edit self, lab: Lab, request: Int, jar: Int) {
       lab.report(job.id, "1")
       job.status = :reported
     }
-    else => job = Job { ..job, id: lab.ask(lab.mei, job.method_id), status: :waiting }
+    else => job = Job {
+      ..job,
+      id: lab.ask(lab.mei, job.method_id),
+      asked_as: job.name,
+      status: :waiting,
+      began: none,
+    }
   }
 
   @jobs[request] = job
@@ -138,6 +161,32 @@ fn Model.resize(edit self, lab: Lab, request: Int, volume: Int) {
   if is_allowed { @jobs[request].volume = volume }
 }
 
+fn Model.correct_time(edit self, lab: Lab, jar: Int, hour: Int) {
+  was = copy @jars[jar]
+  is_allowed =
+    hour == was.hour or (not was.is_discarded and (hour < was.hour or not was.was_promised))
+  expect_verdict(is_allowed, () => retime(lab.mei, was.id, monday, "{hour.zero_pad(2)}:30"))
+  if not is_allowed { return }
+
+  older_by = 1h * (was.hour - hour)
+  @jars[jar] = Jar { ..was, hour, age: was.age + older_by }
+  for edit job in @jobs {
+    if job.jar == jar and edit job.began is some(start) { start.sample_age += older_by }
+  }
+}
+
+// Every test has been asked for.
+fn Model.set_limit(edit self, lab: Lab, request: Int, hours: Int, is_manager: Bool) {
+  (job, person) = (copy @jobs[request], if is_manager { signed_in("admin") } else { copy lab.mei })
+  if is_manager or 1h * hours <= job.limit {
+    edit_method(person, job.method_id, it => it.max_age_hours = hours)
+    @jobs[request].limit = 1h * hours
+  } else {
+    expect edit_method(person, job.method_id, it => it.max_age_hours = hours) fails e
+      and e.kind is :forbidden
+  }
+}
+
 fn Model.take_step(edit self, lab: Lab, step: Step) {
   match step {
     :advance(request, jar) => @advance(lab, request, jar)
@@ -147,6 +196,12 @@ fn Model.take_step(edit self, lab: Lab, step: Step) {
     :measure(jar, left) => @set_left(lab, jar, left * 100, false)
     :discard(jar) => @set_left(lab, jar, 0, true)
     :resize(request, volume) => @resize(lab, request, max(1, volume * 100))
+    :retime(jar, hour) => @correct_time(lab, jar, hour)
+    :set_limit(request, hours, is_manager) => @set_limit(lab, request, hours + 1, is_manager)
+    :rename(request) => {
+      @jobs[request].name += "*"
+      edit_method(lab.mei, @jobs[request].method_id, it => it.name = @jobs[request].name)
+    }
     :pass_three_hours => {
       wait(3h)
       for edit jar in @jars { jar.age += 3h }
@@ -167,6 +222,10 @@ fn Model.compare(self, lab: Lab) {
     shown = lab.mei.send(Server.requests.one(job.id)).request
     is_missed = job.status is :accepted and not @is_fresh(job, job.jar)
     expect shown.status == if is_missed { Status.missed } else { job.status }
+    expect shown.method == job.asked_as
+    expect 1h * shown.max_age_hours == (job.began?.limit else job.limit)
+    expect shown.age_at_start.map(age => age.round_down(30m)) == job.began?.sample_age
+    expect shown.was_started_late == (job.began is some(start) and start.sample_age > start.limit)
     if job.status is not :waiting { continue }
 
     expect (shown.progress is :waiting(:possible(_))) == @has_jar(job)
@@ -182,18 +241,22 @@ fn Model.compare(self, lab: Lab) {
   }
 }
 
+fn new_job(lab: Lab, method_id: Str, name: Str, volume: Int, limit: Duration) -> Job {
+  Job { id: lab.ask(lab.mei, method_id), method_id, name, asked_as: name, volume, limit }
+}
+
 // It's 17:00. No age is near a limit, so the seconds that the calls take don't matter.
 fn new_model(lab: Lab) -> Model {
   Model {
     jars: [
-      Jar { id: lab.log("A", 600, clock: "16:30"), age: 30m, kept: 600, left: 600 },
-      Jar { id: lab.log("B", 200, clock: "10:30"), age: 6h + 30m, kept: 200, left: 200 },
-      Jar { id: lab.log("C", 300, clock: "07:30"), age: 9h + 30m, kept: 300, left: 300 },
+      Jar { id: lab.log("A", 600, clock: "16:30"), hour: 16, age: 30m, kept: 600, left: 600 },
+      Jar { id: lab.log("B", 200, clock: "10:30"), hour: 10, age: 6h + 30m, kept: 200, left: 200 },
+      Jar { id: lab.log("C", 300, clock: "07:30"), hour: 7, age: 9h + 30m, kept: 300, left: 300 },
     ],
     jobs: [
-      Job { id: lab.ask(lab.mei, lab.coli), method_id: lab.coli, volume: 100, limit: 8h },
-      Job { id: lab.ask(lab.mei, lab.nitrate), method_id: lab.nitrate, volume: 200, limit: 48h },
-      Job { id: lab.ask(lab.mei, lab.ndma), method_id: lab.ndma, volume: 500, limit: 168h },
+      new_job(lab, lab.coli, "E. coli", 100, 8h),
+      new_job(lab, lab.nitrate, "Nitrate", 200, 48h),
+      new_job(lab, lab.ndma, "NDMA", 500, 168h),
     ],
   }
 }
