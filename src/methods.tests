@@ -34,8 +34,10 @@ test "a chemist adds a test, is told of mistakes, and changes its limit" with sc
     tab.click("Edit Nitrate")
     tab.type("Maximum sample age (hours)", "24")
     tab.click("Save")
-    expect tab.texts(css("tbody td")).filter(text => text != "")
-      == ["NDMA", "1,000 mL", "7 days", "ng/L", "Nitrate", "100 mL", "24 hours", "mg/L"]
+    expect tab.texts(css("tbody td")).filter(text => text != "") == [
+      "NDMA", "1,000 mL", "7 days", "ng/L", "History", "Nitrate", "100 mL", "24 hours", "mg/L",
+      "History",
+    ]
   })
 }
 

@@ -15,7 +15,8 @@ view MethodsScreen() at "/tests" in Shell {
     data_table.column("details.volume", "Volume needed"),
     data_table.column("details.max_age_hours", "Maximum sample age"),
     data_table.column("details.unit", "Result unit"),
-    data_table.actions_column("History and editing"),
+    data_table.column("history", "Changes", has_data: false),
+    data_table.actions_column("Edit"),
   ]
   live table = data_table.table(@methods, row => row.id, @columns, default_sort: "details.name")
   var is_adding = false
@@ -36,10 +37,8 @@ view MethodsScreen() at "/tests" in Shell {
         }
         "details.volume" => "{milliliters(row.details.volume)}"
         "details.max_age_hours" => "{age_limit(row.details.max_age_hours)}"
-        "actions" => {
-          <HistoryButton name={row.details.name} on.click={@history_id = copy row.id}/>
-          <EditButton name={row.details.name} on.click={@edited_id = copy row.id}/>
-        }
+        "history" => <HistoryButton name={row.details.name} on.click={@history_id = copy row.id}/>
+        "actions" => <EditButton name={row.details.name} on.click={@edited_id = copy row.id}/>
         else => "{row.details.unit}"
       }
     }

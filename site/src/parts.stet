@@ -39,9 +39,7 @@ pub view EditButton(name: Str, ...button) {
 }
 
 pub view HistoryButton(name: Str, ...button) {
-  <button class="ghost icon small" aria-label="History of {name}" ...>
-    <Icon name={icons.history}/>
-  </button>
+  <button class="link" aria-label="History of {name}" ...>"History"</button>
 }
 
 // A table's cell, with a smaller line below.

@@ -12,7 +12,8 @@ view PointsScreen() at "/points" in Shell {
   live columns = [
     data_table.column("details.name", "Sampling point"),
     data_table.column("details.description", "Where it is", cell_class: "wrap"),
-    data_table.actions_column("History and editing"),
+    data_table.column("history", "Changes", has_data: false),
+    data_table.actions_column("Edit"),
   ]
   live table = data_table.table(@points, row => row.id, @columns, default_sort: "details.name")
   var is_adding = false
@@ -35,10 +36,8 @@ view PointsScreen() at "/points" in Shell {
           <strong>{row.details.name}</strong>
           if row.details.is_retired { <span class="badge">"Retired"</span> }
         }
-        "actions" => {
-          <HistoryButton name={row.details.name} on.click={@history_id = copy row.id}/>
-          <EditButton name={row.details.name} on.click={@edited_id = copy row.id}/>
-        }
+        "history" => <HistoryButton name={row.details.name} on.click={@history_id = copy row.id}/>
+        "actions" => <EditButton name={row.details.name} on.click={@edited_id = copy row.id}/>
         else => "{row.details.description}"
       }
     }
