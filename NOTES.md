@@ -52,9 +52,10 @@ The record:
 - A chemist can cancel someone else's request, as when a run fails, but has to say why.
 - A result can be corrected, and the history keeps the earlier value.
 - A chemist records a spill, or water taken for routine work, by measuring what's left. That's refused if it's less than is promised, until enough requests are returned to waiting or declined. A promised bottle can't be discarded either.
+- A bottle from the first release counts as once promised if any of its water was promised or used at the upgrade. Its tests and points have no history from before then.
 - A bottle's logged volume can't be corrected while it has a measured loss, which has to be taken back by measuring it again. Measuring a discarded bottle brings it back.
 - A result keeps the unit that it was reported in.
 - An earlier collection time gives an accepted request an earlier deadline, which it may have missed. The form says that it can't be undone.
-- A test that began late has its warning while it's running, and if it's canceled too. Ages are shown in whole minutes, rounded down, so one that reads just as its limit may be seconds over and have the warning.
+- A test that began late has its warning while it's running, and if it's canceled too. An age is shown rounded down, so one that reads the same as its limit may be a little over and have the warning.
 - On the laboratory's desk, urgent requests are decided first, and otherwise the nearest deadline comes first. An operator's desk has their six latest answers, and one counts as new when its result or its sample's time is corrected. Nobody is mailed about a request.
 - A decision made on a screen that's out of date is refused, and can be made again. For accepting, that's when the volume, the deadline or the warning has changed. For measuring or discarding, it's when what's left has changed, or how many waiting requests it would suit. For any other decision, it's any change to the request, or to the unit that its result would be in.

@@ -95,6 +95,8 @@ export mutation correct(
   )
   if collected_at != was.collected_at {
     age_its_requests(edit db, edit tx, id, was, bottle)
+
+    // These carry its claim to the rules on history and on limits, in state.stet.
     prove history.size(db, id) > history.size(old db, id)
     prove every any_id: Text {
       identical(db.requests.row(any_id), (old db).requests.row(any_id))
