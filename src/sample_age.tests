@@ -13,7 +13,7 @@ import ./lab {
 }
 import ./main { play }
 import ./people { invited }
-import ./requests
+import ./requests { Status }
 import ./testing
 
 test "a missed test can't be started by making its bottle younger" with scenarios {
@@ -169,8 +169,7 @@ test "a used bottle that's been made older keeps that time, its day and its poin
   })
 }
 
-test "a start that races a correction is refused, or else has the warning"
-    with scenarios, test_tabs {
+test "a start that races a correction is refused, or else has the warning" with scenarios {
   play(() => {
     Bench { lab, raj, bottle, chlorine, .. } = set_the_bench()
     was = lab.mei.send(Server.bottle_care.one(bottle)).details
@@ -182,10 +181,9 @@ test "a start that races a correction is refused, or else has the warning"
     simulate(only: [], () => {
       [starting, correcting] = tasks.map_index(2, i => steps[i].send().status()) else never
       expect correcting == 200 and starting < 500
-      tab = raj.open_tab("/requests/{chlorine}")
-      expect tab.texts(css(".title-row .badge"))
-        == [if starting == 200 { "Running" } else { "Missed" }]
-      expect tab.is_visible(warning) == (starting == 200)
+      shown = raj.send(Server.requests.one(chlorine)).request
+      expect shown.status == if starting == 200 { Status.running } else { :missed }
+      expect shown.was_started_late == (starting == 200)
     })
   })
 }
