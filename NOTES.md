@@ -1,15 +1,14 @@
 # Notes
 
 ## Open questions
-- **Does the kind of bottle matter?** The brief names only freshness and volume, so the app doesn't know about preservatives or sterile bottles. It suggests a bottle, and the chemist may choose another.
-- **Should a discarded bottle's time be open to correction?** No detail of one is. So to flag its results, a chemist brings it back by measuring it as 0 mL, corrects it and discards it again.
+- **How far does "in turn" go in a bottle's warnings?** It's followed to the end. If Ammonia shares a kind with TOC, and TOC another with Lead, then taking Ammonia's water can warn of Lead too. Stopping after one step could hide a shortage.
 
 ## Rules that must always hold
 Who may do what:
 - Nobody gets in without an invitation.
 - An **operator** asks for tests, and sees and cancels only their own requests. They can see which tests the kept water could answer, but can't open or change the bottle log.
-- A **chemist** does all that too, sees every request, and keeps the bottles, the tests, the sampling points and the bench notes. Only the laboratory accepts, declines, starts or reports on a request. A chemist can invite and disable operators.
-- The **lab manager** is a chemist who also gives out roles. Once a test has had any request, only the manager may lengthen its age limit. Any chemist may shorten it.
+- A **chemist** does all that too, sees every request, and keeps the bottles, the kinds of bottle, the tests, the sampling points and the bench notes. Only the laboratory accepts, declines, starts or reports on a request. A chemist can invite and disable operators.
+- The **lab manager** is a chemist who also gives out roles. Once a test has had any request, only the manager may add a kind of bottle to it or lengthen any of its limits. Any chemist may shorten a limit, or remove a kind.
 - Bench notes are the whole laboratory's. No operator is ever shown one, or told that there is one.
 
 Water and time:
@@ -18,9 +17,11 @@ Water and time:
 - A request is only given water from the sampling point and the day that it asked about, and just as much as its test needs.
 - A test takes all its water from one bottle. Each request takes its own, even if another asks for the same test on the same water.
 - A test starts with the volume that it needs at that moment, so its volume can't be changed while it has accepted requests.
-- No test is accepted or started on a sample that's past that test's age limit, by the time that's logged then. A bottle can't have been collected in the future.
-- A bottle that has ever been promised is never made to look fresher, whoever asks. If it was logged as too old, it's discarded and logged again under a new label.
-- A discarded bottle is empty.
+- Each bottle has one kind. A test takes at least one kind and none twice, each with its own age limit. In every rule, a test's limit is the one for that bottle's kind.
+- A kind can't be removed from a test that has an accepted request on such a bottle, even a missed one.
+- No test is accepted or started from a kind of bottle that it doesn't take, or past that kind's limit, by the time that's logged then, even when two people act at once. A bottle can't have been collected in the future.
+- A bottle that has ever been promised keeps its kind, and is never made to look fresher, whoever asks. If it was logged as the wrong kind or as too old, it's discarded and logged again under a new label.
+- A discarded bottle is empty. Its time can be corrected to an earlier one on the same day, and its other details stay fixed.
 - Canceling gives the water back only if the test hadn't begun. Water that's been used never comes back.
 - Nobody accepts a request without being shown which other requests that would leave short.
 
@@ -29,22 +30,29 @@ The record:
 - Nobody changes who asked for a test, or their question, or which test, point and day it's for. A declined or canceled request stays so.
 - A request keeps the names of the test and the point that it was asked under, wherever it's shown, searched or sorted. A renamed test or point is still the same one for every other rule.
 - While any of a bottle is promised, and once any has been used, nobody changes its point or its day. Its time can be corrected to an earlier one on that day.
-- A test that has begun keeps its start time, its volume and the limit that it began with. Its sample's age goes by the corrected time.
+- A test that has begun keeps its start time, its volume, and the limit and the kind's name that it began with. No later change to a test or a kind alters those, or its warning. Its sample's age goes by the corrected time.
 - A result from a sample that was past its limit, by the corrected time, is never shown without "Started past the sample's age limit". Exactly at the limit is in time.
 - Each change to a request or a bottle adds a line to its history, which says who made it and when. A bottle's new time also adds one, with both times, to each request that holds or has used its water.
-- Adding a test or a sampling point, or changing anything about one, adds a line to its history, which says who, when, and from what to what. The laboratory can read that, and operators can't.
+- Adding a test, a sampling point or a kind of bottle, or changing anything about one, adds a line to its history, which says who, when, and from what to what. A test's names each kind that was added, removed or changed, with the limits. The laboratory can read that, and operators can't.
 - History and bench notes are only ever added to.
 
 ## Other rules
 - Every day and time is Singapore's, whatever the device's clock or zone says.
 - A sampling point or a test can be retired, but not removed. It then takes no new bottles or requests, and those that it has go on.
-- A bottle is shown under its point's present name.
+- A kind of bottle can be retired, but not removed. It then can't be given to a bottle or added to a test, and those that have it go on.
+- A new laboratory starts with one ordinary kind, General. In data from before there were kinds, every bottle is General, every test takes it with the limit that it had, and every test that had begun reads General. Its history starts with its first change.
+- A bottle is shown under the present names of its point and its kind, and the log's search finds both.
+- The form that logs a bottle preselects a kind only if there's just one to choose. So does the form that adds a test.
+- A bottle of a kind that the test doesn't take is offered last, freshest first, as "Wrong kind of bottle" and with no start time. It never counts as water for that test. If the point and day has only such bottles, the test says "No bottle of the right kind".
+- The Ask screen, the list of tests and a request with no bottle show each of the test's kinds with its limit, in order of name. A request that holds or has used water shows its bottle's kind, limit and collection time, to the operator too.
 - Volumes are whole milliliters, up to 50 liters. Age limits are whole hours, up to a year.
 - A search of over 2,000 bytes is refused.
-- No two bottles have the same label, even once one is discarded.
+- No two bottles have the same label, even once one is discarded. No two kinds have the same name, even once one is retired.
 - A request's day can't be in the future, or over a year ago. It's taken even if no bottle would do, since one may yet be logged.
 - Nobody can ask for the same test on the same point and day while their last such request is open. Otherwise a person may have any number open.
-- The suggested bottle is the suitable one that leaves the fewest other requests short, then the fewest that may not fit together, then the freshest, then the emptiest. A warning doesn't stop a chemist, who can accept anyway.
+- The suggested bottle is the suitable one that leaves the fewest other requests short, then the fewest that may not fit together, then has the latest start time, then is the emptiest. A warning doesn't stop a chemist, who can accept anyway.
+- A waiting request's deadline is the latest start time of any bottle that would do.
+- A bottle's warnings consider only the other waiting requests that take its kind and, in turn, those that share a kind with them.
 - A chemist is also warned if the other requests would each fit but may not fit together. With several bottles, that warning can be needless.
 - A chemist can return an accepted request to waiting, or decline it, and its water is then free again. Declining takes a reason, which the operator reads.
 - A new age limit applies at once to every request that hasn't been started, so a longer one can revive a missed request.
