@@ -1,9 +1,9 @@
-// Starts on a data folder that the first release wrote, on 9 January 2027. It has two requests for
-// Nitrate (48 hours) at RO permeate. One was reported from B3, which was logged at 20:00 on the 7th
-// and was 41 h 55 min old. The other was accepted from B4, which was logged at 09:00 on the 9th.
+// Starts on data folders that earlier releases wrote. Each has two requests for Nitrate (48 hours)
+// at RO permeate. One was reported from B3, and the other was accepted from B4.
 import calls { Seen }
 import extra/data_table { Query }
 import server/scenarios { TestClient, anonymous, checkpoint, kill, start }
+import ../share/singapore
 import ./account { mailed_code, signed_in }
 import ./bottles
 import ./deciding
@@ -13,7 +13,10 @@ import ./methods
 import ./points
 import ./requests { ShownRequest }
 import ./reset
+import ./testing
 
+// The first release wrote these on 9 January 2027. B3 was logged at 20:00 on the 7th and was
+// 41 h 55 min old, and B4 was logged at 09:00 on the 9th.
 const first_file: [u8] = embed "../test/first-release/state.0"
 const second_file: [u8] = embed "../test/first-release/state.1"
 
@@ -74,5 +77,30 @@ test "a test that the first release started keeps its limit when its bottle is f
     shown = request_from(manager, "B3")
     expect shown.was_started_late and shown.max_age_hours == 48
     expect shown.age_at_start.map(age => age.round_down(1m)) == 48h + 55m
+  })
+}
+
+// The second release wrote these in a scene, at 12:00 on 1 March 2027. B3 was logged at 06:00 that
+// day, and B4 at 09:00. B5 was never promised. Mei is a chemist, and Raj asked for both tests.
+const second_release_0: [u8] = embed "../test/second-release/state.0"
+const second_release_1: [u8] = embed "../test/second-release/state.1"
+
+fn play_second_release(scene: fn(TestClient)) {
+  files: [(Str, [u8])] = [("data/state.0", second_release_0), ("data/state.1", second_release_1)]
+  play_on(files, () => {
+    // The folder remembers each call's key for a day, and this scene would make the same keys.
+    scenarios.wait(24h)
+    scene(signed_in("mei"))
+  })
+}
+
+test "a request that the second release accepted keeps its deadline, and can be started"
+    with scenarios {
+  play_second_release(mei => {
+    page = mei.send(Server.requests.one(request_from(mei, "B4").id))
+    expect page.request.progress is :accepted(deadline)
+      and singapore.moment_text(deadline.at) == "Wed 3 Mar, 09:00"
+    mei.send(Server.testing.start(Seen.of(page.ticket)))
+    expect request_from(mei, "B4").status is :running
   })
 }
