@@ -65,13 +65,21 @@ export mutation correct(
       and (lost_from(db, id) == 0 or left_in(db, id) == left_in(old db, id))
   }
 
-  // However much of a kept bottle is promised or used, it can be found to be older.
+  // However much of a bottle is promised, used or discarded, it can be found to be older.
   claim if is_only_older(old db, id, change, (old tx).now) { succeeds }
+
+  // That's all that can change in a discarded one.
+  claim if succeeds and (old db).bottles.row(id) is some(discarded) and discarded.is_discarded {
+    db.bottles.row(id) is some(saved)
+      and saved == Bottle { ..discarded, collected_at: saved.collected_at }
+      and saved.collected_at <= discarded.collected_at
+      and saved.day() == discarded.day()
+  }
 
   was = access.bottle(db, id)
   details = change.over(details_of(was))
   if details == details_of(was) { return details }
-  if was.is_discarded { fail calls.invalid("Bottle {was.label} has been discarded.") }
+  if was.is_discarded { check_is_only_earlier(was, details) }
   bottles.check_label_is_free(db, id, details.label)
   if details.point_id != was.point_id { _ = access.active_point(db, details.point_id) }
 
@@ -79,6 +87,7 @@ export mutation correct(
   check_origin(was, details.point_id, collected_at)
   contents = with_kept(was, details.volume)
   bottle = Bottle {
+    ..was,
     label: details.label,
     point_id: details.point_id,
     collected_at,
@@ -112,6 +121,16 @@ export mutation correct(
   }
 
   details
+}
+
+fn check_is_only_earlier(discarded: Bottle, details: BottleDetails) {
+  retimed = BottleDetails { ..details_of(discarded), time_of_day: details.time_of_day }
+  if details != retimed
+      or singapore.moment_at(details.day, details.time_of_day) > discarded.collected_at {
+    fail calls.invalid(
+      "Bottle {discarded.label} has been discarded. Only its time can be corrected, to an earlier one on the same day."
+    )
+  }
 }
 
 fn check_origin(was: Bottle, point_id: Str, collected_at: Moment) {
@@ -170,7 +189,6 @@ spec fn is_left_alone(before: State, after: State, id: Str) -> Bool {
 // The form is up to date, and all that it changes is the time of day, to an earlier one.
 spec fn is_only_older(db: State, id: Str, change: Edit<BottleDetails>, now: Moment) -> Bool {
   db.bottles.row(id) is some(bottle)
-    and not bottle.is_discarded
     and bottle.day().year >= 2000
     and any time_of_day: time.TimeOfDay {
       singapore.moment_at(bottle.day(), time_of_day) < bottle.collected_at <= now

@@ -201,7 +201,30 @@ test "a discarded bottle keeps its label, and isn't brought back by a correction
     expect lab.log("a", 600) fails e and e.message == "Another bottle has that label."
     reshelved = Edit.of(was, BottleDetails { ..was, shelf: "Fridge 2" })
     expect lab.mei.send(Server.bottle_care.correct(bottle, reshelved)) fails e
-      and e.message == "Bottle A has been discarded."
+      and e.message == only_earlier
+  })
+}
+
+const only_earlier =
+  "Bottle A has been discarded. Only its time can be corrected, to an earlier one on the same day."
+
+test "a discarded bottle only takes an earlier time on its own day, even if it was never promised"
+    with scenarios {
+  play(() => {
+    lab = open_lab()
+    bottle = lab.log("A", 600)
+    was = lab.mei.send(Server.bottle_care.one(bottle)).details
+    lab.mei.send(Server.bottle_care.discard(Seen.of([lab.mark(bottle)])))
+    earlier = bottle_details("A", lab.permeate, monday, "11:59:59.999", 600)
+    for varied in variations(lab, was) + [BottleDetails { ..earlier, label: "B" }] {
+      expect lab.mei.send(Server.bottle_care.correct(bottle, Edit.of(was, varied))) fails e
+        and e.message == only_earlier
+    }
+
+    _ = lab.mei.send(Server.bottle_care.correct(bottle, Edit.of(was, earlier)))
+    page = lab.mei.send(Server.bottle_care.one(bottle))
+    expect page.details == earlier and page.listed.bottle.is_discarded
+    expect lab.level(bottle) == (0, 0, 0)
   })
 }
 

@@ -245,7 +245,7 @@ test "only a new time, and only for a request that has the bottle's water, adds 
   })
 }
 
-test "a bottle that's been discarded is brought back empty to be corrected, and its old result resurfaces"
+test "a discarded bottle is corrected to an earlier time, and its old result resurfaces"
     with scenarios, test_tabs {
   play(() => {
     Bench { lab, raj, bottle, chlorine, .. } = set_the_bench()
@@ -258,10 +258,12 @@ test "a bottle that's been discarded is brought back empty to be corrected, and 
     tab = raj.open_tab("/")
     expect not tab.is_visible("E. coli")
 
-    expect retime(lab.mei, bottle, tuesday, "04:00") fails e
-      and e.message == "Bottle B3 has been discarded."
-    lab.mei.send(Server.bottle_care.measure(Seen.of(lab.mark(bottle)), 0, ""))
-    retime(lab.mei, bottle, tuesday, "04:00")
+    form = lab.mei.open_tab("/bottles/{bottle}")
+    form.click("Correct")
+    expect form.texts(css("dialog label")) == ["Time collected (Singapore)"]
+    form.type("Time collected (Singapore)", "04:00")
+    form.click("Save")
+    expect form.is_visible("Discarded") and lab.level(bottle) == (0, 0, 200)
     tab.reload()
     expect tab.texts(css(".request-card strong"))[0] == "E. coli" and tab.is_visible(warning)
   })

@@ -163,8 +163,7 @@ fn Model.resize(edit self, lab: Lab, request: Int, volume: Int) {
 
 fn Model.correct_time(edit self, lab: Lab, jar: Int, hour: Int) {
   was = copy @jars[jar]
-  is_allowed =
-    hour == was.hour or (not was.is_discarded and (hour < was.hour or not was.was_promised))
+  is_allowed = hour <= was.hour or not (was.is_discarded or was.was_promised)
   expect_verdict(is_allowed, () => retime(lab.mei, was.id, monday, "{hour.zero_pad(2)}:30"))
   if not is_allowed { return }
 

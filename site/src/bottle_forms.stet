@@ -54,6 +54,7 @@ pub view BottleEditor(
   id: Text,
   details: BottleDetails,
   was_ever_promised: Bool,
+  is_discarded: Bool,
   points: List<ListedPoint>,
   on.close,
 ) {
@@ -68,10 +69,22 @@ pub view BottleEditor(
         on.close()
       }
     >
-      <BottleFields
-        draft={edit @draft}
-        points={points.filter(it => not it.details.is_retired or it.id == details.point_id)}
-      />
+      if is_discarded {
+        <p class="muted">
+          "This bottle has been discarded. Only its time can be corrected, to an earlier one on the same day."
+        </p>
+        <Field
+          label="Time collected (Singapore)"
+          type="time"
+          value={edit @draft.time_of_day}
+          required
+        />
+      } else {
+        <BottleFields
+          draft={edit @draft}
+          points={points.filter(it => not it.details.is_retired or it.id == details.point_id)}
+        />
+      }
       if was_ever_promised {
         <p class="alert warning">
           "Water from this bottle has been promised, so its time can only be made earlier. That can't be undone."

@@ -35,6 +35,7 @@ view BottleScreen(id: Text) at "/bottles/{id}" in Shell {
     <div class="row">
       if @bottle.is_discarded {
         <button on.click={@open = :measure}>"It's still here"</button>
+        <button on.click={@open = :correct}>"Correct"</button>
       } else {
         <button on.click={@open = :measure}>"Measure"</button>
         <button on.click={@open = :correct}>"Correct"</button>
@@ -76,6 +77,7 @@ view BottleScreen(id: Text) at "/bottles/{id}" in Shell {
       id={id}
       details={@page.details}
       was_ever_promised={@page.was_ever_promised}
+      is_discarded={@bottle.is_discarded}
       points={@points}
       on.close={@open = none}
     />
