@@ -2,7 +2,7 @@
 import calls
 import server/backend { Staff, User }
 import server/private_rows
-import ./records { Bottle, Entry, Method, Point, Request }
+import ./records { Bottle, Entry, Kind, Method, Point, Request }
 import ./roles
 import ./state { State }
 
@@ -15,6 +15,10 @@ pub fn active_point(db: State, id: Str) -> Point {
   found = point(db, id)
   if found.is_retired { fail calls.invalid("{found.name} is no longer sampled.") }
   found
+}
+
+pub fn kind(db: State, id: Str) -> Kind {
+  db.find_kind(id) else fail calls.not_found("There's no such kind of bottle.")
 }
 
 pub fn method(db: State, id: Str) -> Method {

@@ -3,11 +3,13 @@ import server/scenarios { TestClient, anonymous }
 import server/two_worlds
 import ./account { joined, signed_in }
 import ./lab {
-  add_method, bottle_details, date, edit_method, edit_point, monday, open_lab, try_stale_decisions,
+  add_method, bottle_details, date, edit_kind, edit_method, edit_point, monday, open_lab,
+  try_stale_decisions,
 }
 import ./main { play }
 import ./people { invited }
 import ./points { PointDetails }
+import ./records { general_id }
 import ./bottles
 import ./asking
 import ./bottle_care
@@ -88,7 +90,8 @@ test "an operator can't tell what another's result is" with scenarios {
   })
 }
 
-test "an operator can't tell that a test or a point was changed and put back" with scenarios {
+test "an operator can't tell that a test, a point or a kind was changed and put back"
+    with scenarios {
   set_time_limit(5m)
   two_worlds.run(play, worlds => {
     (lab, raj, admin) = (open_lab(), invited("raj").0, signed_in("admin"))
@@ -101,6 +104,8 @@ test "an operator can't tell that a test or a point was changed and put back" wi
       for words in ["Train 2", ""] {
         edit_point(admin, lab.permeate, it => it.description = words)
       }
+
+      for name in ["Unsorted", "General"] { edit_kind(admin, general_id, it => it.name = name) }
 
       admin.post_call(Server.methods.changes(lab.nitrate))
     })
@@ -127,9 +132,9 @@ fn set_up_users(name: Str) -> Customer {
     people: [user],
     staff: [copy admin, copy chemist],  // They may see every user's data.
     staff_only: [
-      "/_calls/people/*", "/_calls/points/*", "/_calls/methods/*", "/_calls/bottles/*",
-      "/_calls/bottle_care/*", "/_calls/deciding/*", "/_calls/notes/*", "/_calls/testing/start",
-      "/_calls/testing/report",
+      "/_calls/people/*", "/_calls/points/*", "/_calls/kinds/*", "/_calls/methods/*",
+      "/_calls/bottles/*", "/_calls/bottle_care/*", "/_calls/deciding/*", "/_calls/notes/*",
+      "/_calls/testing/start", "/_calls/testing/report",
     ],
     refused: [(signed_out, "/_calls/account/me"), (chemist, only_for_managers)],
     leavers: [(leaver, admin.new_call(Server.people.set_disabled(leaver_id, true)))],

@@ -1,4 +1,4 @@
-// Who did what to each bottle, request, test and sampling point.
+// Who did what to each bottle, request, test, sampling point and kind of bottle.
 import server/backend { Tx }
 import ../share/wording { milliliters }
 import ./account

@@ -7,6 +7,7 @@ import ../share/singapore
 import ./bottles { BottleDetails, Mark }
 import ./deciding { Terms }
 import ./requests { Ticket }
+import ./kinds { KindDetails }
 import ./methods { MethodDetails }
 import ./people { invited }
 import ./points { PointDetails }
@@ -117,6 +118,17 @@ pub fn edit_point(chemist: TestClient, id: Str, change: fn(edit PointDetails)) {
   var edited = copy was
   change(edit edited)
   _ = chemist.send(Server.points.update(id, Edit.of(was, edited)))
+}
+
+pub fn add_kind(chemist: TestClient, name: Str) -> Text {
+  chemist.send(Server.kinds.add(KindDetails { name }))
+}
+
+pub fn edit_kind(chemist: TestClient, id: Str, change: fn(edit KindDetails)) {
+  was = (chemist.send(Server.kinds.list()).first_where(it => it.id == id) else never).details
+  var edited = copy was
+  change(edit edited)
+  _ = chemist.send(Server.kinds.update(id, Edit.of(was, edited)))
 }
 
 pub fn Lab.retire_method(self, id: Str) { edit_method(@mei, id, it => it.is_retired = true) }

@@ -19,6 +19,14 @@ pub data Point {
   original_name: Name? = none,
 }
 
+// A kind of bottle, such as sterile or acid-preserved.
+pub data Kind { name: Name, is_retired: Bool = false }
+
+// The kind that every laboratory starts with. Rows from before there were kinds are read as having
+// it, so neither of these can ever change.
+pub const general_id = "general"
+pub const general_name = "General"
+
 pub type Hours = Int where 1 <= it <= 8_760, "Enter a whole number of hours, from 1 to 8,760."
 pub type Unit = Text where it.char_count() <= 20, "Keep the unit to 20 characters."
 

@@ -8,6 +8,7 @@ import ./bottle_care
 import ./bottles
 import ./deciding
 import ./desk
+import ./kinds
 import ./methods
 import ./notes
 import ./people
@@ -32,6 +33,7 @@ pub fn add(edit router: backend.Router) {
   bottles.add_routes(edit router)
   deciding.add_routes(edit router)
   desk.add_routes(edit router)
+  kinds.add_routes(edit router)
   methods.add_routes(edit router)
   notes.add_routes(edit router)
   people.add_routes(edit router)

@@ -7,7 +7,10 @@ import server/private_rows { Private }
 import server/saved_state
 import server/store
 import ./names
-import ./records { Ask, Bottle, Entry, Method, Names, Point, Request, Stage, UserName }
+import ./records {
+  Ask, Bottle, Entry, Kind, Method, Names, Point, Request, Stage, UserName, general_id,
+  general_name,
+}
 import ./roles { Role }
 import ./rules
 
@@ -55,6 +58,7 @@ pub RequestIndexes is store.Indexes<Text, Request> {
 pub type State {
   pub names: store.Table<Text, UserName> = store.Table(),
   pub points: store.Table<Text, Point> = store.Table(),
+  pub kinds: store.Table<Text, Kind> = store.Table(),  // Read this with `find_kind` or `kind_ids`.
   pub methods: store.Table<Text, Method> = store.Table(),
   pub bottles: store.Table<Text, Bottle, store.InMemory, BottleIndexes> = store.Table(),
   pub requests: store.Table<Text, Request, store.InMemory, RequestIndexes> = store.Table(),
@@ -64,8 +68,21 @@ pub type State {
 
 pub State is store.Tables
 
+// General has no row until it's first edited, so a new laboratory and an upgraded one both have it
+// without anyone making a change.
+pub fn State.find_kind(self, id: Str) -> Kind? {
+  @kinds.get(id) else if id == general_id { Kind { name: general_name } } else { none }
+}
+
+pub fn State.kind_ids(self) -> List<Text> {
+  var ids = @kinds.all().keys()
+  if not @kinds.has(general_id) { ids.push(general_id) }
+  ids
+}
+
 // These are for an id that's in a saved row. Nothing is ever removed, so its row is there.
 pub fn State.point(self, id: Str) -> Point { @points.get(id) else panic("a point is missing") }
+pub fn State.kind(self, id: Str) -> Kind { @find_kind(id) else panic("a kind is missing") }
 pub fn State.method(self, id: Str) -> Method { @methods.get(id) else panic("a test is missing") }
 
 pub fn State.request(self, id: Str) -> Request {
@@ -141,7 +158,7 @@ pub State is saved_state.Stored {
   // This runs after every change, whichever mutation made it. If a rule is broken, nothing is
   // saved.
   fn rules(before: State, after: State, edit tx: saved_state.Tx) {
-    State { names: user_names, points, methods, bottles, requests, history, notes } = after
+    State { names: user_names, points, kinds, methods, bottles, requests, history, notes } = after
     (user_id, now, role) = (copy tx.user_id, tx.now, tx.role)
     is_lab = roles.is_in_lab(role)
 
@@ -153,7 +170,9 @@ pub State is saved_state.Stored {
     lab_keeps_lists = points.all_changes(
       before.points,
       (_, _, point) => is_lab and point is not none,
-    ) and methods.all_changes(before.methods, (_, _, method) => is_lab and method is not none)
+    )
+      and kinds.all_changes(before.kinds, (_, _, kind) => is_lab and kind is not none)
+      and methods.all_changes(before.methods, (_, _, method) => is_lab and method is not none)
     kept_lab_keeps_lists = tx.keeps_rule(
       "only the laboratory changes its lists, and nothing is removed",
       lab_keeps_lists,
@@ -283,12 +302,16 @@ pub State is saved_state.Stored {
       before.points,
       (id, _, _) => history.count_under(id) > before.history.count_under(id),
     )
+      and kinds.all_changes(
+        before.kinds,
+        (id, _, _) => history.count_under(id) > before.history.count_under(id),
+      )
       and methods.all_changes(
         before.methods,
         (id, _, _) => history.count_under(id) > before.history.count_under(id),
       )
     kept_lists_recorded =
-      tx.keeps_rule("each change to a test or a point adds to its history", lists_recorded)
+      tx.keeps_rule("each change to a test, a point or a kind adds to its history", lists_recorded)
     proved require kept_lists_recorded
 
     retimings_recorded = bottles.all_changes(before.bottles, (bottle_id, was, bottle) => {

@@ -34,6 +34,7 @@ const ask = Ask {
 fn lab_with(stage: Stage) -> State {
   var db = State {}
   db.points.insert("ro", Point { name: "RO permeate", description: "" })
+  db.kinds.insert("acid", Kind { name: "Acid" })
   db.methods.insert("toc", toc)
   db.history.insert(("a", "1"), entry)
   db.notes.insert(("a", "1"), Private("laboratory", entry))
@@ -60,7 +61,7 @@ fn broken_by(
   stage: Stage = :waiting,
   sample: Bottle? = none,
   age: Duration = 0s,
-  recorded: [Str] = ["a", "b", "1", "2", "ro", "uv", "toc", "doc"],
+  recorded: [Str] = ["a", "b", "1", "2", "ro", "uv", "toc", "doc", "general", "acid"],
   make_edit: fn(edit State),
 ) -> Text? {
   role: Role = match user_id {
@@ -91,12 +92,16 @@ test "who may set a name" {
   expect broken_by("siti", db => db.names.put("raj", "Raj")) == rule
 }
 
-test "who may change the points and the tests" {
+test "who may change the points, the kinds and the tests" {
   rule = "only the laboratory changes its lists, and nothing is removed"
   point = Point { name: "UV outlet", description: "" }
   expect broken_by("mei", db => db.points.put(each("ro", "uv"), point)) is none
   expect broken_by("raj", db => db.points.put(each("ro", "uv"), point)) == rule
   expect broken_by("mei", db => db.points.remove("ro")) == rule
+  kind = Kind { name: "Plain" }
+  expect broken_by("mei", db => db.kinds.put(each("general", "acid"), kind)) is none
+  expect broken_by("raj", db => db.kinds.put(each("general", "acid"), kind)) == rule
+  expect broken_by("mei", db => db.kinds.remove("acid")) == rule
   expect broken_by("mei", db => db.methods.put("doc", toc)) is none
   expect broken_by("raj", db => db.methods.put("doc", toc)) == rule
   expect broken_by("mei", db => db.methods.remove("toc")) == rule
@@ -111,12 +116,15 @@ test "who may lengthen a test's limit" {
   expect broken_by("mei", stage: stage, db => db.methods.put("toc", shorter)) is none
 }
 
-test "a change to a test or a point needs a line of history" {
-  rule = "each change to a test or a point adds to its history"
+test "a change to a test, a point or a kind needs a line of history" {
+  rule = "each change to a test, a point or a kind adds to its history"
   (point, method) =
     (Point { name: "RO permeate", description: "Train 2" }, Method { ..toc, unit: "" })
   expect broken_by("mei", recorded: ["toc"], db => db.points.put(each("ro", "uv"), point)) == rule
   expect broken_by("mei", recorded: ["ro"], db => db.methods.put(each("toc", "doc"), method))
+    == rule
+  kind = Kind { name: "Plain" }
+  expect broken_by("mei", recorded: ["ro"], db => db.kinds.put(each("general", "acid"), kind))
     == rule
 }
 

@@ -7,6 +7,7 @@ import ./ask_screen
 import ./bottle_screen
 import ./bottles_screen
 import ./home_screen
+import ./kinds_screen
 import ./methods_screen
 import ./people_screen
 import ./points_screen

@@ -59,6 +59,7 @@ pub view Shell(children: view()) in Layout {
         <NavLink section="requests"><Icon name={icons.clipboard_list}/>"Requests"</NavLink>
         if @me.is_in_lab {
           <NavLink section="bottles"><Icon name={icons.milk}/>"Bottles"</NavLink>
+          <NavLink section="kinds"><Icon name={icons.tags}/>"Kinds"</NavLink>
           <NavLink section="tests"><Icon name={icons.test_tubes}/>"Tests"</NavLink>
           <NavLink section="points"><Icon name={icons.map_pin}/>"Points"</NavLink>
           <NavLink section="people"><Icon name={icons.users}/>"People"</NavLink>

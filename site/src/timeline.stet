@@ -9,7 +9,7 @@ pub view Timeline(entries: List<ShownEntry>) {
   </section>
 }
 
-// The history of a test or a sampling point, which may go back years. It's none until it has come.
+// The history of a test, a point or a kind, which may go back years. It's none until it has come.
 pub view HistoryDialog(name: Str, entries: List<ShownEntry>?, on.close) {
   <FormDialog title="History of {name}" on.close={on.close()}>
     if entries is some(lines) {
