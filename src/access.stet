@@ -21,6 +21,16 @@ pub fn kind(db: State, id: Str) -> Kind {
   db.find_kind(id) else fail calls.not_found("There's no such kind of bottle.")
 }
 
+// Finds a kind to give to a bottle, or to add to a test.
+pub fn active_kind(db: State, id: Str) -> Kind {
+  found = kind(db, id)
+  if found.is_retired {
+    fail calls.invalid("The kind {found.name} has been retired.")
+  }
+
+  found
+}
+
 pub fn method(db: State, id: Str) -> Method {
   db.methods.get(id) else fail calls.not_found("There's no such test.")
 }

@@ -42,6 +42,7 @@ export query one(_: Staff, db: State, now: Now, id: Text) -> BottlePage {
 fn details_of(bottle: Bottle) -> BottleDetails {
   BottleDetails {
     label: bottle.label,
+    kind_id: bottle.kind_id,
     point_id: bottle.point_id,
     day: bottle.day(),
     time_of_day: singapore.time_of(bottle.collected_at),
@@ -81,6 +82,7 @@ export mutation correct(
   if details == details_of(was) { return details }
   if was.is_discarded { check_is_only_earlier(was, details) }
   bottles.check_label_is_free(db, id, details.label)
+  if details.kind_id != was.kind_id { check_new_kind(db, was, details.kind_id) }
   if details.point_id != was.point_id { _ = access.active_point(db, details.point_id) }
 
   collected_at = bottles.collection_time(details, tx.now)
@@ -89,6 +91,7 @@ export mutation correct(
   bottle = Bottle {
     ..was,
     label: details.label,
+    kind_id: details.kind_id,
     point_id: details.point_id,
     collected_at,
     shelf: details.shelf,
@@ -131,6 +134,16 @@ fn check_is_only_earlier(discarded: Bottle, details: BottleDetails) {
       "Bottle {discarded.label} has been discarded. Only its time can be corrected, to an earlier one on the same day."
     )
   }
+}
+
+fn check_new_kind(db: State, was: Bottle, kind_id: Str) {
+  if was.contents.was_ever_promised() {
+    fail calls.invalid(
+      "Water from this bottle has been promised, so its kind can't be changed. If the kind is wrong, discard it and log it again under a new label."
+    )
+  }
+
+  _ = access.active_kind(db, kind_id)
 }
 
 fn check_origin(was: Bottle, point_id: Str, collected_at: Moment) {
@@ -235,6 +248,7 @@ fn how_to_relog(bottle: Bottle) -> Text {
 fn parts_of(db: State, bottle: Bottle) -> Parts {
   [
     ("label", bottle.label),
+    ("kind", db.kind(bottle.kind_id).name),
     ("sampling point", db.point(bottle.point_id).name),
     ("collection time", singapore.exact_text(bottle.collected_at)),
     ("volume", milliliters(bottle.contents.kept)),

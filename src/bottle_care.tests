@@ -1,8 +1,10 @@
 import test_tabs { css }
 import server/scenarios
 import ./deciding
-import ./lab { Lab, bottle_details, date, monday, open_lab, sunday }
+import ./account { signed_in }
+import ./lab { add_kind, edit_kind, set_kind, Lab, bottle_details, date, monday, open_lab, sunday }
 import ./main { play }
+import ./records { general_id }
 
 test "a bottle's screen accounts for all of its water, after a spill too"
     with scenarios, test_tabs {
@@ -250,6 +252,43 @@ test "a bottle may stay at a retired point, but not move to one, or to none" wit
   })
 }
 
+test "a bottle's kind is corrected until it's first promised" with scenarios, test_tabs {
+  play(() => {
+    lab = open_lab()
+    plain = add_kind(lab.mei, "Plain")
+    (bottle, id) = (lab.log("A", 600, kind_id: plain), lab.ask(lab.mei, lab.nitrate))
+    tab = lab.mei.open_tab("/bottles/{bottle}")
+    tab.click("Correct")
+    tab.type("Kind of bottle", "General")
+    tab.click("Save")
+    expect tab.texts(css(".timeline p"))[1] == "mei changed its kind from Plain to General"
+
+    lab.accept(id, bottle)
+    if each(true, false) { lab.mei.send(Server.deciding.put_back(lab.ticket(id))) }
+    for chemist in [copy lab.mei, signed_in("admin")] {
+      expect set_kind(chemist, bottle, plain) fails e
+        and e.message
+          == "Water from this bottle has been promised, so its kind can't be changed. If the kind is wrong, discard it and log it again under a new label."
+    }
+  })
+}
+
+test "a bottle may keep a retired kind, but not be given one" with scenarios, test_tabs {
+  play(() => {
+    lab = open_lab()
+    (bottle, plain) = (lab.log("A", 600), add_kind(lab.mei, "Plain"))
+    for id in [Text(general_id), copy plain] { edit_kind(lab.mei, id, it => it.is_retired = true) }
+    expect set_kind(lab.mei, bottle, plain) fails e
+      and e.message == "The kind Plain has been retired."
+
+    tab = lab.mei.open_tab("/bottles/{bottle}")
+    tab.click("Correct")
+    tab.type("Where it's stored", "Fridge 2")
+    tab.click("Save")
+    expect tab.texts(css("aside dd")) == ["General", "5 h 0 min", "Fridge 2"]
+  })
+}
+
 test "a chemist who finds more than was logged, after a loss, isn't sent round in a circle"
     with scenarios {
   play(() => {
@@ -328,7 +367,10 @@ test "a bottle's screen shows a wrong year, and its history shows that being cor
 
 // Each differs from `was` in one part. 1 March was a Monday in 2021 and 2010, as it is in 2027.
 fn variations(lab: Lab, was: BottleDetails) -> List<BottleDetails> {
-  var all: List<BottleDetails> = [BottleDetails { ..was, point_id: lab.outlet }]
+  var all: List<BottleDetails> = [
+    BottleDetails { ..was, point_id: lab.outlet },
+    BottleDetails { ..was, kind_id: add_kind(lab.mei, "Plain") },
+  ]
   for by in [1, 6, 17] {
     all.extend([
       BottleDetails { ..was, label: "A{by}" },
@@ -358,7 +400,7 @@ test "no two corrections of a bottle are given the same line of history" with sc
     }
 
     lines = lab.mei.send(Server.bottle_care.one(bottle)).history.map(line => copy line.text)
-    expect lines.size == 51
+    expect lines.size == 53
     for line in lines { expect lines.filter(other => other == line) == [line] }
   })
 }

@@ -19,6 +19,7 @@ import ./state { State }
 // What a chemist enters. The day and the time are Singapore's.
 pub data BottleDetails {
   label: Label,
+  kind_id: Text,
   point_id: Text,
   day: time.Date,
   time_of_day: time.TimeOfDay,
@@ -32,6 +33,7 @@ pub data Level { kept: Int, left: Int, promised: Int, free: Int, used: Int, lost
 pub data ShownBottle {
   key id: Text,
   label: Text,
+  kind: Text,
   point: Text,
   collected_at: Moment,
   age: time.Seconds,
@@ -46,6 +48,7 @@ pub fn shown(db: State, id: Str, bottle: Bottle, now: Moment) -> ShownBottle {
   ShownBottle {
     id,
     label: bottle.label,
+    kind: db.kind(bottle.kind_id).name,
     point: db.point(bottle.point_id).name,
     collected_at: bottle.collected_at,
     age: now - bottle.collected_at,
@@ -95,12 +98,16 @@ export query list(
   words = lists.search_words(query)
   found.retain(
     bottle => words.all(
-      word => text_search.contains("{bottle.label} {bottle.point} {bottle.shelf}", word)
+      word => text_search.contains(
+        "{bottle.label} {bottle.kind} {bottle.point} {bottle.shelf}",
+        word,
+      )
     )
   )
   order = lists.order(query, "-collected_at")
   match order.field {
     "label" => found.sort_by(bottle => text_search.fold(bottle.label))
+    "kind" => found.sort_by(bottle => text_search.fold(bottle.kind))
     "point" => found.sort_by(bottle => text_search.fold(bottle.point))
     "free" => found.sort_by(bottle => bottle.level.free)
     else => {}
@@ -122,10 +129,12 @@ export mutation log(_: Staff, edit db: State, edit tx: Tx, details: BottleDetail
   claim if succeeds { is_saved_as(db, result, details) }
 
   id = tx.new_id()
+  _ = access.active_kind(db, details.kind_id)
   _ = access.active_point(db, details.point_id)
   check_label_is_free(db, id, details.label)
   bottle = Bottle {
     label: details.label,
+    kind_id: details.kind_id,
     point_id: details.point_id,
     collected_at: collection_time(details, tx.now),
     shelf: details.shelf,
@@ -137,9 +146,10 @@ export mutation log(_: Staff, edit db: State, edit tx: Tx, details: BottleDetail
   id
 }
 
-// The rules go by a bottle's saved point, time and volume, so those have to be what was entered.
+// The rules go by a bottle's saved kind, point, time and volume, so those have to be as entered.
 pub spec fn is_saved_as(db: State, id: Str, details: BottleDetails) -> Bool {
   db.bottles.row(id) is some(bottle)
+    and bottle.kind_id == details.kind_id
     and bottle.point_id == details.point_id
     and bottle.collected_at == singapore.moment_at(details.day, details.time_of_day)
     and bottle.contents.kept == details.volume

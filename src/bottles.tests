@@ -1,9 +1,10 @@
 import test_tabs { css, open_blank_tab }
 import server/scenarios
 import ./account { sign_in_by_form }
-import ./lab { bottle_details, monday, open_lab, sunday }
+import ./lab { add_kind, bottle_details, edit_kind, monday, open_lab, sunday }
 import ./main { play }
 import ./points { PointDetails }
+import ./records { general_id }
 import ./asking
 
 test "a bottle is logged by Singapore's clock, wherever the device is" with scenarios, test_tabs {
@@ -73,5 +74,52 @@ test "a bottle needs a label of its own, and a point that's still sampled" with 
     expect lab.ask(lab.mei, lab.coli) fails e and e.message == "RO permeate is no longer sampled."
     expect lab.mei.send(Server.asking.choices("", none)).points.map(it => copy it.name)
       == ["UV outlet"]
+  })
+}
+
+test "a new bottle's kind is only preselected if there's just one to choose"
+    with scenarios, test_tabs {
+  play(() => {
+    lab = open_lab()
+    sterile = add_kind(lab.mei, "Sterile")
+    tab = lab.mei.open_tab("/bottles?logging=true")
+    expect tab.value("Kind of bottle") == ""
+    tab.click("Close")
+
+    edit_kind(lab.mei, general_id, it => it.is_retired = true)
+    tab.reload()
+    tab.click("Log a bottle")
+    expect tab.value("Kind of bottle") == sterile and not tab.has_text(css("dialog"), "General")
+    tab.click("Close")
+
+    edit_kind(lab.mei, sterile, it => it.is_retired = true)
+    tab.reload()
+    expect tab.is_visible("Add a kind of bottle first")
+    expect lab.log("A", 500, kind_id: sterile) fails e
+      and e.message == "The kind Sterile has been retired."
+    expect lab.log("A", 500, kind_id: "") fails e and e.message == "There's no such kind of bottle."
+  })
+}
+
+test "a bottle's kind is logged, shown, sorted by and searched for" with scenarios, test_tabs {
+  play(() => {
+    lab = open_lab()
+    _ = (add_kind(lab.mei, "Amber glass"), lab.log("A", 500))
+    tab = lab.mei.open_tab("/bottles?logging=true")
+    tab.type("Label", "B")
+    tab.type("Kind of bottle", "Amber glass")
+    tab.type("Sampling point", "RO permeate")
+    tab.type("Time collected (Singapore)", "06:30")
+    tab.type("Volume kept (mL)", "1000")
+    tab.click("Save")
+    expect tab.texts(css("tbody strong")) == ["A", "B"]
+    expect tab.is_visible("General") and tab.is_visible("Amber glass")
+    tab.click("Kind")
+    expect tab.texts(css("tbody strong")) == ["B", "A"]
+    tab.type("Search bottles", "amber")
+    test_tabs.wait(1s)
+    expect tab.texts(css("tbody strong")) == ["B"]
+    tab.click(css("tbody a"))
+    expect tab.texts(css("aside dd"))[0] == "Amber glass"
   })
 }

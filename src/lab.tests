@@ -11,6 +11,7 @@ import ./kinds { KindDetails }
 import ./methods { MethodDetails }
 import ./people { invited }
 import ./points { PointDetails }
+import ./records { general_id }
 import ./asking
 import ./testing
 import ./bottle_care
@@ -60,9 +61,11 @@ pub fn bottle_details(
   day: Str,
   clock: Str,
   volume: Int,
+  kind_id: Str = general_id,
 ) -> BottleDetails {
   BottleDetails {
     label,
+    kind_id,
     point_id,
     day: date(day),
     time_of_day: time_of_day(clock),
@@ -72,8 +75,17 @@ pub fn bottle_details(
 }
 
 // Logs a bottle of RO permeate, and returns its id.
-pub fn Lab.log(self, label: Str, volume: Int, day: Str = monday, clock: Str = "12:00") -> Text {
-  @mei.send(Server.bottles.log(bottle_details(label, @permeate, day, clock, volume)))
+pub fn Lab.log(
+  self,
+  label: Str,
+  volume: Int,
+  day: Str = monday,
+  clock: Str = "12:00",
+  kind_id: Str = general_id,
+) -> Text {
+  @mei.send(
+    Server.bottles.log(bottle_details(label, @permeate, day, clock, volume, kind_id: kind_id))
+  )
 }
 
 // Corrects when a bottle was collected.
@@ -81,6 +93,14 @@ pub fn retime(chemist: TestClient, bottle_id: Str, day: Str, clock: Str) {
   was = chemist.send(Server.bottle_care.one(bottle_id)).details
   retimed = BottleDetails { ..was, day: date(day), time_of_day: time_of_day(clock) }
   _ = chemist.send(Server.bottle_care.correct(bottle_id, Edit.of(was, retimed)))
+}
+
+pub fn set_kind(chemist: TestClient, bottle_id: Str, kind_id: Str) {
+  was = chemist.send(Server.bottle_care.one(bottle_id)).details
+  _ = chemist.send(Server.bottle_care.correct(bottle_id, Edit.of(was, BottleDetails {
+    ..was,
+    kind_id,
+  })))
 }
 
 // Asks for a test on RO permeate, and returns the request's id.

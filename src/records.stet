@@ -47,6 +47,7 @@ pub type Label = Text
 // A sample that the laboratory has kept. `label` is what's written on it.
 pub data Bottle {
   label: Label,
+  kind_id: Text = general_id,
   point_id: Text,
   collected_at: Moment,
   shelf: Caption,

@@ -31,6 +31,13 @@ pub fn gets_no_fresher(before: Bottle?, after: Bottle?) -> Bool {
     or (counts_as_promised(changed.contents) and changed.collected_at <= was.collected_at)
 }
 
+pub fn keeps_kind(before: Bottle?, after: Bottle?) -> Bool {
+  was = before else return true
+  not counts_as_promised(was.contents) or after?.kind_id == was.kind_id
+}
+
+pub fn is_in_use(db: State, kind_id: Str) -> Bool { db.find_kind(kind_id)?.is_retired == false }
+
 fn counts_as_promised(contents: Contents) -> Bool {
   contents.was_released or contents.promised + contents.used > 0
 }

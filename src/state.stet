@@ -209,6 +209,20 @@ pub State is saved_state.Stored {
       tx.keeps_rule("a bottle that has ever been promised is never made fresher", none_fresher)
     proved require kept_none_fresher
 
+    kinds_stay =
+      bottles.all_changes(before.bottles, (_, was, bottle) => rules.keeps_kind(was, bottle))
+    kept_kinds_stay =
+      tx.keeps_rule("a bottle that has ever been promised keeps its kind", kinds_stay)
+    proved require kept_kinds_stay
+
+    kinds_in_use = bottles.all_new_values(
+      before.bottles,
+      bottle => copy bottle.kind_id,
+      id => rules.is_in_use(after, id),
+    )
+    kept_kinds_in_use = tx.keeps_rule("only a kind that's in use is given out", kinds_in_use)
+    proved require kept_kinds_in_use
+
     // The age limits rest on this, since a later time makes a sample look fresher than it is.
     none_from_future =
       bottles.all_new_values(before.bottles, bottle => bottle.collected_at, at => at <= now)

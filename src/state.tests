@@ -35,6 +35,7 @@ fn lab_with(stage: Stage) -> State {
   var db = State {}
   db.points.insert("ro", Point { name: "RO permeate", description: "" })
   db.kinds.insert("acid", Kind { name: "Acid" })
+  db.kinds.insert("amber", Kind { name: "Amber", is_retired: true })
   db.methods.insert("toc", toc)
   db.history.insert(("a", "1"), entry)
   db.notes.insert(("a", "1"), Private("laboratory", entry))
@@ -210,6 +211,26 @@ test "a bottle gets no fresher once a promise has been taken back, and doesn't f
     db.requests.put("1", Request { ask })
     db.bottles.put("a", bottle)
   }) == rule
+}
+
+test "when a bottle's kind may change" {
+  rule = "a bottle that has ever been promised keeps its kind"
+  expect broken_by("mei", db => make_acid(edit db)) is none
+  expect broken_by(each("mei", "lim"), sample: released, db => make_acid(edit db)) == rule
+  for stage in [Stage.accepted(portion), :started(run)] {
+    expect broken_by("lim", stage: stage, db => make_acid(edit db)) == rule
+  }
+}
+
+fn make_acid(edit db: State) { _ = db.bottles.update("a", it => it.kind_id = "acid") }
+
+test "which kinds a bottle may be given" {
+  (id, amber) = (each("a", "b"), Bottle { ..bottle, kind_id: "amber" })
+  unusable = Bottle { ..bottle, label: id, kind_id: each("amber", "nothing") }
+  expect broken_by("mei", db => db.bottles.put(id, unusable))
+    == "only a kind that's in use is given out"
+  expect broken_by("mei", sample: amber, db => db.bottles.put("a", Bottle { ..amber, shelf: "2" }))
+    is none
 }
 
 test "how late a bottle may be said to have been collected" {

@@ -7,13 +7,18 @@ import widgets/toasts
 import ../../share/wording { milliliters }
 import ../../src/bottle_care
 import ../../src/bottles { BottleDetails, Mark }
+import ../../src/kinds { ListedKind }
 import ../../src/points { ListedPoint }
 import ./parts { Field, FormButtons, FormDialog }
 
 // The time is left blank on purpose. If it began as now, a slip would make the sample look fresh.
-pub view NewBottle(points: List<ListedPoint>, today: time.Date, on.close) {
+pub view NewBottle(kinds: List<ListedKind>, points: List<ListedPoint>, today: time.Date, on.close) {
   var opened_on = today  // so that the day doesn't move on if midnight passes
-  var draft = Draft<BottleDetails>.blank().preset((edit new) => new.day.set(@opened_on))
+  live active_kinds = kinds.filter(it => not it.details.is_retired)
+  var draft = Draft<BottleDetails>.blank().preset((edit new) => {
+    new.day.set(@opened_on)
+    if @active_kinds is [only] { new.kind_id.set(only.id) }
+  })
 
   <FormDialog title="Log a bottle" on.close={on.close()}>
     <form
@@ -25,15 +30,32 @@ pub view NewBottle(points: List<ListedPoint>, today: time.Date, on.close) {
         on.close()
       }
     >
-      <BottleFields draft={edit @draft} points={points.filter(it => not it.details.is_retired)}/>
+      <BottleFields
+        draft={edit @draft}
+        kinds={@active_kinds}
+        points={points.filter(it => not it.details.is_retired)}
+      />
       <FormButtons submit="Save" on.close={on.close()}/>
     </form>
   </FormDialog>
 }
 
-view BottleFields(edit draft: Draft<BottleDetails>, points: List<ListedPoint>) {
+view BottleFields(
+  edit draft: Draft<BottleDetails>,
+  kinds: List<ListedKind>,
+  points: List<ListedPoint>,
+) {
   <div class="field-pair">
     <Field label="Label" value={edit @draft.label} autocomplete="off" required/>
+    <div>
+      <label>
+        "Kind of bottle"
+        <select value={edit @draft.kind_id} required>
+          <option value="">"Choose…"</option>
+          for kind in kinds { <option value={kind.id}>{kind.details.name}</option> }
+        </select>
+      </label>
+    </div>
     <div>
       <label>
         "Sampling point"
@@ -55,6 +77,7 @@ pub view BottleEditor(
   details: BottleDetails,
   was_ever_promised: Bool,
   is_discarded: Bool,
+  kinds: List<ListedKind>,
   points: List<ListedPoint>,
   on.close,
 ) {
@@ -82,12 +105,13 @@ pub view BottleEditor(
       } else {
         <BottleFields
           draft={edit @draft}
+          kinds={kinds.filter(it => not it.details.is_retired or it.id == details.kind_id)}
           points={points.filter(it => not it.details.is_retired or it.id == details.point_id)}
         />
       }
       if was_ever_promised {
         <p class="alert warning">
-          "Water from this bottle has been promised, so its time can only be made earlier. That can't be undone."
+          "Water from this bottle has been promised, so its kind is fixed, and its time can only be made earlier. That can't be undone."
         </p>
       }
       <FormButtons submit="Save" on.close={on.close()}/>

@@ -4,6 +4,7 @@ import ../../share/singapore
 import ../../share/wording { milliliters, span }
 import ../../src/bottle_care
 import ../../src/bottles { Level }
+import ../../src/kinds
 import ../../src/points
 import ./bench_notes { BenchNotes }
 import ./bottle_forms { BottleEditor, MeasureForm, confirm_discard }
@@ -16,6 +17,7 @@ type Form = correct | measure
 
 view BottleScreen(id: Text) at "/bottles/{id}" in Shell {
   live page = await Server.bottle_care.one(id)
+  live kinds = await Server.kinds.list()
   live points = await Server.points.list()
   live bottle = @page.listed.bottle
   live measuring = calls.deciding_on(@page.listed.mark)
@@ -66,6 +68,7 @@ view BottleScreen(id: Text) at "/bottles/{id}" in Shell {
     </div>
     <aside class="stack">
       <dl class="facts">
+        <div><dt>"Kind"</dt><dd>{@bottle.kind}</dd></div>
         <div><dt>"Age"</dt><dd>{span(@bottle.age)}</dd></div>
         if not @bottle.shelf.is_blank() { <div><dt>"Stored in"</dt><dd>{@bottle.shelf}</dd></div> }
       </dl>
@@ -78,6 +81,7 @@ view BottleScreen(id: Text) at "/bottles/{id}" in Shell {
       details={@page.details}
       was_ever_promised={@page.was_ever_promised}
       is_discarded={@bottle.is_discarded}
+      kinds={@kinds}
       points={@points}
       on.close={@open = none}
     />

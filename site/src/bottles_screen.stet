@@ -7,6 +7,7 @@ import ../../share/singapore
 import ../../share/wording { milliliters, span }
 import ../../src/bottles { ListedBottle, Mark, Whereabouts }
 import ../../src/bottle_care
+import ../../src/kinds
 import ../../src/points
 import ./bottle_forms { NewBottle, confirm_discard }
 import ./gauge { Gauge }
@@ -21,6 +22,7 @@ view BottlesScreen(
   edit page: Int = 1,
   edit page_size: Int = 25,
 ) at "/bottles" in Shell {
+  live kinds = await Server.kinds.list()
   live points = await Server.points.list()
   live today = await Server.bottles.today()
   live found = await Server.bottles.list(@showing, Query {
@@ -33,6 +35,7 @@ view BottlesScreen(
   live query = Query { search: @search, sort: @sort, page: @page, page_size: @page_size }
   live columns = [
     data_table.column("label", "Bottle"),
+    data_table.column("kind", "Kind"),
     data_table.column("point", "Sampling point"),
     data_table.column("collected_at", "Collected"),
     data_table.column("free", "Free", numeric: true),
@@ -63,7 +66,9 @@ view BottlesScreen(
   }
 
   <Heading title="Bottles" detail="The samples that the laboratory has kept.">
-    if @points.any(point => not point.details.is_retired) {
+    if @kinds.all(kind => kind.details.is_retired) {
+      <a class="button primary" href="/kinds">"Add a kind of bottle first"</a>
+    } else if @points.any(point => not point.details.is_retired) {
       <button class="primary" on.click={@logging = true}>
         <Icon name={icons.plus}/>"Log a bottle"
       </button>
@@ -103,7 +108,7 @@ view BottlesScreen(
     <data_table.Footer table={@table}/>
   </tabs.Panel>
   if @logging {
-    <NewBottle points={@points} today={@today} on.close={@logging = false}/>
+    <NewBottle kinds={@kinds} points={@points} today={@today} on.close={@logging = false}/>
   }
 }
 
@@ -114,6 +119,7 @@ view BottleCell(row: ListedBottle, field: Text) {
     "label" => <a class="row-link two-lines" href="/bottles/{@bottle.id}">
       <strong>{@bottle.label}</strong><small>{@bottle.shelf}</small>
     </a>
+    "kind" => "{@bottle.kind}"
     "point" => "{@bottle.point}"
     "collected_at" => <TwoLines
       first={singapore.moment_text(@bottle.collected_at)}

@@ -51,7 +51,7 @@ view OfferCard(offer: Offer, is_first: Bool) {
         :too_old => <span class="badge danger">"Too old"</span>
       }
       <small class="muted end">
-        "Collected {singapore.moment_text(@bottle.collected_at)}"
+        "{@bottle.kind} · Collected {singapore.moment_text(@bottle.collected_at)}"
         if not @bottle.shelf.is_blank() { " · {@bottle.shelf}" }
       </small>
     </div>
