@@ -1,9 +1,10 @@
 import test_tabs { css }
 import server/scenarios { kill, start }
-import ./lab { add_kind, edit_kind }
+import ./lab { add_kind, edit_kind, kind_and_limit, open_lab }
 import ./main { play }
 import ./people { invited }
 import ./records { general_id }
+import ./testing
 
 test "a new laboratory has General, and a chemist adds kinds, renames one and retires it"
     with scenarios, test_tabs {
@@ -60,5 +61,26 @@ test "an operator can't read the kinds' history, or change one" with scenarios {
     expect raj.send(Server.kinds.changes(general_id)) fails e and e.kind is :forbidden
     expect raj.send(Server.kinds.update(general_id, renaming)) fails e and e.kind is :forbidden
     expect add_kind(raj, "Plain") fails e and e.kind is :forbidden
+  })
+}
+
+test "a request follows its kind's name until it begins, and then keeps it" with scenarios {
+  play(() => {
+    (lab, raj) = (open_lab(), invited("raj").0)
+    id = lab.ask(raj, lab.nitrate)
+    lab.accept(id, lab.log("A", 500))
+    edit_kind(lab.mei, general_id, it => it.name = "Plain")
+    expect kind_and_limit(raj, id) == ("Plain", 48)
+
+    lab.start(id)
+    edit_kind(lab.mei, general_id, it => it.name = "HDPE")
+    expect kind_and_limit(raj, id) == ("Plain", 48)
+    if each(true, false) {
+      lab.report(id, "2.1")
+    } else {
+      raj.send(Server.testing.cancel(lab.ticket(id), ""))
+    }
+
+    expect kind_and_limit(raj, id) == ("Plain", 48)
   })
 }

@@ -122,6 +122,12 @@ pub fn Lab.ticket(self, request_id: Str) -> Seen<Ticket> {
   Seen.of(@mei.send(Server.requests.one(request_id)).ticket)
 }
 
+// Gives what a request that holds or has used water is shown with.
+pub fn kind_and_limit(reader: TestClient, request_id: Str) -> (Text, Int) {
+  :given(sample) = reader.send(Server.requests.one(request_id)).water else panic("it has no water")
+  (sample.kind, sample.max_age_hours)
+}
+
 pub fn Lab.mark(self, bottle_id: Str) -> Mark {
   @mei.send(Server.bottle_care.one(bottle_id)).listed.mark
 }

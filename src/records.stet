@@ -89,8 +89,15 @@ pub data Ask {
 pub data Portion { bottle_id: Text, volume: Volume }
 
 // A test that has begun. `start_by` is its bottle's time plus the limit that it began with, so it
-// moves if that time is corrected, and stays if the test's limit is changed.
-pub data Run { portion: Portion, started_at: Moment, start_by: Moment }
+// moves if that time is corrected, and stays if the test's limit is changed. `kind_name` is what
+// its bottle's kind was called when it began.
+pub data Run {
+  portion: Portion,
+  started_at: Moment,
+  start_by: Moment,
+  kind_name: Name = general_name,
+}
+
 pub data Finding { value: Reading, unit: Unit, comment: Remark }
 
 pub fn Finding.text(self) -> Text { "{@value} {@unit}".trim() }

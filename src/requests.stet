@@ -9,7 +9,7 @@ import ./access
 import ./account
 import ./history { ShownEntry }
 import ./lists
-import ./records { Request, Run, Unit }
+import ./records { Bottle, Request, Run, Unit }
 import ./roles
 import ./rules
 import ./samples { Deadline, Outlook }
@@ -28,8 +28,8 @@ pub type Progress =
 pub type Status = waiting | accepted | missed | running | reported | declined | canceled
 
 // `bottle` is the label of the one that's been promised or used. Once the test has begun, the
-// volume and the limit are those that it began with, and its age goes by the bottle's time as that
-// is now. `was_started_late` says that this age is over that limit.
+// volume is the one that it began with, and its age goes by the bottle's time as that is now.
+// `was_started_late` says that this age is over the limit that it began with.
 pub data ShownRequest {
   key id: Text,
   method: Text,
@@ -40,7 +40,6 @@ pub data ShownRequest {
   question: Text,
   is_urgent: Bool,
   volume: Int,
-  max_age_hours: Int,
   unit: Text,
   bottle: Text?,
   age_at_start: time.Seconds?,
@@ -68,11 +67,9 @@ pub fn shown(db: State, id: Str, request: Request, now: Moment) -> ShownRequest 
     question: ask.question,
     is_urgent: ask.is_urgent,
     volume: stage.portion()?.volume else method.volume,
-    max_age_hours: stage.run().map(run => age_at(db, run, run.start_by) / 1h)
-      else method.max_age_hours,
     unit: result_unit(db, request),
     bottle: stage.portion().map(portion => Text(db.bottle(portion.bottle_id).label)),
-    age_at_start: stage.run().map(run => age_at(db, run, run.started_at)),
+    age_at_start: stage.run().map(run => age_at_start(db, run)),
     was_started_late: stage.run() is some(run) and run.started_at > run.start_by,
     status: status_of(progress),
     progress,
@@ -95,8 +92,8 @@ spec fn was_too_old(db: State, request: Request) -> Bool {
     and run.started_at.micros() - bottle.collected_at.micros() > limit
 }
 
-fn age_at(db: State, run: Run, moment: Moment) -> Duration {
-  moment - db.bottle(run.portion.bottle_id).collected_at
+fn age_at_start(db: State, run: Run) -> Duration {
+  run.started_at - db.bottle(run.portion.bottle_id).collected_at
 }
 
 fn progress_of(db: State, request: Request, now: Moment) -> Progress {
@@ -175,9 +172,32 @@ spec fn unit_of(db: State, id: Str) -> Text? {
   Text((try db.methods.row(request.ask.method_id)).unit)
 }
 
+// The water that a request holds or has used. Once its test has begun, the kind's name and the
+// limit are those that it began with.
+pub data Sample { kind: Text, max_age_hours: Int, collected_at: Moment }
+
+// What a request has, or else what its test could use.
+pub type Water = given(sample: Sample) | wanted(max_age_hours: Int)
+
+fn water_of(db: State, request: Request) -> Water {
+  method = db.method(request.ask.method_id)
+  portion = request.stage.portion() else return :wanted(method.max_age_hours)
+  Bottle { kind_id, collected_at, .. } = db.bottle(portion.bottle_id)
+  if request.stage.run() is some(run) {
+    return :given(Sample {
+      kind: run.kind_name,
+      max_age_hours: (run.start_by - collected_at) / 1h,
+      collected_at,
+    })
+  }
+
+  :given(Sample { kind: db.kind(kind_id).name, max_age_hours: method.max_age_hours, collected_at })
+}
+
 // Only the laboratory is given `bottle_id`.
 pub data RequestPage {
   request: ShownRequest,
+  water: Water,
   ticket: Ticket,
   history: List<ShownEntry>,
   bottle_id: Text?,
@@ -205,6 +225,7 @@ export query one(user: User, db: State, now: Now, id: Text) -> RequestPage {
   is_in_lab = roles.is_in_lab(user.role)
   RequestPage {
     request: shown(db, id, request, now),
+    water: water_of(db, request),
     ticket: ticket(db, id),
     history: history.of(db, id),
     bottle_id: if is_in_lab { request.stage.portion()?.bottle_id } else { none },

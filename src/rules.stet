@@ -118,6 +118,14 @@ pub fn starts_in_time(db: State, before: Request?, after: Request?, now: Moment)
   run.started_at == now and run.start_by == start_by and now <= start_by
 }
 
+pub fn starts_with_right_kind(db: State, before: Request?, after: Request?) -> Bool {
+  request = after else return true
+  :started(run) = request.stage else return true
+  if before?.stage is some(:started(_)) { return true }
+  bottle = db.bottles.get(run.portion.bottle_id) else return false
+  db.find_kind(bottle.kind_id)?.name == run.kind_name
+}
+
 pub fn starts_with_right_volume(db: State, before: Request?, after: Request?) -> Bool {
   request = after else return true
   :started(run) = request.stage else return true

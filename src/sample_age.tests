@@ -114,15 +114,17 @@ test "a used bottle is corrected to an earlier time, and each of its requests go
 
     line = "mei corrected bottle B3's collection time from Tue 2 Mar 2027, 09:00 to Tue 2 Mar 2027, 04:00"
     for tab in [raj.open_tab("/"), lab.mei.open_tab("/")] {
-      expect facts(tab, coli) == ["100 mL", "8 hours", "9 h 0 min", "B3"]
+      expect facts(tab, coli)
+        == ["100 mL", "8 hours", "9 h 0 min", "B3", "General", "Tue 2 Mar 2027, 04:00"]
       expect tab.texts(css(".result")) == ["12 CFU/100 mL"] and tab.is_visible(warning)
       expect tab.texts(css(".timeline p"))[4..] == [line]
 
-      expect facts(tab, nitrate) == ["100 mL", "48 hours", "9 h 0 min", "B3"]
+      expect facts(tab, nitrate)
+        == ["100 mL", "48 hours", "9 h 0 min", "B3", "General", "Tue 2 Mar 2027, 04:00"]
       expect tab.texts(css(".result")) == ["2.1 mg/L"] and not tab.is_visible(warning)
       expect tab.texts(css(".timeline p"))[4..] == [line]
 
-      expect facts(tab, chlorine) == ["100 mL", "6 hours", "B3"]
+      expect facts(tab, chlorine) == ["100 mL", "6 hours", "B3", "General", "Tue 2 Mar 2027, 04:00"]
       expect tab.is_visible("Missed") and tab.is_visible("Had to start by Tue 2 Mar, 10:00")
       expect tab.texts(css(".timeline p"))[2..] == [line] and not tab.is_visible(warning)
     }
@@ -139,16 +141,21 @@ test "a test that began just at its limit is in time, and a longer limit doesn't
     tab = raj.open_tab("/")
     retime(lab.mei, bottle, tuesday, "05:00")
     expect raj.send(Server.requests.one(coli)).request.age_at_start == 8h
-    expect facts(tab, coli) == ["100 mL", "8 hours", "8 h 0 min", "B3"]
+    expect facts(tab, coli)
+        == ["100 mL", "8 hours", "8 h 0 min", "B3", "General", "Tue 2 Mar 2027, 05:00"]
       and not tab.is_visible(warning)
     retime(lab.mei, bottle, tuesday, "04:59")
     tab.reload()
-    expect facts(tab, coli) == ["100 mL", "8 hours", "8 h 1 min", "B3"] and tab.is_visible(warning)
+    expect facts(tab, coli)
+        == ["100 mL", "8 hours", "8 h 1 min", "B3", "General", "Tue 2 Mar 2027, 04:59"]
+      and tab.is_visible(warning)
 
     edit_method(signed_in("admin"), lab.coli, it => it.max_age_hours = 24)
     lab.report(coli, "120")
     tab.reload()
-    expect facts(tab, coli) == ["100 mL", "8 hours", "8 h 1 min", "B3"] and tab.is_visible(warning)
+    expect facts(tab, coli)
+        == ["100 mL", "8 hours", "8 h 1 min", "B3", "General", "Tue 2 Mar 2027, 04:59"]
+      and tab.is_visible(warning)
   })
 }
 

@@ -267,6 +267,13 @@ pub State is saved_state.Stored {
     kept_in_time = tx.keeps_rule("no test is started past its age limit", in_time)
     proved require kept_in_time
 
+    right_kind = requests.all_changes(
+      before.requests,
+      (_, was, request) => rules.starts_with_right_kind(after, was, request),
+    )
+    kept_right_kind = tx.keeps_rule("a test starts under the name of its bottle's kind", right_kind)
+    proved require kept_right_kind
+
     // A run's limit is its deadline less its bottle's time, so this could be broken from either
     // side.
     limits_stay = requests.all_changes(

@@ -186,9 +186,10 @@ test "a run's deadline moves with its bottle's time, and only with that" {
   }
 }
 
-test "a run keeps its start time" {
-  (which, sooner) = (each(0..3), Run { ..run, started_at: run.started_at - 1ms })
-  expect broken_by_move("mei", stages_with(run)[which], stages_with(sooner)[which])
+test "a run keeps its start time and its kind's name" {
+  which = each(0..3)
+  altered = each(Run { ..run, started_at: run.started_at - 1ms }, Run { ..run, kind_name: "Acid" })
+  expect broken_by_move("mei", stages_with(run)[which], stages_with(altered)[which])
     == "a request moves in order, and keeps the water that it has used"
 }
 
@@ -305,6 +306,11 @@ test "when a test may start, and be said to have started" {
   for start_by in [run.start_by - 1ms, run.start_by + 1ms] {
     expect broken_by_move("mei", :accepted(portion), :started(Run { ..run, start_by })) == rule
   }
+}
+
+test "which kind a test may be said to have started from" {
+  expect broken_by_move("mei", :accepted(portion), :started(Run { ..run, kind_name: "Acid" }))
+    == "a test starts under the name of its bottle's kind"
 }
 
 test "how much water a test may start with" {

@@ -170,7 +170,8 @@ test "a test that has begun keeps the volume and the limit that it began with"
 
     wait(1h)
     (plant, bench) = (raj.open_tab("/requests/{id}"), lab.mei.open_tab("/requests/{id}"))
-    expect plant.texts(css(".facts dd")) == ["200 mL", "48 hours", "5 h 45 min", "A"]
+    expect plant.texts(css(".facts dd"))
+      == ["200 mL", "48 hours", "5 h 45 min", "A", "General", "Mon 1 Mar 2027, 11:15"]
     expect plant.count(css(".facts a")) == 0
     bench.click(css(".facts a"))
     expect bench.address() == "/bottles/{bottle}"

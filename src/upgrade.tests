@@ -7,7 +7,7 @@ import ../share/singapore
 import ./account { mailed_code, signed_in }
 import ./bottles
 import ./deciding
-import ./lab { edit_method, edit_point, retime }
+import ./lab { edit_method, edit_point, kind_and_limit, retime }
 import ./main { play_on }
 import ./methods
 import ./points
@@ -75,7 +75,7 @@ test "a test that the first release started keeps its limit when its bottle is f
     expect not request_from(manager, "B3").was_started_late
     retime(manager, bottle_id(manager, "B3"), "2027-01-07", "13:00")
     shown = request_from(manager, "B3")
-    expect shown.was_started_late and shown.max_age_hours == 48
+    expect shown.was_started_late and kind_and_limit(manager, shown.id) == ("General", 48)
     expect shown.age_at_start.map(age => age.round_down(1m)) == 48h + 55m
   })
 }

@@ -107,11 +107,12 @@ pub fn start(edit db: State, id: Str, now: Moment) {
   check_is_fresh(method, bottle, now)
 
   start_by = matching.start_by(bottle.collected_at, method.max_age_hours)
+  kind_name = copy db.kind(bottle.kind_id).name
   bottle.contents = bottle.contents.using(portion.volume)
   db.bottles.put(portion.bottle_id, bottle)
   db.requests.put(id, Request {
     ..request,
-    stage: :started(Run { portion, started_at: now, start_by }),
+    stage: :started(Run { portion, started_at: now, start_by, kind_name }),
   })
 }
 

@@ -8,7 +8,7 @@ import ./deciding
 import ./lab { Lab, edit_method, monday, open_lab, retime }
 import ./main { play }
 import ./methods
-import ./requests { Status }
+import ./requests { RequestPage, Status }
 import ./testing
 
 // With so few of each, the steps often meet.
@@ -218,11 +218,16 @@ fn Model.compare(self, lab: Lab) {
   }
 
   for request, job in @jobs {
-    shown = lab.mei.send(Server.requests.one(job.id)).request
+    RequestPage { request: shown, water, .. } = lab.mei.send(Server.requests.one(job.id))
     is_missed = job.status is :accepted and not @is_fresh(job, job.jar)
     expect shown.status == if is_missed { Status.missed } else { job.status }
     expect shown.method == job.asked_as
-    expect 1h * shown.max_age_hours == (job.began?.limit else job.limit)
+    hours = match water {
+      :given(sample) => sample.max_age_hours
+      :wanted(limit) => limit
+    }
+
+    expect 1h * hours == (job.began?.limit else job.limit)
     expect shown.age_at_start.map(age => age.round_down(30m)) == job.began?.sample_age
     expect shown.was_started_late == (job.began is some(start) and start.sample_age > start.limit)
     if job.status is not :waiting { continue }

@@ -1,7 +1,7 @@
 // One request, as the person who asked and the laboratory see it.
 import ../../share/singapore
 import ../../share/wording { age_limit, milliliters, span }
-import ../../src/requests { ShownRequest }
+import ../../src/requests { ShownRequest, Water }
 import ./bench_notes { BenchNotes }
 import ./layout { Shell }
 import ./offers { Offers }
@@ -36,16 +36,24 @@ view RequestScreen(id: Text) at "/requests/{id}" in Shell {
       if @page.is_in_lab { <BenchNotes subject_id={id}/> }
     </div>
     <aside class="stack">
-      <Facts request={@request} bottle_id={@page.bottle_id}/>
+      <Facts request={@request} water={@page.water} bottle_id={@page.bottle_id}/>
       <Timeline entries={@page.history}/>
     </aside>
   </div>
 }
 
-view Facts(request: ShownRequest, bottle_id: Text?) {
+view Facts(request: ShownRequest, water: Water, bottle_id: Text?) {
   <dl class="facts">
     <div><dt>"Volume needed"</dt><dd>{milliliters(request.volume)}</dd></div>
-    <div><dt>"Maximum sample age"</dt><dd>{age_limit(request.max_age_hours)}</dd></div>
+    <div>
+      <dt>"Maximum sample age"</dt>
+      <dd>
+        match water {
+          :given(sample) => "{age_limit(sample.max_age_hours)}"
+          :wanted(hours) => "{age_limit(hours)}"
+        }
+      </dd>
+    </div>
     if request.age_at_start is some(age) {
       <div><dt>"Age when started"</dt><dd>{span(age)}</dd></div>
     }
@@ -56,6 +64,10 @@ view Facts(request: ShownRequest, bottle_id: Text?) {
           if bottle_id is some(id) { <a href="/bottles/{id}">{label}</a> } else { "{label}" }
         </dd>
       </div>
+    }
+    if water is :given(sample) {
+      <div><dt>"Kind of bottle"</dt><dd>{sample.kind}</dd></div>
+      <div><dt>"Collected"</dt><dd>{singapore.exact_text(sample.collected_at)}</dd></div>
     }
   </dl>
 }
