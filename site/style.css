@@ -36,6 +36,10 @@ fieldset[name=code] { display: contents }
 .form-dialog { width: 32rem }
 .form-dialog > h2 { margin-block-end: 1rem }
 .field-pair { display: grid; grid-template-columns: repeat(auto-fit, minmax(11rem, 1fr)); gap: 1rem; align-items: start }
+.limit-fields { display: grid; gap: 0.75rem }
+.limit-fields .row { --gap: 0.4rem }
+.limit-field { display: grid; grid-template-columns: minmax(0, 1fr) auto; gap: 0.5rem; align-items: end }
+.limits { display: inline-grid; vertical-align: middle }
 td strong { font-weight: 600 }
 td strong + .badge, td .badge + .badge { margin-inline-start: 0.5rem }
 .two-lines { display: inline-grid; line-height: 1.35; vertical-align: middle }

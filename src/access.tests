@@ -3,8 +3,8 @@ import server/scenarios { TestClient, anonymous }
 import server/two_worlds
 import ./account { joined, signed_in }
 import ./lab {
-  add_method, bottle_details, date, edit_kind, edit_method, edit_point, monday, open_lab,
-  try_stale_decisions,
+  add_kind, add_method, bottle_details, date, edit_kind, edit_method, edit_point, general, monday,
+  open_lab, try_stale_decisions,
 }
 import ./main { play }
 import ./people { invited }
@@ -14,7 +14,7 @@ import ./bottles
 import ./asking
 import ./bottle_care
 import ./testing
-import ./methods
+import ./methods { Limit }
 
 // This fails if a user can see or change what's another's, or use what's only for staff. It finds
 // each export by itself.
@@ -98,7 +98,7 @@ test "an operator can't tell that a test, a point or a kind was changed and put 
     (_, id) = (lab.log("A", 600), lab.ask(raj, lab.nitrate))
     _ = worlds.secretly(owner: admin, outsiders: [raj, anonymous()], () => {
       for hours in [72, 48] {
-        edit_method(admin, lab.nitrate, it => it.max_age_hours = hours)
+        edit_method(admin, lab.nitrate, it => it.limits = general(hours))
       }
 
       for words in ["Train 2", ""] {
@@ -147,6 +147,8 @@ fn stock_the_lab(name: Str, chemist: TestClient, operator: TestClient) {
   point_id =
     chemist.send(Server.points.add(PointDetails { name: "Train {number}", description: "" }))
   method_id = add_method(chemist, "Test {number}", 100, 48, "mg/L")
+  second = Limit { kind_id: add_kind(chemist, "Kind {number}"), max_age_hours: 8 }
+  edit_method(chemist, method_id, it => it.limits.push(second))
   _ = chemist.send(Server.bottles.log(bottle_details("B{number}", point_id, monday, "12:00", 5000)))
   _ = operator.send(Server.asking.ask(point_id, date(monday), method_id, "{name} wonders", false))
 }

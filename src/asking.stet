@@ -6,6 +6,7 @@ import server/backend { Now, Tx, User }
 import ../share/singapore
 import ./access
 import ./history
+import ./kinds { ShownLimit }
 import ./records { Ask, Names, Remark, Request }
 import ./samples { Outlook }
 import ./state { State }
@@ -17,7 +18,7 @@ pub data MethodChoice {
   key id: Text,
   name: Text,
   volume: Int,
-  max_age_hours: Int,
+  limits: List<ShownLimit>,
   outlook: Outlook,
 }
 
@@ -65,7 +66,7 @@ fn active_methods(db: State, point_id: Str, day: time.Date, now: Moment) -> List
       id,
       name: method.name,
       volume: method.volume,
-      max_age_hours: method.max_age_hours,
+      limits: kinds.shown_limits(db, method.limits),
       outlook,
     })
   }

@@ -1,6 +1,6 @@
 import test_tabs { css }
 import server/scenarios { wait }
-import ./lab { bottle_details, monday, open_lab, sunday }
+import ./lab { bottle_details, general, monday, open_lab, sunday }
 import ./main { play }
 import ./methods { MethodDetails }
 import ./people { invited }
@@ -34,7 +34,7 @@ test "an operator sees what each day's water can answer, and asks" with scenario
     expect tab.is_visible("RO permeate, sampled on Sun 28 Feb 2027") and tab.is_visible("Urgent")
     expect tab.is_visible("Did the UV dip matter?")
     expect tab.texts(css(".standing .fact")) == ["Start by Sun 7 Mar, 23:59 (6 d 6 h left)"]
-    expect tab.texts(css(".facts dd")) == ["500 mL", "7 days"]
+    expect tab.texts(css(".facts dd")) == ["500 mL", "General: 7 days"]
     expect tab.texts(css(".timeline p")) == ["raj asked for it"]
   })
 }
@@ -64,7 +64,7 @@ test "a request needs a day that has come, and a test that's offered and not alr
     _ = (lab.ask(raj, lab.coli), lab.ask(raj, lab.coli, day: sunday), lab.ask(lab.mei, lab.coli))
     expect lab.ask(raj, lab.coli) fails e and e.message.contains("You've already asked")
 
-    offered = MethodDetails { name: "NDMA", volume: 500, max_age_hours: 168, unit: "ng/L" }
+    offered = MethodDetails { name: "NDMA", volume: 500, limits: general(168), unit: "ng/L" }
     retiring = calls.Edit.of(offered, MethodDetails { ..offered, is_retired: true })
     _ = lab.mei.send(Server.methods.update(lab.ndma, retiring))
     page = lab.mei.send(Server.bottle_care.one(lab.log("A", 900)))

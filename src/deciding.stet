@@ -21,12 +21,13 @@ pub data Terms {
   request_id: Text,
   bottle_id: Text,
   volume: Int,
-  start_by: Moment,
+  start_by: Moment?,
   left_short: List<Rival>,
   crowded: List<Rival>,
 }
 
-pub data Offer { bottle: ShownBottle, fit: Fit, deadline: Deadline, terms: Terms }
+// A bottle of the wrong kind has no deadline.
+pub data Offer { bottle: ShownBottle, fit: Fit, deadline: Deadline?, terms: Terms }
 
 // Gives every bottle from the request's point and day, with the one to suggest first.
 export query offers(staff: Staff, db: State, now: Now, id: Text) -> List<Offer> {
@@ -47,7 +48,11 @@ export query offers(staff: Staff, db: State, now: Now, id: Text) -> List<Offer> 
       db.requests.row(id) is some(saved)
         and db.methods.row(saved.ask.method_id) is some(method)
         and db.bottles.row(offer.terms.bottle_id) is some(bottle)
-        and offer.deadline.at == bottle.collected_at + 1h * method.max_age_hours
+        and (offer.fit is :wrong_kind) == not method.limits.has(bottle.kind_id)
+        and match method.limits.get(bottle.kind_id) {
+          some(hours) => offer.deadline is some(due) and due.at == bottle.collected_at + 1h * hours
+          none => offer.deadline is none
+        }
     }
   }
 
@@ -75,7 +80,7 @@ pub fn offers_for(db: State, id: Str, ask: Ask, now: Moment) -> List<Offer> {
 
 fn offer_of(db: State, id: Str, ask: Ask, prospect: Prospect, now: Moment) -> Offer {
   (bottle_id, method) = (copy prospect.stock.id, db.method(ask.method_id))
-  deadline = samples.deadline(prospect.stock.collected_at, method, now)
+  deadline = samples.deadline(prospect.stock, method, now)
   Offer {
     bottle: bottles.shown(db, bottle_id, db.bottle(bottle_id), now),
     fit: prospect.fit,
@@ -84,7 +89,7 @@ fn offer_of(db: State, id: Str, ask: Ask, prospect: Prospect, now: Moment) -> Of
       request_id: id,
       bottle_id,
       volume: method.volume,
-      start_by: deadline.at,
+      start_by: deadline?.at,
       left_short: prospect.left_short.map(need => rival_of(db, need)),
       crowded: prospect.crowded.map(need => rival_of(db, need)),
     },

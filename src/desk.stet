@@ -9,8 +9,8 @@ import ./roles
 import ./samples { Deadline }
 import ./state { State }
 
-// The best bottle for a request. It may be an older one, whose `start_by` is earlier than the
-// request's own. `is_contested` says that it comes with a warning.
+// The best bottle for a request. Its `start_by` may be earlier than the request's own.
+// `is_contested` says that it comes with a warning.
 pub data Suggestion { label: Text, start_by: Moment, is_contested: Bool }
 pub data Undecided { request: ShownRequest, suggestion: Suggestion? }
 
@@ -93,7 +93,7 @@ fn suggestion_for(db: State, id: Str, now: Moment) -> Suggestion? {
   offers = deciding.offers_for(db, id, db.request(id).ask, now)
   best = try offers.first_where(it => it.fit is :suitable)
   is_contested = not best.terms.left_short.is_empty() or not best.terms.crowded.is_empty()
-  Suggestion { label: best.bottle.label, start_by: best.deadline.at, is_contested }
+  Suggestion { label: best.bottle.label, start_by: (try best.deadline).at, is_contested }
 }
 
 fn deadline_of(request: ShownRequest) -> Deadline? {

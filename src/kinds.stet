@@ -1,17 +1,27 @@
 // The kinds of bottle, which the laboratory keeps a list of.
 import calls { Edit }
 import fields
+import text_search
 import server/backend { Staff, Tx }
 import ./access
 import ./history { Parts, ShownEntry }
 import ./names
-import ./records { Kind, Name }
+import ./records { Kind, Limits, Name }
 import ./state { State }
 
 pub data KindDetails { name: Name, is_retired: Bool = false }
 pub data ListedKind { key id: Text, details: KindDetails }
 
 pub ListedKind is fields.Fields
+
+pub data ShownLimit { key kind: Text, max_age_hours: Int }
+
+// Gives a test's limits under the kinds' present names, in the order of those.
+pub fn shown_limits(db: State, limits: Limits) -> List<ShownLimit> {
+  var shown = limits.map((id, hours) => ShownLimit { kind: db.kind(id).name, max_age_hours: hours })
+  shown.sort_by(it => (text_search.fold(it.kind), copy it.kind))
+  shown
+}
 
 fn details_of(kind: Kind) -> KindDetails {
   KindDetails { name: kind.name, is_retired: kind.is_retired }

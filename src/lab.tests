@@ -8,7 +8,7 @@ import ./bottles { BottleDetails, Mark }
 import ./deciding { Terms }
 import ./requests { Ticket }
 import ./kinds { KindDetails }
-import ./methods { MethodDetails }
+import ./methods { Limit, MethodDetails }
 import ./people { invited }
 import ./points { PointDetails }
 import ./records { general_id }
@@ -37,8 +37,11 @@ pub fn open_lab(nitrate_volume: Int = 200) -> Lab {
   }
 }
 
+// The limits of a test that only takes General.
+pub fn general(hours: Int) -> List<Limit> { [Limit { kind_id: general_id, max_age_hours: hours }] }
+
 pub fn add_method(chemist: TestClient, name: Str, volume: Int, hours: Int, unit: Str) -> Text {
-  chemist.send(Server.methods.add(MethodDetails { name, volume, max_age_hours: hours, unit }))
+  chemist.send(Server.methods.add(MethodDetails { name, volume, limits: general(hours), unit }))
 }
 
 pub const monday = "2027-03-01"

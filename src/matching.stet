@@ -1,28 +1,40 @@
 // Which bottle can answer a request, and what that would leave for the others. Everything here is
 // about the bottles and the waiting requests of one sampling point and day.
 import ./contents { Amount, Volume }
-import ./records { Hours }
+import ./records { Hours, Limits }
 
 // What a waiting request needs, and what a bottle has to offer.
-pub data Need { id: Text, volume: Volume, max_age_hours: Hours }
-pub data Stock { id: Text, collected_at: Moment, free: Amount }
+pub data Need { id: Text, volume: Volume, limits: Limits }
+pub data Stock { id: Text, kind_id: Text, collected_at: Moment, free: Amount }
 
-pub type Fit = suitable | too_little | too_old
+pub type Fit = suitable | too_little | too_old | wrong_kind
 
-// The last moment at which a test may start.
-pub fn start_by(collected_at: Moment, max_age_hours: Hours) -> Moment {
-  claim result - collected_at <= 1h * max_age_hours
+// The last moment at which a test may start. There's none for a kind that it doesn't take.
+pub fn start_by(limits: Limits, kind_id: Str, collected_at: Moment) -> Moment? {
+  claim (result is none) == not limits.has(kind_id)
+  claim if result is some(at) {
+    limits.get(kind_id) is some(hours) and at - collected_at <= 1h * hours
+  }
 
-  collected_at + 1h * max_age_hours
+  collected_at + 1h * (try limits.get(kind_id))
 }
 
 pub fn fit(need: Need, stock: Stock, now: Moment) -> Fit {
-  spec is_fresh = now <= stock.collected_at + 1h * need.max_age_hours
+  spec is_taken = need.limits.has(stock.kind_id)
+  spec is_fresh =
+    need.limits.get(stock.kind_id) is some(hours) and now <= stock.collected_at + 1h * hours
   claim (result is :suitable) == (is_fresh and need.volume <= stock.free)
-  claim (result is :too_old) == not is_fresh
+  claim (result is :too_old) == (is_taken and not is_fresh)
+  claim (result is :wrong_kind) == not is_taken
 
-  if now > start_by(stock.collected_at, need.max_age_hours) { return :too_old }
+  latest = start_by(need.limits, stock.kind_id, stock.collected_at) else return :wrong_kind
+  if now > latest { return :too_old }
   if need.volume > stock.free { :too_little } else { :suitable }
+}
+
+// Sorts the latest start time first. Bottles of the wrong kind have none, and go freshest first.
+pub fn lateness(need: Need, stock: Stock, now: Moment) -> Duration {
+  now - (start_by(need.limits, stock.kind_id, stock.collected_at) else stock.collected_at)
 }
 
 fn can_serve(need: Need, stocks: [Stock], now: Moment) -> Bool {
@@ -64,7 +76,7 @@ pub fn prospects(need: Need, stocks: [Stock], others: [Need], now: Moment) -> Li
       Int(it.fit),
       it.left_short.size,
       it.crowded.size,
-      now - it.stock.collected_at,
+      lateness(need, it.stock, now),
       it.stock.free,
     )
   )

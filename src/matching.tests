@@ -1,11 +1,11 @@
 const noon = Moment.from_seconds(1_800_000_000)
 
 fn need(id: Str, volume: Volume, hours: Hours = 48) -> Need {
-  Need { id, volume, max_age_hours: hours }
+  Need { id, volume, limits: Map.of_pairs([(Text("plain"), hours)]) }
 }
 
 fn stock(id: Str, free: Amount, age: Duration = 2h) -> Stock {
-  Stock { id, collected_at: noon - age, free }
+  Stock { id, kind_id: "plain", collected_at: noon - age, free }
 }
 
 fn ids(needs: [Need]) -> List<Text> { needs.map(it => copy it.id) }
@@ -30,6 +30,28 @@ test "the freshest suitable bottle is suggested, and of two as fresh, the emptie
   ]
   expect prospects(need("x", 200), stocks, [], noon).map(it => copy it.stock.id)
     == ["low", "full", "old", "dry"]
+}
+
+fn taking(id: Str, volume: Volume, limits: [(Str, Hours)]) -> Need {
+  Need { id, volume, limits: Map.of(limits, ((kind_id, hours)) => (Text(kind_id), hours)) }
+}
+
+fn of_kind(kind_id: Str, free: Amount, age: Duration = 2h) -> Stock {
+  Stock { ..stock(kind_id, free, age: age), kind_id }
+}
+
+test "the latest start time wins, and the wrong kinds come last, freshest first" {
+  stocks = [
+    of_kind("nitric", 100, age: 2h),
+    of_kind("sterile", 900, age: 1h),
+    of_kind("amber", 900, age: 5h),
+    of_kind("plain", 300, age: 3h),
+    of_kind("acid", 900, age: 6h),
+  ]
+  found = prospects(taking("x", 200, [("plain", 24), ("acid", 28), ("amber", 4)]), stocks, [], noon)
+  expect found.map(it => "{it.stock.id} {it.fit.name}") == [
+    "acid suitable", "plain suitable", "amber too_old", "sterile wrong_kind", "nitric wrong_kind",
+  ]
 }
 
 test "an older bottle is suggested if another request needs the fresh one" {
@@ -62,9 +84,8 @@ fn most_served(needs: [Need], stocks: [Stock]) -> Int {
   first = needs.first() else return 0
   var most = most_served(needs[1..], stocks)
   for i, bottle in stocks {
-    if bottle.free < first.volume or noon - bottle.collected_at > 1h * first.max_age_hours {
-      continue
-    }
+    hours = first.limits.get(bottle.kind_id) else continue
+    if bottle.free < first.volume or noon - bottle.collected_at > 1h * hours { continue }
 
     var after = stocks.list()
     after[i].free -= first.volume

@@ -2,9 +2,10 @@ import test_tabs { css }
 import server/scenarios
 import ./account { signed_in }
 import ./deciding
-import ./lab { add_method, edit_method, open_lab }
+import ./lab { add_kind, add_method, edit_kind, edit_method, general, open_lab }
 import ./main { play }
 import ./people { invited }
+import ./records { general_id }
 import ./requests
 
 test "a chemist adds a test, is told of mistakes, and changes its limit" with scenarios, test_tabs {
@@ -13,7 +14,7 @@ test "a chemist adds a test, is told of mistakes, and changes its limit" with sc
     _ = mei.send(Server.methods.add(MethodDetails {
       name: "Nitrate",
       volume: 100,
-      max_age_hours: 48,
+      limits: general(48),
       unit: "mg/L",
     }))
 
@@ -21,7 +22,7 @@ test "a chemist adds a test, is told of mistakes, and changes its limit" with sc
     tab.click("Add a test")
     tab.type("Name", "nitrate")
     tab.type("Volume needed (mL)", "0")
-    tab.type("Maximum sample age (hours)", "168")
+    tab.type("General (hours)", "168")
     tab.click("Save")
     expect tab.is_visible("Enter a whole number of mL, from 1 to 50,000.")
     tab.type("Volume needed (mL)", "1000")
@@ -32,11 +33,11 @@ test "a chemist adds a test, is told of mistakes, and changes its limit" with sc
     tab.click("Save")
 
     tab.click("Edit Nitrate")
-    tab.type("Maximum sample age (hours)", "24")
+    tab.type("General (hours)", "24")
     tab.click("Save")
     expect tab.texts(css("tbody td")).filter(text => text != "") == [
-      "NDMA", "1,000 mL", "7 days", "ng/L", "History", "Nitrate", "100 mL", "24 hours", "mg/L",
-      "History",
+      "NDMA", "1,000 mL", "General: 7 days", "ng/L", "History", "Nitrate", "100 mL",
+      "General: 24 hours", "mg/L", "History",
     ]
   })
 }
@@ -49,22 +50,22 @@ test "only the manager lengthens a limit once it's been asked for, and the labor
     id = lab.ask(raj, lab.nitrate, day: "2027-02-27")
     tab = lab.mei.open_tab("/tests")
     tab.click("Edit Nitrate")
-    tab.type("Maximum sample age (hours)", "72")
+    tab.type("General (hours)", "72")
     tab.click("Save")
     expect tab.is_visible(
       "This test has been asked for, so only the lab manager can lengthen its limit."
     )
-    tab.type("Maximum sample age (hours)", "24")
+    tab.type("General (hours)", "24")
     tab.click("Save")
     expect lab.accept(id, bottle) fails e and e.message.contains("too old")
 
-    edit_method(signed_in("admin"), lab.nitrate, it => it.max_age_hours = 72)
+    edit_method(signed_in("admin"), lab.nitrate, it => it.limits = general(72))
     lab.accept(id, bottle)
     tab.click("History of Nitrate")
     expect tab.texts(css(".timeline p")) == [
-      "mei added it, with its name “Nitrate”, its volume 200 mL, its age limit 48 hours, its unit “mg/L” and its status offered",
-      "mei changed its age limit from 48 hours to 24 hours",
-      "Lab manager changed its age limit from 24 hours to 72 hours",
+      "mei added it, with its name “Nitrate”, its volume 200 mL, its age limit for General 48 hours, its unit “mg/L” and its status offered",
+      "mei changed its age limit for General from 48 hours to 24 hours",
+      "Lab manager changed its age limit for General from 24 hours to 72 hours",
     ]
     expect tab.texts(css(".timeline small"))[2] == "Mon 1 Mar 2027, 17:00"
 
@@ -72,7 +73,7 @@ test "only the manager lengthens a limit once it's been asked for, and the labor
     expect raj.send(Server.requests.one(lab.nitrate)) fails e and e.kind is :not_found
 
     lead = add_method(lab.mei, "Lead", 100, 4, "µg/L")
-    expect edit_method(lab.mei, lead, it => it.max_age_hours = 48) succeeds
+    expect edit_method(lab.mei, lead, it => it.limits = general(48)) succeeds
   })
 }
 
@@ -80,7 +81,7 @@ test "a chemist can't lengthen a limit even once the test's only request is clos
   play(() => {
     lab = open_lab()
     lab.mei.send(Server.deciding.decline(lab.ticket(lab.ask(lab.mei, lab.nitrate)), "No"))
-    expect edit_method(lab.mei, lab.nitrate, it => it.max_age_hours = 49) fails e
+    expect edit_method(lab.mei, lab.nitrate, it => it.limits = general(49)) fails e
       and e.kind is :forbidden
     expect edit_method(lab.mei, lab.nitrate, it => it.volume = 300) succeeds
   })
@@ -95,14 +96,92 @@ test "a test's history has each part that was changed, and no line for a save th
       it = MethodDetails {
         name: "Coliforms",
         volume: 1000,
-        max_age_hours: 96,
+        limits: general(96),
         unit: "",
         is_retired: true,
       }
     })
 
     expect lab.mei.send(Server.methods.changes(lab.coli))[1..].map(line => copy line.text) == [
-      "changed its name from “E. coli” to “Coliforms”, and its volume from 100 mL to 1,000 mL, and its age limit from 8 hours to 4 days, and its unit from “CFU/100 mL” to “”, and its status from offered to retired",
+      "changed its name from “E. coli” to “Coliforms”, and its volume from 100 mL to 1,000 mL, and its age limit for General from 8 hours to 4 days, and its unit from “CFU/100 mL” to “”, and its status from offered to retired",
     ]
+  })
+}
+
+test "a chemist chooses a test's kinds, and its history names each with its limits"
+    with scenarios, test_tabs {
+  play(() => {
+    mei = invited("mei", :chemist).0
+    _ = ["Sulfuric acid", "Plain", "Amber"].map(name => add_kind(mei, name))
+    edit_kind(mei, general_id, it => it.is_retired = true)
+    tab = mei.open_tab("/tests")
+    tab.click("Add a test")
+    tab.type("Name", "Ammonia")
+    tab.type("Volume needed (mL)", "200")
+    expect tab.texts(css("fieldset button")) == ["Amber", "Plain", "Sulfuric acid"]
+    tab.click("Save")
+    expect tab.is_visible("A test has to take at least one kind of bottle.")
+    for (kind, hours) in [("Sulfuric acid", "672"), ("Plain", "24")] {
+      tab.click("Add {kind}")
+      tab.type("{kind} (hours)", hours)
+    }
+
+    expect not tab.is_visible("Add Plain")
+    tab.click("Save")
+    expect tab.texts(css(".limits > *")) == ["Plain: 24 hours", "Sulfuric acid: 28 days"]
+
+    tab.click("Edit Ammonia")
+    tab.click("Remove Sulfuric acid")
+    tab.type("Plain (hours)", "12")
+    tab.click("Add Amber")
+    tab.type("Amber (hours)", "6")
+    tab.click("Save")
+    expect tab.texts(css(".limits > *")) == ["Amber: 6 hours", "Plain: 12 hours"]
+    tab.click("History of Ammonia")
+    expect tab.texts(css(".timeline p")) == [
+      "mei added it, with its name “Ammonia”, its volume 200 mL, its age limit for Plain 24 hours, its age limit for Sulfuric acid 28 days, its unit “” and its status offered",
+      "mei changed its age limit for Plain from 24 hours to 12 hours, and removed the kind Sulfuric acid (28 days), and added the kind Amber (6 hours)",
+    ]
+  })
+}
+
+test "a test lists no kind twice, none that's unknown, and their order is no change"
+    with scenarios {
+  play(() => {
+    lab = open_lab()
+    expect edit_method(
+      lab.mei,
+      lab.coli,
+      it => it.limits = general(8) + general(each(8, 4)),
+    ) fails e and e.message == "A test can't list a kind twice."
+    expect edit_method(lab.mei, lab.coli, it => it.limits[0].kind_id = "nothing") fails e
+      and e.message == "There's no such kind of bottle."
+
+    plain = Limit { kind_id: add_kind(lab.mei, "Plain"), max_age_hours: 4 }
+    edit_method(lab.mei, lab.coli, it => it.limits.push(plain))
+    edit_method(lab.mei, lab.coli, it => it.limits.reverse())
+    edit_method(lab.mei, lab.coli, it => {
+      it.limits.reverse()
+      it.unit = ""
+    })
+
+    expect lab.mei.send(Server.methods.changes(lab.coli))[1..].map(line => copy line.text)
+      == ["added the kind Plain (4 hours)", "changed its unit from “CFU/100 mL” to “”"]
+  })
+}
+
+test "two chemists who edit different kinds of one test don't undo each other"
+    with scenarios, test_tabs {
+  play(() => {
+    lab = open_lab()
+    plain = Limit { kind_id: add_kind(lab.mei, "Plain"), max_age_hours: 4 }
+    tab = invited("lim", :chemist).0.open_tab("/tests")
+    tab.click("Edit E. coli")
+    tab.type("General (hours)", "6")
+    edit_method(lab.mei, lab.coli, it => it.limits.insert(0, plain))
+    test_tabs.wait(5s)
+    for _ in 0..2 { tab.click("Save") }  // The first press only shows what has changed.
+    expect tab.texts(css("tbody tr:first-child .limits > *"))
+      == ["General: 6 hours", "Plain: 4 hours"]
   })
 }

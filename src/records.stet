@@ -1,5 +1,6 @@
 // The rows that the server saves. A form shows the message that follows each `where`.
 import time
+import server/store
 import ../share/singapore
 import ./contents { Contents, Volume }
 
@@ -30,9 +31,39 @@ pub const general_name = "General"
 pub type Hours = Int where 1 <= it <= 8_760, "Enter a whole number of hours, from 1 to 8,760."
 pub type Unit = Text where it.char_count() <= 20, "Keep the unit to 20 characters."
 
+// The age limit for each kind of bottle that a test takes, by the kind's id.
+pub type Limits = Map<Text, Hours>
+
 // A test that the laboratory offers. `unit` is that of its results. Its first edit sets
 // `original_name` (see Ask).
 pub data Method {
+  name: Name,
+  volume: Volume,
+  limits: Limits,
+  unit: Unit,
+  is_retired: Bool = false,
+  original_name: Name? = none,
+} where limits.size > 0
+
+pub Method is store.Row {
+  version = 2
+
+  fn upgrade(take old: MethodV1) -> Method {
+    var limits: Limits = Map()
+    limits[general_id] = old.max_age_hours
+    Method {
+      name: old.name,
+      volume: old.volume,
+      limits,
+      unit: old.unit,
+      is_retired: old.is_retired,
+      original_name: old.original_name,
+    }
+  }
+}
+
+// A test as it was saved before there were kinds.
+data MethodV1 {
   name: Name,
   volume: Volume,
   max_age_hours: Hours,
@@ -40,6 +71,8 @@ pub data Method {
   is_retired: Bool = false,
   original_name: Name? = none,
 }
+
+pub MethodV1 is store.Row
 
 pub type Label = Text
   where not it.is_blank() and it.char_count() <= 24, "Enter a label of up to 24 characters."

@@ -8,6 +8,7 @@ import server/backend { Now, User }
 import ./access
 import ./account
 import ./history { ShownEntry }
+import ./kinds { ShownLimit }
 import ./lists
 import ./records { Bottle, Request, Run, Unit }
 import ./roles
@@ -100,8 +101,12 @@ fn progress_of(db: State, request: Request, now: Moment) -> Progress {
   method = db.method(request.ask.method_id)
   match request.stage {
     :waiting => :waiting(samples.outlook(db, method, request.ask.point_id, request.ask.day, now))
-    :accepted(portion) =>
-      :accepted(samples.deadline(db.bottle(portion.bottle_id).collected_at, method, now))
+    :accepted(portion) => {
+      stock = samples.stock_of(portion.bottle_id, db.bottle(portion.bottle_id))
+      :accepted(
+        samples.deadline(stock, method, now) else panic("a test takes the kind that it's promised")
+      )
+    }
     :started(run) => :started(run.started_at)
     :reported(_, finding) => :reported(finding.value, finding.comment)
     :declined(reason) => :declined(reason)
@@ -177,11 +182,11 @@ spec fn unit_of(db: State, id: Str) -> Text? {
 pub data Sample { kind: Text, max_age_hours: Int, collected_at: Moment }
 
 // What a request has, or else what its test could use.
-pub type Water = given(sample: Sample) | wanted(max_age_hours: Int)
+pub type Water = given(sample: Sample) | wanted(limits: List<ShownLimit>)
 
 fn water_of(db: State, request: Request) -> Water {
   method = db.method(request.ask.method_id)
-  portion = request.stage.portion() else return :wanted(method.max_age_hours)
+  portion = request.stage.portion() else return :wanted(kinds.shown_limits(db, method.limits))
   Bottle { kind_id, collected_at, .. } = db.bottle(portion.bottle_id)
   if request.stage.run() is some(run) {
     return :given(Sample {
@@ -191,7 +196,8 @@ fn water_of(db: State, request: Request) -> Water {
     })
   }
 
-  :given(Sample { kind: db.kind(kind_id).name, max_age_hours: method.max_age_hours, collected_at })
+  max_age_hours = method.limits.get(kind_id) else panic("a test takes the kind that it's promised")
+  :given(Sample { kind: db.kind(kind_id).name, max_age_hours, collected_at })
 }
 
 // Only the laboratory is given `bottle_id`.
@@ -217,7 +223,8 @@ export query one(user: User, db: State, now: Now, id: Text) -> RequestPage {
       and db.requests.row(id) is some(saved)
       and db.methods.row(saved.ask.method_id) is some(method)
       and db.bottles.row(portion.bottle_id) is some(bottle)
-      and deadline.at == bottle.collected_at + 1h * method.max_age_hours
+      and method.limits.get(bottle.kind_id) is some(hours)
+      and deadline.at == bottle.collected_at + 1h * hours
       and deadline.has_passed == not workflow.is_ready_to_start(db, id, now)
   }
 

@@ -6,11 +6,26 @@ import ./records { Bottle, Method, Request, Run, Stage }
 import ./roles { Role }
 import ./state { State }
 
-pub fn may_set_limit(db: State, id: Str, before: Method?, after: Method?, rank: Int) -> Bool {
+pub fn may_set_limits(db: State, id: Str, before: Method?, after: Method?, rank: Int) -> Bool {
   (some(was), some(changed)) = (before, after) else return true
-  changed.max_age_hours <= was.max_age_hours
+  changed.limits.all(
+    (kind_id, hours) => was.limits.get(kind_id) is some(earlier) and hours <= earlier
+  )
     or rank >= Role.manager.rank()
     or db.requests.count_by(it => it.method, id) == 0
+}
+
+pub fn adds_kinds_in_use(db: State, before: Method?, after: Method?) -> Bool {
+  changed = after else return true
+  changed.limits.all((kind_id, _) => before?.limits.has(kind_id) == true or is_in_use(db, kind_id))
+}
+
+// If the request is accepted, its test takes the kind of the bottle that it's promised.
+pub fn is_promised_right_kind(db: State, request: Request) -> Bool {
+  :accepted(portion) = request.stage else return true
+  bottle = db.bottles.get(portion.bottle_id) else return false
+  method = db.methods.get(request.ask.method_id) else return false
+  method.limits.has(bottle.kind_id)
 }
 
 // An operator who cancels gives back what was promised, and changes nothing else in a bottle.
@@ -102,10 +117,11 @@ pub fn promises_right_water(db: State, before: Request?, after: Request?, now: M
   if before?.stage == request.stage { return true }
   bottle = db.bottles.get(portion.bottle_id) else return false
   method = db.methods.get(request.ask.method_id) else return false
+  hours = method.limits.get(bottle.kind_id) else return false
   bottle.point_id == request.ask.point_id
     and bottle.day() == request.ask.day
     and portion.volume == method.volume
-    and now <= bottle.collected_at + 1h * method.max_age_hours
+    and now <= bottle.collected_at + 1h * hours
 }
 
 pub fn starts_in_time(db: State, before: Request?, after: Request?, now: Moment) -> Bool {
@@ -114,7 +130,8 @@ pub fn starts_in_time(db: State, before: Request?, after: Request?, now: Moment)
   if before?.stage is some(:started(_)) { return true }
   bottle = db.bottles.get(run.portion.bottle_id) else return false
   method = db.methods.get(request.ask.method_id) else return false
-  start_by = bottle.collected_at + 1h * method.max_age_hours
+  hours = method.limits.get(bottle.kind_id) else return false
+  start_by = bottle.collected_at + 1h * hours
   run.started_at == now and run.start_by == start_by and now <= start_by
 }
 

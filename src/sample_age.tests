@@ -8,7 +8,7 @@ import ./bottle_care
 import ./bottles { BottleDetails }
 import ./deciding
 import ./lab {
-  Lab, add_method, bottle_details, edit_method, monday, open_lab, retime, sunday, tuesday,
+  Lab, add_method, bottle_details, edit_method, general, monday, open_lab, retime, sunday, tuesday,
   wait_until,
 }
 import ./main { play }
@@ -150,7 +150,7 @@ test "a test that began just at its limit is in time, and a longer limit doesn't
         == ["100 mL", "8 hours", "8 h 1 min", "B3", "General", "Tue 2 Mar 2027, 04:59"]
       and tab.is_visible(warning)
 
-    edit_method(signed_in("admin"), lab.coli, it => it.max_age_hours = 24)
+    edit_method(signed_in("admin"), lab.coli, it => it.limits = general(24))
     lab.report(coli, "120")
     tab.reload()
     expect facts(tab, coli)

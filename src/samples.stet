@@ -5,11 +5,16 @@ import ./records { Ask, Bottle, Method }
 import ./state { State }
 
 pub fn stock_of(id: Str, bottle: Bottle) -> Stock {
-  Stock { id, collected_at: bottle.collected_at, free: bottle.contents.free() }
+  Stock {
+    id,
+    kind_id: bottle.kind_id,
+    collected_at: bottle.collected_at,
+    free: bottle.contents.free(),
+  }
 }
 
 pub fn need_of(id: Str, method: Method) -> Need {
-  Need { id, volume: method.volume, max_age_hours: method.max_age_hours }
+  Need { id, volume: method.volume, limits: method.limits }
 }
 
 // The bottle is in storage, and has water from that point and day.
@@ -27,6 +32,7 @@ fn stocks(db: State, point_id: Str, day: time.Date) -> List<Stock> {
 
   claim every stock in result {
     db.bottles.row(stock.id) is some(bottle)
+      and stock.kind_id == bottle.kind_id
       and stock.collected_at == bottle.collected_at
       and stock.free == bottle.contents.free()
   }
@@ -43,13 +49,14 @@ fn stocks(db: State, point_id: Str, day: time.Date) -> List<Stock> {
 // The server works out what's `left`, since a device's clock may be wrong.
 pub data Deadline { at: Moment, left: time.Seconds, has_passed: Bool }
 
-pub fn deadline(collected_at: Moment, method: Method, now: Moment) -> Deadline {
-  at = matching.start_by(collected_at, method.max_age_hours)
+// There's none if the test doesn't take the bottle's kind.
+pub fn deadline(stock: Stock, method: Method, now: Moment) -> Deadline? {
+  at = try matching.start_by(method.limits, stock.kind_id, stock.collected_at)
   Deadline { at, left: (at - now).round_down(1s), has_passed: now > at }
 }
 
-// Whether a test could be run now. The deadline is that of the freshest bottle that would do.
-pub type Outlook = possible(deadline: Deadline) | too_little | too_old | no_bottle
+// Whether a test could be run now. The deadline is the latest of any bottle that would do.
+pub type Outlook = possible(deadline: Deadline) | too_little | too_old | wrong_kind | no_bottle
 
 pub fn outlook(db: State, method: Method, point_id: Str, day: time.Date, now: Moment) -> Outlook {
   claim (result is :no_bottle) == every id: Text { not is_kept(db, id, point_id, day) }
@@ -59,12 +66,13 @@ pub fn outlook(db: State, method: Method, point_id: Str, day: time.Date, now: Mo
 
   need = need_of("", method)
   kept = stocks(db, point_id, day)
-  best = kept.min_by(it => (Int(matching.fit(need, it, now)), now - it.collected_at))
+  best = kept.min_by(it => (Int(matching.fit(need, it, now)), matching.lateness(need, it, now)))
     else return :no_bottle
   match matching.fit(need, best, now) {
-    :suitable => :possible(deadline(best.collected_at, method, now))
+    :suitable => :possible(deadline(best, method, now) else never)
     :too_little => :too_little
     :too_old => :too_old
+    :wrong_kind => :wrong_kind
   }
 }
 
@@ -99,11 +107,16 @@ pub spec fn can_answer(db: State, bottle_id: Str, ask: Ask, now: Moment) -> Bool
     and would_do(db, bottle_id, method, now)
 }
 
-// The bottle is fresh enough and full enough for the test.
+// The bottle is of the right kind, fresh enough and full enough for the test.
 spec fn would_do(db: State, bottle_id: Str, method: Method, now: Moment) -> Bool {
   db.bottles.row(bottle_id) is some(bottle)
-    and now <= bottle.collected_at + 1h * method.max_age_hours
+    and is_in_time(method, bottle, now)
     and method.volume <= bottle.contents.free()
+}
+
+// The test takes the bottle's kind, and the bottle isn't past that kind's limit.
+pub spec fn is_in_time(method: Method, bottle: Bottle, now: Moment) -> Bool {
+  method.limits.get(bottle.kind_id) is some(hours) and now <= bottle.collected_at + 1h * hours
 }
 
 pub spec fn has_bottle(db: State, ask: Ask, now: Moment) -> Bool {
@@ -148,7 +161,7 @@ fn rivals(db: State, id: Str, ask: Ask) -> List<Need> {
     db.requests.row(need.id) is some(other)
       and db.methods.row(other.ask.method_id) is some(method)
       and need.volume == method.volume
-      and need.max_age_hours == method.max_age_hours
+      and identical(need.limits, method.limits)
   }
 
   var waiting = db.requests.all_with_key(it => it.waiting, (ask.point_id, ask.day)).keys()

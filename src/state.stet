@@ -181,10 +181,10 @@ pub State is saved_state.Stored {
 
     manager_lifts_limits = methods.all_changes(
       before.methods,
-      (id, was, method) => rules.may_set_limit(after, id, was, method, role),
+      (id, was, method) => rules.may_set_limits(after, id, was, method, role),
     )
     kept_manager_lifts_limits = tx.keeps_rule(
-      "only the manager lengthens the limit of a test that's been asked for",
+      "only the manager adds a kind or lengthens a limit once a test has been asked for",
       manager_lifts_limits,
     )
     proved require kept_manager_lifts_limits
@@ -220,8 +220,25 @@ pub State is saved_state.Stored {
       bottle => copy bottle.kind_id,
       id => rules.is_in_use(after, id),
     )
+      and methods.all_changes(
+        before.methods,
+        (_, was, method) => rules.adds_kinds_in_use(after, was, method),
+      )
     kept_kinds_in_use = tx.keeps_rule("only a kind that's in use is given out", kinds_in_use)
     proved require kept_kinds_in_use
+
+    promised_kinds_stay = methods.all_changes(before.methods, (id, _, _) => {
+      requests
+        .all_with_key(it => it.accepted, id)
+        .values()
+        .all(request => rules.is_promised_right_kind(after, request))
+    })
+
+    kept_promised_kinds_stay = tx.keeps_rule(
+      "a test keeps a kind while such a bottle is promised for it",
+      promised_kinds_stay,
+    )
+    proved require kept_promised_kinds_stay
 
     // The age limits rest on this, since a later time makes a sample look fresher than it is.
     none_from_future =
@@ -256,15 +273,18 @@ pub State is saved_state.Stored {
       before.requests,
       (_, was, request) => rules.promises_right_water(after, was, request, now),
     )
-    kept_right_water =
-      tx.keeps_rule("a request is promised fresh water from its point and day", right_water)
+    kept_right_water = tx.keeps_rule(
+      "a request is promised fresh water of the right kind, from its point and day",
+      right_water,
+    )
     proved require kept_right_water
 
     in_time = requests.all_changes(
       before.requests,
       (_, was, request) => rules.starts_in_time(after, was, request, now),
     )
-    kept_in_time = tx.keeps_rule("no test is started past its age limit", in_time)
+    kept_in_time =
+      tx.keeps_rule("no test is started from the wrong kind of bottle, or past its limit", in_time)
     proved require kept_in_time
 
     right_kind = requests.all_changes(

@@ -1,10 +1,12 @@
 // These tests break each rule on purpose. The mutations never do, so nothing else would notice if a
 // rule were weakened or removed. Each names its rule, so that another can't refuse in its place.
 import ./contents { Contents }
-import ./records { Ask, Finding, Portion, Run, Stage }
+import ./records { Ask, Finding, Hours, Limits, Portion, Run, Stage }
 
 const collected_at = Moment.from_seconds(1_800_000_000)
-const toc = Method { name: "TOC", volume: 100, max_age_hours: 48, unit: "mg/L" }
+const toc = Method { name: "TOC", volume: 100, limits: only("general", 48), unit: "mg/L" }
+
+fn only(kind_id: Str, hours: Hours) -> Limits { Map.of_pairs([(Text(kind_id), hours)]) }
 
 const bottle = Bottle {
   label: "A",
@@ -109,12 +111,44 @@ test "who may change the points, the kinds and the tests" {
 }
 
 test "who may lengthen a test's limit" {
-  (longer, shorter) = (Method { ..toc, max_age_hours: 49 }, Method { ..toc, max_age_hours: 47 })
+  (longer, shorter) =
+    (Method { ..toc, limits: only("general", 49) }, Method { ..toc, limits: only("general", 47) })
   stage = each(Stage.waiting, :accepted(portion), :reported(run, finding), :declined(""))
   expect broken_by("mei", stage: stage, db => db.methods.put("toc", longer))
-    == "only the manager lengthens the limit of a test that's been asked for"
+    == "only the manager adds a kind or lengthens a limit once a test has been asked for"
   expect broken_by("lim", stage: stage, db => db.methods.put("toc", longer)) is none
   expect broken_by("mei", stage: stage, db => db.methods.put("toc", shorter)) is none
+}
+
+fn with_kind(kind_id: Str, general_hours: Hours = 48) -> Method {
+  var method = Method { ..toc, limits: only("general", general_hours) }
+  method.limits[kind_id] = 1
+  method
+}
+
+test "who may add a kind to a test, and which" {
+  added = with_kind("acid", general_hours: each(47, 48))
+  expect broken_by("mei", db => db.methods.put("toc", added))
+    == "only the manager adds a kind or lengthens a limit once a test has been asked for"
+  expect broken_by("lim", db => db.methods.put("toc", added)) is none
+  expect broken_by("mei", db => db.methods.put("doc", added)) is none
+  expect broken_by(
+    "lim",
+    db => db.methods.put(each("toc", "doc"), with_kind(each("amber", "nothing"))),
+  ) == "only a kind that's in use is given out"
+}
+
+test "when a kind may be removed from a test" {
+  acid_only = Method { ..toc, limits: only("acid", 48) }
+  expect broken_by(
+    "lim",
+    stage: :accepted(portion),
+    age: each(0s, 49h),
+    db => db.methods.put("toc", acid_only),
+  ) == "a test keeps a kind while such a bottle is promised for it"
+  for stage in [Stage.waiting, :started(run)] {
+    expect broken_by("lim", stage: stage, db => db.methods.put("toc", acid_only)) is none
+  }
 }
 
 test "a change to a test, a point or a kind needs a line of history" {
@@ -276,7 +310,7 @@ test "which stage may follow which" {
 }
 
 test "which water may be promised" {
-  rule = "a request is promised fresh water from its point and day"
+  rule = "a request is promised fresh water of the right kind, from its point and day"
   expect broken_by_move("mei", :waiting, :accepted(portion), age: 48h) is none
   expect broken_by_move("mei", :waiting, :accepted(portion), age: 48h + 1ms) == rule
   expect broken_by_move("mei", :waiting, :accepted(Portion { ..portion, volume: 99 })) == rule
@@ -296,16 +330,46 @@ test "which water may be promised" {
   expect broken == rule
 }
 
+test "a request is promised water by the limit for that bottle's kind, if its test has one" {
+  (takes_acid, age) = (each(true, false), each(1h, 1h + 1ms))
+  broken = broken_by("lim", age: age, db => {
+    if takes_acid { db.methods.put("toc", with_kind("acid")) }
+    db.bottles.put("b", Bottle {
+      ..bottle,
+      label: "B",
+      kind_id: "acid",
+      contents: Contents { kept: 250, promised: 100 },
+    })
+
+    db.requests.put("1", Request { ask, stage: :accepted(Portion { ..portion, bottle_id: "b" }) })
+  })
+
+  if takes_acid and age == 1h {
+    expect broken is none
+  } else {
+    expect broken == "a request is promised fresh water of the right kind, from its point and day"
+  }
+}
+
 fn started_at(age: Duration) -> Stage { :started(Run { ..run, started_at: collected_at + age }) }
 
 test "when a test may start, and be said to have started" {
-  rule = "no test is started past its age limit"
+  rule = "no test is started from the wrong kind of bottle, or past its limit"
   expect broken_by_move("mei", :accepted(portion), started_at(48h), age: 48h) is none
   expect broken_by_move("mei", :accepted(portion), started_at(48h + 1ms), age: 48h + 1ms) == rule
   expect broken_by_move("mei", :accepted(portion), started_at(0s), age: 1h) == rule
   for start_by in [run.start_by - 1ms, run.start_by + 1ms] {
     expect broken_by_move("mei", :accepted(portion), :started(Run { ..run, start_by })) == rule
   }
+}
+
+test "a test doesn't start from a kind that it has just stopped taking" {
+  broken = broken_by("lim", stage: :accepted(portion), db => {
+    db.methods.put("toc", Method { ..toc, limits: only("acid", 48) })
+    force(edit db, :started(run))
+  })
+
+  expect broken == "no test is started from the wrong kind of bottle, or past its limit"
 }
 
 test "which kind a test may be said to have started from" {
@@ -326,7 +390,7 @@ test "how much water a test may start with" {
 test "when a test's volume may change" {
   rule = "a test's volume stays while water is promised for it"
   (resized, stricter) =
-    (Method { ..toc, volume: each(99, 101) }, Method { ..toc, max_age_hours: 1 })
+    (Method { ..toc, volume: each(99, 101) }, Method { ..toc, limits: only("general", 1) })
   expect broken_by("mei", stage: :accepted(portion), db => db.methods.put("toc", resized)) == rule
   expect broken_by("mei", stage: :accepted(portion), db => db.methods.put("toc", stricter)) is none
   for stage in [Stage.waiting, :started(run)] {

@@ -2,7 +2,7 @@ import calls { Edit }
 import tasks
 import test_tabs { css }
 import server/scenarios { becomes_true, wait }
-import ./lab { open_lab }
+import ./lab { general, open_lab }
 import ./main { play }
 import ./methods { MethodDetails }
 import ./people { invited }
@@ -62,10 +62,10 @@ test "a shorter age limit applies to a request that's already accepted" with sce
     lab = open_lab()
     id = lab.ask(lab.mei, lab.nitrate)
     lab.accept(id, lab.log("A", 600, clock: "12:00"))
-    was = MethodDetails { name: "Nitrate", volume: 200, max_age_hours: 48, unit: "mg/L" }
+    was = MethodDetails { name: "Nitrate", volume: 200, limits: general(48), unit: "mg/L" }
     _ = lab.mei.send(Server.methods.update(lab.nitrate, Edit.of(was, MethodDetails {
       ..was,
-      max_age_hours: 4,
+      limits: general(4),
     })))
 
     expect lab.start(id) fails e and e.message.contains("had to start by Mon 1 Mar, 16:00")
@@ -161,11 +161,11 @@ test "a test that has begun keeps the volume and the limit that it began with"
     (bottle, id) = (lab.log("A", 600, clock: "11:15"), lab.ask(raj, lab.nitrate))
     lab.accept(id, bottle)
     lab.start(id)
-    was = MethodDetails { name: "Nitrate", volume: 200, max_age_hours: 48, unit: "mg/L" }
+    was = MethodDetails { name: "Nitrate", volume: 200, limits: general(48), unit: "mg/L" }
     _ = lab.mei.send(Server.methods.update(lab.nitrate, Edit.of(was, MethodDetails {
       ..was,
       volume: 50,
-      max_age_hours: 4,
+      limits: general(4),
     })))
 
     wait(1h)
@@ -205,7 +205,7 @@ test "a result keeps its unit if the test's unit is changed, even when it's corr
     lab.accept(id, lab.log("A", 600))
     lab.start(id)
     lab.report(id, "21")
-    was = MethodDetails { name: "Nitrate", volume: 200, max_age_hours: 48, unit: "mg/L" }
+    was = MethodDetails { name: "Nitrate", volume: 200, limits: general(48), unit: "mg/L" }
     _ = lab.mei.send(Server.methods.update(lab.nitrate, Edit.of(was, MethodDetails {
       ..was,
       unit: "µg/L",
@@ -283,7 +283,7 @@ test "a result isn't saved in a unit that came after it was typed" with scenario
       tab.click("Send the result")
     }
 
-    was = MethodDetails { name: "Nitrate", volume: 200, max_age_hours: 48, unit: "mg/L" }
+    was = MethodDetails { name: "Nitrate", volume: 200, limits: general(48), unit: "mg/L" }
     _ = arun.send(Server.methods.update(lab.nitrate, Edit.of(was, MethodDetails {
       ..was,
       unit: "µg/L",

@@ -7,7 +7,7 @@ import ../share/singapore
 import ./account { mailed_code, signed_in }
 import ./bottles
 import ./deciding
-import ./lab { edit_method, edit_point, kind_and_limit, retime }
+import ./lab { edit_method, edit_point, general, kind_and_limit, retime }
 import ./main { play_on }
 import ./methods
 import ./points
@@ -71,7 +71,7 @@ test "a bottle that the first release promised can't be made fresher once it's r
 test "a test that the first release started keeps its limit when its bottle is found older"
     with scenarios {
   play_upgraded(manager => {
-    edit_method(manager, manager.send(Server.methods.list())[0].id, it => it.max_age_hours = 72)
+    edit_method(manager, manager.send(Server.methods.list())[0].id, it => it.limits = general(72))
     expect not request_from(manager, "B3").was_started_late
     retime(manager, bottle_id(manager, "B3"), "2027-01-07", "13:00")
     shown = request_from(manager, "B3")

@@ -4,6 +4,7 @@ import ../share/singapore
 import ../share/wording { milliliters }
 import ./matching
 import ./records { Ask, Bottle, Finding, Method, Portion, Remark, Request, Run, Stage }
+import ./samples
 import ./state { State }
 
 // The rules would all hold if every request were refused, so this claims just when one isn't.
@@ -13,7 +14,7 @@ pub fn check_acceptable(request: Request, method: Method, bottle: Bottle, now: M
       and bottle.point_id == request.ask.point_id
       and bottle.day() == request.ask.day
       and not bottle.is_discarded
-      and now <= bottle.collected_at + 1h * method.max_age_hours
+      and samples.is_in_time(method, bottle, now)
       and bottle.contents.promised + method.volume <= bottle.contents.left())
 
   if request.stage is not :waiting { fail wrong_stage(request.stage) }
@@ -25,7 +26,7 @@ pub fn check_acceptable(request: Request, method: Method, bottle: Bottle, now: M
     fail calls.invalid("Bottle {bottle.label} has been discarded.")
   }
 
-  check_is_fresh(method, bottle, now)
+  _ = check_in_time(method, bottle, now)
   if method.volume > bottle.contents.free() {
     (free, needed) = (milliliters(bottle.contents.free()), milliliters(method.volume))
     fail calls.invalid(
@@ -34,14 +35,18 @@ pub fn check_acceptable(request: Request, method: Method, bottle: Bottle, now: M
   }
 }
 
-fn check_is_fresh(method: Method, bottle: Bottle, now: Moment) {
-  start_by = matching.start_by(bottle.collected_at, method.max_age_hours)
+// Gives the latest start time.
+fn check_in_time(method: Method, bottle: Bottle, now: Moment) -> Moment {
+  start_by = matching.start_by(method.limits, bottle.kind_id, bottle.collected_at)
+    else fail calls.invalid("Bottle {bottle.label} is the wrong kind of bottle for this test.")
   if now > start_by {
     deadline = singapore.moment_text(start_by)
     fail calls.invalid(
       "Bottle {bottle.label} is too old for this test, which had to start by {deadline}."
     )
   }
+
+  start_by
 }
 
 // The request has been promised its test's volume from the bottle, and nothing else has moved.
@@ -93,7 +98,7 @@ pub spec fn is_ready_to_start(db: State, id: Str, now: Moment) -> Bool {
     and request.stage is :accepted(promised)
     and db.bottles.row(promised.bottle_id) is some(sample)
     and db.methods.row(request.ask.method_id) is some(method)
-    and now <= sample.collected_at + 1h * method.max_age_hours
+    and samples.is_in_time(method, sample, now)
 }
 
 pub fn start(edit db: State, id: Str, now: Moment) {
@@ -104,9 +109,8 @@ pub fn start(edit db: State, id: Str, now: Moment) {
   :accepted(portion) = request.stage else fail wrong_stage(request.stage)
   method = db.method(request.ask.method_id)
   var bottle = db.bottle(portion.bottle_id)
-  check_is_fresh(method, bottle, now)
+  start_by = check_in_time(method, bottle, now)
 
-  start_by = matching.start_by(bottle.collected_at, method.max_age_hours)
   kind_name = copy db.kind(bottle.kind_id).name
   bottle.contents = bottle.contents.using(portion.volume)
   db.bottles.put(portion.bottle_id, bottle)

@@ -5,7 +5,7 @@ import server/scenarios { kill, wait }
 import ./account { signed_in }
 import ./bottle_care
 import ./deciding
-import ./lab { Lab, edit_method, monday, open_lab, retime }
+import ./lab { Lab, edit_method, general, monday, open_lab, retime }
 import ./main { play }
 import ./methods
 import ./requests { RequestPage, Status }
@@ -178,10 +178,10 @@ fn Model.correct_time(edit self, lab: Lab, jar: Int, hour: Int) {
 fn Model.set_limit(edit self, lab: Lab, request: Int, hours: Int, is_manager: Bool) {
   (job, person) = (copy @jobs[request], if is_manager { signed_in("admin") } else { copy lab.mei })
   if is_manager or 1h * hours <= job.limit {
-    edit_method(person, job.method_id, it => it.max_age_hours = hours)
+    edit_method(person, job.method_id, it => it.limits = general(hours))
     @jobs[request].limit = 1h * hours
   } else {
-    expect edit_method(person, job.method_id, it => it.max_age_hours = hours) fails e
+    expect edit_method(person, job.method_id, it => it.limits = general(hours)) fails e
       and e.kind is :forbidden
   }
 }
@@ -224,7 +224,7 @@ fn Model.compare(self, lab: Lab) {
     expect shown.method == job.asked_as
     hours = match water {
       :given(sample) => sample.max_age_hours
-      :wanted(limit) => limit
+      :wanted(limits) => limits[0].max_age_hours
     }
 
     expect 1h * hours == (job.began?.limit else job.limit)

@@ -113,7 +113,11 @@ view MethodCard(method: MethodChoice) {
     <input type="radio" name="method_id" value={method.id} aria-label={method.name} required/>
     <span class="choice-words">
       <strong>{method.name}</strong>
-      <small>"{milliliters(method.volume)}, within {age_limit(method.max_age_hours)}"</small>
+      for limit in method.limits {
+        <small>
+          "{limit.kind}: {milliliters(method.volume)}, within {age_limit(limit.max_age_hours)}"
+        </small>
+      }
       <OutlookLine outlook={method.outlook}/>
     </span>
   </label>

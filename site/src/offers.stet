@@ -49,6 +49,7 @@ view OfferCard(offer: Offer, is_first: Bool) {
         :suitable => if is_first { <span class="badge success">"Suggested"</span> }
         :too_little => <span class="badge danger">"Not enough"</span>
         :too_old => <span class="badge danger">"Too old"</span>
+        :wrong_kind => <span class="badge danger">"Wrong kind of bottle"</span>
       }
       <small class="muted end">
         "{@bottle.kind} · Collected {singapore.moment_text(@bottle.collected_at)}"
@@ -66,7 +67,7 @@ view OfferCard(offer: Offer, is_first: Bool) {
             "{@free} free"
           }
         </span>
-        <DeadlineLine deadline={offer.deadline}/>
+        if offer.deadline is some(deadline) { <DeadlineLine deadline={deadline}/> }
       </div>
       if @is_suitable {
         <AcceptButton offer={offer} class="end" class.primary={is_first}/>

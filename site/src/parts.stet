@@ -1,6 +1,8 @@
 // Small views that several screens use.
 import icons { Icon }
 import widgets/dialog
+import ../../share/wording { age_limit }
+import ../../src/kinds { ShownLimit }
 
 // An input and its label. If what's typed is refused, Stet puts the reason after the label, inside
 // the div.
@@ -45,4 +47,13 @@ pub view HistoryButton(name: Str, ...button) {
 // A table's cell, with a smaller line below.
 pub view TwoLines(first: Str, second: Str) {
   <span class="two-lines"><span>{first}</span><small>{second}</small></span>
+}
+
+// The kinds of bottle that a test takes, one to a line.
+pub view LimitLines(limits: List<ShownLimit>) {
+  <span class="limits">
+    for limit in limits {
+      <span>"{limit.kind}: {age_limit(limit.max_age_hours)}"</span>
+    }
+  </span>
 }

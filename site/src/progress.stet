@@ -64,6 +64,9 @@ pub view OutlookLine(outlook: Outlook) {
     :too_old => <span class="fact danger">
       <Icon name={icons.timer_off}/>"The kept water is too old"
     </span>
+    :wrong_kind => <span class="fact danger">
+      <Icon name={icons.milk_off}/>"No bottle of the right kind"
+    </span>
     :no_bottle => <span class="fact muted">
       <Icon name={icons.circle_dashed}/>"No bottle from that day"
     </span>

@@ -5,6 +5,7 @@ import ../../src/requests { ShownRequest, Water }
 import ./bench_notes { BenchNotes }
 import ./layout { Shell }
 import ./offers { Offers }
+import ./parts { LimitLines }
 import ./request_actions { Actions }
 import ./progress { DeadlineLine, LateWarning, OutlookLine, StatusBadge }
 import ./timeline { Timeline }
@@ -50,7 +51,7 @@ view Facts(request: ShownRequest, water: Water, bottle_id: Text?) {
       <dd>
         match water {
           :given(sample) => "{age_limit(sample.max_age_hours)}"
-          :wanted(hours) => "{age_limit(hours)}"
+          :wanted(limits) => <LimitLines limits={limits}/>
         }
       </dd>
     </div>
