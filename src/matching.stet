@@ -95,10 +95,31 @@ fn prospect(need: Need, stocks: [Stock], chosen: Int, others: [Need], now: Momen
   after[chosen].free -= need.volume
   left_short =
     others.filter(other => can_serve(other, stocks, now) and not can_serve(other, after, now))
-  rest = others.filter(other => can_serve(other, after, now))
+  linked = linked_kinds(stock.kind_id, others)
+  rest = others.filter(other => takes_any(other, linked) and can_serve(other, after, now))
   has_rival = rest.any(other => fit(other, stock, now) is :suitable)
   is_crowded = has_rival and not finds_room_for_all(rest, after, now)
   Prospect { stock, fit: verdict, left_short, crowded: if is_crowded { rest } else { [] } }
+}
+
+// Gives the kind, the other kinds of each request that takes it, and so on in turn. Taking water
+// from that kind can't harm a request that takes none of them.
+fn linked_kinds(kind_id: Str, others: [Need]) -> Set<Text> {
+  var linked = Set<Text>()
+  linked.add(kind_id)
+  loop {
+    found = linked.size
+    for other in others {
+      if not takes_any(other, linked) { continue }
+      for id, _ in other.limits { linked.add(id) }
+    }
+
+    if linked.size == found { return linked }
+  }
+}
+
+fn takes_any(need: Need, kind_ids: Set<Text>) -> Bool {
+  need.limits.any((id, _) => kind_ids.has(id))
 }
 
 pub spec fn is_prospect(

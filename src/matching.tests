@@ -79,6 +79,20 @@ test "a bottle that no other request could use crowds nobody" {
   expect chosen.stock.id == "old" and chosen.crowded.is_empty()
 }
 
+test "a warning follows shared kinds to the end, whatever their order, and no further" {
+  stocks = [of_kind("a", 200), of_kind("b", 100), of_kind("c", 100), of_kind("d", 100)]
+  others = [
+    taking("c", 100, [("c", 48)]),
+    taking("d", 100, [("d", 48)]),
+    taking("bc", 100, [("b", 48), ("c", 48)]),
+    taking("d too", 100, [("d", 48)]),
+    taking("ab", 100, [("a", 48), ("b", 48)]),
+  ]
+  expect best(taking("x", 100, [("a", 48)]), stocks, others: others).crowded.is_empty()
+  tight = best(taking("x", 101, [("a", 48)]), stocks, others: others)
+  expect tight.left_short.is_empty() and ids(tight.crowded) == ["c", "bc", "ab"]
+}
+
 // A slow model, which tries every way of sharing out the bottles.
 fn most_served(needs: [Need], stocks: [Stock]) -> Int {
   first = needs.first() else return 0
@@ -122,4 +136,36 @@ test "there's a warning whenever accepting means that fewer others can be served
       expect most_served(found.crowded, after) < found.crowded.size
     }
   }
+}
+
+type KindNumber = Int where 0 <= it <= 3
+
+test "with several kinds too, there's a warning whenever fewer others can be served" (
+  volume: Small,
+  bottles: List<(KindNumber, Small)>,
+  waiting: List<(KindNumber, KindNumber, Small)>,
+) {
+  stocks = List.filled_by(min(4, bottles.size), i => Stock {
+    ..of_kind("{bottles[i].0}", bottles[i].1 * 2),
+    id: "{i}",
+  })
+
+  others = List.filled_by(min(5, waiting.size), i => {
+    (first, second, needed) = waiting[i]
+    taking("{i}", needed, [("{first}", 48), ("{second}", 48)])
+  })
+
+  wanted = taking("x", volume, [("0", 48), ("1", 48)])
+  found = prospects(wanted, stocks, others, noon)
+  for it in found.filter(it => it.fit is :suitable) {
+    var after = copy stocks
+    after[it.stock.id.to_int() else never].free -= volume
+    is_warned = not it.left_short.is_empty() or not it.crowded.is_empty()
+    if most_served(others, after) < most_served(others, stocks) { expect is_warned }
+  }
+
+  // Requests that share no kind with these change no warning, though they can't both be served.
+  apart = [taking("y", 9, [("apart", 48)]), taking("z", 9, [("apart", 48)])]
+  with_those = prospects(wanted, stocks + [of_kind("apart", 9)], others + apart, noon)
+  expect with_those.filter(it => it.stock.id != "apart") == found
 }
