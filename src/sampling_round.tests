@@ -1,13 +1,23 @@
 // One sampling round, which fills bottles of several kinds. Each scene starts at 12:00 on Monday.
+import calls { Edit, Seen }
+import tasks
 import test_tabs { BrowserTab, css }
-import server/scenarios { TestClient, move_clock }
+import server/scenarios { Call, TestClient, move_clock }
+import ./account { signed_in }
 import ./bottle_care
+import ./bottles { BottleDetails }
 import ./deciding
-import ./lab { Lab, add_kind, monday, sunday, tuesday, wait_until }
+import ./lab {
+  Lab, add_kind, edit_kind, edit_method, kind_and_limit, monday, retime, set_kind, sunday, tuesday,
+  wait_until,
+}
+import ./kinds
 import ./main { play }
 import ./methods { Limit, MethodDetails }
 import ./people { invited }
 import ./points { PointDetails }
+import ./testing
+import ./requests
 
 data Kinds { sterile: Text, plain: Text, sulfuric: Text, nitric: Text }
 data Tests { coli: Text, nitrate: Text, ammonia: Text, toc: Text, lead: Text }
@@ -16,8 +26,11 @@ data Tests { coli: Text, nitrate: Text, ammonia: Text, toc: Text, lead: Text }
 data Round { lab: Lab, raj: TestClient, kinds: Kinds, tests: Tests, s: Text, p: Text, a: Text }
 
 fn offer(mei: TestClient, name: Str, volume: Int, hours: [(Str, Int)]) -> Text {
-  limits = hours.map(((kind_id, max_age_hours)) => Limit { kind_id, max_age_hours })
-  mei.send(Server.methods.add(MethodDetails { name, volume, limits, unit: "" }))
+  mei.send(Server.methods.add(MethodDetails { name, volume, limits: limits(hours), unit: "" }))
+}
+
+fn limits(hours: [(Str, Int)]) -> List<Limit> {
+  hours.map(((kind_id, max_age_hours)) => Limit { kind_id, max_age_hours })
 }
 
 fn set_up_round() -> Round {
@@ -163,5 +176,191 @@ test "a bottle only warns of requests that take its kind, or share a kind with t
     expect warnings(lab, nitrate, p) == ("", "")
     _ = lab.ask(siti, tests.toc)
     expect warnings(lab, nitrate, p) == ("", "raj's Ammonia, siti's TOC")
+  })
+}
+
+fn set_limits(chemist: TestClient, method_id: Str, hours: [(Str, Int)]) {
+  edit_method(chemist, method_id, it => it.limits = limits(hours))
+}
+
+test "who may change a used test's kinds, and what its result keeps" with scenarios, test_tabs {
+  play(() => {
+    Round { lab, raj, kinds: Kinds { sterile, plain, sulfuric, .. }, tests, p, .. } = set_up_round()
+    (mei, manager, ammonia) = (copy lab.mei, signed_in("admin"), copy tests.ammonia)
+    id = lab.ask(raj, ammonia)
+    lab.accept(id, p)
+    no_adding =
+      "This test has been asked for, so only the lab manager can add a kind of bottle to it."
+    expect set_limits(mei, ammonia, [(plain, 24), (sulfuric, 672), (sterile, 1)]) fails e
+      and e.kind is :forbidden
+      and e.message == no_adding
+    for sulfuric_hours in [672, 336] {
+      expect set_limits(mei, ammonia, [(plain, 48), (sulfuric, sulfuric_hours)]) fails e
+        and e.kind is :forbidden
+        and e.message.ends_with("lengthen its limit.")
+    }
+
+    for chemist in [copy mei, copy manager] {
+      expect set_limits(chemist, ammonia, [(sulfuric, 672)]) fails e
+        and e.message
+          == "Plain can't be removed while bottle P is promised for this test. Start its request, or return it to waiting, first."
+    }
+
+    lab.start(id)
+    lab.report(id, "0.2")
+    set_limits(mei, ammonia, [(sulfuric, 672)])
+    expect kind_and_limit(raj, id) == ("Plain", 24)
+    expect set_limits(mei, ammonia, []) fails e and e.message.contains("at least one kind")
+    expect set_limits(mei, ammonia, [(sulfuric, 672), (plain, 24)]) fails e
+      and e.message == no_adding
+    set_limits(manager, ammonia, [(sulfuric, 672), (plain, 2)])
+    expect mei.send(Server.methods.changes(ammonia))[1..].map(it => "{it.author} {it.text}")
+      == ["mei removed the kind Plain (24 hours)", "Lab manager added the kind Plain (2 hours)"]
+
+    edit_kind(mei, plain, it => it.name = "HDPE")
+    expect mei.open_tab("/bottles/{p}").texts(css("aside dd"))[0] == "HDPE"
+    tab = raj.open_tab("/")
+    expect facts(tab, id)
+      == ["200 mL", "24 hours", "3 h 0 min", "P", "Plain", "Mon 1 Mar 2027, 09:00"]
+    expect tab.count(css(".late")) == 0
+    expect mei.send(Server.kinds.changes(plain))[1].text
+      == "changed its name from “Plain” to “HDPE”"
+  })
+}
+
+test "a missed request still keeps its kind on the test, and a kind that it doesn't hold can go"
+    with scenarios {
+  play(() => {
+    Round { lab, raj, kinds: Kinds { plain, sulfuric, .. }, tests, p, .. } = set_up_round()
+    id = lab.ask(raj, tests.ammonia)
+    lab.accept(id, p)
+    set_limits(lab.mei, tests.ammonia, [(plain, 2), (sulfuric, 672)])
+    expect raj.send(Server.requests.one(id)).request.status is :missed
+    expect set_limits(lab.mei, tests.ammonia, [(sulfuric, 672)]) fails e
+      and e.message.contains("can't be removed")
+    expect set_limits(lab.mei, tests.ammonia, [(plain, 2)]) succeeds
+  })
+}
+
+test "a bottle goes by its corrected kind, until it's promised" with scenarios, test_tabs {
+  play(() => {
+    Round { lab, raj, kinds: Kinds { plain, sulfuric, .. }, tests, p, a, .. } = set_up_round()
+    id = lab.ask(raj, tests.ammonia)
+    set_kind(lab.mei, a, plain)
+    expect lab.mei.send(Server.bottle_care.one(a)).history[1].text
+      == "changed its kind from Sulfuric acid to Plain"
+    tab = lab.mei.open_tab("/requests/{id}")
+    expect tab.texts(css(".offer :is(h3, .success)")) == ["P", "Suggested", "A", "S"]
+    expect tab.texts(css(".offer .fact:nth-child(2)"))[1]
+      == "Start by Tue 2 Mar, 06:00 (17 h 59 min left)"
+
+    tab.click("Accept with P")
+    tab.click("Return to waiting")
+    for chemist in [copy lab.mei, signed_in("admin")] {
+      expect set_kind(chemist, p, sulfuric) fails e
+        and e.message.contains("discard it and log it again")
+    }
+  })
+}
+
+test "a retired kind isn't given out, and what has it goes on" with scenarios {
+  play(() => {
+    Round { lab, raj, kinds: Kinds { sterile, sulfuric, .. }, tests, s, a, .. } = set_up_round()
+    edit_kind(lab.mei, sterile, it => it.is_retired = true)
+    refusal = "The kind Sterile has been retired."
+    expect lab.log("S2", 150, kind_id: sterile) fails e and e.message == refusal
+    expect set_kind(lab.mei, a, sterile) fails e and e.message == refusal
+    expect set_limits(lab.mei, tests.toc, [(sulfuric, 672), (sterile, 8)]) fails e
+      and e.message == refusal
+    expect offer(lab.mei, "Coliforms", 100, [(sterile, 8)]) fails e and e.message == refusal
+
+    id = lab.ask(raj, tests.coli)
+    lab.accept(id, s)
+    lab.start(id)
+    expect set_limits(lab.mei, tests.coli, [(sterile, 6)]) succeeds
+  })
+}
+
+// Sends both calls at once, and says whether the first was the one that was saved.
+fn first_wins(both: [Call]) -> Bool {
+  statuses = tasks.map_index(2, i => both[i].send().status())
+  expect statuses.count(it => it == 200) == 1 and statuses.all(it => it < 500)
+  statuses[0] == 200
+}
+
+test "of accepting from a bottle and correcting its kind at once, just one is saved"
+    with scenarios {
+  play(() => {
+    Round { lab, raj, kinds: Kinds { plain, .. }, tests, s, .. } = set_up_round()
+    (id, _) = (lab.ask(raj, tests.coli), lab.ask(raj, tests.ammonia))
+    was = lab.mei.send(Server.bottle_care.one(s)).details
+    correcting =
+      Server.bottle_care.correct(s, Edit.of(was, BottleDetails { ..was, kind_id: plain }))
+    both = [
+      lab.mei.new_call(Server.deciding.accept(lab.terms(id, s))),
+      invited("lim", :chemist).0.new_call(correcting),
+    ]
+    simulate(only: [], () => {
+      is_accepted = first_wins(both)
+      bottle = lab.mei.send(Server.bottle_care.one(s)).listed.bottle
+      expect (bottle.kind, bottle.level.promised)
+        == if is_accepted { ("Sterile", 100) } else { ("Plain", 0) }
+    })
+  })
+}
+
+test "of accepting from a bottle and removing its kind from the test at once, just one is saved"
+    with scenarios {
+  play(() => {
+    Round { lab, raj, kinds: Kinds { plain, .. }, tests, a, .. } = set_up_round()
+    (_, id) = (lab.ask(raj, tests.coli), lab.ask(raj, tests.ammonia))
+    was = details_of(lab, tests.ammonia)
+    removing = Server.methods.update(tests.ammonia, Edit.of(was, MethodDetails {
+      ..was,
+      limits: limits([(plain, 24)]),
+    }))
+
+    both = [
+      lab.mei.new_call(Server.deciding.accept(lab.terms(id, a))),
+      invited("lim", :chemist).0.new_call(removing),
+    ]
+    simulate(only: [], () => {
+      is_accepted = first_wins(both)
+      expect (details_of(lab, tests.ammonia).limits.size, lab.level(a).1)
+        == if is_accepted { (2, 200) } else { (1, 0) }
+    })
+  })
+}
+
+fn details_of(lab: Lab, method_id: Str) -> MethodDetails {
+  copy (lab.mei.send(Server.methods.list()).first_where(it => it.id == method_id)
+    else never).details
+}
+
+test "a discarded bottle that's found to be older flags its result, and stays discarded"
+    with scenarios, test_tabs {
+  play(() => {
+    Round { lab, raj, tests, s, .. } = set_up_round()
+    id = lab.ask(raj, tests.coli)
+    lab.accept(id, s)
+    lab.start(id)
+    lab.report(id, "12")
+    lab.mei.send(Server.bottle_care.discard(Seen.of([lab.mark(s)])))
+    retime(lab.mei, s, monday, "03:00")
+
+    tab = raj.open_tab("/")
+    expect facts(tab, id)
+      == ["100 mL", "8 hours", "9 h 0 min", "S", "Sterile", "Mon 1 Mar 2027, 03:00"]
+    expect tab.is_visible("Started past the sample's age limit")
+    expect tab.texts(css(".timeline p"))[4..] == [
+      "mei corrected bottle S's collection time from Mon 1 Mar 2027, 06:00 to Mon 1 Mar 2027, 03:00",
+    ]
+
+    page = lab.mei.send(Server.bottle_care.one(s))
+    expect page.listed.bottle.is_discarded and page.listed.bottle.level.left == 0
+    relabeling = Edit.of(page.details, BottleDetails { ..page.details, label: "S2" })
+    expect retime(lab.mei, s, monday, "06:00") fails e and e.message.contains("has been discarded")
+    expect lab.mei.send(Server.bottle_care.correct(s, relabeling)) fails e
+      and e.message.contains("has been discarded")
   })
 }

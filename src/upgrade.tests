@@ -7,10 +7,14 @@ import ../share/singapore
 import ./account { mailed_code, signed_in }
 import ./bottles
 import ./deciding
-import ./lab { edit_method, edit_point, general, kind_and_limit, retime }
+import ./kinds
+import ./lab {
+  add_kind, edit_kind, set_kind, edit_method, edit_point, general, kind_and_limit, retime,
+}
 import ./main { play_on }
-import ./methods
+import ./methods { Limit, MethodDetails }
 import ./points
+import ./records { general_id }
 import ./requests { ShownRequest }
 import ./reset
 import ./testing
@@ -102,5 +106,49 @@ test "a request that the second release accepted keeps its deadline, and can be 
       and singapore.moment_text(deadline.at) == "Wed 3 Mar, 09:00"
     mei.send(Server.testing.start(Seen.of(page.ticket)))
     expect request_from(mei, "B4").status is :running
+  })
+}
+
+// Each bottle is General, and Nitrate takes that with the limit that it had.
+fn expect_all_general(chemist: TestClient, bottle_count: Int, volume: Int) {
+  expect chemist.send(Server.kinds.list()).map(it => copy it.details.name) == ["General"]
+  rows = chemist.send(Server.bottles.list(:kept, Query {})).rows
+  expect rows.size == bottle_count and rows.all(it => it.bottle.kind == "General")
+  expect chemist.send(Server.methods.list())[0].details
+    == MethodDetails { name: "Nitrate", volume, limits: general(48), unit: "mg/L" }
+  for label in ["B3", "B4"] {
+    expect kind_and_limit(chemist, request_from(chemist, label).id) == ("General", 48)
+  }
+}
+
+test "both earlier releases' data opens with one kind, General" with scenarios {
+  if each(true, false) {
+    play_upgraded(manager => expect_all_general(manager, 2, 100))
+  } else {
+    play_second_release(mei => expect_all_general(mei, 3, 200))
+  }
+}
+
+test "the second release's bottles and tests come under the rules for kinds" with scenarios {
+  play_second_release(mei => {
+    plain = add_kind(mei, "Plain")
+    set_kind(mei, bottle_id(mei, "B5"), plain)
+    for label in ["B3", "B4"] {
+      expect set_kind(mei, bottle_id(mei, label), plain) fails e
+        and e.message.contains("its kind can't be changed")
+    }
+
+    (nitrate, added) =
+      (copy mei.send(Server.methods.list())[0].id, Limit { kind_id: plain, max_age_hours: 48 })
+    expect edit_method(mei, nitrate, it => it.limits.push(added)) fails e and e.kind is :forbidden
+    edit_method(signed_in("admin"), nitrate, it => it.limits.push(added))
+
+    edit_kind(mei, general_id, it => it.name = "Unsorted")
+    kill()
+    start([])
+    expect kind_and_limit(mei, request_from(mei, "B3").id) == ("General", 48)
+    expect kind_and_limit(mei, request_from(mei, "B4").id) == ("Unsorted", 48)
+    expect mei.send(Server.kinds.list()).map(it => Text(it.details.name)).sorted()
+      == ["Plain", "Unsorted"]
   })
 }
