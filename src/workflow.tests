@@ -5,10 +5,13 @@ import server/scenarios { kill, wait }
 import ./account { signed_in }
 import ./bottle_care
 import ./deciding
-import ./lab { Lab, edit_method, general, monday, open_lab, retime }
+import ./kinds
+import ./lab { Lab, add_kind, edit_kind, set_kind, edit_method, monday, open_lab, retime }
 import ./main { play }
-import ./methods
+import ./methods { Limit }
+import ./records { general_id }
 import ./requests { RequestPage, Status }
+import ./samples { Outlook }
 import ./testing
 
 // With so few of each, the steps often meet.
@@ -24,17 +27,24 @@ type Step =
   | measure(bottle: Pick, left: Hundreds)
   | discard(bottle: Pick)
   | resize(request: Pick, volume: Hundreds)
-  | retime(bottle: Pick, hour: Hour)  // to half past that hour
-  | set_limit(request: Pick, hours: Hour, is_manager: Bool)
+  | retime(bottle: Pick, hour: Hour)                                     // to half past that hour
+  | set_limit(request: Pick, kind: Pick, hours: Hour, is_manager: Bool)  // which may add the kind
+  | remove_kind(request: Pick, kind: Pick)
+  | correct_kind(bottle: Pick, kind: Pick)
   | rename(request: Pick)
+  | rename_kind(kind: Pick)
+  | retire_kind(kind: Pick)  // or brings it back
   | pass_three_hours
   | crash
 
 // Each step comes with an `advance`, or few requests would get as far as a result.
 type Steps = List<(Step, Pick, Pick)> where it.size <= 12
 
+data Sort { id: Text, name: Text, is_retired: Bool = false }
+
 data Jar {
   id: Text,
+  kind: Int,
   hour: Int,
   age: Duration,
   kept: Int,
@@ -44,29 +54,37 @@ data Jar {
   was_promised: Bool = false,
 }
 
-data Start { sample_age: Duration, limit: Duration }
+data Start { sample_age: Duration, limit: Duration, kind_name: Text }
 
-// Each is for a different test. `jar` only counts once it's accepted. `name` and `limit` are the
-// test's, as they are now.
+// Each is for a different test. `jar` only counts once it's accepted. `name` and `limits` are the
+// test's, as they are now. It has a limit for each of the three kinds that it takes.
 data Job {
   id: Text,
   method_id: Text,
   name: Text,
   asked_as: Text,
   volume: Int,
-  limit: Duration,
+  limits: List<Duration?>,
   status: Status = :waiting,
   jar: Int = 0,
   began: Start? = none,
 }
 
-data Model { jars: List<Jar>, jobs: List<Job> }
+data Model { sorts: List<Sort>, jars: List<Jar>, jobs: List<Job> }
 
 fn Model.promised(self, jar: Int) -> Int {
   @jobs.sum(job => if job.status is :accepted and job.jar == jar { job.volume } else { 0 })
 }
 
-fn Model.is_fresh(self, job: Job, jar: Int) -> Bool { @jars[jar].age <= job.limit }
+fn Model.limit(self, job: Job, jar: Int) -> Duration? { job.limits[@jars[jar].kind] }
+
+fn Model.time_left(self, job: Job, jar: Int) -> Duration? {
+  (try @limit(job, jar)) - @jars[jar].age
+}
+
+fn Model.is_fresh(self, job: Job, jar: Int) -> Bool {
+  @time_left(job, jar) is some(left) and left >= 0s
+}
 
 fn Model.suits(self, job: Job, jar: Int) -> Bool {
   @is_fresh(job, jar) and @promised(jar) + job.volume <= @jars[jar].left
@@ -105,7 +123,12 @@ fn Model.advance(edit self, lab: Lab, request: Int, jar: Int) {
       expect_verdict(is_allowed, () => lab.start(job.id))
       if is_allowed {
         job.status = :running
-        job.began = Start { sample_age: @jars[job.jar].age, limit: job.limit }
+        job.began = Start {
+          sample_age: @jars[job.jar].age,
+          limit: @limit(job, job.jar) else never,
+          kind_name: @sorts[@jars[job.jar].kind].name,
+        }
+
         @jars[job.jar].left -= job.volume
         @jars[job.jar].used += job.volume
       }
@@ -174,16 +197,44 @@ fn Model.correct_time(edit self, lab: Lab, jar: Int, hour: Int) {
   }
 }
 
-// Every test has been asked for.
-fn Model.set_limit(edit self, lab: Lab, request: Int, hours: Int, is_manager: Bool) {
+// Every test has been asked for. With no `hours`, this removes the kind.
+fn Model.set_limit(edit self, lab: Lab, request: Int, kind: Int, hours: Int?, is_manager: Bool) {
   (job, person) = (copy @jobs[request], if is_manager { signed_in("admin") } else { copy lab.mei })
-  if is_manager or 1h * hours <= job.limit {
-    edit_method(person, job.method_id, it => it.limits = general(hours))
-    @jobs[request].limit = 1h * hours
-  } else {
-    expect edit_method(person, job.method_id, it => it.limits = general(hours)) fails e
-      and e.kind is :forbidden
+  var limits = copy job.limits
+  limits[kind] = hours.map(it => 1h * it)
+  (is_looser, is_allowed) = match (job.limits[kind], limits[kind]) {
+    (none, none) => (false, true)
+    (none, some(_)) => (true, not @sorts[kind].is_retired)
+    (some(was), some(limit)) => (limit > was, true)
+    (some(_), none) => {
+      is_promised = job.status is :accepted and @jars[job.jar].kind == kind
+      (false, not is_promised and limits.any(it => it is not none))
+    }
   }
+
+  listed = @listed(limits)
+  if is_looser and not is_manager {
+    expect edit_method(person, job.method_id, it => it.limits = listed) fails e
+      and e.kind is :forbidden
+    return
+  }
+
+  expect_verdict(is_allowed, () => edit_method(person, job.method_id, it => it.limits = listed))
+  if is_allowed { @jobs[request].limits = limits }
+}
+
+fn Model.listed(self, limits: [Duration?]) -> List<Limit> {
+  [0, 1, 2].filter_map(kind => limits[kind].map(it => Limit {
+    kind_id: @sorts[kind].id,
+    max_age_hours: it / 1h,
+  }))
+}
+
+fn Model.correct_kind(edit self, lab: Lab, jar: Int, kind: Int) {
+  (was, sort) = (copy @jars[jar], copy @sorts[kind])
+  is_allowed = kind == was.kind or not (was.was_promised or was.is_discarded or sort.is_retired)
+  expect_verdict(is_allowed, () => set_kind(lab.mei, was.id, sort.id))
+  if is_allowed { @jars[jar].kind = kind }
 }
 
 fn Model.take_step(edit self, lab: Lab, step: Step) {
@@ -196,7 +247,18 @@ fn Model.take_step(edit self, lab: Lab, step: Step) {
     :discard(jar) => @set_left(lab, jar, 0, true)
     :resize(request, volume) => @resize(lab, request, max(1, volume * 100))
     :retime(jar, hour) => @correct_time(lab, jar, hour)
-    :set_limit(request, hours, is_manager) => @set_limit(lab, request, hours + 1, is_manager)
+    :set_limit(request, kind, hours, is_manager) =>
+      @set_limit(lab, request, kind, hours + 1, is_manager)
+    :remove_kind(request, kind) => @set_limit(lab, request, kind, none, false)
+    :correct_kind(jar, kind) => @correct_kind(lab, jar, kind)
+    :rename_kind(kind) => {
+      @sorts[kind].name += "*"
+      edit_kind(lab.mei, @sorts[kind].id, it => it.name = @sorts[kind].name)
+    }
+    :retire_kind(kind) => {
+      @sorts[kind].is_retired = not @sorts[kind].is_retired
+      edit_kind(lab.mei, @sorts[kind].id, it => it.is_retired = @sorts[kind].is_retired)
+    }
     :rename(request) => {
       @jobs[request].name += "*"
       edit_method(lab.mei, @jobs[request].method_id, it => it.name = @jobs[request].name)
@@ -212,6 +274,26 @@ fn Model.take_step(edit self, lab: Lab, step: Step) {
   }
 }
 
+fn Model.limits_shown(self, job: Job) -> List<(Text, Duration)> {
+  if job.began is some(start) { return [(copy start.kind_name, start.limit)] }
+  kinds: List<Int> = if job.status is :accepted { [@jars[job.jar].kind] } else { [0, 1, 2] }
+  kinds.filter_map(kind => job.limits[kind].map(it => (copy @sorts[kind].name, it)))
+}
+
+fn Model.compare_outlook(self, job: Job, outlook: Outlook) {
+  kept = [0, 1, 2].filter(jar => not @jars[jar].is_discarded)
+  if kept.filter(jar => @suits(job, jar)).filter_map(jar => @time_left(job, jar)).max()
+      is some(most) {
+    expect outlook is :possible(deadline) and most - 10m < deadline.left <= most
+  } else if kept.any(jar => @is_fresh(job, jar)) {
+    expect outlook is :too_little
+  } else if kept.any(jar => @limit(job, jar) is not none) {
+    expect outlook is :too_old
+  } else {
+    expect outlook == if kept.is_empty() { Outlook.no_bottle } else { :wrong_kind }
+  }
+}
+
 fn Model.compare(self, lab: Lab) {
   for i, jar in @jars {
     expect lab.level(jar.id) == (jar.left - @promised(i), @promised(i), jar.used)
@@ -222,22 +304,24 @@ fn Model.compare(self, lab: Lab) {
     is_missed = job.status is :accepted and not @is_fresh(job, job.jar)
     expect shown.status == if is_missed { Status.missed } else { job.status }
     expect shown.method == job.asked_as
-    hours = match water {
-      :given(sample) => sample.max_age_hours
-      :wanted(limits) => limits[0].max_age_hours
+    seen = match water {
+      :given(sample) => [(copy sample.kind, 1h * sample.max_age_hours)].list()
+      :wanted(limits) => limits.map(it => (copy it.kind, 1h * it.max_age_hours))
     }
 
-    expect 1h * hours == (job.began?.limit else job.limit)
+    expect seen == @limits_shown(job)
     expect shown.age_at_start.map(age => age.round_down(30m)) == job.began?.sample_age
     expect shown.was_started_late == (job.began is some(start) and start.sample_age > start.limit)
     if job.status is not :waiting { continue }
 
-    expect (shown.progress is :waiting(:possible(_))) == @has_jar(job)
+    :waiting(outlook) = shown.progress else never
+    @compare_outlook(job, outlook)
     offers = lab.mei.send(Server.deciding.offers(job.id))
     expect offers.size == @jars.count(jar => not jar.is_discarded)
     for offer in offers {
       jar = @jars.find_where(it => it.id == offer.bottle.id) else never
       expect (offer.fit is :suitable) == @suits(job, jar)
+      expect (offer.fit is :wrong_kind) == (@limit(job, jar) is none)
       if offer.fit is :suitable {
         expect offer.terms.left_short.map(it => copy it.id).sorted() == @left_short(request, jar)
       }
@@ -245,24 +329,68 @@ fn Model.compare(self, lab: Lab) {
   }
 }
 
-fn new_job(lab: Lab, method_id: Str, name: Str, volume: Int, limit: Duration) -> Job {
-  Job { id: lab.ask(lab.mei, method_id), method_id, name, asked_as: name, volume, limit }
+// It's 17:00. No age is near a limit, so the seconds that the calls take don't matter. The kinds
+// are in order of name.
+fn new_model(lab: Lab) -> Model {
+  (plain, sterile) = (add_kind(lab.mei, "Plain"), add_kind(lab.mei, "Sterile"))
+  var model = Model {
+    sorts: [
+      Sort { id: general_id, name: "General" },
+      Sort { id: plain, name: "Plain" },
+      Sort { id: sterile, name: "Sterile" },
+    ],
+    jars: [
+      Jar {
+        id: lab.log("A", 600, clock: "16:30"),
+        kind: 0,
+        hour: 16,
+        age: 30m,
+        kept: 600,
+        left: 600,
+      },
+      Jar {
+        id: lab.log("B", 200, clock: "10:30", kind_id: sterile),
+        kind: 2,
+        hour: 10,
+        age: 6h + 30m,
+        kept: 200,
+        left: 200,
+      },
+      Jar {
+        id: lab.log("C", 300, clock: "07:30", kind_id: plain),
+        kind: 1,
+        hour: 7,
+        age: 9h + 30m,
+        kept: 300,
+        left: 300,
+      },
+    ],
+    jobs: [],
+  }
+
+  model.add_job(lab, lab.coli, "E. coli", 100, [8h, 8h, 8h])
+  model.add_job(lab, lab.nitrate, "Nitrate", 200, [12h, 48h, none])
+  model.add_job(lab, lab.ndma, "NDMA", 500, [168h, none, none])
+  model
 }
 
-// It's 17:00. No age is near a limit, so the seconds that the calls take don't matter.
-fn new_model(lab: Lab) -> Model {
-  Model {
-    jars: [
-      Jar { id: lab.log("A", 600, clock: "16:30"), hour: 16, age: 30m, kept: 600, left: 600 },
-      Jar { id: lab.log("B", 200, clock: "10:30"), hour: 10, age: 6h + 30m, kept: 200, left: 200 },
-      Jar { id: lab.log("C", 300, clock: "07:30"), hour: 7, age: 9h + 30m, kept: 300, left: 300 },
-    ],
-    jobs: [
-      new_job(lab, lab.coli, "E. coli", 100, 8h),
-      new_job(lab, lab.nitrate, "Nitrate", 200, 48h),
-      new_job(lab, lab.ndma, "NDMA", 500, 168h),
-    ],
-  }
+fn Model.add_job(
+  edit self,
+  lab: Lab,
+  method_id: Str,
+  name: Str,
+  volume: Int,
+  limits: List<Duration?>,
+) {
+  edit_method(lab.mei, method_id, it => it.limits = @listed(limits))
+  @jobs.push(Job {
+    id: lab.ask(lab.mei, method_id),
+    method_id,
+    name,
+    asked_as: name,
+    volume,
+    limits,
+  })
 }
 
 test "the server agrees with a plain model of the laboratory" (steps: Steps) with scenarios {
