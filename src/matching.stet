@@ -40,7 +40,14 @@ pub fn lateness(need: Need, stock: Stock, now: Moment) -> Duration {
 fn can_serve(need: Need, stocks: [Stock], now: Moment) -> Bool {
   claim result == any stock in stocks { fit(need, stock, now) is :suitable }
 
-  stocks.any(stock => fit(need, stock, now) is :suitable)
+  stocks.any(stock => suits(need, stock, now))
+}
+
+// The volume goes first, since looking up a limit takes far longer.
+fn suits(need: Need, stock: Stock, now: Moment) -> Bool {
+  claim result == (fit(need, stock, now) is :suitable)
+
+  need.volume <= stock.free and fit(need, stock, now) is :suitable
 }
 
 // What would happen if a request were given water from one bottle.
@@ -70,7 +77,9 @@ pub fn prospects(need: Need, stocks: [Stock], others: [Need], now: Moment) -> Li
     if other.fit is :suitable { result[0].left_short.size <= other.left_short.size }
   }
 
-  var all = List.filled_by(stocks.size, chosen => prospect(need, stocks, chosen, others, now))
+  choices = others.map(other => stocks.count(stock => suits(other, stock, now)))
+  var all =
+    List.filled_by(stocks.size, chosen => prospect(need, stocks, chosen, others, choices, now))
   all.sort_by(
     it => (
       Int(it.fit),
@@ -83,7 +92,15 @@ pub fn prospects(need: Need, stocks: [Stock], others: [Need], now: Moment) -> Li
   all
 }
 
-fn prospect(need: Need, stocks: [Stock], chosen: Int, others: [Need], now: Moment) -> Prospect {
+// `choices` has the number of bottles that suit each of the others.
+fn prospect(
+  need: Need,
+  stocks: [Stock],
+  chosen: Int,
+  others: [Need],
+  choices: [Int],
+  now: Moment,
+) -> Prospect {
   require 0 <= chosen < stocks.size
   claim is_prospect(result, need, stocks, chosen, others, now)
 
@@ -95,11 +112,36 @@ fn prospect(need: Need, stocks: [Stock], chosen: Int, others: [Need], now: Momen
   after[chosen].free -= need.volume
   left_short =
     others.filter(other => can_serve(other, stocks, now) and not can_serve(other, after, now))
+  crowded = crowd(others, choices, stock, after, chosen, now)
+  Prospect { stock, fit: verdict, left_short, crowded }
+}
+
+// A request that would still have a bottle, and how many it would have.
+data Contender { need: read Need, choices: Int }
+
+// Gives the requests that may not fit together, once `stock` has become `after[chosen]`.
+fn crowd(
+  others: [Need],
+  choices: [Int],
+  stock: Stock,
+  after: [Stock],
+  chosen: Int,
+  now: Moment,
+) -> List<Need> {
   linked = linked_kinds(stock.kind_id, others)
-  rest = others.filter(other => takes_any(other, linked) and can_serve(other, after, now))
-  has_rival = rest.any(other => fit(other, stock, now) is :suitable)
-  is_crowded = has_rival and not finds_room_for_all(rest, after, now)
-  Prospect { stock, fit: verdict, left_short, crowded: if is_crowded { rest } else { [] } }
+  var rest = List<Contender>()
+  for i, other in others {
+    loses_it = suits(other, stock, now) and not suits(other, after[chosen], now)
+    left = if loses_it { choices[i] - 1 } else { choices[i] }
+    if left > 0 and takes_any(other, linked) { rest.push(Contender { need: other, choices: left }) }
+  }
+
+  has_rival = rest.any(it => suits(it.need, stock, now))
+  if has_rival and not finds_room_for_all(rest, after, now) {
+    rest.map(it => copy it.need)
+  } else {
+    []
+  }
 }
 
 // Gives the kind, the other kinds of each request that takes it, and so on in turn. Taking water
@@ -153,13 +195,11 @@ spec fn is_left_short(other: Need, stocks: [Stock], chosen: Int, taken: Int, now
 // Trying every way to share out the bottles could take hours, so this tries one good way: the
 // requests with the least choice go first, each into the emptiest bottle that will do. It can miss
 // a way that exists, which only causes a needless warning.
-fn finds_room_for_all(needs: [Need], stocks: [Stock], now: Moment) -> Bool {
+fn finds_room_for_all(contenders: [Contender], stocks: [Stock], now: Moment) -> Bool {
   var remaining = stocks.list()
-  choices =
-    needs.sorted_by(need => (stocks.count(it => fit(need, it, now) is :suitable), -need.volume))
-  for need in choices {
+  for Contender { need, .. } in contenders.sorted_by(it => (it.choices, -it.need.volume)) {
     remaining.sort_by(stock => stock.free)
-    emptiest = remaining.find_where(it => fit(need, it, now) is :suitable) else return false
+    emptiest = remaining.find_where(it => suits(need, it, now)) else return false
     remaining[emptiest].free -= need.volume
   }
 

@@ -16,7 +16,6 @@ import ./main { play }
 import ./methods { Limit, MethodDetails }
 import ./people { invited }
 import ./points { PointDetails }
-import ./testing
 import ./requests
 
 data Kinds { sterile: Text, plain: Text, sulfuric: Text, nitric: Text }

@@ -5,7 +5,6 @@ import server/scenarios { kill, wait }
 import ./account { signed_in }
 import ./bottle_care
 import ./deciding
-import ./kinds
 import ./lab { Lab, add_kind, edit_kind, set_kind, edit_method, monday, open_lab, retime }
 import ./main { play }
 import ./methods { Limit }
