@@ -72,6 +72,11 @@ pub fn prospects(need: Need, stocks: [Stock], others: [Need], now: Moment) -> Li
     any chosen in 0..stocks.size { is_prospect(found, need, stocks, chosen, others, now) }
   }
 
+  // Bottles of the wrong kind come last.
+  claim every i in 1..result.size {
+    result[i - 1].fit is not :wrong_kind or result[i].fit is :wrong_kind
+  }
+
   // The suggested bottle never leaves more requests short than another would.
   claim every other in result {
     if other.fit is :suitable { result[0].left_short.size <= other.left_short.size }
@@ -176,7 +181,10 @@ pub spec fn is_prospect(
 
   found.stock == stocks[chosen]
     and found.fit == fit(need, stocks[chosen], now)
-    and (every short in found.left_short { others.has(short) })
+    and (every short in found.left_short {
+      (any other in others { identical(other, short) })
+        and is_left_short(short, stocks, chosen, need.volume, now)
+    })
     and if found.fit is :suitable {
       every other in others {
         found.left_short.has(other) == is_left_short(other, stocks, chosen, need.volume, now)
@@ -185,7 +193,13 @@ pub spec fn is_prospect(
 }
 
 // The chosen bottle is the only one that suits `other`, and wouldn't once `taken` had gone from it.
-spec fn is_left_short(other: Need, stocks: [Stock], chosen: Int, taken: Int, now: Moment) -> Bool {
+pub spec fn is_left_short(
+  other: Need,
+  stocks: [Stock],
+  chosen: Int,
+  taken: Int,
+  now: Moment,
+) -> Bool {
   require 0 <= chosen < stocks.size
 
   stocks[chosen].free - taken < other.volume

@@ -90,6 +90,8 @@ export query changes(_: Staff, db: State, id: Text) -> List<ShownEntry> {
 }
 
 export mutation add(_: Staff, edit db: State, edit tx: Tx, details: MethodDetails) -> Text {
+  claim if succeeds { has_limits(db, result, details.limits) }
+
   id = tx.new_id()
   if db.methods.has(id) { panic("a new id is in use") }  // `save` would replace that test.
   limits = limits_in(details)
@@ -105,6 +107,8 @@ export mutation update(
   id: Text,
   change: Edit<MethodDetails>,
 ) -> MethodDetails {
+  claim if succeeds { has_limits(db, id, result.limits) }
+
   was = access.method(db, id)
   details = change.over(details_of(was))
   limits = limits_in(details)
@@ -127,7 +131,15 @@ export mutation update(
   if details.volume != was.volume { check_none_promised(db, id) }
   save(edit db, id, details, limits)
   history.add(edit db, edit tx, id, describe_changes(db, was, db.method(id)))
+  prove if (old db).is_valid() { db.is_valid() }
   details
+}
+
+// The test takes just these kinds, each with the limit that it's listed with.
+spec fn has_limits(db: State, id: Str, listed: [Limit]) -> Bool {
+  db.methods.row(id) is some(method)
+    and (every limit in listed { method.limits.get(limit.kind_id) == limit.max_age_hours })
+    and every kind_id, _ in method.limits { listed.any(limit => limit.kind_id == kind_id) }
 }
 
 // A longer limit lets a missed test be started, and a new kind lets it use water that it couldn't.
@@ -142,8 +154,16 @@ fn check_may_loosen(db: State, id: Str, rank: Int, deed: Str) {
 
 // Otherwise an accepted request would have no limit.
 fn check_keeps_promised_kinds(db: State, id: Str, limits: Limits) {
-  for request in db.requests.all_with_key(it => it.accepted, id).values() {
-    bottle = db.bottle((request.stage.promise() else never).bottle_id)
+  claim succeeds == every request_id: Text {
+    if db.requests.row(request_id) is some(request)
+        and request.ask.method_id == id
+        and request.stage is :accepted(portion) {
+      db.bottles.row(portion.bottle_id) is some(bottle) and limits.has(bottle.kind_id)
+    }
+  }
+
+  for request_id in db.requests.all_with_key(it => it.accepted, id).keys() {
+    bottle = db.bottle((db.request(request_id).stage.promise() else never).bottle_id)
     if not limits.has(bottle.kind_id) {
       kind = copy db.kind(bottle.kind_id).name
       fail calls.invalid(
@@ -155,6 +175,12 @@ fn check_keeps_promised_kinds(db: State, id: Str, limits: Limits) {
 
 // Otherwise a test could start with less water than it needs.
 fn check_none_promised(db: State, id: Str) {
+  claim succeeds == every request_id: Text {
+    not (db.requests.row(request_id) is some(request)
+      and request.ask.method_id == id
+      and request.stage is :accepted(_))
+  }
+
   count = db.requests.count_by(it => it.accepted, id)
   if count > 0 {
     promised = "This volume is promised to {count.with_noun("request", "requests")}."

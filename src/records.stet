@@ -48,16 +48,18 @@ pub data Method {
 pub Method is store.Row {
   version = 2
 
-  fn upgrade(take old: MethodV1) -> Method {
+  fn upgrade(take was: MethodV1) -> Method {
+    claim result.limits.size == 1 and result.limits.get(general_id) == was.max_age_hours
+
     var limits: Limits = Map()
-    limits[general_id] = old.max_age_hours
+    limits[general_id] = was.max_age_hours
     Method {
-      name: old.name,
-      volume: old.volume,
+      name: was.name,
+      volume: was.volume,
       limits,
-      unit: old.unit,
-      is_retired: old.is_retired,
-      original_name: old.original_name,
+      unit: was.unit,
+      is_retired: was.is_retired,
+      original_name: was.original_name,
     }
   }
 }

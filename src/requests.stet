@@ -200,6 +200,21 @@ fn water_of(db: State, request: Request) -> Water {
   :given(Sample { kind: db.kind(kind_id).name, max_age_hours, collected_at })
 }
 
+// Once the test has begun, nothing here comes from the test or the kind as they are now.
+spec fn is_sample_of(db: State, request: Request, bottle_id: Str, sample: Sample) -> Bool {
+  bottle = db.bottles.row(bottle_id) else return false
+  sample.collected_at == bottle.collected_at
+    and if request.stage.run() is some(run) {
+      sample.kind == run.kind_name
+        and rules.limit_in_micros(db, run) is some(limit)
+        and sample.max_age_hours == limit / 3_600_000_000
+    } else {
+      db.find_kind(bottle.kind_id)?.name == sample.kind
+        and db.methods.row(request.ask.method_id) is some(method)
+        and method.limits.get(bottle.kind_id) == sample.max_age_hours
+    }
+}
+
 // Only the laboratory is given `bottle_id`.
 pub data RequestPage {
   request: ShownRequest,
@@ -216,6 +231,12 @@ export query one(user: User, db: State, now: Now, id: Text) -> RequestPage {
   claim if succeeds { result.ticket.id == id and is_current(db, result.ticket) }
   claim if succeeds { result.ticket.unit == result.request.unit }
   claim if succeeds { result.request.id == id and is_true(db, result.request) }
+
+  claim if succeeds
+      and db.requests.row(id) is some(saved)
+      and saved.stage.portion() is some(portion) {
+    result.water is :given(sample) and is_sample_of(db, saved, portion.bottle_id, sample)
+  }
 
   // The latest start that's shown is the one that starting goes by.
   claim if succeeds and db.stage_of(id) is some(:accepted(portion)) {

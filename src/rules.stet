@@ -21,7 +21,8 @@ pub fn adds_kinds_in_use(db: State, before: Method?, after: Method?) -> Bool {
 }
 
 // If the request is accepted, its test takes the kind of the bottle that it's promised.
-pub fn is_promised_right_kind(db: State, request: Request) -> Bool {
+pub fn is_promised_right_kind(db: State, id: Str) -> Bool {
+  request = db.requests.get(id) else return true
   :accepted(portion) = request.stage else return true
   bottle = db.bottles.get(portion.bottle_id) else return false
   method = db.methods.get(request.ask.method_id) else return false

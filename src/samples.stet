@@ -64,6 +64,23 @@ pub fn outlook(db: State, method: Method, point_id: Str, day: time.Date, now: Mo
     is_kept(db, id, point_id, day) and would_do(db, id, method, now)
   }
 
+  claim (result is :wrong_kind | :no_bottle) == every id: Text {
+    if is_kept(db, id, point_id, day) {
+      db.bottles.row(id) is some(bottle) and not method.limits.has(bottle.kind_id)
+    }
+  }
+
+  // No bottle that would do has a later start time.
+  claim if result is :possible(latest) {
+    every id: Text {
+      if is_kept(db, id, point_id, day) and would_do(db, id, method, now) {
+        db.bottles.row(id) is some(bottle)
+          and method.limits.get(bottle.kind_id) is some(hours)
+          and bottle.collected_at + 1h * hours <= latest.at
+      }
+    }
+  }
+
   need = need_of("", method)
   kept = stocks(db, point_id, day)
   best = kept.min_by(it => (Int(matching.fit(need, it, now)), matching.lateness(need, it, now)))
@@ -98,7 +115,25 @@ pub fn prospects(db: State, id: Str, ask: Ask, now: Moment) -> List<Prospect> {
   }
 
   need = need_of(id, db.method(ask.method_id))
-  matching.prospects(need, stocks(db, ask.point_id, ask.day), rivals(db, id, ask), now)
+  (kept, others) = (stocks(db, ask.point_id, ask.day), rivals(db, id, ask))
+
+  // These carry what the matcher says of needs and stocks over to the saved rows.
+  prove every other in others {
+    every stock in kept {
+      db.requests.row(other.id) is some(rival)
+        and (matching.fit(other, stock, now) is :suitable)
+          == can_answer(db, stock.id, rival.ask, now)
+    }
+  }
+
+  prove every other in others {
+    every chosen in 0..kept.size {
+      matching.is_left_short(other, kept, chosen, need.volume, now)
+        == would_leave_short(db, id, ask, kept[chosen].id, other.id, now)
+    }
+  }
+
+  matching.prospects(need, kept, others, now)
 }
 
 pub spec fn can_answer(db: State, bottle_id: Str, ask: Ask, now: Moment) -> Bool {

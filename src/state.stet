@@ -227,11 +227,12 @@ pub State is saved_state.Stored {
     kept_kinds_in_use = tx.keeps_rule("only a kind that's in use is given out", kinds_in_use)
     proved require kept_kinds_in_use
 
-    promised_kinds_stay = methods.all_changes(before.methods, (id, _, _) => {
-      requests
-        .all_with_key(it => it.accepted, id)
-        .values()
-        .all(request => rules.is_promised_right_kind(after, request))
+    promised_kinds_stay = methods.all_changes(before.methods, (id, was, _) => {
+      was is none
+        or requests
+          .all_with_key(it => it.accepted, id)
+          .keys()
+          .all(request_id => rules.is_promised_right_kind(after, request_id))
     })
 
     kept_promised_kinds_stay = tx.keeps_rule(
