@@ -49,15 +49,6 @@ view BottleFields(
     <Field label="Label" value={edit @draft.label} autocomplete="off" required/>
     <div>
       <label>
-        "Kind of bottle"
-        <select value={edit @draft.kind_id} required>
-          <option value="">"Choose…"</option>
-          for kind in kinds { <option value={kind.id}>{kind.details.name}</option> }
-        </select>
-      </label>
-    </div>
-    <div>
-      <label>
         "Sampling point"
         <select value={edit @draft.point_id} required>
           <option value="">"Choose…"</option>
@@ -67,6 +58,15 @@ view BottleFields(
     </div>
     <Field label="Day collected" type="date" value={edit @draft.day} required/>
     <Field label="Time collected (Singapore)" type="time" value={edit @draft.time_of_day} required/>
+    <div>
+      <label>
+        "Kind of bottle"
+        <select value={edit @draft.kind_id} required>
+          <option value="">"Choose…"</option>
+          for kind in kinds { <option value={kind.id}>{kind.details.name}</option> }
+        </select>
+      </label>
+    </div>
     <Field label="Volume kept (mL)" inputmode="numeric" value={edit @draft.volume} required/>
     <Field label="Where it's stored" value={edit @draft.shelf} placeholder="Fridge 2, top shelf"/>
   </div>
