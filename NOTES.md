@@ -45,7 +45,7 @@ The record:
 - The form that logs a bottle preselects a kind only if there's just one to choose. So does the form that adds a test.
 - A bottle of a kind that the test doesn't take is offered last, freshest first, as "Wrong kind of bottle" and with no start time. It never counts as water for that test. If the point and day has only such bottles, the test says "No bottle of the right kind".
 - The Ask screen, the list of tests and a request with no bottle show each of the test's kinds with its limit, in order of name. A request that holds or has used water shows its bottle's kind, limit and collection time, to the operator too.
-- Volumes are whole milliliters, up to 50 liters. Age limits are whole hours, up to a year.
+- Volumes are whole milliliters, up to 50 liters. Age limits are whole hours, up to a year. The list of tests sorts by each one's longest limit.
 - A search of over 2,000 bytes is refused.
 - No two bottles have the same label, even once one is discarded. No two kinds have the same name, even once one is retired.
 - A request's day can't be in the future, or over a year ago. It's taken even if no bottle would do, since one may yet be logged.
@@ -55,6 +55,7 @@ The record:
 - A bottle's warnings consider only the other waiting requests that take its kind and, in turn, those that share a kind with them.
 - A chemist is also warned if the other requests would each fit but may not fit together. With several bottles, that warning can be needless.
 - A chemist can return an accepted request to waiting, or decline it, and its water is then free again. Declining takes a reason, which the operator reads.
+- A waiting request doesn't stop a kind from being removed from its test.
 - A new age limit applies at once to every request that hasn't been started, so a longer one can revive a missed request.
 - A test may start at the very moment of its limit. An accepted request that misses it keeps its water until a chemist reopens or declines it, or it's canceled.
 - A chemist can cancel someone else's request, as when a run fails, but has to say why.

@@ -1,10 +1,10 @@
 # Enough Left in the Bottle
 
-A water laboratory's desk for follow-up tests. An operator asks for a test on the water from one sampling point and day. The app finds a kept bottle that's still fresh enough and full enough, shows the latest time that the test can start, and warns the chemist if accepting would leave too little for another request. Chemists accept or decline, run the test and report, with bench notes that no operator sees.
+A water laboratory's desk for follow-up tests. An operator asks for a test on the water from one sampling point and day. The app finds a kept bottle of the right kind that's still fresh enough and full enough, shows the latest time that the test can start, and warns the chemist if accepting would leave too little for another request. Chemists accept or decline, run the test and report, with bench notes that no operator sees.
 
     ADMIN_EMAIL=you@example.com ADMIN_PASSWORD=a-long-password stet run
 
-Open http://127.0.0.1:8080 and sign in with those as the lab manager. The desk lists what to set up. Everyone else is invited from People, and with no mail settings their links are printed. Managers give out roles, and can demote or disable each other. It needs Node 22.15 or later.
+Open http://127.0.0.1:8080 and sign in with those as the lab manager. The desk lists what to set up. There's one kind of bottle at first, General, and Kinds adds others. Everyone else is invited from People, and with no mail settings their links are printed. Managers give out roles, and can demote or disable each other. It needs Node 22.15 or later.
 
 NOTES.md has the rules and the open questions. In the code, start with src/records.stet, src/rules.stet and src/workflow.stet. src/matching.stet chooses bottles, and the page is in site/src/.
 
@@ -13,25 +13,27 @@ NOTES.md has the rules and the open questions. In the code, start with src/recor
 
 **For every mutation,** including any that's added later (src/state.stet):
 - What a bottle has promised and used is just what its requests add up to, and a discarded bottle is empty.
-- No test is accepted or started past its age limit, going by the collection time and the limit that are saved then. No bottle is given a collection time that's later than the server's clock.
-- A bottle that has ever been promised is never given a later time. That doesn't stop a chemist from logging the same water as a new bottle.
-- Once a test has had a request, only a manager lengthens its limit. A test that has begun keeps its start time, its volume and the limit that it began with.
+- No test is accepted or started from a kind of bottle that it doesn't take, or past its limit for that kind, going by the collection time and the limit that are saved then. No bottle is given a collection time that's later than the server's clock.
+- A bottle that has ever been promised keeps its kind, and is never given a later time. That doesn't stop a chemist from logging the same water as a new bottle.
+- Once a test has had a request, only a manager adds a kind to it or lengthens a limit. No kind is removed from a test that has an accepted request on such a bottle, and a retired kind is never given to a bottle or added to a test.
+- A test that has begun keeps its start time, its volume, the limit that it began with and the name that its bottle's kind had then.
 - A request is only promised water from a bottle of its point and day. It's promised just its test's volume, that volume stays while it's promised, and the test starts with it.
 - A request moves in order, so a result needs a started test, and used water stays used. A bottle keeps its point and day while any of it is promised, and for good once any is used.
 - An operator can only add and cancel their own requests, and changes nothing in a bottle but by freeing what was promised. A request's question, test, point and day never change, and nor do the names that it goes by.
-- Each change to a request, a bottle, a test or a sampling point adds a line to its history, with the right author and time. A bottle's new time also adds one to each request that holds or has used its water. History and bench notes are only added to. What a line says is only tested.
+- Each change to a request, a bottle, a test, a sampling point or a kind adds a line to its history, with the right author and time. A bottle's new time also adds one to each request that holds or has used its water. History and bench notes are only added to. What a line says is only tested.
 
 **For today's queries and mutations:**
-- A waiting request is offered every kept bottle of its point and day, each with its latest start time. A bottle is called suitable just when it's fresh enough and full enough, and if there is one, the first is.
+- A waiting request is offered every kept bottle of its point and day, each with its latest start time by the limit for its kind. One that the test doesn't take is called the wrong kind, and has no such time. A bottle is called suitable just when it's of the right kind, fresh enough and full enough, and if there is one, the first is.
 - An accepted request's screen is sent its latest start time, and is told that it has passed just when the test is too late to start. The times in the lists are only tested.
-- A new request takes the names that its test and point have then. A request's screen, the list of requests, both desks and a bottle's screen are sent each request's own names, and are told that it started late just when its sample was past the limit that it began with, by the corrected time. That the page draws that warning is only tested. So are the age and the limit that it shows, searching and sorting by name, and the names in the history and in the warning about other requests.
+- The screen of a request that holds or has used water is sent its bottle's collection time, kind and limit. Once the test has begun, the kind's name and the limit are those that it began with. The kinds and limits that are listed for a test are only tested.
+- A new request takes the names that its test and point have then. A request's screen, the list of requests, both desks and a bottle's screen are sent each request's own names, and are told that it started late just when its sample was past the limit that it began with, by the corrected time. That the page draws that warning is only tested. So are the age that it shows, searching and sorting by name, and the names in the history and in the warning about other requests.
 - When a request is accepted, it gets the bottle and the volume that the chemist agreed to. The warning that they agreed to names just those waiting requests that had a bottle and now have none. That the page draws the warning is only tested, and so is that a fair acceptance goes through.
-- Starting, reporting, reopening, declining and canceling are refused if the request has changed since the screen was drawn. Otherwise each goes through just when the request is at a stage that allows it. Starting also takes a fresh sample, and canceling takes the person who asked, or a chemist with a reason.
+- Starting, reporting, reopening, declining and canceling are refused if the request has changed since the screen was drawn. Otherwise each goes through just when the request is at a stage that allows it. Starting also takes a fresh sample of the right kind, and canceling takes the person who asked, or a chemist with a reason.
 - Measuring and discarding are refused if what's left in the bottle has changed.
-- A correction that only moves a kept bottle's time earlier on the same day goes through, unless its form is out of date.
+- A correction that only moves a bottle's time earlier on the same day goes through, unless its form is out of date. No correction changes anything else in a discarded bottle.
 - Starting takes just the test's volume from its bottle, and reporting changes no bottle. Correcting a bottle leaves what's been lost as it was, and if any has been, what's left too.
 - Canceling, declining or reopening an accepted request frees just what it was promised. At any other stage they change no bottle.
-- A new bottle's point, time and volume, a measurement, a request and a result are saved as they were entered, the result in the unit that its screen was sent. A bottle that's entered under a day in Singapore counts as that day's. That a bottle's correction is saved is only tested.
+- A new bottle's kind, point, time and volume, a new test's kinds and limits, a measurement, a request and a result are saved as they were entered, the result in the unit that its screen was sent. A bottle that's entered under a day in Singapore counts as that day's. That a bottle's correction is saved is only tested.
 - An operator can open only their own requests, and their desk and their list have no others. That nothing of another's gets into those replies in some other way is only tested.
 - Adding a bench note changes nothing else that's in the app's tables, and no reply or refusal from the five queries that are open to operators (src/privacy.stet). That leaves out how long a reply takes, and when a live screen is refreshed.
 
@@ -39,6 +41,7 @@ The compiler also checks that only the laboratory's query for bench notes can fe
 
 ## What's checked as it runs
 - No more is promised from a bottle than is left. That's part of a bottle's type, so it's checked whenever one is built or read. It's also proved of the arithmetic in src/contents.stet.
+- A test takes at least one kind of bottle, and has one limit for each. That's part of its type.
 - No two bottles have the same label, which the store checks at each change.
 - The rules for every mutation are checked at each change too, apart from the one on a request's names. The proofs don't cover rows that another release saved, so a new release won't start on rows that break the rules for a bottle's figures, discarded bottles or an accepted request's volume. It doesn't test old rows against the others.
 
@@ -47,16 +50,17 @@ The compiler also checks that only the laboratory's query for bench notes can fe
 - Everything that the page shows and does, and the wording of refusals.
 - That a fair acceptance, measurement or discard isn't refused. The server is compared with a plain model on generated steps (src/workflow.tests).
 - That an operator learns nothing of a bench note from any export, including one that's added later, at each stage of a request. Nor do they learn of another's waiting request or result. They can see that there's less water free.
-- Chemists who accept at once, a start that races a cancellation or a correction, forms that are out of date, lost replies and crashes.
-- That an operator can't read the history of a test or a point.
-- That the first release's data opens and comes under today's rules, on the folder in test/first-release.
+- Chemists who accept at once, an acceptance that races a change to a bottle's kind or a test's, a start that races a cancellation or a correction, forms that are out of date, lost replies and crashes.
+- That an operator can't read the history of a test, a point or a kind.
+- That both earlier releases' data opens and comes under today's rules, on the folders in test/. It's only proved that an old test is converted to take just General, with the limit that it had.
 - That a list refuses a huge search, filter or order.
-- Which of the suitable bottles is suggested. It's only proved of the matcher by itself that no other would leave fewer requests short.
-- The warning that the other requests may not fit together. It's compared with a search of every way to share a few bottles.
-- What may be asked for, logged or corrected, such as a retired test or a repeated request, and all that's to do with accounts.
+- Which of the suitable bottles is suggested. It's only proved of the matcher by itself that no other would leave fewer requests short, and that the wrong kinds come last.
+- What the Ask screen, a waiting request and the desks say of a test's chances, such as "No bottle of the right kind", and the deadline that they give. The function that works those out has claims, but passing them on is only tested.
+- The warning that the other requests may not fit together, and which of them it considers. It's compared with a search of every way to share a few bottles.
+- What may be asked for, logged or corrected, such as a retired test or a repeated request, that a fair change to a test or a bottle's kind isn't refused, and all that's to do with accounts.
 
 ## Stet's parts
-The page uses the look, data_table, dialog, tabs, toasts, avatar and icons. It leaves out combobox, since a plant's few points and tests are better seen all at once, and relative_time, since the time left has to come from the server's clock and not the device's.
+The page uses the look, data_table, dialog, tabs, toasts, avatar and icons. It leaves out combobox, since a plant's few points, kinds and tests are better seen all at once, and each of a test's kinds needs a field for its limit, and relative_time, since the time left has to come from the server's clock and not the device's.
 
 ## Putting it online
 Stet's pages are experimental.
@@ -65,6 +69,6 @@ For a hosting service, run `stet release --verify --target x86_64-linux-gnu` and
 - HOST=0.0.0.0 serves other machines, and PORT is 8080 by default. HOSTS lists the names that people call it by, separated by commas, such as notes.example.com or a router's nas.lan or nas.fritz.box. The server refuses any other, apart from an address or a local name such as localhost.
 - STET_BEHIND_PROXY=https says that a proxy in front of it handles TLS. With no proxy, as on a local network, set it to `none`. Passwords and cookies then travel unencrypted.
 - DATA is the folder that it saves in, which has to be on a disk that lasts. After the first start, set DATA_THERE=1, so that it won't start empty if that disk is missing. Back it up with `out/backup --from FOLDER --to NEW_FOLDER`, and never with cp.
-- The first release refuses a data folder that has this one's new fields, so take a backup before you upgrade.
+- An earlier release refuses a data folder that this one has used, so take a backup before you upgrade.
 - ADMIN_EMAIL and ADMIN_PASSWORD add the lab manager. Use an address that's yours, since its mail can reset the password. If no manager can sign in, a new address adds another.
 - SMTP is the mail relay's HOST:PORT, and SMTP_LOGIN is user:password@HOST if it needs a login. MAIL_FROM is the sender's address, and SITE_URL is where a mail's links lead.
