@@ -80,32 +80,10 @@ export mutation correct(
   was = access.bottle(db, id)
   details = change.over(details_of(was))
   if details == details_of(was) { return details }
-  if was.is_discarded { check_is_only_earlier(was, details) }
-  bottles.check_label_is_free(db, id, details.label)
-  if details.kind_id != was.kind_id { check_new_kind(db, was, details.kind_id) }
-  if details.point_id != was.point_id { _ = access.active_point(db, details.point_id) }
-
-  collected_at = bottles.collection_time(details, tx.now)
-  check_origin(was, details.point_id, collected_at)
-  contents = with_kept(was, details.volume)
-  bottle = Bottle {
-    ..was,
-    label: details.label,
-    kind_id: details.kind_id,
-    point_id: details.point_id,
-    collected_at,
-    shelf: details.shelf,
-    contents,
-  }
-
+  bottle = corrected(db, id, was, details, tx.now)
   db.bottles.put(id, bottle)
-  history.add(
-    edit db,
-    edit tx,
-    id,
-    history.describe_changes(parts_of(db, was), parts_of(db, bottle)),
-  )
-  if collected_at != was.collected_at {
+  history.add(edit db, edit tx, id, describe_correction(db, was, bottle))
+  if bottle.collected_at != was.collected_at {
     age_its_requests(edit db, edit tx, id, was, bottle)
 
     // These carry its claim to the rules on history and on limits, in state.stet.
@@ -124,6 +102,27 @@ export mutation correct(
   }
 
   details
+}
+
+// Gives the bottle with those details, unless one of the changes isn't allowed.
+fn corrected(db: State, id: Str, was: Bottle, details: BottleDetails, now: Moment) -> Bottle {
+  if was.is_discarded { check_is_only_earlier(was, details) }
+  bottles.check_label_is_free(db, id, details.label)
+  if details.kind_id != was.kind_id { check_new_kind(db, was, details.kind_id) }
+  if details.point_id != was.point_id { _ = access.active_point(db, details.point_id) }
+
+  collected_at = bottles.collection_time(details, now)
+  check_origin(was, details.point_id, collected_at)
+  contents = with_kept(was, details.volume)
+  Bottle {
+    ..was,
+    label: details.label,
+    kind_id: details.kind_id,
+    point_id: details.point_id,
+    collected_at,
+    shelf: details.shelf,
+    contents,
+  }
 }
 
 fn check_is_only_earlier(discarded: Bottle, details: BottleDetails) {
@@ -243,6 +242,10 @@ fn how_to_relog(bottle: Bottle) -> Text {
 
   with_no_loss = milliliters(bottle.contents.kept - bottle.contents.used)
   "If the volume was logged wrongly, first measure it as {with_no_loss}, and then correct that."
+}
+
+fn describe_correction(db: State, was: Bottle, bottle: Bottle) -> Text {
+  history.describe_changes(parts_of(db, was), parts_of(db, bottle))
 }
 
 fn parts_of(db: State, bottle: Bottle) -> Parts {
