@@ -1,7 +1,7 @@
 # Notes
 
 ## Open questions
-- **How far does "in turn" go in a bottle's warnings?** It's followed to the end. If Ammonia shares a kind with TOC, and TOC another with Lead, then taking Ammonia's water can warn of Lead too. Stopping after one step could hide a shortage.
+- **Should an operator's "Results to compare" include other people's results?** The ticket says "the other reported requests", but an operator sees only their own, and that rule is kept. So Raj isn't shown Siti's result, though a chemist who opens Raj's request is. Sharing them would mean changing that rule, and saying what a line opens for him.
 
 ## Rules that must always hold
 Who may do what:
@@ -32,6 +32,8 @@ The record:
 - While any of a bottle is promised, and once any has been used, nobody changes its point or its day. Its time can be corrected to an earlier one on that day.
 - A test that has begun keeps its start time, its volume, and the limit and the kind's name that it began with. No later change to a test or a kind alters those, or its warning. Its sample's age goes by the corrected time.
 - A result from a sample that was past its limit, by the corrected time, is never shown without "Started past the sample's age limit". Exactly at the limit is in time.
+- A request's "Results to compare" never has the request itself, one that isn't reported, one for another test, another point or a later day, or one that the reader may not open.
+- Each of those lines has the time, kind, result and unit that are on that request's own screen, whatever has since been corrected or renamed, and its warning if it started late.
 - Each change to a request or a bottle adds a line to its history, which says who made it and when. A bottle's new time also adds one, with both times, to each request that holds or has used its water.
 - Adding a test, a sampling point or a kind of bottle, or changing anything about one, adds a line to its history, which says who, when, and from what to what. A test's names each kind that was added, removed or changed, with the limits. The laboratory can read that, and operators can't.
 - History and bench notes are only ever added to.
@@ -52,7 +54,7 @@ The record:
 - Nobody can ask for the same test on the same point and day while their last such request is open. Otherwise a person may have any number open.
 - The suggested bottle is the suitable one that leaves the fewest other requests short, then the fewest that may not fit together, then has the latest start time, then is the emptiest. A warning doesn't stop a chemist, who can accept anyway.
 - A waiting request's deadline is the latest start time of any bottle that would do.
-- A bottle's warnings consider only the other waiting requests that take its kind and, in turn, those that share a kind with them.
+- A bottle's warnings consider only the other waiting requests that take its kind and, in turn, those that share a kind with them, to the end of the chain.
 - A chemist is also warned if the other requests would each fit but may not fit together. With several bottles, that warning can be needless.
 - A chemist can return an accepted request to waiting, or decline it, and its water is then free again. Declining takes a reason, which the operator reads.
 - A waiting request doesn't stop a kind from being removed from its test.
@@ -64,6 +66,9 @@ The record:
 - A bottle from the first release counts as once promised if any of its water was promised or used at the upgrade. Its tests and points have no history from before then.
 - A bottle's logged volume can't be corrected while it has a measured loss, which has to be taken back by measuring it again. Measuring a discarded bottle brings it back.
 - A result keeps the unit that it was reported in.
+- At every stage, a request's screen has "Results to compare": up to three other reported requests for its test and point, from its day or before. The latest collection time comes first, and on a tie the one that was asked for later. Renaming, retiring or discarding leaves none out. Each line links to its request, and with none it says "No results to compare".
+- An operator's results to compare are the latest three of their own, and the list says that it has only theirs.
+- An open screen's results to compare keep up with reports and corrections. A change in them doesn't make a decision out of date.
 - An earlier collection time gives an accepted request an earlier deadline, which it may have missed. The form says that it can't be undone.
 - A test that began late has its warning while it's running, and if it's canceled too. An age is shown rounded down, so one that reads the same as its limit may be a little over and have the warning.
 - On the laboratory's desk, urgent requests are decided first, and otherwise the nearest deadline comes first. An operator's desk has their six latest answers, and one counts as new when its result or its sample's time is corrected. Nobody is mailed about a request.
