@@ -42,6 +42,18 @@ test "a chemist adds a test, is told of mistakes, and changes its limit" with sc
   })
 }
 
+test "a test's form explains the limits beside them, and not under Retired"
+    with scenarios, test_tabs {
+  play(() => {
+    tab = open_lab().mei.open_tab("/tests")
+    tab.click("Edit Nitrate")
+    expect tab.texts(css(".limit-fields small")) == [
+      "A new age limit applies at once to every request that hasn't been started. Once a test has been asked for, only the lab manager can add a kind or lengthen a limit.",
+    ]
+    expect tab.texts(css("form > label + small")) == ["Nobody can ask for a retired test."]
+  })
+}
+
 test "only the manager lengthens a limit once it's been asked for, and the laboratory sees who did"
     with scenarios, test_tabs {
   play(() => {

@@ -101,26 +101,29 @@ view MethodEditor(row: ListedMethod, kinds: List<ListedKind>, on.close) {
         on.close()
       }
     >
-      <MethodFields draft={edit @draft} kinds={kinds}/>
+      <MethodFields draft={edit @draft} kinds={kinds}>
+        <small class="muted">
+          "A new age limit applies at once to every request that hasn't been started. Once a test has been asked for, only the lab manager can add a kind or lengthen a limit."
+        </small>
+      </MethodFields>
       <label><input type="checkbox" checked={edit @draft.is_retired}/>"Retired"</label>
-      <small class="muted">
-        "Nobody can ask for a retired test. A new age limit applies at once to every request that hasn't been started. Once a test has been asked for, only the lab manager can add a kind or lengthen a limit."
-      </small>
+      <small class="muted">"Nobody can ask for a retired test."</small>
       <FormButtons submit="Save" on.close={on.close()}/>
     </form>
   </FormDialog>
 }
 
-view MethodFields(edit draft: Draft<MethodDetails>, kinds: List<ListedKind>) {
+// Its children go below the limits.
+view MethodFields(edit draft: Draft<MethodDetails>, kinds: List<ListedKind>, children: view()) {
   <Field label="Name" value={edit @draft.name} placeholder="Total organic carbon" required/>
   <div class="field-pair">
     <Field label="Volume needed (mL)" inputmode="numeric" value={edit @draft.volume} required/>
     <Field label="Result unit" value={edit @draft.unit} placeholder="mg/L"/>
   </div>
-  <LimitFields limits={edit @draft.limits} kinds={kinds}/>
+  <LimitFields limits={edit @draft.limits} kinds={kinds}>children()</LimitFields>
 }
 
-view LimitFields(edit limits: Draft<List<Limit>>, kinds: List<ListedKind>) {
+view LimitFields(edit limits: Draft<List<Limit>>, kinds: List<ListedKind>, children: view()) {
   live addable = kinds
     .filter(
       kind => not kind.details.is_retired and not @limits.any(it => it.kind_id.text() == kind.id)
@@ -160,5 +163,6 @@ view LimitFields(edit limits: Draft<List<Limit>>, kinds: List<ListedKind>) {
         </button>
       }
     </div>
+    children()
   </fieldset>
 }
