@@ -100,6 +100,7 @@ td strong + .badge, td .badge + .badge { margin-inline-start: 0.5rem }
 .facts { display: grid; margin: 0 }
 .facts > div { display: flex; align-items: baseline; gap: 1rem; justify-content: space-between; padding-block: 0.5rem; border-block-end: 1px solid var(--border) }
 .facts dd { flex: none; max-width: 65%; margin: 0; font-weight: 600; text-align: end }
+.comparisons li > div > * { white-space: normal; overflow-wrap: anywhere }
 .timeline { margin: 0; padding: 0; list-style: none }
 .timeline p, .question p, .bench-notes p { margin: 0 }
 .timeline li { position: relative; margin: 0; padding: 0 0 0.9rem 1.25rem; overflow-wrap: anywhere }

@@ -89,6 +89,15 @@ pub fn open_requests(db: State, user: User) -> List<(Text, Request)> {
   requests(db, user).filter(((_, request)) => request.stage.is_open())
 }
 
+// Gives the requests for one test that the user may see.
+pub fn requests_for_test(db: State, user: User, method_id: Str) -> List<(Text, Request)> {
+  if roles.is_in_lab(user.role) {
+    return db.requests.all_with_key(it => it.method, method_id).to_list()
+  }
+
+  requests(db, user).filter(((_, request)) => request.ask.method_id == method_id)
+}
+
 // The owner of every bench note.
 pub const laboratory = "laboratory"
 

@@ -7,6 +7,7 @@ import extra/data_table { Query, ServerPage }
 import server/backend { Now, User }
 import ./access
 import ./account
+import ./comparing { Comparison }
 import ./history { ShownEntry }
 import ./kinds { ShownLimit }
 import ./lists
@@ -184,7 +185,7 @@ pub data Sample { kind: Text, max_age_hours: Int, collected_at: Moment }
 // What a request has, or else what its test could use.
 pub type Water = given(sample: Sample) | wanted(limits: List<ShownLimit>)
 
-fn water_of(db: State, request: Request) -> Water {
+pub fn water_of(db: State, request: Request) -> Water {
   method = db.method(request.ask.method_id)
   portion = request.stage.portion() else return :wanted(kinds.shown_limits(db, method.limits))
   Bottle { kind_id, collected_at, .. } = db.bottle(portion.bottle_id)
@@ -215,10 +216,12 @@ spec fn is_sample_of(db: State, request: Request, bottle_id: Str, sample: Sample
     }
 }
 
-// Only the laboratory is given `bottle_id`.
+// Only the laboratory is given `bottle_id`. `comparisons` aren't in the ticket, so a change in them
+// doesn't make a decision out of date.
 pub data RequestPage {
   request: ShownRequest,
   water: Water,
+  comparisons: List<Comparison>,
   ticket: Ticket,
   history: List<ShownEntry>,
   bottle_id: Text?,
@@ -254,6 +257,7 @@ export query one(user: User, db: State, now: Now, id: Text) -> RequestPage {
   RequestPage {
     request: shown(db, id, request, now),
     water: water_of(db, request),
+    comparisons: comparing.results(db, user, id, request.ask, now),
     ticket: ticket(db, id),
     history: history.of(db, id),
     bottle_id: if is_in_lab { request.stage.portion()?.bottle_id } else { none },

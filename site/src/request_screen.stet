@@ -3,6 +3,7 @@ import ../../share/singapore
 import ../../share/wording { age_limit, milliliters, span }
 import ../../src/requests { ShownRequest, Water }
 import ./bench_notes { BenchNotes }
+import ./comparisons { Comparisons }
 import ./layout { Shell }
 import ./offers { Offers }
 import ./parts { LimitLines }
@@ -34,6 +35,7 @@ view RequestScreen(id: Text) at "/requests/{id}" in Shell {
       }
       <Standing request={@request}><Actions page={@page}/></Standing>
       if @page.is_in_lab and @request.progress is :waiting(_) { <Offers request_id={id}/> }
+      <Comparisons results={@page.comparisons} is_in_lab={@page.is_in_lab}/>
       if @page.is_in_lab { <BenchNotes subject_id={id}/> }
     </div>
     <aside class="stack">
