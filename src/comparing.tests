@@ -1,14 +1,19 @@
 // The results beside a request. Each scene starts at 12:00 on Monday.
 import calls { Seen }
-import test_tabs { BrowserTab, css }
-import server/scenarios { TestClient, move_clock }
+import tasks
+import test_tabs { BrowserTab, becomes_true, css }
+import server/scenarios { TestClient, kill, move_clock, start }
 import ./deciding
-import ./lab { Lab, add_kind, bottle_details, date, monday, sunday, wait_until }
+import ./lab {
+  Lab, add_kind, bottle_details, date, edit_kind, edit_method, edit_point, monday, retime, sunday,
+  wait_until,
+}
 import ./main { play }
 import ./methods { Limit, MethodDetails }
 import ./people { invited }
 import ./points { PointDetails }
 import ./asking
+import ./bottle_care
 import ./bottles
 import ./testing
 
@@ -177,5 +182,121 @@ test "an operator's list has the latest three of their own, and nothing of anoth
     expect not plant.received_text().contains("0.1414") and not plant.received_text().contains(r6)
     expect lines(bench) == ["Sat 27 Feb 2027, 06:00 | Sulfuric acid | 0.1414 mg/L", r1, r3]
     expect not bench.is_visible("Only from your own requests")
+  })
+}
+
+test "an open screen keeps up with a new result, and a decision on it still goes through"
+    with scenarios, test_tabs {
+  play(() => {
+    Series { lab, raj, ammonia, bottles, requests, .. } = set_up_series()
+    lim = Lab { ..lab, mei: invited("lim", :chemist).0 }
+    r6 = lab.ask(invited("siti").0, ammonia, day: saturday)
+    tab = lab.mei.open_tab("/requests/{r6}")
+    expect lines(tab) == [r1, r3, r4]
+    tab.visit("/requests/{requests[4]}")
+    tab.click("Decline")
+    tab.type("Why? raj will read this.", "No reagent.")
+
+    run(lim, r6, bottles[0], "0.14")
+    expected: List<Text> = ["Sat 27 Feb 2027, 06:00 | Sulfuric acid | 0.14 mg/L", r1, r3]
+    expect becomes_true(5s, () => lines(tab) == expected)
+    tab.click("Decline it")
+    expect raj.send(Server.requests.one(requests[4])).request.progress == :declined("No reagent.")
+  })
+}
+
+test "a decline and a result that changes its list are both saved when they come at once"
+    with scenarios {
+  play(() => {
+    Series { lab, raj, requests, .. } = set_up_series()
+    lim = invited("lim", :chemist).0
+    both = [
+      lab.mei.new_call(Server.deciding.decline(lab.ticket(requests[4]), "No")),
+      lim.new_call(Server.testing.report(lab.ticket(requests[0]), "0.21", "")),
+    ]
+    simulate(only: [], () => {
+      expect tasks.map_index(2, i => both[i].send().status()) == [200, 200]
+      page = raj.send(Server.requests.one(requests[4]))
+      expect page.request.status is :declined
+      expect page.comparisons[0].request.progress == :reported("0.21", "")
+    })
+  })
+}
+
+test "on a tie, the one that was asked for later is first, whichever was reported later"
+    with scenarios, test_tabs {
+  play(() => {
+    Series { lab, raj, acid, ammonia, requests, .. } = set_up_series()
+    [f, g] = ["F", "G"].map(it => lab.log(it, 500, day: sunday, kind_id: acid)) else never
+    earlier = lab.ask(raj, ammonia, day: sunday)
+    later = lab.ask(lab.mei, ammonia, day: sunday)
+    run(lab, later, f, "1")
+    run(lab, earlier, g, "2")
+    expect lines_on(lab.mei, requests[4]) == [
+      "Sun 28 Feb 2027, 12:00 | Sulfuric acid | 1 mg/L",
+      "Sun 28 Feb 2027, 12:00 | Sulfuric acid | 2 mg/L",
+      r1,
+    ]
+  })
+}
+
+test "an open screen keeps up with a corrected result and a corrected time"
+    with scenarios, test_tabs {
+  play(() => {
+    Series { lab, raj, bottles, requests, .. } = set_up_series()
+    tabs = [lab.mei.open_tab("/requests/{requests[4]}"), raj.open_tab("/requests/{requests[4]}")]
+    lab.report(requests[0], "0.21")
+    retime(lab.mei, bottles[2], friday, "05:00")
+    expected: List<Text> = [
+      "Sat 27 Feb 2027, 06:00 | Sulfuric acid | 0.21 mg/L",
+      r4,
+      "Fri 26 Feb 2027, 05:00 | Sulfuric acid | <0.05 mg/L",
+    ]
+    for tab in tabs { expect becomes_true(5s, () => lines(tab) == expected) }
+  })
+}
+
+test "a result from a sample that was past its limit has the warning on its line"
+    with scenarios, test_tabs {
+  play(() => {
+    Series { lab, raj, acid, ammonia, requests, .. } = set_up_series()
+    edit_method(lab.mei, ammonia, it => it.limits[0].max_age_hours = 25)
+    bottle = lab.log("F", 500, day: sunday, kind_id: acid)
+    run(lab, lab.ask(raj, ammonia, day: sunday), bottle, "0.2")
+    expect lines_on(raj, requests[4])
+      == ["Sun 28 Feb 2027, 12:00 | Sulfuric acid | 0.2 mg/L", r1, r3]
+
+    retime(lab.mei, bottle, sunday, "10:00:30")
+    late =
+      "Sun 28 Feb 2027, 10:00:30 | Sulfuric acid | Started past the sample's age limit | 0.2 mg/L"
+    for reader in [copy lab.mei, copy raj] {
+      expect lines_on(reader, requests[4]) == [late, r1, r3]
+    }
+  })
+}
+
+test "results keep their unit and kind through renaming, discarding, retiring and a restart"
+    with scenarios, test_tabs {
+  play(() => {
+    Series { lab, raj, acid, ammonia, bottles, .. } = set_up_series()
+    edit_method(lab.mei, ammonia, it => {
+      it.name = "Ammonia as N"
+      it.unit = "µg/L"
+    })
+
+    edit_point(lab.mei, lab.permeate, it => it.name = "RO product")
+    edit_kind(lab.mei, acid, it => it.name = "H2SO4")
+    lab.mei.send(Server.bottle_care.discard(Seen.of([lab.mark(bottles[0])])))
+    id = lab.ask(raj, ammonia, day: sunday)
+    expect raj.open_tab("/requests/{id}").title() == "Ammonia as N, RO product"
+    expect lines_on(raj, id) == [r1, r3, r4]
+
+    lab.retire_method(ammonia)
+    lab.retire_point(lab.permeate)
+    expect lines_on(raj, id) == [r1, r3, r4]
+
+    kill()
+    start([])
+    expect lines_on(raj, id) == [r1, r3, r4] and lines_on(lab.mei, id) == [r1, r3, r4]
   })
 }

@@ -129,6 +129,20 @@ test "both earlier releases' data opens with one kind, General" with scenarios {
   }
 }
 
+fn expect_b3_beside_b4(chemist: TestClient, collected: Str) {
+  [line] = chemist.send(Server.requests.one(request_from(chemist, "B4").id)).comparisons else never
+  expect line.request == request_from(chemist, "B3") and line.sample.kind == "General"
+  expect singapore.exact_text(line.sample.collected_at) == collected
+}
+
+test "a result that an earlier release saved is there to compare" with scenarios {
+  if each(true, false) {
+    play_upgraded(manager => expect_b3_beside_b4(manager, "Thu 7 Jan 2027, 20:00"))
+  } else {
+    play_second_release(mei => expect_b3_beside_b4(mei, "Mon 1 Mar 2027, 06:00"))
+  }
+}
+
 test "the second release's bottles and tests come under the rules for kinds" with scenarios {
   play_second_release(mei => {
     plain = add_kind(mei, "Plain")
