@@ -4,6 +4,7 @@ import calls { Edit, Seen }
 import server/scenarios { kill, wait }
 import ./account { signed_in }
 import ./bottle_care
+import ./comparing { Comparison }
 import ./deciding
 import ./lab { Lab, add_kind, edit_kind, set_kind, edit_method, monday, open_lab, retime }
 import ./main { play }
@@ -69,7 +70,9 @@ data Job {
   began: Start? = none,
 }
 
-data Model { sorts: List<Sort>, jars: List<Jar>, jobs: List<Job> }
+// `reported` has every job that got a result. Each test's are in the order that they were asked
+// for.
+data Model { sorts: List<Sort>, jars: List<Jar>, jobs: List<Job>, reported: List<Job> = [] }
 
 fn Model.promised(self, jar: Int) -> Int {
   @jobs.sum(job => if job.status is :accepted and job.jar == jar { job.volume } else { 0 })
@@ -135,6 +138,7 @@ fn Model.advance(edit self, lab: Lab, request: Int, jar: Int) {
     :running => {
       lab.report(job.id, "1")
       job.status = :reported
+      @reported.push(job)
     }
     else => job = Job {
       ..job,
@@ -279,6 +283,27 @@ fn Model.limits_shown(self, job: Job) -> List<(Text, Duration)> {
   kinds.filter_map(kind => job.limits[kind].map(it => (copy @sorts[kind].name, it)))
 }
 
+// Picks the best that's left three times. Every job is for the same point and day.
+fn Model.results_beside(self, job: Job) -> List<(Text, Text)> {
+  var rest = @reported.filter(it => it.method_id == job.method_id and it.id != job.id)
+  var picked = List<(Text, Text)>()
+  for _ in 0..min(3, rest.size) {
+    latest = rest.map(it => @jars[it.jar].hour).max() else never
+    best = rest.remove(rest.find_last_where(it => @jars[it.jar].hour == latest) else never)
+    picked.push((best.id, best.began?.kind_name else never))
+  }
+
+  picked
+}
+
+fn Model.compare_results(self, lab: Lab, job: Job, lines: [Comparison]) {
+  expect lines.map(it => (copy it.request.id, copy it.sample.kind)) == @results_beside(job)
+  for line in lines {
+    own = lab.mei.send(Server.requests.one(line.request.id))
+    expect line.request == own.request and own.water == :given(line.sample)
+  }
+}
+
 fn Model.compare_outlook(self, job: Job, outlook: Outlook) {
   kept = [0, 1, 2].filter(jar => not @jars[jar].is_discarded)
   if kept.filter(jar => @suits(job, jar)).filter_map(jar => @time_left(job, jar)).max()
@@ -299,7 +324,8 @@ fn Model.compare(self, lab: Lab) {
   }
 
   for request, job in @jobs {
-    RequestPage { request: shown, water, .. } = lab.mei.send(Server.requests.one(job.id))
+    RequestPage { request: shown, water, comparisons, .. } =
+      lab.mei.send(Server.requests.one(job.id))
     is_missed = job.status is :accepted and not @is_fresh(job, job.jar)
     expect shown.status == if is_missed { Status.missed } else { job.status }
     expect shown.method == job.asked_as
@@ -311,6 +337,7 @@ fn Model.compare(self, lab: Lab) {
     expect seen == @limits_shown(job)
     expect shown.age_at_start.map(age => age.round_down(30m)) == job.began?.sample_age
     expect shown.was_started_late == (job.began is some(start) and start.sample_age > start.limit)
+    @compare_results(lab, job, comparisons)
     if job.status is not :waiting { continue }
 
     :waiting(outlook) = shown.progress else never
@@ -392,16 +419,35 @@ fn Model.add_job(
   })
 }
 
+fn Model.follow(edit self, lab: Lab, steps: Steps) {
+  for (step, request, bottle) in steps {
+    for taken in [Step.advance(request, bottle), step] {
+      @take_step(lab, taken)
+      @compare(lab)
+    }
+  }
+}
+
 test "the server agrees with a plain model of the laboratory" (steps: Steps) with scenarios {
   set_time_limit(5m)
   play(() => {
     lab = open_lab()
     var model = new_model(lab)
-    for (step, request, bottle) in steps {
-      for taken in [Step.advance(request, bottle), step] {
-        model.take_step(lab, taken)
-        model.compare(lab)
-      }
+    model.follow(lab, steps)
+  })
+}
+
+// Generated steps seldom give one test more results than a screen shows.
+test "the server agrees with the model once a test has five results" (steps: Steps) with scenarios {
+  set_time_limit(5m)
+  play(() => {
+    lab = open_lab()
+    var model = new_model(lab)
+    for jar in [0, 1, 0, 1, 0] {
+      for _ in 0..4 { model.advance(lab, 0, jar) }
     }
+
+    expect model.reported.size == 5
+    model.follow(lab, steps)
   })
 }
