@@ -91,6 +91,16 @@ pub fn open_requests(db: State, user: User) -> List<(Text, Request)> {
 
 // Gives the requests for one test that the user may see.
 pub fn requests_for_test(db: State, user: User, method_id: Str) -> List<(Text, Request)> {
+  claim every (id, request) in result { db.requests.row(id) == request }
+  claim every id: Text {
+    result.any(it => it.0 == id)
+      == (may_see(db, user, id) and db.requests.row(id)?.ask.method_id == method_id)
+  }
+
+  claim every i, a in result {
+    every j, b in result { i == j or a.0 != b.0 }
+  }
+
   if roles.is_in_lab(user.role) {
     return db.requests.all_with_key(it => it.method, method_id).to_list()
   }

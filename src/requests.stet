@@ -54,7 +54,7 @@ pub ShownRequest is fields.Fields
 
 pub fn shown(db: State, id: Str, request: Request, now: Moment) -> ShownRequest {
   claim result.id == id
-  claim if db.requests.row(id) == request { is_true(db, result) }
+  claim if db.requests.row(id) == request { is_true(db, result) and has_saved_result(db, result) }
 
   Request { ask, stage } = request
   (method, names) = (db.method(ask.method_id), db.names_on(ask))
@@ -84,6 +84,15 @@ pub spec fn is_true(db: State, row: ShownRequest) -> Bool {
     and db.names_of(request.ask) is some(names)
     and (row.method, row.point) == (names.method, names.point)
     and row.was_started_late == was_too_old(db, request)
+}
+
+// If it's reported, it has the result that was saved, in the unit that was saved with that.
+pub spec fn has_saved_result(db: State, row: ShownRequest) -> Bool {
+  if db.stage_of(row.id) is some(:reported(_, finding)) {
+    row.progress is :reported(value, _) and value == finding.value and row.unit == finding.unit
+  } else {
+    true
+  }
 }
 
 // Its test began on a sample that was older than the limit, by the bottle's time as that is now.
@@ -202,7 +211,7 @@ pub fn water_of(db: State, request: Request) -> Water {
 }
 
 // Once the test has begun, nothing here comes from the test or the kind as they are now.
-spec fn is_sample_of(db: State, request: Request, bottle_id: Str, sample: Sample) -> Bool {
+pub spec fn is_sample_of(db: State, request: Request, bottle_id: Str, sample: Sample) -> Bool {
   bottle = db.bottles.row(bottle_id) else return false
   sample.collected_at == bottle.collected_at
     and if request.stage.run() is some(run) {
@@ -234,11 +243,24 @@ export query one(user: User, db: State, now: Now, id: Text) -> RequestPage {
   claim if succeeds { result.ticket.id == id and is_current(db, result.ticket) }
   claim if succeeds { result.ticket.unit == result.request.unit }
   claim if succeeds { result.request.id == id and is_true(db, result.request) }
+  claim if succeeds { has_saved_result(db, result.request) }
 
   claim if succeeds
       and db.requests.row(id) is some(saved)
       and saved.stage.portion() is some(portion) {
     result.water is :given(sample) and is_sample_of(db, saved, portion.bottle_id, sample)
+  }
+
+  claim if succeeds { comparing.are_latest(db, user, id, result.comparisons) }
+  claim if succeeds {
+    every line in result.comparisons {
+      comparing.may_list(db, user, id, line.request.id) and comparing.is_true(db, line)
+    }
+  }
+
+  // No operator is shown another person's result.
+  claim if succeeds and user.role < 1 {
+    every line in result.comparisons { db.requests.row(line.request.id)?.ask.asker_id == user.id }
   }
 
   // The latest start that's shown is the one that starting goes by.
