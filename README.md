@@ -1,6 +1,6 @@
 # Enough Left in the Bottle
 
-A water laboratory's desk for follow-up tests. An operator asks for a test on the water from one sampling point and day. The app finds a kept bottle of the right kind that's still fresh enough and full enough, shows the latest time that the test can start, and warns the chemist if accepting would leave too little for another request. Chemists accept or decline, run the test and report, with bench notes that no operator sees.
+A water laboratory's desk for follow-up tests. An operator asks for a test on the water from one sampling point and day. The app finds a kept bottle of the right kind that's still fresh enough and full enough, shows the latest time that the test can start, and warns the chemist if accepting would leave too little for another request. Chemists accept or decline, run the test and report, with bench notes that no operator sees. Each request shows the last three results for its test and point, and an operator is only shown their own.
 
     ADMIN_EMAIL=you@example.com ADMIN_PASSWORD=a-long-password stet run
 
@@ -27,6 +27,7 @@ NOTES.md has the rules and the open questions. In the code, start with src/recor
 - An accepted request's screen is sent its latest start time, and is told that it has passed just when the test is too late to start. The times in the lists are only tested.
 - The screen of a request that holds or has used water is sent its bottle's collection time, kind and limit. Once the test has begun, the kind's name and the limit are those that it began with. The kinds and limits that are listed for a test are only tested.
 - A new request takes the names that its test and point have then. A request's screen, the list of requests, both desks and a bottle's screen are sent each request's own names, and are told that it started late just when its sample was past the limit that it began with, by the corrected time. That the page draws that warning is only tested. So are the age that it shows, searching and sorting by name, and the names in the history and in the warning about other requests.
+- A request's screen is sent the latest three, or all if there are fewer, of the other reported requests that the reader may open for its test and point, from its day or before. They go by collection time, and on a tie by id. Each has the time, kind, result, unit and warning that its own screen is sent, and none of an operator's is someone else's. That the page draws them and keeps up is only tested, and so is that the greater id is the one asked for later.
 - When a request is accepted, it gets the bottle and the volume that the chemist agreed to. The warning that they agreed to names just those waiting requests that had a bottle and now have none. That the page draws the warning is only tested, and so is that a fair acceptance goes through.
 - Starting, reporting, reopening, declining and canceling are refused if the request has changed since the screen was drawn. Otherwise each goes through just when the request is at a stage that allows it. Starting also takes a fresh sample of the right kind, and canceling takes the person who asked, or a chemist with a reason.
 - Measuring and discarding are refused if what's left in the bottle has changed.
@@ -50,7 +51,7 @@ The compiler also checks that only the laboratory's query for bench notes can fe
 - Everything that the page shows and does, and the wording of refusals.
 - That a fair acceptance, measurement or discard isn't refused. The server is compared with a plain model on generated steps (src/workflow.tests).
 - That an operator learns nothing of a bench note from any export, including one that's added later, at each stage of a request. Nor do they learn of another's waiting request or result. They can see that there's less water free.
-- Chemists who accept at once, an acceptance that races a change to a bottle's kind or a test's, a start that races a cancellation or a correction, forms that are out of date, lost replies and crashes.
+- Chemists who accept at once, an acceptance that races a change to a bottle's kind or a test's, a start that races a cancellation or a correction, a decline that races a change in its results to compare, forms that are out of date, lost replies and crashes.
 - That an operator can't read the history of a test, a point or a kind.
 - That both earlier releases' data opens and comes under today's rules, on the folders in test/. It's only proved that an old test is converted to take just General, with the limit that it had.
 - That a list refuses a huge search, filter or order.
@@ -60,7 +61,7 @@ The compiler also checks that only the laboratory's query for bench notes can fe
 - What may be asked for, logged or corrected, such as a retired test or a repeated request, that a fair change to a test or a bottle's kind isn't refused, and all that's to do with accounts.
 
 ## Stet's parts
-The page uses the look, data_table, dialog, tabs, toasts, avatar and icons. It leaves out combobox, since a plant's few points, kinds and tests are better seen all at once, and each of a test's kinds needs a field for its limit, and relative_time, since the time left has to come from the server's clock and not the device's.
+The page uses the look, data_table, dialog, tabs, toasts, avatar and icons. It leaves out combobox, since a plant's few points, kinds and tests are better seen all at once, and each of a test's kinds needs a field for its limit, and relative_time, since the time left has to come from the server's clock and not the device's. "Results to compare" is the look's plain list and not a data_table, since it's three lines in a fixed order.
 
 ## Putting it online
 Stet's pages are experimental.
