@@ -11,10 +11,12 @@ NOTES.md has the rules and the open questions. In the code, start with src/recor
 ## What's proved
 `stet prove` takes Stet's libraries on trust, including the store, which makes one change at a time, and the sign-in, which says who is calling. A proof says nothing of a call that panics, which saves nothing.
 
-**For every mutation,** including any that's added later (src/state.stet):
+These rules are proved of the server, and not of the page. So it's only tested that the page draws what it's sent, warnings included, and that it sends back what a person typed or saw.
+
+**For every change to the data,** even by code that's added later (src/state.stet):
 - What a bottle has promised and used is just what its requests add up to, and a discarded bottle is empty.
 - No test is accepted or started from a kind of bottle that it doesn't take, or past its limit for that kind, going by the collection time and the limit that are saved then. No bottle is given a collection time that's later than the server's clock.
-- A bottle that has ever been promised keeps its kind, and is never given a later time. That doesn't stop a chemist from logging the same water as a new bottle.
+- A bottle that has ever been promised keeps its kind, and is never given a later time. That doesn't stop a chemist from logging the same water as a new bottle. A promise that was taken back under the first release doesn't count.
 - Once a test has had a request, only a manager adds a kind to it or lengthens a limit. No kind is removed from a test that has an accepted request on such a bottle, and a retired kind is never given to a bottle or added to a test.
 - A test that has begun keeps its start time, its volume, the limit that it began with and the name that its bottle's kind had then.
 - A request is only promised water from a bottle of its point and day. It's promised just its test's volume, that volume stays while it's promised, and the test starts with it.
@@ -22,33 +24,35 @@ NOTES.md has the rules and the open questions. In the code, start with src/recor
 - An operator can only add and cancel their own requests, and changes nothing in a bottle but by freeing what was promised. A request's question, test, point and day never change, and nor do the names that it goes by.
 - Each change to a request, a bottle, a test, a sampling point or a kind adds a line to its history, with the right author and time. A bottle's new time also adds one to each request that holds or has used its water. History and bench notes are only added to. What a line says is only tested.
 
-**For today's queries and mutations:**
-- A waiting request is offered every kept bottle of its point and day, each with its latest start time by the limit for its kind. One that the test doesn't take is called the wrong kind, and has no such time. A bottle is called suitable just when it's of the right kind, fresh enough and full enough, and if there is one, the first is.
-- An accepted request's screen is sent its latest start time, and is told that it has passed just when the test is too late to start. The times in the lists are only tested.
+**For today's screens and actions:**
+- A waiting request is offered every kept bottle of its point and day, each with its latest start time by the limit for its kind. One that the test doesn't take is called the wrong kind, and has no such time. A bottle is called suitable just when it's of the right kind, fresh enough and full enough. If any is suitable, the list begins with one.
+- An accepted request's screen is sent its latest start time, and is told that it has passed just when the test is too late to start. The time left, the "Missed" badge and the times in the lists are only tested.
 - The screen of a request that holds or has used water is sent its bottle's collection time, kind and limit. Once the test has begun, the kind's name and the limit are those that it began with. The kinds and limits that are listed for a test are only tested.
-- A new request takes the names that its test and point have then. A request's screen, the list of requests, both desks and a bottle's screen are sent each request's own names, and are told that it started late just when its sample was past the limit that it began with, by the corrected time. That the page draws that warning is only tested. So are the age that it shows, searching and sorting by name, and the names in the history and in the warning about other requests.
-- A request's screen is sent the latest three, or all if there are fewer, of the other reported requests that the reader may open for its test and point, from its day or before. They go by collection time, and on a tie by id. Each has the time, kind, result, unit and warning that its own screen is sent, and none of an operator's is someone else's. That the page draws them and keeps up is only tested, and so is that the greater id is the one asked for later.
-- When a request is accepted, it gets the bottle and the volume that the chemist agreed to. The warning that they agreed to names just those waiting requests that had a bottle and now have none. That the page draws the warning is only tested, and so is that a fair acceptance goes through.
-- Starting, reporting, reopening, declining and canceling are refused if the request has changed since the screen was drawn. Otherwise each goes through just when the request is at a stage that allows it. Starting also takes a fresh sample of the right kind, and canceling takes the person who asked, or a chemist with a reason.
-- Measuring and discarding are refused if what's left in the bottle has changed.
-- A correction that only moves a bottle's time earlier on the same day goes through, unless its form is out of date. No correction changes anything else in a discarded bottle.
-- Starting takes just the test's volume from its bottle, and reporting changes no bottle. Correcting a bottle leaves what's been lost as it was, and if any has been, what's left too.
+- A new request takes the names that its test and point have then. Its own screen, the list of requests, both desks and a bottle's screen are sent those names. Searching and sorting by name are only tested, and so are the names in the history and in the warning about other requests.
+- Those same screens are told that a test started late just when its sample, by the corrected time, was past the limit that it began with. The sample's age that's shown is only tested.
+- "Results to compare" has the other reported requests for the same test and point, from that day or before: the three that were collected last, or all if there are fewer. An operator is sent only their own. Each has the time, kind, result, unit and warning that its own screen is sent. That a tie goes to the one asked for later is only tested.
+- When a request is accepted, it gets the bottle and the volume that the chemist agreed to. The warning that they agreed to lists just those waiting requests that had a suitable bottle and now have none. That a fair acceptance goes through is only tested.
+- Starting, reporting, reopening, declining and canceling are refused if the request has changed since the version that the page sends back. Otherwise each goes through just when the request is at a stage that allows it. Starting also takes a fresh sample of the right kind, and canceling takes the person who asked, or a chemist with a reason.
+- Measuring and discarding are refused in the same way if what's left in the bottle has changed.
+- A correction that only moves a bottle's time earlier on the same day isn't refused, unless its form is out of date. That's all that a correction can change in a discarded bottle.
+- Starting takes just the test's volume from its bottle, and reporting changes no bottle. Correcting a bottle never brings back water that was spilled or discarded.
 - Canceling, declining or reopening an accepted request frees just what it was promised. At any other stage they change no bottle.
-- A new bottle's kind, point, time and volume, a new test's kinds and limits, a measurement, a request and a result are saved as they were entered, the result in the unit that its screen was sent. A bottle that's entered under a day in Singapore counts as that day's. That a bottle's correction is saved is only tested.
+- These are saved just as the server is sent them: a new bottle's kind, point, time and volume, a new test's kinds and limits, a measurement, a request and a result. A result is saved in the unit that its screen was sent, and a bottle counts as from the Singapore day that it's logged under. It's only tested that a test's volume, an edit to a test, a bottle's correction and a discard are saved as they're sent.
 - An operator can open only their own requests, and their desk and their list have no others. That nothing of another's gets into those replies in some other way is only tested.
-- Adding a bench note changes nothing else that's in the app's tables, and no reply or refusal from the five queries that are open to operators (src/privacy.stet). That leaves out how long a reply takes, and when a live screen is refreshed.
+- Adding a bench note changes no other saved record, and nothing that an operator's screens are sent (src/privacy.stet). That leaves out timing: an operator's open screen may be refreshed at the moment that a note is saved.
 
-The compiler also checks that only the laboratory's query for bench notes can fetch one or look inside it, and that each step of a request in src/workflow.stet is only called by the mutation above. It checks that the page never reads the device's clock.
+The compiler also checks that only the laboratory's query for bench notes can fetch one or look inside it, and that each step of a request in src/workflow.stet is only taken by the one action that's meant to take it. It checks that the page never reads the device's clock.
 
 ## What's checked as it runs
 - No more is promised from a bottle than is left. That's part of a bottle's type, so it's checked whenever one is built or read. It's also proved of the arithmetic in src/contents.stet.
 - A test takes at least one kind of bottle, and has one limit for each. That's part of its type.
-- No two bottles have the same label, which the store checks at each change.
-- The rules for every mutation are checked at each change too, apart from the one on a request's names. The proofs don't cover rows that another release saved, so a new release won't start on rows that break the rules for a bottle's figures, discarded bottles or an accepted request's volume. It doesn't test old rows against the others.
+- No two bottles have the same label, ignoring case and extra spaces, which the store checks at each change. Labels that differ by a no-break space or an invisible character both pass.
+- The rules for every change to the data are also checked at each one, apart from the one on a request's names. The proofs don't cover rows that another release saved, so a new release won't start on rows that break the rules for a bottle's figures, discarded bottles or an accepted request's volume. It doesn't test old rows against the others.
 
 ## What's only tested
 `stet test` runs the real page and server together, on a simulated browser, network, disk and clock.
-- Everything that the page shows and does, and the wording of refusals.
+- What the page shows and does, and the wording of refusals. REVIEWS.md has bugs that these tests miss.
+- The volumes that a screen is sent, such as a bottle's free and promised water, and the label on an offered bottle.
 - That a fair acceptance, measurement or discard isn't refused. The server is compared with a plain model on generated steps (src/workflow.tests).
 - That an operator learns nothing of a bench note from any export, including one that's added later, at each stage of a request. Nor do they learn of another's waiting request or result. They can see that there's less water free.
 - Chemists who accept at once, an acceptance that races a change to a bottle's kind or a test's, a start that races a cancellation or a correction, a decline that races a change in its results to compare, forms that are out of date, lost replies and crashes.
