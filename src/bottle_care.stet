@@ -6,7 +6,8 @@ import ../share/singapore
 import ../share/wording { milliliters }
 import ./access
 import ./bottles { BottleDetails, ListedBottle, Mark }
-import ./contents { Amount, Contents, Volume }
+import ./contents { Contents }
+import ./volumes { Amount, Volume }
 import ./history { Parts, ShownEntry }
 import ./records { Bottle, Caption, Portion }
 import ./requests { ShownRequest }

@@ -8,7 +8,8 @@ import server/backend { Now, Staff, Tx }
 import ../share/singapore
 import ../share/wording { milliliters }
 import ./access
-import ./contents { Contents, Volume }
+import ./contents { Contents }
+import ./volumes { Volume }
 import ./history
 import ./lists
 import ./names

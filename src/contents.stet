@@ -1,9 +1,7 @@
 // The account of the water in one bottle. Every change to it is made here.
 must only panic explicitly
 
-// Every volume is in whole milliliters.
-pub type Volume = Int where 1 <= it <= 50_000, "Enter a whole number of mL, from 1 to 50,000."
-pub type Amount = Int where 0 <= it <= 50_000, "Enter a whole number of mL, from 0 to 50,000."
+import ./volumes { Amount, Volume }
 
 // Of what was `kept`, some has been `used` by tests, and some `lost` by spilling or discarding it.
 // What's `promised` is still in the bottle. `was_released` says that a promise has been taken back,

@@ -1,6 +1,6 @@
 // Which bottle can answer a request, and what that would leave for the others. Everything here is
 // about the bottles and the waiting requests of one sampling point and day.
-import ./contents { Amount, Volume }
+import ./volumes { Amount, Volume }
 import ./records { Hours, Limits }
 
 // What a waiting request needs, and what a bottle has to offer.

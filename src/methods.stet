@@ -8,7 +8,7 @@ import ./history { Parts, ShownEntry }
 import ./kinds { ShownLimit }
 import ./names
 import ./records { Hours, Limits, Method, Name, Unit }
-import ./contents { Volume }
+import ./volumes { Volume }
 import ./roles
 import ./state { State }
 

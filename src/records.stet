@@ -2,7 +2,8 @@
 import time
 import server/store
 import ../share/singapore
-import ./contents { Contents, Volume }
+import ./contents { Contents }
+import ./volumes { Volume }
 
 pub type UserName = Text
   where not it.is_blank() and it.char_count() <= 100, "Enter a name of up to 100 characters."
