@@ -1,7 +1,7 @@
 # Notes
 
 ## Open questions
-- **Should an operator's "Results to compare" include other people's results?** The ticket says "the other reported requests", but an operator sees only their own, and that rule is kept. So Raj isn't shown Siti's result, though a chemist who opens Raj's request is. Sharing them would mean changing that rule, and saying what a line opens for him.
+- **Do `stet deploy docker` and out/backup work where the app is released?** This project's copy of Stet lacks their programs and their guide, so neither has been tried, and nor has restoring with out/backup. Please run slow/online.py with a full copy. So that there's a backup meanwhile, README.md now allows cp while the server is stopped. Should that stay?
 
 ## Rules that must always hold
 Who may do what:

@@ -68,12 +68,23 @@ The compiler also checks that only the laboratory's query for bench notes can fe
 The page uses the look, data_table, dialog, tabs, toasts, avatar and icons. It leaves out combobox, since a plant's few points, kinds and tests are better seen all at once, and each of a test's kinds needs a field for its limit, and relative_time, since the time left has to come from the server's clock and not the device's. "Results to compare" is the look's plain list and not a data_table, since it's three lines in a fixed order.
 
 ## Putting it online
-Stet's pages are experimental.
+Stet's pages are experimental. Some copies of Stet also leave out programs that these steps use, and then say which. Without stet-theorem, the release is made but isn't verified. Without stet-service-files and stet-backup, there's no Dockerfile and no out/backup, though out/main runs as it is.
 
 For a hosting service, run `stet release --verify --target x86_64-linux-gnu` and then `stet deploy docker`, which adds a Dockerfile and out/backup. Ship everything in out/, and give it these settings. `stet doc DEPLOY BACKUPS` has the rest.
 - HOST=0.0.0.0 serves other machines, and PORT is 8080 by default. HOSTS lists the names that people call it by, separated by commas, such as notes.example.com or a router's nas.lan or nas.fritz.box. The server refuses any other, apart from an address or a local name such as localhost.
 - STET_BEHIND_PROXY=https says that a proxy in front of it handles TLS. With no proxy, as on a local network, set it to `none`. Passwords and cookies then travel unencrypted.
-- DATA is the folder that it saves in, which has to be on a disk that lasts. After the first start, set DATA_THERE=1, so that it won't start empty if that disk is missing. Back it up with `out/backup --from FOLDER --to NEW_FOLDER`, and never with cp.
+- DATA is the folder that it saves in, which has to be on a disk that lasts. After the first start, set DATA_THERE=1, so that it won't start empty if that disk is missing.
 - An earlier release refuses a data folder that this one has used, so take a backup before you upgrade.
 - ADMIN_EMAIL and ADMIN_PASSWORD add the lab manager. Use an address that's yours, since its mail can reset the password. If no manager can sign in, a new address adds another.
 - SMTP is the mail relay's HOST:PORT, and SMTP_LOGIN is user:password@HOST if it needs a login. MAIL_FROM is the sender's address, and SITE_URL is where a mail's links lead.
+
+### Backing up and restoring
+Back up DATA with `out/backup --from FOLDER --to NEW_FOLDER`, and never with cp while the server is running. If there's no out/backup, stop the server, run `cp -a FOLDER NEW_FOLDER`, and start it again.
+
+To restore a backup:
+1. Stop the server, and leave its data folder as it is.
+2. Run the command that made the backup, with the backup as FOLDER, and a NEW_FOLDER that doesn't exist yet. The backup then stays as it was.
+3. Start the server with NEW_FOLDER as DATA, and with DATA_THERE=1.
+4. All that was saved after the backup is lost, so repeat any later change to a password, a role or who is disabled. A copy by cp also brings back the sessions that were open then.
+
+slow/online.py follows these steps in a clean clone. It has passed for the release and for cp. `stet deploy docker` and out/backup **haven't been tried**, since this project's copy of Stet lacks their programs and their guide. So run that script before you rely on them.

@@ -73,6 +73,17 @@ def expect_only_a(data):
     print("The restored log has A with 500 mL free, and no B.", flush=True)
 
 
+def try_cp():
+    back_up = "cp -a FOLDER NEW_FOLDER"
+    with first_start("stopped") as call:
+        log_bottle(call, "A")
+    follow(back_up, FOLDER="stopped", NEW_FOLDER="copy")
+    with serving("stopped", DATA_THERE="1") as call:
+        log_bottle(call, "B")
+    follow(back_up, FOLDER="copy", NEW_FOLDER="copied-back")
+    expect_only_a("copied-back")
+
+
 def try_out_backup():
     back_up = "out/backup --from FOLDER --to NEW_FOLDER"
     with first_start("data") as call:
@@ -87,5 +98,6 @@ with tempfile.TemporaryDirectory() as clone:
     subprocess.run(["git", "clone", "--quiet", PROJECT, clone], check=True)
     os.chdir(clone)
     follow("stet release --verify --target x86_64-linux-gnu")
+    try_cp()
     follow("stet deploy docker")
     try_out_backup()
