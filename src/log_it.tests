@@ -1,8 +1,13 @@
 // Logging a bottle from a request that has none.
+import calls { Seen }
 import test_tabs { BrowserTab, css }
+import extra/data_table { Query }
 import server/scenarios
-import ./lab { monday, open_lab }
+import ./bottle_care
+import ./bottles
+import ./lab { Lab, add_method, date, monday, open_lab }
 import ./main { play }
+import ./asking
 import ./people { invited }
 
 const friday = "2027-02-26"
@@ -53,5 +58,79 @@ test "a request's day isn't kept for the next bottle, and its point isn't filled
     tab.visit("/requests/{id}")
     tab.click("log it")
     expect origin_in(tab) == (friday, "", "")
+  })
+}
+
+type DaysAgo = Int where 0 <= it <= 365
+
+data Water { days_ago: DaysAgo, is_outlet: Bool }
+
+fn Water.day(self) -> Text { "{date(monday).plus_days(-@days_ago) else never}" }
+
+fn Water.point(self, lab: Lab) -> Text {
+  if @is_outlet { lab.outlet } else { lab.permeate }
+}
+
+type WayIn = request(Water) | desk | bottles
+type WayOut = save | close | go_back
+
+// The chemist may choose other water than the form began with.
+data Visit { way_in: WayIn, chosen: Water?, way_out: WayOut }
+
+type Visits = List<Visit> where 1 <= it.size <= 3
+
+// Opens the form by links alone, and gives the day and the point that it should begin with.
+fn open_form(lab: Lab, tab: BrowserTab, way_in: WayIn, label: Str) -> (Text, Text) {
+  tab.click("Enough Left")
+  :request(water) = way_in else {
+    if way_in is :bottles { tab.click("Bottles") }
+    tab.click("Log a bottle")
+    return (monday, "")
+  }
+
+  method_id = add_method(lab.mei, "For {label}", 100, 8, "")
+  id = lab.mei.send(Server.asking.ask(water.point(lab), date(water.day()), method_id, "", false))
+  scenarios.wait(3s)
+  tab.click(css("a[href='/requests/{id}']"))
+  tab.click("log it")
+  (water.day(), water.point(lab))
+}
+
+// Gives the day and the point of the only bottle, and discards it so that "log it" is offered
+// again.
+fn take_bottle(lab: Lab) -> (Text, Text) {
+  [row] = lab.mei.send(Server.bottles.list(:kept, Query {})).rows else panic("not just one bottle")
+  saved = lab.mei.send(Server.bottle_care.one(row.bottle.id)).details
+  lab.mei.send(Server.bottle_care.discard(Seen.of([row.mark])))
+  ("{saved.day}", saved.point_id)
+}
+
+test "the form begins with the water that it was opened for, and saves what it shows" (
+  visits: Visits,
+) with scenarios, test_tabs {
+  set_time_limit(5m)
+  play(() => {
+    lab = open_lab()
+    tab = lab.mei.open_tab("/")
+    for i, visit in visits {
+      (day, point) = open_form(lab, tab, visit.way_in, "B{i}")
+      expect origin_in(tab) == (day, point, "")
+      if point == "" { tab.type("Sampling point", "RO permeate") }
+      if visit.chosen is some(water) {
+        tab.type("Day collected", water.day())
+        tab.type("Sampling point", if water.is_outlet { "UV outlet" } else { "RO permeate" })
+        expect origin_in(tab) == (water.day(), water.point(lab), "")
+      }
+
+      match visit.way_out {
+        :close => tab.click("Close")
+        :go_back => tab.back()
+        :save => {
+          shown = origin_in(tab)
+          fill_in_and_save(tab, "B{i}")
+          expect take_bottle(lab) == (shown.0, shown.1)
+        }
+      }
+    }
   })
 }
