@@ -44,6 +44,7 @@ The record:
 - A kind of bottle can be retired, but not removed. It then can't be given to a bottle or added to a test, and those that have it go on.
 - A new laboratory starts with one ordinary kind, General. In data from before there were kinds, every bottle is General, every test takes it with the limit that it had, and every test that had begun reads General. Its history starts with its first change.
 - A bottle is shown under the present names of its point and its kind, and the log's search finds both.
+- Opened by a request's "log it", the form that logs a bottle begins with that request's day, and its point unless that's retired. Opened in any other way, it begins with today and no point. Both can be changed, and the time is always blank.
 - The form that logs a bottle preselects a kind only if there's just one to choose. So does the form that adds a test.
 - A bottle of a kind that the test doesn't take is offered last, freshest first, as "Wrong kind of bottle" and with no start time. It never counts as water for that test. If the point and day has only such bottles, the test says "No bottle of the right kind".
 - The Ask screen, the list of tests and a request with no bottle show each of the test's kinds with its limit, in order of name. A request that holds or has used water shows its bottle's kind, limit and collection time, to the operator too.

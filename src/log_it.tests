@@ -17,8 +17,7 @@ fn origin_in(tab: BrowserTab) -> (Text, Text, Text) {
   (tab.value("Day collected"), tab.value("Sampling point"), tab.value("Time collected (Singapore)"))
 }
 
-fn fill_in_and_save(tab: BrowserTab, label: Str) {
-  tab.type("Label", label)
+fn fill_in_and_save(tab: BrowserTab) {
   tab.type("Time collected (Singapore)", "08:00")
   tab.type("Volume kept (mL)", "500")
   tab.click("Save")
@@ -31,7 +30,8 @@ test "a bottle that's logged from a request is that request's water" with scenar
     tab = lab.mei.open_tab("/requests/{id}")
     tab.click("log it")
     expect origin_in(tab) == (friday, lab.permeate, "")
-    fill_in_and_save(tab, "F1")
+    tab.type("Label", "F1")
+    fill_in_and_save(tab)
 
     tab.visit("/requests/{id}")
     expect tab.texts(css(".offer h3")) == ["F1"] and tab.is_visible("Suggested")
@@ -115,6 +115,7 @@ test "the form begins with the water that it was opened for, and saves what it s
     for i, visit in visits {
       (day, point) = open_form(lab, tab, visit.way_in, "B{i}")
       expect origin_in(tab) == (day, point, "")
+      tab.type("Label", "B{i}")  // The page keeps a form that has text in it.
       if point == "" { tab.type("Sampling point", "RO permeate") }
       if visit.chosen is some(water) {
         tab.type("Day collected", water.day())
@@ -127,7 +128,7 @@ test "the form begins with the water that it was opened for, and saves what it s
         :go_back => tab.back()
         :save => {
           shown = origin_in(tab)
-          fill_in_and_save(tab, "B{i}")
+          fill_in_and_save(tab)
           expect take_bottle(lab) == (shown.0, shown.1)
         }
       }

@@ -233,6 +233,7 @@ pub data RequestPage {
   comparisons: List<Comparison>,
   ticket: Ticket,
   history: List<ShownEntry>,
+  point_id: Text,
   bottle_id: Text?,
   is_own: Bool,
   is_in_lab: Bool,
@@ -282,6 +283,7 @@ export query one(user: User, db: State, now: Now, id: Text) -> RequestPage {
     comparisons: comparing.results(db, user, id, request.ask, now),
     ticket: ticket(db, id),
     history: history.of(db, id),
+    point_id: request.ask.point_id,
     bottle_id: if is_in_lab { request.stage.portion()?.bottle_id } else { none },
     is_own: request.ask.asker_id == user.id,
     is_in_lab,

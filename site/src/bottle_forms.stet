@@ -12,11 +12,13 @@ import ../../src/points { ListedPoint }
 import ./parts { Field, FormButtons, FormDialog }
 
 // The time is left blank on purpose. If it began as now, a slip would make the sample look fresh.
-pub view NewBottle(kinds: List<ListedKind>, points: List<ListedPoint>, today: time.Date, on.close) {
-  var opened_on = today  // so that the day doesn't move on if midnight passes
+pub view NewBottle(kinds: List<ListedKind>, points: List<ListedPoint>, point_id: Text, day: time.Date, on.close) {
+  var first_day = day  // so that the day doesn't move on if midnight passes
   live active_kinds = kinds.filter(it => not it.details.is_retired)
+  live active_points = points.filter(it => not it.details.is_retired)
   var draft = Draft<BottleDetails>.blank().preset((edit new) => {
-    new.day.set(@opened_on)
+    new.day.set(@first_day)
+    if @active_points.any(it => it.id == point_id) { new.point_id.set(point_id) }
     if @active_kinds is [only] { new.kind_id.set(only.id) }
   })
 
@@ -33,7 +35,7 @@ pub view NewBottle(kinds: List<ListedKind>, points: List<ListedPoint>, today: ti
       <BottleFields
         draft={edit @draft}
         kinds={@active_kinds}
-        points={points.filter(it => not it.details.is_retired)}
+        points={@active_points}
       />
       <FormButtons submit="Save" on.close={on.close()}/>
     </form>

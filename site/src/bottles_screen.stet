@@ -1,6 +1,7 @@
 // The bottles that the laboratory has kept, and those that it has discarded.
 import calls { Seen }
 import icons { Icon }
+import time
 import extra/data_table { Query }
 import widgets/tabs
 import ../../share/singapore
@@ -14,9 +15,12 @@ import ./gauge { Gauge }
 import ./layout { Shell }
 import ./parts { Heading, TwoLines }
 
+// A request's link gives the `point` and the `day` that a new bottle begins with.
 view BottlesScreen(
   edit showing: Whereabouts = :kept,
   edit logging: Bool = false,
+  edit point: Text = "",
+  edit day: time.Date? = none,
   edit search: Text = "",
   edit sort: Text = "",
   edit page: Int = 1,
@@ -68,7 +72,7 @@ view BottlesScreen(
   <Heading title="Bottles" detail="The samples that the laboratory has kept.">
     if @kinds.all(kind => kind.details.is_retired) {
       <a class="button primary" href="/kinds">"Add a kind of bottle first"</a>
-    } else if @points.any(point => not point.details.is_retired) {
+    } else if @points.any(it => not it.details.is_retired) {
       <button class="primary" on.click={@logging = true}>
         <Icon name={icons.plus}/>"Log a bottle"
       </button>
@@ -108,7 +112,13 @@ view BottlesScreen(
     <data_table.Footer table={@table}/>
   </tabs.Panel>
   if @logging {
-    <NewBottle kinds={@kinds} points={@points} today={@today} on.close={@logging = false}/>
+    <NewBottle
+      kinds={@kinds}
+      points={@points}
+      point_id={@point}
+      day={@day else @today}
+      on.close={(@logging, @point, @day) = (false, "", none)}
+    />
   }
 }
 

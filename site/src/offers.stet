@@ -2,6 +2,7 @@
 import calls
 import icons { Icon }
 import locale
+import time
 import widgets/dialog
 import ../../share/singapore
 import ../../share/wording { milliliters }
@@ -9,7 +10,7 @@ import ../../src/deciding { Offer, Rival, Terms }
 import ./gauge { Gauge }
 import ./progress { DeadlineLine }
 
-pub view Offers(request_id: Text) {
+pub view Offers(request_id: Text, point_id: Text, day: time.Date) {
   live offers = Server.deciding.offers(request_id)
 
   if @offers is some(offers) {
@@ -28,7 +29,7 @@ pub view Offers(request_id: Text) {
         <p class="empty">
           <span>
             "None is in storage. If there's one in the fridge, "
-            <a href="/bottles?logging=true">"log it"</a> "."
+            <a href="/bottles?logging=true&point={point_id}&day={day}">"log it"</a> "."
           </span>
         </p>
       }

@@ -34,7 +34,9 @@ view RequestScreen(id: Text) at "/requests/{id}" in Shell {
         </blockquote>
       }
       <Standing request={@request}><Actions page={@page}/></Standing>
-      if @page.is_in_lab and @request.progress is :waiting(_) { <Offers request_id={id}/> }
+      if @page.is_in_lab and @request.progress is :waiting(_) {
+        <Offers request_id={id} point_id={@page.point_id} day={@request.day}/>
+      }
       <Comparisons results={@page.comparisons} is_in_lab={@page.is_in_lab}/>
       if @page.is_in_lab { <BenchNotes subject_id={id}/> }
     </div>
