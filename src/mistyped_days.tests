@@ -3,7 +3,9 @@
 import test_tabs { BrowserTab, browser_only, css }
 import extra/data_table { Query }
 import server/scenarios { TestClient }
-import ./lab { open_lab, sunday }
+import ./bottle_care
+import ./bottles
+import ./lab { Lab, open_lab, sunday }
 import ./main { play }
 import ./people { invited }
 import ./requests
@@ -59,5 +61,72 @@ test "an empty day isn't sent, and pressing the same day again fills it" with sc
     expect tab.value(other_day) == sunday
     tab.click("Send to the laboratory")
     expect asked_by(raj) == ["{sunday} NDMA {question}"]
+  })
+}
+
+// Every form that has a day.
+table Form | field: Str       | button: Str {
+  ask      | "Or another day" | "Send to the laboratory"
+  log      | "Day collected"  | "Save"
+  correct  | "Day collected"  | "Save"
+}
+
+fn fill_in(lab: Lab, form: Form) -> BrowserTab {
+  tab = lab.mei.open_tab(match form {
+    :ask => "/ask"
+    :log => "/bottles?logging=true"
+    :correct => "/bottles/{lab.log("A", 500)}"
+  })
+
+  match form {
+    :ask => begin_asking(tab)
+    :log => {
+      tab.type("Label", "A")
+      tab.type("Sampling point", "RO permeate")
+      tab.type("Time collected (Singapore)", "08:00")
+      tab.type("Volume kept (mL)", "500")
+    }
+    :correct => tab.click("Correct")
+  }
+
+  tab
+}
+
+fn saved_days(lab: Lab) -> List<Text> {
+  asked = lab.mei.send(Server.requests.list(Query {})).rows.map(it => "{it.day}")
+  logged = lab.mei.send(Server.bottles.list(:kept, Query {})).rows
+  asked + logged.map(it => "{lab.mei.send(Server.bottle_care.one(it.bottle.id)).details.day}")
+}
+
+// Keys that are pressed on 30 November 2026, and the day that's then in the field, if any.
+const retypings: [(Str, Str?)] = [
+  ("backspace", none),
+  ("right backspace", none),
+  ("right right backspace", none),
+  ("backspace right backspace right backspace", none),
+  ("0 2", none),
+  ("right 0", none),
+  ("right 3 1", none),
+  ("right right 2 0 2", none),
+  ("right 3", "2026-11-03"),
+  ("right 3 1 left left 1 2", "2026-12-31"),
+]
+
+test "each form saves the day that it shows, or else saves nothing and says why"
+    with scenarios, test_tabs {
+  browser_only()
+  play(() => {
+    (lab, form) = (open_lab(), Form.all[each(0..Form.all.size)])
+    (keys, shown) = retypings[each(0..retypings.size)]
+    tab = fill_in(lab, form)
+    before = saved_days(lab)
+    press_keys(tab, form.field, "1 1 3 0 2 0 2 6")
+    press_keys(tab, form.field, keys)
+    tab.click(form.button)
+    if shown is some(day) {
+      expect saved_days(lab) == [day]
+    } else {
+      expect saved_days(lab) == before and tab.is_visible(css(".field-error"))
+    }
   })
 }
