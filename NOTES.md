@@ -26,6 +26,7 @@ Water and time:
 - Nobody accepts a request without being shown which other requests that would leave short.
 
 The record:
+- A request or a bottle is only saved for the day that its form showed when it was sent.
 - A result is only given for a test that was started.
 - Nobody changes who asked for a test, or their question, or which test, point and day it's for. A declined or canceled request stays so.
 - A request keeps the names of the test and the point that it was asked under, wherever it's shown, searched or sorted. A renamed test or point is still the same one for every other rule.
@@ -51,6 +52,8 @@ The record:
 - Volumes are whole milliliters, up to 50 liters. Age limits are whole hours, up to a year. The list of tests sorts by each one's longest limit.
 - A search of over 2,000 bytes is refused.
 - No two bottles have the same label, even once one is discarded. No two kinds have the same name, even once one is retired.
+- While Ask's day is empty, half typed or not a real day, nothing is sent, no day shows as chosen and no test's chances are shown. The test and the question stay. Typing a real day or pressing any of the week's puts it right.
+- In any form, a day or a month that's left as 0 stops the press. Chromium then makes it 01 and the message goes, so the next press sends what's now shown.
 - A request's day can't be in the future, or over a year ago. It's taken even if no bottle would do, since one may yet be logged.
 - Nobody can ask for the same test on the same point and day while their last such request is open. Otherwise a person may have any number open.
 - The suggested bottle is the suitable one that leaves the fewest other requests short, then the fewest that may not fit together, then has the latest start time, then is the emptiest. A warning doesn't stop a chemist, who can accept anyway.

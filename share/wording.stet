@@ -1,4 +1,6 @@
-// How amounts are written, on the page and in the server's refusals.
+// Words that both the page and the server's refusals use, and how they write amounts.
+
+pub const day_to_come = "That day hasn't come yet, so there's no water from it."
 
 pub fn milliliters(volume: Int) -> Text { "{volume.with_commas()} mL" }
 

@@ -84,6 +84,8 @@ td strong + .badge, td .badge + .badge { margin-inline-start: 0.5rem }
 .choice.unlikely:not(:has(:checked)) { background: none; border-style: dashed }
 .choice-words { display: grid; gap: 0.15rem; font-weight: 400 }
 .choice-words .fact { margin-block-start: 0.25rem; font-size: 0.875em }
+/* It keeps its room, so that nothing moves while a day is typed. */
+.choice.no-day .fact { visibility: hidden }
 .step > .ask-ending { max-width: 40rem; margin-block-start: 1rem }
 
 /* One request or bottle */

@@ -4,6 +4,7 @@ import text_search
 import time
 import server/backend { Now, Tx, User }
 import ../share/singapore
+import ../share/wording { day_to_come }
 import ./access
 import ./history
 import ./kinds { ShownLimit }
@@ -125,9 +126,7 @@ export mutation ask(
 }
 
 fn check_day(day: time.Date, today: time.Date) {
-  if day > today {
-    fail calls.invalid("That day hasn't come yet, so there's no water from it.")
-  }
+  if day > today { fail calls.invalid(day_to_come) }
 
   if time.days_between(day, today) > 365 {
     fail calls.invalid("No test can be run on water that's over a year old.")

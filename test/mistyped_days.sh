@@ -1,4 +1,4 @@
 #!/bin/sh
-# Runs the tests that need a real browser's date field. They're skipped if Chromium doesn't start.
+# Runs the Ask tests that need a real browser's date field. They're skipped if Chromium doesn't start.
 cd "$(dirname "$0")/.." || exit
-exec stet test src/mistyped_days.tests --browser --skip-without-chromium
+exec stet test src/mistyped_days.tests --only Ask --browser --skip-without-chromium

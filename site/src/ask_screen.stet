@@ -2,19 +2,22 @@
 import router
 import time
 import ../../share/singapore
-import ../../share/wording { age_limit, milliliters }
+import ../../share/wording { age_limit, day_to_come, milliliters }
 import ../../src/asking { DayChoice, MethodChoice, PointChoice }
 import ./layout { Shell }
-import ./parts { Heading }
+import ./parts { Heading, SubmitButton }
 import ./progress { OutlookLine }
 
+// `day` is none while its field is empty, half typed or not a real day.
 view AskScreen(edit point: Text = "", edit day: time.Date? = none) at "/ask" in Shell {
   live choices = await Server.asking.choices(@point, @day)
-  live chosen_day = @day else @choices.today
   live chosen = @choices.points.first_where(it => it.id == @point)
 
-  // This fixes the day too, so that it doesn't move on if midnight passes while they type.
-  fn choose(point_id: Text) { (@point, @day) = (point_id, some(@chosen_day)) }
+  // The day is set once, as its field appears, so it doesn't move on if midnight passes.
+  task begin_with_today {
+    run while @chosen is not none
+    if @day is none { @day = @choices.today }
+  }
 
   <Heading title="Ask for a test" detail="Choose the water, and see what it can still tell you."/>
   if @choices.points.is_empty() or @choices.methods.is_empty() {
@@ -28,7 +31,7 @@ view AskScreen(edit point: Text = "", edit day: time.Date? = none) at "/ask" in 
             class="plain"
             aria-label={choice.name}
             aria-pressed={choice.id == @point}
-            on.click={choose(choice.id)}
+            on.click={@point = choice.id}
           >
             <strong>{choice.name}</strong><small>{choice.description}</small>
           </button>
@@ -42,17 +45,14 @@ view AskScreen(edit point: Text = "", edit day: time.Date? = none) at "/ask" in 
           for choice in @choices.days {
             <DayButton
               choice={choice}
-              aria-pressed={choice.day == @chosen_day}
+              aria-pressed={choice.day == @day}
               on.click={@day = choice.day}
             />
           }
         </div>
-        <label class="other-day">
-          "Or another day"
-          <input type="date" max={@choices.today} value={@chosen_day} on.change={@day = value}/>
-        </label>
+        <DayField day={edit @day} today={@choices.today}/>
       </div>
-      <AskForm point={chosen} day={@chosen_day} methods={@choices.methods}/>
+      <AskForm point={chosen} day={@day} methods={@choices.methods}/>
     }
   }
 }
@@ -70,19 +70,41 @@ view DayButton(choice: DayChoice, ...button) {
   </button>
 }
 
-view AskForm(point: PointChoice, day: time.Date, methods: List<MethodChoice>) {
+// This belongs to the form below, which sends just what's in it. Enter here doesn't send that.
+view DayField(edit day: time.Date?, today: time.Date) {
+  live problem: Str? = match @day {
+    none => "That isn't a valid day. Type one in full, or press one of the week's."
+    some(typed) => if typed > today { day_to_come } else { none }
+  }
+
+  <label class="other-day">
+    "Or another day"
+    <input
+      type="date"
+      form="ask"
+      name="day"
+      max={today}
+      value={edit @day}
+      form-problem={@problem}
+      on.keydown.enter.prevent={}
+    />
+  </label>
+}
+
+view AskForm(point: PointChoice, day: time.Date?, methods: List<MethodChoice>) {
   <form
+    id="ask"
     class="step"
     on.submit={
       // allow(unchecked-edit): This adds a request, and replaces nothing.
-      id = await Server.asking.ask(point.id, day, form)
+      id = await Server.asking.ask(point.id, form)
       form.reset()
       router.push("/requests/{id}")
     }
   >
     <h2>"Which test?"</h2>
     <fieldset name="method_id" class="test-choices" aria-label="Test">
-      for method in methods { <MethodCard method={method}/> }
+      for method in methods { <MethodCard method={method} has_day={day is not none}/> }
     </fieldset>
     if methods.any(method => method.outlook is not :possible(_)) {
       <small class="muted">
@@ -101,15 +123,19 @@ view AskForm(point: PointChoice, day: time.Date, methods: List<MethodChoice>) {
       </div>
       <label><input type="checkbox" name="is_urgent"/>"It's urgent"</label>
       <div class="row">
-        <button class="primary">"Send to the laboratory"</button>
-        <span class="muted">"{point.name}, {singapore.day_text(day)}"</span>
+        <SubmitButton>"Send to the laboratory"</SubmitButton>
+        <span class="muted">"{point.name}, {day.map(singapore.day_text) else "no valid day"}"</span>
       </div>
     </div>
   </form>
 }
 
-view MethodCard(method: MethodChoice) {
-  <label class="choice" class.unlikely={method.outlook is not :possible(_)}>
+view MethodCard(method: MethodChoice, has_day: Bool) {
+  <label
+    class="choice"
+    class.no-day={not has_day}
+    class.unlikely={has_day and method.outlook is not :possible(_)}
+  >
     <input type="radio" name="method_id" value={method.id} aria-label={method.name} required/>
     <span class="choice-words">
       <strong>{method.name}</strong>

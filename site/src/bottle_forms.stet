@@ -12,7 +12,13 @@ import ../../src/points { ListedPoint }
 import ./parts { Field, FormButtons, FormDialog }
 
 // The time is left blank on purpose. If it began as now, a slip would make the sample look fresh.
-pub view NewBottle(kinds: List<ListedKind>, points: List<ListedPoint>, point_id: Text, day: time.Date, on.close) {
+pub view NewBottle(
+  kinds: List<ListedKind>,
+  points: List<ListedPoint>,
+  point_id: Text,
+  day: time.Date,
+  on.close,
+) {
   var first_day = day  // so that the day doesn't move on if midnight passes
   live active_kinds = kinds.filter(it => not it.details.is_retired)
   live active_points = points.filter(it => not it.details.is_retired)
@@ -32,11 +38,7 @@ pub view NewBottle(kinds: List<ListedKind>, points: List<ListedPoint>, point_id:
         on.close()
       }
     >
-      <BottleFields
-        draft={edit @draft}
-        kinds={@active_kinds}
-        points={@active_points}
-      />
+      <BottleFields draft={edit @draft} kinds={@active_kinds} points={@active_points}/>
       <FormButtons submit="Save" on.close={on.close()}/>
     </form>
   </FormDialog>

@@ -28,11 +28,17 @@ pub view FormDialog(title: Str, on.close, children: view()) {
   </dialog.AlertDialog>
 }
 
+// A press leaves the focus where it is. As a date field loses that, Chromium turns a half-typed day
+// such as 00 into the 1st, which would then be sent unseen.
+pub view SubmitButton(children: view()) {
+  <button class="primary" on.mousedown.prevent={}>children()</button>
+}
+
 // The end of a form that's in a dialog.
 pub view FormButtons(submit: Str, on.close) {
   <footer>
     <button type="button" on.click={on.close()}>"Close"</button>
-    <button class="primary">{submit}</button>
+    <SubmitButton>{submit}</SubmitButton>
   </footer>
 }
 
