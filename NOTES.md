@@ -9,6 +9,7 @@ Who may do what:
 - An **operator** asks for tests, and sees and cancels only their own requests. They can see which tests the kept water could answer, but can't open or change the bottle log.
 - A **chemist** does all that too, sees every request, and keeps the bottles, the kinds of bottle, the tests, the sampling points and the bench notes. Only the laboratory accepts, declines, starts or reports on a request. A chemist can invite and disable operators.
 - The **lab manager** is a chemist who also gives out roles. Once a test has had any request, only the manager may add a kind of bottle to it or lengthen any of its limits. Any chemist may shorten a limit, or remove a kind.
+- Every link in the menu opens its screen, for each role that's shown it.
 - Bench notes are the whole laboratory's. No operator is ever shown one, or told that there is one.
 
 Water and time:

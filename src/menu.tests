@@ -45,14 +45,14 @@ test "every link in the menu opens its screen, from every screen, for each role"
 
     tab = person.open_tab("/")
     tab.resize(each(1280, 390), 800)
-    links = tab.texts(css("nav a"))
+    links = tab.texts(css("header nav a"))
     expect links.size == if role is :operator { 3 } else { 8 }
     for screen in screens {
       tab.visit(screen)
       for link in links {
-        tab.click(css("nav a", text: link))
+        tab.click(css("header nav a", text: link))
         expect tab.texts(css("h1")) == [heading_of(link, role)]
-        expect tab.texts(css("nav [aria-current=page]")) == [link]
+        expect tab.texts(css("header nav [aria-current=page]")) == [link]
         if tab.address() != screen { tab.back() }
         expect tab.address() == screen
       }

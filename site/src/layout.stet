@@ -54,15 +54,15 @@ pub view Shell(children: view()) in Layout {
     <header>
       <a class="brand" href="/"><Icon name={icons.flask_conical}/>"Enough Left"</a>
       <nav>
-        <NavLink section=""><Icon name={icons.inbox}/>"Desk"</NavLink>
-        <NavLink section="ask"><Icon name={icons.message_circle_question_mark}/>"Ask"</NavLink>
-        <NavLink section="requests"><Icon name={icons.clipboard_list}/>"Requests"</NavLink>
+        <NavLink href="/"><Icon name={icons.inbox}/>"Desk"</NavLink>
+        <NavLink href="/ask"><Icon name={icons.message_circle_question_mark}/>"Ask"</NavLink>
+        <NavLink href="/requests"><Icon name={icons.clipboard_list}/>"Requests"</NavLink>
         if @me.is_in_lab {
-          <NavLink section="bottles"><Icon name={icons.milk}/>"Bottles"</NavLink>
-          <NavLink section="kinds"><Icon name={icons.tags}/>"Kinds"</NavLink>
-          <NavLink section="tests"><Icon name={icons.test_tubes}/>"Tests"</NavLink>
-          <NavLink section="points"><Icon name={icons.map_pin}/>"Points"</NavLink>
-          <NavLink section="people"><Icon name={icons.users}/>"People"</NavLink>
+          <NavLink href="/bottles"><Icon name={icons.milk}/>"Bottles"</NavLink>
+          <NavLink href="/kinds"><Icon name={icons.tags}/>"Kinds"</NavLink>
+          <NavLink href="/tests"><Icon name={icons.test_tubes}/>"Tests"</NavLink>
+          <NavLink href="/points"><Icon name={icons.map_pin}/>"Points"</NavLink>
+          <NavLink href="/people"><Icon name={icons.users}/>"People"</NavLink>
         }
       </nav>
       <div class="row me">
@@ -79,10 +79,10 @@ pub view Shell(children: view()) in Layout {
   </div>
 }
 
-view NavLink(section: Str, children: view()) {
-  live is_current = (router.segments().first() else "") == section
+view NavLink(href: Href, children: view()) {
+  live is_current = href.text() == "/{router.segments().first() else ""}"
 
-  <a href="/{section}" aria-current={if @is_current { "page" }}>
+  <a href={href} aria-current={if @is_current { "page" }}>
     children()
   </a>
 }
