@@ -98,6 +98,13 @@ pub fn retime(chemist: TestClient, bottle_id: Str, day: Str, clock: Str) {
   _ = chemist.send(Server.bottle_care.correct(bottle_id, Edit.of(was, retimed)))
 }
 
+pub fn edit_bottle(chemist: TestClient, id: Str, change: fn(edit BottleDetails)) {
+  was = chemist.send(Server.bottle_care.one(id)).details
+  var edited = copy was
+  change(edit edited)
+  _ = chemist.send(Server.bottle_care.correct(id, Edit.of(was, edited)))
+}
+
 pub fn set_kind(chemist: TestClient, bottle_id: Str, kind_id: Str) {
   was = chemist.send(Server.bottle_care.one(bottle_id)).details
   _ = chemist.send(Server.bottle_care.correct(bottle_id, Edit.of(was, BottleDetails {
