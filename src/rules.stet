@@ -2,7 +2,8 @@
 // where none means that it didn't or doesn't exist. They're written apart from the mutations, so
 // that one slip can't change both.
 import ./contents { Contents }
-import ./records { Bottle, Method, Request, Run, Stage }
+import ./names
+import ./records { Bottle, Method, Point, Request, Run, Stage }
 import ./roles { Role }
 import ./state { State }
 
@@ -18,6 +19,41 @@ pub fn may_set_limits(db: State, id: Str, before: Method?, after: Method?, rank:
 pub fn adds_kinds_in_use(db: State, before: Method?, after: Method?) -> Bool {
   changed = after else return true
   changed.limits.all((kind_id, _) => before?.limits.has(kind_id) == true or is_in_use(db, kind_id))
+}
+
+// These four let a row keep what it's called, since older data may have twins.
+pub fn takes_free_label(db: State, id: Str, before: Bottle?, after: Bottle?) -> Bool {
+  changed = after else return true
+  before?.label == changed.label
+    or db.bottles
+      .all_with_key(it => it.label, names.key_of(changed.label))
+      .keys()
+      .all(other_id => other_id == id)
+}
+
+pub fn takes_free_point_name(db: State, id: Str, before: Point?, after: Point?) -> Bool {
+  changed = after else return true
+  before?.name == changed.name
+    or db.points.all().to_list().all(((other_id, other)) => {
+      other_id == id or names.key_of(other.name) != names.key_of(changed.name)
+    })
+}
+
+pub fn takes_free_test_name(db: State, id: Str, before: Method?, after: Method?) -> Bool {
+  changed = after else return true
+  before?.name == changed.name
+    or db.methods.all().to_list().all(((other_id, other)) => {
+      other_id == id or names.key_of(other.name) != names.key_of(changed.name)
+    })
+}
+
+// General has a name before it has a row, so this is given the whole state as it was.
+pub fn takes_free_kind_name(before: State, after: State, id: Str) -> Bool {
+  changed = after.find_kind(id) else return true
+  before.find_kind(id)?.name == changed.name
+    or after.kind_ids().all(other_id => {
+      other_id == id or names.key_of(after.kind(other_id).name) != names.key_of(changed.name)
+    })
 }
 
 // If the request is accepted, its test takes the kind of the bottle that it's promised.

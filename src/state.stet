@@ -379,6 +379,26 @@ pub State is saved_state.Stored {
     kept_notes_grow =
       tx.keeps_rule("only the laboratory writes bench notes, and only adds to them", notes_grow)
     proved require kept_notes_grow
+
+    no_new_twins = bottles.all_changes(
+      before.bottles,
+      (id, was, bottle) => rules.takes_free_label(after, id, was, bottle),
+    )
+      and points.all_changes(
+        before.points,
+        (id, was, point) => rules.takes_free_point_name(after, id, was, point),
+      )
+      and methods.all_changes(
+        before.methods,
+        (id, was, method) => rules.takes_free_test_name(after, id, was, method),
+      )
+      and kinds.all_changes(
+        before.kinds,
+        (id, _, _) => rules.takes_free_kind_name(before, after, id),
+      )
+    kept_no_new_twins =
+      tx.keeps_rule("nothing is given a label or a name that another of its sort has", no_new_twins)
+    proved require kept_no_new_twins
   }
 
   // These are true of all the rows, so a new release also tests them on what's already saved.

@@ -105,8 +105,8 @@ test "who may change the points, the kinds and the tests" {
   expect broken_by("mei", db => db.kinds.put(each("general", "acid"), kind)) is none
   expect broken_by("raj", db => db.kinds.put(each("general", "acid"), kind)) == rule
   expect broken_by("mei", db => db.kinds.remove("acid")) == rule
-  expect broken_by("mei", db => db.methods.put("doc", toc)) is none
-  expect broken_by("raj", db => db.methods.put("doc", toc)) == rule
+  expect broken_by("mei", db => db.methods.put("doc", Method { ..toc, name: "DOC" })) is none
+  expect broken_by("raj", db => db.methods.put("doc", Method { ..toc, name: "DOC" })) == rule
   expect broken_by("mei", db => db.methods.remove("toc")) == rule
 }
 
@@ -131,7 +131,7 @@ test "who may add a kind to a test, and which" {
   expect broken_by("mei", db => db.methods.put("toc", added))
     == "only the manager adds a kind or lengthens a limit once a test has been asked for"
   expect broken_by("lim", db => db.methods.put("toc", added)) is none
-  expect broken_by("mei", db => db.methods.put("doc", added)) is none
+  expect broken_by("mei", db => db.methods.put("doc", Method { ..added, name: "DOC" })) is none
   expect broken_by(
     "lim",
     db => db.methods.put(each("toc", "doc"), with_kind(each("amber", "nothing"))),
@@ -454,4 +454,25 @@ test "how bench notes may change" {
   expect broken_by("raj", db => db.notes.put(("a", "2"), note)) == rule
   expect broken_by("mei", db => db.notes.put(("a", "1"), note)) == rule
   expect broken_by("mei", db => db.notes.remove(("a", "1"))) == rule
+}
+
+test "which labels and names may be given" {
+  rule = "nothing is given a label or a name that another of its sort has"
+  expect broken_by("mei", db => db.bottles.put("b", Bottle { ..bottle, label: "a\u{200b}" }))
+    == rule
+  expect broken_by("mei", db => db.bottles.put("b", Bottle { ..bottle, label: "TOC" })) is none
+  expect broken_by("mei", db => db.bottles.put("a", Bottle { ..bottle, label: "a" })) is none
+
+  point = Point { name: "RO\u{a0}permeate", description: "" }
+  expect broken_by("mei", db => db.points.put("uv", point)) == rule
+  expect broken_by("mei", db => db.points.put("ro", point)) is none
+
+  method = Method { ..toc, name: "to\u{ad}c" }
+  expect broken_by("mei", db => db.methods.put("doc", method)) == rule
+  expect broken_by("mei", db => db.methods.put("toc", method)) is none
+
+  expect broken_by("mei", db => db.kinds.put("acid", Kind { name: each("general", "Amber\t") }))
+    == rule
+  expect broken_by("mei", db => db.kinds.put("general", Kind { name: "ACID" })) == rule
+  expect broken_by("mei", db => db.kinds.put("acid", Kind { name: "ACID" })) is none
 }
