@@ -27,6 +27,7 @@ Water and time:
 - Nobody accepts a request without being shown which other requests that would leave short.
 
 The record:
+- No bottle, point, test or kind is given a label or a name that's the same as another of its sort, even when two people act at once. Two are the same if they match once case is ignored, characters that show nothing are dropped, and each run of white space of any sort is one space, with none at the ends.
 - A request or a bottle is only saved for the day that its form showed when it was sent.
 - A result is only given for a test that was started.
 - Nobody changes who asked for a test, or their question, or which test, point and day it's for. A declined or canceled request stays so.
@@ -52,7 +53,8 @@ The record:
 - The Ask screen, the list of tests and a request with no bottle show each of the test's kinds with its limit, in order of name. A request that holds or has used water shows its bottle's kind, limit and collection time, to the operator too.
 - Volumes are whole milliliters, up to 50 liters. Age limits are whole hours, up to a year. The list of tests sorts by each one's longest limit.
 - A search of over 2,000 bytes is refused.
-- No two bottles have the same label, even once one is discarded. No two kinds have the same name, even once one is retired.
+- A discarded bottle's label stays taken, and so does the name of a retired point, test or kind.
+- Twins that were saved under the earlier rule keep their labels and names, and work as before. Any change to a twin's own spelling, even of case, is refused until it no longer matches the other.
 - While Ask's day is empty, half typed or not a real day, nothing is sent, no day shows as chosen and no test's chances are shown. The test and the question stay. Typing a real day or pressing any of the week's puts it right.
 - In any form, a day or a month that's left as 0 stops the press. Chromium then makes it 01 and the message goes, so the next press sends what's now shown.
 - A request's day can't be in the future, or over a year ago. It's taken even if no bottle would do, since one may yet be logged.

@@ -169,8 +169,8 @@ pub fn collection_time(details: BottleDetails, now: Moment) -> Moment {
 }
 
 pub fn check_label_is_free(db: State, id: Str, label: Str) {
-  if db.bottles.find(it => it.label, names.key_of(label)) is some((other_id, _))
-      and other_id != id {
+  alike = db.bottles.all_with_key(it => it.label, names.key_of(label)).keys()
+  if alike.any(other_id => other_id != id) {
     fail calls.invalid("Another bottle has that label.", field: "label")
   }
 }

@@ -193,17 +193,20 @@ fn check_none_promised(db: State, id: Str) {
 
 fn save(edit db: State, id: Str, details: MethodDetails, limits: Limits) {
   MethodDetails { name, volume, unit, is_retired, .. } = details
-  for row in db.methods.all() {
-    if row.key() != id and names.key_of(row.value().name) == names.key_of(name) {
-      fail calls.invalid("There's already a test with that name.", field: "name")
-    }
-  }
-
   earlier = db.methods.get(id)
+  if earlier?.name != name { check_name_is_free(db, id, name) }
   for kind_id, _ in limits {
     if earlier?.limits.has(kind_id) != true { _ = access.active_kind(db, kind_id) }
   }
 
   original_name = earlier.map(was => was.original_name else was.name)
   db.methods.put(id, Method { name, volume, limits, unit, is_retired, original_name })
+}
+
+fn check_name_is_free(db: State, id: Str, name: Str) {
+  for row in db.methods.all() {
+    if row.key() != id and names.key_of(row.value().name) == names.key_of(name) {
+      fail calls.invalid("There's already a test with that name.", field: "name")
+    }
+  }
 }

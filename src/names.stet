@@ -1,9 +1,22 @@
+// When two labels, or two names of points, tests or kinds, count as the same.
 import unicode
 
-// Two names have the same key if they read the same on a screen, where a run of spaces shows as
-// one.
+// Two have the same key if they differ only in case, in characters that show nothing, or in the
+// sort and the amount of white space between and around their words.
 pub fn key_of(name: Str) -> Text {
-  unicode.name_key(name).split(' ').list().filter(word => word != "").join(" ")
+  var shown = Text()
+  for c in name.chars {
+    if not shows_nothing(c) { shown.push_char(c) }
+  }
+
+  unicode.words(unicode.name_key(shown)).join(" ")
+}
+
+// Unicode doesn't list U+FFF9 to U+FFFC as ignorable, but Chromium draws them with no width.
+fn shows_nothing(c: Char) -> Bool {
+  unicode.is_default_ignorable(c)
+    or (unicode.category(c) is :control and not c.is_space())
+    or c is '\u{fff9}'..='\u{fffc}'
 }
 
 expect key_of(" RO   Permeate ") == "ro permeate"

@@ -5,7 +5,6 @@ import test_tabs { css }
 import extra/data_table { Query }
 import server/scenarios { Call, TestClient }
 import ./account { signed_in }
-import ./asking
 import ./bottle_care
 import ./bottles
 import ./kinds { KindDetails }

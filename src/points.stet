@@ -59,12 +59,16 @@ export mutation update(
 
 fn save(edit db: State, id: Str, details: PointDetails) {
   PointDetails { name, description, is_retired } = details
+  earlier = db.points.get(id)
+  if earlier?.name != name { check_name_is_free(db, id, name) }
+  original_name = earlier.map(was => was.original_name else was.name)
+  db.points.put(id, Point { name, description, is_retired, original_name })
+}
+
+fn check_name_is_free(db: State, id: Str, name: Str) {
   for row in db.points.all() {
     if row.key() != id and names.key_of(row.value().name) == names.key_of(name) {
       fail calls.invalid("There's already a sampling point with that name.", field: "name")
     }
   }
-
-  original_name = db.points.get(id).map(was => was.original_name else was.name)
-  db.points.put(id, Point { name, description, is_retired, original_name })
 }

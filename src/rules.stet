@@ -33,27 +33,24 @@ pub fn takes_free_label(db: State, id: Str, before: Bottle?, after: Bottle?) -> 
 
 pub fn takes_free_point_name(db: State, id: Str, before: Point?, after: Point?) -> Bool {
   changed = after else return true
-  before?.name == changed.name
-    or db.points.all().to_list().all(((other_id, other)) => {
-      other_id == id or names.key_of(other.name) != names.key_of(changed.name)
-    })
+  before?.name == changed.name or db.points.all().to_list().all(((other_id, other)) => {
+    other_id == id or names.key_of(other.name) != names.key_of(changed.name)
+  })
 }
 
 pub fn takes_free_test_name(db: State, id: Str, before: Method?, after: Method?) -> Bool {
   changed = after else return true
-  before?.name == changed.name
-    or db.methods.all().to_list().all(((other_id, other)) => {
-      other_id == id or names.key_of(other.name) != names.key_of(changed.name)
-    })
+  before?.name == changed.name or db.methods.all().to_list().all(((other_id, other)) => {
+    other_id == id or names.key_of(other.name) != names.key_of(changed.name)
+  })
 }
 
 // General has a name before it has a row, so this is given the whole state as it was.
 pub fn takes_free_kind_name(before: State, after: State, id: Str) -> Bool {
   changed = after.find_kind(id) else return true
-  before.find_kind(id)?.name == changed.name
-    or after.kind_ids().all(other_id => {
-      other_id == id or names.key_of(after.kind(other_id).name) != names.key_of(changed.name)
-    })
+  before.find_kind(id)?.name == changed.name or after.kind_ids().all(other_id => {
+    other_id == id or names.key_of(after.kind(other_id).name) != names.key_of(changed.name)
+  })
 }
 
 // If the request is accepted, its test takes the kind of the bottle that it's promised.

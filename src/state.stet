@@ -15,7 +15,7 @@ import ./roles { Role }
 import ./rules
 
 pub data BottleIndexes {
-  label: store.Index<Text>,
+  label: store.Index<Text>,  // not unique, since older data may have twins
   kept: store.Index<Moment>,
   discarded: store.Index<Moment>,
   sample: store.Index<(Text, time.Date)>,  // the point and the day, unless it's discarded
@@ -23,7 +23,7 @@ pub data BottleIndexes {
 
 pub BottleIndexes is store.Indexes<Text, Bottle> {
   fn add_keys(edit self, _id: Text, bottle: Bottle) {
-    @label.add_unique(names.key_of(bottle.label))
+    @label.add(names.key_of(bottle.label))
     if bottle.is_discarded {
       @discarded.add(bottle.collected_at)
     } else {
