@@ -108,7 +108,7 @@ export mutation correct(
 // Gives the bottle with those details, unless one of the changes isn't allowed.
 fn corrected(db: State, id: Str, was: Bottle, details: BottleDetails, now: Moment) -> Bottle {
   if was.is_discarded { check_is_only_earlier(was, details) }
-  if details.label != was.label { bottles.check_label_is_free(db, id, details.label) }
+  bottles.check_label_is_free(db, id, details.label)
   if details.kind_id != was.kind_id { check_new_kind(db, was, details.kind_id) }
   if details.point_id != was.point_id { _ = access.active_point(db, details.point_id) }
 

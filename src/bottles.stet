@@ -168,7 +168,16 @@ pub fn collection_time(details: BottleDetails, now: Moment) -> Moment {
   collected_at
 }
 
+// A bottle may keep its label, even if it has a twin.
 pub fn check_label_is_free(db: State, id: Str, label: Str) {
+  claim succeeds
+    == (db.bottles.row(id)?.label == label or every other_id: Text {
+      if other_id != id and db.bottles.row(other_id) is some(other) {
+        names.key_of(other.label) != names.key_of(label)
+      }
+    })
+
+  if db.bottles.get(id)?.label == label { return }
   alike = db.bottles.all_with_key(it => it.label, names.key_of(label)).keys()
   if alike.any(other_id => other_id != id) {
     fail calls.invalid("Another bottle has that label.", field: "label")

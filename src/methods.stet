@@ -193,8 +193,8 @@ fn check_none_promised(db: State, id: Str) {
 
 fn save(edit db: State, id: Str, details: MethodDetails, limits: Limits) {
   MethodDetails { name, volume, unit, is_retired, .. } = details
+  check_name_is_free(db, id, name)
   earlier = db.methods.get(id)
-  if earlier?.name != name { check_name_is_free(db, id, name) }
   for kind_id, _ in limits {
     if earlier?.limits.has(kind_id) != true { _ = access.active_kind(db, kind_id) }
   }
@@ -203,7 +203,16 @@ fn save(edit db: State, id: Str, details: MethodDetails, limits: Limits) {
   db.methods.put(id, Method { name, volume, limits, unit, is_retired, original_name })
 }
 
+// A test may keep its name, even if it has a twin.
 fn check_name_is_free(db: State, id: Str, name: Str) {
+  claim succeeds
+    == (db.methods.row(id)?.name == name or every other_id: Text {
+      if other_id != id and db.methods.row(other_id) is some(other) {
+        names.key_of(other.name) != names.key_of(name)
+      }
+    })
+
+  if db.methods.get(id)?.name == name { return }
   for row in db.methods.all() {
     if row.key() != id and names.key_of(row.value().name) == names.key_of(name) {
       fail calls.invalid("There's already a test with that name.", field: "name")

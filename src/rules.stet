@@ -21,8 +21,16 @@ pub fn adds_kinds_in_use(db: State, before: Method?, after: Method?) -> Bool {
   changed.limits.all((kind_id, _) => before?.limits.has(kind_id) == true or is_in_use(db, kind_id))
 }
 
-// These four let a row keep what it's called, since older data may have twins.
+// These four let a row keep what it's called, since older data may have twins. Their claims say
+// what each walk finds, which the proof of the rule needs.
 pub fn takes_free_label(db: State, id: Str, before: Bottle?, after: Bottle?) -> Bool {
+  claim result
+    == (after is none or before?.label == after?.label or every other_id: Text {
+      if other_id != id and db.bottles.row(other_id) is some(other) and after is some(bottle) {
+        names.key_of(other.label) != names.key_of(bottle.label)
+      }
+    })
+
   changed = after else return true
   before?.label == changed.label
     or db.bottles
@@ -32,6 +40,13 @@ pub fn takes_free_label(db: State, id: Str, before: Bottle?, after: Bottle?) -> 
 }
 
 pub fn takes_free_point_name(db: State, id: Str, before: Point?, after: Point?) -> Bool {
+  claim result
+    == (after is none or before?.name == after?.name or every other_id: Text {
+      if other_id != id and db.points.row(other_id) is some(other) and after is some(point) {
+        names.key_of(other.name) != names.key_of(point.name)
+      }
+    })
+
   changed = after else return true
   before?.name == changed.name or db.points.all().to_list().all(((other_id, other)) => {
     other_id == id or names.key_of(other.name) != names.key_of(changed.name)
@@ -39,6 +54,13 @@ pub fn takes_free_point_name(db: State, id: Str, before: Point?, after: Point?) 
 }
 
 pub fn takes_free_test_name(db: State, id: Str, before: Method?, after: Method?) -> Bool {
+  claim result
+    == (after is none or before?.name == after?.name or every other_id: Text {
+      if other_id != id and db.methods.row(other_id) is some(other) and after is some(method) {
+        names.key_of(other.name) != names.key_of(method.name)
+      }
+    })
+
   changed = after else return true
   before?.name == changed.name or db.methods.all().to_list().all(((other_id, other)) => {
     other_id == id or names.key_of(other.name) != names.key_of(changed.name)
@@ -47,6 +69,15 @@ pub fn takes_free_test_name(db: State, id: Str, before: Method?, after: Method?)
 
 // General has a name before it has a row, so this is given the whole state as it was.
 pub fn takes_free_kind_name(before: State, after: State, id: Str) -> Bool {
+  claim result
+    == (before.find_kind(id)?.name == after.find_kind(id)?.name or every other_id: Text {
+      if other_id != id
+          and after.find_kind(other_id) is some(other)
+          and after.find_kind(id) is some(kind) {
+        names.key_of(other.name) != names.key_of(kind.name)
+      }
+    })
+
   changed = after.find_kind(id) else return true
   before.find_kind(id)?.name == changed.name or after.kind_ids().all(other_id => {
     other_id == id or names.key_of(after.kind(other_id).name) != names.key_of(changed.name)

@@ -75,6 +75,8 @@ pub fn State.find_kind(self, id: Str) -> Kind? {
 }
 
 pub fn State.kind_ids(self) -> List<Text> {
+  claim every id: Text { result.has(id) == (@find_kind(id) is not none) }
+
   var ids = @kinds.all().keys()
   if not @kinds.has(general_id) { ids.push(general_id) }
   ids
