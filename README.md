@@ -6,6 +6,8 @@ A water laboratory's desk for follow-up tests. An operator asks for a test on th
 
 Open http://127.0.0.1:8080 and sign in with those as the lab manager. The desk lists what to set up. There's one kind of bottle at first, General, and Kinds adds others. Everyone else is invited from People, and with no mail settings their links are printed. Managers give out roles, and can demote or disable each other. It needs Node 22.15 or later.
 
+Labels, and the names of points, tests and kinds, can't be repeated. Case, the sort and amount of white space, and characters that show nothing make no difference. **Characters that only look alike, such as O and 0, stay different,** so "RO 17" and "R0 17" can both be logged. Twins in older data stay until someone renames one.
+
 NOTES.md has the rules and the open questions. In the code, start with src/records.stet, src/rules.stet and src/workflow.stet. src/matching.stet chooses bottles, and the page is in site/src/.
 
 ## What's proved
@@ -22,6 +24,7 @@ These rules are proved of the server, and not of the page. So it's only tested t
 - A request is only promised water from a bottle of its point and day. It's promised just its test's volume, that volume stays while it's promised, and the test starts with it.
 - A request moves in order, so a result needs a started test, and used water stays used. A bottle keeps its point and day while any of it is promised, and for good once any is used.
 - An operator can only add and cancel their own requests, and changes nothing in a bottle but by freeing what was promised. A request's question, test, point and day never change, and nor do the names that it goes by.
+- No bottle, sampling point, test or kind is given a new or changed label or name that's the same as another of its sort. Working out whether two are the same (src/names.stet) is only tested.
 - Each change to a request, a bottle, a test, a sampling point or a kind adds a line to its history, with the right author and time. A bottle's new time also adds one to each request that holds or has used its water. History and bench notes are only added to. What a line says is only tested.
 
 **For today's screens and actions:**
@@ -46,16 +49,17 @@ The compiler also checks that only the laboratory's query for bench notes can fe
 ## What's checked as it runs
 - No more is promised from a bottle than is left. That's part of a bottle's type, so it's checked whenever one is built or read. It's also proved of the arithmetic in src/contents.stet.
 - A test takes at least one kind of bottle, and has one limit for each. That's part of its type.
-- No two bottles have the same label, ignoring case and extra spaces, which the store checks at each change. Labels that differ by a no-break space or an invisible character both pass.
 - The rules for every change to the data are also checked at each one, apart from the one on a request's names. The proofs don't cover rows that another release saved, so a new release won't start on rows that break the rules for a bottle's figures, discarded bottles or an accepted request's volume. It doesn't test old rows against the others.
 
 ## What's only tested
-`stet test` runs the real page and server together, on a simulated browser, network, disk and clock.
-- What the page shows and does, and the wording of refusals. REVIEWS.md has bugs that these tests miss.
+`stet test` runs the real page and server together, on a simulated browser, network, disk and clock. `--scripts` also makes a release, and mistypes Ask's day in Chromium if there is one. The scripts in slow/ are run by hand.
+- What the page shows and does, and the wording of refusals. These tests miss two bugs in REVIEWS.md that are still open: a bottle's form gets stuck if the bottle is discarded meanwhile, and the log's checkboxes are named by ids.
+- That every link in the menu opens its screen, and that a form begins with the right day and point, and sends just the day that it shows. A half-typed day is only tried in Chromium (slow/mistyped_days.sh).
+- Which labels and names are the same, on every character of Unicode and on drawn spellings, and that twins in older data open and work as before. What shows nothing is Unicode's default ignorable characters, control characters and U+FFF9 to U+FFFC, so one that some font merely leaves blank still counts.
 - The volumes that a screen is sent, such as a bottle's free and promised water, and the label on an offered bottle.
 - That a fair acceptance, measurement or discard isn't refused. The server is compared with a plain model on generated steps (src/workflow.tests).
 - That an operator learns nothing of a bench note from any export, including one that's added later, at each stage of a request. Nor do they learn of another's waiting request or result. They can see that there's less water free.
-- Chemists who accept at once, an acceptance that races a change to a bottle's kind or a test's, a start that races a cancellation or a correction, a decline that races a change in its results to compare, forms that are out of date, lost replies and crashes.
+- Chemists who accept or add twins at once, an acceptance that races a change to a bottle's kind or a test's, a start that races a cancellation or a correction, a decline that races a change in its results to compare, forms that are out of date, lost replies and crashes.
 - That an operator can't read the history of a test, a point or a kind.
 - That both earlier releases' data opens and comes under today's rules, on the folders in test/. It's only proved that an old test is converted to take just General, with the limit that it had.
 - That a list refuses a huge search, filter or order.
