@@ -61,6 +61,7 @@ fn facts(tab: BrowserTab, request_id: Str) -> List<Text> {
 
 test "a bottle of the wrong kind is listed last, is refused, and isn't water for that test"
     with scenarios, test_tabs {
+  set_time_limit(2m)
   play(() => {
     Round { lab, raj, tests, s, p, a, .. } = set_up_round()
     id = lab.ask(raj, tests.coli)
