@@ -123,3 +123,23 @@ test "a bottle's kind is logged, shown, sorted by and searched for" with scenari
     expect tab.texts(css("aside dd"))[0] == "Amber glass"
   })
 }
+
+test "bottles are sorted by label whatever its case, or by point, and a search needs every word"
+    with scenarios, test_tabs {
+  play(() => {
+    lab = open_lab()
+    _ = lab.log("b2", 500, clock: "08:00")
+    c3 = bottle_details("C3", lab.permeate, monday, "09:00", 500)
+    _ = lab.mei.send(Server.bottles.log(BottleDetails { ..c3, shelf: "Cold room" }))
+    _ = lab.mei.send(Server.bottles.log(bottle_details("A1", lab.outlet, monday, "10:00", 500)))
+    tab = lab.mei.open_tab("/bottles")
+    expect tab.texts(css("tbody strong")) == ["A1", "C3", "b2"]
+    tab.click("Bottle")
+    expect tab.texts(css("tbody strong")) == ["A1", "b2", "C3"]
+    tab.click("Sampling point")
+    expect tab.texts(css("tbody strong")) == ["b2", "C3", "A1"]
+    tab.type("Search bottles", "cold permeate")
+    test_tabs.wait(1s)
+    expect tab.texts(css("tbody strong")) == ["C3"]
+  })
+}

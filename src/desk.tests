@@ -148,3 +148,24 @@ test "a list refuses a search, a filter or an order that no table would send" wi
     expect raj.send(Server.requests.list(longest)).total == 1
   })
 }
+
+test "an urgent request's card says so until it's reported, and its own screen goes on saying so"
+    with scenarios, test_tabs {
+  play(() => {
+    (lab, raj) = (open_lab(), invited("raj").0)
+    bottle = lab.log("A", 500)
+    id = raj.send(Server.asking.ask(lab.permeate, date(monday), lab.nitrate, "", true))
+    expect badges_on_desk(raj) == ["Urgent"]
+    lab.accept(id, bottle)
+    expect badges_on_desk(raj) == ["Urgent", "Accepted"]
+    lab.start(id)
+    expect badges_on_desk(raj) == ["Urgent", "Running"]
+    lab.report(id, "2.1")
+    expect badges_on_desk(raj) == ["Reported"]
+    expect raj.open_tab("/requests/{id}").texts(css("hgroup .badge")) == ["Reported", "Urgent"]
+  })
+}
+
+fn badges_on_desk(person: TestClient) -> List<Text> {
+  person.open_tab("/").texts(css(".request-card .badge"))
+}

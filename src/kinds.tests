@@ -84,3 +84,21 @@ test "a request follows its kind's name until it begins, and then keeps it" with
     expect kind_and_limit(raj, id) == ("Plain", 48)
   })
 }
+
+test "General has no history until it's changed, even if that's only in case"
+    with scenarios, test_tabs {
+  play(() => {
+    tab = open_lab().mei.open_tab("/kinds")
+    tab.click("History of General")
+    expect tab.is_visible("No change to it has been recorded.")
+    tab.click("Close")
+
+    tab.click("Edit General")
+    tab.type("Name", "GENERAL")
+    tab.click("Save")
+    expect tab.texts(css("tbody strong")) == ["GENERAL"]
+    tab.click("History of GENERAL")
+    expect tab.texts(css(".timeline p")) == ["mei changed its name from “General” to “GENERAL”"]
+    expect not tab.is_visible("No change to it has been recorded.")
+  })
+}

@@ -197,3 +197,24 @@ test "two chemists who edit different kinds of one test don't undo each other"
       == ["General: 6 hours", "Plain: 4 hours"]
   })
 }
+
+test "tests are listed by name, and can be sorted by their longest limit"
+    with scenarios, test_tabs {
+  play(() => {
+    lab = open_lab()
+    acid = Limit { kind_id: add_kind(lab.mei, "Acid"), max_age_hours: 672 }
+    _ = lab.mei.send(Server.methods.add(MethodDetails {
+      name: "Ammonia",
+      volume: 100,
+      limits: general(24) + [acid],
+      unit: "mg/L",
+    }))
+
+    tab = lab.mei.open_tab("/tests")
+    expect tab.texts(css("tbody strong")) == ["Ammonia", "E. coli", "NDMA", "Nitrate"]
+    tab.click("Maximum sample age")
+    expect tab.texts(css("tbody strong")) == ["E. coli", "Nitrate", "NDMA", "Ammonia"]
+    tab.click("Maximum sample age")
+    expect tab.texts(css("tbody strong")) == ["Ammonia", "NDMA", "Nitrate", "E. coli"]
+  })
+}

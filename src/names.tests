@@ -13,7 +13,7 @@ import ./lab {
   bottle_details, general, monday,
 }
 import ./main { play, play_on }
-import ./methods { MethodDetails }
+import ./methods { Limit, MethodDetails }
 import ./people { invited }
 import ./points { PointDetails }
 import ./records { general_id }
@@ -239,5 +239,30 @@ test "a twin can be given a name of its own, and then can't have the old one bac
     edit_kind(lab.mei, general_id, it => it.name = "Plain")
     expect edit_kind(lab.mei, general_id, it => it.name = "General") fails e
       and e.message == kind_is_taken
+  })
+}
+
+test "which refusal a twin gets if the change has another mistake too" with scenarios {
+  play(() => {
+    lab = open_lab()
+    (bottle, _) = (lab.log("A", 500), lab.log("B", 500))
+    lab.accept(lab.ask(invited("raj").0, lab.nitrate), bottle)
+    later_twin = bottle_details("b", lab.permeate, monday, "13:00", 500)
+    expect edit_bottle(lab.mei, bottle, it => it = later_twin) fails e
+      and e.message == "Another bottle has that label."
+
+    lab.retire_point(lab.outlet)
+    expect lab.mei.send(
+      Server.bottles.log(bottle_details("b", lab.outlet, monday, "12:00", 500))
+    ) fails e and e.message == "UV outlet is no longer sampled."
+
+    amber = add_kind(lab.mei, "Amber")
+    edit_kind(lab.mei, amber, it => it.is_retired = true)
+    expect lab.mei.send(Server.methods.add(MethodDetails {
+      name: "nitrate",
+      volume: 200,
+      limits: [Limit { kind_id: amber, max_age_hours: 48 }],
+      unit: "mg/L",
+    })) fails e and e.message == "There's already a test with that name."
   })
 }

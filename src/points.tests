@@ -45,3 +45,17 @@ test "a point's history has a new description, and no line for a save that chang
     expect invited("raj").0.send(Server.points.changes(lab.outlet)) fails e and e.kind is :forbidden
   })
 }
+
+test "once every point is retired, nobody is offered a form that needs one"
+    with scenarios, test_tabs {
+  play(() => {
+    lab = open_lab()
+    lab.retire_point(lab.permeate)
+    lab.retire_point(lab.outlet)
+    tab = lab.mei.open_tab("/bottles")
+    expect tab.is_visible("Add a sampling point first") and not tab.is_visible("Log a bottle")
+    expect invited("raj").0
+      .open_tab("/ask")
+      .is_visible("The laboratory hasn't listed its sampling points and tests yet.")
+  })
+}
