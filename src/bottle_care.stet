@@ -13,6 +13,7 @@ import ./records { Bottle, Caption, Portion }
 import ./requests { ShownRequest }
 import ./rules
 import ./state { State }
+import ./twins
 import ./workflow
 
 // `requests` are those that it's promised to or was used for.
@@ -108,7 +109,7 @@ export mutation correct(
 // Gives the bottle with those details, unless one of the changes isn't allowed.
 fn corrected(db: State, id: Str, was: Bottle, details: BottleDetails, now: Moment) -> Bottle {
   if was.is_discarded { check_is_only_earlier(was, details) }
-  bottles.check_label_is_free(db, id, details.label)
+  twins.check_is_free(db, :bottle, id, details.label)
   if details.kind_id != was.kind_id { check_new_kind(db, was, details.kind_id) }
   if details.point_id != was.point_id { _ = access.active_point(db, details.point_id) }
 

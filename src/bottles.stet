@@ -12,10 +12,10 @@ import ./contents { Contents }
 import ./volumes { Volume }
 import ./history
 import ./lists
-import ./names
 import ./records { Bottle, Caption, Label }
 import ./samples
 import ./state { State }
+import ./twins
 
 // What a chemist enters. The day and the time are Singapore's.
 pub data BottleDetails {
@@ -132,7 +132,7 @@ export mutation log(_: Staff, edit db: State, edit tx: Tx, details: BottleDetail
   id = tx.new_id()
   _ = access.active_kind(db, details.kind_id)
   _ = access.active_point(db, details.point_id)
-  check_label_is_free(db, id, details.label)
+  twins.check_is_free(db, :bottle, id, details.label)
   bottle = Bottle {
     label: details.label,
     kind_id: details.kind_id,
@@ -166,20 +166,4 @@ pub fn collection_time(details: BottleDetails, now: Moment) -> Moment {
 
   if details.day.year < 2000 { fail calls.invalid("Check the year.", field: "day") }
   collected_at
-}
-
-// A bottle may keep its label, even if it has a twin.
-pub fn check_label_is_free(db: State, id: Str, label: Str) {
-  claim succeeds
-    == (db.bottles.row(id)?.label == label or every other_id: Text {
-      if other_id != id and db.bottles.row(other_id) is some(other) {
-        names.key_of(other.label) != names.key_of(label)
-      }
-    })
-
-  if db.bottles.get(id)?.label == label { return }
-  alike = db.bottles.all_with_key(it => it.label, names.key_of(label)).keys()
-  if alike.any(other_id => other_id != id) {
-    fail calls.invalid("Another bottle has that label.", field: "label")
-  }
 }

@@ -5,9 +5,9 @@ import text_search
 import server/backend { Staff, Tx }
 import ./access
 import ./history { Parts, ShownEntry }
-import ./names
 import ./records { Kind, Limits, Name }
 import ./state { State }
+import ./twins
 
 pub data KindDetails { name: Name, is_retired: Bool = false }
 pub data ListedKind { key id: Text, details: KindDetails }
@@ -65,23 +65,6 @@ export mutation update(
 
 fn save(edit db: State, id: Str, details: KindDetails) {
   KindDetails { name, is_retired } = details
-  check_name_is_free(db, id, name)
+  twins.check_is_free(db, :kind, id, name)
   db.kinds.put(id, Kind { name, is_retired })
-}
-
-// A kind may keep its name, even if it has a twin.
-fn check_name_is_free(db: State, id: Str, name: Str) {
-  claim succeeds
-    == (db.find_kind(id)?.name == name or every other_id: Text {
-      if other_id != id and db.find_kind(other_id) is some(other) {
-        names.key_of(other.name) != names.key_of(name)
-      }
-    })
-
-  if db.find_kind(id)?.name == name { return }
-  for other_id in db.kind_ids() {
-    if other_id != id and names.key_of(db.kind(other_id).name) == names.key_of(name) {
-      fail calls.invalid("There's already a kind of bottle with that name.", field: "name")
-    }
-  }
 }

@@ -6,11 +6,11 @@ import ../share/wording { age_limit, milliliters }
 import ./access
 import ./history { Parts, ShownEntry }
 import ./kinds { ShownLimit }
-import ./names
 import ./records { Hours, Limits, Method, Name, Unit }
 import ./volumes { Volume }
 import ./roles
 import ./state { State }
+import ./twins
 
 pub data Limit { key kind_id: Text, max_age_hours: Hours }
 
@@ -193,7 +193,7 @@ fn check_none_promised(db: State, id: Str) {
 
 fn save(edit db: State, id: Str, details: MethodDetails, limits: Limits) {
   MethodDetails { name, volume, unit, is_retired, .. } = details
-  check_name_is_free(db, id, name)
+  twins.check_is_free(db, :method, id, name)
   earlier = db.methods.get(id)
   for kind_id, _ in limits {
     if earlier?.limits.has(kind_id) != true { _ = access.active_kind(db, kind_id) }
@@ -201,21 +201,4 @@ fn save(edit db: State, id: Str, details: MethodDetails, limits: Limits) {
 
   original_name = earlier.map(was => was.original_name else was.name)
   db.methods.put(id, Method { name, volume, limits, unit, is_retired, original_name })
-}
-
-// A test may keep its name, even if it has a twin.
-fn check_name_is_free(db: State, id: Str, name: Str) {
-  claim succeeds
-    == (db.methods.row(id)?.name == name or every other_id: Text {
-      if other_id != id and db.methods.row(other_id) is some(other) {
-        names.key_of(other.name) != names.key_of(name)
-      }
-    })
-
-  if db.methods.get(id)?.name == name { return }
-  for row in db.methods.all() {
-    if row.key() != id and names.key_of(row.value().name) == names.key_of(name) {
-      fail calls.invalid("There's already a test with that name.", field: "name")
-    }
-  }
 }

@@ -4,9 +4,9 @@ import fields
 import server/backend { Staff, Tx }
 import ./access
 import ./history { Parts, ShownEntry }
-import ./names
 import ./records { Caption, Name, Point }
 import ./state { State }
+import ./twins
 
 pub data PointDetails { name: Name, description: Caption, is_retired: Bool = false }
 pub data ListedPoint { key id: Text, details: PointDetails }
@@ -59,24 +59,7 @@ export mutation update(
 
 fn save(edit db: State, id: Str, details: PointDetails) {
   PointDetails { name, description, is_retired } = details
-  check_name_is_free(db, id, name)
+  twins.check_is_free(db, :point, id, name)
   original_name = db.points.get(id).map(was => was.original_name else was.name)
   db.points.put(id, Point { name, description, is_retired, original_name })
-}
-
-// A point may keep its name, even if it has a twin.
-fn check_name_is_free(db: State, id: Str, name: Str) {
-  claim succeeds
-    == (db.points.row(id)?.name == name or every other_id: Text {
-      if other_id != id and db.points.row(other_id) is some(other) {
-        names.key_of(other.name) != names.key_of(name)
-      }
-    })
-
-  if db.points.get(id)?.name == name { return }
-  for row in db.points.all() {
-    if row.key() != id and names.key_of(row.value().name) == names.key_of(name) {
-      fail calls.invalid("There's already a sampling point with that name.", field: "name")
-    }
-  }
 }

@@ -9,9 +9,9 @@ part rules/bottles, rules/lists, rules/requests
 import server/saved_state { Checks, Tx }
 import ./contents { Contents }
 import ./names
-import ./records { Bottle, Method, Point, Request, Run, Stage }
+import ./records { Bottle, Method, Request, Run, Stage }
 import ./roles { Role }
-import ./state { State }
+import ./state { Sort, State }
 
 // The change adds to this row's history.
 fn is_recorded(before: State, after: State, id: Text) -> Bool {
@@ -31,65 +31,21 @@ pub fn limit_in_micros(db: State, run: Run) -> Int? {
   run.start_by.micros() - (try db.bottles.get(run.portion.bottle_id)).collected_at.micros()
 }
 
-// These four let a row keep what it's called, since older data may have twins. Their claims say
-// what each walk finds, which the proof of the rule needs.
-fn takes_free_label(db: State, id: Str, before: Bottle?, after: Bottle?) -> Bool {
-  claim result
-    == (after is none or before?.label == after?.label or every other_id: Text {
-      if other_id != id and db.bottles.row(other_id) is some(other) and after is some(bottle) {
-        names.key_of(other.label) != names.key_of(bottle.label)
-      }
-    })
+// A row may keep what it's called, since older data may have twins.
+fn takes_free_name(db: State, sort: Sort, id: Str, before: Str?, after: Str?) -> Bool {
+  // This says what the walks find, which the proof of the rule needs.
+  claim result == (before == after or if after is some(name) { db.is_free(sort, id, name) })
 
-  changed = after else return true
-  before?.label == changed.label
-    or db.bottles
-      .all_with_key(it => it.label, names.key_of(changed.label))
+  name = after else return true
+  if before == after { return true }
+  key = names.key_of(name)
+  match sort {
+    :bottle => db.bottles.all_with_key(it => it.label, key).keys().all(other => other == id)
+    :point =>
+      db.points.all().keys().all(other => other == id or names.key_of(db.point(other).name) != key)
+    :method => db.methods.all()
       .keys()
-      .all(other_id => other_id == id)
-}
-
-fn takes_free_point_name(db: State, id: Str, before: Point?, after: Point?) -> Bool {
-  claim result
-    == (after is none or before?.name == after?.name or every other_id: Text {
-      if other_id != id and db.points.row(other_id) is some(other) and after is some(point) {
-        names.key_of(other.name) != names.key_of(point.name)
-      }
-    })
-
-  changed = after else return true
-  before?.name == changed.name or db.points.all().to_list().all(((other_id, other)) => {
-    other_id == id or names.key_of(other.name) != names.key_of(changed.name)
-  })
-}
-
-fn takes_free_test_name(db: State, id: Str, before: Method?, after: Method?) -> Bool {
-  claim result
-    == (after is none or before?.name == after?.name or every other_id: Text {
-      if other_id != id and db.methods.row(other_id) is some(other) and after is some(method) {
-        names.key_of(other.name) != names.key_of(method.name)
-      }
-    })
-
-  changed = after else return true
-  before?.name == changed.name or db.methods.all().to_list().all(((other_id, other)) => {
-    other_id == id or names.key_of(other.name) != names.key_of(changed.name)
-  })
-}
-
-// General has a name before it has a row, so this is given the whole state as it was.
-fn takes_free_kind_name(before: State, after: State, id: Str) -> Bool {
-  claim result
-    == (before.find_kind(id)?.name == after.find_kind(id)?.name or every other_id: Text {
-      if other_id != id
-          and after.find_kind(other_id) is some(other)
-          and after.find_kind(id) is some(kind) {
-        names.key_of(other.name) != names.key_of(kind.name)
-      }
-    })
-
-  changed = after.find_kind(id) else return true
-  before.find_kind(id)?.name == changed.name or after.kind_ids().all(other_id => {
-    other_id == id or names.key_of(after.kind(other_id).name) != names.key_of(changed.name)
-  })
+      .all(other => other == id or names.key_of(db.method(other).name) != key)
+    :kind => db.kind_ids().all(other => other == id or names.key_of(db.kind(other).name) != key)
+  }
 }

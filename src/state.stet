@@ -114,6 +114,28 @@ pub spec fn State.names_of(self, ask: Ask) -> Names? {
   }
 }
 
+// The rows that have a label or a name, which no two of one sort may share.
+pub type Sort = bottle | point | method | kind
+
+pub spec fn State.name_in(self, sort: Sort, id: Str) -> Text? {
+  match sort {
+    :bottle => @bottles.row(id)?.label
+    :point => @points.row(id)?.name
+    :method => @methods.row(id)?.name
+    :kind => @find_kind(id)?.name
+  }
+}
+
+// No row of that sort, apart from `id`, reads the same as `name`. The mutations' check in
+// twins.stet and the rule in rules.stet are each proved to agree with this.
+pub spec fn State.is_free(self, sort: Sort, id: Str, name: Str) -> Bool {
+  every other_id: Text {
+    if other_id != id and @name_in(sort, other_id) is some(other) {
+      names.key_of(other) != names.key_of(name)
+    }
+  }
+}
+
 // Other modules only reach the bench notes by these, so without a `Staff` they can't even count
 // them.
 pub fn State.notes_on(self, _: Staff, subject_id: Str) -> List<((Text, Text), Private<Entry>)> {

@@ -62,7 +62,7 @@ pub fn check_bottle_changes(before: State, after: State, edit tx: Tx) {
 
   no_twins = bottles.all_changes(
     before.bottles,
-    (id, was, bottle) => takes_free_label(after, id, was, bottle),
+    (id, was, bottle) => takes_free_name(after, :bottle, id, was?.label, bottle?.label),
   )
   kept_no_twins =
     tx.keeps_rule("nothing is given a label or a name that another of its sort has", no_twins)

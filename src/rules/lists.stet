@@ -46,14 +46,24 @@ pub fn check_list_changes(before: State, after: State, edit tx: Tx) {
     tx.keeps_rule("each change to a test, a point or a kind adds to its history", recorded)
   proved require kept_recorded
 
+  // General has a name before it has a row, so a kind's is looked up.
   no_twins = points.all_changes(
     before.points,
-    (id, was, point) => takes_free_point_name(after, id, was, point),
+    (id, was, point) => takes_free_name(after, :point, id, was?.name, point?.name),
   )
-    and kinds.all_changes(before.kinds, (id, _, _) => takes_free_kind_name(before, after, id))
+    and kinds.all_changes(
+      before.kinds,
+      (id, _, _) => takes_free_name(
+        after,
+        :kind,
+        id,
+        before.find_kind(id)?.name,
+        after.find_kind(id)?.name,
+      ),
+    )
     and methods.all_changes(
       before.methods,
-      (id, was, method) => takes_free_test_name(after, id, was, method),
+      (id, was, method) => takes_free_name(after, :method, id, was?.name, method?.name),
     )
   kept_no_twins =
     tx.keeps_rule("nothing is given a label or a name that another of its sort has", no_twins)
