@@ -4,6 +4,7 @@ import fields
 import text_search
 import server/backend { Staff, Tx }
 import ./access
+import ./catalog
 import ./history { Parts, ShownEntry }
 import ./records { Kind, Limits, Name }
 import ./state { State }
@@ -27,9 +28,17 @@ fn details_of(kind: Kind) -> KindDetails {
   KindDetails { name: kind.name, is_retired: kind.is_retired }
 }
 
-fn parts_of(details: KindDetails) -> Parts {
-  KindDetails { name, is_retired } = details
-  [("name", "“{name}”"), ("status", if is_retired { "retired" } else { "in use" })]
+KindDetails is catalog.Details {
+  fn parts(self) -> Parts {
+    KindDetails { name, is_retired } = self
+    [("name", "“{name}”"), ("status", if is_retired { "retired" } else { "in use" })]
+  }
+
+  fn save(self, edit db: State, id: Str) {
+    KindDetails { name, is_retired } = self
+    twins.check_is_free(db, :kind, id, name)
+    db.kinds.put(id, Kind { name, is_retired })
+  }
 }
 
 export query list(_: Staff, db: State) -> List<ListedKind> {
@@ -42,10 +51,7 @@ export query changes(_: Staff, db: State, id: Text) -> List<ShownEntry> {
 }
 
 export mutation add(_: Staff, edit db: State, edit tx: Tx, details: KindDetails) -> Text {
-  id = tx.new_id()
-  save(edit db, id, details)
-  history.add(edit db, edit tx, id, history.describe_new(parts_of(details)))
-  id
+  catalog.add(edit db, edit tx, details)
 }
 
 export mutation update(
@@ -55,16 +61,5 @@ export mutation update(
   id: Text,
   change: Edit<KindDetails>,
 ) -> KindDetails {
-  was = details_of(access.kind(db, id))
-  details = change.over(was)
-  if details == was { return details }
-  save(edit db, id, details)
-  history.add(edit db, edit tx, id, history.describe_changes(parts_of(was), parts_of(details)))
-  details
-}
-
-fn save(edit db: State, id: Str, details: KindDetails) {
-  KindDetails { name, is_retired } = details
-  twins.check_is_free(db, :kind, id, name)
-  db.kinds.put(id, Kind { name, is_retired })
+  catalog.update(edit db, edit tx, id, details_of(access.kind(db, id)), change)
 }

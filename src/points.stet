@@ -3,6 +3,7 @@ import calls { Edit }
 import fields
 import server/backend { Staff, Tx }
 import ./access
+import ./catalog
 import ./history { Parts, ShownEntry }
 import ./records { Caption, Name, Point }
 import ./state { State }
@@ -17,13 +18,22 @@ fn details_of(point: Point) -> PointDetails {
   PointDetails { name: point.name, description: point.description, is_retired: point.is_retired }
 }
 
-fn parts_of(details: PointDetails) -> Parts {
-  PointDetails { name, description, is_retired } = details
-  [
-    ("name", "“{name}”"),
-    ("description", "“{description}”"),
-    ("status", if is_retired { "retired" } else { "sampled" }),
-  ]
+PointDetails is catalog.Details {
+  fn parts(self) -> Parts {
+    PointDetails { name, description, is_retired } = self
+    [
+      ("name", "“{name}”"),
+      ("description", "“{description}”"),
+      ("status", if is_retired { "retired" } else { "sampled" }),
+    ]
+  }
+
+  fn save(self, edit db: State, id: Str) {
+    PointDetails { name, description, is_retired } = self
+    twins.check_is_free(db, :point, id, name)
+    original_name = db.points.get(id).map(was => was.original_name else was.name)
+    db.points.put(id, Point { name, description, is_retired, original_name })
+  }
 }
 
 export query list(_: Staff, db: State) -> List<ListedPoint> {
@@ -36,10 +46,7 @@ export query changes(_: Staff, db: State, id: Text) -> List<ShownEntry> {
 }
 
 export mutation add(_: Staff, edit db: State, edit tx: Tx, details: PointDetails) -> Text {
-  id = tx.new_id()
-  save(edit db, id, details)
-  history.add(edit db, edit tx, id, history.describe_new(parts_of(details)))
-  id
+  catalog.add(edit db, edit tx, details)
 }
 
 export mutation update(
@@ -49,17 +56,5 @@ export mutation update(
   id: Text,
   change: Edit<PointDetails>,
 ) -> PointDetails {
-  was = details_of(access.point(db, id))
-  details = change.over(was)
-  if details == was { return details }
-  save(edit db, id, details)
-  history.add(edit db, edit tx, id, history.describe_changes(parts_of(was), parts_of(details)))
-  details
-}
-
-fn save(edit db: State, id: Str, details: PointDetails) {
-  PointDetails { name, description, is_retired } = details
-  twins.check_is_free(db, :point, id, name)
-  original_name = db.points.get(id).map(was => was.original_name else was.name)
-  db.points.put(id, Point { name, description, is_retired, original_name })
+  catalog.update(edit db, edit tx, id, details_of(access.point(db, id)), change)
 }
