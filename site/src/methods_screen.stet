@@ -6,9 +6,10 @@ import extra/data_table
 import ../../share/wording { milliliters }
 import ../../src/kinds { ListedKind }
 import ../../src/methods { Limit, ListedMethod, MethodDetails }
+import ./catalog { Catalog, Dialog, Entry, RetiredField }
 import ./layout { Shell }
-import ./parts { EditButton, Field, FormButtons, FormDialog, Heading, HistoryButton, LimitLines }
-import ./timeline { HistoryDialog }
+import ./parts { Field, FormButtons, LimitLines }
+import ./timeline { DatedHistory }
 
 view MethodsScreen() at "/tests" in Shell {
   live methods = await Server.methods.list()
@@ -18,53 +19,42 @@ view MethodsScreen() at "/tests" in Shell {
     data_table.column("details.volume", "Volume needed"),
     data_table.column("longest_limit", "Maximum sample age"),
     data_table.column("details.unit", "Result unit"),
-    data_table.column("history", "Changes", has_data: false),
-    data_table.actions_column("Edit"),
   ]
-  live table = data_table.table(@methods, row => row.id, @columns, default_sort: "details.name")
-  var is_adding = false
-  var edited_id: Text? = none
-  var history_id: Text? = none
+  var dialog: Dialog? = none
 
-  <Heading
+  <Catalog
     title="Tests"
     detail="How much water each test takes, from which kinds of bottle, and how old that may be."
+    noun="test"
+    empty="Add the tests that operators may ask for."
+    rows={@methods}
+    entry_of={row => Entry {
+      id: row.id,
+      name: row.details.name,
+      is_retired: row.details.is_retired,
+    }}
+    columns={@columns}
+    dialog={edit @dialog}
   >
-    <button class="primary" on.click={@is_adding = true}>
-      <Icon name={icons.plus}/>"Add a test"
-    </button>
-  </Heading>
-  <data_table.Table table={@table} label="Tests" empty="Add the tests that operators may ask for.">
     view cell(row, field) {
       match field {
-        "details.name" => {
-          <strong>{row.details.name}</strong>
-          if row.details.is_retired { <span class="badge">"Retired"</span> }
-        }
         "details.volume" => "{milliliters(row.details.volume)}"
         "longest_limit" => <LimitLines limits={row.limits}/>
-        "history" => <HistoryButton name={row.details.name} on.click={@history_id = copy row.id}/>
-        "actions" => <EditButton name={row.details.name} on.click={@edited_id = copy row.id}/>
         else => "{row.details.unit}"
       }
     }
-  </data_table.Table>
-  <data_table.Footer table={@table}/>
-  if @is_adding {
-    <NewMethod kinds={@kinds} on.close={@is_adding = false}/>
-  }
-  if @methods.first_where(row => row.id == @edited_id) is some(row) {
-    <MethodEditor row={row} kinds={@kinds} on.close={@edited_id = none}/>
-  }
-  if @methods.first_where(row => row.id == @history_id) is some(row) {
-    <MethodHistory row={row} on.close={@history_id = none}/>
-  }
+    view add_form() { <NewMethod kinds={@kinds} on.close={@dialog = none}/> }
+    view edit_form(row) {
+      <MethodEditor row={row} kinds={@kinds} on.close={@dialog = none}/>
+    }
+    view history(id) { <MethodHistory id={id}/> }
+  </Catalog>
 }
 
-view MethodHistory(row: ListedMethod, on.close) {
-  live entries = Server.methods.changes(row.id)
+view MethodHistory(id: Text) {
+  live entries = Server.methods.changes(id)
 
-  <HistoryDialog name={row.details.name} entries={@entries} on.close={on.close()}/>
+  <DatedHistory entries={@entries}/>
 }
 
 view NewMethod(kinds: List<ListedKind>, on.close) {
@@ -74,43 +64,40 @@ view NewMethod(kinds: List<ListedKind>, on.close) {
     }
   })
 
-  <FormDialog title="Add a test" on.close={on.close()}>
-    <form
-      edits={edit @draft}
-      key={1}
-      on.submit={
-        _ = await Server.methods.add(form)
-        on.close()
-      }
-    >
-      <MethodFields draft={edit @draft} kinds={kinds}/>
-      <FormButtons submit="Save" on.close={on.close()}/>
-    </form>
-  </FormDialog>
+  <form
+    edits={edit @draft}
+    key={1}
+    on.submit={
+      _ = await Server.methods.add(form)
+      on.close()
+    }
+  >
+    <MethodFields draft={edit @draft} kinds={kinds}/>
+    <FormButtons submit="Save" on.close={on.close()}/>
+  </form>
 }
 
 view MethodEditor(row: ListedMethod, kinds: List<ListedKind>, on.close) {
   var draft = Draft.of(row.details)
 
-  <FormDialog title="Edit a test" on.close={on.close()}>
-    <form
-      edits={edit @draft}
-      key={row.id}
-      on.submit={
-        await Server.methods.update(row.id, form)
-        on.close()
-      }
-    >
-      <MethodFields draft={edit @draft} kinds={kinds}>
-        <small class="muted">
-          "A new age limit applies at once to every request that hasn't been started. Once a test has been asked for, only the lab manager can add a kind or lengthen a limit."
-        </small>
-      </MethodFields>
-      <label><input type="checkbox" checked={edit @draft.is_retired}/>"Retired"</label>
-      <small class="muted">"Nobody can ask for a retired test."</small>
-      <FormButtons submit="Save" on.close={on.close()}/>
-    </form>
-  </FormDialog>
+  <form
+    edits={edit @draft}
+    key={row.id}
+    on.submit={
+      await Server.methods.update(row.id, form)
+      on.close()
+    }
+  >
+    <MethodFields draft={edit @draft} kinds={kinds}>
+      <small class="muted">
+        "A new age limit applies at once to every request that hasn't been started. Once a test has been asked for, only the lab manager can add a kind or lengthen a limit."
+      </small>
+    </MethodFields>
+    <RetiredField is_retired={edit @draft.is_retired}>
+      "Nobody can ask for a retired test."
+    </RetiredField>
+    <FormButtons submit="Save" on.close={on.close()}/>
+  </form>
 }
 
 // Its children go below the limits.

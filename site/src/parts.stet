@@ -1,5 +1,4 @@
 // Small views that several screens use.
-import icons { Icon }
 import widgets/dialog
 import ../../share/wording { age_limit }
 import ../../src/kinds { ShownLimit }
@@ -40,14 +39,6 @@ pub view FormButtons(submit: Str, on.close) {
     <button type="button" on.click={on.close()}>"Close"</button>
     <SubmitButton>{submit}</SubmitButton>
   </footer>
-}
-
-pub view EditButton(name: Str, ...button) {
-  <button class="ghost icon small" aria-label="Edit {name}" ...><Icon name={icons.pencil}/></button>
-}
-
-pub view HistoryButton(name: Str, ...button) {
-  <button class="link" aria-label="History of {name}" ...>"History"</button>
 }
 
 // A table's cell, with a smaller line below.

@@ -1,6 +1,5 @@
 import ../../share/singapore
 import ../../src/history { ShownEntry }
-import ./parts { FormDialog }
 
 pub view Timeline(entries: List<ShownEntry>) {
   <section class="stack">
@@ -10,14 +9,11 @@ pub view Timeline(entries: List<ShownEntry>) {
 }
 
 // The history of a test, a point or a kind, which may go back years. It's none until it has come.
-pub view HistoryDialog(name: Str, entries: List<ShownEntry>?, on.close) {
-  <FormDialog title="History of {name}" on.close={on.close()}>
-    if entries is some(lines) {
-      if lines.is_empty() { <p class="muted">"No change to it has been recorded."</p> }
-      <Lines entries={lines} shows_year={true}/>
-    }
-    <footer><button type="button" on.click={on.close()}>"Close"</button></footer>
-  </FormDialog>
+pub view DatedHistory(entries: List<ShownEntry>?) {
+  if entries is some(lines) {
+    if lines.is_empty() { <p class="muted">"No change to it has been recorded."</p> }
+    <Lines entries={lines} shows_year={true}/>
+  }
 }
 
 view Lines(entries: List<ShownEntry>, shows_year: Bool) {
