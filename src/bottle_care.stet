@@ -10,7 +10,7 @@ import ./contents { Contents }
 import ./volumes { Amount, Volume }
 import ./history { Parts, ShownEntry }
 import ./records { Bottle, Caption, Portion }
-import ./requests { ShownRequest }
+import ./request_rows { ShownRequest }
 import ./rules
 import ./state { State }
 import ./twins
@@ -27,7 +27,7 @@ pub data BottlePage {
 
 export query one(_: Staff, db: State, now: Now, id: Text) -> BottlePage {
   claim if succeeds {
-    every row in result.requests { requests.is_true(db, row) }
+    every row in result.requests { request_rows.is_true(db, row) }
   }
 
   bottle = access.bottle(db, id)
@@ -36,7 +36,7 @@ export query one(_: Staff, db: State, now: Now, id: Text) -> BottlePage {
     listed: bottles.listed(db, id, now),
     details: details_of(bottle),
     was_ever_promised: bottle.contents.was_ever_promised(),
-    requests: served.map(row => requests.shown(db, row.key(), row.value(), now)),
+    requests: served.map(row => request_rows.shown(db, row.key(), row.value(), now)),
     history: history.of(db, id),
   }
 }

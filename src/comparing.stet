@@ -2,7 +2,8 @@
 import server/backend { User }
 import ./access
 import ./records { Ask }
-import ./requests { Sample, ShownRequest }
+import ./request_rows { ShownRequest }
+import ./request_water { Sample }
 import ./state { State }
 
 // A reported request and its water, just as its own screen is sent them.
@@ -72,8 +73,8 @@ fn comparison(db: State, id: Str, now: Moment) -> Comparison {
   claim if db.stage_of(id) is some(:reported(_, _)) { is_true(db, result) }
 
   request = db.request(id)
-  :given(sample) = requests.water_of(db, request) else panic("a reported request has used water")
-  Comparison { request: requests.shown(db, id, request, now), sample }
+  :given(sample) = request_water.of(db, request) else panic("a reported request has used water")
+  Comparison { request: request_rows.shown(db, id, request, now), sample }
 }
 
 // It's another reported request for the same test and point, from that day or before, and the user
@@ -91,11 +92,11 @@ pub spec fn may_list(db: State, user: User, id: Str, other_id: Str) -> Bool {
 
 // `requests.one` claims just the same of what it sends the request's own screen.
 pub spec fn is_true(db: State, line: Comparison) -> Bool {
-  requests.is_true(db, line.request)
-    and requests.has_saved_result(db, line.request)
+  request_rows.is_true(db, line.request)
+    and request_rows.has_saved_result(db, line.request)
     and db.requests.row(line.request.id) is some(saved)
     and saved.stage.portion() is some(portion)
-    and requests.is_sample_of(db, saved, portion.bottle_id, line.sample)
+    and request_water.is_sample_of(db, saved, portion.bottle_id, line.sample)
 }
 
 // They're in order, and one is only left out if three go before it.

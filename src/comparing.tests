@@ -16,6 +16,7 @@ import ./asking
 import ./bottle_care
 import ./bottles
 import ./testing
+import ./requests
 
 const wednesday = "2027-02-24"
 const friday = "2027-02-26"

@@ -7,9 +7,9 @@ import ./bottles { ShownBottle }
 import ./history
 import ./matching { Fit, Need, Prospect }
 import ./records { Ask, Reason }
-import ./requests { Ticket }
 import ./samples { Deadline }
 import ./state { State }
+import ./tickets { Ticket }
 import ./workflow
 
 // Another waiting request, which wants the same water.
@@ -183,7 +183,7 @@ proof fn warning_comes_true(
 
 export mutation put_back(staff: Staff, edit db: State, edit tx: Tx, seen: Seen<Ticket>) {
   claim succeeds
-    == (requests.is_current(old db, seen.value)
+    == (tickets.is_current(old db, seen.value)
       and (old db).stage_of(seen.value.id) is some(:accepted(_)))
   claim if succeeds {
     db.stage_of(seen.value.id) is some(:waiting)
@@ -192,7 +192,7 @@ export mutation put_back(staff: Staff, edit db: State, edit tx: Tx, seen: Seen<T
 
   id = seen.value.id
   promised = access.any_request(db, staff, id).stage.promise()
-  requests.check_seen(db, seen)
+  tickets.check_seen(db, seen)
   workflow.put_back(edit db, id)
   history.add_step(edit db, edit tx, id, "reopened", promised, :returned)
 }
@@ -205,7 +205,7 @@ export mutation decline(
   reason: Reason,
 ) {
   claim succeeds
-    == (requests.is_current(old db, seen.value)
+    == (tickets.is_current(old db, seen.value)
       and (old db).stage_of(seen.value.id) is some(:waiting | :accepted(_)))
   claim if succeeds {
     db.stage_of(seen.value.id) is some(:declined(given))
@@ -215,7 +215,7 @@ export mutation decline(
 
   id = seen.value.id
   promised = access.any_request(db, staff, id).stage.promise()
-  requests.check_seen(db, seen)
+  tickets.check_seen(db, seen)
   workflow.decline(edit db, id, reason)
   history.add_step(edit db, edit tx, id, "declined", promised, :returned)
 }

@@ -7,6 +7,7 @@ import ./lab { add_method, bottle_details, date, general, monday, open_lab, sund
 import ./main { play }
 import ./methods { MethodDetails }
 import ./people { invited }
+import ./requests
 
 test "a chemist sees each bottle's prospects, and the operator sees the decision"
     with scenarios, test_tabs {

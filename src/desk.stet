@@ -4,7 +4,7 @@ import ../share/deadlines
 import ./access
 import ./deciding
 import ./history
-import ./requests { ShownRequest }
+import ./request_rows { ShownRequest }
 import ./roles
 import ./samples { Deadline }
 import ./state { State }
@@ -45,12 +45,12 @@ export query mine(user: User, db: State, now: Now) -> Desk {
     match result {
       :plant(desk) => are_true(db, desk.waiting + desk.in_lab + desk.answered)
       :lab(desk) => are_true(db, desk.to_start + desk.running)
-        and every card in desk.to_decide { requests.is_true(db, card.request) }
+        and every card in desk.to_decide { request_rows.is_true(db, card.request) }
     }
   }
 
   open = by_deadline(
-    access.open_requests(db, user).map(((id, request)) => requests.shown(db, id, request, now))
+    access.open_requests(db, user).map(((id, request)) => request_rows.shown(db, id, request, now))
   )
   prove are_true(db, open)
   if roles.is_in_lab(user.role) { return :lab(lab_desk(db, open, now)) }
@@ -62,7 +62,7 @@ export query mine(user: User, db: State, now: Now) -> Desk {
 }
 
 spec fn are_true(db: State, rows: [ShownRequest]) -> Bool {
-  every row in rows { requests.is_true(db, row) }
+  every row in rows { request_rows.is_true(db, row) }
 }
 
 fn lab_desk(db: State, open: [ShownRequest], now: Moment) -> LabDesk {
@@ -111,11 +111,11 @@ fn by_deadline(open: [ShownRequest]) -> List<ShownRequest> {
 // The newest answer comes first, however long ago it was asked for.
 fn latest_answers(db: State, user: User, now: Moment) -> List<ShownRequest> {
   claim every shown in result {
-    access.may_see(db, user, shown.id) and requests.is_true(db, shown)
+    access.may_see(db, user, shown.id) and request_rows.is_true(db, shown)
   }
 
   var closed = access.requests(db, user).filter(((_, request)) => not request.stage.is_open())
   closed.sort_by(((id, _)) => now - history.last_change(db, id))
   closed.truncate(most_answers)
-  closed.map(((id, request)) => requests.shown(db, id, request, now))
+  closed.map(((id, request)) => request_rows.shown(db, id, request, now))
 }

@@ -8,7 +8,8 @@ import ./deciding
 import ./lab { Lab, date, monday, open_lab, sunday }
 import ./main { play }
 import ./people { invited }
-import ./requests { Status }
+import ./request_rows { Status }
+import ./requests
 
 fn lane(number: Int, part: Str) -> Text { css(".lane:nth-child({number}) {part}") }
 

@@ -6,7 +6,8 @@ import server/scenarios { TestClient, anonymous, wait }
 import ../share/singapore
 import ./bottles { BottleDetails, Mark }
 import ./deciding { Terms }
-import ./requests { Ticket }
+import ./requests
+import ./tickets { Ticket }
 import ./kinds { KindDetails }
 import ./methods { Limit, MethodDetails }
 import ./people { invited }

@@ -7,7 +7,8 @@ import ./account { Me }
 import ./asking { Choices }
 import ./desk { Desk }
 import ./records { Entry }
-import ./requests { RequestPage, ShownRequest }
+import ./request_rows { ShownRequest }
+import ./requests { RequestPage }
 import ./state { State }
 
 // Every query that's open to an operator, with its arguments. Add a case for each new one.

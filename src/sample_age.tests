@@ -13,7 +13,8 @@ import ./lab {
 }
 import ./main { play }
 import ./people { invited }
-import ./requests { Status }
+import ./request_rows { Status }
+import ./requests
 import ./testing
 
 test "a missed test can't be started by making its bottle younger" with scenarios {

@@ -4,13 +4,14 @@ import server/backend { Staff, Tx, User }
 import ./access
 import ./history
 import ./records { Finding, Portion, Reading, Remark }
-import ./requests { Ticket }
+import ./request_rows
 import ./state { State }
+import ./tickets { Ticket }
 import ./workflow
 
 export mutation start(staff: Staff, edit db: State, edit tx: Tx, seen: Seen<Ticket>) {
   claim succeeds
-    == (requests.is_current(old db, seen.value)
+    == (tickets.is_current(old db, seen.value)
       and workflow.is_ready_to_start(old db, seen.value.id, (old tx).now))
   claim if succeeds {
     db.stage_of(seen.value.id) is some(:started(run)) and takes_only(old db, db, run.portion)
@@ -18,7 +19,7 @@ export mutation start(staff: Staff, edit db: State, edit tx: Tx, seen: Seen<Tick
 
   id = seen.value.id
   promised = access.any_request(db, staff, id).stage.promise()
-  requests.check_seen(db, seen)
+  tickets.check_seen(db, seen)
   workflow.start(edit db, id, tx.now)
   history.add_step(edit db, edit tx, id, "started", promised, :used)
 }
@@ -41,7 +42,7 @@ export mutation report(
   comment: Remark,
 ) {
   claim succeeds
-    == (requests.is_current(old db, seen.value)
+    == (tickets.is_current(old db, seen.value)
       and (old db).stage_of(seen.value.id) is some(:started(_) | :reported(_, _)))
   claim if succeeds {
     db.stage_of(seen.value.id) is some(:reported(_, saved))
@@ -53,9 +54,9 @@ export mutation report(
 
   id = seen.value.id
   request = access.any_request(db, staff, id)
-  requests.check_seen(db, seen)
+  tickets.check_seen(db, seen)
   earlier = request.stage.finding()
-  finding = Finding { value: reading, unit: requests.result_unit(db, request), comment }
+  finding = Finding { value: reading, unit: request_rows.result_unit(db, request), comment }
   if earlier == finding { return }
   workflow.report(edit db, id, finding)
   history.add(edit db, edit tx, id, describe_report(earlier, finding))
@@ -76,7 +77,7 @@ export mutation cancel(
   reason: Remark,
 ) {
   claim succeeds
-    == (requests.is_current(old db, seen.value)
+    == (tickets.is_current(old db, seen.value)
       and (old db).requests.row(seen.value.id) is some(was)
       and was.stage is :waiting | :accepted(_) | :started(_)
       and (was.ask.asker_id == user.id or (user.role >= 1 and not reason.is_blank())))
@@ -88,7 +89,7 @@ export mutation cancel(
 
   id = seen.value.id
   request = access.request(db, user, id)
-  requests.check_seen(db, seen)
+  tickets.check_seen(db, seen)
   if request.ask.asker_id != user.id and reason.is_blank() {
     fail calls.invalid("Say why, for the person who asked.", field: "reason")
   }

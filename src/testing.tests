@@ -7,6 +7,7 @@ import ./main { play }
 import ./methods { MethodDetails }
 import ./people { invited }
 import ./deciding
+import ./requests
 
 test "a chemist starts a test, reports it and corrects the result" with scenarios, test_tabs {
   play(() => {

@@ -15,7 +15,8 @@ import ./main { play_on }
 import ./methods { Limit, MethodDetails }
 import ./points
 import ./records { general_id }
-import ./requests { ShownRequest }
+import ./request_rows { ShownRequest }
+import ./requests
 import ./reset
 import ./testing
 

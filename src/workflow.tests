@@ -10,7 +10,8 @@ import ./lab { Lab, add_kind, edit_kind, set_kind, edit_method, monday, open_lab
 import ./main { play }
 import ./methods { Limit }
 import ./records { general_id }
-import ./requests { RequestPage, Status }
+import ./request_rows { Status }
+import ./requests { RequestPage }
 import ./samples { Outlook }
 import ./testing
 

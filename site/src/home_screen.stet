@@ -3,7 +3,6 @@ import icons { Icon }
 import ../../share/deadlines { soon_hours }
 import ../../share/singapore
 import ../../src/desk { LabDesk, PlantDesk, Setup, Undecided }
-import ../../src/requests { ShownRequest }
 import ./layout { Shell }
 import ./parts { Heading }
 import ./request_card { RequestCard }

@@ -3,7 +3,7 @@ import icons { Icon }
 import ../../share/deadlines
 import ../../share/singapore
 import ../../share/wording { span }
-import ../../src/requests { ShownRequest, Status }
+import ../../src/request_rows { ShownRequest, Status }
 import ../../src/samples { Deadline, Outlook }
 
 pub table status_label(status: Status) -> Str {

@@ -3,7 +3,9 @@ import calls { Seen }
 import widgets/dialog
 import ../../share/wording { milliliters }
 import ../../src/deciding
-import ../../src/requests { RequestPage, ShownRequest, Ticket }
+import ../../src/request_rows { ShownRequest }
+import ../../src/requests { RequestPage }
+import ../../src/tickets { Ticket }
 import ../../src/testing
 import ./parts { Field, FormButtons, FormDialog, TextArea }
 

@@ -1,7 +1,7 @@
 import icons { Icon }
 import ../../share/singapore
 import ../../share/wording { milliliters }
-import ../../src/requests { ShownRequest }
+import ../../src/request_rows { ShownRequest }
 import ./progress { DeadlineLine, LateWarning, OutlookLine, StatusBadge }
 
 // A request in a list, which links to its screen. Its children are further lines.

@@ -1,7 +1,9 @@
 // One request, as the person who asked and the laboratory see it.
 import ../../share/singapore
 import ../../share/wording { age_limit, milliliters, span }
-import ../../src/requests { ShownRequest, Water }
+import ../../src/request_rows { ShownRequest }
+import ../../src/request_water { Water }
+import ../../src/requests
 import ./bench_notes { BenchNotes }
 import ./comparisons { Comparisons }
 import ./layout { Shell }

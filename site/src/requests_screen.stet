@@ -2,7 +2,8 @@
 import extra/data_table { DataTable, FilterOption, Query }
 import ../../share/singapore
 import ../../src/account
-import ../../src/requests { ShownRequest, Status }
+import ../../src/request_rows { ShownRequest, Status }
+import ../../src/requests
 import ./layout { Shell }
 import ./parts { Heading, TwoLines }
 import ./progress { LateWarning, StatusBadge, status_label }
