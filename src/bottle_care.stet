@@ -27,7 +27,7 @@ pub data BottlePage {
 
 export query one(_: Staff, db: State, now: Now, id: Text) -> BottlePage {
   claim if succeeds {
-    every row in result.requests { request_rows.is_true(db, row) }
+    every row in result.requests { request_rows.matches_record(db, row) }
   }
 
   bottle = access.bottle(db, id)

@@ -14,7 +14,7 @@ const most_results = 3
 pub fn results(db: State, user: User, id: Str, ask: Ask, now: Moment) -> List<Comparison> {
   proved require db.requests.row(id)?.ask == ask
   claim every line in result {
-    may_list(db, user, id, line.request.id) and is_true(db, line)
+    may_list(db, user, id, line.request.id) and matches_own_screen(db, line)
   }
 
   claim are_latest(db, user, id, result)
@@ -70,7 +70,7 @@ fn latest(found: [(Moment, Text)]) -> List<(Moment, Text)> {
 
 fn comparison(db: State, id: Str, now: Moment) -> Comparison {
   claim result.request.id == id
-  claim if db.stage_of(id) is some(:reported(_, _)) { is_true(db, result) }
+  claim if db.stage_of(id) is some(:reported(_, _)) { matches_own_screen(db, result) }
 
   request = db.request(id)
   :given(sample) = request_water.of(db, request) else panic("a reported request has used water")
@@ -91,9 +91,8 @@ pub spec fn may_list(db: State, user: User, id: Str, other_id: Str) -> Bool {
 }
 
 // `requests.one` claims just the same of what it sends the request's own screen.
-pub spec fn is_true(db: State, line: Comparison) -> Bool {
-  request_rows.is_true(db, line.request)
-    and request_rows.has_saved_result(db, line.request)
+pub spec fn matches_own_screen(db: State, line: Comparison) -> Bool {
+  request_rows.matches_record(db, line.request)
     and db.requests.row(line.request.id) is some(saved)
     and saved.stage.portion() is some(portion)
     and request_water.is_sample_of(db, saved, portion.bottle_id, line.sample)

@@ -43,16 +43,16 @@ export query mine(user: User, db: State, now: Now) -> Desk {
 
   claim if succeeds {
     match result {
-      :plant(desk) => are_true(db, desk.waiting + desk.in_lab + desk.answered)
-      :lab(desk) => are_true(db, desk.to_start + desk.running)
-        and every card in desk.to_decide { request_rows.is_true(db, card.request) }
+      :plant(desk) => match_records(db, desk.waiting + desk.in_lab + desk.answered)
+      :lab(desk) => match_records(db, desk.to_start + desk.running)
+        and every card in desk.to_decide { request_rows.matches_record(db, card.request) }
     }
   }
 
   open = by_deadline(
     access.open_requests(db, user).map(((id, request)) => request_rows.shown(db, id, request, now))
   )
-  prove are_true(db, open)
+  prove match_records(db, open)
   if roles.is_in_lab(user.role) { return :lab(lab_desk(db, open, now)) }
   :plant(PlantDesk {
     waiting: open.filter(it => it.status is :waiting),
@@ -61,8 +61,8 @@ export query mine(user: User, db: State, now: Now) -> Desk {
   })
 }
 
-spec fn are_true(db: State, rows: [ShownRequest]) -> Bool {
-  every row in rows { request_rows.is_true(db, row) }
+spec fn match_records(db: State, rows: [ShownRequest]) -> Bool {
+  every row in rows { request_rows.matches_record(db, row) }
 }
 
 fn lab_desk(db: State, open: [ShownRequest], now: Moment) -> LabDesk {
@@ -111,7 +111,7 @@ fn by_deadline(open: [ShownRequest]) -> List<ShownRequest> {
 // The newest answer comes first, however long ago it was asked for.
 fn latest_answers(db: State, user: User, now: Moment) -> List<ShownRequest> {
   claim every shown in result {
-    access.may_see(db, user, shown.id) and request_rows.is_true(db, shown)
+    access.may_see(db, user, shown.id) and request_rows.matches_record(db, shown)
   }
 
   var closed = access.requests(db, user).filter(((_, request)) => not request.stage.is_open())

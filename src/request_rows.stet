@@ -43,7 +43,7 @@ pub ShownRequest is fields.Fields
 
 pub fn shown(db: State, id: Str, request: Request, now: Moment) -> ShownRequest {
   claim result.id == id
-  claim if db.requests.row(id) == request { is_true(db, result) and has_saved_result(db, result) }
+  claim if db.requests.row(id) == request { matches_record(db, result) }
 
   Request { ask, stage } = request
   (method, names) = (db.method(ask.method_id), db.names_on(ask))
@@ -67,21 +67,16 @@ pub fn shown(db: State, id: Str, request: Request, now: Moment) -> ShownRequest 
   }
 }
 
-// It has the names that it was asked under, and the warning just if it should.
-pub spec fn is_true(db: State, row: ShownRequest) -> Bool {
+// The row has the names that it was asked under, and the late warning just if it should. If it's
+// reported, it has the result that was saved, in the unit that was saved with that.
+pub spec fn matches_record(db: State, row: ShownRequest) -> Bool {
   db.requests.row(row.id) is some(request)
     and db.names_of(request.ask) is some(names)
     and (row.method, row.point) == (names.method, names.point)
     and row.was_started_late == was_too_old(db, request)
-}
-
-// If it's reported, it has the result that was saved, in the unit that was saved with that.
-pub spec fn has_saved_result(db: State, row: ShownRequest) -> Bool {
-  if db.stage_of(row.id) is some(:reported(_, finding)) {
-    row.progress is :reported(value, _) and value == finding.value and row.unit == finding.unit
-  } else {
-    true
-  }
+    and if request.stage is :reported(_, finding) {
+      row.progress is :reported(value, _) and value == finding.value and row.unit == finding.unit
+    }
 }
 
 // Its test began on a sample that was older than the limit, by the bottle's time as that is now.

@@ -17,7 +17,7 @@ import ./workflow
 export query list(user: User, db: State, now: Now, query: Query) -> ServerPage<ShownRequest> {
   claim if succeeds {
     every row in result.rows {
-      access.may_see(db, user, row.id) and request_rows.is_true(db, row)
+      access.may_see(db, user, row.id) and request_rows.matches_record(db, row)
     }
   }
 
@@ -37,7 +37,7 @@ export query list(user: User, db: State, now: Now, query: Query) -> ServerPage<S
   }
 
   prove every row in found { access.may_see(db, user, row.id) }
-  prove every row in found { request_rows.is_true(db, row) }
+  prove every row in found { request_rows.matches_record(db, row) }
   if order.is_descending { found.reverse() }
   query.page_of(found)
 }
@@ -64,10 +64,8 @@ export query one(user: User, db: State, now: Now, id: Text) -> RequestPage {
 
   claim if succeeds { result.ticket.unit == result.request.unit }
   claim if succeeds {
-    result.request.id == id and request_rows.is_true(db, result.request)
+    result.request.id == id and request_rows.matches_record(db, result.request)
   }
-
-  claim if succeeds { request_rows.has_saved_result(db, result.request) }
 
   claim if succeeds
       and db.requests.row(id) is some(saved)
@@ -79,7 +77,7 @@ export query one(user: User, db: State, now: Now, id: Text) -> RequestPage {
   claim if succeeds { comparing.are_latest(db, user, id, result.comparisons) }
   claim if succeeds {
     every line in result.comparisons {
-      comparing.may_list(db, user, id, line.request.id) and comparing.is_true(db, line)
+      comparing.may_list(db, user, id, line.request.id) and comparing.matches_own_screen(db, line)
     }
   }
 
