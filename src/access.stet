@@ -46,7 +46,8 @@ pub fn active_method(db: State, id: Str) -> Method {
 }
 
 pub spec fn may_see(db: State, user: User, id: Str) -> Bool {
-  db.requests.row(id) is some(saved) and (saved.ask.asker_id == user.id or user.role >= 1)
+  db.requests.row(id) is some(saved)
+    and (saved.ask.asker_id == user.id or roles.has_lab_rank(user.role))
 }
 
 // An operator can't tell someone else's request from one that doesn't exist.
@@ -72,7 +73,8 @@ pub fn bottle(db: State, id: Str) -> Bottle {
 
 // Gives all the requests that the user may see, oldest first.
 pub fn requests(db: State, user: User) -> List<(Text, Request)> {
-  claim user.role >= 1 or result.all(((_, request)) => request.ask.asker_id == user.id)
+  claim roles.has_lab_rank(user.role)
+    or result.all(((_, request)) => request.ask.asker_id == user.id)
   claim every (id, _) in result { may_see(db, user, id) }
   claim every (id, request) in result { db.requests.row(id) == request }
 
@@ -81,7 +83,8 @@ pub fn requests(db: State, user: User) -> List<(Text, Request)> {
 }
 
 pub fn open_requests(db: State, user: User) -> List<(Text, Request)> {
-  claim user.role >= 1 or result.all(((_, request)) => request.ask.asker_id == user.id)
+  claim roles.has_lab_rank(user.role)
+    or result.all(((_, request)) => request.ask.asker_id == user.id)
   claim every (id, _) in result { may_see(db, user, id) }
   claim every (id, request) in result { db.requests.row(id) == request }
 

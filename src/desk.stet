@@ -36,7 +36,7 @@ pub type Desk = lab(desk: LabDesk) | plant(desk: PlantDesk)
 const most_answers = 6
 
 export query mine(user: User, db: State, now: Now) -> Desk {
-  claim if succeeds and result is :lab(_) { user.role >= 1 }
+  claim if succeeds and result is :lab(_) { roles.has_lab_rank(user.role) }
   claim if succeeds and result is :plant(desk) {
     every shown in desk.waiting + desk.in_lab + desk.answered { access.may_see(db, user, shown.id) }
   }

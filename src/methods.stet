@@ -145,7 +145,8 @@ spec fn has_limits(db: State, id: Str, listed: [Limit]) -> Bool {
 // A longer limit lets a missed test be started, and a new kind lets it use water that it couldn't.
 fn check_may_loosen(db: State, id: Str, rank: Int, deed: Str) {
   claim succeeds
-    == (rank >= 5 or every request_id: Text { db.requests.row(request_id)?.ask.method_id != id })
+    == (roles.has_manager_rank(rank)
+      or every request_id: Text { db.requests.row(request_id)?.ask.method_id != id })
 
   if not roles.is_manager(rank) and db.requests.count_by(it => it.method, id) > 0 {
     fail calls.forbidden("This test has been asked for, so only the lab manager can {deed}.")

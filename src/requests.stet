@@ -82,7 +82,7 @@ export query one(user: User, db: State, now: Now, id: Text) -> RequestPage {
   }
 
   // No operator is shown another person's result.
-  claim if succeeds and user.role < 1 {
+  claim if succeeds and not roles.has_lab_rank(user.role) {
     every line in result.comparisons { db.requests.row(line.request.id)?.ask.asker_id == user.id }
   }
 

@@ -15,8 +15,13 @@ pub fn with_rank(rank: Int) -> Role {
   Role.all.filter(role => role.rank() <= rank).max_by(role => role.rank()) else :operator
 }
 
+// Claims name a role by these two. They give the saved ranks again, and don't call `Role.rank`, so
+// that one slip can't change both the code and its claims.
+pub spec fn has_lab_rank(rank: Int) -> Bool { rank >= 1 }
+pub spec fn has_manager_rank(rank: Int) -> Bool { rank >= 5 }
+
 pub fn is_in_lab(rank: Int) -> Bool {
-  claim result == (rank >= 1)
+  claim result == has_lab_rank(rank)
 
   rank >= Role.chemist.rank()
 }

@@ -5,6 +5,7 @@ import ./access
 import ./history
 import ./records { Finding, Portion, Reading, Remark }
 import ./request_rows
+import ./roles
 import ./state { State }
 import ./tickets { Ticket }
 import ./workflow
@@ -80,7 +81,8 @@ export mutation cancel(
     == (tickets.is_current(old db, seen.value)
       and (old db).requests.row(seen.value.id) is some(was)
       and was.stage is :waiting | :accepted(_) | :started(_)
-      and (was.ask.asker_id == user.id or (user.role >= 1 and not reason.is_blank())))
+      and (was.ask.asker_id == user.id
+        or (roles.has_lab_rank(user.role) and not reason.is_blank())))
   claim if succeeds {
     db.stage_of(seen.value.id) is some(:canceled(_, given))
       and given == reason
