@@ -146,7 +146,7 @@ fn stock_the_lab(name: Str, chemist: TestClient, operator: TestClient) {
   number = name.size
   point_id =
     chemist.send(Server.points.add(PointDetails { name: "Train {number}", description: "" }))
-  method_id = add_method(chemist, "Test {number}", 100, 48, "mg/L")
+  method_id = add_method(chemist, "Test {number}", 100, general(48))
   second = Limit { kind_id: add_kind(chemist, "Kind {number}"), max_age_hours: 8 }
   edit_method(chemist, method_id, it => it.limits.push(second))
   _ = chemist.send(Server.bottles.log(bottle_details("B{number}", point_id, monday, "12:00", 5000)))

@@ -2,16 +2,14 @@
 import calls { Seen }
 import tasks
 import test_tabs { BrowserTab, becomes_true, css }
-import server/scenarios { TestClient, kill, move_clock, start }
+import server/scenarios { TestClient, kill, start }
 import ./deciding
 import ./lab {
-  Lab, add_kind, bottle_details, date, edit_kind, edit_method, edit_point, monday, retime, sunday,
-  wait_until,
+  Lab, Step, add_kind, add_method, bottle_details, date, edit_kind, edit_method, edit_point,
+  limits_of, monday, open_lab_before_noon, retime, sunday, wait_until,
 }
 import ./main { play }
-import ./methods { Limit, MethodDetails }
 import ./people { invited }
-import ./points { PointDetails }
 import ./asking
 import ./bottle_care
 import ./bottles
@@ -37,11 +35,6 @@ const r2 = "Wed 24 Feb 2027, 06:00 | Sulfuric acid | 0.10 mg/L"
 const r3 = "Fri 26 Feb 2027, 18:00 | Sulfuric acid | <0.05 mg/L"
 const r4 = "Fri 26 Feb 2027, 06:00 | Sulfuric acid | 0.31 mg/L"
 
-fn offer(mei: TestClient, name: Str, kind_id: Str) -> Text {
-  limits: List<Limit> = [Limit { kind_id, max_age_hours: 672 }]
-  mei.send(Server.methods.add(MethodDetails { name, volume: 100, limits, unit: "mg/L" }))
-}
-
 fn run(lab: Lab, id: Str, bottle: Str, reading: Str) {
   lab.accept(id, bottle)
   lab.start(id)
@@ -49,14 +42,9 @@ fn run(lab: Lab, id: Str, bottle: Str, reading: Str) {
 }
 
 fn set_up_series() -> Series {
-  move_clock(-5h - 1m)
-  (mei, raj) = (invited("mei", :chemist).0, invited("raj").0)
-  acid = add_kind(mei, "Sulfuric acid")
-  ammonia = offer(mei, "Ammonia", acid)
-  [permeate, outlet] = ["RO permeate", "UV outlet"].map(
-    name => mei.send(Server.points.add(PointDetails { name, description: "" }))
-  ) else never
-  lab = Lab { mei, permeate, outlet, coli: "", nitrate: "", ndma: "" }
+  (lab, raj) = (open_lab_before_noon(), invited("raj").0)
+  acid = add_kind(lab.mei, "Sulfuric acid")
+  ammonia = add_method(lab.mei, "Ammonia", 100, limits_of([(acid, 672)]))
   var series = Series { lab, raj, acid, ammonia }
   rows: [(Str, Str, Str, Str?)] = [
     ("A", saturday, "06:00", "0.12"),
@@ -109,22 +97,13 @@ test "a request lists the three latest results, and each line opens its request"
   })
 }
 
-type Step = accept | start | report | decline | cancel
-
 test "the list is the same at every stage of the request" with scenarios, test_tabs {
   play(() => {
     Series { lab, raj, bottles, requests, .. } = set_up_series()
     id = requests[4]
     steps: List<Step> = each([:accept, :start, :report], [:decline], [:cancel])
     for step in steps {
-      match step {
-        :accept => lab.accept(id, bottles[4])
-        :start => lab.start(id)
-        :report => lab.report(id, "0.42")
-        :decline => lab.mei.send(Server.deciding.decline(lab.ticket(id), "No"))
-        :cancel => raj.send(Server.testing.cancel(lab.ticket(id), ""))
-      }
-
+      lab.take_step(raj, id, bottles[4], step)
       expect lines_on(lab.mei, id) == [r1, r3, r4] and lines_on(raj, id) == [r1, r3, r4]
     }
   })
@@ -154,7 +133,8 @@ test "another test, another point, and a run with no result are left out"
     outlet = lab.mei.send(
       Server.bottles.log(bottle_details("G", lab.outlet, sunday, "12:00", 500, kind_id: acid))
     )
-    run(lab, lab.ask(raj, offer(lab.mei, "TOC", acid), day: sunday), permeate, "1.5")
+    toc = add_method(lab.mei, "TOC", 100, limits_of([(acid, 672)]))
+    run(lab, lab.ask(raj, toc, day: sunday), permeate, "1.5")
     run(lab, raj.send(Server.asking.ask(lab.outlet, date(sunday), ammonia, "", false)), outlet, "2")
     running = lab.ask(raj, ammonia, day: sunday)
     lab.accept(running, permeate)

@@ -222,8 +222,10 @@ test "the one suitable bottle is found among many, and every rival is named" wit
     lab = open_lab()
     for number in 1..=60 { _ = lab.log("Low {number}", 99) }
     (bottle, id) = (lab.log("Last", 250), lab.ask(lab.mei, lab.nitrate))
-    rivals =
-      List.filled_by(25, i => lab.ask(lab.mei, add_method(lab.mei, "Metal {i}", 100, 48, "")))
+    rivals = List.filled_by(
+      25,
+      i => lab.ask(lab.mei, add_method(lab.mei, "Metal {i}", 100, general(48), unit: "")),
+    )
     offers = lab.mei.send(Server.deciding.offers(id))
     expect offers.size == 61 and offers[0].bottle.id == bottle and offers[0].fit is :suitable
     expect offers[0].terms.left_short.map(rival => copy rival.id) == rivals

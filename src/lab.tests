@@ -1,8 +1,9 @@
 // The small laboratory that most scenes start with. A scene begins on Monday 1 March 2027, just
 // after 17:00 in Singapore.
 import calls { Edit, Seen }
+import test_tabs { BrowserTab, css }
 import time
-import server/scenarios { TestClient, anonymous, wait }
+import server/scenarios { TestClient, anonymous, move_clock, wait }
 import ../share/singapore
 import ./bottles { BottleDetails, Mark }
 import ./deciding { Terms }
@@ -31,18 +32,35 @@ pub fn open_lab(nitrate_volume: Int = 200) -> Lab {
   Lab {
     permeate: mei.send(Server.points.add(PointDetails { name: "RO permeate", description: "" })),
     outlet: mei.send(Server.points.add(PointDetails { name: "UV outlet", description: "" })),
-    coli: add_method(mei, "E. coli", 100, 8, "CFU/100 mL"),
-    nitrate: add_method(mei, "Nitrate", nitrate_volume, 48, "mg/L"),
-    ndma: add_method(mei, "NDMA", 500, 168, "ng/L"),
+    coli: add_method(mei, "E. coli", 100, general(8), unit: "CFU/100 mL"),
+    nitrate: add_method(mei, "Nitrate", nitrate_volume, general(48)),
+    ndma: add_method(mei, "NDMA", 500, general(168), unit: "ng/L"),
     mei,
   }
 }
 
-// The limits of a test that only takes General.
-pub fn general(hours: Int) -> List<Limit> { [Limit { kind_id: general_id, max_age_hours: hours }] }
+// For a scene that begins with `wait_until(monday, "12:00")`. The clock is put back to a minute
+// before that, which leaves time for the scene's own setting up.
+pub fn open_lab_before_noon() -> Lab {
+  move_clock(time_until(monday, "11:59"))
+  open_lab()
+}
 
-pub fn add_method(chemist: TestClient, name: Str, volume: Int, hours: Int, unit: Str) -> Text {
-  chemist.send(Server.methods.add(MethodDetails { name, volume, limits: general(hours), unit }))
+// A test's limits, from each kind's id and its hours.
+pub fn limits_of(hours: [(Str, Int)]) -> List<Limit> {
+  hours.map(((kind_id, max_age_hours)) => Limit { kind_id, max_age_hours })
+}
+
+pub fn general(hours: Int) -> List<Limit> { limits_of([(general_id, hours)]) }
+
+pub fn add_method(
+  chemist: TestClient,
+  name: Str,
+  volume: Int,
+  limits: List<Limit>,
+  unit: Str = "mg/L",
+) -> Text {
+  chemist.send(Server.methods.add(MethodDetails { name, volume, limits, unit }))
 }
 
 pub const monday = "2027-03-01"
@@ -55,9 +73,11 @@ fn time_of_day(clock: Str) -> time.TimeOfDay {
   time.TimeOfDay.parse(clock) else panic("not a time")
 }
 
-pub fn wait_until(day: Str, clock: Str) {
-  wait(singapore.moment_at(date(day), time_of_day(clock)) - Clock.now())
+fn time_until(day: Str, clock: Str) -> Duration {
+  singapore.moment_at(date(day), time_of_day(clock)) - Clock.now()
 }
+
+pub fn wait_until(day: Str, clock: Str) { wait(time_until(day, clock)) }
 
 pub fn bottle_details(
   label: Str,
@@ -181,6 +201,26 @@ pub fn Lab.start(self, request_id: Str) { @mei.send(Server.testing.start(@ticket
 
 pub fn Lab.report(self, request_id: Str, reading: Str) {
   @mei.send(Server.testing.report(@ticket(request_id), reading, ""))
+}
+
+pub type Step = accept | start | report | decline | cancel
+
+// This goes by the asker's ticket, which would give a bench note away if that counted as a change.
+pub fn Lab.take_step(self, asker: TestClient, id: Str, bottle_id: Str, step: Step) {
+  seen = Seen.of(asker.send(Server.requests.one(id)).ticket)
+  match step {
+    :accept => @accept(id, bottle_id)
+    :start => @mei.send(Server.testing.start(seen))
+    :report => @mei.send(Server.testing.report(seen, "21", ""))
+    :decline => @mei.send(Server.deciding.decline(seen, "No media left."))
+    :cancel => asker.send(Server.testing.cancel(seen, ""))
+  }
+}
+
+// Opens a request's screen, and reads the facts at its side.
+pub fn facts(tab: BrowserTab, request_id: Str) -> List<Text> {
+  tab.visit("/requests/{request_id}")
+  tab.texts(css(".facts dd"))
 }
 
 // `two_worlds` can't make up a ticket by itself.

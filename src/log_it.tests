@@ -5,7 +5,7 @@ import extra/data_table { Query }
 import server/scenarios
 import ./bottle_care
 import ./bottles
-import ./lab { Lab, add_method, date, monday, open_lab }
+import ./lab { Lab, add_method, date, general, monday, open_lab }
 import ./main { play }
 import ./asking
 import ./people { invited }
@@ -88,7 +88,7 @@ fn open_form(lab: Lab, tab: BrowserTab, way_in: WayIn, label: Str) -> (Text, Tex
     return (monday, "")
   }
 
-  method_id = add_method(lab.mei, "For {label}", 100, 8, "")
+  method_id = add_method(lab.mei, "For {label}", 100, general(8), unit: "")
   id = lab.mei.send(Server.asking.ask(water.point(lab), date(water.day()), method_id, "", false))
   scenarios.wait(3s)
   tab.click(css("a[href='/requests/{id}']"))

@@ -2,7 +2,7 @@ import test_tabs { css }
 import server/scenarios
 import ./account { signed_in }
 import ./deciding
-import ./lab { add_kind, add_method, edit_kind, edit_method, general, open_lab }
+import ./lab { add_kind, add_method, edit_kind, edit_method, general, limits_of, open_lab }
 import ./main { play }
 import ./people { invited }
 import ./records { general_id }
@@ -11,13 +11,7 @@ import ./requests
 test "a chemist adds a test, is told of mistakes, and changes its limit" with scenarios, test_tabs {
   play(() => {
     mei = invited("mei", :chemist).0
-    _ = mei.send(Server.methods.add(MethodDetails {
-      name: "Nitrate",
-      volume: 100,
-      limits: general(48),
-      unit: "mg/L",
-    }))
-
+    _ = add_method(mei, "Nitrate", 100, general(48))
     tab = mei.open_tab("/tests")
     tab.click("Add a test")
     tab.type("Name", "nitrate")
@@ -84,7 +78,7 @@ test "only the manager lengthens a limit once it's been asked for, and the labor
     expect raj.send(Server.methods.changes(lab.nitrate)) fails e and e.kind is :forbidden
     expect raj.send(Server.requests.one(lab.nitrate)) fails e and e.kind is :not_found
 
-    lead = add_method(lab.mei, "Lead", 100, 4, "µg/L")
+    lead = add_method(lab.mei, "Lead", 100, general(4), unit: "µg/L")
     expect edit_method(lab.mei, lead, it => it.limits = general(48)) succeeds
   })
 }
@@ -202,14 +196,8 @@ test "tests are listed by name, and can be sorted by their longest limit"
     with scenarios, test_tabs {
   play(() => {
     lab = open_lab()
-    acid = Limit { kind_id: add_kind(lab.mei, "Acid"), max_age_hours: 672 }
-    _ = lab.mei.send(Server.methods.add(MethodDetails {
-      name: "Ammonia",
-      volume: 100,
-      limits: general(24) + [acid],
-      unit: "mg/L",
-    }))
-
+    acid = add_kind(lab.mei, "Acid")
+    _ = add_method(lab.mei, "Ammonia", 100, limits_of([(general_id, 24), (acid, 672)]))
     tab = lab.mei.open_tab("/tests")
     expect tab.texts(css("tbody strong")) == ["Ammonia", "E. coli", "NDMA", "Nitrate"]
     tab.click("Maximum sample age")

@@ -9,11 +9,11 @@ import ./bottle_care
 import ./bottles
 import ./kinds { KindDetails }
 import ./lab {
-  Lab, add_kind, add_method, edit_bottle, edit_kind, edit_method, edit_point, open_lab,
-  bottle_details, general, monday,
+  Lab, add_kind, add_method, bottle_details, edit_bottle, edit_kind, edit_method, edit_point,
+  general, limits_of, monday, open_lab,
 }
 import ./main { play, play_on }
-import ./methods { Limit, MethodDetails }
+import ./methods { MethodDetails }
 import ./people { invited }
 import ./points { PointDetails }
 import ./records { general_id }
@@ -37,7 +37,8 @@ test "a label or a name isn't new for a space of another sort, or a character th
 
     point = PointDetails { name: "RO\u{a0}permeate", description: "" }
     expect lab.mei.send(Server.points.add(point)) fails e and e.message == point_is_taken
-    expect add_method(lab.mei, "ND\u{200b}MA", 500, 168, "") fails e and e.message == test_is_taken
+    expect add_method(lab.mei, "ND\u{200b}MA", 500, general(168), unit: "") fails e
+      and e.message == test_is_taken
     expect add_kind(lab.mei, "Ge\u{200b}neral") fails e and e.message == kind_is_taken
   })
 }
@@ -258,11 +259,7 @@ test "which refusal a twin gets if the change has another mistake too" with scen
 
     amber = add_kind(lab.mei, "Amber")
     edit_kind(lab.mei, amber, it => it.is_retired = true)
-    expect lab.mei.send(Server.methods.add(MethodDetails {
-      name: "nitrate",
-      volume: 200,
-      limits: [Limit { kind_id: amber, max_age_hours: 48 }],
-      unit: "mg/L",
-    })) fails e and e.message == "There's already a test with that name."
+    expect add_method(lab.mei, "nitrate", 200, limits_of([(amber, 48)])) fails e
+      and e.message == "There's already a test with that name."
   })
 }

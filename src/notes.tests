@@ -2,12 +2,9 @@ import calls { Seen }
 import test_tabs { css }
 import server/scenarios { TestClient, anonymous }
 import server/two_worlds
-import ./lab { Lab, open_lab, try_stale_decisions }
+import ./lab { Step, open_lab, try_stale_decisions }
 import ./main { play }
 import ./people { invited }
-import ./deciding
-import ./requests
-import ./testing
 
 test "chemists share their bench notes, and the operator is never sent them"
     with scenarios, test_tabs {
@@ -31,20 +28,6 @@ test "chemists share their bench notes, and the operator is never sent them"
   })
 }
 
-type Step = accept | start | report | decline | cancel
-
-fn take_step(lab: Lab, raj: TestClient, id: Str, bottle: Str, step: Step) {
-  // Raj's ticket is used, since it would give a note away if that counted as a change.
-  seen = Seen.of(raj.send(Server.requests.one(id)).ticket)
-  match step {
-    :accept => lab.accept(id, bottle)
-    :start => lab.mei.send(Server.testing.start(seen))
-    :report => lab.mei.send(Server.testing.report(seen, "21", ""))
-    :decline => lab.mei.send(Server.deciding.decline(seen, "No media left."))
-    :cancel => raj.send(Server.testing.cancel(seen, ""))
-  }
-}
-
 // This runs once with the notes and once without, and fails if Raj is sent anything different by
 // any export, including one that's added later. There's a new note at each stage on the way.
 fn check_notes_are_hidden(steps: [Step]) {
@@ -58,11 +41,11 @@ fn check_notes_are_hidden(steps: [Step]) {
       })
 
       try_stale_decisions(raj, id)
-      if steps.get(done) is some(step) { take_step(lab, raj, id, bottle, step) }
+      if steps.get(done) is some(step) { lab.take_step(raj, id, bottle, step) }
     }
 
     if steps.last() is some(:report | :decline | :cancel) {
-      expect take_step(lab, raj, id, bottle, :cancel) fails _
+      expect lab.take_step(raj, id, bottle, :cancel) fails _
     } else {
       expect lab.ask(raj, lab.nitrate) fails _
     }

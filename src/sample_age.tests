@@ -1,15 +1,15 @@
 // Correcting when a bottle was collected, once its water has been promised or used.
 import calls { Edit, Seen }
 import tasks
-import test_tabs { BrowserTab, css }
+import test_tabs { css }
 import server/scenarios { TestClient, kill, start }
 import ./account { signed_in }
 import ./bottle_care
 import ./bottles { BottleDetails }
 import ./deciding
 import ./lab {
-  Lab, add_method, bottle_details, edit_method, general, monday, open_lab, retime, sunday, tuesday,
-  wait_until,
+  Lab, add_method, bottle_details, edit_method, facts, general, monday, open_lab, retime, sunday,
+  tuesday, wait_until,
 }
 import ./main { play }
 import ./people { invited }
@@ -78,7 +78,7 @@ data Bench { lab: Lab, raj: TestClient, bottle: Text, coli: Text, nitrate: Text,
 // 13:00 and reported, and Chlorine (6) is accepted. It's now 13:30.
 fn set_the_bench() -> Bench {
   (lab, raj) = (open_lab(nitrate_volume: 100), invited("raj").0)
-  chlorine_method = add_method(lab.mei, "Chlorine", 100, 6, "mg/L")
+  chlorine_method = add_method(lab.mei, "Chlorine", 100, general(6))
   wait_until(tuesday, "12:00")
   bottle = lab.log("B3", 500, day: tuesday, clock: "09:00")
   coli = lab.ask(raj, lab.coli, day: tuesday)
@@ -94,11 +94,6 @@ fn set_the_bench() -> Bench {
   lab.report(nitrate, "2.1")
   wait_until(tuesday, "13:30")
   Bench { lab, raj, bottle, coli, nitrate, chlorine }
-}
-
-fn facts(tab: BrowserTab, request_id: Str) -> List<Text> {
-  tab.visit("/requests/{request_id}")
-  tab.texts(css(".facts dd"))
 }
 
 test "a used bottle is corrected to an earlier time, and each of its requests goes by that"

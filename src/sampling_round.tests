@@ -1,21 +1,20 @@
 // One sampling round, which fills bottles of several kinds. Each scene starts at 12:00 on Monday.
 import calls { Edit, Seen }
 import tasks
-import test_tabs { BrowserTab, css }
-import server/scenarios { Call, TestClient, move_clock }
+import test_tabs { css }
+import server/scenarios { Call, TestClient }
 import ./account { signed_in }
 import ./bottle_care
 import ./bottles { BottleDetails }
 import ./deciding
 import ./lab {
-  Lab, add_kind, edit_kind, edit_method, kind_and_limit, monday, retime, set_kind, sunday, tuesday,
-  wait_until,
+  Lab, add_kind, add_method, edit_kind, edit_method, facts, kind_and_limit, limits_of, monday,
+  open_lab_before_noon, retime, set_kind, sunday, tuesday, wait_until,
 }
 import ./kinds
 import ./main { play }
-import ./methods { Limit, MethodDetails }
+import ./methods { MethodDetails }
 import ./people { invited }
-import ./points { PointDetails }
 import ./requests
 
 data Kinds { sterile: Text, plain: Text, sulfuric: Text, nitric: Text }
@@ -24,39 +23,31 @@ data Tests { coli: Text, nitrate: Text, ammonia: Text, toc: Text, lead: Text }
 // `s`, `p` and `a` are the bottles: Sterile, Plain and Sulfuric acid.
 data Round { lab: Lab, raj: TestClient, kinds: Kinds, tests: Tests, s: Text, p: Text, a: Text }
 
-fn offer(mei: TestClient, name: Str, volume: Int, hours: [(Str, Int)]) -> Text {
-  mei.send(Server.methods.add(MethodDetails { name, volume, limits: limits(hours), unit: "" }))
+fn set_limits(chemist: TestClient, method_id: Str, hours: [(Str, Int)]) {
+  edit_method(chemist, method_id, it => it.limits = limits_of(hours))
 }
 
-fn limits(hours: [(Str, Int)]) -> List<Limit> {
-  hours.map(((kind_id, max_age_hours)) => Limit { kind_id, max_age_hours })
-}
-
+// The usual E. coli and Nitrate each take a kind of their own here, and no bottle is General.
 fn set_up_round() -> Round {
-  move_clock(-5h - 1m)
-  (mei, raj) = (invited("mei", :chemist).0, invited("raj").0)
-  [sterile, plain, sulfuric, nitric] =
-    ["Sterile", "Plain", "Sulfuric acid", "Nitric acid"].map(name => add_kind(mei, name)) else never
+  (lab, raj) = (open_lab_before_noon(), invited("raj").0)
+  [sterile, plain, sulfuric, nitric] = ["Sterile", "Plain", "Sulfuric acid", "Nitric acid"].map(
+    name => add_kind(lab.mei, name)
+  ) else never
+  set_limits(lab.mei, lab.coli, [(sterile, 8)])
+  set_limits(lab.mei, lab.nitrate, [(plain, 48)])
   tests = Tests {
-    coli: offer(mei, "E. coli", 100, [(sterile, 8)]),
-    nitrate: offer(mei, "Nitrate", 200, [(plain, 48)]),
-    ammonia: offer(mei, "Ammonia", 200, [(plain, 24), (sulfuric, 672)]),
-    toc: offer(mei, "TOC", 100, [(sulfuric, 672)]),
-    lead: offer(mei, "Lead", 100, [(nitric, 4_320)]),
+    coli: lab.coli,
+    nitrate: lab.nitrate,
+    ammonia: add_method(lab.mei, "Ammonia", 200, limits_of([(plain, 24), (sulfuric, 672)])),
+    toc: add_method(lab.mei, "TOC", 100, limits_of([(sulfuric, 672)])),
+    lead: add_method(lab.mei, "Lead", 100, limits_of([(nitric, 4_320)])),
   }
 
-  permeate = mei.send(Server.points.add(PointDetails { name: "RO permeate", description: "" }))
-  lab = Lab { mei, permeate, outlet: "", coli: tests.coli, nitrate: tests.nitrate, ndma: "" }
   s = lab.log("S", 150, clock: "06:00", kind_id: sterile)
   p = lab.log("P", 300, clock: "09:00", kind_id: plain)
   a = lab.log("A", 250, clock: "06:00", kind_id: sulfuric)
   wait_until(monday, "12:00")
   Round { lab, raj, kinds: Kinds { sterile, plain, sulfuric, nitric }, tests, s, p, a }
-}
-
-fn facts(tab: BrowserTab, request_id: Str) -> List<Text> {
-  tab.visit("/requests/{request_id}")
-  tab.texts(css(".facts dd"))
 }
 
 test "a bottle of the wrong kind is listed last, is refused, and isn't water for that test"
@@ -179,10 +170,6 @@ test "a bottle only warns of requests that take its kind, or share a kind with t
   })
 }
 
-fn set_limits(chemist: TestClient, method_id: Str, hours: [(Str, Int)]) {
-  edit_method(chemist, method_id, it => it.limits = limits(hours))
-}
-
 test "who may change a used test's kinds, and what its result keeps" with scenarios, test_tabs {
   play(() => {
     Round { lab, raj, kinds: Kinds { sterile, plain, sulfuric, .. }, tests, p, .. } = set_up_round()
@@ -272,7 +259,8 @@ test "a retired kind isn't given out, and what has it goes on" with scenarios {
     expect set_kind(lab.mei, a, sterile) fails e and e.message == refusal
     expect set_limits(lab.mei, tests.toc, [(sulfuric, 672), (sterile, 8)]) fails e
       and e.message == refusal
-    expect offer(lab.mei, "Coliforms", 100, [(sterile, 8)]) fails e and e.message == refusal
+    expect add_method(lab.mei, "Coliforms", 100, limits_of([(sterile, 8)])) fails e
+      and e.message == refusal
 
     id = lab.ask(raj, tests.coli)
     lab.accept(id, s)
@@ -317,7 +305,7 @@ test "of accepting from a bottle and removing its kind from the test at once, ju
     was = details_of(lab, tests.ammonia)
     removing = Server.methods.update(tests.ammonia, Edit.of(was, MethodDetails {
       ..was,
-      limits: limits([(plain, 24)]),
+      limits: limits_of([(plain, 24)]),
     }))
 
     both = [
