@@ -1,8 +1,7 @@
 import test_tabs { css }
 import server/scenarios { wait }
-import ./lab { bottle_details, general, monday, open_lab, sunday }
+import ./lab { bottle_details, monday, open_lab, sunday }
 import ./main { play }
-import ./methods { MethodDetails }
 import ./people { invited }
 import ./bottles
 import ./bottle_care
@@ -64,9 +63,7 @@ test "a request needs a day that has come, and a test that's offered and not alr
     _ = (lab.ask(raj, lab.coli), lab.ask(raj, lab.coli, day: sunday), lab.ask(lab.mei, lab.coli))
     expect lab.ask(raj, lab.coli) fails e and e.message.contains("You've already asked")
 
-    offered = MethodDetails { name: "NDMA", volume: 500, limits: general(168), unit: "ng/L" }
-    retiring = calls.Edit.of(offered, MethodDetails { ..offered, is_retired: true })
-    _ = lab.mei.send(Server.methods.update(lab.ndma, retiring))
+    lab.retire_method(lab.ndma)
     page = lab.mei.send(Server.bottle_care.one(lab.log("A", 900)))
     expect page.listed.good_for == ["E. coli", "Nitrate"]
     expect lab.ask(raj, lab.ndma) fails e and e.message == "The laboratory no longer offers NDMA."

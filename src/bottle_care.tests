@@ -2,7 +2,10 @@ import test_tabs { css }
 import server/scenarios
 import ./deciding
 import ./account { signed_in }
-import ./lab { add_kind, edit_kind, set_kind, Lab, bottle_details, date, monday, open_lab, sunday }
+import ./lab {
+  Lab, add_kind, bottle_details, date, edit_bottle, edit_kind, edit_of, monday, open_lab, retime,
+  saved_bottle, set_kind, sunday,
+}
 import ./main { play }
 import ./records { general_id }
 
@@ -49,7 +52,7 @@ test "a measurement is refused if a test has taken water since it was begun" wit
     lab = open_lab()
     (bottle, id) = (lab.log("A", 1000), lab.ask(lab.mei, lab.nitrate))
     lab.accept(id, bottle)
-    seen = Seen.of(lab.mei.send(Server.bottle_care.one(bottle)).listed.mark)
+    seen = Seen.of(lab.mark(bottle))
     lab.start(id)
     expect lab.mei.send(Server.bottle_care.measure(seen, 700, "")) fails e
       and e.code == "changed_elsewhere"
@@ -70,27 +73,19 @@ test "a bottle can be corrected, but not made fresher or smaller than its promis
       == "mei changed its collection time from Mon 1 Mar 2027, 12:00 to Mon 1 Mar 2027, 11:00, and its volume from 100 mL to 1,000 mL"
 
     lab.accept(lab.ask(lab.mei, lab.nitrate), bottle)
-    was = lab.mei.send(Server.bottle_care.one(bottle)).details
-    fresher = BottleDetails { ..was, time_of_day: was.time_of_day.plus(1h) }
-    expect lab.mei.send(Server.bottle_care.correct(bottle, Edit.of(was, fresher))) fails e
+    expect retime(lab.mei, bottle, monday, "12:00") fails e
       and e.message.contains("its collection time can't be made later")
-    moved = BottleDetails { ..was, point_id: lab.outlet }
-    expect lab.mei.send(Server.bottle_care.correct(bottle, Edit.of(was, moved))) fails e
+    expect edit_bottle(lab.mei, bottle, it => it.point_id = lab.outlet) fails e
       and e.message.contains("its sampling point and its day can't be changed")
 
     _ = lab.log("B", 100)
-    relabeled = Edit.of(was, BottleDetails { ..was, label: "b" })
-    expect lab.mei.send(Server.bottle_care.correct(bottle, relabeled)) fails e
+    expect edit_bottle(lab.mei, bottle, it => it.label = "b") fails e
       and e.message == "Another bottle has that label."
-
-    smaller = Edit.of(was, BottleDetails { ..was, volume: 199 })
-    expect lab.mei.send(Server.bottle_care.correct(bottle, smaller)) fails e
+    expect edit_bottle(lab.mei, bottle, it => it.volume = 199) fails e
       and e.message == "200 mL has already been promised or used."
 
-    mark = lab.mei.send(Server.bottle_care.one(bottle)).listed.mark
-    lab.mei.send(Server.bottle_care.measure(Seen.of(mark), 300, ""))
-    larger = Edit.of(was, BottleDetails { ..was, volume: 2000 })
-    expect lab.mei.send(Server.bottle_care.correct(bottle, larger)) fails e
+    lab.mei.send(Server.bottle_care.measure(Seen.of(lab.mark(bottle)), 300, ""))
+    expect edit_bottle(lab.mei, bottle, it => it.volume = 2000) fails e
       and e.message.contains("measure it again")
   })
 }
@@ -136,16 +131,13 @@ test "a correction can't put a bottle's collection in the future" with scenarios
   play(() => {
     lab = open_lab()
     bottle = lab.log("A", 600)
-    was = lab.mei.send(Server.bottle_care.one(bottle)).details
     for (day, clock) in [(monday, "17:01"), ("2027-03-02", "12:00"), ("9999-12-31", "23:59")] {
-      future = Edit.of(was, bottle_details("A", lab.permeate, day, clock, 600))
-      expect lab.mei.send(Server.bottle_care.correct(bottle, future)) fails e
+      expect retime(lab.mei, bottle, day, clock) fails e
         and e.message == "That's in the future. In Singapore it's now Mon 1 Mar, 17:00."
     }
 
-    just_now = bottle_details("A", lab.permeate, monday, "17:00", 600)
-    _ = lab.mei.send(Server.bottle_care.correct(bottle, Edit.of(was, just_now)))
-    expect lab.mei.send(Server.bottle_care.one(bottle)).details == just_now
+    retime(lab.mei, bottle, monday, "17:00")
+    expect saved_bottle(lab.mei, bottle) == bottle_details("A", lab.permeate, monday, "17:00", 600)
   })
 }
 
@@ -171,7 +163,7 @@ test "a correction from a form that's out of date doesn't undo another" with sce
   play(() => {
     lab = open_lab()
     bottle = lab.log("A", 600)
-    was = lab.mei.send(Server.bottle_care.one(bottle)).details
+    was = saved_bottle(lab.mei, bottle)
     (older, larger) = (
       bottle_details("A", lab.permeate, monday, "06:00", 600),
       BottleDetails { ..was, volume: 700 },
@@ -179,7 +171,7 @@ test "a correction from a form that's out of date doesn't undo another" with sce
     _ = lab.mei.send(Server.bottle_care.correct(bottle, Edit.of(was, older)))
     expect lab.mei.send(Server.bottle_care.correct(bottle, Edit.of(was, larger))) fails e
       and e.code == "changed_elsewhere"
-    expect lab.mei.send(Server.bottle_care.one(bottle)).details == older
+    expect saved_bottle(lab.mei, bottle) == older
   })
 }
 
@@ -198,11 +190,9 @@ test "a discarded bottle keeps its label, and isn't brought back by a correction
   play(() => {
     lab = open_lab()
     bottle = lab.log("A", 600)
-    was = lab.mei.send(Server.bottle_care.one(bottle)).details
     lab.mei.send(Server.bottle_care.discard(Seen.of([lab.mark(bottle)])))
     expect lab.log("a", 600) fails e and e.message == "Another bottle has that label."
-    reshelved = Edit.of(was, BottleDetails { ..was, shelf: "Fridge 2" })
-    expect lab.mei.send(Server.bottle_care.correct(bottle, reshelved)) fails e
+    expect edit_bottle(lab.mei, bottle, it => it.shelf = "Fridge 2") fails e
       and e.message == only_earlier
   })
 }
@@ -215,15 +205,14 @@ test "a discarded bottle only takes an earlier time on its own day, even if it w
   play(() => {
     lab = open_lab()
     bottle = lab.log("A", 600)
-    was = lab.mei.send(Server.bottle_care.one(bottle)).details
+    was = saved_bottle(lab.mei, bottle)
     lab.mei.send(Server.bottle_care.discard(Seen.of([lab.mark(bottle)])))
     earlier = bottle_details("A", lab.permeate, monday, "11:59:59.999", 600)
     for varied in variations(lab, was) + [BottleDetails { ..earlier, label: "B" }] {
-      expect lab.mei.send(Server.bottle_care.correct(bottle, Edit.of(was, varied))) fails e
-        and e.message == only_earlier
+      expect edit_bottle(lab.mei, bottle, it => it = varied) fails e and e.message == only_earlier
     }
 
-    _ = lab.mei.send(Server.bottle_care.correct(bottle, Edit.of(was, earlier)))
+    edit_bottle(lab.mei, bottle, it => it = earlier)
     page = lab.mei.send(Server.bottle_care.one(bottle))
     expect page.details == earlier and page.listed.bottle.is_discarded
     expect lab.level(bottle) == (0, 0, 0)
@@ -234,7 +223,6 @@ test "a bottle may stay at a retired point, but not move to one, or to none" wit
   play(() => {
     lab = open_lab()
     bottle = lab.log("A", 600)
-    was = lab.mei.send(Server.bottle_care.one(bottle)).details
     lab.retire_point(lab.permeate)
     lab.retire_point(lab.outlet)
     refusals: [(Str, Str)] = [
@@ -242,12 +230,11 @@ test "a bottle may stay at a retired point, but not move to one, or to none" wit
       ("nothing", "There's no such sampling point."),
     ]
     for (point_id, refusal) in refusals {
-      moved = Edit.of(was, BottleDetails { ..was, point_id })
-      expect lab.mei.send(Server.bottle_care.correct(bottle, moved)) fails e
+      expect edit_bottle(lab.mei, bottle, it => it.point_id = point_id) fails e
         and e.message == refusal
     }
 
-    reshelved = Edit.of(was, BottleDetails { ..was, shelf: "Fridge 2" })
+    reshelved = edit_of(saved_bottle(lab.mei, bottle), it => it.shelf = "Fridge 2")
     expect lab.mei.send(Server.bottle_care.correct(bottle, reshelved)).shelf == "Fridge 2"
   })
 }
@@ -295,11 +282,9 @@ test "a chemist who finds more than was logged, after a loss, isn't sent round i
     lab = open_lab()
     bottle = lab.log("A", 500)
     lab.mei.send(Server.bottle_care.measure(Seen.of(lab.mark(bottle)), 400, "Routine work"))
-    was = lab.mei.send(Server.bottle_care.one(bottle)).details
-    larger = Edit.of(was, BottleDetails { ..was, volume: 1000 })
     expect lab.mei.send(Server.bottle_care.measure(Seen.of(lab.mark(bottle)), 900, "")) fails e
       and e.message.contains("first measure it as 500 mL")
-    expect lab.mei.send(Server.bottle_care.correct(bottle, larger)) fails e
+    expect edit_bottle(lab.mei, bottle, it => it.volume = 1000) fails e
       and e.message.contains("first measure it as 500 mL")
   })
 }
@@ -341,9 +326,7 @@ test "doing what the refusal says mends a volume that was logged too low, whatev
       lab.mei.send(Server.bottle_care.measure(Seen.of(lab.mark(bottle)), left, ""))
     }
 
-    was = lab.mei.send(Server.bottle_care.one(bottle)).details
-    larger = Edit.of(was, BottleDetails { ..was, volume: 2000 })
-    expect lab.mei.send(Server.bottle_care.correct(bottle, larger)) succeeds
+    expect edit_bottle(lab.mei, bottle, it => it.volume = 2000) succeeds
     lab.mei.send(Server.bottle_care.measure(Seen.of(lab.mark(bottle)), 1700, ""))
     expect lab.level(bottle) == (1700, 0, used)
   })
@@ -393,10 +376,10 @@ test "no two corrections of a bottle are given the same line of history" with sc
   play(() => {
     lab = open_lab()
     bottle = lab.log("A", 600)
-    was = lab.mei.send(Server.bottle_care.one(bottle)).details
+    was = saved_bottle(lab.mei, bottle)
     for varied in variations(lab, was) {
-      _ = lab.mei.send(Server.bottle_care.correct(bottle, Edit.of(was, varied)))
-      _ = lab.mei.send(Server.bottle_care.correct(bottle, Edit.of(varied, was)))
+      edit_bottle(lab.mei, bottle, it => it = varied)
+      edit_bottle(lab.mei, bottle, it => it = was)
     }
 
     lines = lab.mei.send(Server.bottle_care.one(bottle)).history.map(line => copy line.text)

@@ -3,7 +3,6 @@ import server/scenarios
 import ./account { sign_in_by_form }
 import ./lab { add_kind, bottle_details, edit_kind, monday, open_lab, sunday }
 import ./main { play }
-import ./points { PointDetails }
 import ./records { general_id }
 import ./asking
 
@@ -67,9 +66,7 @@ test "a bottle needs a label of its own, and a point that's still sampled" with 
     expect lab.log(" a1", 500) fails e and e.message == "Another bottle has that label."
     expect lab.log("A2", 500, day: "0027-03-01") fails e and e.message == "Check the year."
 
-    active = PointDetails { name: "RO permeate", description: "" }
-    retiring = calls.Edit.of(active, PointDetails { ..active, is_retired: true })
-    _ = lab.mei.send(Server.points.update(lab.permeate, retiring))
+    lab.retire_point(lab.permeate)
     expect lab.log("A2", 500) fails e and e.message == "RO permeate is no longer sampled."
     expect lab.ask(lab.mei, lab.coli) fails e and e.message == "RO permeate is no longer sampled."
     expect lab.mei.send(Server.asking.choices("", none)).points.map(it => copy it.name)

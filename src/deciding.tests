@@ -1,11 +1,9 @@
-import calls { Edit }
 import tasks
 import test_tabs { css }
 import server/scenarios { becomes_true, kill, start, wait }
 import ./asking
-import ./lab { add_method, bottle_details, date, general, monday, open_lab, sunday }
+import ./lab { add_method, bottle_details, date, edit_method, general, monday, open_lab, sunday }
 import ./main { play }
-import ./methods { MethodDetails }
 import ./people { invited }
 import ./requests
 
@@ -180,12 +178,10 @@ test "a test's volume can't change while water is promised for it" with scenario
     lab = open_lab()
     id = lab.ask(lab.mei, lab.nitrate)
     lab.accept(id, lab.log("A", 600))
-    was = MethodDetails { name: "Nitrate", volume: 200, limits: general(48), unit: "mg/L" }
-    changing =
-      Server.methods.update(lab.nitrate, Edit.of(was, MethodDetails { ..was, volume: 250 }))
-    expect lab.mei.send(changing) fails e and e.message.contains("promised to 1 request")
+    expect edit_method(lab.mei, lab.nitrate, it => it.volume = 250) fails e
+      and e.message.contains("promised to 1 request")
     lab.mei.send(Server.deciding.put_back(lab.ticket(id)))
-    _ = lab.mei.send(changing)
+    edit_method(lab.mei, lab.nitrate, it => it.volume = 250)
     expect lab.mei.send(Server.deciding.offers(id))[0].terms.volume == 250
   })
 }

@@ -63,6 +63,10 @@ pub fn add_method(
   chemist.send(Server.methods.add(MethodDetails { name, volume, limits, unit }))
 }
 
+pub fn add_kind(chemist: TestClient, name: Str) -> Text {
+  chemist.send(Server.kinds.add(KindDetails { name }))
+}
+
 pub const monday = "2027-03-01"
 pub const sunday = "2027-02-28"
 pub const tuesday = "2027-03-02"
@@ -112,28 +116,6 @@ pub fn Lab.log(
   )
 }
 
-// Corrects when a bottle was collected.
-pub fn retime(chemist: TestClient, bottle_id: Str, day: Str, clock: Str) {
-  was = chemist.send(Server.bottle_care.one(bottle_id)).details
-  retimed = BottleDetails { ..was, day: date(day), time_of_day: time_of_day(clock) }
-  _ = chemist.send(Server.bottle_care.correct(bottle_id, Edit.of(was, retimed)))
-}
-
-pub fn edit_bottle(chemist: TestClient, id: Str, change: fn(edit BottleDetails)) {
-  was = chemist.send(Server.bottle_care.one(id)).details
-  var edited = copy was
-  change(edit edited)
-  _ = chemist.send(Server.bottle_care.correct(id, Edit.of(was, edited)))
-}
-
-pub fn set_kind(chemist: TestClient, bottle_id: Str, kind_id: Str) {
-  was = chemist.send(Server.bottle_care.one(bottle_id)).details
-  _ = chemist.send(Server.bottle_care.correct(bottle_id, Edit.of(was, BottleDetails {
-    ..was,
-    kind_id,
-  })))
-}
-
 // Asks for a test on RO permeate, and returns the request's id.
 pub fn Lab.ask(self, asker: TestClient, method_id: Str, day: Str = monday) -> Text {
   asker.send(Server.asking.ask(@permeate, date(day), method_id, "Did it get through?", false))
@@ -163,29 +145,47 @@ pub fn Lab.mark(self, bottle_id: Str) -> Mark {
   @mei.send(Server.bottle_care.one(bottle_id)).listed.mark
 }
 
-pub fn edit_method(chemist: TestClient, id: Str, change: fn(edit MethodDetails)) {
-  was = (chemist.send(Server.methods.list()).first_where(it => it.id == id) else never).details
+// What a form sends if it was opened on `was`, and was given that change.
+pub fn edit_of<Details: Copy + Owned>(was: Details, change: fn(edit Details)) -> Edit<Details> {
   var edited = copy was
   change(edit edited)
-  _ = chemist.send(Server.methods.update(id, Edit.of(was, edited)))
+  Edit.of(was, edited)
+}
+
+pub fn saved_bottle(chemist: TestClient, id: Str) -> BottleDetails {
+  chemist.send(Server.bottle_care.one(id)).details
+}
+
+pub fn saved_method(chemist: TestClient, id: Str) -> MethodDetails {
+  copy (chemist.send(Server.methods.list()).first_where(it => it.id == id) else never).details
+}
+
+// These four change a row as it's saved now. A test only makes the call itself if the form has to
+// be out of date, to race another call, or to read the reply.
+pub fn edit_bottle(chemist: TestClient, id: Str, change: fn(edit BottleDetails)) {
+  _ = chemist.send(Server.bottle_care.correct(id, edit_of(saved_bottle(chemist, id), change)))
+}
+
+pub fn edit_method(chemist: TestClient, id: Str, change: fn(edit MethodDetails)) {
+  _ = chemist.send(Server.methods.update(id, edit_of(saved_method(chemist, id), change)))
 }
 
 pub fn edit_point(chemist: TestClient, id: Str, change: fn(edit PointDetails)) {
   was = (chemist.send(Server.points.list()).first_where(it => it.id == id) else never).details
-  var edited = copy was
-  change(edit edited)
-  _ = chemist.send(Server.points.update(id, Edit.of(was, edited)))
-}
-
-pub fn add_kind(chemist: TestClient, name: Str) -> Text {
-  chemist.send(Server.kinds.add(KindDetails { name }))
+  _ = chemist.send(Server.points.update(id, edit_of(was, change)))
 }
 
 pub fn edit_kind(chemist: TestClient, id: Str, change: fn(edit KindDetails)) {
   was = (chemist.send(Server.kinds.list()).first_where(it => it.id == id) else never).details
-  var edited = copy was
-  change(edit edited)
-  _ = chemist.send(Server.kinds.update(id, Edit.of(was, edited)))
+  _ = chemist.send(Server.kinds.update(id, edit_of(was, change)))
+}
+
+pub fn retime(chemist: TestClient, bottle_id: Str, day: Str, clock: Str) {
+  edit_bottle(chemist, bottle_id, it => (it.day, it.time_of_day) = (date(day), time_of_day(clock)))
+}
+
+pub fn set_kind(chemist: TestClient, bottle_id: Str, kind_id: Str) {
+  edit_bottle(chemist, bottle_id, it => it.kind_id = kind_id)
 }
 
 pub fn Lab.retire_method(self, id: Str) { edit_method(@mei, id, it => it.is_retired = true) }

@@ -5,11 +5,10 @@ import test_tabs { css }
 import server/scenarios { TestClient, kill, start }
 import ./account { signed_in }
 import ./bottle_care
-import ./bottles { BottleDetails }
 import ./deciding
 import ./lab {
-  Lab, add_method, bottle_details, edit_method, facts, general, monday, open_lab, retime, sunday,
-  tuesday, wait_until,
+  Lab, add_method, bottle_details, edit_bottle, edit_method, facts, general, monday, open_lab,
+  retime, saved_bottle, sunday, tuesday, wait_until,
 }
 import ./main { play }
 import ./people { invited }
@@ -40,7 +39,7 @@ test "a missed test can't be started by making its bottle younger" with scenario
 
     expect lab.accept(id, first) fails e and e.message.contains("had to start by Tue 2 Mar, 12:30")
     retime(lab.mei, second, tuesday, "07:30")
-    expect "{lab.mei.send(Server.bottle_care.one(second)).details.time_of_day}" == "07:30:00"
+    expect "{saved_bottle(lab.mei, second).time_of_day}" == "07:30:00"
   })
 }
 
@@ -164,8 +163,8 @@ test "a used bottle that's been made older keeps that time, its day and its poin
 
     refusal = "Water from this bottle has been promised or used, so its sampling point and its day can't be changed."
     expect retime(lab.mei, bottle, monday, "23:00") fails e and e.message == refusal
-    moved = Edit.of(before.details, BottleDetails { ..before.details, point_id: lab.outlet })
-    expect lab.mei.send(Server.bottle_care.correct(bottle, moved)) fails e and e.message == refusal
+    expect edit_bottle(lab.mei, bottle, it => it.point_id = lab.outlet) fails e
+      and e.message == refusal
     after = lab.mei.send(Server.bottle_care.one(bottle))
     expect (after.details, after.history, after.requests)
       == (before.details, before.history, before.requests)
@@ -175,7 +174,7 @@ test "a used bottle that's been made older keeps that time, its day and its poin
 test "a start that races a correction is refused, or else has the warning" with scenarios {
   play(() => {
     Bench { lab, raj, bottle, chlorine, .. } = set_the_bench()
-    was = lab.mei.send(Server.bottle_care.one(bottle)).details
+    was = saved_bottle(lab.mei, bottle)
     older = Edit.of(was, bottle_details("B3", lab.permeate, tuesday, "04:00", 500))
     steps = [
       invited("arun", :chemist).0.new_call(Server.testing.start(lab.ticket(chlorine))),
@@ -236,12 +235,7 @@ test "only a new time, and only for a request that has the bottle's water, adds 
     lab.accept(ids[1], other)
     lab.accept(ids[2], bottle)
     lab.mei.send(Server.deciding.put_back(lab.ticket(ids[2])))
-    was = lab.mei.send(Server.bottle_care.one(bottle)).details
-    _ = lab.mei.send(Server.bottle_care.correct(bottle, Edit.of(was, BottleDetails {
-      ..was,
-      shelf: "",
-    })))
-
+    edit_bottle(lab.mei, bottle, it => it.shelf = "")
     expect ids.map(id => lab.ticket(id).value.revision) == [2, 2, 3]
     retime(lab.mei, bottle, monday, "00:00")
     expect ids.map(id => lab.ticket(id).value.revision) == [3, 2, 3]

@@ -1,19 +1,19 @@
 // One sampling round, which fills bottles of several kinds. Each scene starts at 12:00 on Monday.
-import calls { Edit, Seen }
+import calls { Seen }
 import tasks
 import test_tabs { css }
 import server/scenarios { Call, TestClient }
 import ./account { signed_in }
 import ./bottle_care
-import ./bottles { BottleDetails }
 import ./deciding
 import ./lab {
-  Lab, add_kind, add_method, edit_kind, edit_method, facts, kind_and_limit, limits_of, monday,
-  open_lab_before_noon, retime, set_kind, sunday, tuesday, wait_until,
+  Lab, add_kind, add_method, edit_bottle, edit_kind, edit_method, edit_of, facts, kind_and_limit,
+  limits_of, monday, open_lab_before_noon, retime, saved_bottle, saved_method, set_kind, sunday,
+  tuesday, wait_until,
 }
 import ./kinds
 import ./main { play }
-import ./methods { MethodDetails }
+import ./methods
 import ./people { invited }
 import ./requests
 
@@ -281,9 +281,8 @@ test "of accepting from a bottle and correcting its kind at once, just one is sa
   play(() => {
     Round { lab, raj, kinds: Kinds { plain, .. }, tests, s, .. } = set_up_round()
     (id, _) = (lab.ask(raj, tests.coli), lab.ask(raj, tests.ammonia))
-    was = lab.mei.send(Server.bottle_care.one(s)).details
     correcting =
-      Server.bottle_care.correct(s, Edit.of(was, BottleDetails { ..was, kind_id: plain }))
+      Server.bottle_care.correct(s, edit_of(saved_bottle(lab.mei, s), it => it.kind_id = plain))
     both = [
       lab.mei.new_call(Server.deciding.accept(lab.terms(id, s))),
       invited("lim", :chemist).0.new_call(correcting),
@@ -302,27 +301,19 @@ test "of accepting from a bottle and removing its kind from the test at once, ju
   play(() => {
     Round { lab, raj, kinds: Kinds { plain, .. }, tests, a, .. } = set_up_round()
     (_, id) = (lab.ask(raj, tests.coli), lab.ask(raj, tests.ammonia))
-    was = details_of(lab, tests.ammonia)
-    removing = Server.methods.update(tests.ammonia, Edit.of(was, MethodDetails {
-      ..was,
-      limits: limits_of([(plain, 24)]),
-    }))
-
+    was = saved_method(lab.mei, tests.ammonia)
+    removing =
+      Server.methods.update(tests.ammonia, edit_of(was, it => it.limits = limits_of([(plain, 24)])))
     both = [
       lab.mei.new_call(Server.deciding.accept(lab.terms(id, a))),
       invited("lim", :chemist).0.new_call(removing),
     ]
     simulate(only: [], () => {
       is_accepted = first_wins(both)
-      expect (details_of(lab, tests.ammonia).limits.size, lab.level(a).1)
+      expect (saved_method(lab.mei, tests.ammonia).limits.size, lab.level(a).1)
         == if is_accepted { (2, 200) } else { (1, 0) }
     })
   })
-}
-
-fn details_of(lab: Lab, method_id: Str) -> MethodDetails {
-  copy (lab.mei.send(Server.methods.list()).first_where(it => it.id == method_id)
-    else never).details
 }
 
 test "a discarded bottle that's found to be older flags its result, and stays discarded"
@@ -346,9 +337,8 @@ test "a discarded bottle that's found to be older flags its result, and stays di
 
     page = lab.mei.send(Server.bottle_care.one(s))
     expect page.listed.bottle.is_discarded and page.listed.bottle.level.left == 0
-    relabeling = Edit.of(page.details, BottleDetails { ..page.details, label: "S2" })
     expect retime(lab.mei, s, monday, "06:00") fails e and e.message.contains("has been discarded")
-    expect lab.mei.send(Server.bottle_care.correct(s, relabeling)) fails e
+    expect edit_bottle(lab.mei, s, it => it.label = "S2") fails e
       and e.message.contains("has been discarded")
   })
 }

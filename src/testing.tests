@@ -1,10 +1,8 @@
-import calls { Edit }
 import tasks
 import test_tabs { css }
 import server/scenarios { becomes_true, wait }
-import ./lab { general, open_lab }
+import ./lab { edit_method, general, open_lab }
 import ./main { play }
-import ./methods { MethodDetails }
 import ./people { invited }
 import ./deciding
 import ./requests
@@ -63,12 +61,7 @@ test "a shorter age limit applies to a request that's already accepted" with sce
     lab = open_lab()
     id = lab.ask(lab.mei, lab.nitrate)
     lab.accept(id, lab.log("A", 600, clock: "12:00"))
-    was = MethodDetails { name: "Nitrate", volume: 200, limits: general(48), unit: "mg/L" }
-    _ = lab.mei.send(Server.methods.update(lab.nitrate, Edit.of(was, MethodDetails {
-      ..was,
-      limits: general(4),
-    })))
-
+    edit_method(lab.mei, lab.nitrate, it => it.limits = general(4))
     expect lab.start(id) fails e and e.message.contains("had to start by Mon 1 Mar, 16:00")
   })
 }
@@ -162,12 +155,7 @@ test "a test that has begun keeps the volume and the limit that it began with"
     (bottle, id) = (lab.log("A", 600, clock: "11:15"), lab.ask(raj, lab.nitrate))
     lab.accept(id, bottle)
     lab.start(id)
-    was = MethodDetails { name: "Nitrate", volume: 200, limits: general(48), unit: "mg/L" }
-    _ = lab.mei.send(Server.methods.update(lab.nitrate, Edit.of(was, MethodDetails {
-      ..was,
-      volume: 50,
-      limits: general(4),
-    })))
+    edit_method(lab.mei, lab.nitrate, it => (it.volume, it.limits) = (50, general(4)))
 
     wait(1h)
     (plant, bench) = (raj.open_tab("/requests/{id}"), lab.mei.open_tab("/requests/{id}"))
@@ -206,12 +194,7 @@ test "a result keeps its unit if the test's unit is changed, even when it's corr
     lab.accept(id, lab.log("A", 600))
     lab.start(id)
     lab.report(id, "21")
-    was = MethodDetails { name: "Nitrate", volume: 200, limits: general(48), unit: "mg/L" }
-    _ = lab.mei.send(Server.methods.update(lab.nitrate, Edit.of(was, MethodDetails {
-      ..was,
-      unit: "µg/L",
-    })))
-
+    edit_method(lab.mei, lab.nitrate, it => it.unit = "µg/L")
     lab.report(id, "2.1")
     expect lab.mei.send(Server.requests.one(id)).request.unit == "mg/L"
   })
@@ -284,12 +267,7 @@ test "a result isn't saved in a unit that came after it was typed" with scenario
       tab.click("Send the result")
     }
 
-    was = MethodDetails { name: "Nitrate", volume: 200, limits: general(48), unit: "mg/L" }
-    _ = arun.send(Server.methods.update(lab.nitrate, Edit.of(was, MethodDetails {
-      ..was,
-      unit: "µg/L",
-    })))
-
+    edit_method(arun, lab.nitrate, it => it.unit = "µg/L")
     wait(10s)
     tab.set_network(:ok)
     if has_heard { tab.click("Send the result") }

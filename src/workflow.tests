@@ -1,6 +1,6 @@
 // Runs generated steps on both the server and a plain model, which is written from NOTES.md and
 // calls none of the server's code. So a step that's wrongly refused is found too.
-import calls { Edit, Seen }
+import calls { Seen }
 import server/scenarios { kill, wait }
 import ./account { signed_in }
 import ./bottle_care
@@ -178,13 +178,8 @@ fn Model.set_left(edit self, lab: Lab, jar: Int, left: Int, is_discarded: Bool) 
 
 fn Model.resize(edit self, lab: Lab, request: Int, volume: Int) {
   job = copy @jobs[request]
-  listed = lab.mei.send(Server.methods.list()).first_where(it => it.id == job.method_id) else never
-  change = Edit.of(listed.details, methods.MethodDetails { ..listed.details, volume })
   is_allowed = job.status is not :accepted or volume == job.volume
-  expect_verdict(is_allowed, () => {
-    _ = lab.mei.send(Server.methods.update(job.method_id, change))
-  })
-
+  expect_verdict(is_allowed, () => edit_method(lab.mei, job.method_id, it => it.volume = volume))
   if is_allowed { @jobs[request].volume = volume }
 }
 
