@@ -6,16 +6,6 @@ import ./main { play }
 import ./people { invited }
 import ./roles { Role }
 
-test "Desk opens the desk" with scenarios, test_tabs {
-  play(() => {
-    (lab, raj) = (open_lab(), invited("raj").0)
-    (person, heading) = each((copy lab.mei, "Follow-up desk"), (copy raj, "Your follow-up tests"))
-    tab = person.open_tab("/requests")
-    tab.click("Desk")
-    expect tab.texts(css("h1")) == [heading]
-  })
-}
-
 // A new link in the menu has to be added here.
 table heading_of(link: Str, role: Role) -> Str {
   "Desk"     | :operator => "Your follow-up tests"
