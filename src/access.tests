@@ -1,7 +1,7 @@
 import server/access_test { Customer }
 import server/scenarios { TestClient, anonymous }
 import server/two_worlds
-import ./account { joined, signed_in }
+import ./account { signed_in }
 import ./lab {
   add_kind, add_method, bottle_details, date, edit_kind, edit_method, edit_point, general, monday,
   open_lab, try_stale_decisions,
@@ -123,7 +123,7 @@ const only_for_managers = """
 // This is called for each of two users, on one server. If the test can't make an export work, it
 // prints a line to add here, and a release waits for that.
 fn set_up_users(name: Str) -> Customer {
-  (user, signed_out, admin) = (joined(name), joined("old-{name}"), signed_in("admin"))
+  (user, signed_out, admin) = (invited(name).0, invited("old-{name}").0, signed_in("admin"))
   expect signed_out.post("/_calls/sign_out", "").status() == 204
   ((chemist, _), (leaver, leaver_id)) =
     (invited("chemist-{name}", :chemist), invited("left-{name}", :chemist))
