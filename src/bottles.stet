@@ -64,7 +64,7 @@ pub fn shown(db: State, id: Str, bottle: Bottle, now: Moment) -> ShownBottle {
 pub data Mark { id: Text, left: Int, wanted_by: Int }
 
 pub fn mark_of(db: State, id: Str, bottle: Bottle, now: Moment) -> Mark {
-  Mark { id, left: bottle.contents.left(), wanted_by: samples.wanted_by(db, bottle, now) }
+  Mark { id, left: bottle.contents.left(), wanted_by: samples.wanted_by(db, id, bottle, now) }
 }
 
 // `good_for` names the tests that it's still fresh and full enough for.
@@ -77,7 +77,7 @@ pub fn listed(db: State, id: Str, now: Moment) -> ListedBottle {
   ListedBottle {
     bottle: shown(db, id, bottle, now),
     mark: mark_of(db, id, bottle, now),
-    good_for: samples.good_for(db, bottle, now),
+    good_for: samples.good_for(db, id, bottle, now),
   }
 }
 

@@ -5,7 +5,7 @@ import ./access
 import ./account
 import ./bottles { ShownBottle }
 import ./history
-import ./matching { Fit, Need, Prospect }
+import ./matching { Fit, Prospect, Waiting }
 import ./records { Ask, Reason }
 import ./samples { Deadline }
 import ./state { State }
@@ -90,19 +90,19 @@ fn offer_of(db: State, id: Str, ask: Ask, prospect: Prospect, now: Moment) -> Of
       bottle_id,
       volume: method.volume,
       start_by: deadline?.at,
-      left_short: prospect.left_short.map(need => rival_of(db, need)),
-      crowded: prospect.crowded.map(need => rival_of(db, need)),
+      left_short: prospect.left_short.map(other => rival_of(db, other)),
+      crowded: prospect.crowded.map(other => rival_of(db, other)),
     },
   }
 }
 
-fn rival_of(db: State, need: Need) -> Rival {
-  ask = db.request(need.id).ask
+fn rival_of(db: State, other: Waiting) -> Rival {
+  ask = db.request(other.id).ask
   Rival {
-    id: need.id,
+    id: other.id,
     method: db.names_on(ask).method,
     asker: account.name_of(db, ask.asker_id),
-    volume: need.volume,
+    volume: other.need.volume,
     is_urgent: ask.is_urgent,
   }
 }

@@ -3,9 +3,12 @@
 import ./volumes { Amount, Volume }
 import ./records { Hours, Limits }
 
-// What a waiting request needs, and what a bottle has to offer.
-pub data Need { id: Text, volume: Volume, limits: Limits }
+// What a test needs, and what a bottle has to offer.
+pub data Need { volume: Volume, limits: Limits }
 pub data Stock { id: Text, kind_id: Text, collected_at: Moment, free: Amount }
+
+// Another request that's waiting for the same water.
+pub data Waiting { id: Text, need: Need }
 
 pub type Fit = suitable | too_little | too_old | wrong_kind
 
@@ -44,7 +47,7 @@ fn can_serve(need: Need, stocks: [Stock], now: Moment) -> Bool {
 }
 
 // The volume goes first, since looking up a limit takes far longer.
-fn suits(need: Need, stock: Stock, now: Moment) -> Bool {
+pub fn suits(need: Need, stock: Stock, now: Moment) -> Bool {
   claim result == (fit(need, stock, now) is :suitable)
 
   need.volume <= stock.free and fit(need, stock, now) is :suitable
@@ -55,14 +58,14 @@ pub data Prospect {
   stock: Stock,
   fit: Fit,
   // These have a bottle now, and would have none.
-  left_short: List<Need> = [],
+  left_short: List<Waiting> = [],
   // Each of these would still have a bottle, but no way was found to serve them all.
-  crowded: List<Need> = [],
+  crowded: List<Waiting> = [],
 }
 
 // Gives a prospect for each bottle, with the best first. That's a suitable one if there is one, and
 // of those it harms the fewest other requests, then leaves the most time, then is the emptiest.
-pub fn prospects(need: Need, stocks: [Stock], others: [Need], now: Moment) -> List<Prospect> {
+pub fn prospects(need: Need, stocks: [Stock], others: [Waiting], now: Moment) -> List<Prospect> {
   claim result.size == stocks.size
   claim if can_serve(need, stocks, now) { result[0].fit is :suitable }
 
@@ -82,7 +85,7 @@ pub fn prospects(need: Need, stocks: [Stock], others: [Need], now: Moment) -> Li
     if other.fit is :suitable { result[0].left_short.size <= other.left_short.size }
   }
 
-  choices = others.map(other => stocks.count(stock => suits(other, stock, now)))
+  choices = others.map(other => stocks.count(stock => suits(other.need, stock, now)))
   var all =
     List.filled_by(stocks.size, chosen => prospect(need, stocks, chosen, others, choices, now))
   all.sort_by(
@@ -102,7 +105,7 @@ fn prospect(
   need: Need,
   stocks: [Stock],
   chosen: Int,
-  others: [Need],
+  others: [Waiting],
   choices: [Int],
   now: Moment,
 ) -> Prospect {
@@ -115,35 +118,38 @@ fn prospect(
 
   var after = stocks.list()
   after[chosen].free -= need.volume
-  left_short =
-    others.filter(other => can_serve(other, stocks, now) and not can_serve(other, after, now))
+  left_short = others.filter(
+    other => can_serve(other.need, stocks, now) and not can_serve(other.need, after, now)
+  )
   crowded = crowd(others, choices, stock, after, chosen, now)
   Prospect { stock, fit: verdict, left_short, crowded }
 }
 
 // A request that would still have a bottle, and how many it would have.
-data Contender { need: read Need, choices: Int }
+data Contender { request: read Waiting, choices: Int }
 
 // Gives the requests that may not fit together, once `stock` has become `after[chosen]`.
 fn crowd(
-  others: [Need],
+  others: [Waiting],
   choices: [Int],
   stock: Stock,
   after: [Stock],
   chosen: Int,
   now: Moment,
-) -> List<Need> {
+) -> List<Waiting> {
   linked = linked_kinds(stock.kind_id, others)
   var rest = List<Contender>()
   for i, other in others {
-    loses_it = suits(other, stock, now) and not suits(other, after[chosen], now)
+    loses_it = suits(other.need, stock, now) and not suits(other.need, after[chosen], now)
     left = if loses_it { choices[i] - 1 } else { choices[i] }
-    if left > 0 and takes_any(other, linked) { rest.push(Contender { need: other, choices: left }) }
+    if left > 0 and takes_any(other.need, linked) {
+      rest.push(Contender { request: other, choices: left })
+    }
   }
 
-  has_rival = rest.any(it => suits(it.need, stock, now))
+  has_rival = rest.any(it => suits(it.request.need, stock, now))
   if has_rival and not finds_room_for_all(rest, after, now) {
-    rest.map(it => copy it.need)
+    rest.map(it => copy it.request)
   } else {
     []
   }
@@ -151,14 +157,14 @@ fn crowd(
 
 // Gives the kind, the other kinds of each request that takes it, and so on in turn. Taking water
 // from that kind can't harm a request that takes none of them.
-fn linked_kinds(kind_id: Str, others: [Need]) -> Set<Text> {
+fn linked_kinds(kind_id: Str, others: [Waiting]) -> Set<Text> {
   var linked = Set<Text>()
   linked.add(kind_id)
   loop {
     found = linked.size
     for other in others {
-      if not takes_any(other, linked) { continue }
-      for id, _ in other.limits { linked.add(id) }
+      if not takes_any(other.need, linked) { continue }
+      for id, _ in other.need.limits { linked.add(id) }
     }
 
     if linked.size == found { return linked }
@@ -174,7 +180,7 @@ pub spec fn is_prospect(
   need: Need,
   stocks: [Stock],
   chosen: Int,
-  others: [Need],
+  others: [Waiting],
   now: Moment,
 ) -> Bool {
   require 0 <= chosen < stocks.size
@@ -183,11 +189,11 @@ pub spec fn is_prospect(
     and found.fit == fit(need, stocks[chosen], now)
     and (every short in found.left_short {
       (any other in others { identical(other, short) })
-        and is_left_short(short, stocks, chosen, need.volume, now)
+        and is_left_short(short.need, stocks, chosen, need.volume, now)
     })
     and if found.fit is :suitable {
       every other in others {
-        found.left_short.has(other) == is_left_short(other, stocks, chosen, need.volume, now)
+        found.left_short.has(other) == is_left_short(other.need, stocks, chosen, need.volume, now)
       }
     }
 }
@@ -211,7 +217,8 @@ pub spec fn is_left_short(
 // a way that exists, which only causes a needless warning.
 fn finds_room_for_all(contenders: [Contender], stocks: [Stock], now: Moment) -> Bool {
   var remaining = stocks.list()
-  for Contender { need, .. } in contenders.sorted_by(it => (it.choices, -it.need.volume)) {
+  for contender in contenders.sorted_by(it => (it.choices, -it.request.need.volume)) {
+    need = contender.request.need
     remaining.sort_by(stock => stock.free)
     emptiest = remaining.find_where(it => suits(need, it, now)) else return false
     remaining[emptiest].free -= need.volume

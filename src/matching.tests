@@ -1,24 +1,28 @@
 const noon = Moment.from_seconds(1_800_000_000)
 
-fn need(id: Str, volume: Volume, hours: Hours = 48) -> Need {
-  Need { id, volume, limits: Map.of_pairs([(Text("plain"), hours)]) }
+fn taking(volume: Volume, limits: [(Str, Hours)]) -> Need {
+  Need { volume, limits: Map.of(limits, ((kind_id, hours)) => (Text(kind_id), hours)) }
 }
+
+fn need(volume: Volume, hours: Hours = 48) -> Need { taking(volume, [("plain", hours)]) }
+
+fn other(id: Str, take wanted: Need) -> Waiting { Waiting { id, need: wanted } }
 
 fn stock(id: Str, free: Amount, age: Duration = 2h) -> Stock {
   Stock { id, kind_id: "plain", collected_at: noon - age, free }
 }
 
-fn ids(needs: [Need]) -> List<Text> { needs.map(it => copy it.id) }
+fn ids(requests: [Waiting]) -> List<Text> { requests.map(it => copy it.id) }
 
-fn best(wanted: Need, stocks: [Stock], others: [Need] = []) -> Prospect {
+fn best(wanted: Need, stocks: [Stock], others: [Waiting] = []) -> Prospect {
   copy prospects(wanted, stocks, others, noon)[0]
 }
 
 test "the last drop and the last moment both count" {
-  expect fit(need("x", 100, hours: 8), stock("a", 100, age: 8h), noon) is :suitable
-  expect fit(need("x", 100, hours: 8), stock("a", 99, age: 8h), noon) is :too_little
-  expect fit(need("x", 100, hours: 8), stock("a", 100, age: 8h + 1ms), noon) is :too_old
-  expect prospects(need("x", 100), [], [], noon).is_empty()
+  expect fit(need(100, hours: 8), stock("a", 100, age: 8h), noon) is :suitable
+  expect fit(need(100, hours: 8), stock("a", 99, age: 8h), noon) is :too_little
+  expect fit(need(100, hours: 8), stock("a", 100, age: 8h + 1ms), noon) is :too_old
+  expect prospects(need(100), [], [], noon).is_empty()
 }
 
 test "the freshest suitable bottle is suggested, and of two as fresh, the emptier" {
@@ -28,12 +32,8 @@ test "the freshest suitable bottle is suggested, and of two as fresh, the emptie
     stock("low", 300),
     stock("dry", 50, age: 1h),
   ]
-  expect prospects(need("x", 200), stocks, [], noon).map(it => copy it.stock.id)
+  expect prospects(need(200), stocks, [], noon).map(it => copy it.stock.id)
     == ["low", "full", "old", "dry"]
-}
-
-fn taking(id: Str, volume: Volume, limits: [(Str, Hours)]) -> Need {
-  Need { id, volume, limits: Map.of(limits, ((kind_id, hours)) => (Text(kind_id), hours)) }
 }
 
 fn of_kind(kind_id: Str, free: Amount, age: Duration = 2h) -> Stock {
@@ -48,7 +48,7 @@ test "the latest start time wins, and the wrong kinds come last, freshest first"
     of_kind("plain", 300, age: 3h),
     of_kind("acid", 900, age: 6h),
   ]
-  found = prospects(taking("x", 200, [("plain", 24), ("acid", 28), ("amber", 4)]), stocks, [], noon)
+  found = prospects(taking(200, [("plain", 24), ("acid", 28), ("amber", 4)]), stocks, [], noon)
   expect found.map(it => "{it.stock.id} {it.fit.name}") == [
     "acid suitable", "plain suitable", "amber too_old", "sterile wrong_kind", "nitric wrong_kind",
   ]
@@ -56,54 +56,59 @@ test "the latest start time wins, and the wrong kinds come last, freshest first"
 
 test "an older bottle is suggested if another request needs the fresh one" {
   stocks = [stock("fresh", 250), stock("old", 250, age: 9h)]
-  found = prospects(need("nitrate", 200), stocks, [need("coli", 100, hours: 8)], noon)
+  found = prospects(need(200), stocks, [other("coli", need(100, hours: 8))], noon)
   expect found[0].stock.id == "old" and found[0].left_short.is_empty()
   expect ids(found[1].left_short) == ["coli"]
 }
 
 test "a request that has no bottle anyway isn't said to be left short" {
-  others = [need("huge", 900), need("late", 100, hours: 1), need("exact", 300), need("over", 301)]
-  expect ids(best(need("x", 200), [stock("a", 500)], others: others).left_short) == ["over"]
+  others = [
+    other("huge", need(900)),
+    other("late", need(100, hours: 1)),
+    other("exact", need(300)),
+    other("over", need(301)),
+  ]
+  expect ids(best(need(200), [stock("a", 500)], others: others).left_short) == ["over"]
 }
 
 test "requests that each fit, but not together, are crowded" {
-  others = [need("y", 200), need("z", 200)]
-  tight = best(need("x", 200), [stock("a", 599)], others: others)
+  others = [other("y", need(200)), other("z", need(200))]
+  tight = best(need(200), [stock("a", 599)], others: others)
   expect tight.left_short.is_empty() and ids(tight.crowded) == ["y", "z"]
-  expect best(need("x", 200), [stock("a", 600)], others: others).crowded.is_empty()
+  expect best(need(200), [stock("a", 600)], others: others).crowded.is_empty()
 }
 
 test "a bottle that no other request could use crowds nobody" {
-  others = [need("y", 200, hours: 8), need("z", 200, hours: 8)]
-  chosen = best(need("x", 50), [stock("fresh", 300), stock("old", 900, age: 9h)], others: others)
+  others = [other("y", need(200, hours: 8)), other("z", need(200, hours: 8))]
+  chosen = best(need(50), [stock("fresh", 300), stock("old", 900, age: 9h)], others: others)
   expect chosen.stock.id == "old" and chosen.crowded.is_empty()
 }
 
 test "a warning follows shared kinds to the end, whatever their order, and no further" {
   stocks = [of_kind("a", 200), of_kind("b", 100), of_kind("c", 100), of_kind("d", 100)]
   others = [
-    taking("c", 100, [("c", 48)]),
-    taking("d", 100, [("d", 48)]),
-    taking("bc", 100, [("b", 48), ("c", 48)]),
-    taking("d too", 100, [("d", 48)]),
-    taking("ab", 100, [("a", 48), ("b", 48)]),
+    other("c", taking(100, [("c", 48)])),
+    other("d", taking(100, [("d", 48)])),
+    other("bc", taking(100, [("b", 48), ("c", 48)])),
+    other("d too", taking(100, [("d", 48)])),
+    other("ab", taking(100, [("a", 48), ("b", 48)])),
   ]
-  expect best(taking("x", 100, [("a", 48)]), stocks, others: others).crowded.is_empty()
-  tight = best(taking("x", 101, [("a", 48)]), stocks, others: others)
+  expect best(taking(100, [("a", 48)]), stocks, others: others).crowded.is_empty()
+  tight = best(taking(101, [("a", 48)]), stocks, others: others)
   expect tight.left_short.is_empty() and ids(tight.crowded) == ["c", "bc", "ab"]
 }
 
 // A slow model, which tries every way of sharing out the bottles.
-fn most_served(needs: [Need], stocks: [Stock]) -> Int {
-  first = needs.first() else return 0
-  var most = most_served(needs[1..], stocks)
+fn most_served(requests: [Waiting], stocks: [Stock]) -> Int {
+  first = requests.first()?.need else return 0
+  var most = most_served(requests[1..], stocks)
   for i, bottle in stocks {
     hours = first.limits.get(bottle.kind_id) else continue
     if bottle.free < first.volume or noon - bottle.collected_at > 1h * hours { continue }
 
     var after = stocks.list()
     after[i].free -= first.volume
-    most = max(most, 1 + most_served(needs[1..], after))
+    most = max(most, 1 + most_served(requests[1..], after))
   }
 
   most
@@ -120,8 +125,9 @@ test "there's a warning whenever accepting means that fewer others can be served
     min(3, bottles.size),
     i => stock("{i}", bottles[i].0 * 2, age: 1h * bottles[i].1),
   )
-  others = List.filled_by(min(5, waiting.size), i => need("{i}", waiting[i].0, hours: waiting[i].1))
-  for found in prospects(need("x", volume), stocks, others, noon) {
+  others =
+    List.filled_by(min(5, waiting.size), i => other("{i}", need(waiting[i].0, hours: waiting[i].1)))
+  for found in prospects(need(volume), stocks, others, noon) {
     if found.fit is not :suitable { continue }
     after = stocks.map(it => Stock {
       ..it,
@@ -152,10 +158,10 @@ test "with several kinds too, there's a warning whenever fewer others can be ser
 
   others = List.filled_by(min(5, waiting.size), i => {
     (first, second, needed) = waiting[i]
-    taking("{i}", needed, [("{first}", 48), ("{second}", 48)])
+    other("{i}", taking(needed, [("{first}", 48), ("{second}", 48)]))
   })
 
-  wanted = taking("x", volume, [("0", 48), ("1", 48)])
+  wanted = taking(volume, [("0", 48), ("1", 48)])
   found = prospects(wanted, stocks, others, noon)
   for it in found.filter(it => it.fit is :suitable) {
     var after = copy stocks
@@ -165,7 +171,7 @@ test "with several kinds too, there's a warning whenever fewer others can be ser
   }
 
   // Requests that share no kind with these change no warning, though they can't both be served.
-  apart = [taking("y", 9, [("apart", 48)]), taking("z", 9, [("apart", 48)])]
+  apart = [other("y", taking(9, [("apart", 48)])), other("z", taking(9, [("apart", 48)]))]
   with_those = prospects(wanted, stocks + [of_kind("apart", 9)], others + apart, noon)
   expect with_those.filter(it => it.stock.id != "apart") == found
 }

@@ -1,6 +1,6 @@
 // Gathers what matching.stet needs to know about the water from one sampling point and day.
 import time
-import ./matching { Need, Prospect, Stock }
+import ./matching { Need, Prospect, Stock, Waiting }
 import ./records { Ask, Bottle, Method }
 import ./state { State }
 
@@ -13,9 +13,7 @@ pub fn stock_of(id: Str, bottle: Bottle) -> Stock {
   }
 }
 
-pub fn need_of(id: Str, method: Method) -> Need {
-  Need { id, volume: method.volume, limits: method.limits }
-}
+fn need_of(method: Method) -> Need { Need { volume: method.volume, limits: method.limits } }
 
 // The bottle is in storage, and has water from that point and day.
 pub spec fn is_kept(db: State, bottle_id: Str, point_id: Str, day: time.Date) -> Bool {
@@ -81,7 +79,7 @@ pub fn outlook(db: State, method: Method, point_id: Str, day: time.Date, now: Mo
     }
   }
 
-  need = need_of("", method)
+  need = need_of(method)
   kept = stocks(db, point_id, day)
   best = kept.min_by(it => (Int(matching.fit(need, it, now)), matching.lateness(need, it, now)))
     else return :no_bottle
@@ -108,27 +106,27 @@ pub fn prospects(db: State, id: Str, ask: Ask, now: Moment) -> List<Prospect> {
   claim every found in result {
     if found.fit is :suitable {
       every other_id: Text {
-        found.left_short.any(need => need.id == other_id)
+        found.left_short.any(other => other.id == other_id)
           == would_leave_short(db, id, ask, found.stock.id, other_id, now)
       }
     }
   }
 
-  need = need_of(id, db.method(ask.method_id))
+  need = need_of(db.method(ask.method_id))
   (kept, others) = (stocks(db, ask.point_id, ask.day), rivals(db, id, ask))
 
   // These carry what the matcher says of needs and stocks over to the saved rows.
   prove every other in others {
     every stock in kept {
       db.requests.row(other.id) is some(rival)
-        and (matching.fit(other, stock, now) is :suitable)
+        and (matching.fit(other.need, stock, now) is :suitable)
           == can_answer(db, stock.id, rival.ask, now)
     }
   }
 
   prove every other in others {
     every chosen in 0..kept.size {
-      matching.is_left_short(other, kept, chosen, need.volume, now)
+      matching.is_left_short(other.need, kept, chosen, need.volume, now)
         == would_leave_short(db, id, ask, kept[chosen].id, other.id, now)
     }
   }
@@ -187,36 +185,38 @@ spec fn is_rival(db: State, other_id: Str, id: Str, ask: Ask) -> Bool {
     and other.ask.day == ask.day
 }
 
-fn rivals(db: State, id: Str, ask: Ask) -> List<Need> {
+fn rivals(db: State, id: Str, ask: Ask) -> List<Waiting> {
   claim every other_id: Text {
-    is_rival(db, other_id, id, ask) == result.any(need => need.id == other_id)
+    is_rival(db, other_id, id, ask) == result.any(rival => rival.id == other_id)
   }
 
-  claim every need in result {
-    db.requests.row(need.id) is some(other)
+  claim every rival in result {
+    db.requests.row(rival.id) is some(other)
       and db.methods.row(other.ask.method_id) is some(method)
-      and need.volume == method.volume
-      and identical(need.limits, method.limits)
+      and rival.need.volume == method.volume
+      and identical(rival.need.limits, method.limits)
   }
 
   var waiting = db.requests.all_with_key(it => it.waiting, (ask.point_id, ask.day)).keys()
   waiting.retain(other_id => other_id != id)
-  waiting.map(other_id => need_of(other_id, db.method(db.request(other_id).ask.method_id)))
+  waiting.map(other_id => Waiting {
+    id: other_id,
+    need: need_of(db.method(db.request(other_id).ask.method_id)),
+  })
 }
 
 // The names of the tests that could still be accepted with this bottle.
-pub fn good_for(db: State, bottle: Bottle, now: Moment) -> List<Text> {
-  suited =
-    db.methods.all().values().filter(method => not method.is_retired and suits(bottle, method, now))
+pub fn good_for(db: State, id: Str, bottle: Bottle, now: Moment) -> List<Text> {
+  stock = stock_of(id, bottle)
+  suited = db.methods.all()
+    .values()
+    .filter(method => not method.is_retired and matching.suits(need_of(method), stock, now))
   suited.map(method => Text(method.name)).sorted()
 }
 
 // Counts the waiting requests that could be accepted with this bottle.
-pub fn wanted_by(db: State, bottle: Bottle, now: Moment) -> Int {
+pub fn wanted_by(db: State, id: Str, bottle: Bottle, now: Moment) -> Int {
+  stock = stock_of(id, bottle)
   waiting = db.requests.all_with_key(it => it.waiting, (bottle.point_id, bottle.day())).values()
-  waiting.count(request => suits(bottle, db.method(request.ask.method_id), now))
-}
-
-fn suits(bottle: Bottle, method: Method, now: Moment) -> Bool {
-  matching.fit(need_of("", method), stock_of("", bottle), now) is :suitable
+  waiting.count(request => matching.suits(need_of(db.method(request.ask.method_id)), stock, now))
 }
