@@ -11,7 +11,6 @@ import ./volumes { Amount, Volume }
 import ./history { Parts, ShownEntry }
 import ./records { Bottle, Caption, Portion }
 import ./request_rows { ShownRequest }
-import ./rules
 import ./state { State }
 import ./twins
 import ./workflow
@@ -53,6 +52,10 @@ fn details_of(bottle: Bottle) -> BottleDetails {
   }
 }
 
+// The proof that this keeps the rules is fragile: it once broke when a helper that it calls gained
+// a claim. So run `stet prove --thorough` after any change here or in those. If it breaks, try
+// `prove` steps after `age_its_requests`, which say that the history of the bottle and of each of
+// its requests has grown, and that each request keeps its limit.
 export mutation correct(
   _: Staff,
   edit db: State,
@@ -61,23 +64,11 @@ export mutation correct(
   change: Edit<BottleDetails>,
 ) -> BottleDetails {
   claim if succeeds { identical(db, old db) or bottles.is_saved_as(db, id, result) }
-
-  // Water that's gone doesn't come back by a correction.
-  claim if succeeds {
-    lost_from(db, id) == lost_from(old db, id)
-      and (lost_from(db, id) == 0 or left_in(db, id) == left_in(old db, id))
-  }
+  claim if succeeds { brings_no_water_back(old db, db, id) }
+  claim if succeeds { only_ages_if_discarded(old db, db, id) }
 
   // However much of a bottle is promised, used or discarded, it can be found to be older.
   claim if is_only_older(old db, id, change, (old tx).now) { succeeds }
-
-  // That's all that can change in a discarded one.
-  claim if succeeds and (old db).bottles.row(id) is some(discarded) and discarded.is_discarded {
-    db.bottles.row(id) is some(saved)
-      and saved == Bottle { ..discarded, collected_at: saved.collected_at }
-      and saved.collected_at <= discarded.collected_at
-      and saved.day() == discarded.day()
-  }
 
   was = access.bottle(db, id)
   details = change.over(details_of(was))
@@ -85,25 +76,37 @@ export mutation correct(
   bottle = corrected(db, id, was, details, tx.now)
   db.bottles.put(id, bottle)
   history.add(edit db, edit tx, id, describe_correction(db, was, bottle))
-  if bottle.collected_at != was.collected_at {
-    age_its_requests(edit db, edit tx, id, was, bottle)
-
-    // These carry its claim to the rules on history and on limits, in state.stet.
-    prove history.size(db, id) > history.size(old db, id)
-    prove every any_id: Text {
-      identical(db.requests.row(any_id), (old db).requests.row(any_id))
-        or history.size(db, any_id) > history.size(old db, any_id)
-    }
-
-    prove every any_id: Text {
-      db.requests.row(any_id)?.stage.portion()?.bottle_id != id
-        or history.size(db, any_id) > history.size(old db, any_id)
-    }
-
-    prove every any_id: Text { rules.keeps_its_limit(old db, db, any_id) }
-  }
+  if bottle.collected_at != was.collected_at { age_its_requests(edit db, edit tx, id, was, bottle) }
 
   details
+}
+
+spec fn brings_no_water_back(before: State, after: State, id: Str) -> Bool {
+  lost_from(after, id) == lost_from(before, id)
+    and (lost_from(after, id) == 0 or left_in(after, id) == left_in(before, id))
+}
+
+// All that can change in a discarded bottle is its time, to an earlier one on the same day.
+spec fn only_ages_if_discarded(before: State, after: State, id: Str) -> Bool {
+  if before.bottles.row(id) is some(was) and was.is_discarded {
+    after.bottles.row(id) is some(saved)
+      and saved == Bottle { ..was, collected_at: saved.collected_at }
+      and saved.collected_at <= was.collected_at
+      and saved.day() == was.day()
+  }
+}
+
+// The form is up to date, and all that it changes is the time of day, to an earlier one.
+spec fn is_only_older(db: State, id: Str, change: Edit<BottleDetails>, now: Moment) -> Bool {
+  db.bottles.row(id) is some(bottle)
+    and bottle.day().year >= 2000
+    and any time_of_day: time.TimeOfDay {
+      singapore.moment_at(bottle.day(), time_of_day) < bottle.collected_at <= now
+        and identical(change, Edit.of(details_of(bottle), BottleDetails {
+          ..details_of(bottle),
+          time_of_day,
+        }))
+    }
 }
 
 // Gives the bottle with those details, unless one of the changes isn't allowed.
@@ -162,7 +165,8 @@ fn check_origin(was: Bottle, point_id: Str, collected_at: Moment) {
   }
 }
 
-// Passes a bottle's new time on to each request that holds or has used its water.
+// Passes a bottle's new time on to each request that holds or has used its water. The rules on
+// history and on limits are proved from this claim, and the claim from the loop's invariant.
 fn age_its_requests(edit db: State, edit tx: Tx, bottle_id: Str, was: Bottle, bottle: Bottle) {
   claim every id: Text {
     if (old db).stage_of(id)?.portion()?.bottle_id == bottle_id {
@@ -198,19 +202,6 @@ spec fn is_aged(before: State, after: State, id: Str, by: Duration) -> Bool {
 spec fn is_left_alone(before: State, after: State, id: Str) -> Bool {
   identical(after.requests.row(id), before.requests.row(id))
     and history.size(after, id) == history.size(before, id)
-}
-
-// The form is up to date, and all that it changes is the time of day, to an earlier one.
-spec fn is_only_older(db: State, id: Str, change: Edit<BottleDetails>, now: Moment) -> Bool {
-  db.bottles.row(id) is some(bottle)
-    and bottle.day().year >= 2000
-    and any time_of_day: time.TimeOfDay {
-      singapore.moment_at(bottle.day(), time_of_day) < bottle.collected_at <= now
-        and identical(change, Edit.of(details_of(bottle), BottleDetails {
-          ..details_of(bottle),
-          time_of_day,
-        }))
-    }
 }
 
 fn with_kept(bottle: Bottle, kept: Volume) -> Contents {
@@ -308,6 +299,8 @@ export mutation discard(_: Staff, edit db: State, edit tx: Tx, seen: Seen<List<M
   seen.check_unchanged(
     seen.value.map(mark => bottles.mark_of(db, mark.id, access.bottle(db, mark.id), tx.now))
   )
+
+  // The invariants carry the rules on history and on collection times through the loop.
   for mark in seen.value {
     invariant every id: Text { history.size(db, id) >= history.size(old db, id) }
 

@@ -21,7 +21,7 @@ fn is_recorded(before: State, after: State, id: Text) -> Bool {
 fn is_in_use(db: State, kind_id: Str) -> Bool { db.find_kind(kind_id)?.is_retired == false }
 
 // A run's limit is its deadline less its bottle's time, so a change to either could break this.
-pub fn keeps_its_limit(before: State, after: State, id: Str) -> Bool {
+fn keeps_its_limit(before: State, after: State, id: Str) -> Bool {
   was = before.requests.get(id)?.stage.run() else return true
   run = after.requests.get(id)?.stage.run() else return false
   limit_in_micros(after, run) == limit_in_micros(before, was)
