@@ -38,30 +38,22 @@ pub view Catalog<Row: fields.Fields + Owned + Copy>(
       <Icon name={icons.plus}/>"Add a {noun}"
     </button>
   </Heading>
+
+  // A `cell` or a `row` on the Table that calls our `cell` passes the tests, but `stet build`
+  // refuses it with edit-overlap. So this draws the Table's body.
   <data_table.Table table={@table} label={title} empty={empty}>
-    view cell(row, field) {
-      Entry { id, name, is_retired } = entry_of(row)
-      match field {
-        "details.name" => {
-          <strong>{name}</strong>
-          if is_retired { <span class="badge">"Retired"</span> }
+    view body() {
+      <data_table.Rows table={@table}>
+        view row(index, shown) {
+          <data_table.TableRow table={@table} index={index} row={shown}>
+            view cell(row, field) {
+              <EntryCell entry={entry_of(row)} field={field} dialog={edit @dialog}>
+                cell(row, field)
+              </EntryCell>
+            }
+          </data_table.TableRow>
         }
-        "history" => <button
-          class="link"
-          aria-label="History of {name}"
-          on.click={@dialog = :history(id)}
-        >
-          "History"
-        </button>
-        "actions" => <button
-          class="ghost icon small"
-          aria-label="Edit {name}"
-          on.click={@dialog = :editing(id)}
-        >
-          <Icon name={icons.pencil}/>
-        </button>
-        else => cell(row, field)
-      }
+      </data_table.Rows>
     }
   </data_table.Table>
   <data_table.Footer table={@table}/>
@@ -79,6 +71,33 @@ pub view Catalog<Row: fields.Fields + Owned + Copy>(
       </FormDialog>
     }
     none => {}
+  }
+}
+
+// Its children are drawn in a column that's the screen's own.
+view EntryCell(entry: Entry, field: Text, edit dialog: Dialog?, children: view()) {
+  Entry { id, name, is_retired } = entry
+
+  match field {
+    "details.name" => {
+      <strong>{name}</strong>
+      if is_retired { <span class="badge">"Retired"</span> }
+    }
+    "history" => <button
+      class="link"
+      aria-label="History of {name}"
+      on.click={@dialog = :history(id)}
+    >
+      "History"
+    </button>
+    "actions" => <button
+      class="ghost icon small"
+      aria-label="Edit {name}"
+      on.click={@dialog = :editing(id)}
+    >
+      <Icon name={icons.pencil}/>
+    </button>
+    else => children()
   }
 }
 
