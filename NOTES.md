@@ -38,7 +38,7 @@ The record:
 The laboratory's lists:
 - Every day and time is Singapore's, whatever the device's clock or zone says.
 - A sampling point, a test or a kind can be retired, but not removed. No new bottle or request can have a retired one, and no bottle or test can be changed to it. Those that already have it go on.
-- General is an ordinary kind, whose history starts with its first change. In data from before there were kinds, every bottle is General, every test takes it with the limit that it had, and every test that had begun reads General.
+- General is an ordinary kind, whose history starts with its first change. In data from before there were kinds, every bottle is General, and every test that had begun reads General.
 - A bottle from the first release counts as once promised if any of its water was promised or used at the upgrade. That release's tests and points have no history from before then.
 - Volumes are whole milliliters, up to 50 liters. Age limits are whole hours, up to a year. The list of tests sorts by each one's longest limit.
 - Any chemist may shorten a test's limit, or remove a kind from it. A new limit applies at once to every request that hasn't been started, so a longer one can revive a missed request.
@@ -63,7 +63,7 @@ Deciding and reporting:
 - The suggested bottle is the suitable one that leaves the fewest other requests short, then the fewest that may not fit together, then has the latest start time, then is the emptiest. A waiting request's deadline is the latest start time of any bottle that would do.
 - A bottle of a kind that the test doesn't take is offered last, freshest first, as "Wrong kind of bottle" and with no start time. It never counts as water for that test. If the point and day has only such bottles, the test says "No bottle of the right kind".
 - A chemist is also warned if the other requests would each fit but may not fit together, which can be needless if there are several bottles. A bottle's warnings consider only the waiting requests that take its kind and, in turn, those that share a kind with them. The chemist can accept anyway.
-- A chemist can return an accepted request to waiting, or decline it, and its water is then free again. One that has missed its limit keeps its water until then, or until it's canceled.
+- An accepted request that has missed its limit keeps its water until a chemist returns it to waiting or declines it, or it's canceled.
 - Declining takes a reason, which the operator reads. So does canceling someone else's request, which a chemist may do when a run fails.
 - A result can be corrected, and the history keeps the earlier value. It keeps the unit that it was first reported in.
 - A sample's age is shown rounded down, so one that reads the same as its limit may be a little over and have the warning.
