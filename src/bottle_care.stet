@@ -52,10 +52,10 @@ fn details_of(bottle: Bottle) -> BottleDetails {
   }
 }
 
-// The proof that this keeps the rules is fragile: it once broke when a helper that it calls gained
-// a claim. So run `stet prove --thorough` after any change here or in those. If it breaks, try
-// `prove` steps after `age_its_requests`, which say that the history of the bottle and of each of
-// its requests has grown, and that each request keeps its limit.
+// The proof that this keeps the rules is fragile. It broke once when a helper gained a claim, and
+// once when a helper in twins.stet gained loops. So run `stet prove --thorough` after a change to
+// anything that this calls. The report may blame `history.add` and `age_its_requests`, but look
+// first at the helper that changed.
 export mutation correct(
   _: Staff,
   edit db: State,

@@ -38,14 +38,25 @@ fn takes_free_name(db: State, sort: Sort, id: Str, before: Str?, after: Str?) ->
 
   name = after else return true
   if before == after { return true }
+
+  // The loops are written out, since the prover doesn't follow a closure over a table's walk here.
   key = names.key_of(name)
   match sort {
     :bottle => db.bottles.all_with_key(it => it.label, key).keys().all(other => other == id)
-    :point =>
-      db.points.all().keys().all(other => other == id or names.key_of(db.point(other).name) != key)
-    :method => db.methods.all()
-      .keys()
-      .all(other => other == id or names.key_of(db.method(other).name) != key)
+    :point => {
+      for row in db.points.all() {
+        if row.key() != id and names.key_of(row.value().name) == key { return false }
+      }
+
+      true
+    }
+    :method => {
+      for row in db.methods.all() {
+        if row.key() != id and names.key_of(row.value().name) == key { return false }
+      }
+
+      true
+    }
     :kind => db.kind_ids().all(other => other == id or names.key_of(db.kind(other).name) != key)
   }
 }

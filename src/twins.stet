@@ -15,7 +15,7 @@ pub fn check_is_free(db: State, sort: Sort, id: Str, name: Str) {
   claim succeeds == (db.name_in(sort, id) == name or db.is_free(sort, id, name))
 
   if present_name(db, sort, id) == name { return }
-  if has_twin(db, sort, id, name) {
+  if holders(db, sort, names.key_of(name)).any(other_id => other_id != id) {
     fail calls.invalid(refusal(sort), field: if sort is :bottle { "label" } else { "name" })
   }
 }
@@ -29,28 +29,19 @@ fn present_name(db: State, sort: Sort, id: Str) -> Text? {
   }
 }
 
-// The loops are written out since the prover can't follow `any` over a table's walk, and looking
-// each row up by its key is slower.
-fn has_twin(db: State, sort: Sort, id: Str, name: Str) -> Bool {
-  claim result == not db.is_free(sort, id, name)
-
-  key = names.key_of(name)
-  match sort {
-    :bottle => db.bottles.all_with_key(it => it.label, key).keys().any(other => other != id)
-    :point => {
-      for row in db.points.all() {
-        if row.key() != id and names.key_of(row.value().name) == key { return true }
-      }
-
-      false
-    }
-    :method => {
-      for row in db.methods.all() {
-        if row.key() != id and names.key_of(row.value().name) == key { return true }
-      }
-
-      false
-    }
-    :kind => db.kind_ids().any(other => other != id and names.key_of(db.kind(other).name) == key)
+// Gives the ids of the rows whose label or name has that key. Loops over the tables would be a
+// little faster, but with them here the proof of bottle_care.correct fails.
+fn holders(db: State, sort: Sort, key: Str) -> List<Text> {
+  claim every id: Text {
+    result.has(id) == (db.name_in(sort, id) is some(name) and names.key_of(name) == key)
   }
+
+  ids = match sort {
+    :bottle => return db.bottles.all_with_key(it => it.label, key).keys()
+    :point => db.points.all().keys()
+    :method => db.methods.all().keys()
+    :kind => db.kind_ids()
+  }
+
+  ids.filter(id => present_name(db, sort, id) is some(name) and names.key_of(name) == key)
 }
